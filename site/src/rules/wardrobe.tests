@@ -1,0 +1,62 @@
+// Builds as far as `last`, with one part the wrong way round if it's given.
+pub fn built_up_to(last: Part, reversed: Part? = none) -> Wardrobe {
+  var wardrobe = Wardrobe()
+  for part in Part.all {
+    if part.step() > last.step() { break }
+    expect wardrobe.fit(part, if reversed == part { :reversed } else { :as_printed }, :you)
+  }
+
+  wardrobe
+}
+
+test "following the booklet uses every part and every screw" {
+  wardrobe = built_up_to(:knobs)
+  expect wardrobe.next_part() is none
+  expect (wardrobe.screws_in_use(), wardrobe.in_dish) == (43, 0)
+}
+
+test "a side can't be fitted before the base" {
+  var wardrobe = Wardrobe()
+  expect not wardrobe.fit(:left_side, :as_printed, :you)
+}
+
+test "the shelf comes out after the rail and the back, but the top and the drawer can stay" {
+  var wardrobe = built_up_to(:rail)
+  expect wardrobe.holding_in(:shelf) == [:rail, :back]
+  expect not wardrobe.take_off(:shelf)
+  expect wardrobe.take_off(:rail) and not wardrobe.take_off(:shelf)
+  expect wardrobe.take_off(:back) and wardrobe.take_off(:shelf)
+  expect wardrobe.has(:top) and wardrobe.has(:drawer)
+  expect wardrobe.next_part() == :shelf
+}
+
+test "whatever holds a part in comes off in the order that's listed" (part: Part) {
+  var wardrobe = built_up_to(:knobs)
+  for outer in wardrobe.holding_in(part) { expect wardrobe.take_off(outer) }
+  expect wardrobe.take_off(part)
+}
+
+test "a reversed base goes unnoticed until the back" {
+  var wardrobe = built_up_to(:top, reversed: :base)
+  expect wardrobe.obstacle(:back) == :base
+  expect not wardrobe.fit(:back, :as_printed, :you)
+}
+
+test "working around a mistake pockets two screws, until the part comes off" {
+  var wardrobe = built_up_to(:drawer, reversed: :shelf)
+  expect wardrobe.loosen(:shelf, :partner) and not wardrobe.loosen(:shelf, :you)
+  expect (wardrobe.in_pocket(:you), wardrobe.in_pocket(:partner)) == (0, 2)
+  expect (wardrobe.screws_in_use(), wardrobe.in_dish) == (28, 13)
+  expect wardrobe.obstacle(:rail) is none
+
+  expect wardrobe.take_off(:back) and wardrobe.take_off(:shelf)
+  expect (wardrobe.in_pocket(:partner), wardrobe.in_dish) == (0, 23)
+}
+
+test "a screw under the sofa is missed at the last step" {
+  var wardrobe = built_up_to(:right_door)
+  wardrobe.spill_screw()
+  expect not wardrobe.fit(:knobs, :as_printed, :you)
+  wardrobe.recover_screws()
+  expect wardrobe.fit(:knobs, :as_printed, :you)
+}
