@@ -1,0 +1,109 @@
+// What comes of two people's choices. This is the only code that works on the evening's wardrobe.
+import ./parts { Part, holds_in }
+import ./wardrobe { Person, Wardrobe, Way }
+
+pub type Job = fit(Part, Way) | take_off(Part) | work_around(Part) | search
+
+// What one person brings to the wardrobe in a turn.
+pub type Effort = work(Job) | help | idle
+
+pub type Outcome =
+  | nothing
+  | fitted(Part, Way, by: Person)
+  | snagged(Part, by: Person)  // This part won't go on, because of an earlier mistake.
+  | took_off(Part, by: Person)
+  | worked_around(Part, by: Person)
+  | found_screws(Int, by: Person)
+  | too_heavy(Part, by: Person)
+  | tug_of_war
+
+pub fn Job.needs_two(self) -> Bool {
+  match self {
+    :fit(part, _) | :take_off(part) => part.is_heavy
+    :work_around(_) | :search => false
+  }
+}
+
+// Whether one person is fitting or taking off this part, and the other has chosen to help.
+pub spec fn both_choose(part: Part, yours: Effort, theirs: Effort) -> Bool {
+  (is_moving(part, yours) and theirs == :help) or (is_moving(part, theirs) and yours == :help)
+}
+
+spec fn is_moving(part: Part, effort: Effort) -> Bool {
+  effort == :work(:take_off(part)) or any way: Way { effort == :work(:fit(part, way)) }
+}
+
+pub fn carry_out(edit wardrobe: Wardrobe, yours: Effort, theirs: Effort) -> Outcome {
+  // A heavy part goes on or comes off only when both choose to move it.
+  claim every part: Part {
+    if part.is_heavy and wardrobe.has(part) != (old wardrobe).has(part) {
+      both_choose(part, yours, theirs)
+    }
+  }
+
+  // When both do choose to fit a part, and it can go on, it does.
+  claim every part: Part {
+    if both_choose(part, yours, theirs)
+        and yours != :work(:take_off(part))
+        and theirs != :work(:take_off(part))
+        and (old wardrobe).is_ready_for(part)
+        and (old wardrobe).obstacle(part) is none {
+      wardrobe.has(part)
+    }
+  }
+
+  // A part comes off only if nothing was holding it in.
+  claim every part: Part {
+    every outer: Part {
+      if (old wardrobe).has(outer) and holds_in(outer, part) { wardrobe.has(part) }
+    }
+  }
+
+  // The outcome tells the truth about what went on and what came off.
+  claim every part: Part {
+    (wardrobe.has(part) and not (old wardrobe).has(part))
+      == (result is :fitted(fitted, _, _) and fitted == part)
+  }
+
+  claim every part: Part {
+    ((old wardrobe).has(part) and not wardrobe.has(part))
+      == (result is :took_off(removed, _) and removed == part)
+  }
+
+  match (yours, theirs) {
+    (:work(_), :work(_)) => {
+      wardrobe.spill_screw()
+      :tug_of_war
+    }
+    (:work(job), _) => attempt(edit wardrobe, job, :you, theirs == :help)
+    (_, :work(job)) => attempt(edit wardrobe, job, :partner, yours == :help)
+    else => :nothing
+  }
+}
+
+fn attempt(edit wardrobe: Wardrobe, job: Job, by: Person, is_helped: Bool) -> Outcome {
+  match job {
+    :fit(part, _) | :take_off(part) if part.is_heavy and not is_helped => :too_heavy(part, by)
+    :fit(part, way) => {
+      if wardrobe.fit(part, way, by) { return :fitted(part, way, by) }
+      if wardrobe.obstacle(part) is none { :nothing } else { :snagged(part, by) }
+    }
+    :take_off(part) => {
+      if not wardrobe.take_off(part) { return :nothing }
+
+      // With nobody there to catch the screws, one rolls away.
+      if not is_helped { wardrobe.spill_screw() }
+      :took_off(part, by)
+    }
+    :work_around(part) => if wardrobe.loosen(part, by) {
+      :worked_around(part, by)
+    } else {
+      :nothing
+    }
+    :search => {
+      found = wardrobe.under_sofa
+      wardrobe.recover_screws()
+      :found_screws(found, by)
+    }
+  }
+}
