@@ -1,0 +1,67 @@
+// Who your partner thinks made a mistake. They go by what they saw, which may not be what happened.
+import ./moves { Frame }
+import ./parts { Part }
+
+// Each case but the last holds the position of the frame that they remember.
+pub type Blame = you(evidence: Int) | themselves(evidence: Int) | booklet
+
+// Whether your partner was there as this part went on or came off.
+fn saw_it_move(frame: Frame, part: Part) -> Bool {
+  claim if frame.theirs is :away(_) { not result }
+
+  frame.partner_saw() and match frame.outcome {
+    :fitted(moved, _, _) | :took_off(moved, _) => moved == part
+    else => false
+  }
+}
+
+// They blame whoever they last saw fit the part, or whoever told them which way to fit it. If they
+// didn't see it go on, they blame the booklet.
+pub fn blame_for(part: Part, frames: [Frame]) -> Blame {
+  claim if result is :you(evidence) | :themselves(evidence) {
+    is_last_seen_fitting(part, frames, evidence)
+  }
+
+  claim if result is :you(evidence) { was_your_call(frames[evidence]) }
+  claim if result is :themselves(evidence) { not was_your_call(frames[evidence]) }
+  claim if result == :booklet {
+    every at in 0..frames.size { not is_last_seen_fitting(part, frames, at) }
+  }
+
+  evidence = frames.find_last_where(frame => saw_it_move(frame, part)) else return :booklet
+  match frames[evidence].outcome {
+    :fitted(_, _, :you) => :you(evidence)
+    :fitted(_, _, :partner) if frames[evidence].theirs is :follow(_, _) => :you(evidence)
+    :fitted(_, _, :partner) => :themselves(evidence)
+    else => :booklet
+  }
+}
+
+spec fn is_last_seen_fitting(part: Part, frames: [Frame], at: Int) -> Bool {
+  0 <= at < frames.size
+    and frames[at].theirs is not :away(_)
+    and frames[at].outcome is :fitted(fitted, _, _)
+    and fitted == part
+    and every later in at + 1..frames.size {
+      frames[later].theirs is :away(_) or not moves(frames[later], part)
+    }
+}
+
+spec fn moves(frame: Frame, part: Part) -> Bool {
+  (frame.outcome is :fitted(fitted, _, _) and fitted == part)
+    or (frame.outcome is :took_off(removed, _) and removed == part)
+}
+
+spec fn was_your_call(frame: Frame) -> Bool {
+  frame.outcome is :fitted(_, _, :you) or frame.theirs is :follow(_, _)
+}
+
+// Two evenings that differ only in what went on while your partner was out get the same blame.
+pub proof fn unseen_turns_change_nothing(part: Part, one: [Frame], other: [Frame]) {
+  require one.size == other.size
+  require every at in 0..one.size {
+    one[at] == other[at] or (one[at].theirs is :away(_) and other[at].theirs is :away(_))
+  }
+
+  claim blame_for(part, one) == blame_for(part, other)
+}

@@ -1,0 +1,67 @@
+// What each of the two can do in a turn, and the record that a turn leaves.
+import ./parts { Part }
+import ./teamwork { Effort, Job, Outcome }
+import ./wardrobe { Wardrobe, Way }
+
+// The player's choice.
+pub type Move =
+  | work(Job)
+  | hold
+  | point(Way)    // At the diagram, to say which way round the next part goes.
+  | ask_for_page  // By pointing at the tear, since your partner has the other half.
+  | accuse
+  | own_up
+  | make_tea
+  | offer_mug
+  | go_to_bed
+
+pub type Errand = phone | tea | air
+
+// The partner's choice.
+pub type Reply =
+  | work(Job)
+  | follow(Part, Way)  // Fits the part the way that you pointed, against their own reading.
+  | hold
+  | watch
+  | nod
+  | give_way
+  | refuse
+  | share_page
+  | fold_arms
+  | glare
+  | look_away
+  | own_up
+  | leave(Errand)
+  | away(Errand)
+
+pub fn Move.effort(self) -> Effort {
+  match self {
+    :work(job) => :work(job)
+    :hold => :help
+    else => :idle
+  }
+}
+
+pub fn Reply.effort(self) -> Effort {
+  match self {
+    :work(job) => :work(job)
+    :follow(part, way) => :work(:fit(part, way))
+    :hold => :help
+    else => :idle
+  }
+}
+
+// One turn, which becomes one picture in the manual of the evening. `minute`, `wardrobe` and
+// `warmth` are as they stood when it was over.
+pub data Frame {
+  yours: Move,
+  theirs: Reply,
+  outcome: Outcome,
+  wardrobe: Wardrobe,
+  minute: Int = 0,
+  warmth: Int = 0,
+}
+
+pub fn Frame.partner_saw(self) -> Bool { @theirs is not :away(_) }
+
+pub fn Frame.you_saw(self) -> Bool { @yours != :make_tea }
