@@ -1,0 +1,116 @@
+// How your partner chooses. They're given only what they can see and remember, and never the
+// wardrobe itself, so they can't act on something that they've no way of knowing.
+import ./blame { Blame }
+import ./mood { Mood, warmth_to_make_tea, warmth_to_share }
+import ./moves { Move, Reply }
+import ./parts { Part }
+import ./teamwork { Job }
+import ./wardrobe { Way }
+
+// How many turns they'll leave a mistake unowned before they work around it themselves.
+pub const patience = 2
+
+// A mistake that has come to light. `first_off` is the next part to take off, to get at it.
+pub data Trouble { culprit: Part, first_off: Part, blame: Blame, is_owned: Bool, turns_waited: Int }
+
+// Whether there's nothing left to do about it but take things apart.
+pub fn Trouble.is_settled(self) -> Bool { @is_owned or @blame == :booklet }
+
+pub data Outlook {
+  mood: Mood,
+  next: Part,
+  reading: Way = :as_printed,
+  is_persuaded: Bool = false,  // The reading is yours, which they've agreed to go along with.
+  is_their_turn: Bool = false,
+  is_short_of_screws: Bool = false,
+  trouble: Trouble? = none,
+  own_work: List<Part> = [],  // The parts that they remember fitting their own way.
+}
+
+// What they mean to do this turn, which the player is shown before choosing.
+pub fn intent(outlook: Outlook) -> Reply {
+  if outlook.trouble is some(trouble) { return face(trouble, outlook.mood) }
+
+  can_do_it_alone = outlook.is_their_turn and not outlook.next.is_heavy
+  if not outlook.mood.will_help() and not can_do_it_alone { return :fold_arms }
+  if outlook.is_short_of_screws { return :work(:search) }
+  if not outlook.is_their_turn { return :hold }
+  if outlook.is_persuaded { return :follow(outlook.next, outlook.reading) }
+  :work(:fit(outlook.next, outlook.reading))
+}
+
+fn face(trouble: Trouble, mood: Mood) -> Reply {
+  if trouble.is_settled() { return :work(:take_off(trouble.first_off)) }
+
+  is_their_fault = trouble.blame is :themselves(_)
+  if is_their_fault and mood.gives_way() { return :own_up }
+  if trouble.turns_waited >= patience { return :work(:work_around(trouble.culprit)) }
+  if is_their_fault { :look_away } else { :glare }
+}
+
+// What they do in the end, having seen what you're doing.
+pub fn reply(outlook: Outlook, yours: Move) -> Reply {
+  // Someone who's shown as refusing to help never helps after all.
+  claim if intent(outlook) is :fold_arms | :glare | :look_away { result != :hold }
+
+  // They only ever own up to what they believe they did.
+  claim if result == :own_up {
+    outlook.trouble is some(trouble) and trouble.blame is :themselves(_)
+  }
+
+  claim result is not :away(_)
+
+  meant = intent(outlook)
+  warmth = outlook.mood.warmth
+  match yours {
+    :hold => meant
+    :work(job) => reply_to_work(outlook, job)
+    :point(way) if way == outlook.reading => :nod
+    :point(_) => if is_fitting(meant) and outlook.mood.gives_way() { :give_way } else { :refuse }
+    :ask_for_page => if warmth >= warmth_to_share { :share_page } else { :refuse }
+    :offer_mug => if warmth >= warmth_to_make_tea { :leave(:tea) } else { :refuse }
+    :accuse => reply_to_accusation(outlook)
+    :own_up => if meant == :own_up { :own_up } else { :nod }
+    :make_tea => when_left_alone(outlook)
+    :go_to_bed => :watch
+  }
+}
+
+pub fn is_fitting(theirs: Reply) -> Bool { theirs is :work(:fit(_, _)) | :follow(_, _) }
+
+// Whether this job takes the Allen key out of their hand.
+pub fn is_pushing_in(outlook: Outlook, job: Job) -> Bool {
+  meant = intent(outlook)
+  job is :fit(_, _) | :take_off(_) and (is_fitting(meant) or meant is :work(:work_around(_)))
+}
+
+// Whether this job undoes work of theirs that nobody has found fault with.
+pub fn is_second_guessing(outlook: Outlook, job: Job) -> Bool {
+  job is :take_off(part) and outlook.trouble is none and outlook.own_work.has(part)
+}
+
+fn reply_to_work(outlook: Outlook, job: Job) -> Reply {
+  meant = intent(outlook)
+  if meant is :fold_arms | :glare | :look_away { return meant }
+  if job is :work_around(_) | :search { return :watch }
+  if outlook.mood.gives_way() { return :hold }
+  if is_pushing_in(outlook, job) {
+    return if job.needs_two() { meant } else { :fold_arms }
+  }
+
+  if is_second_guessing(outlook, job) { :fold_arms } else { :hold }
+}
+
+fn reply_to_accusation(outlook: Outlook) -> Reply {
+  is_their_fault = outlook.trouble is some(trouble) and trouble.blame is :themselves(_)
+  if is_their_fault and outlook.mood.can_be_cornered() { :own_up } else { :leave(:air) }
+}
+
+fn when_left_alone(outlook: Outlook) -> Reply {
+  meant = intent(outlook)
+  if meant == :look_away and outlook.trouble is some(trouble) {
+    return :work(:work_around(trouble.culprit))
+  }
+
+  if meant is :hold | :own_up | :glare { :watch } else { meant }
+}
