@@ -27,7 +27,7 @@ pub fn Page.choice_for(self, way: Way) -> Choice {
 }
 
 // The phone rings when `phone_rings_at` is the next part to fit.
-pub data Booklet { pages: [Page; 11], phone_rings_at: Part }
+pub data Booklet { pages: [Page; 11], phone_rings_at: Part? }
 
 pub fn Booklet.page(self, part: Part) -> Page { @pages[Int(part)] }
 

@@ -2,7 +2,7 @@
 pub fn booklet_with(
   misread: [Part] = [],
   torn: [Part] = [],
-  phone_rings_at: Part = :base,
+  phone_rings_at: Part? = none,
 ) -> Booklet {
   var pages = [Page {}; 11]
   for part in misread { pages[Int(part)].partners_reading = :reversed }

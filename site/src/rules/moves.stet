@@ -1,4 +1,5 @@
 // What each of the two can do in a turn, and the record that a turn leaves.
+import ./mood { Feeling }
 import ./parts { Part }
 import ./teamwork { Effort, Job, Outcome }
 import ./wardrobe { Wardrobe, Way }
@@ -60,6 +61,7 @@ pub data Frame {
   wardrobe: Wardrobe,
   minute: Int = 0,
   warmth: Int = 0,
+  feelings: List<Feeling> = [],
 }
 
 pub fn Frame.partner_saw(self) -> Bool { @theirs is not :away(_) }

@@ -1,0 +1,182 @@
+// One evening, from the unopened box to bedtime. `play` is the only way to change it.
+import ./blame { Blame, blame_for }
+import ./booklet { Booklet }
+import ./clock { midnight, minutes_taken }
+import ./mood { Feeling, Mood }
+import ./moves { Frame, Move, Reply }
+import ./partner { Outlook, Trouble, intent, reply }
+import ./parts { Part, holds_in }
+import ./reactions { on_noticing, on_tea, reactions }
+import ./situation { Situation }
+import ./teamwork { Job, Outcome, both_choose, carry_out }
+import ./wardrobe { Wardrobe, Way }
+
+pub type Evening {
+  pub readonly booklet: Booklet,
+  pub readonly wardrobe: Wardrobe,
+  pub readonly frames: List<Frame>,
+  pub readonly minute: Int,
+  pub readonly situation: Situation,
+}
+
+pub fn Evening.new(booklet: Booklet, mood: Mood) -> Evening {
+  Evening { booklet, wardrobe: Wardrobe(), frames: [], minute: 0, situation: Situation { mood } }
+}
+
+pub fn Evening.is_over(self) -> Bool {
+  @wardrobe.next_part() is none or @minute >= midnight or @frames.last()?.yours == :go_to_bed
+}
+
+pub fn Evening.is_partner_here(self) -> Bool { @situation.outing is none }
+
+pub fn Evening.blame(self, part: Part) -> Blame { blame_for(part, @frames) }
+
+// Whether there's still a choice to make about which way round this part goes.
+pub fn Evening.is_in_doubt(self, part: Part) -> Bool {
+  part.is_reversible() and not @situation.learned.has(part)
+}
+
+pub fn Evening.is_torn(self, part: Part) -> Bool {
+  @booklet.page(part).is_torn and @is_in_doubt(part) and not @situation.mended_pages.has(part)
+}
+
+pub fn Evening.cups_you_made(self) -> Int { @frames.count(frame => frame.yours == :make_tea) }
+
+pub fn Evening.cups_they_made(self) -> Int { @frames.count(frame => frame.theirs == :leave(:tea)) }
+
+pub fn Evening.trouble(self) -> Trouble? {
+  snag = try @situation.snag
+  Trouble {
+    culprit: snag.culprit,
+    first_off: @wardrobe.holding_in(snag.culprit).first() else snag.culprit,
+    blame: @blame(snag.culprit),
+    is_owned: snag.owner is not none,
+    turns_waited: snag.turns_waited,
+  }
+}
+
+fn Evening.outlook(self, next: Part) -> Outlook {
+  own_reading = if @is_in_doubt(next) { @booklet.page(next).partners_reading } else { :as_printed }
+  reading = @situation.persuaded.get(next) else own_reading
+  Outlook {
+    mood: @situation.mood,
+    next,
+    reading,
+    is_persuaded: reading != own_reading,
+    is_their_turn: @situation.is_their_turn,
+    is_short_of_screws: @wardrobe.in_dish < next.screws,
+    trouble: @trouble(),
+    own_work: Part.all.filter(part => @blame(part) is :themselves(_)),
+  }
+}
+
+// What your partner means to do this turn.
+pub fn Evening.partners_intent(self) -> Reply {
+  if @situation.outing is some(outing) { return :away(outing.errand) }
+  intent(@outlook(@wardrobe.next_part() else return :watch))
+}
+
+pub fn Evening.allows(self, move: Move) -> Bool {
+  if @is_over() { return false }
+  next = @wardrobe.next_part() else return false
+  can_ask = @is_partner_here() and @situation.snag is none
+  match move {
+    :work(job) => @allows_job(job, next)
+    :hold | :go_to_bed => true
+    :point(_) => can_ask and @is_in_doubt(next)
+    :ask_for_page => can_ask and @is_torn(next)
+    :accuse | :own_up => @is_partner_here() and @situation.snag is some(snag) and snag.owner is none
+    :make_tea => @is_partner_here()
+    :offer_mug => @is_partner_here() and @cups_you_made() > @cups_they_made()
+  }
+}
+
+fn Evening.allows_job(self, job: Job, next: Part) -> Bool {
+  match job {
+    :fit(part, way) => part == next
+      and @situation.snag is none
+      and @wardrobe.is_ready_for(part)
+      and (way == :as_printed or @is_in_doubt(part))
+    :take_off(part) => @wardrobe.can_take_off(part)
+    :work_around(part) => @situation.snag?.culprit == part
+    :search => @wardrobe.under_sofa > 0
+  }
+}
+
+// Plays one turn. Returns false, and changes nothing, if the move isn't allowed.
+pub fn Evening.play(edit self, yours: Move) -> Bool {
+  claim result == old @allows(yours)
+  claim if not result { identical(self, old self) }
+
+  // The turn is added to the record, which shows the real wardrobe and is never rewritten.
+  claim if result {
+    @frames.size == old @frames.size + 1 and @frames[..old @frames.size] == old @frames
+  }
+
+  claim if result {
+    @frames.last() is some(frame) and frame.yours == yours and frame.wardrobe == @wardrobe
+  }
+
+  // The record has your partner as seeing the turn just when they were in the room for it.
+  claim if result { @frames.last()?.partner_saw() == old @is_partner_here() }
+
+  // A part stays on for as long as anything holds it in.
+  claim every part: Part {
+    every outer: Part {
+      if old @wardrobe.has(outer) and holds_in(outer, part) { @wardrobe.has(part) }
+    }
+  }
+
+  // A heavy part moves only when both choose to move it, and so never while your partner is out.
+  claim every part: Part {
+    if part.is_heavy and @wardrobe.has(part) != old @wardrobe.has(part) {
+      old @is_partner_here()
+        and @frames.last() is some(frame)
+        and both_choose(part, yours.effort(), frame.theirs.effort())
+    }
+  }
+
+  if not @allows(yours) { return false }
+  next = @wardrobe.next_part() else panic("an evening that isn't over has a part to fit")
+  outlook = @outlook(next)
+  theirs = if @situation.outing is some(outing) {
+    :away(outing.errand)
+  } else {
+    reply(outlook, yours)
+  }
+
+  outcome = carry_out(edit @wardrobe, yours.effort(), theirs.effort())
+  @minute += minutes_taken(yours, outcome)
+
+  var frame = Frame { yours, theirs, outcome, wardrobe: @wardrobe, minute: @minute }
+  (situation, feelings) = @aftermath(outlook, frame)
+  frame.feelings = feelings
+  frame.warmth = situation.mood.warmth
+  @situation = situation
+  @frames.push(frame)
+  true
+}
+
+// The situation that a turn leaves behind, and what your partner felt on the way there.
+fn Evening.aftermath(self, outlook: Outlook, frame: Frame) -> (Situation, List<Feeling>) {
+  var situation = @situation
+  var felt = if frame.partner_saw() { @feelings_about(outlook, frame) } else { [] }
+  if situation.pass_outing() is some(feeling) { felt.push(feeling) }
+  situation.follow_exchange(outlook.next, frame.yours, frame.theirs)
+  situation.follow_outcome(frame.outcome, @wardrobe)
+  if situation.notice_snag() is some(culprit) { felt.push(on_noticing(@blame(culprit))) }
+
+  for feeling in felt { situation.mood.feel(feeling) }
+  is_phone_due = @wardrobe.next_part() is some(next) and @booklet.phone_rings_at == next
+  situation.maybe_leave(felt, is_phone_due)
+  (situation, felt)
+}
+
+fn Evening.feelings_about(self, outlook: Outlook, frame: Frame) -> List<Feeling> {
+  var felt = reactions(outlook, frame.yours, frame.theirs, frame.outcome)
+  if frame.yours == :make_tea and on_tea(@cups_you_made()) is some(feeling) { felt.push(feeling) }
+
+  has_found_keepsake = @frames.any(earlier => earlier.feelings.has(:keepsake))
+  if frame.outcome is :found_screws(_, _) and not has_found_keepsake { felt.push(:keepsake) }
+  felt
+}

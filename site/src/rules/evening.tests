@@ -1,0 +1,140 @@
+import ./booklet { booklet_with, print_booklet }
+import ./mood { Quarrel }
+
+const usual_mood = Mood { warmth: 4, pride: 6 }
+
+pub fn fit(part: Part, way: Way = :as_printed) -> Move { :work(:fit(part, way)) }
+
+pub fn take_off(part: Part) -> Move { :work(:take_off(part)) }
+
+pub fn after(booklet: Booklet, moves: [Move], mood: Mood = usual_mood) -> Evening {
+  var evening = Evening(booklet, mood)
+  play_all(edit evening, moves)
+  evening
+}
+
+pub fn play_all(edit evening: Evening, moves: [Move]) {
+  for move in moves { expect evening.play(move) }
+}
+
+// Takes turns as far as the top, which is the fifth part.
+pub fn up_to_top() -> List<Move> { [fit(:base), :hold, fit(:right_side), :hold, fit(:top)] }
+
+pub fn back_onward() -> List<Move> {
+  [:hold, fit(:drawer), :hold, fit(:left_door), :hold, fit(:knobs)]
+}
+
+test "two people who read it right and take turns finish at a quarter past ten" {
+  evening = after(booklet_with(), up_to_top() + back_onward())
+  expect evening.is_over() and evening.minute == 135
+  expect evening.wardrobe.screws_in_use() == 43
+  expect evening.situation.mood == Mood { warmth: 6, pride: 3 }
+  expect not evening.allows(:hold)
+}
+
+test "their misreading surfaces at the top, and owning it undoes the shelf as well" {
+  var evening = after(booklet_with(misread: [:left_side]), up_to_top())
+  expect evening.frames.last()?.outcome == :snagged(:top, :you)
+  expect evening.blame(:left_side) == :themselves(1)
+  expect evening.partners_intent() == :look_away
+  expect not evening.allows(fit(:top)) and not evening.allows(take_off(:left_side))
+
+  play_all(edit evening, [:hold, :hold])
+  expect evening.situation.mood == Mood { warmth: 7, pride: 5 }
+  expect evening.partners_intent() == :own_up
+  play_all(edit evening, [:hold, :hold, :hold])
+  expect Part.all.filter(part => evening.wardrobe.has(part)) == [:base, :right_side]
+  expect not evening.allows(fit(:left_side, :reversed))
+}
+
+test "left alone with their mistake, they pocket two screws" {
+  evening = after(booklet_with(misread: [:left_side]), up_to_top() + [:make_tea])
+  expect evening.wardrobe.in_pocket(:partner) == 2
+  expect evening.situation.snag is none and evening.allows(fit(:top))
+}
+
+test "if they give way to your pointing and it's wrong, they blame you" {
+  moves: List<Move> = [fit(:base), :point(:reversed), :hold, fit(:right_side), :hold, fit(:top)]
+  evening = after(booklet_with(), moves, mood: Mood { warmth: 6, pride: 2 })
+  expect evening.blame(:left_side) == :you(2)
+  expect evening.frames.last()?.feelings == [:let_down]
+}
+
+test "they take the blame for a shelf that you turned round during their phone call" {
+  var evening = after(booklet_with(phone_rings_at: :back), up_to_top())
+  expect evening.partners_intent() == :away(:phone)
+  play_all(edit evening, [take_off(:shelf), fit(:shelf, :reversed), :hold, fit(:drawer), :hold])
+  expect evening.situation.snag?.culprit == :shelf
+  expect evening.wardrobe.fitting(:shelf)?.by == :you
+  expect evening.blame(:shelf) == :themselves(3)
+}
+
+test "a snag that comes and goes while they're out costs nothing, and one that stays is noticed" {
+  moves = [fit(:base, :reversed)] + up_to_top()[1..] + [fit(:back)]
+  hidden = after(booklet_with(phone_rings_at: :back), moves + [:work(:work_around(:base))])
+  expect hidden.is_partner_here() and hidden.situation.mood.warmth == 5
+  found = after(booklet_with(phone_rings_at: :back), moves + [:hold])
+  expect found.is_partner_here() and found.situation.mood.warmth == 3
+}
+
+test "a torn page is mended by asking, once they're warm enough" {
+  var evening = after(booklet_with(torn: [:right_side]), [fit(:base), :hold, :ask_for_page])
+  expect evening.is_torn(:right_side)
+  play_all(edit evening, [:make_tea, :ask_for_page])
+  expect not evening.is_torn(:right_side)
+}
+
+test "only the first two cups help, and each can be returned once" {
+  var evening = after(booklet_with(), [:make_tea, :make_tea, :make_tea])
+  expect evening.situation.mood == Mood { warmth: 7, pride: 5 }
+  evening = after(booklet_with(), [:make_tea, :offer_mug, :hold, :hold])
+  expect evening.situation.mood.warmth == 7 and not evening.allows(:offer_mug)
+}
+
+test "they walk out when the last of their warmth goes, and nothing heavy moves without them" {
+  mood = Mood { warmth: 1, pride: 8 }
+  var evening = after(booklet_with(), [fit(:base), :hold, :hold, fit(:right_side)], mood: mood)
+  play_all(edit evening, List.filled(3, Move.point(:reversed)))
+  expect evening.partners_intent() == :away(:air)
+  expect evening.play(take_off(:left_side)) and evening.wardrobe.has(:left_side)
+}
+
+test "the evening ends at midnight, or when you go to bed" {
+  expect not after(booklet_with(), List.filled(15, Move.make_tea)).is_over()
+  expect after(booklet_with(), List.filled(16, Move.make_tea)).is_over()
+  expect after(booklet_with(), [:go_to_bed]).is_over()
+}
+
+// Every move that's allowed, other than going to bed.
+pub fn allowed_moves(evening: Evening) -> List<Move> {
+  var moves: List<Move> = [
+    :hold, :ask_for_page, :accuse, :own_up, :make_tea, :offer_mug, :work(:search),
+  ]
+  for way in Way.all {
+    moves.push(:point(way))
+    moves.extend(Part.all.map(part => fit(part, way)))
+  }
+
+  moves.extend(Part.all.flat_map(part => [take_off(part), :work(:work_around(part))]))
+  moves.filter(move => evening.allows(move))
+}
+
+test "whatever is played, the loose screws are just those that the missing parts need" (
+  seed: Int,
+  quarrel: Quarrel,
+  picks: [u8; 48],
+) {
+  var evening = Evening(print_booklet(seed), quarrel.mood)
+  for pick in picks {
+    if evening.is_over() { break }
+    moves = allowed_moves(evening)
+    progress = moves.filter(move => move is :hold | :work(:fit(_, _)))
+    choices = if pick % 3 == 0 { moves } else { progress }
+    expect evening.play(choices[Int(pick) / 3 % choices.size])
+
+    needed = Part.all.sum(part => if evening.wardrobe.has(part) { 0 } else { part.screws })
+    expect evening.wardrobe.in_dish + evening.wardrobe.under_sofa == needed
+  }
+
+  expect evening.is_over()
+}

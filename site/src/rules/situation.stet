@@ -1,0 +1,94 @@
+// All that carries over from turn to turn, apart from the wardrobe and the record of the evening.
+import ./mood { Feeling, Mood }
+import ./moves { Errand, Move, Reply }
+import ./parts { Part }
+import ./teamwork { Outcome }
+import ./wardrobe { Person, Wardrobe, Way }
+
+const turns_per_outing = 2
+
+pub data Outing { errand: Errand, turns_left: Int = turns_per_outing }
+
+// `blocked` won't go on, because `culprit` is the wrong way round.
+pub data Snag {
+  blocked: Part,
+  culprit: Part,
+  owner: Person? = none,
+  is_noticed: Bool = false,
+  turns_waited: Int = 0,
+}
+
+pub data Situation {
+  mood: Mood,
+  outing: Outing? = none,
+  snag: Snag? = none,
+  is_their_turn: Bool = false,
+  has_phone_rung: Bool = false,
+  persuaded: Map<Part, Way> = Map(),
+  mended_pages: Set<Part> = Set(),  // Torn pages whose halves have been put together.
+  learned: Set<Part> = Set(),  // Parts that have snagged, so that there's no doubt how they go.
+}
+
+// Remembers what was agreed in a turn, and whose turn is next. `part` was the next one to fit.
+pub fn Situation.follow_exchange(edit self, part: Part, yours: Move, theirs: Reply) {
+  match (yours, theirs) {
+    (:point(way), :give_way) => @persuaded[part] = way
+    (_, :share_page) => @mended_pages.add(part)
+    (:hold, :hold) => @is_their_turn = true
+    (_, :leave(errand)) => @outing = Outing { errand }
+    else => {}
+  }
+
+  if edit @snag is some(snag) {
+    if theirs is not :away(_) { snag.turns_waited += 1 }
+    if yours == :own_up { snag.owner = :you }
+    if theirs == :own_up { snag.owner = :partner }
+  }
+}
+
+pub fn Situation.follow_outcome(edit self, outcome: Outcome, wardrobe: Wardrobe) {
+  if outcome is :fitted(_, _, by) { @is_their_turn = by == :you }
+  if @snag is some(snag) and not wardrobe.is_misfitted(snag.culprit) { @snag = none }
+  if outcome is :snagged(blocked, _) and wardrobe.obstacle(blocked) is some(culprit) {
+    @snag = Snag { blocked, culprit }
+    @learned.add(culprit)
+    _ = @persuaded.swap_remove(culprit)
+  }
+}
+
+// Counts a turn of their outing. If that brings them back, returns what it has done for them.
+pub fn Situation.pass_outing(edit self) -> Feeling? {
+  outing = try copy @outing
+  if outing.turns_left > 1 {
+    @outing = Outing { ..outing, turns_left: outing.turns_left - 1 }
+    return none
+  }
+
+  @outing = none
+  match outing.errand {
+    :phone => none
+    :tea => :returned_tea
+    :air => :cooled_off
+  }
+}
+
+// If they've just laid eyes on a snag, returns the part that's causing it.
+pub fn Situation.notice_snag(edit self) -> Part? {
+  if @outing is none and edit @snag is some(snag) and not snag.is_noticed {
+    snag.is_noticed = true
+    return snag.culprit
+  }
+
+  none
+}
+
+// They walk out if they've been hurt and have no warmth left. Otherwise the phone may ring.
+pub fn Situation.maybe_leave(edit self, felt: [Feeling], is_phone_due: Bool) {
+  if @outing is not none { return }
+  if @mood.warmth == 0 and felt.any(feeling => feeling.warmth < 0) {
+    @outing = Outing { errand: :air }
+  } else if is_phone_due and not @has_phone_rung and @snag is none {
+    @outing = Outing { errand: :phone }
+    @has_phone_rung = true
+  }
+}
