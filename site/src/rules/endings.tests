@@ -1,0 +1,58 @@
+import ./booklet { booklet_with, print_booklet }
+import ./evening { after, back_onward, fit, up_to_top }
+import ./mood { Mood, Quarrel }
+import ./moves { Move }
+
+// Each of these ways to spend an evening leaves the warmth two higher than it began.
+fn ending_with(build: Build, warmth: Int) -> Ending {
+  mood = Mood { warmth: warmth - 2, pride: 10 }
+  ending_of(match build {
+    :straight => after(booklet_with(), up_to_top() + back_onward(), mood: mood)
+    :unfinished => after(booklet_with(), [:make_tea, :go_to_bed], mood: mood)
+    :crooked => {
+      rest: List<Move> = [:work(:work_around(:left_side)), :hold, :hold, fit(:back), :hold]
+      last: List<Move> = [fit(:rail), :hold, fit(:right_door), :hold]
+      after(booklet_with(misread: [:left_side]), up_to_top() + rest + last, mood: Mood {
+        ..mood,
+        warmth: warmth - 4,
+      })
+    }
+  })
+}
+
+test "the ending follows from the wardrobe and the warmth" {
+  expect [4, 7, 8].map(warmth => ending_with(:straight, warmth)) == [:decent, :decent, :sorry]
+  expect [7, 8].map(warmth => ending_with(:crooked, warmth)) == [:enough, :ours]
+  expect [3, 4, 8].map(warmth => ending_with(:unfinished, warmth))
+    == [:firewood, :almost, :tomorrow]
+}
+
+// Someone who makes tea early, reads every page right and takes turns. Being corrected costs
+// warmth, so they only point out the mistakes that would be slow to undo.
+fn thoughtful_move(evening: Evening, next: Part) -> Move {
+  meant = evening.partners_intent()
+  if evening.trouble() is some(trouble) {
+    return if meant is :work(:work_around(_)) and not trouble.is_owned { :accuse } else { :hold }
+  }
+
+  if evening.cups_you_made() < 2 and evening.allows(:make_tea) { return :make_tea }
+  if meant is :work(:fit(_, :reversed)) and next.is_heavy and evening.situation.mood.gives_way() {
+    return :point(:as_printed)
+  }
+
+  if meant == :hold and evening.allows(fit(next)) { fit(next) } else { :hold }
+}
+
+test "thoughtful play can reach the best ending after any quarrel" (quarrel: Quarrel) {
+  var endings = Set<Ending>()
+  for seed in 0..12 {
+    var evening = Evening(print_booklet(seed), quarrel.mood)
+    while not evening.is_over() and evening.wardrobe.next_part() is some(next) {
+      expect evening.play(thoughtful_move(evening, next))
+    }
+
+    endings.add(ending_of(evening))
+  }
+
+  expect endings.has(:sorry)
+}
