@@ -1,0 +1,28 @@
+.furniture { transition: transform 0.6s; }
+.part { --wood: var(--paper); }
+.part.by-you { --wood: var(--you-pale); }
+.part.by-partner { --wood: var(--partner-pale); }
+.part.culprit { --wood: var(--wrong-pale); }
+
+.face, .knob { fill: var(--wood); stroke: var(--ink); stroke-width: 2.2; }
+.face.side { fill: color-mix(in srgb, var(--wood) 90%, var(--ink)); }
+.face.upper { fill: color-mix(in srgb, var(--wood) 55%, var(--paper)); }
+.inlay { fill: none; stroke: var(--ink); stroke-width: 1; opacity: 0.45; }
+
+.ghost-part :is(.face, .knob) { fill: #ffffff66; stroke-width: 1.5; stroke-dasharray: 5 5; }
+.ghost-part .inlay { display: none; }
+
+.tape rect { fill: #c9975a; stroke: var(--ink); stroke-width: 1.4; }
+.cross circle { fill: var(--wrong); stroke: var(--paper); stroke-width: 3; }
+.cross path { stroke: var(--paper); stroke-width: 4; }
+
+/* On the stage, a part swings into place as it's fitted. */
+@media (prefers-reduced-motion: no-preference) {
+  :global(.stage) .part { animation: arrive 0.7s cubic-bezier(0.3, 1.3, 0.5, 1); }
+  :global(.stage) .by-you { --from: -70px; }
+  :global(.stage) .by-partner { --from: 70px; }
+}
+
+@keyframes arrive {
+  from { translate: var(--from) -30px; opacity: 0; }
+}

@@ -1,0 +1,91 @@
+// Draws the wardrobe as it stands. Each part is tinted for the person who fitted it.
+import ../rules/parts { Part }
+import ../rules/wardrobe { Wardrobe }
+import ./geometry { block_of, landmark, painting_order }
+
+// Each workaround in the frame makes the whole wardrobe lean by this many degrees more.
+const lean_per_workaround = 2
+
+fn is_loose(wardrobe: Wardrobe, part: Part) -> Bool {
+  wardrobe.fitting(part)?.loosened_by is not none
+}
+
+fn lean(wardrobe: Wardrobe) -> Int {
+  frame: List<Part> = [:base, :left_side, :right_side, :back]
+  lean_per_workaround * frame.count(part => is_loose(wardrobe, part))
+}
+
+// How far a part hangs out of true, in degrees, because of a workaround in it or behind it.
+fn tilt(wardrobe: Wardrobe, part: Part) -> Int {
+  match part {
+    :shelf | :rail if is_loose(wardrobe, :shelf) => 6
+    :top if is_loose(wardrobe, :top) or is_loose(wardrobe, :left_side) => -3
+    :drawer if is_loose(wardrobe, :drawer) or is_loose(wardrobe, :right_side) => 5
+    :left_door if is_loose(wardrobe, :top) or is_loose(wardrobe, :shelf) => -3
+    :right_door if is_loose(wardrobe, :back) => 4
+    else => 0
+  }
+}
+
+// `ghost` is drawn in dashes where it would go, and `culprit` is marked as a mistake. A mistake
+// that hasn't come to light looks like any other part.
+pub view Furniture(wardrobe: Wardrobe, ghost: Part? = none, culprit: Part? = none) {
+  <g class="furniture" transform="skewX({-lean(wardrobe)})">
+    for part in painting_order {
+      if wardrobe.fitting(part) is some(fitting) {
+        <g class="part part-{part.name} by-{fitting.by.name}" class.culprit={culprit == part}>
+          <Piece part={part} degrees={tilt(wardrobe, part)}/>
+        </g>
+      }
+    }
+    if ghost is some(part) and not wardrobe.has(part) {
+      <g class="ghost-part ghost-{part.name}"><Piece part={part}/></g>
+    }
+    for part in Part.all {
+      if is_loose(wardrobe, part) {
+        <Tape part={part} is_closed={wardrobe.has(:right_door)}/>
+      }
+    }
+    if culprit is some(part) { <Cross part={part}/> }
+  </g>
+}
+
+view Piece(part: Part, degrees: Int = 0) {
+  (x, y) = landmark(part)
+  faces = block_of(part).faces()
+
+  <g transform="rotate({degrees} {x} {y})">
+    if part == :knobs {
+      <circle class="knob" cx="61" cy="-150" r="5"/>
+      <circle class="knob" cx="85" cy="-150" r="5"/>
+      <circle class="knob" cx="73" cy="-40" r="5"/>
+    } else {
+      <polygon class="face side" points={faces.side}/>
+      <polygon class="face upper" points={faces.top}/>
+      <polygon class="face front" points={faces.front}/>
+    }
+    if part is :left_door | :right_door {
+      <rect class="inlay" x={block_of(part).x + 8} y="-247" width="52" height="170" rx="2"/>
+    }
+  </g>
+}
+
+// Tape on the back would be behind the doors, so once they're on it's shown wrapping round the
+// side.
+view Tape(part: Part, is_closed: Bool) {
+  (x, y) = if part == :back and is_closed { (186, -210) } else { landmark(part) }
+
+  <g class="tape" transform="translate({x} {y})">
+    <rect x="-19" y="-5" width="38" height="10" transform="rotate(32)"/>
+    <rect x="-19" y="-5" width="38" height="10" transform="rotate(-40)"/>
+  </g>
+}
+
+view Cross(part: Part) {
+  (x, y) = landmark(part)
+
+  <g class="cross" transform="translate({x} {y})">
+    <circle r="17"/>
+    <path d="M-7,-7 7,7 M7,-7 -7,7"/>
+  </g>
+}
