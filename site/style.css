@@ -17,12 +17,13 @@
   --partner-pale: #fdf0bd;
   --wrong: #cc3425;
   --wrong-pale: #f9c4ba;
+  --tape: #c9975a;
   --radius: 6px;
   --font-sans: "Noto Sans", Verdana, "DejaVu Sans", sans-serif;
   --font-heading: var(--font-sans);
   --font-size: 15px;
 }
 
-body { background: var(--floor); color: var(--ink); }
+html, body { background: var(--floor); color: var(--ink); }
 
 .drawing { display: block; width: 100%; height: auto; stroke-linecap: round; stroke-linejoin: round; }

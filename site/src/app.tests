@@ -11,3 +11,11 @@ test "each part is drawn in the color of whoever fitted it" {
   expect tab.count(css(".part-base.by-you")) == 1
   expect tab.count(css(".part-left_side.by-partner")) == 1
 }
+
+test "the partner is drawn about to do what they intend" {
+  tab = open_tab("/")
+  expect tab.count(css(".partner .pose-holding")) == 1
+  tab.click("Fit it")
+  expect tab.count(css(".partner .pose-fixing")) == 1
+  expect tab.count(css(".partner .bubble .plate")) == 1
+}

@@ -152,6 +152,7 @@ pub fn Evening.play(edit self, yours: Move) -> Bool {
   (situation, feelings) = @aftermath(outlook, frame)
   frame.feelings = feelings
   frame.warmth = situation.mood.warmth
+  frame.culprit = situation.snag?.culprit
   @situation = situation
   @frames.push(frame)
   true

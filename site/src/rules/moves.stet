@@ -62,6 +62,7 @@ pub data Frame {
   minute: Int = 0,
   warmth: Int = 0,
   feelings: List<Feeling> = [],
+  culprit: Part? = none,  // A mistake that has come to light, and hasn't been dealt with.
 }
 
 pub fn Frame.partner_saw(self) -> Bool { @theirs is not :away(_) }

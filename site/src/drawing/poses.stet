@@ -1,0 +1,40 @@
+// How the two figures can stand. A figure faces right, with the origin between its feet.
+
+pub type Prop = nothing | allen_key | tape | finger | mug | page | phone
+
+pub data Arm { elbow_x: Int, elbow_y: Int, hand_x: Int, hand_y: Int }
+
+fn arm(elbow_x: Int, elbow_y: Int, hand_x: Int, hand_y: Int) -> Arm {
+  Arm { elbow_x, elbow_y, hand_x, hand_y }
+}
+
+pub fn Arm.path(self) -> Text { "M0,-138 Q{@elbow_x},{@elbow_y} {@hand_x},{@hand_y}" }
+
+// `lean` bends the body at the hips, and `bow` tips the head. Both are in degrees.
+pub table Pose | lean: Int | bow: Int | near: Arm                 | far: Arm                 | prop: Prop {
+  standing     | 0         | 0        | arm(-12, -112, -4, -84)   | arm(22, -114, 27, -86)   | :nothing
+  holding      | 4         | -4       | arm(24, -112, 56, -128)   | arm(30, -146, 54, -168)  | :nothing
+  fixing       | 7         | 6        | arm(14, -100, 48, -116)   | arm(30, -142, 52, -156)  | :allen_key
+  stooping     | 48        | -10      | arm(24, -118, 56, -132)   | arm(30, -146, 54, -160)  | :allen_key
+  taping       | 7         | -8       | arm(14, -100, 46, -118)   | arm(30, -142, 52, -156)  | :tape
+  straining    | -15       | -8       | arm(34, -118, 70, -104)   | arm(38, -134, 72, -124)  | :nothing
+  searching    | 74        | -20      | arm(30, -130, 62, -146)   | arm(30, -150, 56, -172)  | :nothing
+  pointing     | 2         | 0        | arm(32, -134, 62, -148)   | arm(-50, -116, -22, -92) | :finger
+  showing      | 2         | 8        | arm(8, -96, 42, -116)     | arm(36, -124, 58, -140)  | :page
+  folded       | -4        | -12      | arm(-22, -92, 24, -114)   | arm(50, -104, 4, -112)   | :nothing
+  akimbo       | 3         | 6        | arm(-58, -116, -18, -90)  | arm(58, -116, 22, -90)   | :nothing
+  confessing   | 5         | 20       | arm(-14, -92, 14, -118)   | arm(52, -136, 50, -186)  | :nothing
+  puzzled      | -2        | -8       | arm(-54, -166, -20, -198) | arm(20, -100, 50, -112)  | :nothing
+  innocent     | -5        | -20      | arm(-30, -114, -26, -88)  | arm(-20, -114, -28, -92) | :nothing
+  offering     | 0         | 4        | arm(12, -100, 46, -120)   | arm(22, -114, 27, -86)   | :mug
+  phoning      | -2        | -6       | arm(30, -112, 0, -164)    | arm(-50, -116, -22, -92) | :phone
+  cheering     | -3        | -10      | arm(-44, -146, -46, -196) | arm(46, -146, 54, -194)  | :nothing
+}
+
+pub table Face | mouth: Str           | brow: Str {
+  happy        | "M6,9 Q13,17 20,10"  | "M7,-13 Q12,-16 16,-13"
+  blank        | "M9,12 Q14,12 19,12" | "M7,-12 Q12,-13 16,-12"
+  glum         | "M8,15 Q14,9 20,14"  | "M6,-10 Q11,-12 16,-15"
+  cross        | "M8,15 Q14,9 20,14"  | "M6,-15 Q12,-12 17,-9"
+  worried      | "M8,13 Q13,10 19,13" | "M6,-11 Q11,-14 16,-17"
+}

@@ -1,0 +1,82 @@
+// Draws a tableau, in a space that's 720 wide and 440 high.
+import icons { Icon }
+import ../rules/mood { highest_level }
+import ../rules/wardrobe { Person }
+import ./figure { Figure }
+import ./furniture { Furniture }
+import ./plate { Plate }
+import ./poses { Face }
+import ./staging { Actor, Sign, Tableau, Thought }
+
+pub view Scene(tableau: Tableau) {
+  <g transform="translate(270 400)">
+    <Furniture wardrobe={tableau.wardrobe} ghost={tableau.ghost} culprit={tableau.culprit}/>
+  </g>
+  <Player person={:you} actor={tableau.you} warmth={tableau.warmth}/>
+  <Player person={:partner} actor={tableau.partner} warmth={tableau.warmth}/>
+}
+
+// Where someone's feet are. The colder the evening, the further apart the two of them stand.
+fn position(person: Person, actor: Actor, warmth: Int) -> (Int, Int) {
+  chill = (highest_level - warmth) * 6
+  match (person, actor.spot) {
+    (:you, :at_wardrobe) => (204, 408)
+    (:you, :apart) => (204 - chill, 408)
+    (:you, :out_of_room) => (66, 338)
+    (:partner, :at_wardrobe) => (520, 404)
+    (:partner, :apart) => (520 + chill, 404)
+    (:partner, :out_of_room) => (654, 338)
+  }
+}
+
+table face_at(warmth: Int) -> Face {
+  0..=3 => :glum
+  4..=6 => :blank
+  else  => :happy
+}
+
+view Player(person: Person, actor: Actor, warmth: Int) {
+  (x, y) = position(person, actor, warmth)
+  is_out = actor.spot == :out_of_room
+  faces_right = (person == :you) != actor.has_back_turned
+
+  <g class="player {person.name}" class.out={is_out} style.translate="{x}px {y}px">
+    <g transform="scale({if faces_right { 1 } else { -1 }} 1)">
+      <Figure person={person} pose={actor.pose} face={actor.face else face_at(warmth)}/>
+    </g>
+    if actor.thought is some(thought) { <Bubble thought={thought}/> }
+  </g>
+}
+
+view Bubble(thought: Thought) {
+  <g class="bubble" transform="translate(0 -276)">
+    <circle class="cloud" cx="0" cy="52" r="4"/>
+    <rect class="cloud" x="-42" y="-38" width="84" height="78" rx="30"/>
+    match thought {
+      :sign(sign) => <g class="sign sign-{sign.name}" transform="translate(-24 -23) scale(2)">
+        <Icon name={icon_for(sign)} width="24" height="24"/>
+      </g>
+      :way(part, choice) => {
+        <g transform="translate(-11 1) scale(0.54)"><Plate part={part} choice={choice}/></g>
+        <text class="letter" x="24" y="9">{choice.letter}</text>
+      }
+    }
+  </g>
+}
+
+pub table icon_for(sign: Sign) -> icons.Drawing {
+  :hand    => icons.hand
+  :yes     => icons.check
+  :no      => icons.x
+  :storm   => icons.cloud_lightning
+  :finger  => icons.pointer
+  :whistle => icons.music
+  :sorry   => icons.heart_handshake
+  :tape    => icons.bandage
+  :undo    => icons.rotate_ccw
+  :search  => icons.sofa
+  :page    => icons.book_open
+  :mug     => icons.coffee
+  :puzzle  => icons.circle_question_mark
+  :moon    => icons.moon
+}
