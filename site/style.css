@@ -27,3 +27,6 @@
 html, body { background: var(--floor); color: var(--ink); }
 
 .drawing { display: block; width: 100%; height: auto; stroke-linecap: round; stroke-linejoin: round; }
+
+/* A piece of paper, lying on the floor. */
+.sheet { padding: 0.9rem 1rem; border: 2px solid var(--ink); border-radius: 10px; background: var(--paper); }

@@ -6,7 +6,7 @@ pub view Figure(person: Person, pose: Pose, face: Face) {
   <g class="figure figure-{person.name} pose-{pose.name}">
     <Leg path="M9,-82 Q13,-44 12,-7 L24,-7"/>
     <Leg path="M-9,-82 Q-11,-44 -13,-7 L-1,-7"/>
-    <circle class="skin" cy="-86" r="19"/>
+    if pose.lean > 30 { <circle class="skin" cy="-86" r="19"/> }
     <g class="upper" style.rotate="{pose.lean}deg">
       <Limb arm={pose.far}/>
       <path

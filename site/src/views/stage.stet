@@ -1,0 +1,49 @@
+// The room, with a caption for the last turn.
+import ../drawing/room { Clutter, Room }
+import ../drawing/scene { Scene }
+import ../drawing/staging { tableau_now, tableau_of }
+import ../game
+import ../rules/mood { Feeling }
+import ../words { caption, forecast }
+
+pub view Stage() {
+  live last = game.evening.frames.last()
+  live tableau = if game.is_acting and @last is some(frame) {
+    tableau_of(frame, game.evening.booklet)
+  } else {
+    tableau_now(game.evening)
+  }
+
+  <figure class="sheet room-sheet">
+    <svg
+      class="drawing stage"
+      viewBox="0 0 720 440"
+      role="img"
+      aria-label="The room. {forecast(game.evening)}"
+    >
+      <Room minute={game.evening.minute}/>
+      <Clutter
+        wardrobe={game.evening.wardrobe}
+        cups={game.evening.cups_you_made() + game.evening.cups_they_made()}
+      />
+      <Scene tableau={@tableau}/>
+    </svg>
+    <figcaption role="status">
+      if @last is some(frame) {
+        <p class="caption">{caption(frame, game.evening.booklet)}</p>
+        <ul class="feelings">
+          for i, feeling in frame.feelings key i { <li>{feeling_words(feeling)}</li> }
+        </ul>
+      } else {
+        <p class="caption">"You're in blue. Robin is in yellow. Nobody has spoken since dinner."</p>
+      }
+    </figcaption>
+  </figure>
+}
+
+fn feeling_words(feeling: Feeling) -> Text {
+  changes = [(feeling.warmth, "warmth"), (feeling.pride, "pride")]
+    .filter(((amount, _)) => amount != 0)
+    .map(((amount, name)) => "{name} {if amount > 0 { "+" } else { "−" }}{amount.abs()}")
+  "{changes.join(", ")}: {feeling.reason}"
+}
