@@ -30,3 +30,13 @@ html, body { background: var(--floor); color: var(--ink); }
 
 /* A piece of paper, lying on the floor. */
 .sheet { padding: 0.9rem 1rem; border: 2px solid var(--ink); border-radius: 10px; background: var(--paper); }
+
+main { max-width: 80rem; margin-inline: auto; padding: 0.7rem 1rem 3rem; }
+
+/* A step is headed as in the booklet, with a large number. */
+.step { display: flex; align-items: center; gap: 0.8rem; margin: 0; font-size: 1.15rem; line-height: 1.2; }
+.step small { display: block; margin-top: 0.15rem; color: var(--muted-foreground); font-size: 0.82rem; font-weight: 400; letter-spacing: 0; }
+.step-number { font-size: 2.8rem; font-weight: 800; line-height: 1; }
+
+button.outlined { border: 2px solid var(--ink); background: var(--paper); color: var(--ink); }
+button.outlined:hover:enabled { background: var(--you-pale); }

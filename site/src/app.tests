@@ -1,31 +1,63 @@
-import test_tabs { css, open_tab, wait }
+import test_tabs { css, wait }
+import ./helpers { begin, click_all, text_of }
 
 with test_tabs
 
 test "each part is drawn in the color of whoever fitted it" {
-  tab = open_tab("/")
-  expect tab.count(css(".part")) == 0 and tab.count(css(".ghost-base")) == 1
-  tab.click("Fit it")
+  tab = begin()
+  expect tab.count(css(".stage .part")) == 0 and tab.count(css(".ghost-base")) == 1
+  tab.click("Fit way B")
   tab.click("Hold it steady")
-  expect tab.count(css(".part")) == 2
-  expect tab.count(css(".part-base.by-you")) == 1
-  expect tab.count(css(".part-left_side.by-partner")) == 1
+  expect tab.count(css(".stage .part")) == 2
+  expect tab.count(css(".stage .part-base.by-you")) == 1
+  expect tab.count(css(".stage .part-left_side.by-partner")) == 1
 }
 
 test "the stage acts out a turn, and then shows what the partner means to do next" {
-  tab = open_tab("/")
-  expect tab.count(css(".partner .pose-holding")) == 1
-  tab.click("Fit it")
+  tab = begin()
+  expect tab.count(css(".stage .partner .pose-holding")) == 1
+  tab.click("Fit way B")
   expect tab.count(css(".you .pose-stooping")) == 1
   wait(2s)
-  expect tab.count(css(".partner .pose-fixing")) == 1
-  expect tab.count(css(".partner .bubble .plate")) == 1
+  expect tab.count(css(".stage .partner .pose-fixing")) == 1
+  expect tab.count(css(".stage .partner .bubble .plate")) == 1
 }
 
 test "the pile of boards shrinks, and the caption gives the reason for a change of mood" {
-  tab = open_tab("/")
-  tab.click("Fit it")
+  tab = begin()
+  tab.click("Fit way B")
   tab.click("Hold it steady")
   expect tab.count(css(".plank")) == 9
   expect tab.texts(css(".feelings li")) == ["warmth +1: you took the weight"]
+}
+
+test "the diagram is drawn the printed way round, turned, and described to match" {
+  tab = begin()
+  expect tab.attribute(css(".detail"), "transform") == "translate(232 90) rotate(40) scale(1.15)"
+  expect tab.attribute(css(".detail .holes"), "transform") == "scale(-1 1)"
+  expect tab.attribute(css(".way:first-child .holes"), "transform") == "scale(1 1)"
+  expect tab.attribute(css(".way:last-child .holes"), "transform") == "scale(-1 1)"
+  expect tab.attribute(css(".diagram"), "aria-label")
+    == "The base takes 4 screws and one person. Its notch points to 1 o'clock, and its large hole is at 4 o'clock."
+
+  tab.click("Fit way B")
+  expect tab.attribute(css(".detail .holes"), "transform") == "scale(1 1)"
+  expect tab.count(css(".diagram .figure")) == 2
+}
+
+test "a torn page shows no holes until Robin shares the other half" {
+  tab = begin()
+  click_all(tab, ["Fit way B", "Hold it steady", "Point at the tear"])
+  expect text_of(tab, ".caption") == "You point at the tear. Robin's head shakes, very slightly."
+  expect tab.count(css(".detail .holes")) == 0
+  click_all(tab, ["Make tea", "Point at the tear"])
+  expect tab.count(css(".detail .holes")) == 1
+  expect not tab.is_visible("Point at the tear")
+}
+
+test "after tea, pointing at the diagram changes Robin's mind" {
+  tab = begin()
+  click_all(tab, ["Make tea", "Fit way B", "Point at A", "Hold it steady"])
+  expect text_of(tab, ".caption")
+    == "You hold it steady. Robin fits the left side, way A. That's the way you pointed."
 }

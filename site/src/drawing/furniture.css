@@ -2,6 +2,7 @@
 .part { --wood: var(--paper); }
 .part.by-you { --wood: var(--you-pale); }
 .part.by-partner { --wood: var(--partner-pale); }
+.part.highlight { --wood: #9b9993; }
 .part.culprit { --wood: var(--wrong-pale); }
 
 .face, .knob { fill: var(--wood); stroke: var(--ink); stroke-width: 2.2; }

@@ -29,11 +29,20 @@ fn tilt(wardrobe: Wardrobe, part: Part) -> Int {
 
 // `ghost` is drawn in dashes where it would go, and `culprit` is marked as a mistake. A mistake
 // that hasn't come to light looks like any other part.
-pub view Furniture(wardrobe: Wardrobe, ghost: Part? = none, culprit: Part? = none) {
+pub view Furniture(
+  wardrobe: Wardrobe,
+  ghost: Part? = none,
+  culprit: Part? = none,
+  highlight: Part? = none,
+) {
   <g class="furniture" transform="skewX({-lean(wardrobe)})">
     for part in painting_order {
       if wardrobe.fitting(part) is some(fitting) {
-        <g class="part part-{part.name} by-{fitting.by.name}" class.culprit={culprit == part}>
+        <g
+          class="part part-{part.name} by-{fitting.by.name}"
+          class.culprit={culprit == part}
+          class.highlight={highlight == part}
+        >
           <Piece part={part} degrees={tilt(wardrobe, part)}/>
         </g>
       }

@@ -1,0 +1,21 @@
+// Booklet 1 is the one that the page tests use. It has these pages:
+//
+//     Part        Printed  Robin reads  Torn
+//     base        B        B
+//     left side   A        B
+//     right side  B        A            yes
+//     shelf       B        A
+//     top         B        B
+//     back        B        B
+//     drawer      A        B            yes
+//
+// The phone rings when the back is next.
+import test_tabs { BrowserTab, css, open_tab }
+
+pub fn begin() -> BrowserTab { open_tab("/") }
+
+pub fn click_all(tab: BrowserTab, labels: [Str]) {
+  for label in labels { tab.click(label) }
+}
+
+pub fn text_of(tab: BrowserTab, selector: Str) -> Text { tab.texts(css(selector)).join(" | ") }

@@ -1,0 +1,76 @@
+// The moves that get a button of their own, apart from those on the booklet's page.
+import ./drawing/staging { Sign }
+import ./rules/clock { tea_minutes }
+import ./rules/evening { Evening }
+import ./rules/mood { warmth_to_make_tea, warmth_to_share }
+import ./rules/moves { Move }
+import ./rules/partner { Trouble }
+import ./rules/reactions { on_tea }
+
+pub data Offer { move: Move, key label: Text, hint: Text, sign: Sign }
+
+fn offer(move: Move, label: Str, hint: Str, sign: Sign) -> Offer {
+  Offer { move, label, hint, sign }
+}
+
+pub fn offers(evening: Evening) -> List<Offer> {
+  var all: List<Offer> = [holding(evening), tea(evening)]
+  if evening.trouble() is some(trouble) { all.append(remedies(evening, trouble)) }
+  all.extend([
+    offer(
+      :ask_for_page,
+      "Point at the tear",
+      "Robin shares the rest at {warmth_to_share} warmth",
+      :page,
+    ),
+    offer(
+      :offer_mug,
+      "Hold out your mug",
+      "Robin leaves to fill it at {warmth_to_make_tea} warmth",
+      :mug,
+    ),
+    offer(:work(:search), "Look under the sofa", "Get the lost screws back", :search),
+  ])
+  all.filter(it => evening.allows(it.move))
+}
+
+fn holding(evening: Evening) -> Offer {
+  (label, hint) = match evening.partners_intent() {
+    :work(:search) => ("Wait", "Let Robin look")
+    :work(_) | :follow(_, _) => ("Hold it steady", "Let Robin do it")
+    :hold => ("Wait", "Give Robin your turn")
+    :fold_arms => ("Wait", "Robin may thaw")
+    :look_away | :own_up => ("Wait", "Give Robin room")
+    :glare => ("Wait", "Admit nothing")
+    else => ("Wait", "Touch nothing")
+  }
+
+  offer(:hold, label, hint, :hand)
+}
+
+fn tea(evening: Evening) -> Offer {
+  is_wanted = on_tea(evening.cups_you_made()) is not none
+  hint = if is_wanted {
+    "{tea_minutes} minutes out of the room"
+  } else {
+    "Robin has had enough tea"
+  }
+
+  offer(:make_tea, "Make tea", hint, :mug)
+}
+
+fn remedies(evening: Evening, trouble: Trouble) -> List<Offer> {
+  first = trouble.first_off
+  fitter = if evening.wardrobe.fitting(first)?.by == :you { "your own" } else { "Robin's" }
+  [
+    offer(:own_up, "Own up", "Then take it apart together", :sorry),
+    offer(:accuse, "Point at Robin", "Demand an admission", :finger),
+    offer(:work(:take_off(first)), "Take off the {first.label}", "Undo {fitter} work", :undo),
+    offer(
+      :work(:work_around(trouble.culprit)),
+      "Work around it",
+      "Quick, and crooked for good",
+      :tape,
+    ),
+  ]
+}
