@@ -61,3 +61,29 @@ test "after tea, pointing at the diagram changes Robin's mind" {
   expect text_of(tab, ".caption")
     == "You hold it steady. Robin fits the left side, way A. That's the way you pointed."
 }
+
+test "the meters and the forecast follow Robin's mood" {
+  tab = begin()
+  expect (tab.count(css(".warmth .lit")), tab.count(css(".pride .lit"))) == (4, 6)
+  expect text_of(tab, ".mood-words") == "Robin won't give way until warmth is above pride."
+  click_all(tab, ["Make tea", "Fit way B"])
+  expect (tab.count(css(".warmth .lit")), tab.count(css(".pride .lit"))) == (6, 5)
+  expect text_of(tab, ".meters b") == "6 | 5"
+  expect text_of(tab, ".mood-words") == "Warmth is above pride, so Robin can give way."
+  expect text_of(tab, ".forecast") == "Robin is about to fit the left side, way B."
+}
+
+test "the tally shows all 43 screws, wherever they've got to" {
+  tab = begin()
+  expect text_of(tab, ".tally li") == "43 in the dish"
+  click_all(tab, ["Fit way B", "Fit way A", "Hold it steady", "Fit way B", "Hold it steady"])
+  click_all(tab, ["Fit way B", "Make tea"])
+  expect text_of(tab, ".tally li")
+    == "14 in the wardrobe | 26 in the dish | 1 under the sofa | 2 in Robin's pocket"
+  expect tab.count(css(".tally .screw")) == 43
+  expect tab.count(css(".tally .at-their_pocket .screw")) == 2
+  expect tab.count(css(".lost-screw")) == 1
+
+  tab.click("Look under the sofa")
+  expect text_of(tab, ".tally li") == "14 in the wardrobe | 27 in the dish | 2 in Robin's pocket"
+}

@@ -1,0 +1,26 @@
+.partner-card {
+  display: flex;
+  flex-wrap: wrap;
+  align-items: center;
+  justify-content: space-between;
+  gap: 0.4rem 1rem;
+  min-height: 5.2rem;
+  padding-block: 0.55rem;
+  background: var(--partner-pale);
+}
+
+.partner-card > :first-child { flex: 1 1 17rem; }
+p { margin: 0; }
+.forecast { font-weight: 700; line-height: 1.3; }
+.mood-words { margin-top: 0.15rem; color: #55513f; font-size: 0.8rem; }
+
+[role="meter"] { display: flex; align-items: center; gap: 1px; }
+.name { width: 4.2rem; font-size: 0.85rem; }
+b { width: 1.7rem; text-align: end; }
+
+.warmth { --pip: #e8583f; }
+.pride { --pip: var(--partner); }
+.pip { display: flex; opacity: 0.22; transition: opacity 0.5s; }
+.pip :global(svg) { width: 1.1rem; height: 1.1rem; }
+.pip.lit { opacity: 1; }
+.pip.lit :global(svg) { fill: var(--pip); }
