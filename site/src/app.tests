@@ -15,9 +15,9 @@ test "each part is drawn in the color of whoever fitted it" {
 
 test "the stage acts out a turn, and then shows what the partner means to do next" {
   tab = begin()
-  expect tab.count(css(".stage .partner .pose-holding")) == 1
+  expect tab.count(css(".stage .partner .pose-steadying")) == 1
   tab.click("Fit way B")
-  expect tab.count(css(".you .pose-stooping")) == 1
+  expect tab.count(css(".stage .you .pose-stooping")) == 1
   wait(2s)
   expect tab.count(css(".stage .partner .pose-fixing")) == 1
   expect tab.count(css(".stage .partner .bubble .plate")) == 1
@@ -86,4 +86,18 @@ test "the tally shows all 43 screws, wherever they've got to" {
 
   tab.click("Look under the sofa")
   expect text_of(tab, ".tally li") == "14 in the wardrobe | 27 in the dish | 2 in Robin's pocket"
+}
+
+test "the manual draws each turn as it was, and doesn't give a mistake away" {
+  tab = begin()
+  expect tab.is_visible("Each move that you make is drawn here.")
+  click_all(tab, ["Fit way A", "Hold it steady", "Make tea", "Hold out your mug", "Wait"])
+  expect text_of(tab, ".panel time") == "20:10 | 20:25 | 20:40 | 20:45 | 20:50"
+  expect [1, 2, 3].map(n => tab.count(css(".panel:nth-child({n}) .part"))) == [1, 2, 2]
+  expect tab.count(css(".panel:nth-child(3) .you.out")) == 1
+  expect tab.count(css(".panel:nth-child(5) .partner.out")) == 1
+  expect text_of(tab, ".note") == "Unseen"
+
+  tab.click("Captions")
+  expect text_of(tab, ".panel:first-child p") == "You fit the base, way A. Robin holds it steady."
 }

@@ -7,7 +7,7 @@ import ./rules/moves { Move }
 import ./rules/partner { Trouble }
 import ./rules/reactions { on_tea }
 
-pub data Offer { move: Move, key label: Text, hint: Text, sign: Sign }
+pub data Offer { key move: Move, label: Text, hint: Text, sign: Sign }
 
 fn offer(move: Move, label: Str, hint: Str, sign: Sign) -> Offer {
   Offer { move, label, hint, sign }
@@ -17,18 +17,8 @@ pub fn offers(evening: Evening) -> List<Offer> {
   var all: List<Offer> = [holding(evening), tea(evening)]
   if evening.trouble() is some(trouble) { all.append(remedies(evening, trouble)) }
   all.extend([
-    offer(
-      :ask_for_page,
-      "Point at the tear",
-      "Robin shares the rest at {warmth_to_share} warmth",
-      :page,
-    ),
-    offer(
-      :offer_mug,
-      "Hold out your mug",
-      "Robin leaves to fill it at {warmth_to_make_tea} warmth",
-      :mug,
-    ),
+    offer(:ask_for_page, "Point at the tear", "Robin shares at {warmth_to_share} warmth", :page),
+    offer(:offer_mug, "Hold out your mug", "Robin goes, at {warmth_to_make_tea} warmth", :mug),
     offer(:work(:search), "Look under the sofa", "Get the lost screws back", :search),
   ])
   all.filter(it => evening.allows(it.move))

@@ -76,6 +76,7 @@ fn reply_words(frame: Frame) -> Text {
     } else {
       ""
     }
+    :hold if frame.outcome is :snagged(_, _) => ""
     :hold => if frame.yours == :hold {
       "So does Robin, and then picks up the Allen key."
     } else {

@@ -11,7 +11,7 @@ test "captions say who did what, and name a way round only by its letter" {
     "You hold it steady. Robin fits the left side, way B.",
     "You fit the right side, way A. Robin holds it steady.",
     "You hold it steady. Robin fits the shelf, way A.",
-    "The top won't go on: the left side is the wrong way round. Robin holds it steady.",
+    "The top won't go on: the left side is the wrong way round.",
     "You go and make tea. Robin tapes up the left side, and two screws go into a pocket.",
   ]
 }

@@ -14,6 +14,7 @@ pub fn Arm.path(self) -> Text { "M0,-138 Q{@elbow_x},{@elbow_y} {@hand_x},{@hand
 pub table Pose | lean: Int | bow: Int | near: Arm                 | far: Arm                 | prop: Prop {
   standing     | 0         | 0        | arm(-12, -112, -4, -84)   | arm(22, -114, 27, -86)   | :nothing
   holding      | 4         | -4       | arm(24, -112, 56, -128)   | arm(30, -146, 54, -168)  | :nothing
+  steadying    | 48        | -16      | arm(24, -118, 56, -132)   | arm(30, -146, 54, -160)  | :nothing
   fixing       | 7         | 6        | arm(14, -100, 48, -116)   | arm(30, -142, 52, -156)  | :allen_key
   stooping     | 48        | -10      | arm(24, -118, 56, -132)   | arm(30, -146, 54, -160)  | :allen_key
   taping       | 7         | -8       | arm(14, -100, 46, -118)   | arm(30, -142, 52, -156)  | :tape

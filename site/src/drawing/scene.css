@@ -1,4 +1,5 @@
 .player.out { scale: 0.74; opacity: 0.55; }
+.bent .bubble { translate: 0 34px; }
 .cloud { fill: var(--paper); stroke: var(--ink); stroke-width: 2.2; }
 .letter { font-size: 22px; font-weight: 700; text-anchor: middle; fill: var(--ink); }
 .sign :global(svg) { width: 24px; height: 24px; stroke-width: 1.5; }

@@ -5,25 +5,25 @@ import ../rules/wardrobe { Person }
 import ./figure { Figure }
 import ./furniture { Furniture }
 import ./plate { Plate }
-import ./poses { Face }
+import ./poses { Face, Pose }
 import ./staging { Actor, Sign, Tableau, Thought }
 
 pub view Scene(tableau: Tableau) {
   <g transform="translate(270 400)">
     <Furniture wardrobe={tableau.wardrobe} ghost={tableau.ghost} culprit={tableau.culprit}/>
   </g>
-  <Player person={:you} actor={tableau.you} warmth={tableau.warmth}/>
-  <Player person={:partner} actor={tableau.partner} warmth={tableau.warmth}/>
+  <Player person={:you} actor={tableau.you} tableau={tableau}/>
+  <Player person={:partner} actor={tableau.partner} tableau={tableau}/>
 }
 
 // Where someone's feet are. The colder the evening, the further apart the two of them stand.
-fn position(person: Person, actor: Actor, warmth: Int) -> (Int, Int) {
-  chill = (highest_level - warmth) * 6
+fn position(person: Person, actor: Actor, tableau: Tableau) -> (Int, Int) {
+  chill = (highest_level - tableau.warmth) * 6
   match (person, actor.spot) {
     (:you, :at_wardrobe) => (204, 408)
     (:you, :apart) => (204 - chill, 408)
     (:you, :out_of_room) => (66, 338)
-    (:partner, :at_wardrobe) => (520, 404)
+    (:partner, :at_wardrobe) => (if tableau.wardrobe.has(:right_side) { 520 } else { 500 }, 404)
     (:partner, :apart) => (520 + chill, 404)
     (:partner, :out_of_room) => (654, 338)
   }
@@ -35,14 +35,23 @@ table face_at(warmth: Int) -> Face {
   else  => :happy
 }
 
-view Player(person: Person, actor: Actor, warmth: Int) {
-  (x, y) = position(person, actor, warmth)
+view Player(person: Person, actor: Actor, tableau: Tableau) {
+  (x, y) = position(person, actor, tableau)
+
+  // Until a side is up, there's nothing to hold that isn't on the floor.
+  is_low = actor.pose == :holding and not tableau.wardrobe.has(:left_side)
+  pose = if is_low { Pose.steadying } else { actor.pose }
   is_out = actor.spot == :out_of_room
   faces_right = (person == :you) != actor.has_back_turned
 
-  <g class="player {person.name}" class.out={is_out} style.translate="{x}px {y}px">
+  <g
+    class="player {person.name}"
+    class.out={is_out}
+    class.bent={pose.lean > 30}
+    style.translate="{x}px {y}px"
+  >
     <g transform="scale({if faces_right { 1 } else { -1 }} 1)">
-      <Figure person={person} pose={actor.pose} face={actor.face else face_at(warmth)}/>
+      <Figure person={person} pose={pose} face={actor.face else face_at(tableau.warmth)}/>
     </g>
     if actor.thought is some(thought) { <Bubble thought={thought}/> }
   </g>

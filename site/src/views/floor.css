@@ -1,6 +1,7 @@
-.floor { display: grid; grid-template-columns: minmax(0, 1fr) 29rem; gap: 0.7rem 1rem; align-items: start; }
+.floor { display: grid; gap: 0.7rem 1rem; grid-template-columns: minmax(0, 1fr); align-items: start; }
 .scene, .controls { display: grid; gap: 0.7rem; outline: none; }
 
-@media (max-width: 900px) {
-  .floor { grid-template-columns: minmax(0, 1fr); }
+@media (min-width: 901px) {
+  .floor { grid-template: auto 1fr / minmax(0, 1fr) min(29rem, 44%); }
+  .controls { grid-area: 1 / 2 / span 2; }
 }

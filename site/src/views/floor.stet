@@ -2,9 +2,11 @@
 import ../game
 import ./gestures { Gestures }
 import ./instructions { Instructions }
+import ./manual { Manual }
 import ./partner_card { PartnerCard }
 import ./stage { Stage }
 import ./tally { Tally }
+import ./trouble { Trouble }
 
 pub view Floor() {
   <div class="floor">
@@ -13,9 +15,14 @@ pub view Floor() {
       <PartnerCard/>
     </div>
     <div class="controls" tabindex="-1">
-      if game.evening.wardrobe.next_part() is some(part) { <Instructions part={part}/> }
+      if game.evening.situation.snag is some(snag) {
+        <Trouble snag={snag}/>
+      } else if game.evening.wardrobe.next_part() is some(part) {
+        <Instructions part={part}/>
+      }
       <Gestures/>
-      <Tally wardrobe={game.evening.wardrobe}/>
     </div>
+    <Tally wardrobe={game.evening.wardrobe}/>
   </div>
+  <Manual evening={game.evening} title="The evening so far"/>
 }
