@@ -17,6 +17,7 @@
   --partner-pale: #fdf0bd;
   --wrong: #cc3425;
   --wrong-pale: #f9c4ba;
+  --heart: #e8583f;
   --tape: #c9975a;
   --radius: 6px;
   --font-sans: "Noto Sans", Verdana, "DejaVu Sans", sans-serif;
@@ -31,12 +32,22 @@ html, body { background: var(--floor); color: var(--ink); }
 /* A piece of paper, lying on the floor. */
 .sheet { padding: 0.9rem 1rem; border: 2px solid var(--ink); border-radius: 10px; background: var(--paper); }
 
-main { max-width: 80rem; margin-inline: auto; padding: 0.7rem 1rem 3rem; }
+.page { max-width: 80rem; margin-inline: auto; padding: 0 1rem 3rem; }
+
+.masthead { display: flex; flex-wrap: wrap; align-items: center; gap: 0 0.6rem; min-height: 3.2rem; }
+.masthead h1 { margin: 0; margin-inline-end: auto; font-size: 1.15rem; font-weight: 800; text-transform: uppercase; }
+.time-left { margin: 0; font-size: 0.85rem; }
+.time-left b { font-size: 1.15rem; }
 
 /* A step is headed as in the booklet, with a large number. */
 .step { display: flex; align-items: center; gap: 0.8rem; margin: 0; font-size: 1.15rem; line-height: 1.2; }
 .step small { display: block; margin-top: 0.15rem; color: var(--muted-foreground); font-size: 0.82rem; font-weight: 400; letter-spacing: 0; }
 .step-number { font-size: 2.8rem; font-weight: 800; line-height: 1; }
+
+@media print {
+  html, body { background: white; }
+  .page { print-color-adjust: exact; }
+}
 
 button.outlined { border: 2px solid var(--ink); background: var(--paper); color: var(--ink); }
 button.outlined:hover:enabled { background: var(--you-pale); }

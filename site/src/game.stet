@@ -15,6 +15,10 @@ pub fn play(move: Move) {
   if @evening.play(move) { act_out() }
 }
 
+pub fn start_over() {
+  @evening = Evening(print_booklet(1), Quarrel.dishwasher.mood)
+}
+
 action act_out() {
   restart if running
 

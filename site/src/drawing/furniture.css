@@ -13,6 +13,10 @@
 .ghost-part :is(.face, .knob) { fill: #ffffff66; stroke-width: 1.5; stroke-dasharray: 5 5; }
 .ghost-part .inlay { display: none; }
 
+.shirt { stroke: var(--ink); stroke-width: 2; }
+.shirt-you { fill: var(--you); }
+.shirt-partner { fill: var(--partner); }
+
 .tape rect { fill: var(--tape); stroke: var(--ink); stroke-width: 1.4; }
 .cross circle { fill: var(--wrong); stroke: var(--paper); stroke-width: 3; }
 .cross path { stroke: var(--paper); stroke-width: 4; }

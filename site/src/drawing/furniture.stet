@@ -1,6 +1,6 @@
 // Draws the wardrobe as it stands. Each part is tinted for the person who fitted it.
 import ../rules/parts { Part }
-import ../rules/wardrobe { Wardrobe }
+import ../rules/wardrobe { Person, Wardrobe }
 import ./geometry { block_of, landmark, painting_order }
 
 // Each workaround in the frame makes the whole wardrobe lean by this many degrees more.
@@ -34,6 +34,7 @@ pub view Furniture(
   ghost: Part? = none,
   culprit: Part? = none,
   highlight: Part? = none,
+  is_open: Bool = false,
 ) {
   <g class="furniture" transform="skewX({-lean(wardrobe)})">
     for part in painting_order {
@@ -43,7 +44,7 @@ pub view Furniture(
           class.culprit={culprit == part}
           class.highlight={highlight == part}
         >
-          <Piece part={part} degrees={tilt(wardrobe, part)}/>
+          <Piece part={part} degrees={tilt(wardrobe, part)} is_open={is_open}/>
         </g>
       }
     }
@@ -52,31 +53,63 @@ pub view Furniture(
     }
     for part in Part.all {
       if is_loose(wardrobe, part) {
-        <Tape part={part} is_closed={wardrobe.has(:right_door)}/>
+        <Tape part={part} is_closed={wardrobe.has(:right_door) and not is_open}/>
       }
     }
     if culprit is some(part) { <Cross part={part}/> }
   </g>
 }
 
-view Piece(part: Part, degrees: Int = 0) {
+view Piece(part: Part, degrees: Int = 0, is_open: Bool = false) {
   (x, y) = landmark(part)
-  faces = block_of(part).faces()
 
   <g transform="rotate({degrees} {x} {y})">
-    if part == :knobs {
-      <circle class="knob" cx="61" cy="-150" r="5"/>
-      <circle class="knob" cx="85" cy="-150" r="5"/>
-      <circle class="knob" cx="73" cy="-40" r="5"/>
-    } else {
-      <polygon class="face side" points={faces.side}/>
-      <polygon class="face upper" points={faces.top}/>
-      <polygon class="face front" points={faces.front}/>
-    }
-    if part is :left_door | :right_door {
-      <rect class="inlay" x={block_of(part).x + 8} y="-247" width="52" height="170" rx="2"/>
+    match part {
+      :knobs => <Knobs is_open={is_open}/>
+      :left_door if is_open => <polygon
+        class="face open-door"
+        points="0,-260 -56,-246 -56,-50 0,-68"
+      />
+      :right_door if is_open => <polygon
+        class="face open-door"
+        points="150,-260 196,-244 196,-48 150,-68"
+      />
+      :left_door | :right_door => {
+        <Board part={part}/>
+        <rect class="inlay" x={block_of(part).x + 8} y="-247" width="52" height="170" rx="2"/>
+      }
+      :rail if is_open => {
+        <Board part={part}/>
+        <Shirt x={52} owner={:you}/>
+        <Shirt x={110} owner={:partner}/>
+      }
+      else => <Board part={part}/>
     }
   </g>
+}
+
+view Board(part: Part) {
+  faces = block_of(part).faces()
+
+  <polygon class="face side" points={faces.side}/>
+  <polygon class="face upper" points={faces.top}/>
+  <polygon class="face front" points={faces.front}/>
+}
+
+view Knobs(is_open: Bool) {
+  <circle class="knob" cx="73" cy="-40" r="5"/>
+  if not is_open {
+    <circle class="knob" cx="61" cy="-150" r="5"/>
+    <circle class="knob" cx="85" cy="-150" r="5"/>
+  }
+}
+
+view Shirt(x: Int, owner: Person) {
+  <path
+    class="shirt shirt-{owner.name}"
+    transform="translate({x} -193)"
+    d="M0,0 V12 L-19,18 -30,52 -21,55 -17,42 V90 H17 V42 L21,55 30,52 19,18 0,12"
+  />
 }
 
 // Tape on the back would be behind the doors, so once they're on it's shown wrapping round the

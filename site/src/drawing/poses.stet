@@ -29,7 +29,7 @@ pub table Pose | lean: Int | bow: Int | near: Arm                 | far: Arm    
   innocent     | -5        | -20      | arm(-30, -114, -26, -88)  | arm(-20, -114, -28, -92) | :nothing
   offering     | 0         | 4        | arm(12, -100, 46, -120)   | arm(22, -114, 27, -86)   | :mug
   phoning      | -2        | -6       | arm(30, -112, 0, -164)    | arm(-50, -116, -22, -92) | :phone
-  cheering     | -3        | -10      | arm(-44, -146, -46, -196) | arm(46, -146, 54, -194)  | :nothing
+  hugging      | 5         | 6        | arm(30, -108, 66, -116)   | arm(36, -130, 70, -134)  | :nothing
 }
 
 pub table Face | mouth: Str           | brow: Str {

@@ -18,7 +18,7 @@ p { margin: 0; }
 .name { width: 4.2rem; font-size: 0.85rem; }
 b { width: 1.7rem; text-align: end; }
 
-.warmth { --pip: #e8583f; }
+.warmth { --pip: var(--heart); }
 .pride { --pip: var(--partner); }
 .pip { display: flex; opacity: 0.22; transition: opacity 0.5s; }
 .pip :global(svg) { width: 1.1rem; height: 1.1rem; }
