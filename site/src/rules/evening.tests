@@ -1,5 +1,6 @@
 import ./booklet { booklet_with, print_booklet }
 import ./mood { Quarrel }
+import ./script { every_move }
 
 const usual_mood = Mood { warmth: 4, pride: 6 }
 
@@ -105,20 +106,6 @@ test "the evening ends at midnight, or when you go to bed" {
   expect after(booklet_with(), [:go_to_bed]).is_over()
 }
 
-// Every move that's allowed, other than going to bed.
-pub fn allowed_moves(evening: Evening) -> List<Move> {
-  var moves: List<Move> = [
-    :hold, :ask_for_page, :accuse, :own_up, :make_tea, :offer_mug, :work(:search),
-  ]
-  for way in Way.all {
-    moves.push(:point(way))
-    moves.extend(Part.all.map(part => fit(part, way)))
-  }
-
-  moves.extend(Part.all.flat_map(part => [take_off(part), :work(:work_around(part))]))
-  moves.filter(move => evening.allows(move))
-}
-
 test "whatever is played, the loose screws are just those that the missing parts need" (
   seed: Int,
   quarrel: Quarrel,
@@ -127,7 +114,7 @@ test "whatever is played, the loose screws are just those that the missing parts
   var evening = Evening(print_booklet(seed), quarrel.mood)
   for pick in picks {
     if evening.is_over() { break }
-    moves = allowed_moves(evening)
+    moves = every_move.filter(move => move != :go_to_bed and evening.allows(move))
     progress = moves.filter(move => move is :hold | :work(:fit(_, _)))
     choices = if pick % 3 == 0 { moves } else { progress }
     expect evening.play(choices[Int(pick) / 3 % choices.size])

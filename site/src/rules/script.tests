@@ -1,0 +1,26 @@
+test "any script reads back as it was written" (script: Script) {
+  expect read_script(script.text()) == script
+}
+
+test "the letters mean what they always have" {
+  moves: List<Move> = [:work(:fit(:base, :reversed)), :hold, :make_tea, :work(:work_around(:knobs))]
+  expect Script { quarrel: :moving, booklet: 12, moves }.text() == "moving-12-lag1"
+  expect every_move.size == letters.size
+}
+
+test "damaged text isn't a script" {
+  for text in [
+    "", "moving-12", "cats-12-a", "moving-0-a", "moving-x-a", "moving-12-a!", "moving-12-é",
+    "moving-1-a-a",
+  ] {
+    expect read_script(text) is none
+  }
+}
+
+test "a script can't break the rules" {
+  expect read_script("dishwasher-1-ka")?.perform()?.frames.size == 2
+
+  // The left side is fitted before the base, and then a move is made after going to bed.
+  expect read_script("dishwasher-1-o")?.perform() is none
+  expect read_script("dishwasher-1-ia")?.perform() is none
+}
