@@ -32,7 +32,7 @@ html, body { background: var(--floor); color: var(--ink); }
 /* A piece of paper, lying on the floor. */
 .sheet { padding: 0.9rem 1rem; border: 2px solid var(--ink); border-radius: 10px; background: var(--paper); }
 
-.page { max-width: 80rem; margin-inline: auto; padding: 0 1rem 3rem; }
+.page { max-width: 80rem; margin-inline: auto; padding: 0 1rem 3rem; background: none; }
 
 .masthead { display: flex; flex-wrap: wrap; align-items: center; gap: 0 0.6rem; min-height: 3.2rem; }
 .masthead h1 { margin: 0; margin-inline-end: auto; font-size: 1.15rem; font-weight: 800; text-transform: uppercase; }

@@ -2,6 +2,8 @@ import icons { Icon }
 import widgets/dialog
 import ./game
 import ./rules/clock { clock_text, midnight }
+import ./rules/evening { Evening }
+import ./views/cover { Cover }
 import ./views/finale { Finale }
 import ./views/floor { Floor }
 
@@ -21,21 +23,32 @@ action ask_about_bed() {
 
 view Page() {
   <div class="page light">
-    <header class="masthead">
-      <h1>"Some Assembly Required"</h1>
-      if not game.evening.is_over() {
-        <p class="time-left">
-          <b>{clock_text(game.evening.minute)}</b>
-          " {midnight - game.evening.minute} minutes to midnight"
-        </p>
-        <button class="ghost small" on.click={ask_about_bed()}>
-          <Icon name={icons.moon}/>"Go to bed"
-        </button>
-      }
-    </header>
-    <main>
-      if game.evening.is_over() and not game.is_acting { <Finale/> } else { <Floor/> }
-    </main>
+    if game.evening is some(evening) { <Playing evening={evening}/> } else { <main><Cover/></main> }
     <dialog.ConfirmDialog/>
   </div>
+}
+
+view Playing(evening: Evening) {
+  live is_finale = evening.is_over() and not game.is_acting
+
+  task start_at_top {
+    restart on @is_finale
+
+    Window.scroll_to("top")
+  }
+
+  <header class="masthead" id="top">
+    <h1>"Some Assembly Required"</h1>
+    if not evening.is_over() {
+      <p class="time-left">
+        <b>{clock_text(evening.minute)}</b>" {midnight - evening.minute} minutes to midnight"
+      </p>
+      <button class="ghost small" on.click={ask_about_bed()}>
+        <Icon name={icons.moon}/>"Go to bed"
+      </button>
+    }
+  </header>
+  <main>
+    if @is_finale { <Finale evening={evening}/> } else { <Floor evening={evening}/> }
+  </main>
 }

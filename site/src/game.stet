@@ -1,22 +1,44 @@
-// The evening that's being played.
-import ./rules/booklet { print_booklet }
-import ./rules/evening { Evening }
+// The evening that's being played, which is kept in the browser, and the endings found so far.
+import json { Json }
+import storage
+import ./rules/endings { Ending, ending_of }
 import ./rules/mood { Quarrel }
 import ./rules/moves { Move }
+import ./rules/script { BookletNumber, Script, read_script }
 
 const acting_time = 1.6s
 
-pub var evening = Evening(print_booklet(1), Quarrel.dishwasher.mood)
+data Saved { script: Text = "", endings: List<Ending> = [] }
+Saved is Json
+
+live saved = storage.slot("some-assembly-required", Saved {})
+
+pub live script = read_script(@saved.value.script)
+pub live evening = @script?.perform()
+pub live endings_found = @saved.value.endings
 
 // Whether the stage is still acting out the last turn. The next move needn't wait for it.
 pub live is_acting = act_out.running
 
-pub fn play(move: Move) {
-  if @evening.play(move) { act_out() }
+pub fn begin(quarrel: Quarrel, booklet: BookletNumber) {
+  text = Script { quarrel, booklet }.text()
+  @saved.change(it => it.script = copy text)
 }
 
-pub fn start_over() {
-  @evening = Evening(print_booklet(1), Quarrel.dishwasher.mood)
+pub fn put_away() { @saved.change(it => it.script = "") }
+
+pub fn play(move: Move) {
+  if @saved.change(it => it.add_move(move)) { act_out() }
+}
+
+// Returns false if the saved evening doesn't allow the move. Another tab may have played on.
+fn Saved.add_move(edit self, move: Move) -> Bool {
+  var longer = read_script(@script) else return false
+  longer.moves.push(move)
+  played = longer.perform() else return false
+  @script = longer.text()
+  if played.is_over() and not @endings.has(ending_of(played)) { @endings.push(ending_of(played)) }
+  true
 }
 
 action act_out() {

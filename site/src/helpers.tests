@@ -12,7 +12,12 @@
 // The phone rings when the back is next.
 import test_tabs { BrowserTab, css, open_tab }
 
-pub fn begin() -> BrowserTab { open_tab("/") }
+pub fn begin(quarrel: Str = "The dishwasher") -> BrowserTab {
+  tab = open_tab("/")
+  tab.type("Booklet no.", "1")
+  click_all(tab, [quarrel, "Open the box"])
+  tab
+}
 
 pub fn click_all(tab: BrowserTab, labels: [Str]) {
   for label in labels { tab.click(label) }

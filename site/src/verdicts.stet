@@ -1,21 +1,20 @@
 // The words for the end of the evening.
-import ./rules/endings { Ending }
+import ./rules/endings { Ending, Peace }
 import ./rules/inquest { Mistake }
 
+table peace_words(peace: Peace) -> Str {
+  :warm    => "have made up"
+  :thawing => "are getting there"
+  :cold    => "are still at war"
+}
+
 pub fn summary(ending: Ending) -> Text {
-  build = match ending.build {
-    :straight => "A straight wardrobe"
-    :crooked => "A crooked wardrobe"
-    :unfinished => "An unfinished wardrobe"
-  }
+  article = if ending.build == :unfinished { "An" } else { "A" }
+  "{article} {ending.build.name} wardrobe, and two people who {peace_words(ending.peace)}."
+}
 
-  peace = match ending.peace {
-    :warm => "two people who have made up"
-    :thawing => "two people who are getting there"
-    :cold => "two people who are still at war"
-  }
-
-  "{build}, and {peace}."
+pub fn short_summary(ending: Ending) -> Text {
+  "It's {ending.build.name}, and you {peace_words(ending.peace)}."
 }
 
 pub fn mistake_story(mistake: Mistake) -> Text {

@@ -9,7 +9,7 @@ pub data Mood { warmth: Level, pride: Level }
 // What the argument was about, which is how hard the evening will be.
 pub table Quarrel | label: Str            | mood: Mood {
   dishwasher      | "The dishwasher"      | Mood { warmth: 4, pride: 6 }
-  christmas       | "Whose parents"       | Mood { warmth: 3, pride: 7 }
+  christmas       | "Christmas"           | Mood { warmth: 3, pride: 7 }
   moving          | "The job in Aberdeen" | Mood { warmth: 1, pride: 8 }
 }
 

@@ -2,11 +2,12 @@
 import widgets/dialog
 import ../drawing/furniture { Furniture }
 import ../game
+import ../rules/evening { Evening }
 import ../rules/parts { Part }
 
-pub view Dismantle(on.close) {
+pub view Dismantle(evening: Evening, on.close) {
   var pointed_at: Part? = none
-  live wardrobe = game.evening.wardrobe
+  live wardrobe = evening.wardrobe
 
   fn take_off(part: Part) {
     game.play(:work(:take_off(part)))

@@ -2,6 +2,7 @@
 import icons { Icon }
 import ../drawing/portrait { Portrait }
 import ../game
+import ../rules/evening { Evening }
 import ../rules/clock { clock_text }
 import ../rules/endings { Ending, ending_of, first_words }
 import ../rules/inquest { mistakes_in }
@@ -10,10 +11,10 @@ import ../verdicts { mistake_story, summary }
 import ./manual { Manual }
 import ./tally { Tally }
 
-pub view Finale() {
+pub view Finale(evening: Evening) {
   var is_open = false
-  live ending = ending_of(game.evening)
-  live wardrobe = game.evening.wardrobe
+  live ending = ending_of(evening)
+  live wardrobe = evening.wardrobe
 
   <article class="sheet finale">
     <div class="product">
@@ -29,12 +30,12 @@ pub view Finale() {
       <h2 tabindex="-1" autofocus lang="sv">{@ending.title}</h2>
       <p class="meaning">"Swedish for “{@ending.meaning}”. {summary(@ending)}"</p>
       <blockquote>
-        <small>"The first words of the evening, at {clock_text(game.evening.minute)}"</small>
+        <small>"The first words of the evening, at {clock_text(evening.minute)}"</small>
         {first_words(@ending)}
       </blockquote>
-      <Figures/>
+      <Figures evening={evening}/>
       <div class="row buttons">
-        <button class="primary" on.click={game.start_over()}>"Another evening"</button>
+        <button class="primary" on.click={game.put_away()}>"Another evening"</button>
         if @wardrobe.has(:left_door) {
           <button class="outlined" on.click={@is_open = not @is_open}>
             if @is_open { "Close the doors" } else { "Open the doors" }
@@ -45,29 +46,29 @@ pub view Finale() {
         </button>
       </div>
     </div>
-    <Inquest/>
+    <Inquest evening={evening}/>
   </article>
-  <Manual evening={game.evening} title="How to build {@ending.title}"/>
+  <Manual evening={evening} title="How to build {@ending.title}"/>
 }
 
-view Figures() {
-  live frames = game.evening.frames
+view Figures(evening: Evening) {
+  live frames = evening.frames
 
   <dl class="figures">
     <div>
       <dt>"Parts on"</dt>
-      <dd>"{Part.all.count(part => game.evening.wardrobe.has(part))}/{Part.all.size}"</dd>
+      <dd>"{Part.all.count(part => evening.wardrobe.has(part))}/{Part.all.size}"</dd>
     </div>
     <div><dt>"Undone"</dt><dd>{@frames.count(frame => frame.outcome is :took_off(_, _))}</dd></div>
     <div>
-      <dt>"Teas"</dt><dd>{game.evening.cups_you_made() + game.evening.cups_they_made()}</dd>
+      <dt>"Teas"</dt><dd>{evening.cups_you_made() + evening.cups_they_made()}</dd>
     </div>
-    <div><dt>"Warmth"</dt><dd>{game.evening.situation.mood.warmth}</dd></div>
+    <div><dt>"Warmth"</dt><dd>{evening.situation.mood.warmth}</dd></div>
   </dl>
 }
 
-view Inquest() {
-  live mistakes = mistakes_in(game.evening.frames)
+view Inquest(evening: Evening) {
+  live mistakes = mistakes_in(evening.frames)
 
   <section class="inquest">
     <h3>"What really happened"</h3>

@@ -1,5 +1,5 @@
 // The screen on which the evening is played.
-import ../game
+import ../rules/evening { Evening }
 import ./gestures { Gestures }
 import ./instructions { Instructions }
 import ./manual { Manual }
@@ -8,21 +8,21 @@ import ./stage { Stage }
 import ./tally { Tally }
 import ./trouble { Trouble }
 
-pub view Floor() {
+pub view Floor(evening: Evening) {
   <div class="floor">
     <div class="scene">
-      <Stage/>
-      <PartnerCard/>
+      <Stage evening={evening}/>
+      <PartnerCard evening={evening}/>
     </div>
     <div class="controls" tabindex="-1">
-      if game.evening.situation.snag is some(snag) {
-        <Trouble snag={snag}/>
-      } else if game.evening.wardrobe.next_part() is some(part) {
-        <Instructions part={part}/>
+      if evening.situation.snag is some(snag) {
+        <Trouble evening={evening} snag={snag}/>
+      } else if evening.wardrobe.next_part() is some(part) {
+        <Instructions evening={evening} part={part}/>
       }
-      <Gestures/>
+      <Gestures evening={evening}/>
     </div>
-    <Tally wardrobe={game.evening.wardrobe}/>
+    <Tally wardrobe={evening.wardrobe}/>
   </div>
-  <Manual evening={game.evening} title="The evening so far"/>
+  <Manual evening={evening} title="The evening so far"/>
 }

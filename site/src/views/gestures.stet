@@ -3,15 +3,16 @@ import icons { Icon }
 import ../drawing/scene { icon_for }
 import ../drawing/staging { Sign }
 import ../game
+import ../rules/evening { Evening }
 import ../offers { offers }
 import ./dismantle { Dismantle }
 
-pub view Gestures() {
+pub view Gestures(evening: Evening) {
   var is_dismantling = false
-  live can_dismantle = game.evening.wardrobe.has(:base) and game.evening.situation.snag is none
+  live can_dismantle = evening.wardrobe.has(:base) and evening.situation.snag is none
 
   <div class="gestures" role="group" aria-label="Other moves" tabindex="-1">
-    for offer in offers(game.evening) {
+    for offer in offers(evening) {
       <Gesture
         label={offer.label}
         hint={offer.hint}
@@ -28,7 +29,9 @@ pub view Gestures() {
       />
     }
   </div>
-  if @is_dismantling { <Dismantle on.close={@is_dismantling = false}/> }
+  if @is_dismantling {
+    <Dismantle evening={evening} on.close={@is_dismantling = false}/>
+  }
 }
 
 view Gesture(label: Str, hint: Str, sign: Sign, ...button) {

@@ -1,15 +1,15 @@
 // What your partner is about to do, and how they feel.
 import icons { Icon }
-import ../game
+import ../rules/evening { Evening }
 import ../rules/mood { highest_level }
 import ../words { forecast, mood_words }
 
-pub view PartnerCard() {
-  live mood = game.evening.situation.mood
+pub view PartnerCard(evening: Evening) {
+  live mood = evening.situation.mood
 
   <section class="sheet partner-card" aria-label="Robin">
     <div>
-      <p class="forecast" role="status">{forecast(game.evening)}</p>
+      <p class="forecast" role="status">{forecast(evening)}</p>
       <p class="mood-words">{mood_words(@mood)}</p>
     </div>
     <div class="meters">

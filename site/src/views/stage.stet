@@ -3,15 +3,16 @@ import ../drawing/room { Clutter, Room }
 import ../drawing/scene { Scene }
 import ../drawing/staging { tableau_now, tableau_of }
 import ../game
+import ../rules/evening { Evening }
 import ../rules/mood { Feeling }
 import ../words { caption, forecast }
 
-pub view Stage() {
-  live last = game.evening.frames.last()
+pub view Stage(evening: Evening) {
+  live last = evening.frames.last()
   live tableau = if game.is_acting and @last is some(frame) {
-    tableau_of(frame, game.evening.booklet)
+    tableau_of(frame, evening.booklet)
   } else {
-    tableau_now(game.evening)
+    tableau_now(evening)
   }
 
   <figure class="sheet room-sheet">
@@ -19,18 +20,18 @@ pub view Stage() {
       class="drawing stage"
       viewBox="0 0 720 440"
       role="img"
-      aria-label="The room. {forecast(game.evening)}"
+      aria-label="The room. {forecast(evening)}"
     >
-      <Room minute={game.evening.minute}/>
+      <Room minute={evening.minute}/>
       <Clutter
-        wardrobe={game.evening.wardrobe}
-        cups={game.evening.cups_you_made() + game.evening.cups_they_made()}
+        wardrobe={evening.wardrobe}
+        cups={evening.cups_you_made() + evening.cups_they_made()}
       />
       <Scene tableau={@tableau}/>
     </svg>
     <figcaption role="status">
       if @last is some(frame) {
-        <p class="caption">{caption(frame, game.evening.booklet)}</p>
+        <p class="caption">{caption(frame, evening.booklet)}</p>
         <ul class="feelings">
           for i, feeling in frame.feelings key i { <li>{feeling_words(feeling)}</li> }
         </ul>

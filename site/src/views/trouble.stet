@@ -1,12 +1,12 @@
 // Takes the booklet's place while a mistake is in the way.
 import ../drawing/picture { Picture }
-import ../game
+import ../rules/evening { Evening }
 import ../rules/blame { Blame }
 import ../rules/situation { Snag }
 import ../words { blame_words }
 
-pub view Trouble(snag: Snag) {
-  live in_the_way = game.evening.wardrobe.holding_in(snag.culprit) + [snag.culprit]
+pub view Trouble(evening: Evening, snag: Snag) {
+  live in_the_way = evening.wardrobe.holding_in(snag.culprit) + [snag.culprit]
 
   <section class="sheet trouble" aria-label="A mistake">
     <h2 class="step">
@@ -17,7 +17,7 @@ pub view Trouble(snag: Snag) {
       </span>
     </h2>
     if snag.is_noticed {
-      <Memory blame={game.evening.blame(snag.culprit)}/>
+      <Memory evening={evening} blame={evening.blame(snag.culprit)}/>
     } else {
       <p class="verdict">"Robin hasn't seen this yet."</p>
     }
@@ -30,7 +30,7 @@ pub view Trouble(snag: Snag) {
       <p>"To put it right, these come off in turn:"</p>
       <ol>
         for part in @in_the_way {
-          is_yours = game.evening.wardrobe.fitting(part)?.by == :you
+          is_yours = evening.wardrobe.fitting(part)?.by == :you
           <li class.yours={is_yours}>
             if is_yours { "your " } else { "Robin's " }{part.label}
           </li>
@@ -40,11 +40,11 @@ pub view Trouble(snag: Snag) {
   </section>
 }
 
-view Memory(blame: Blame) {
+view Memory(evening: Evening, blame: Blame) {
   <div class="memory">
-    if blame is :you(at) | :themselves(at) and game.evening.frames.get(at) is some(frame) {
-      <div class="evidence"><Picture frame={frame} booklet={game.evening.booklet}/></div>
+    if blame is :you(at) | :themselves(at) and evening.frames.get(at) is some(frame) {
+      <div class="evidence"><Picture frame={frame} booklet={evening.booklet}/></div>
     }
-    <p class="verdict">{blame_words(blame, game.evening.frames)}</p>
+    <p class="verdict">{blame_words(blame, evening.frames)}</p>
   </div>
 }
