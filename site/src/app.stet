@@ -1,4 +1,5 @@
 import icons { Icon }
+import router
 import widgets/dialog
 import ./game
 import ./rules/clock { clock_text, midnight }
@@ -6,6 +7,7 @@ import ./rules/evening { Evening }
 import ./views/cover { Cover }
 import ./views/finale { Finale }
 import ./views/floor { Floor }
+import ./views/sharing { ShareButton, SharedEvening }
 
 action ask_about_bed() {
   skip if running
@@ -23,7 +25,13 @@ action ask_about_bed() {
 
 view Page() {
   <div class="page light">
-    if game.evening is some(evening) { <Playing evening={evening}/> } else { <main><Cover/></main> }
+    if router.query("evening") is some(text) {
+      <SharedEvening text={text}/>
+    } else if game.evening is some(evening) {
+      <Playing evening={evening}/>
+    } else {
+      <main><Cover/></main>
+    }
     <dialog.ConfirmDialog/>
   </div>
 }
@@ -49,6 +57,13 @@ view Playing(evening: Evening) {
     }
   </header>
   <main>
-    if @is_finale { <Finale evening={evening}/> } else { <Floor evening={evening}/> }
+    if @is_finale {
+      <Finale evening={evening}>
+        <button class="primary" on.click={game.put_away()}>"Another evening"</button>
+        if game.script is some(script) { <ShareButton script={script}/> }
+      </Finale>
+    } else {
+      <Floor evening={evening}/>
+    }
   </main>
 }

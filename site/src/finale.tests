@@ -1,5 +1,5 @@
 // Whole evenings, played to the end.
-import test_tabs { BrowserTab, css, wait }
+import test_tabs { BrowserTab, css, open_tab, wait }
 import ./app
 import ./helpers { begin, click_all, text_of }
 
@@ -73,4 +73,29 @@ test "midnight ends the evening" {
   expect not tab.is_visible("Make tea")
   wait(2s)
   expect text_of(tab, ".finale blockquote small") == "The first words of the evening, at 00:00"
+}
+
+test "a link shows a friend the same manual, and leaves their own evening alone" {
+  tab = eventful_evening()
+  tab.click("Copy a link")
+  expect tab.is_visible("Link copied")
+  link = tab.copied() else panic("the link was copied")
+  (_, some(query)) = link.cut('?') else panic("the link has a query")
+
+  friend = open_tab("/", browser: "friend")
+  click_all(friend, ["Open the box", "Make tea"])
+  friend.visit("/?{query}")
+  expect text_of(friend, ".inquest li") == text_of(tab, ".inquest li")
+  expect text_of(friend, ".panel time") == text_of(tab, ".panel time")
+  friend.click("Build your own")
+  expect text_of(friend, ".panel time") == "20:15"
+}
+
+test "a link that's damaged or cut short says so" {
+  for text in ["nonsense", "dishwasher-1-o", "dishwasher-1-ka"] {
+    tab = open_tab("/?evening={text}")
+    expect tab.is_visible("This link is missing a few screws, so its evening can't be shown.")
+    tab.click("Build your own")
+    expect tab.is_visible("Open the box")
+  }
 }

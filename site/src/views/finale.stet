@@ -1,7 +1,6 @@
 // The end of the evening: the wardrobe that it produced, and the manual of how.
 import icons { Icon }
 import ../drawing/portrait { Portrait }
-import ../game
 import ../rules/evening { Evening }
 import ../rules/clock { clock_text }
 import ../rules/endings { Ending, ending_of, first_words }
@@ -11,7 +10,8 @@ import ../verdicts { mistake_story, summary }
 import ./manual { Manual }
 import ./tally { Tally }
 
-pub view Finale(evening: Evening) {
+// `children` are the buttons for what to do next.
+pub view Finale(evening: Evening, children: view()) {
   var is_open = false
   live ending = ending_of(evening)
   live wardrobe = evening.wardrobe
@@ -35,7 +35,7 @@ pub view Finale(evening: Evening) {
       </blockquote>
       <Figures evening={evening}/>
       <div class="row buttons">
-        <button class="primary" on.click={game.put_away()}>"Another evening"</button>
+        children()
         if @wardrobe.has(:left_door) {
           <button class="outlined" on.click={@is_open = not @is_open}>
             if @is_open { "Close the doors" } else { "Open the doors" }
