@@ -6,8 +6,7 @@ with test_tabs
 test "each part is drawn in the color of whoever fitted it" {
   tab = begin()
   expect tab.count(css(".stage .part")) == 0 and tab.count(css(".ghost-base")) == 1
-  tab.click("Fit way B")
-  tab.click("Hold it steady")
+  click_all(tab, ["Fit way B", "Hold it steady"])
   expect tab.count(css(".stage .part")) == 2
   expect tab.count(css(".stage .part-base.by-you")) == 1
   expect tab.count(css(".stage .part-left_side.by-partner")) == 1
@@ -16,7 +15,7 @@ test "each part is drawn in the color of whoever fitted it" {
 test "the stage acts out a turn, and then shows what the partner means to do next" {
   tab = begin()
   expect tab.count(css(".stage .partner .pose-steadying")) == 1
-  tab.click("Fit way B")
+  click_all(tab, ["Fit way B"])
   expect tab.count(css(".stage .you .pose-stooping")) == 1
   wait(2s)
   expect tab.count(css(".stage .partner .pose-fixing")) == 1
@@ -25,8 +24,7 @@ test "the stage acts out a turn, and then shows what the partner means to do nex
 
 test "the pile of boards shrinks, and the caption gives the reason for a change of mood" {
   tab = begin()
-  tab.click("Fit way B")
-  tab.click("Hold it steady")
+  click_all(tab, ["Fit way B", "Hold it steady"])
   expect tab.count(css(".plank")) == 9
   expect tab.texts(css(".feelings li")) == ["warmth +1: you took the weight"]
 }
@@ -40,7 +38,7 @@ test "the diagram is drawn the printed way round, turned, and described to match
   expect tab.attribute(css(".diagram"), "aria-label")
     == "The base takes 4 screws and one person. Its notch points to 1 o'clock, and its large hole is at 4 o'clock."
 
-  tab.click("Fit way B")
+  click_all(tab, ["Fit way B"])
   expect tab.attribute(css(".detail .holes"), "transform") == "scale(1 1)"
   expect tab.count(css(".diagram .figure")) == 2
 }
@@ -84,7 +82,7 @@ test "the tally shows all 43 screws, wherever they've got to" {
   expect tab.count(css(".tally .at-their_pocket .screw")) == 2
   expect tab.count(css(".lost-screw")) == 1
 
-  tab.click("Look under the sofa")
+  click_all(tab, ["Look under the sofa"])
   expect text_of(tab, ".tally li") == "14 in the wardrobe | 27 in the dish | 2 in Robin's pocket"
 }
 
@@ -98,6 +96,12 @@ test "the manual draws each turn as it was, and doesn't give a mistake away" {
   expect tab.count(css(".panel:nth-child(5) .partner.out")) == 1
   expect text_of(tab, ".note") == "Unseen"
 
-  tab.click("Captions")
+  click_all(tab, ["Captions"])
   expect text_of(tab, ".panel:first-child p") == "You fit the base, way A. Robin holds it steady."
+}
+
+test "a double click is one move" {
+  tab = begin()
+  tab.double_click("Make tea")
+  expect tab.count(css(".panel")) == 1
 }

@@ -8,6 +8,10 @@ import ./rules/script { BookletNumber, Script, read_script }
 
 const acting_time = 1.6s
 
+// The buttons change after each move, so the second half of a double click would be a move that
+// nobody chose.
+const double_click_time = 300ms
+
 data Saved { script: Text = "", endings: List<Ending> = [] }
 Saved is Json
 
@@ -27,8 +31,12 @@ pub fn begin(quarrel: Quarrel, booklet: BookletNumber) {
 
 pub fn put_away() { @saved.change(it => it.script = "") }
 
-pub fn play(move: Move) {
-  if @saved.change(it => it.add_move(move)) { act_out() }
+pub action play(move: Move) {
+  skip if running
+
+  if not @saved.change(it => it.add_move(move)) { return }
+  act_out()
+  await sleep(double_click_time)
 }
 
 // Returns false if the saved evening doesn't allow the move. Another tab may have played on.

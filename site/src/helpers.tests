@@ -10,7 +10,7 @@
 //     drawer      A        B            yes
 //
 // The phone rings when the back is next.
-import test_tabs { BrowserTab, css, open_tab }
+import test_tabs { BrowserTab, css, open_tab, wait }
 
 pub fn begin(quarrel: Str = "The dishwasher") -> BrowserTab {
   tab = open_tab("/")
@@ -19,8 +19,12 @@ pub fn begin(quarrel: Str = "The dishwasher") -> BrowserTab {
   tab
 }
 
+// Clicks at a person's pace, since the page ignores a move that comes right after another.
 pub fn click_all(tab: BrowserTab, labels: [Str]) {
-  for label in labels { tab.click(label) }
+  for label in labels {
+    tab.click(label)
+    wait(400ms)
+  }
 }
 
 pub fn text_of(tab: BrowserTab, selector: Str) -> Text { tab.texts(css(selector)).join(" | ") }

@@ -35,7 +35,7 @@ test "given room, Robin owns up, and the two of you take it apart and put it rig
   tab = snag_on_their_side()
   click_all(tab, ["Wait", "Wait"])
   expect text_of(tab, ".forecast") == "Robin is ready to own up, if you wait."
-  tab.click("Wait")
+  click_all(tab, ["Wait"])
   expect text_of(tab, ".owner") == "Robin has owned it."
   expect not tab.is_visible("Own up")
   click_all(tab, ["Take off the shelf", "Hold it steady"])
@@ -46,7 +46,7 @@ test "given room, Robin owns up, and the two of you take it apart and put it rig
 test "working around it tapes the part, leans the wardrobe and fills your pocket" {
   tab = snag_on_their_side()
   expect tab.attribute(css(".stage .furniture"), "transform") == "skewX(0)"
-  tab.click("Work around it")
+  click_all(tab, ["Work around it"])
   expect tab.count(css(".stage .tape")) == 1
   expect tab.attribute(css(".stage .furniture"), "transform") == "skewX(-2)"
   expect text_of(tab, ".tally li") == "14 in the wardrobe | 27 in the dish | 2 in your pocket"
@@ -54,14 +54,14 @@ test "working around it tapes the part, leans the wardrobe and fills your pocket
 
 test "your mistake goes unjudged until Robin comes back and sees it" {
   tab = reach_phone_call("Fit way A")
-  tab.click("Fit way B")
+  click_all(tab, ["Fit way B"])
   expect text_of(tab, ".verdict") == "Robin hasn't seen this yet."
   expect not tab.is_visible("Own up")
-  tab.click("Wait")
+  click_all(tab, ["Wait"])
   expect text_of(tab, ".verdict") == "Robin blames you, having seen you fit it in picture 3."
   expect text_of(tab, ".undoing li")
     == "your top | Robin's shelf | your right side | Robin's left side | your base"
-  tab.click("Own up")
+  click_all(tab, ["Own up"])
   expect text_of(tab, ".feelings li") == "warmth +2, pride −2: you owned up"
 }
 
@@ -76,7 +76,7 @@ test "Robin blames the booklet for a part that went on during the phone call" {
 
 test "only a part that nothing holds in can be taken off, and leaving it costs no time" {
   tab = reach_phone_call("Fit way B")
-  tab.click("Take something off")
+  click_all(tab, ["Take something off"])
   expect tab.texts(css("dialog small")) == [
     "Free, but it takes two", "Free", "Held in by the top and the shelf",
     "Held in by the top and the shelf", "Held in by the top and 3 other parts",
