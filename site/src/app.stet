@@ -1,12 +1,15 @@
 import icons { Icon }
 import router
 import widgets/dialog
+import widgets/shortcuts
 import ./game
+import ./keys { commands }
 import ./rules/clock { clock_text, midnight }
 import ./rules/evening { Evening }
 import ./views/cover { Cover }
 import ./views/finale { Finale }
 import ./views/floor { Floor }
+import ./views/help { Help }
 import ./views/sharing { ShareButton, SharedEvening }
 
 action ask_about_bed() {
@@ -24,8 +27,16 @@ action ask_about_bed() {
 }
 
 view Page() {
-  <div class="page light">
-    if router.query("evening") is some(text) {
+  var listener = shortcuts.Listener()
+  live shared = router.query("evening")
+
+  fn press(key: KeyEvent) {
+    evening = game.evening else return
+    if @shared is none and @listener.press(key, commands(evening)) is some(move) { game.play(move) }
+  }
+
+  <div class="page light" on.keydown={press(event)}>
+    if @shared is some(text) {
       <SharedEvening text={text}/>
     } else if game.evening is some(evening) {
       <Playing evening={evening}/>
@@ -37,6 +48,7 @@ view Page() {
 }
 
 view Playing(evening: Evening) {
+  var is_help_open = false
   live is_finale = evening.is_over() and not game.is_acting
 
   task start_at_top {
@@ -51,11 +63,17 @@ view Playing(evening: Evening) {
       <p class="time-left">
         <b>{clock_text(evening.minute)}</b>" {midnight - evening.minute} minutes to midnight"
       </p>
+      <button class="ghost small" on.click={@is_help_open = true}>
+        <Icon name={icons.circle_question_mark}/>"Help"
+      </button>
       <button class="ghost small" on.click={ask_about_bed()}>
         <Icon name={icons.moon}/>"Go to bed"
       </button>
     }
   </header>
+  if @is_help_open {
+    <Help evening={evening} on.close={@is_help_open = false}/>
+  }
   <main>
     if @is_finale {
       <Finale evening={evening}>

@@ -105,3 +105,29 @@ test "a double click is one move" {
   tab.double_click("Make tea")
   expect tab.count(css(".panel")) == 1
 }
+
+test "the keys make the same moves as the buttons" {
+  tab = begin()
+  for key in ["t", "a", "shift+a", "h", "w"] {
+    tab.press(key)
+    wait(1s)
+  }
+
+  click_all(tab, ["Captions"])
+  expect tab.texts(css(".panel p")) == [
+    "You go and make tea.",
+    "You fit the base, way A. Robin holds it steady.",
+    "You point at the diagram, way A. Robin looks for a long time, and turns it round.",
+    "You hold it steady. Robin fits the left side, way A. That's the way you pointed.",
+  ]
+}
+
+test "the help lists this turn's keys, which do nothing while it's open" {
+  tab = begin()
+  click_all(tab, ["Help"])
+  expect text_of(tab, "dl.shortcuts dt")
+    == "Fit way A | Fit way B | Point at A | Point at B | Wait | Make tea"
+  tab.press("t")
+  click_all(tab, ["Back to it"])
+  expect tab.count(css(".panel")) == 0
+}

@@ -1,0 +1,44 @@
+// The keyboard's way to make each move that has a button.
+import widgets/shortcuts { Command }
+import ./offers { offers }
+import ./rules/evening { Evening }
+import ./rules/moves { Move }
+import ./rules/parts { Part }
+
+pub fn commands(evening: Evening) -> List<Command<Move>> {
+  next = evening.wardrobe.next_part() else return []
+  others = offers(evening)
+    .map(offer => Command { id: offer.move, label: offer.label, keys: key_for(offer.move) })
+  (fitting(evening, next) + others).filter(command => evening.allows(command.id))
+}
+
+fn fitting(evening: Evening, part: Part) -> List<Command<Move>> {
+  if not evening.is_in_doubt(part) {
+    return [
+      Command { id: :work(:fit(part, :as_printed)), label: "Fit the {part.label}", keys: "f" },
+    ]
+  }
+
+  page = evening.booklet.page(part)
+  (a, b) = (page.way_of(:a), page.way_of(:b))
+  [
+    Command { id: :work(:fit(part, a)), label: "Fit way A", keys: "a" },
+    Command { id: :work(:fit(part, b)), label: "Fit way B", keys: "b" },
+    Command { id: :point(a), label: "Point at A", keys: "shift+a" },
+    Command { id: :point(b), label: "Point at B", keys: "shift+b" },
+  ]
+}
+
+fn key_for(move: Move) -> shortcuts.Keys {
+  match move {
+    :hold => "h"
+    :make_tea => "t"
+    :offer_mug => "m"
+    :own_up => "o"
+    :accuse | :ask_for_page => "p"
+    :work(:take_off(_)) => "u"
+    :work(:work_around(_)) => "w"
+    :work(:search) => "s"
+    else => ""
+  }
+}

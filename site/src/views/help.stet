@@ -1,0 +1,27 @@
+// How to play, for someone who's in the middle of an evening.
+import widgets/dialog
+import widgets/shortcuts
+import ../keys { commands }
+import ../rules/evening { Evening }
+import ./lessons { Lessons }
+
+pub view Help(evening: Evening, on.close) {
+  <dialog.Dialog class="help" aria-label="How to play" on.close={on.close()}>
+    <h2 tabindex="-1" autofocus>"How to play"</h2>
+    <Lessons/>
+    <div class="more">
+      <ul>
+        <li>"The bubble over Robin's head shows what Robin is about to do."</li>
+        <li>
+          "Pointing at the diagram on Robin's turn is a correction. On your own turn it only asks what Robin thinks."
+        </li>
+        <li>
+          "Fitting a part takes 10 minutes, a heavy part or tea takes 15, and anything else takes 5."
+        </li>
+        <li>"Finish with 8 warmth or more, and you've made up."</li>
+      </ul>
+      <div><h3>"Keys for this turn"</h3><shortcuts.Sheet commands={commands(evening)}/></div>
+    </div>
+    <footer><button class="primary" on.click={on.close()}>"Back to it"</button></footer>
+  </dialog.Dialog>
+}
