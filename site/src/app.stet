@@ -31,8 +31,9 @@ view Page() {
   live shared = router.query("evening")
 
   fn press(key: KeyEvent) {
+    if key.repeat or @shared is not none { return }
     evening = game.evening else return
-    if @shared is none and @listener.press(key, commands(evening)) is some(move) { game.play(move) }
+    if @listener.press(key, commands(evening)) is some(move) { game.play(move) }
   }
 
   <div class="page light" on.keydown={press(event)}>

@@ -27,7 +27,8 @@ pub fn caption(frame: Frame, booklet: Booklet) -> Text {
 fn gesture_words(frame: Frame, booklet: Booklet) -> Text {
   match frame.yours {
     :work(_) => ""
-    :hold => if frame.theirs.effort() is :work(_) { "You hold it steady." } else { "You wait." }
+    :hold if frame.theirs.effort() is :work(job) and job != :search => "You hold it steady."
+    :hold => "You wait."
     :point(way) => {
       part = frame.wardrobe.next_part() else panic("there's a part to point at")
       "You point at the diagram{way_round(part, way, booklet)}."
@@ -64,7 +65,7 @@ fn outcome_words(frame: Frame, booklet: Booklet) -> Text {
     :found_screws(count, by) =>
       "{doing(by, "find", "finds")} {count.with_noun("screw", "screws")} under the sofa."
     :too_heavy(part, by) => "{doing(by, "can't", "can't")} lift the {part.label} alone."
-    :tug_of_war => "You both pull, and neither lets go. A screw rolls away."
+    :tug_of_war => "You both pull, and neither lets go. The dish of screws goes over."
   }
 }
 

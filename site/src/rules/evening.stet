@@ -73,6 +73,7 @@ fn Evening.outlook(self, next: Part) -> Outlook {
 // What your partner means to do this turn.
 pub fn Evening.partners_intent(self) -> Reply {
   if @situation.outing is some(outing) { return :away(outing.errand) }
+  if @is_over() { return :watch }
   intent(@outlook(@wardrobe.next_part() else return :watch))
 }
 
@@ -119,6 +120,18 @@ pub fn Evening.play(edit self, yours: Move) -> Bool {
 
   // The record has your partner as seeing the turn just when they were in the room for it.
   claim if result { @frames.last()?.partner_saw() == old @is_partner_here() }
+
+  // The record has a part as fitted just when it went on, and by the person who chose to fit it.
+  claim if result and @frames.last() is some(frame) {
+    every part: Part {
+      (@wardrobe.has(part) and not old @wardrobe.has(part))
+        == (frame.outcome is :fitted(fitted, _, _) and fitted == part)
+    }
+  }
+
+  claim if result and @frames.last()?.outcome is some(:fitted(part, way, by)) {
+    (by == :you) == (yours == :work(:fit(part, way)))
+  }
 
   // A part stays on for as long as anything holds it in.
   claim every part: Part {

@@ -40,7 +40,10 @@ pub fn intent(outlook: Outlook) -> Reply {
 }
 
 fn face(trouble: Trouble, mood: Mood) -> Reply {
-  if trouble.is_settled() { return :work(:take_off(trouble.first_off)) }
+  if trouble.is_settled() {
+    can_go_ahead = mood.will_help() or not trouble.first_off.is_heavy
+    return if can_go_ahead { :work(:take_off(trouble.first_off)) } else { :fold_arms }
+  }
 
   is_their_fault = trouble.blame is :themselves(_)
   if is_their_fault and mood.gives_way() { return :own_up }
@@ -58,6 +61,13 @@ pub fn reply(outlook: Outlook, yours: Move) -> Reply {
     outlook.trouble is some(trouble) and trouble.blame is :themselves(_)
   }
 
+  // Someone who's too cold to help has no hand in moving a heavy part.
+  claim if not outlook.mood.will_help() {
+    result != :hold and not (result.effort() is :work(job) and job.needs_two())
+  }
+
+  // If you hold it steady, they do just what they were shown to intend.
+  claim if yours == :hold { result == intent(outlook) }
   claim result is not :away(_)
 
   meant = intent(outlook)
@@ -93,6 +103,7 @@ fn reply_to_work(outlook: Outlook, job: Job) -> Reply {
   meant = intent(outlook)
   if meant is :fold_arms | :glare | :look_away { return meant }
   if job is :work_around(_) | :search { return :watch }
+  if not outlook.mood.will_help() { return :fold_arms }
   if outlook.mood.gives_way() { return :hold }
   if is_pushing_in(outlook, job) {
     return if job.needs_two() { meant } else { :fold_arms }

@@ -67,3 +67,17 @@ test "they share their half of a page, or make tea, only when they're warm enoug
   expect reply(about_to_fit(:top, frozen), :offer_mug) == :refuse
   expect reply(about_to_fit(:top, proud), :offer_mug) == :leave(:tea)
 }
+
+test "when they're cold they don't help with a repair, even one that's been owned" {
+  owned = snagged(:you(0), frozen, is_owned: true)
+  expect reply(owned, :work(:take_off(:back))) == :fold_arms
+  heavy = Trouble {
+    culprit: :top,
+    first_off: :top,
+    blame: :booklet,
+    is_owned: false,
+    turns_waited: 0,
+  }
+
+  expect intent(Outlook { ..owned, trouble: heavy }) == :fold_arms
+}

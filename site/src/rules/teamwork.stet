@@ -70,6 +70,11 @@ pub fn carry_out(edit wardrobe: Wardrobe, yours: Effort, theirs: Effort) -> Outc
       == (result is :took_off(removed, _) and removed == part)
   }
 
+  // It also names the person who chose to fit the part.
+  claim if result is :fitted(part, way, by) {
+    (if by == :you { yours } else { theirs }) == :work(:fit(part, way))
+  }
+
   match (yours, theirs) {
     (:work(_), :work(_)) => {
       wardrobe.spill_screw()
