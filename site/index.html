@@ -4,6 +4,8 @@
   <meta charset="utf-8">
   <meta name="viewport" content="width=device-width, initial-scale=1">
   <title>Some Assembly Required</title>
+  <meta name="description" content="Build a wardrobe with someone you aren't speaking to.">
+  <link rel="icon" href="/icon.svg" type="image/svg+xml">
   %SCRIPTS%
   %STYLES%
 </head>

@@ -44,10 +44,23 @@ html, body { background: var(--floor); color: var(--ink); }
 .step small { display: block; margin-top: 0.15rem; color: var(--muted-foreground); font-size: 0.82rem; font-weight: 400; letter-spacing: 0; }
 .step-number { font-size: 2.8rem; font-weight: 800; line-height: 1; }
 
+@media (max-width: 640px) {
+  .page { padding-inline: 0.5rem; }
+  .masthead { gap: 0; min-height: 2.6rem; }
+  .masthead:has(.time-left) h1 { position: absolute; clip-path: inset(50%); }
+  .time-left { margin-inline-end: auto; font-size: 0.72rem; }
+  .masthead button { padding-inline: 0.35rem; }
+  .step { font-size: 1rem; }
+  .step-number { font-size: 2.1rem; }
+}
+
 @media print {
   html, body { background: white; }
   .page { print-color-adjust: exact; }
 }
 
 button.outlined { border: 2px solid var(--ink); background: var(--paper); color: var(--ink); }
-button.outlined:hover:enabled { background: var(--you-pale); }
+
+@media (hover: hover) {
+  button.outlined:hover:enabled { background: var(--you-pale); }
+}

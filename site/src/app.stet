@@ -62,7 +62,7 @@ view Playing(evening: Evening) {
     <h1>"Some Assembly Required"</h1>
     if not evening.is_over() {
       <p class="time-left">
-        <b>{clock_text(evening.minute)}</b>" {midnight - evening.minute} minutes to midnight"
+        <b>{clock_text(evening.minute)}</b>" {midnight - evening.minute} min to midnight"
       </p>
       <button class="ghost small" on.click={@is_help_open = true}>
         <Icon name={icons.circle_question_mark}/>"Help"

@@ -1,4 +1,4 @@
-import test_tabs { css, wait }
+import test_tabs { css, open_tab, wait }
 import ./helpers { begin, click_all, text_of }
 
 with test_tabs
@@ -130,4 +130,32 @@ test "the help lists this turn's keys, which do nothing while it's open" {
   tab.press("t")
   click_all(tab, ["Back to it"])
   expect tab.count(css(".panel")) == 0
+}
+
+test "the booklet says whose turn it is" {
+  tab = begin()
+  expect text_of(tab, ".step small") == "Turn the diagram in your head. Is it A or B?"
+  click_all(tab, ["Fit way B"])
+  expect text_of(tab, ".step small") == "It's Robin's turn. Has Robin read it right?"
+}
+
+test "every screen fits a phone" {
+  set_time_limit(120s)
+  tab = open_tab("/")
+  tab.resize(360, 740)
+  tab.type("Booklet no.", "1")
+  for label in [
+    "The dishwasher", "Open the box", "Fit way B", "Hold it steady", "Fit way B", "Hold it steady",
+    "Fit way B", "Go to bed", "Call it a night",
+  ] {
+    tab.click(label)
+    wait(2s)
+    expect not tab.overflows_horizontally(css("html"))
+  }
+}
+
+test "no run of clicks and reloads breaks the page" {
+  set_time_limit(120s)
+  tab = begin()
+  tab.run_random_steps(150)
 }

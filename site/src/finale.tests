@@ -58,7 +58,7 @@ test "the doors open and close" {
 test "going to bed asks first, and ends the evening as it stands" {
   tab = begin()
   click_all(tab, ["Fit way B", "Go to bed", "Keep going"])
-  expect text_of(tab, ".time-left") == "20:10 230 minutes to midnight"
+  expect text_of(tab, ".time-left") == "20:10 230 min to midnight"
   click_all(tab, ["Go to bed", "Call it a night"])
   wait(2s)
   expect text_of(tab, ".finale h2") == "NÄSTAN"

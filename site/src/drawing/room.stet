@@ -6,8 +6,9 @@ import ./figure { Mug }
 
 pub view Room(minute: Int) {
   <g class="room">
-    <rect class="boards" y="338" width="720" height="102"/>
-    <path d="M0,338 H720"/>
+    // The floor runs past the edges, for a stage that's wider than the drawing.
+    <rect class="boards" x="-600" y="338" width="1920" height="102"/>
+    <path d="M-600,338 H1320"/>
     <path class="doorway" d="M22,338 V158 H110 V338 M610,338 V158 H698 V338"/>
     <NightWindow minute={minute}/>
     <Sofa/>

@@ -5,3 +5,8 @@
   .floor { grid-template: auto 1fr / minmax(0, 1fr) min(29rem, 44%); }
   .controls { grid-area: 1 / 2 / span 2; }
 }
+
+/* On a phone, the room stays in sight while the controls scroll under it. */
+@media (max-width: 900px) and (min-height: 600px) {
+  .scene { position: sticky; top: 0; z-index: 1; gap: 0.3rem; padding-block: 0.3rem; background: var(--floor); }
+}

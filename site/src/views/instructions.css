@@ -7,3 +7,8 @@
 
 .only-way { min-height: 3rem; }
 .shortfall { margin: 0; color: var(--wrong); font-weight: 700; }
+
+@media (max-width: 900px) {
+  .instructions { gap: 0.3rem; padding: 0.5rem 0.7rem; }
+  .instructions :global(.diagram) { max-height: 11rem; }
+}

@@ -5,6 +5,7 @@ import ../game
 import ../rules/evening { Evening }
 import ../rules/booklet { Choice }
 import ../rules/moves { Move }
+import ../rules/partner { is_fitting }
 import ../rules/parts { Part }
 
 pub view Instructions(evening: Evening, part: Part) {
@@ -26,14 +27,31 @@ pub view Instructions(evening: Evening, part: Part) {
       </div>
     } else {
       fit = Move.work(:fit(part, :as_printed))
-      <button class="primary only-way" disabled={not evening.allows(fit)} on.click={game.play(fit)}>
+      <button
+        class="only-way {fit_style(evening)}"
+        disabled={not evening.allows(fit)}
+        on.click={game.play(fit)}
+      >
         "Fit the {part.label}"
       </button>
     }
   </section>
 }
 
+// The buttons that fit a part stand back on Robin's turn, when pressing one is pushing in.
+fn fit_style(evening: Evening) -> Literal {
+  if is_fitting(evening.partners_intent()) { "outlined" } else { "primary" }
+}
+
 fn advice(evening: Evening, part: Part) -> Str {
+  if is_fitting(evening.partners_intent()) {
+    return if evening.is_in_doubt(part) {
+      "It's Robin's turn. Has Robin read it right?"
+    } else {
+      "It's Robin's turn."
+    }
+  }
+
   if not part.is_reversible() { return "This only goes one way." }
   if not evening.is_in_doubt(part) { return "You both know how this goes now." }
   if evening.is_torn(part) { return "This page got torn. Robin has the rest." }
@@ -54,7 +72,11 @@ view Way(evening: Evening, part: Part, choice: Choice) {
     >
       <Plate part={part} choice={choice}/>
     </svg>
-    <button class="primary" disabled={not evening.allows(@fit)} on.click={game.play(@fit)}>
+    <button
+      class={fit_style(evening)}
+      disabled={not evening.allows(@fit)}
+      on.click={game.play(@fit)}
+    >
       "Fit way {choice.letter}"
     </button>
     <button

@@ -24,3 +24,13 @@ b { width: 1.7rem; text-align: end; }
 .pip :global(svg) { width: 1.1rem; height: 1.1rem; }
 .pip.lit { opacity: 1; }
 .pip.lit :global(svg) { fill: var(--pip); }
+
+@media (max-width: 900px) {
+  .partner-card { gap: 0.1rem; min-height: 0; padding: 0.35rem 0.7rem; }
+  .forecast { font-size: 0.85rem; }
+  .mood-words { margin: 0; font-size: 0.72rem; }
+  .meters { display: flex; flex: 1 1 100%; justify-content: space-between; }
+  .name { width: auto; margin-inline-end: 0.2rem; font-size: 0.72rem; }
+  .pip :global(svg) { width: min(2.3vw, 1rem); }
+  b { width: 1.3rem; font-size: 0.85rem; }
+}
