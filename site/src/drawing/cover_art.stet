@@ -54,8 +54,7 @@ pub view LessonArt(lesson: Lesson) {
         <path class="strike" d="M424,-38 456,-6 M456,-38 424,-6"/>
       }
       :lift => {
-        <rect class="cloud" x="118" y="-130" width="70" height="130" transform="rotate(-14 188 0)"/>
-        <Standing person={:you} x={50} facing={1} pose={:straining} face={:worried}/>
+        <Standing person={:you} x={56} facing={1} pose={:straining} face={:worried}/>
         <path class="strike" d="M10,-215 200,5 M200,-215 10,5"/>
         <rect class="cloud" x="348" y="-200" width="84" height="170"/>
         <Standing person={:you} x={286} facing={1} pose={:holding} face={:happy}/>

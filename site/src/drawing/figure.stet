@@ -36,7 +36,7 @@ view Limb(arm: Arm) {
   <circle class="skin hand" cx={arm.hand_x} cy={arm.hand_y} r="6.5"/>
 }
 
-pub view Head(person: Person, face: Face) {
+view Head(person: Person, face: Face) {
   if person == :partner { <circle class="hair" cx="-18" cy="-24" r="10"/> }
   <path class="skin" d="M22,-10 A24,24 0 1 0 23,7 L33,5 Z"/>
   match person {
@@ -62,6 +62,7 @@ view Held(prop: Prop) {
     :tape => <circle class="roll" cx="9" cy="-7" r="11"/>
     :phone => <rect class="hair" x="-8" y="-24" width="11" height="26" rx="3"/>
     :page => <path class="skin" d="M-4,-34 30,-38 34,4 0,8Z M5,-24 22,-26 23,-10 6,-8Z"/>
+    :board => <rect class="skin" x="-4" y="-34" width="116" height="52" transform="rotate(15)"/>
     :mug => <g transform="translate(15 8)"><Mug/></g>
   }
 }

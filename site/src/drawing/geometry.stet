@@ -2,17 +2,15 @@
 // front left corner, with x to the right, y upward and z away from the reader.
 import ../rules/parts { Part }
 
-pub const width = 150
-pub const height = 262
-pub const depth = 80
+const width = 150
+const height = 262
+const depth = 80
 
 const board = 7
 const plinth = 16
 const inner_width = width - 2 * board
 const door_bottom = 68
 const door_height = height - door_bottom - 2
-
-pub const rail_height = 192
 
 pub data Block { x: Int, y: Int, z: Int = 0, width: Int, height: Int, depth: Int }
 
@@ -34,7 +32,7 @@ pub fn block_of(part: Part) -> Block {
     }
     :back => Block { ..side, z: depth - 2, width, depth: 2 }
     :drawer => Block { x: board, y: plinth + 2, z: -5, width: inner_width, height: 46, depth: 74 }
-    :rail => Block { x: board, y: rail_height - 14, z: 36, width: inner_width, height: 4, depth: 4 }
+    :rail => Block { x: board, y: 178, z: 36, width: inner_width, height: 4, depth: 4 }
     :left_door => door
     :right_door => Block { ..door, x: width / 2 + 1 }
     :knobs => Block { x: width / 2 - 20, y: 140, z: -6, width: 40, height: 20, depth: 1 }
@@ -47,7 +45,7 @@ pub const painting_order: List<Part> = [
   :knobs,
 ]
 
-pub fn flatten(x: Int, y: Int, z: Int) -> (Int, Int) { (x + z * 11 / 20, -y - z * 3 / 10) }
+fn flatten(x: Int, y: Int, z: Int) -> (Int, Int) { (x + z * 11 / 20, -y - z * 3 / 10) }
 
 fn corner(x: Int, y: Int, z: Int) -> Text {
   (across, down) = flatten(x, y, z)
@@ -73,7 +71,7 @@ pub fn Block.faces(self) -> Faces {
   }
 }
 
-pub fn polygon(corners: [(Int, Int, Int)]) -> Text {
+fn polygon(corners: [(Int, Int, Int)]) -> Text {
   corners.map(((x, y, z)) => corner(x, y, z)).join(" ")
 }
 

@@ -20,11 +20,13 @@ pub view Scene(tableau: Tableau) {
 fn position(person: Person, actor: Actor, tableau: Tableau) -> (Int, Int) {
   chill = (highest_level - tableau.warmth) * 6
   match (person, actor.spot) {
+    (_, :at_sofa) => (380, 420)
     (:you, :at_wardrobe) => (204, 408)
     (:you, :apart) => (204 - chill, 408)
     (:you, :out_of_room) => (66, 338)
-    (:partner, :at_wardrobe) => (if tableau.wardrobe.has(:right_side) { 520 } else { 500 }, 404)
-    (:partner, :apart) => (520 + chill, 404)
+    (:partner, :at_wardrobe) => (if tableau.wardrobe.has(:right_side) { 520 } else { 500 }, 408)
+    (:partner, :apart) if tableau.you.spot == :at_sofa => (604, 408)
+    (:partner, :apart) => (520 + chill, 408)
     (:partner, :out_of_room) => (654, 338)
   }
 }
@@ -42,7 +44,7 @@ view Player(person: Person, actor: Actor, tableau: Tableau) {
   is_low = actor.pose == :holding and not tableau.wardrobe.has(:left_side)
   pose = if is_low { Pose.steadying } else { actor.pose }
   is_out = actor.spot == :out_of_room
-  faces_right = (person == :you) != actor.has_back_turned
+  faces_right = actor.spot == :at_sofa or (person == :you) != actor.has_back_turned
 
   <g
     class="player {person.name}"

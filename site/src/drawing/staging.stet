@@ -26,7 +26,7 @@ pub type Sign =
 // Nobody speaks, so a bubble holds a picture: a sign, or one way round for a part.
 pub type Thought = sign(Sign) | way(Part, Choice)
 
-pub type Spot = at_wardrobe | apart | out_of_room
+pub type Spot = at_wardrobe | at_sofa | apart | out_of_room
 
 pub data Actor {
   pose: Pose = :standing,
@@ -127,7 +127,7 @@ fn for_job(job: Job, booklet: Booklet) -> Actor {
     :search => (:searching, :sign(:search))
   }
 
-  Actor { pose, thought, spot: :at_wardrobe, has_back_turned: job == :search }
+  Actor { pose, thought, spot: if job == :search { :at_sofa } else { :at_wardrobe } }
 }
 
 fn reaching_for(part: Part) -> Pose {

@@ -18,7 +18,7 @@ pub table Feeling | warmth: Int | pride: Int | reason: Str {
   trusted         | 0           | -1         | "you let them get on with it"
   waited_for      | 1           | 0          | "you waited"
   given_room      | 1           | -1         | "you didn't rub it in"
-  first_tea       | 2           | -1         | "you remembered how they take it"
+  first_tea       | 2           | -1         | "just how they like it"
   second_tea      | 1           | 0          | "a second cup"
   returned_tea    | 1           | 0          | "they made you one back"
   cooled_off      | 1           | -1         | "some fresh air"
@@ -26,8 +26,8 @@ pub table Feeling | warmth: Int | pride: Int | reason: Str {
   pushed_aside    | -1          | 1          | "it was their turn"
   corrected       | -1          | 1          | "being corrected"
   second_guessed  | -1          | 1          | "you undid their work"
-  let_down        | -2          | 0          | "they blame you"
-  embarrassed     | 0           | 2          | "they blame themselves"
+  let_down        | -2          | 0          | "they see it, and blame you"
+  embarrassed     | 0           | 2          | "they see it, and blame themselves"
   common_enemy    | 1           | 0          | "you can both hate the booklet"
   apologized_to   | 2           | -2         | "you owned up"
   let_off         | 1           | 2          | "you took the blame for them"
