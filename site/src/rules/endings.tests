@@ -2,6 +2,7 @@ import ./booklet { booklet_with, print_booklet }
 import ./evening { after, back_onward, fit, up_to_top }
 import ./mood { Mood, Quarrel }
 import ./moves { Move }
+import ./script { read_script }
 
 // Each of these ways to spend an evening leaves the warmth two higher than it began.
 fn ending_with(build: Build, warmth: Int) -> Ending {
@@ -55,4 +56,24 @@ test "thoughtful play can reach the best ending after any quarrel" (quarrel: Qua
   }
 
   expect endings.has(:sorry)
+}
+
+// These were found by playing at random. If one stops working, so have people's saves and links.
+test "every ending in the range can be reached" {
+  scripts = [
+    "moving-5-kaaaagwahEIaaaUY",
+    "moving-6-kaaswaaEaMaUa",
+    "moving-4-akaswaEaIMaUSaY",
+    "dishwasher-2-kaswAaaraEIgQUajaY",
+    "moving-7-kaaaawaraEIMQQaUaa",
+    "moving-4-akasbaAEaIazMQaaUY",
+    "moving-2-akasagAfgaaawjywaEaaggaaQ",
+    "moving-4-aagoawAaEGEaMggQQQhQaaKIaa",
+    "moving-4-akgagsaAEIMfaagygawEaaQQaa",
+  ]
+
+  for i, text in scripts {
+    evening = read_script(text)?.perform() else panic("{text} is a legal evening")
+    expect evening.is_over() and ending_of(evening) == Ending.all[i]
+  }
 }
