@@ -36,6 +36,9 @@ pub type Reply =
   | away(Errand)
 
 pub fn Move.effort(self) -> Effort {
+  claim (result == :help) == (self == :hold)
+  claim if result is :work(job) { self == :work(job) }
+
   match self {
     :work(job) => :work(job)
     :hold => :help
@@ -44,6 +47,9 @@ pub fn Move.effort(self) -> Effort {
 }
 
 pub fn Reply.effort(self) -> Effort {
+  claim (result == :help) == (self == :hold)
+  claim if result is :work(_) { self is :work(_) | :follow(_, _) }
+
   match self {
     :work(job) => :work(job)
     :follow(part, way) => :work(:fit(part, way))
