@@ -57,6 +57,8 @@ table peace_at(warmth: Int) -> Peace {
 }
 
 pub fn ending_of(evening: Evening) -> Ending {
+  claim result.build == build_of(evening.wardrobe)
+
   (build, peace) = (build_of(evening.wardrobe), peace_at(evening.situation.mood.warmth))
   Ending.all.first_where(ending => ending.build == build and ending.peace == peace)
     else panic("there's an ending for every build and every peace")
