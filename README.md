@@ -20,11 +20,24 @@ The evening ends when the wardrobe is finished, at midnight, or when you go to b
 
 These are proved, for every turn of every evening.
 
-- **A part comes off only after everything that holds it in.** No part is ever on without those that it holds in, and taking off a free part always works on the wardrobe. What holds what is a table in `parts.stet`, which the claims take as given.
+- **A part comes off only after everything that holds it in.** No part is ever on without those that it holds in, and taking off a free part always works on the wardrobe. What holds what is proved to be just what the table below says.
 - **Every screw is accounted for.** Those in the wardrobe, in the dish, under the sofa and in the two pockets always add up to the 43 in the box.
 - **Robin assigns blame from what Robin saw.** It falls on whoever Robin last saw fit the part, or on you if Robin was following your pointing, and otherwise on the booklet. Nothing that happens while Robin is out of the room can change it. The record that it's drawn from says truly which part went on, who fitted it and whether Robin was there. That Robin's moods and words then use this blame is only tested.
 - **A heavy part goes on or comes off only when both choose to help:** one moves it and the other holds it. So it never moves while Robin is out. When both do choose to fit a part that can go on, it does. When Robin means to refuse, Robin doesn't hold anything after all.
 - **A mistake can't be built past** without being undone or taped, and the part that it stops comes at least three steps later in the booklet. A wardrobe with a reversed part is never called straight.
+
+A part holds in those that it goes onto, and all that they hold in.
+
+| Part | Goes onto | Takes two |
+|-|-|-|
+| base | nothing | no |
+| each side | the base | yes |
+| shelf, drawer | both sides | no |
+| top | both sides | yes |
+| back | the shelf and the top | no |
+| rail | the shelf | no |
+| each door | the back and the rail | yes |
+| knobs | the drawer and both doors | no |
 
 These are only tested.
 

@@ -19,6 +19,11 @@ pub const screws_in_box = 43
 
 claim Part.all.sum(part => part.screws) == screws_in_box
 
+// The steps that need two people.
+claim every part: Part {
+  part.is_heavy == (part is :left_side | :right_side | :top | :left_door | :right_door)
+}
+
 // The number of the booklet's page that shows this part.
 pub fn Part.step(self) -> Int { Int(self) + 1 }
 
@@ -34,6 +39,28 @@ pub table holds_in(outer: Part, inner: Part) -> Bool {
   :knobs                    | :knobs                           => false
   :knobs                    | _                                => true
   _                         | _                                => false
+}
+
+// The parts that this one goes straight onto, as README.md lists them. It's kept apart from
+// `holds_in`, so that a slip in either one is caught by the other.
+spec fn goes_onto(part: Part) -> [Part] {
+  match part {
+    :base => []
+    :left_side | :right_side => [:base]
+    :shelf | :top | :drawer => [:left_side, :right_side]
+    :back => [:shelf, :top]
+    :rail => [:shelf]
+    :left_door | :right_door => [:back, :rail]
+    :knobs => [:drawer, :left_door, :right_door]
+  }
+}
+
+// A part holds in those that it goes onto, all that they hold in, and nothing else.
+claim every outer: Part {
+  every inner: Part {
+    holds_in(outer, inner)
+      == any under in goes_onto(outer) { under == inner or holds_in(under, inner) }
+  }
 }
 
 // Only a later part holds an earlier one in, so the wardrobe can always be built and taken apart.

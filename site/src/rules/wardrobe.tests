@@ -30,6 +30,13 @@ test "the shelf comes out after the rail and the back, but the top and the drawe
   expect wardrobe.next_part() == :shelf
 }
 
+test "the rail comes out only once both doors are off" {
+  var wardrobe = built_up_to(:right_door)
+  expect wardrobe.holding_in(:rail) == [:right_door, :left_door]
+  expect wardrobe.take_off(:left_door) and not wardrobe.take_off(:rail)
+  expect wardrobe.take_off(:right_door) and wardrobe.take_off(:rail)
+}
+
 test "whatever holds a part in comes off in the order that's listed" (part: Part) {
   var wardrobe = built_up_to(:knobs)
   for outer in wardrobe.holding_in(part) { expect wardrobe.take_off(outer) }
