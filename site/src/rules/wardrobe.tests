@@ -20,6 +20,24 @@ test "a side can't be fitted before the base" {
   expect not wardrobe.fit(:left_side, :as_printed, :you)
 }
 
+test "a part goes on reversed only if it has a wrong way round" {
+  for part in Part.all {
+    way: Way = if part is :rail | :left_door | :right_door | :knobs {
+      :as_printed
+    } else {
+      :reversed
+    }
+
+    expect built_up_to(part, reversed: part).fitting(part) == Fitting { part, way, by: :you }
+  }
+}
+
+test "no screw spills from an empty dish" {
+  var wardrobe = built_up_to(:knobs)
+  wardrobe.spill_screw()
+  expect (wardrobe.in_dish, wardrobe.under_sofa) == (0, 0)
+}
+
 test "the shelf comes out after the rail and the back, but the top and the drawer can stay" {
   var wardrobe = built_up_to(:rail)
   expect wardrobe.holding_in(:shelf) == [:rail, :back]
