@@ -8,7 +8,7 @@ import ./partner { Outlook, Trouble, intent, reply }
 import ./parts { Part, holds_in }
 import ./reactions { on_noticing, on_tea, reactions }
 import ./situation { Situation }
-import ./teamwork { Job, Outcome, both_choose, carry_out }
+import ./teamwork { Job, Outcome, both_choose, carry_out, tells_of_change, was_chosen }
 import ./wardrobe { Wardrobe, Way }
 
 pub type Evening {
@@ -18,6 +18,7 @@ pub type Evening {
   pub readonly minute: Int,
   pub readonly situation: Situation,
 }
+  claim every part, _ in @situation.persuaded { part.is_reversible() }
 
 pub fn Evening.new(booklet: Booklet, mood: Mood) -> Evening {
   Evening { booklet, wardrobe: Wardrobe(), frames: [], minute: 0, situation: Situation { mood } }
@@ -131,6 +132,13 @@ pub fn Evening.play(edit self, yours: Move) -> Bool {
 
   claim if result and @frames.last()?.outcome is some(:fitted(part, way, by)) {
     (by == :you) == (yours == :work(:fit(part, way)))
+  }
+
+  // A part goes on the way round that was chosen and recorded. Nothing else about any part changes,
+  // unless the record says so and names the person who chose it.
+  claim if result and @frames.last() is some(frame) {
+    tells_of_change(frame.outcome, old @wardrobe, @wardrobe)
+      and was_chosen(frame.outcome, yours.effort(), frame.theirs.effort())
   }
 
   // A part stays on for as long as anything holds it in.

@@ -48,6 +48,14 @@ test "their misreading surfaces at the top, and owning it undoes the shelf as we
   expect not evening.allows(fit(:left_side, :reversed))
 }
 
+test "a drawer that you fit the wrong way round stays so, and stops the knobs" {
+  moves = up_to_top() + [:hold, fit(:drawer, :reversed)] + back_onward()[2..]
+  evening = after(booklet_with(), moves)
+  expect evening.frames[6].outcome == :fitted(:drawer, :reversed, :you)
+  expect evening.wardrobe.fitting(:drawer)?.way == :reversed
+  expect evening.frames.last()?.outcome == :snagged(:knobs, :you)
+}
+
 test "left alone with their mistake, they pocket two screws" {
   evening = after(booklet_with(misread: [:left_side]), up_to_top() + [:make_tea])
   expect evening.wardrobe.in_pocket(:partner) == 2

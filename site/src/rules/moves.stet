@@ -37,7 +37,7 @@ pub type Reply =
 
 pub fn Move.effort(self) -> Effort {
   claim (result == :help) == (self == :hold)
-  claim if result is :work(job) { self == :work(job) }
+  claim every job: Job { (result == :work(job)) == (self == :work(job)) }
 
   match self {
     :work(job) => :work(job)
@@ -48,7 +48,9 @@ pub fn Move.effort(self) -> Effort {
 
 pub fn Reply.effort(self) -> Effort {
   claim (result == :help) == (self == :hold)
-  claim if result is :work(_) { self is :work(_) | :follow(_, _) }
+  claim (result is :work(_)) == (self is :work(_) | :follow(_, _))
+  claim if self is :work(job) { result == :work(job) }
+  claim if self is :follow(part, way) { result == :work(:fit(part, way)) }
 
   match self {
     :work(job) => :work(job)

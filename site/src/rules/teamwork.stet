@@ -1,6 +1,6 @@
 // What comes of two people's choices. This is the only code that works on the evening's wardrobe.
 import ./parts { Part, holds_in }
-import ./wardrobe { Person, Wardrobe, Way }
+import ./wardrobe { Fitting, Person, Wardrobe, Way }
 
 pub type Job = fit(Part, Way) | take_off(Part) | work_around(Part) | search
 
@@ -31,6 +31,44 @@ pub spec fn both_choose(part: Part, yours: Effort, theirs: Effort) -> Bool {
 
 spec fn is_moving(part: Part, effort: Effort) -> Bool {
   effort == :work(:take_off(part)) or any way: Way { effort == :work(:fit(part, way)) }
+}
+
+// Whether the outcome says just how each part has changed: which way round it is, who fitted it and
+// who taped it.
+pub spec fn tells_of_change(outcome: Outcome, before: Wardrobe, after: Wardrobe) -> Bool {
+  every part: Part {
+    match outcome {
+      :fitted(moved, way, by) if moved == part => not before.has(part)
+        and after.fitting(part) == Fitting { part, way, by, loosened_by: none }
+      :took_off(moved, _) if moved == part => before.has(part) and not after.has(part)
+      :worked_around(taped, by) if taped == part => before.fitting(part) is some(was)
+        and was.loosened_by is none
+        and after.fitting(part) == Fitting { ..was, loosened_by: by }
+      else => after.fitting(part) == before.fitting(part)
+    }
+  }
+}
+
+// Whether the person that the outcome names had chosen to do that very job.
+pub spec fn was_chosen(outcome: Outcome, yours: Effort, theirs: Effort) -> Bool {
+  match outcome {
+    :fitted(part, way, by) => effort_of(by, yours, theirs) == :work(:fit(part, way))
+    :took_off(part, by) => effort_of(by, yours, theirs) == :work(:take_off(part))
+    :worked_around(part, by) => effort_of(by, yours, theirs) == :work(:work_around(part))
+    :found_screws(_, by) => effort_of(by, yours, theirs) == :work(:search)
+    :snagged(part, by) | :too_heavy(part, by) => is_moving(part, effort_of(by, yours, theirs))
+    :tug_of_war => yours is :work(_) and theirs is :work(_)
+    :nothing => true
+  }
+}
+
+spec fn effort_of(person: Person, yours: Effort, theirs: Effort) -> Effort {
+  if person == :you { yours } else { theirs }
+}
+
+// Whether this tries to reverse a part that only goes one way.
+spec fn is_impossible(effort: Effort) -> Bool {
+  effort is :work(:fit(part, :reversed)) and not part.is_reversible()
 }
 
 pub fn carry_out(edit wardrobe: Wardrobe, yours: Effort, theirs: Effort) -> Outcome {
@@ -70,10 +108,11 @@ pub fn carry_out(edit wardrobe: Wardrobe, yours: Effort, theirs: Effort) -> Outc
       == (result is :took_off(removed, _) and removed == part)
   }
 
-  // It also names the person who chose to fit the part.
-  claim if result is :fitted(part, way, by) {
-    (if by == :you { yours } else { theirs }) == :work(:fit(part, way))
+  claim if not is_impossible(yours) and not is_impossible(theirs) {
+    tells_of_change(result, old wardrobe, wardrobe)
   }
+
+  claim was_chosen(result, yours, theirs)
 
   match (yours, theirs) {
     (:work(_), :work(_)) => {
