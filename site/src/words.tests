@@ -1,6 +1,5 @@
 import ./rules/booklet { booklet_with, print_booklet }
-import ./rules/evening { after, fit, take_off, up_to_top }
-import ./rules/script { every_move }
+import ./rules/evening { after, fit, picked_move, take_off, up_to_top }
 
 fn captions(booklet: Booklet, moves: [Move]) -> List<Text> {
   after(booklet, moves).frames.map(frame => caption(frame, booklet))
@@ -35,6 +34,57 @@ test "the forecast counts down a phone call" {
     == "Robin is on the phone, and won't see your next move."
 }
 
+// The forecast after these moves, and then the caption if you wait or hold it steady.
+fn foretold(booklet: Booklet, moves: [Move], warmth: Int = 4, pride: Int = 6) -> (Text, Text) {
+  var evening = after(booklet, moves, mood: Mood { warmth, pride })
+  shown = forecast(evening)
+  expect evening.play(:hold)
+  (shown, caption(evening.frames.last() else panic("a turn was played"), booklet))
+}
+
+test "each forecast about the next part comes true" {
+  booklet = booklet_with(misread: [:left_side])
+  expect foretold(booklet, [])
+    == (
+      "Robin is ready to hold it for you.",
+      "You wait. So does Robin, and then picks up the Allen key.",
+    )
+  expect foretold(booklet, [], warmth: 1)
+    == ("Robin is too cold to help.", "You wait. Robin's arms stay folded.")
+  expect foretold(booklet, [fit(:base)])
+    == (
+      "Robin is about to fit the left side, way B.",
+      "You hold it steady. Robin fits the left side, way B.",
+    )
+  expect foretold(booklet, [fit(:base), :point(:as_printed)], pride: 0)
+    == (
+      "Robin is about to fit the left side, way A, as you pointed.",
+      "You hold it steady. Robin fits the left side, way A. That's the way you pointed.",
+    )
+}
+
+test "each forecast about a mistake comes true" {
+  theirs = booklet_with(misread: [:left_side])
+  expect foretold(theirs, up_to_top())
+    == (
+      "Robin is too proud to own up, and wishes you'd leave the room.",
+      "You wait. Robin studies the ceiling.",
+    )
+  expect foretold(theirs, up_to_top(), pride: 0)
+    == ("Robin is ready to own up, if you wait.", "You wait. Robin's hand goes up.")
+
+  yours = [fit(:base, :reversed)] + up_to_top()[1..] + [:hold]
+  expect foretold(booklet_with(), yours)
+    == ("Robin is waiting for you to own up.", "You wait. Robin is looking at you.")
+  expect foretold(booklet_with(), yours + [:own_up])
+    == ("Robin is about to take off the top.", "You hold it steady. Robin takes off the top.")
+  expect foretold(booklet_with(), yours + [:hold, :hold])
+    == (
+      "Robin is about to give up and tape the base.",
+      "You hold it steady. Robin tapes up the base, and two screws go into a pocket.",
+    )
+}
+
 test "every turn of any evening has a caption, and a hint that's true" (
   seed: Int,
   mood: Mood,
@@ -42,13 +92,10 @@ test "every turn of any evening has a caption, and a hint that's true" (
 ) {
   var evening = Evening(print_booklet(seed), mood)
   for pick in picks {
-    moves = every_move.filter(move => move != :go_to_bed and evening.allows(move))
-    if moves.is_empty() { break }
-    progress = moves.filter(move => move is :hold | :work(:fit(_, _)))
-    choices = if pick % 3 == 0 { moves } else { progress }
+    if evening.is_over() { break }
     was_unwilling = mood_words(evening.situation.mood).ends_with("won't help.")
     lost_before = evening.wardrobe.under_sofa
-    expect evening.play(choices[Int(pick) / 3 % choices.size])
+    expect evening.play(picked_move(evening, pick))
 
     words = caption(evening.frames.last() else panic("a turn was played"), evening.booklet)
     expect words.ends_with(".")

@@ -4,7 +4,7 @@ import ./booklet { Booklet }
 import ./clock { midnight, minutes_taken }
 import ./mood { Feeling, Mood }
 import ./moves { Frame, Move, Reply }
-import ./partner { Outlook, Trouble, intent, reply }
+import ./partner { Outlook, Trouble, intent, keeps_to, reply }
 import ./parts { Part, holds_in }
 import ./reactions { on_noticing, on_tea, reactions }
 import ./situation { Situation }
@@ -19,6 +19,8 @@ pub type Evening {
   pub readonly situation: Situation,
 }
   claim every part, _ in @situation.persuaded { part.is_reversible() }
+  // A snag that's shown is a real mistake, which is still in the way.
+  claim if @situation.snag is some(snag) { @wardrobe.obstacle(snag.blocked) == snag.culprit }
 
 pub fn Evening.new(booklet: Booklet, mood: Mood) -> Evening {
   Evening { booklet, wardrobe: Wardrobe(), frames: [], minute: 0, situation: Situation { mood } }
@@ -141,6 +143,33 @@ pub fn Evening.play(edit self, yours: Move) -> Bool {
       and was_chosen(frame.outcome, yours.effort(), frame.theirs.effort())
   }
 
+  // What your partner does is their reply to your move, and agrees with what the page had shown.
+  claim if result and old @is_partner_here() and old @wardrobe.next_part() is some(next) {
+    @frames.last()?.theirs == reply(old @outlook(next), yours)
+  }
+
+  claim if result and @frames.last() is some(frame) {
+    keeps_to(old @partners_intent(), yours, frame.theirs)
+  }
+
+  // Nothing heavy moves while your partner is shown as refusing, or is too cold to help.
+  claim every part: Part {
+    if part.is_heavy and @wardrobe.has(part) != old @wardrobe.has(part) {
+      old @partners_intent() is not (:fold_arms | :glare | :look_away)
+        and old @situation.mood.warmth >= 2
+    }
+  }
+
+  // When both do choose to move a part that can go on or come off, it does.
+  claim if result and @frames.last() is some(frame) {
+    every part: Part {
+      if both_choose(part, yours.effort(), frame.theirs.effort())
+          and old @wardrobe.obstacle(part) is none {
+        @wardrobe.has(part) != old @wardrobe.has(part)
+      }
+    }
+  }
+
   // A part stays on for as long as anything holds it in.
   claim every part: Part {
     every outer: Part {
@@ -166,30 +195,34 @@ pub fn Evening.play(edit self, yours: Move) -> Bool {
     reply(outlook, yours)
   }
 
-  outcome = carry_out(edit @wardrobe, yours.effort(), theirs.effort())
-  @minute += minutes_taken(yours, outcome)
+  var wardrobe = @wardrobe
+  outcome = carry_out(edit wardrobe, yours.effort(), theirs.effort())
+  minute = @minute + minutes_taken(yours, outcome)
 
-  var frame = Frame { yours, theirs, outcome, wardrobe: @wardrobe, minute: @minute }
+  var frame = Frame { yours, theirs, outcome, wardrobe, minute }
   (situation, feelings) = @aftermath(outlook, frame)
   frame.feelings = feelings
   frame.warmth = situation.mood.warmth
   frame.culprit = situation.snag?.culprit
+  @wardrobe = frame.wardrobe
+  @minute = minute
   @situation = situation
   @frames.push(frame)
   true
 }
 
-// The situation that a turn leaves behind, and what your partner felt on the way there.
+// The situation that a turn leaves behind, and what your partner felt on the way there. The evening
+// is still as it was before that turn.
 fn Evening.aftermath(self, outlook: Outlook, frame: Frame) -> (Situation, List<Feeling>) {
   var situation = @situation
   var felt = if frame.partner_saw() { @feelings_about(outlook, frame) } else { [] }
   if situation.pass_outing() is some(feeling) { felt.push(feeling) }
   situation.follow_exchange(outlook.next, frame.yours, frame.theirs)
-  situation.follow_outcome(frame.outcome, @wardrobe)
+  situation.follow_outcome(frame.outcome, frame.wardrobe)
   if situation.notice_snag() is some(culprit) { felt.push(on_noticing(@blame(culprit))) }
 
   for feeling in felt { situation.mood.feel(feeling) }
-  is_phone_due = @wardrobe.next_part() is some(next) and @booklet.phone_rings_at == next
+  is_phone_due = frame.wardrobe.next_part() is some(next) and @booklet.phone_rings_at == next
   situation.maybe_leave(felt, is_phone_due)
   (situation, felt)
 }

@@ -18,6 +18,15 @@ pub fn play_all(edit evening: Evening, moves: [Move]) {
   for move in moves { expect evening.play(move) }
 }
 
+// One of the moves that are allowed, other than going to bed. Two picks in three get on with the
+// wardrobe, so that generated evenings reach the later steps.
+pub fn picked_move(evening: Evening, pick: u8) -> Move {
+  moves = every_move.filter(move => move != :go_to_bed and evening.allows(move))
+  progress = moves.filter(move => move is :hold | :work(:fit(_, _)))
+  choices = if pick % 3 == 0 { moves } else { progress }
+  choices[Int(pick) / 3 % choices.size]
+}
+
 // Takes turns as far as the top, which is the fifth part.
 pub fn up_to_top() -> List<Move> { [fit(:base), :hold, fit(:right_side), :hold, fit(:top)] }
 
@@ -108,6 +117,14 @@ test "they walk out when the last of their warmth goes, and nothing heavy moves 
   expect evening.play(take_off(:left_side)) and evening.wardrobe.has(:left_side)
 }
 
+test "while they wait for you to own up, they won't help you take the top off" {
+  var evening = after(booklet_with(), [fit(:base, :reversed)] + up_to_top()[1..] + [:hold])
+  expect evening.partners_intent() == :glare
+  play_all(edit evening, [take_off(:top)])
+  expect evening.frames.last()?.theirs == :glare
+  expect evening.frames.last()?.outcome == :too_heavy(:top, :you)
+}
+
 test "the evening ends at midnight, or when you go to bed" {
   expect not after(booklet_with(), List.filled(15, Move.make_tea)).is_over()
   expect after(booklet_with(), List.filled(16, Move.make_tea)).is_over()
@@ -122,10 +139,7 @@ test "whatever is played, the loose screws are just those that the missing parts
   var evening = Evening(print_booklet(seed), quarrel.mood)
   for pick in picks {
     if evening.is_over() { break }
-    moves = every_move.filter(move => move != :go_to_bed and evening.allows(move))
-    progress = moves.filter(move => move is :hold | :work(:fit(_, _)))
-    choices = if pick % 3 == 0 { moves } else { progress }
-    expect evening.play(choices[Int(pick) / 3 % choices.size])
+    expect evening.play(picked_move(evening, pick))
 
     needed = Part.all.sum(part => if evening.wardrobe.has(part) { 0 } else { part.screws })
     expect evening.wardrobe.in_dish + evening.wardrobe.under_sofa == needed

@@ -51,6 +51,22 @@ fn face(trouble: Trouble, mood: Mood) -> Reply {
   if is_their_fault { :look_away } else { :glare }
 }
 
+// Whether what they do is true to what the page showed them as meaning to do.
+pub spec fn keeps_to(shown: Reply, yours: Move, done: Reply) -> Bool {
+  // If you wait or hold it steady, they do just that.
+  if yours == :hold { return done == shown }
+
+  match shown {
+    :away(_) => done == shown
+    :fold_arms | :glare => done.effort() == :idle
+    // Left alone with their own mistake, they tape it up.
+    :look_away => done.effort() == :idle or (yours == :make_tea and done is :work(:work_around(_)))
+    :hold if yours is :work(:fit(_, _)) => done == :hold
+    // They may drop a job, but they never start a different one.
+    else => done == shown or done.effort() is not :work(_)
+  }
+}
+
 // What they do in the end, having seen what you're doing.
 pub fn reply(outlook: Outlook, yours: Move) -> Reply {
   // Someone who's shown as refusing to help never helps after all.
@@ -68,6 +84,7 @@ pub fn reply(outlook: Outlook, yours: Move) -> Reply {
 
   // If you hold it steady, they do just what they were shown to intend.
   claim if yours == :hold { result == intent(outlook) }
+  claim keeps_to(intent(outlook), yours, result)
   claim result is not :away(_)
 
   meant = intent(outlook)

@@ -77,6 +77,7 @@ pub fn Wardrobe.next_part(self) -> Part? {
 // The parts that have to come off before this one can, in an order in which they will.
 pub fn Wardrobe.holding_in(self, part: Part) -> List<Part> {
   claim every outer: Part { result.has(outer) == (@has(outer) and holds_in(outer, part)) }
+  claim if @has(part) { @can_take_off(result.first() else part) }
 
   Part.all.filter(outer => @has(outer) and holds_in(outer, part)).reversed()
 }
