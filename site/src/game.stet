@@ -34,13 +34,18 @@ pub fn put_away() { @saved.change(it => it.script = "") }
 pub action play(move: Move) {
   skip if running
 
-  if not @saved.change(it => it.add_move(move)) { return }
+  shown = copy @saved.value.script
+  if not @saved.change(it => it.add_move(move, shown)) { return }
   act_out()
   await sleep(double_click_time)
 }
 
-// Returns false if the saved evening doesn't allow the move. Another tab may have played on.
-fn Saved.add_move(edit self, move: Move) -> Bool {
+// Returns false if the saved evening doesn't allow the move, or isn't the one that was `shown` when
+// the move was chosen. Another tab may have played on.
+fn Saved.add_move(edit self, move: Move, shown: Str) -> Bool {
+  claim if result { old @script == shown } else { identical(self, old self) }
+
+  if @script != shown { return false }
   var longer = read_script(@script) else return false
   longer.moves.push(move)
   played = longer.perform() else return false

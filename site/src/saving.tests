@@ -37,6 +37,21 @@ test "two tabs take turns in the same evening" {
   expect text_of(second, ".panel time") == "20:10 | 20:25"
 }
 
+test "a move isn't played on a turn that this tab hasn't shown" {
+  tab = begin()
+  click_all(tab, ["Fit way B"])
+  expect text_of(tab, ".forecast") == "Robin is about to fit the left side, way B."
+
+  // Another tab has just played that turn and the next, and this one hasn't heard yet.
+  tab.store(:local, "some-assembly-required", `{"script":"dishwasher-1-kas"}`, is_heard: false)
+  click_all(tab, ["Hold it steady"])
+  expect text_of(tab, ".panel time") == "20:10 | 20:25 | 20:40"
+  expect text_of(tab, ".forecast") == "Robin is about to fit the shelf, way A."
+
+  click_all(tab, ["Hold it steady"])
+  expect text_of(tab, ".panel time") == "20:10 | 20:25 | 20:40 | 20:50"
+}
+
 test "each ending is added to the range once" {
   for _ in 0..2 {
     tab = begin()
