@@ -1,5 +1,6 @@
 // Who your partner thinks made a mistake. They go by what they saw, which may not be what happened.
-import ./moves { Frame }
+import ./mood { Feeling }
+import ./moves { Frame, Reply }
 import ./parts { Part }
 
 // Each case but the last holds the position of the frame that they remember.
@@ -54,6 +55,26 @@ spec fn moves(frame: Frame, part: Part) -> Bool {
 
 spec fn was_your_call(frame: Frame) -> Bool {
   frame.outcome is :fitted(_, _, :you) or frame.theirs is :follow(_, _)
+}
+
+// Whether what your partner does or means to do goes with this blame. With no snag there's none.
+pub spec fn acts_on(blame: Blame?, theirs: Reply) -> Bool {
+  match theirs {
+    :glare => blame is some(:you(_))
+    :look_away | :own_up => blame is some(:themselves(_))
+    else => true
+  }
+}
+
+// Whether a feeling goes with this blame, as the reason that the page gives for it says.
+pub spec fn is_felt_for(blame: Blame?, feeling: Feeling) -> Bool {
+  match feeling {
+    :let_down | :stonewalled | :brushed_off | :work_wasted => blame is some(:you(_))
+    :embarrassed | :given_room | :unburdened | :cornered | :let_off | :face_saved | :ashamed
+      | :humbled => blame is some(:themselves(_))
+    :common_enemy => blame == some(:booklet)
+    else => true
+  }
 }
 
 // Two evenings that differ only in what went on while your partner was out get the same blame.

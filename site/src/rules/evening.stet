@@ -1,5 +1,5 @@
 // One evening, from the unopened box to bedtime. `play` is the only way to change it.
-import ./blame { Blame, blame_for }
+import ./blame { Blame, acts_on, blame_for, is_felt_for }
 import ./booklet { Booklet }
 import ./clock { midnight, minutes_taken }
 import ./mood { Feeling, Mood }
@@ -7,8 +7,8 @@ import ./moves { Frame, Move, Reply }
 import ./partner { Outlook, Trouble, intent, keeps_to, reply }
 import ./parts { Part, holds_in }
 import ./reactions { on_noticing, on_tea, reactions }
-import ./situation { Situation }
-import ./teamwork { Job, Outcome, both_choose, carry_out, tells_of_change, was_chosen }
+import ./situation { Situation, Snag }
+import ./teamwork { Job, Outcome, both_choose, carry_out, is_doable, tells_of_change, was_chosen }
 import ./wardrobe { Wardrobe, Way }
 
 pub type Evening {
@@ -32,7 +32,16 @@ pub fn Evening.is_over(self) -> Bool {
 
 pub fn Evening.is_partner_here(self) -> Bool { @situation.outing is none }
 
-pub fn Evening.blame(self, part: Part) -> Blame { blame_for(part, @frames) }
+pub fn Evening.blame(self, part: Part) -> Blame {
+  claim result == blame_for(part, @frames)
+
+  blame_for(part, @frames)
+}
+
+// Who the record says is blamed for a mistake that's in the way.
+spec fn blame_for_snag(snag: Snag?, frames: [Frame]) -> Blame? {
+  blame_for((try snag).culprit, frames)
+}
 
 // Whether there's still a choice to make about which way round this part goes.
 pub fn Evening.is_in_doubt(self, part: Part) -> Bool {
@@ -48,6 +57,9 @@ pub fn Evening.cups_you_made(self) -> Int { @frames.count(frame => frame.yours =
 pub fn Evening.cups_they_made(self) -> Int { @frames.count(frame => frame.theirs == :leave(:tea)) }
 
 pub fn Evening.trouble(self) -> Trouble? {
+  claim result?.culprit == @situation.snag?.culprit
+  claim result?.blame == blame_for_snag(@situation.snag, @frames)
+
   snag = try @situation.snag
   Trouble {
     culprit: snag.culprit,
@@ -59,6 +71,10 @@ pub fn Evening.trouble(self) -> Trouble? {
 }
 
 fn Evening.outlook(self, next: Part) -> Outlook {
+  claim every part: Part {
+    result.own_work.has(part) == (blame_for(part, @frames) is :themselves(_))
+  }
+
   own_reading = if @is_in_doubt(next) { @booklet.page(next).partners_reading } else { :as_printed }
   reading = @situation.persuaded.get(next) else own_reading
   Outlook {
@@ -75,12 +91,32 @@ fn Evening.outlook(self, next: Part) -> Outlook {
 
 // What your partner means to do this turn.
 pub fn Evening.partners_intent(self) -> Reply {
+  claim acts_on(blame_for_snag(@situation.snag, @frames), result)
+
   if @situation.outing is some(outing) { return :away(outing.errand) }
   if @is_over() { return :watch }
   intent(@outlook(@wardrobe.next_part() else return :watch))
 }
 
+// What they do in the end, having seen your move. `outlook` is theirs as the turn begins.
+fn Evening.partners_reply(self, outlook: Outlook, yours: Move) -> Reply {
+  proved require not @is_over() and @wardrobe.next_part() == outlook.next
+  proved require outlook == @outlook(outlook.next)
+  claim (result is :away(_)) == not @is_partner_here()
+  claim keeps_to(@partners_intent(), yours, result)
+  claim acts_on(blame_for_snag(@situation.snag, @frames), result)
+  claim is_doable(result.effort(), @wardrobe)
+  claim @situation.snag is none or result.effort() is not :work(:fit(_, _))
+  claim if @situation.mood.warmth < 2 {
+    result != :hold and not (result.effort() is :work(job) and job.needs_two())
+  }
+
+  if @situation.outing is some(outing) { :away(outing.errand) } else { reply(outlook, yours) }
+}
+
 pub fn Evening.allows(self, move: Move) -> Bool {
+  claim if result { is_doable(move.effort(), @wardrobe) }
+
   if @is_over() { return false }
   next = @wardrobe.next_part() else return false
   can_ask = @is_partner_here() and @situation.snag is none
@@ -170,6 +206,22 @@ pub fn Evening.play(edit self, yours: Move) -> Bool {
     }
   }
 
+  // What your partner does and feels about a mistake goes by the blame that the record gives.
+  claim if result and @frames.last() is some(frame) {
+    acts_on(blame_for_snag(old @situation.snag, old @frames), frame.theirs)
+  }
+
+  claim if result and @frames.last() is some(frame) {
+    every feeling in frame.feelings {
+      is_felt_for(blame_for_snag(old @situation.snag else @situation.snag, old @frames), feeling)
+    }
+  }
+
+  // A turn that your partner is out for changes no blame.
+  claim if not old @is_partner_here() {
+    every part: Part { @blame(part) == old @blame(part) }
+  }
+
   // A part stays on for as long as anything holds it in.
   claim every part: Part {
     every outer: Part {
@@ -189,12 +241,7 @@ pub fn Evening.play(edit self, yours: Move) -> Bool {
   if not @allows(yours) { return false }
   next = @wardrobe.next_part() else panic("an evening that isn't over has a part to fit")
   outlook = @outlook(next)
-  theirs = if @situation.outing is some(outing) {
-    :away(outing.errand)
-  } else {
-    reply(outlook, yours)
-  }
-
+  theirs = @partners_reply(outlook, yours)
   var wardrobe = @wardrobe
   outcome = carry_out(edit wardrobe, yours.effort(), theirs.effort())
   minute = @minute + minutes_taken(yours, outcome)
@@ -214,6 +261,18 @@ pub fn Evening.play(edit self, yours: Move) -> Bool {
 // The situation that a turn leaves behind, and what your partner felt on the way there. The evening
 // is still as it was before that turn.
 fn Evening.aftermath(self, outlook: Outlook, frame: Frame) -> (Situation, List<Feeling>) {
+  proved require outlook.trouble?.blame == blame_for_snag(@situation.snag, @frames)
+  proved require acts_on(outlook.trouble?.blame, frame.theirs)
+  proved require @situation.snag is none or frame.outcome is not :snagged(_, _)
+  claim every part, _ in result.0.persuaded {
+    @situation.persuaded.has(part) or (part == outlook.next and frame.yours is :point(_))
+  }
+
+  claim if result.0.snag is some(snag) { frame.wardrobe.obstacle(snag.blocked) == snag.culprit }
+  claim every feeling in result.1 {
+    is_felt_for(blame_for_snag(@situation.snag else result.0.snag, @frames), feeling)
+  }
+
   var situation = @situation
   var felt = if frame.partner_saw() { @feelings_about(outlook, frame) } else { [] }
   if situation.pass_outing() is some(feeling) { felt.push(feeling) }

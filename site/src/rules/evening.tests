@@ -87,6 +87,16 @@ test "they take the blame for a shelf that you turned round during their phone c
   expect evening.blame(:shelf) == :themselves(3)
 }
 
+test "they blame the booklet for a drawer that you fitted during their phone call" {
+  moves = up_to_top() + [:hold, fit(:drawer, :reversed), fit(:rail), :hold, fit(:right_door), :hold]
+  evening = after(booklet_with(phone_rings_at: :drawer), moves)
+  expect evening.situation.snag?.culprit == :drawer
+  expect evening.wardrobe.fitting(:drawer)?.by == :you
+  expect evening.blame(:drawer) == :booklet
+  expect evening.frames.last()?.feelings == [:common_enemy]
+  expect evening.partners_intent() == :work(:take_off(:drawer))
+}
+
 test "a snag that comes and goes while they're out costs nothing, and one that stays is noticed" {
   moves = [fit(:base, :reversed)] + up_to_top()[1..] + [fit(:back)]
   hidden = after(booklet_with(phone_rings_at: :back), moves + [:work(:work_around(:base))])

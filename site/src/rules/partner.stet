@@ -1,6 +1,6 @@
 // How your partner chooses. They're given only what they can see and remember, and never the
 // wardrobe itself, so they can't act on something that they've no way of knowing.
-import ./blame { Blame }
+import ./blame { Blame, acts_on }
 import ./mood { Mood, warmth_to_make_tea, warmth_to_share }
 import ./moves { Move, Reply }
 import ./parts { Part }
@@ -84,6 +84,7 @@ pub fn reply(outlook: Outlook, yours: Move) -> Reply {
 
   // If you hold it steady, they do just what they were shown to intend.
   claim if yours == :hold { result == intent(outlook) }
+  claim acts_on(outlook.trouble?.blame, result)
   claim keeps_to(intent(outlook), yours, result)
   claim result is not :away(_)
 

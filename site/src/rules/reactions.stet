@@ -1,5 +1,5 @@
 // What your partner feels about a turn that they were in the room for.
-import ./blame { Blame }
+import ./blame { Blame, acts_on, is_felt_for }
 import ./mood { Feeling }
 import ./moves { Move, Reply }
 import ./parts { Part }
@@ -7,6 +7,10 @@ import ./partner { Outlook, intent, is_fitting, is_pushing_in, is_second_guessin
 import ./teamwork { Job, Outcome }
 
 pub fn reactions(outlook: Outlook, yours: Move, theirs: Reply, outcome: Outcome) -> List<Feeling> {
+  claim if acts_on(outlook.trouble?.blame, theirs) {
+    every feeling in result { is_felt_for(outlook.trouble?.blame, feeling) }
+  }
+
   [to_you(outlook, yours, theirs), to_outcome(outlook, yours, outcome)].filter_map(it => it)
 }
 

@@ -71,6 +71,15 @@ spec fn is_impossible(effort: Effort) -> Bool {
   effort is :work(:fit(part, :reversed)) and not part.is_reversible()
 }
 
+// Whether nothing but a mistake, or a lack of help, could keep this from working.
+pub spec fn is_doable(effort: Effort, wardrobe: Wardrobe) -> Bool {
+  match effort {
+    :work(:fit(part, _)) => wardrobe.is_ready_for(part) and not is_impossible(effort)
+    :work(:take_off(part)) => wardrobe.can_take_off(part)
+    else => true
+  }
+}
+
 pub fn carry_out(edit wardrobe: Wardrobe, yours: Effort, theirs: Effort) -> Outcome {
   // A heavy part goes on or comes off only when both choose to move it.
   claim every part: Part {
@@ -87,6 +96,15 @@ pub fn carry_out(edit wardrobe: Wardrobe, yours: Effort, theirs: Effort) -> Outc
         and (old wardrobe).is_ready_for(part)
         and (old wardrobe).obstacle(part) is none {
       wardrobe.has(part)
+    }
+  }
+
+  // So when both choose to put a part on or to take it off, only a mistake can stop them.
+  claim if is_doable(yours, old wardrobe) and is_doable(theirs, old wardrobe) {
+    every part: Part {
+      if both_choose(part, yours, theirs) and (old wardrobe).obstacle(part) is none {
+        wardrobe.has(part) != (old wardrobe).has(part)
+      }
     }
   }
 
