@@ -2,6 +2,7 @@
 import ./mood { Feeling }
 import ./moves { Frame, Reply }
 import ./parts { Part }
+import ./wardrobe { Way }
 
 // Each case but the last holds the position of the frame that they remember.
 pub type Blame = you(evidence: Int) | themselves(evidence: Int) | booklet
@@ -55,6 +56,28 @@ spec fn moves(frame: Frame, part: Part) -> Bool {
 
 spec fn was_your_call(frame: Frame) -> Bool {
   frame.outcome is :fitted(_, _, :you) or frame.theirs is :follow(_, _)
+}
+
+// The way that you pointed, the last time that your partner gave way about this part.
+pub spec fn agreed_way(part: Part, frames: [Frame]) -> Way? {
+  last = try frames.last()
+  if last.yours is :point(way) and last.theirs == :give_way and last.wardrobe.next_part() == part {
+    return way
+  }
+
+  agreed_way(part, frames[..frames.size - 1])
+}
+
+// Whether you fitted the part in this turn, or your partner fitted it the way that you had pointed.
+pub spec fn was_your_doing(part: Part, frames: [Frame], at: Int) -> Bool {
+  0 <= at < frames.size
+    and frames[at].outcome is :fitted(fitted, way, by)
+    and fitted == part
+    and if by == :you {
+      frames[at].yours == :work(:fit(part, way))
+    } else {
+      agreed_way(part, frames[..at]) == way
+    }
 }
 
 // Whether what your partner does or means to do goes with this blame. With no snag there's none.

@@ -1,5 +1,5 @@
 // One evening, from the unopened box to bedtime. `play` is the only way to change it.
-import ./blame { Blame, acts_on, blame_for, is_felt_for }
+import ./blame { Blame, acts_on, agreed_way, blame_for, is_felt_for, was_your_doing }
 import ./booklet { Booklet }
 import ./clock { midnight, minutes_taken }
 import ./mood { Feeling, Mood }
@@ -18,7 +18,19 @@ pub type Evening {
   pub readonly minute: Int,
   pub readonly situation: Situation,
 }
-  claim every part, _ in @situation.persuaded { part.is_reversible() }
+  // Your partner remembers just what they last gave way to, until a snag settles how the part goes.
+  claim every part: Part {
+    @situation.persuaded.get(part)
+      == if @is_in_doubt(part) { agreed_way(part, @frames) } else { none }
+  }
+  // Whoever the record names for a job had chosen it.
+  claim every frame in @frames {
+    was_chosen(frame.outcome, frame.yours.effort(), frame.theirs.effort())
+  }
+  // Your partner only counts as following you if you had pointed that way, at that part.
+  claim every at in 0..@frames.size {
+    if @frames[at].theirs is :follow(part, way) { agreed_way(part, @frames[..at]) == way }
+  }
   // A snag that's shown is a real mistake, which is still in the way.
   claim if @situation.snag is some(snag) { @wardrobe.obstacle(snag.blocked) == snag.culprit }
 
@@ -34,6 +46,9 @@ pub fn Evening.is_partner_here(self) -> Bool { @situation.outing is none }
 
 pub fn Evening.blame(self, part: Part) -> Blame {
   claim result == blame_for(part, @frames)
+
+  // You're never blamed for a turn in which you neither fitted the part nor had pointed that way.
+  claim if result is :you(evidence) { was_your_doing(part, @frames, evidence) }
 
   blame_for(part, @frames)
 }
@@ -93,6 +108,18 @@ fn Evening.outlook(self, next: Part) -> Outlook {
 pub fn Evening.partners_intent(self) -> Reply {
   claim acts_on(blame_for_snag(@situation.snag, @frames), result)
 
+  // They fit a part the way that they gave way to, or else the way that they read it. They count as
+  // following you just when that goes against their reading.
+  claim if result.effort() is :work(:fit(part, way)) {
+    if @is_in_doubt(part) {
+      own_reading = @booklet.page(part).partners_reading
+      way == (agreed_way(part, @frames) else own_reading)
+        and (result is :follow(_, _)) == (way != own_reading)
+    } else {
+      result == :work(:fit(part, :as_printed))
+    }
+  }
+
   if @situation.outing is some(outing) { return :away(outing.errand) }
   if @is_over() { return :watch }
   intent(@outlook(@wardrobe.next_part() else return :watch))
@@ -106,6 +133,8 @@ fn Evening.partners_reply(self, outlook: Outlook, yours: Move) -> Reply {
   claim keeps_to(@partners_intent(), yours, result)
   claim acts_on(blame_for_snag(@situation.snag, @frames), result)
   claim is_doable(result.effort(), @wardrobe)
+  claim if result is :follow(part, way) { agreed_way(part, @frames) == way }
+  claim if result == :give_way { yours is :point(_) }
   claim @situation.snag is none or result.effort() is not :work(:fit(_, _))
   claim if @situation.mood.warmth < 2 {
     result != :hold and not (result.effort() is :work(job) and job.needs_two())
@@ -264,8 +293,18 @@ fn Evening.aftermath(self, outlook: Outlook, frame: Frame) -> (Situation, List<F
   proved require outlook.trouble?.blame == blame_for_snag(@situation.snag, @frames)
   proved require acts_on(outlook.trouble?.blame, frame.theirs)
   proved require @situation.snag is none or frame.outcome is not :snagged(_, _)
-  claim every part, _ in result.0.persuaded {
-    @situation.persuaded.has(part) or (part == outlook.next and frame.yours is :point(_))
+  claim every part: Part {
+    result.0.learned.has(part) == (@situation.learned.has(part) or settles(frame, part))
+      and result.0.persuaded.get(part)
+        == if settles(frame, part) {
+          none
+        } else if part == outlook.next
+            and frame.yours is :point(way)
+            and frame.theirs == :give_way {
+              way
+            } else {
+              @situation.persuaded.get(part)
+            }
   }
 
   claim if result.0.snag is some(snag) { frame.wardrobe.obstacle(snag.blocked) == snag.culprit }
@@ -284,6 +323,11 @@ fn Evening.aftermath(self, outlook: Outlook, frame: Frame) -> (Situation, List<F
   is_phone_due = frame.wardrobe.next_part() is some(next) and @booklet.phone_rings_at == next
   situation.maybe_leave(felt, is_phone_due)
   (situation, felt)
+}
+
+// Whether this turn's snag shows which way round the part goes.
+spec fn settles(frame: Frame, part: Part) -> Bool {
+  frame.outcome is :snagged(blocked, _) and frame.wardrobe.obstacle(blocked) == part
 }
 
 fn Evening.feelings_about(self, outlook: Outlook, frame: Frame) -> List<Feeling> {

@@ -78,6 +78,26 @@ test "if they give way to your pointing and it's wrong, they blame you" {
   expect evening.frames.last()?.feelings == [:let_down]
 }
 
+test "they don't count as following you on a part that you never pointed at" {
+  moves = [fit(:base), :point(:reversed), :hold, fit(:right_side), :hold]
+  var evening = after(booklet_with(misread: [:top]), moves, mood: Mood { warmth: 6, pride: 2 })
+  play_all(edit evening, [:hold, :hold, :work(:work_around(:left_side)), :hold])
+  expect evening.frames.last()?.outcome == :fitted(:top, :reversed, :partner)
+  expect evening.blame(:top) == :themselves(8)
+}
+
+test "if you point again, the way that they last gave way to is the one that counts" {
+  moves: List<Move> = [fit(:base), :point(:reversed), :point(:as_printed), :hold]
+  taken_back = after(booklet_with(), moves, mood: Mood { warmth: 8, pride: 2 })
+  expect taken_back.wardrobe.fitting(:left_side)?.way == :as_printed
+  expect taken_back.blame(:left_side) == :themselves(3)
+
+  too_late = after(booklet_with(), moves, mood: Mood { warmth: 6, pride: 5 })
+  expect too_late.frames[2].theirs == :refuse
+  expect too_late.wardrobe.fitting(:left_side)?.way == :reversed
+  expect too_late.blame(:left_side) == :you(3)
+}
+
 test "they take the blame for a shelf that you turned round during their phone call" {
   var evening = after(booklet_with(phone_rings_at: :back), up_to_top())
   expect evening.partners_intent() == :away(:phone)
