@@ -35,12 +35,9 @@ pub table first_words(ending: Ending) -> Str {
 pub fn build_of(wardrobe: Wardrobe) -> Build {
   claim (result == :unfinished) == any part: Part { not wardrobe.has(part) }
 
-  // A wardrobe is never called straight with a mistake in it.
-  claim if result == :straight {
-    every part: Part {
-      not part.is_reversible() or wardrobe.fitting(part)?.way == :as_printed
-    }
-  }
+  // A wardrobe is never called straight with a mistake in it, or crooked without one.
+  claim (result == :straight) == every part: Part { wardrobe.fitting(part)?.way == :as_printed }
+  claim if result == :crooked { any part: Part { wardrobe.fitting(part)?.way == :reversed } }
 
   if wardrobe.next_part() is not none { return :unfinished }
   if Part.all.any(part => wardrobe.fitting(part)?.loosened_by is not none) {
@@ -57,7 +54,12 @@ table peace_at(warmth: Int) -> Peace {
 }
 
 pub fn ending_of(evening: Evening) -> Ending {
+  claim never panics
   claim result.build == build_of(evening.wardrobe)
+
+  // The couple have made up at 8 warmth, as the help says, and are still at war below 4.
+  claim (result.peace == :warm) == (evening.situation.mood.warmth >= 8)
+  claim (result.peace == :cold) == (evening.situation.mood.warmth < 4)
 
   (build, peace) = (build_of(evening.wardrobe), peace_at(evening.situation.mood.warmth))
   Ending.all.first_where(ending => ending.build == build and ending.peace == peace)
@@ -68,4 +70,9 @@ claim every build: Build {
   every peace: Peace {
     any ending: Ending { ending.build == build and ending.peace == peace }
   }
+}
+
+// No two endings are for the same wardrobe and couple, so none is out of reach behind another.
+claim every one: Ending {
+  every other: Ending { one == other or one.build != other.build or one.peace != other.peace }
 }

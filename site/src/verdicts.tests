@@ -1,0 +1,17 @@
+import ./rules/endings { first_words }
+
+test "each ending says what became of the wardrobe and of the couple" {
+  expect Ending.all.map(ending => "{ending.title}: {summary(ending)}") == [
+    "FÖRLÅT: A straight wardrobe, and two people who have made up.",
+    "HYFSAT: A straight wardrobe, and two people who are getting there.",
+    "KORREKT: A straight wardrobe, and two people who are still at war.",
+    "VÅRT: A crooked wardrobe, and two people who have made up.",
+    "LAGOM: A crooked wardrobe, and two people who are getting there.",
+    "SNETT: A crooked wardrobe, and two people who are still at war.",
+    "IMORGON: An unfinished wardrobe, and two people who have made up.",
+    "NÄSTAN: An unfinished wardrobe, and two people who are getting there.",
+    "VED: An unfinished wardrobe, and two people who are still at war.",
+  ]
+  expect short_summary(:askew) == "It's crooked, and you are still at war."
+  expect Set.of(Ending.all.map(ending => "{first_words(ending)}")).size == 9
+}
