@@ -37,7 +37,9 @@ pub fn build_of(wardrobe: Wardrobe) -> Build {
 
   // A wardrobe is never called straight with a mistake in it, or crooked without one.
   claim (result == :straight) == every part: Part { wardrobe.fitting(part)?.way == :as_printed }
-  claim if result == :crooked { any part: Part { wardrobe.fitting(part)?.way == :reversed } }
+  claim if result == :crooked {
+    any part: Part { wardrobe.fitting(part)?.way == :reversed }
+  }
 
   if wardrobe.next_part() is not none { return :unfinished }
   if Part.all.any(part => wardrobe.fitting(part)?.loosened_by is not none) {
@@ -74,5 +76,7 @@ claim every build: Build {
 
 // No two endings are for the same wardrobe and couple, so none is out of reach behind another.
 claim every one: Ending {
-  every other: Ending { one == other or one.build != other.build or one.peace != other.peace }
+  every other: Ending {
+    one == other or one.build != other.build or one.peace != other.peace
+  }
 }

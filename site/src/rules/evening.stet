@@ -1,7 +1,7 @@
 // One evening, from the unopened box to bedtime. `play` is the only way to change it.
 import ./blame { Blame, acts_on, agreed_way, blame_for, is_felt_for, was_your_doing }
 import ./booklet { Booklet }
-import ./clock { midnight, minutes_taken }
+import ./clock { gesture_minutes, midnight, minutes_taken, tea_minutes }
 import ./mood { Feeling, Mood }
 import ./moves { Frame, Move, Reply }
 import ./partner { Outlook, Trouble, intent, keeps_to, reply }
@@ -31,14 +31,25 @@ pub type Evening {
   claim every at in 0..@frames.size {
     if @frames[at].theirs is :follow(part, way) { agreed_way(part, @frames[..at]) == way }
   }
+  // Every turn but going to bed takes time, and none starts after midnight, so the evening ends.
+  claim @minute < midnight + tea_minutes
+  claim gesture_minutes * @frames.size
+    <= @minute + if @frames.last()?.yours == :go_to_bed { gesture_minutes } else { 0 }
+  claim @frames.size <= 48
   // A snag that's shown is a real mistake, which is still in the way.
   claim if @situation.snag is some(snag) { @wardrobe.obstacle(snag.blocked) == snag.culprit }
+  claim if @situation.snag is some(snag) { 0 <= snag.turns_waited <= @frames.size }
 
 pub fn Evening.new(booklet: Booklet, mood: Mood) -> Evening {
+  claim result.frames.is_empty() and every part: Part { not result.wardrobe.has(part) }
+
   Evening { booklet, wardrobe: Wardrobe(), frames: [], minute: 0, situation: Situation { mood } }
 }
 
 pub fn Evening.is_over(self) -> Bool {
+  spec is_built = every part: Part { @wardrobe.has(part) }
+  claim result == (is_built or @minute >= 4 * 60 or @frames.last()?.yours == :go_to_bed)
+
   @wardrobe.next_part() is none or @minute >= midnight or @frames.last()?.yours == :go_to_bed
 }
 
@@ -86,6 +97,7 @@ pub fn Evening.trouble(self) -> Trouble? {
 }
 
 fn Evening.outlook(self, next: Part) -> Outlook {
+  claim result.trouble?.blame == blame_for_snag(@situation.snag, @frames)
   claim every part: Part {
     result.own_work.has(part) == (blame_for(part, @frames) is :themselves(_))
   }
@@ -107,6 +119,14 @@ fn Evening.outlook(self, next: Part) -> Outlook {
 // What your partner means to do this turn.
 pub fn Evening.partners_intent(self) -> Reply {
   claim acts_on(blame_for_snag(@situation.snag, @frames), result)
+
+  // With 2 warmth and no mistake in the way, they mean to get on with it.
+  claim if @is_partner_here()
+      and not @is_over()
+      and @situation.snag is none
+      and @situation.mood.warmth >= 2 {
+    result.effort() != :idle
+  }
 
   // They fit a part the way that they gave way to, or else the way that they read it. They count as
   // following you just when that goes against their reading.
@@ -146,6 +166,20 @@ fn Evening.partners_reply(self, outlook: Outlook, yours: Move) -> Reply {
 pub fn Evening.allows(self, move: Move) -> Bool {
   claim if result { is_doable(move.effort(), @wardrobe) }
 
+  // Until the evening is over, you can always wait, go to bed, or take off a part that's free.
+  claim if @is_over() { not result }
+  claim if not @is_over() and move is :hold | :go_to_bed { result }
+  claim if not @is_over() and move is :work(:take_off(part)) {
+    result == @wardrobe.can_take_off(part)
+  }
+
+  // You can try the next part unless there's a snag to face, or screws to look for.
+  claim if not @is_over()
+      and move is :work(:fit(part, :as_printed))
+      and @wardrobe.next_part() == part {
+    result or @situation.snag is not none or @wardrobe.under_sofa > 0
+  }
+
   if @is_over() { return false }
   next = @wardrobe.next_part() else return false
   can_ask = @is_partner_here() and @situation.snag is none
@@ -174,8 +208,10 @@ fn Evening.allows_job(self, job: Job, next: Part) -> Bool {
 
 // Plays one turn. Returns false, and changes nothing, if the move isn't allowed.
 pub fn Evening.play(edit self, yours: Move) -> Bool {
+  claim never panics
   claim result == old @allows(yours)
   claim if not result { identical(self, old self) }
+  claim @booklet == old @booklet
 
   // The turn is added to the record, which shows the real wardrobe and is never rewritten.
   claim if result {
@@ -184,6 +220,11 @@ pub fn Evening.play(edit self, yours: Move) -> Bool {
 
   claim if result {
     @frames.last() is some(frame) and frame.yours == yours and frame.wardrobe == @wardrobe
+  }
+
+  claim if result and @frames.last() is some(frame) {
+    (frame.minute, frame.warmth, frame.culprit)
+      == (@minute, @situation.mood.warmth, @situation.snag?.culprit)
   }
 
   // The record has your partner as seeing the turn just when they were in the room for it.
@@ -295,19 +336,19 @@ fn Evening.aftermath(self, outlook: Outlook, frame: Frame) -> (Situation, List<F
   proved require @situation.snag is none or frame.outcome is not :snagged(_, _)
   claim every part: Part {
     result.0.learned.has(part) == (@situation.learned.has(part) or settles(frame, part))
-      and result.0.persuaded.get(part)
-        == if settles(frame, part) {
-          none
-        } else if part == outlook.next
-            and frame.yours is :point(way)
-            and frame.theirs == :give_way {
-              way
-            } else {
-              @situation.persuaded.get(part)
-            }
+  }
+
+  claim every part: Part {
+    now = result.0.persuaded.get(part)
+    match (frame.yours, frame.theirs) {
+      _ if settles(frame, part) => now is none
+      (:point(way), :give_way) if part == outlook.next => now == way
+      else => now == @situation.persuaded.get(part)
+    }
   }
 
   claim if result.0.snag is some(snag) { frame.wardrobe.obstacle(snag.blocked) == snag.culprit }
+  claim if result.0.snag is some(snag) { 0 <= snag.turns_waited <= @frames.size + 1 }
   claim every feeling in result.1 {
     is_felt_for(blame_for_snag(@situation.snag else result.0.snag, @frames), feeling)
   }

@@ -52,8 +52,12 @@ pub fn read_script(text: Str) -> Script? {
 
 // Returns none if the script has a move that the rules don't allow.
 pub fn Script.perform(self) -> Evening? {
+  claim if result is some(evening) { evening.frames.map(frame => frame.yours) == @moves }
+
   var evening = Evening(print_booklet(@booklet), @quarrel.mood)
-  for move in @moves {
+  for at, move in @moves {
+    invariant evening.frames.map(frame => frame.yours) == @moves[..at]
+
     if not evening.play(move) { return none }
   }
 
