@@ -17,8 +17,19 @@ pub data Mistake {
 }
 
 pub fn mistakes_in(frames: [Frame]) -> List<Mistake> {
+  // Every part that went on the wrong way round is listed, and nothing else is.
+  claim result.size == frames.count(frame => frame.outcome is :fitted(_, :reversed, _))
+  claim every i in 1..result.size { result[i - 1].made_at < result[i].made_at }
+  claim every mistake in result { is_told_truly(mistake, frames) }
+
   var mistakes = List<Mistake>()
   for made_at, frame in frames {
+    invariant mistakes.size == frames[..made_at].count(it => it.outcome is :fitted(_, :reversed, _))
+    invariant every i in 1..mistakes.size { mistakes[i - 1].made_at < mistakes[i].made_at }
+    invariant every mistake in mistakes {
+      mistake.made_at < made_at and is_told_truly(mistake, frames)
+    }
+
     if frame.outcome is :fitted(part, :reversed, by) {
       mistakes.push(follow(Mistake { made_at, part, by }, frames))
     }
@@ -27,10 +38,25 @@ pub fn mistakes_in(frames: [Frame]) -> List<Mistake> {
   mistakes
 }
 
+// Whether it names the person who made it, and any blame is what the record gave while it was in
+// the way.
+spec fn is_told_truly(mistake: Mistake, frames: [Frame]) -> Bool {
+  0 <= mistake.made_at < frames.size
+    and frames[mistake.made_at].outcome == :fitted(mistake.part, :reversed, mistake.by)
+    and (mistake.blame is none or any at in mistake.made_at + 1..frames.size {
+      frames[at].culprit == mistake.part and mistake.blame == blame_for(mistake.part, frames[..=at])
+    })
+}
+
 // Follows a mistake from the turn after it was made, until the part comes off or the evening ends.
 fn follow(take made: Mistake, frames: [Frame]) -> Mistake {
+  proved require is_told_truly(made, frames)
+  claim result.made_at == made.made_at and is_told_truly(result, frames)
+
   var mistake = made
   for at in mistake.made_at + 1..frames.size {
+    invariant mistake.made_at == made.made_at and is_told_truly(mistake, frames)
+
     frame = frames[at]
     match frame.outcome {
       :took_off(part, _) if part == mistake.part => return Mistake { ..mistake, fate: :taken_off }

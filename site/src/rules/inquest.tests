@@ -1,5 +1,6 @@
-import ./booklet { booklet_with }
-import ./evening { after, back_onward, fit, take_off, up_to_top }
+import ./booklet { booklet_with, print_booklet }
+import ./evening { Evening, after, back_onward, fit, picked_move, take_off, up_to_top }
+import ./mood { Quarrel }
 import ./moves { Move }
 
 fn with_their_side_wrong(moves: [Move]) -> List<Mistake> {
@@ -32,4 +33,31 @@ test "the same part fitted wrongly twice is two mistakes" {
   moves = [fit(:base, :reversed), take_off(:base), fit(:base, :reversed)]
   expect mistakes_in(after(booklet_with(), moves).frames).map(it => it.fate)
     == [:taken_off, :undiscovered]
+}
+
+test "whatever is played, the account agrees with the wardrobe and with what the page showed" (
+  seed: Int,
+  quarrel: Quarrel,
+  picks: [u8; 48],
+) {
+  var evening = Evening(print_booklet(seed), quarrel.mood)
+  for pick in picks {
+    if evening.is_over() { break }
+    expect evening.play(picked_move(evening, pick))
+
+    standing = mistakes_in(evening.frames).filter(mistake => mistake.fate != :taken_off)
+    expect standing.size == Part.all.count(part => evening.wardrobe.fitting(part)?.way == :reversed)
+    for mistake in standing {
+      fitting = evening.wardrobe.fitting(mistake.part) else panic("it hasn't come off")
+      expect (fitting.way, fitting.by) == (:reversed, mistake.by)
+      if evening.situation.snag is some(snag) and snag.culprit == mistake.part {
+        shown: Blame? = if snag.is_noticed { evening.blame(snag.culprit) } else { none }
+        expect (mistake.fate, mistake.blame, mistake.owner) == (:in_the_way, shown, snag.owner)
+      } else if fitting.loosened_by is some(person) {
+        expect mistake.fate == :taped(person)
+      } else {
+        expect (mistake.fate, mistake.blame, mistake.owner) == (:undiscovered, none, none)
+      }
+    }
+  }
 }
