@@ -6,7 +6,7 @@ import ./mood { Feeling, Mood }
 import ./moves { Frame, Move, Reply }
 import ./partner { Outlook, Trouble, intent, keeps_to, reply }
 import ./parts { Part, holds_in }
-import ./reactions { on_noticing, on_tea, reactions }
+import ./reactions { is_felt_on_returning, on_noticing, on_tea, reactions }
 import ./situation { Situation, Snag }
 import ./teamwork { Job, Outcome, both_choose, carry_out, is_doable, tells_of_change, was_chosen }
 import ./wardrobe { Wardrobe, Way }
@@ -180,6 +180,11 @@ pub fn Evening.allows(self, move: Move) -> Bool {
     result or @situation.snag is not none or @wardrobe.under_sofa > 0
   }
 
+  // You can't skip ahead in the booklet, tape a mistake that's hidden, or gesture at an empty room.
+  claim if result and move is :work(:fit(part, _)) { @wardrobe.next_part() == part }
+  claim if result and move is :work(:work_around(part)) { @situation.snag?.culprit == part }
+  claim if result and not @is_partner_here() { move is :work(_) | :hold | :go_to_bed }
+
   if @is_over() { return false }
   next = @wardrobe.next_part() else return false
   can_ask = @is_partner_here() and @situation.snag is none
@@ -287,10 +292,17 @@ pub fn Evening.play(edit self, yours: Move) -> Bool {
     }
   }
 
-  // A turn that your partner is out for changes no blame.
+  // A turn that your partner is out for changes no blame, and they feel nothing about what you do.
   claim if not old @is_partner_here() {
     every part: Part { @blame(part) == old @blame(part) }
   }
+
+  claim if result and not old @is_partner_here() and @frames.last() is some(frame) {
+    every feeling in frame.feelings { is_felt_on_returning(feeling) }
+  }
+
+  // Someone who's shown leaving is out for the next turn.
+  claim if result and @frames.last()?.theirs is some(:leave(_)) { not @is_partner_here() }
 
   // A part stays on for as long as anything holds it in.
   claim every part: Part {
@@ -352,6 +364,12 @@ fn Evening.aftermath(self, outlook: Outlook, frame: Frame) -> (Situation, List<F
   claim every feeling in result.1 {
     is_felt_for(blame_for_snag(@situation.snag else result.0.snag, @frames), feeling)
   }
+
+  claim if frame.theirs is :away(_) {
+    every feeling in result.1 { is_felt_on_returning(feeling) }
+  }
+
+  claim if frame.theirs is :leave(_) { result.0.outing is not none }
 
   var situation = @situation
   var felt = if frame.partner_saw() { @feelings_about(outlook, frame) } else { [] }

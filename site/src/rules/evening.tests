@@ -147,6 +147,27 @@ test "they walk out when the last of their warmth goes, and nothing heavy moves 
   expect evening.play(take_off(:left_side)) and evening.wardrobe.has(:left_side)
 }
 
+test "an accusation sends them out for two turns, which don't use up their patience" {
+  var evening = after(booklet_with(), [fit(:base, :reversed)] + up_to_top()[1..] + [:hold, :accuse])
+  expect evening.situation.mood == Mood { warmth: 1, pride: 6 }
+  play_all(edit evening, [:hold, :hold])
+  expect evening.frames[6..].map(frame => frame.theirs) == [:leave(:air), :away(:air), :away(:air)]
+  expect evening.situation.mood == Mood { warmth: 2, pride: 5 }
+  expect evening.partners_intent() == :glare
+}
+
+test "the ticket stub is found once, and only if they're there to see it" {
+  lose_and_find: List<Move> = [fit(:left_side), :work(:search)]
+  evening = after(booklet_with(), [fit(:base)] + lose_and_find + lose_and_find)
+  expect evening.frames.map(frame => frame.feelings.has(:keepsake))
+    == [false, false, true, false, false]
+
+  alone =
+    after(booklet_with(phone_rings_at: :back), up_to_top() + [take_off(:shelf), :work(:search)])
+  expect alone.frames.last()?.outcome == :found_screws(1, :you)
+  expect alone.frames.last()?.feelings == []
+}
+
 test "while they wait for you to own up, they won't help you take the top off" {
   var evening = after(booklet_with(), [fit(:base, :reversed)] + up_to_top()[1..] + [:hold])
   expect evening.partners_intent() == :glare

@@ -21,6 +21,11 @@ pub table on_noticing(blame: Blame) -> Feeling {
   :booklet       => :common_enemy
 }
 
+// Whether this comes from their errand, or from a snag that they find as they come back in.
+pub spec fn is_felt_on_returning(feeling: Feeling) -> Bool {
+  feeling is :returned_tea | :cooled_off | :let_down | :embarrassed | :common_enemy
+}
+
 // What they feel about a cup of tea, given how many you've made before.
 pub table on_tea(cups_before: Int) -> Feeling? {
   0    => :first_tea

@@ -132,6 +132,11 @@ pub fn carry_out(edit wardrobe: Wardrobe, yours: Effort, theirs: Effort) -> Outc
 
   claim was_chosen(result, yours, theirs)
 
+  // A search finds every lost screw, and says how many there were.
+  claim if result is :found_screws(count, _) {
+    count == (old wardrobe).under_sofa and wardrobe.under_sofa == 0
+  }
+
   match (yours, theirs) {
     (:work(_), :work(_)) => {
       wardrobe.spill_screw()
