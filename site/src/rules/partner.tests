@@ -68,6 +68,18 @@ test "they share their half of a page, or make tea, only when they're warm enoug
   expect reply(about_to_fit(:top, proud), :offer_mug) == :leave(:tea)
 }
 
+test "they make tea from 4 warmth, and can be cornered while pride leads by less than 3" {
+  expect reply(about_to_fit(:top, Mood { warmth: 3, pride: 5 }), :offer_mug) == :refuse
+  expect reply(about_to_fit(:top, Mood { warmth: 4, pride: 5 }), :offer_mug) == :leave(:tea)
+  expect reply(snagged(:themselves(0), Mood { warmth: 3, pride: 5 }), :accuse) == :own_up
+  expect reply(snagged(:themselves(0), Mood { warmth: 3, pride: 6 }), :accuse) == :leave(:air)
+}
+
+test "if you own up just as they were going to, they still do" {
+  expect reply(snagged(:themselves(0), soft), :own_up) == :own_up
+  expect reply(snagged(:themselves(0), proud), :own_up) == :nod
+}
+
 test "when they're cold they don't help with a repair, even one that's been owned" {
   owned = snagged(:you(0), frozen, is_owned: true)
   expect reply(owned, :work(:take_off(:back))) == :fold_arms

@@ -38,3 +38,9 @@ test "it costs something to undo one person's work for the other's mistake" {
   expect felt(their_fault, :hold, back_off) == [:humbled]
   expect felt(their_fault, :hold, :took_off(:shelf, :partner)) == []
 }
+
+test "they're ashamed to tape their own mistake, and resent taping yours" {
+  taped = Outcome.worked_around(:shelf, :partner)
+  expect felt(snagged(:themselves(0), proud), :make_tea, taped) == [:ashamed]
+  expect felt(snagged(:you(0), proud, turns_waited: 2), :hold, taped) == [:left_to_it]
+}

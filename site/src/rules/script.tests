@@ -8,6 +8,23 @@ test "the letters mean what they always have" {
   expect every_move.size == letters.size
 }
 
+test "each gesture keeps its letter, and each part has four in the booklet's order" {
+  expect read_script("moving-1-abcdefghij")?.moves == [
+    :hold, :point(:as_printed), :point(:reversed), :ask_for_page, :accuse, :own_up, :make_tea,
+    :offer_mug, :go_to_bed, :work(:search),
+  ]
+
+  for i, four in "klmn opqr stuv wxyz ABCD EFGH IJKL MNOP QRST UVWX YZ01".words().list() {
+    part = Part.all[i]
+    expect read_script("moving-1-{four}")?.moves == [
+      :work(:fit(part, :as_printed)),
+      :work(:fit(part, :reversed)),
+      :work(:take_off(part)),
+      :work(:work_around(part)),
+    ]
+  }
+}
+
 test "damaged text isn't a script" {
   for text in [
     "", "moving-12", "cats-12-a", "moving-0-a", "moving-x-a", "moving-12-a!", "moving-12-é",
