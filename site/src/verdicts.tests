@@ -15,3 +15,13 @@ test "each ending says what became of the wardrobe and of the couple" {
   expect short_summary(:askew) == "It's crooked, and you are still at war."
   expect Set.of(Ending.all.map(ending => "{first_words(ending)}")).size == 9
 }
+
+test "the account says who was blamed, and who owned it" {
+  yours = Mistake { made_at: 5, part: :shelf, by: :you, fate: :in_the_way }
+  expect mistake_story(Mistake { ..yours, blame: :themselves(3), owner: :partner })
+    == "You fitted the shelf the wrong way round. Robin thought it was their own doing, and owned up. It's still in the way."
+  expect mistake_story(Mistake { ..yours, blame: :you(5), fate: :taped(:partner) })
+    == "You fitted the shelf the wrong way round. Robin blamed you, and nobody owned it. Robin taped it."
+  expect mistake_story(Mistake { ..yours, fate: :undiscovered })
+    == "You fitted the shelf the wrong way round. Robin never found out. It's still waiting."
+}

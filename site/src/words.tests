@@ -85,6 +85,16 @@ test "each forecast about a mistake comes true" {
     )
 }
 
+test "the blame for a part that Robin fitted your way says so, and names the picture" {
+  evening = after(booklet_with(), [fit(:base), :point(:reversed), :hold], mood: Mood {
+    warmth: 6,
+    pride: 2,
+  })
+
+  expect blame_words(evening.blame(:left_side), evening.frames)
+    == "Robin blames you, having fitted it your way in picture 3."
+}
+
 test "every turn of any evening has a caption, and a hint that's true" (
   seed: Int,
   mood: Mood,
