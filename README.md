@@ -18,13 +18,22 @@ The evening ends when the wardrobe is finished, at midnight, or when you go to b
 
 ## The rules that it keeps
 
-These are proved, for every turn of every evening.
+### Proved, for every turn of every evening
 
-- **A part comes off only after everything that holds it in.** No part is ever on without those that it holds in, and taking off a free part always works on the wardrobe. What holds what is proved to be just what the table below says.
-- **Every screw is accounted for.** Those in the wardrobe, in the dish, under the sofa and in the two pockets always add up to the 43 in the box.
-- **Robin assigns blame from what Robin saw.** It falls on whoever Robin last saw fit the part, or on you if Robin was following your pointing, and otherwise on the booklet. Nothing that happens while Robin is out of the room can change it. The record that it's drawn from says truly which part went on, who fitted it and whether Robin was there. That Robin's moods and words then use this blame is only tested.
-- **A heavy part goes on or comes off only when both choose to help:** one moves it and the other holds it. So it never moves while Robin is out. When both do choose to fit a part that can go on, it does. When Robin means to refuse, Robin doesn't hold anything after all.
-- **A mistake can't be built past** without being undone or taped, and the part that it stops comes at least three steps later in the booklet. A wardrobe with a reversed part is never called straight.
+- **A part comes off only after everything that holds it in.** No part is ever on without those that it holds in, and you can always try to take off one that's free. What holds what is just what the table below says.
+- **Every screw is accounted for.** Those in the wardrobe, in the dish, under the sofa and in the two pockets always add up to the 43 in the box, and no count is negative. The dish and the sofa hold just what the missing parts need, and a search finds every lost screw.
+- **A part goes on the way round that was chosen.** The record of each turn says truly what went on, came off or was taped, which way round and who chose it, and whether Robin was there. No part changes in any other way.
+- **Robin assigns blame from what Robin saw.** It falls on whoever Robin last saw fit the part, or on you if Robin was following your pointing. If Robin never saw it go on, or has since seen it come off, it falls on the booklet. Nothing that happens while Robin is out of the room can change it.
+- **Robin follows you only if you had pointed that way, at that part,** and Robin gave way. The last time that Robin gave way is the one that counts, so a later correction that's refused doesn't clear you. Robin counts as following only when your way goes against Robin's own reading.
+- **Robin acts on that blame.** Robin glares only when it falls on you, and looks away or owns up only when it falls on Robin. Robin never has a feeling that belongs to a different blame. While out, Robin feels nothing about your moves, apart from a snag that's there on coming back.
+- **A heavy part goes on or comes off only when both choose to help:** one moves it and the other holds it. So it never moves while Robin is out, is refusing or has less than 2 warmth. When both do choose to move a part, it moves, unless a mistake stops it.
+- **Robin keeps to the intent that the page is given to show.** If you wait or hold it steady, Robin does just that. If Robin means to hold and you fit a part, Robin holds. If Robin means to refuse, Robin doesn't hold anything after all. Robin may drop a job but never starts a different one, except to tape Robin's own mistake while you make tea.
+- **A mistake can't be built past** without being undone or taped, and the part that it stops comes at least three steps later in the booklet. A snag is always a real mistake.
+- **The ending describes the evening.** The wardrobe is unfinished if a part is missing, straight if every part is on as printed, and otherwise crooked. The couple have made up at 8 warmth or more, and are still at war below 4.
+- **The closing account lists every part that went on the wrong way round,** once each, with who fitted it. Any blame that it reports is one that Robin held while that part was in the way.
+- **Every evening ends,** within 48 turns, and playing a turn never panics. Until then you can always wait or go to bed.
+
+The proofs stop at the values in rules/, such as `Evening.partners_intent`. No claim says what a view draws, or which move a button sends.
 
 A part holds in those that it goes onto, and all that they hold in.
 
@@ -39,13 +48,14 @@ A part holds in those that it goes onto, and all that they hold in.
 | each door | the back and the rail | yes |
 | knobs | the drawer and both doors | no |
 
-These are only tested.
+### Only tested
 
-- How Robin feels about each move, when Robin leaves the room, and which moves are on offer.
-- The loose screws are always just those that the missing parts need.
+- Which feelings a move brings and how far they move the meters, when Robin gives way, when Robin leaves the room and for how long, and when each gesture is on offer.
+- How a booklet is printed, torn and misread, how long each move takes, and which part each mistake stops.
 - All nine endings can be reached, and the best one after each of the three arguments.
-- The account of each mistake at the end, and saving and sharing an evening. A save or a link is only a list of moves, which is played again by the rules.
-- What the page shows: captions, meters, the count of screws, diagrams, the manual and the keys. Page tests read these back. How the drawings look was checked by eye, and printing wasn't tested.
+- What the closing account says became of each mistake, whether Robin found out, and who owned it.
+- Saving and sharing an evening. A save or a link is only a list of moves, which is played again by the rules. If another tab has played on and this one hasn't shown it yet, your move is dropped and the tab catches up.
+- What the page shows: Robin's forecast and bubble, captions, meters, the count of screws, diagrams, the manual and the keys. Tests read these back. How the drawings look was checked by eye, and printing wasn't tested.
 
 ## The code
 

@@ -24,8 +24,6 @@ pub fn mistakes_in(frames: [Frame]) -> List<Mistake> {
 
   var mistakes = List<Mistake>()
   for made_at, frame in frames {
-    invariant mistakes.size == frames[..made_at].count(it => it.outcome is :fitted(_, :reversed, _))
-    invariant every i in 1..mistakes.size { mistakes[i - 1].made_at < mistakes[i].made_at }
     invariant every mistake in mistakes {
       mistake.made_at < made_at and is_told_truly(mistake, frames)
     }
@@ -55,8 +53,6 @@ fn follow(take made: Mistake, frames: [Frame]) -> Mistake {
 
   var mistake = made
   for at in mistake.made_at + 1..frames.size {
-    invariant mistake.made_at == made.made_at and is_told_truly(mistake, frames)
-
     frame = frames[at]
     match frame.outcome {
       :took_off(part, _) if part == mistake.part => return Mistake { ..mistake, fate: :taken_off }

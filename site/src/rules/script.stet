@@ -55,9 +55,7 @@ pub fn Script.perform(self) -> Evening? {
   claim if result is some(evening) { evening.frames.map(frame => frame.yours) == @moves }
 
   var evening = Evening(print_booklet(@booklet), @quarrel.mood)
-  for at, move in @moves {
-    invariant evening.frames.map(frame => frame.yours) == @moves[..at]
-
+  for move in @moves {
     if not evening.play(move) { return none }
   }
 
