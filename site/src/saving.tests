@@ -52,6 +52,36 @@ test "a move isn't played on a turn that this tab hasn't shown" {
   expect text_of(tab, ".panel time") == "20:10 | 20:25 | 20:40 | 20:50"
 }
 
+test "opening the box doesn't replace an evening that this tab hasn't shown" {
+  tab = open_tab("/")
+  tab.store(:local, "some-assembly-required", `{"script":"dishwasher-1-kas"}`, is_heard: false)
+  click_all(tab, ["Open the box"])
+  expect text_of(tab, ".panel time") == "20:10 | 20:25 | 20:40"
+}
+
+test "putting a finished evening away doesn't erase the one that another tab has begun" {
+  tab = begin()
+  click_all(tab, ["Go to bed", "Call it a night"])
+  wait(2s)
+  tab.store(:local, "some-assembly-required", `{"script":"dishwasher-1-kas"}`, is_heard: false)
+  click_all(tab, ["Another evening"])
+  expect text_of(tab, ".panel time") == "20:10 | 20:25 | 20:40"
+}
+
+test "calling it a night only ends the evening that you were asked about" {
+  first = begin()
+  click_all(first, ["Go to bed"])
+
+  second = open_tab("/")
+  click_all(second, ["Go to bed", "Call it a night"])
+  wait(2s)
+  click_all(second, ["Another evening", "Open the box", "Make tea"])
+
+  click_all(first, ["Call it a night"])
+  expect text_of(second, ".panel time") == "20:15"
+  expect text_of(second, ".time-left") == "20:15 225 min to midnight"
+}
+
 test "each ending is added to the range once" {
   for _ in 0..2 {
     tab = begin()
