@@ -12,6 +12,9 @@ import ./views/floor { Floor }
 import ./views/help { Help }
 import ./views/sharing { ShareButton, SharedEvening }
 
+// Whatever a control does, it can't write over an evening that this tab hasn't shown.
+claim never uses Storage.set except [game.save]
+
 action ask_about_bed() {
   skip if running
 

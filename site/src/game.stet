@@ -34,23 +34,34 @@ pub fn put_away() { @saved.change(it => it.script = "") }
 pub action play(move: Move) {
   skip if running
 
-  shown = copy @saved.value.script
-  if not @saved.change(it => it.add_move(move, shown)) { return }
+  var longer = copy @script else return
+  longer.moves.push(move)
+  played = longer.perform() else return
+  ending: Ending? = if played.is_over() { ending_of(played) } else { none }
+  if not save(longer.text(), ending) { return }
   act_out()
   await sleep(double_click_time)
 }
 
-// Returns false if the saved evening doesn't allow the move, or isn't the one that was `shown` when
-// the move was chosen. Another tab may have played on.
-fn Saved.add_move(edit self, move: Move, shown: Str) -> Bool {
-  claim if result { old @script == shown } else { identical(self, old self) }
+// Returns false, and catches up, if another tab has saved an evening that this one hasn't shown.
+fn save(text: Text, ending: Ending? = none) -> Bool {
+  shown = copy @saved.value.script
+  @saved.change(it => it.replace(shown, text, ending))
+}
+
+fn Saved.replace(edit self, shown: Str, text: Str, ending: Ending?) -> Bool {
+  // The only evening that's ever replaced is the one that was shown.
+  claim result == (old @script == shown)
+  claim if result { @script == text } else { identical(self, old self) }
+
+  // No ending that's been found is lost.
+  claim every any_ending: Ending {
+    @endings.has(any_ending) == (old @endings.has(any_ending) or (result and ending == any_ending))
+  }
 
   if @script != shown { return false }
-  var longer = read_script(@script) else return false
-  longer.moves.push(move)
-  played = longer.perform() else return false
-  @script = longer.text()
-  if played.is_over() and not @endings.has(ending_of(played)) { @endings.push(ending_of(played)) }
+  @script = text
+  if ending is some(found) and not @endings.has(found) { @endings.push(found) }
   true
 }
 
