@@ -32,8 +32,9 @@ The evening ends when the wardrobe is finished, at midnight, or when you go to b
 - **The ending describes the evening.** The wardrobe is unfinished if a part is missing, straight if every part is on as printed, and otherwise crooked. The couple have made up at 8 warmth or more, and are still at war below 4.
 - **The closing account lists every part that went on the wrong way round,** once each, with who fitted it. Any blame that it reports is one that Robin held while that part was in the way.
 - **Every evening ends,** within 48 turns, and playing a turn never panics. Until then you can always wait or go to bed.
+- **Whichever control you use, the save is written in one place,** `game.save`. Its check replaces only the evening that it's told was shown, and loses no ending that you've found. That it's called with the right evening is only tested.
 
-The proofs stop at the values in rules/, such as `Evening.partners_intent`. No claim says what a view draws, or which move a button sends.
+Apart from that last one, the proofs stop at the values in rules/, such as `Evening.partners_intent`. No claim says what a view draws, or which move a button sends.
 
 A part holds in those that it goes onto, and all that they hold in.
 
@@ -54,7 +55,7 @@ A part holds in those that it goes onto, and all that they hold in.
 - How a booklet is printed, torn and misread, how long each move takes, and which part each mistake stops.
 - All nine endings can be reached, and the best one after each of the three arguments.
 - What the closing account says became of each mistake, whether Robin found out, and who owned it.
-- Saving and sharing an evening. A save or a link is only a list of moves, which is played again by the rules. If another tab has played on and this one hasn't shown it yet, your move is dropped and the tab catches up.
+- Saving and sharing an evening. A save or a link is only a list of moves, which is played again by the rules. If another tab has played on and this one hasn't shown it yet, what you chose is dropped and the tab catches up. So is a yes to “Go to bed?”, if the evening changed while that was open.
 - What the page shows: Robin's forecast and bubble, captions, meters, the count of screws, diagrams, the manual and the keys. Tests read these back. How the drawings look was checked by eye, and printing wasn't tested.
 
 ## The code

@@ -18,15 +18,17 @@ claim never uses Storage.set except [game.save]
 action ask_about_bed() {
   skip if running
 
+  asked_about = copy game.script
   detail = "That ends the evening, with the wardrobe as it is."
-  if await dialog.confirm(
+  is_agreed = await dialog.confirm(
     "Go to bed?",
     detail: detail,
     accept: "Call it a night",
     decline: "Keep going",
-  ) {
-    game.play(:go_to_bed)
-  }
+  )
+
+  // Another tab may have played on, or begun a new evening, while the question was open.
+  if is_agreed and game.script == asked_about { game.play(:go_to_bed) }
 }
 
 view Page() {

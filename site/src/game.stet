@@ -25,11 +25,10 @@ pub live endings_found = @saved.value.endings
 pub live is_acting = act_out.running
 
 pub fn begin(quarrel: Quarrel, booklet: BookletNumber) {
-  text = Script { quarrel, booklet }.text()
-  @saved.change(it => it.script = copy text)
+  _ = save(Script { quarrel, booklet }.text())
 }
 
-pub fn put_away() { @saved.change(it => it.script = "") }
+pub fn put_away() { _ = save("") }
 
 pub action play(move: Move) {
   skip if running
