@@ -86,16 +86,39 @@ test "they don't count as following you on a part that you never pointed at" {
   expect evening.blame(:top) == :themselves(8)
 }
 
-test "if you point again, the way that they last gave way to is the one that counts" {
+test "if you point again and they give way again, they go back to their own reading" {
   moves: List<Move> = [fit(:base), :point(:reversed), :point(:as_printed), :hold]
   taken_back = after(booklet_with(), moves, mood: Mood { warmth: 8, pride: 2 })
   expect taken_back.wardrobe.fitting(:left_side)?.way == :as_printed
   expect taken_back.blame(:left_side) == :themselves(3)
+}
 
-  too_late = after(booklet_with(), moves, mood: Mood { warmth: 6, pride: 5 })
-  expect too_late.frames[2].theirs == :refuse
-  expect too_late.wardrobe.fitting(:left_side)?.way == :reversed
-  expect too_late.blame(:left_side) == :you(3)
+// They give way once, and that leaves them too proud to do it again.
+fn misled_and_then(moves: [Move]) -> Evening {
+  var evening =
+    after(booklet_with(), [fit(:base), :point(:reversed)], mood: Mood { warmth: 6, pride: 5 })
+  play_all(edit evening, moves)
+  evening
+}
+
+test "if they refuse to let you take your pointing back, the mistake is their own" {
+  evening = misled_and_then([:point(:as_printed), :hold])
+  expect evening.frames[2].theirs == :refuse
+  expect evening.wardrobe.fitting(:left_side)?.way == :reversed
+  expect evening.blame(:left_side) == :themselves(3)
+}
+
+test "if they won't let go when you try to fit it the other way, the mistake is their own" {
+  evening = misled_and_then([fit(:left_side), :hold])
+  expect evening.frames[2].outcome == :tug_of_war
+  expect evening.wardrobe.fitting(:left_side)?.way == :reversed
+  expect evening.blame(:left_side) == :themselves(3)
+}
+
+test "if you take your pointing back and then repeat it, the mistake is yours again" {
+  evening = misled_and_then([:point(:as_printed), :point(:reversed), :hold])
+  expect evening.frames[3].theirs == :nod
+  expect evening.blame(:left_side) == :you(4)
 }
 
 test "they take the blame for a shelf that you turned round during their phone call" {
