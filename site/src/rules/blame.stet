@@ -68,7 +68,22 @@ pub spec fn agreed_way(part: Part, frames: [Frame]) -> Way? {
   agreed_way(part, frames[..frames.size - 1])
 }
 
-// Whether you fitted the part in this turn, or your partner fitted it the way that you had pointed.
+// Whether your partner has seen you ask for the other way round, and not for this one since.
+pub spec fn has_taken_back(part: Part, way: Way, frames: [Frame]) -> Bool {
+  any at in 0..frames.size {
+    asks_for(frames[at], part, if way == :reversed { :as_printed } else { :reversed })
+      and every later in at + 1..frames.size { not asks_for(frames[later], part, way) }
+  }
+}
+
+spec fn asks_for(frame: Frame, part: Part, way: Way) -> Bool {
+  frame.theirs is not :away(_)
+    and (frame.yours == :work(:fit(part, way))
+      or (frame.yours == :point(way) and frame.wardrobe.next_part() == part))
+}
+
+// Whether you fitted the part in this turn, or your partner fitted it a way that you had pointed
+// and still stood by.
 pub spec fn was_your_doing(part: Part, frames: [Frame], at: Int) -> Bool {
   0 <= at < frames.size
     and frames[at].outcome is :fitted(fitted, way, by)
@@ -76,7 +91,7 @@ pub spec fn was_your_doing(part: Part, frames: [Frame], at: Int) -> Bool {
     and if by == :you {
       frames[at].yours == :work(:fit(part, way))
     } else {
-      agreed_way(part, frames[..at]) == way
+      agreed_way(part, frames[..at]) == way and not has_taken_back(part, way, frames[..at])
     }
 }
 

@@ -1,5 +1,7 @@
 // One evening, from the unopened box to bedtime. `play` is the only way to change it.
-import ./blame { Blame, acts_on, agreed_way, blame_for, is_felt_for, was_your_doing }
+import ./blame {
+  Blame, acts_on, agreed_way, blame_for, has_taken_back, is_felt_for, was_your_doing,
+}
 import ./booklet { Booklet }
 import ./clock { gesture_minutes, midnight, minutes_taken, tea_minutes }
 import ./mood { Feeling, Mood }
@@ -27,9 +29,12 @@ pub type Evening {
   claim every frame in @frames {
     was_chosen(frame.outcome, frame.yours.effort(), frame.theirs.effort())
   }
-  // Your partner only counts as following you if you had pointed that way, at that part.
+  // Your partner only counts as following you if you had pointed that way, at that part, and
+  // hadn't taken it back.
   claim every at in 0..@frames.size {
-    if @frames[at].theirs is :follow(part, way) { agreed_way(part, @frames[..at]) == way }
+    if @frames[at].theirs is :follow(part, way) {
+      agreed_way(part, @frames[..at]) == way and not has_taken_back(part, way, @frames[..at])
+    }
   }
   // Every turn but going to bed takes time, and none starts after midnight, so the evening ends.
   claim @minute < midnight + tea_minutes
@@ -58,7 +63,7 @@ pub fn Evening.is_partner_here(self) -> Bool { @situation.outing is none }
 pub fn Evening.blame(self, part: Part) -> Blame {
   claim result == blame_for(part, @frames)
 
-  // You're never blamed for a turn in which you neither fitted the part nor had pointed that way.
+  // You're never blamed for a turn in which you neither fitted the part nor stood by that way.
   claim if result is :you(evidence) { was_your_doing(part, @frames, evidence) }
 
   blame_for(part, @frames)
@@ -129,12 +134,13 @@ pub fn Evening.partners_intent(self) -> Reply {
   }
 
   // They fit a part the way that they gave way to, or else the way that they read it. They count as
-  // following you just when that goes against their reading.
+  // following you just when that goes against their reading, and you haven't taken it back.
   claim if result.effort() is :work(:fit(part, way)) {
     if @is_in_doubt(part) {
       own_reading = @booklet.page(part).partners_reading
       way == (agreed_way(part, @frames) else own_reading)
-        and (result is :follow(_, _)) == (way != own_reading)
+        and (result is :follow(_, _))
+          == (way != own_reading and not has_taken_back(part, way, @frames))
     } else {
       result == :work(:fit(part, :as_printed))
     }
@@ -153,7 +159,10 @@ fn Evening.partners_reply(self, outlook: Outlook, yours: Move) -> Reply {
   claim keeps_to(@partners_intent(), yours, result)
   claim acts_on(blame_for_snag(@situation.snag, @frames), result)
   claim is_doable(result.effort(), @wardrobe)
-  claim if result is :follow(part, way) { agreed_way(part, @frames) == way }
+  claim if result is :follow(part, way) {
+    agreed_way(part, @frames) == way and not has_taken_back(part, way, @frames)
+  }
+
   claim if result == :give_way { yours is :point(_) }
   claim @situation.snag is none or result.effort() is not :work(:fit(_, _))
   claim if @situation.mood.warmth < 2 {
