@@ -68,6 +68,25 @@ pub spec fn agreed_way(part: Part, frames: [Frame]) -> Way? {
   agreed_way(part, frames[..frames.size - 1])
 }
 
+// The way round that your partner last saw you point at for this part, or try to fit it.
+pub fn last_way_asked(part: Part, frames: [Frame]) -> Way? {
+  claim every way: Way {
+    has_taken_back(part, way, frames) == (result is some(asked) and asked != way)
+  }
+
+  at = try frames.find_last_where(frame => way_asked(frame, part) is not none)
+  way_asked(frames[at], part)
+}
+
+fn way_asked(frame: Frame, part: Part) -> Way? {
+  if not frame.partner_saw() { return none }
+  match frame.yours {
+    :point(way) if frame.wardrobe.next_part() == part => way
+    :work(:fit(tried, way)) if tried == part => way
+    else => none
+  }
+}
+
 // Whether your partner has seen you ask for the other way round, and not for this one since.
 pub spec fn has_taken_back(part: Part, way: Way, frames: [Frame]) -> Bool {
   any at in 0..frames.size {

@@ -1,6 +1,7 @@
 // One evening, from the unopened box to bedtime. `play` is the only way to change it.
 import ./blame {
-  Blame, acts_on, agreed_way, blame_for, has_taken_back, is_felt_for, was_your_doing,
+  Blame, acts_on, agreed_way, blame_for, has_taken_back, is_felt_for, last_way_asked,
+  was_your_doing,
 }
 import ./booklet { Booklet }
 import ./clock { gesture_minutes, midnight, minutes_taken, tea_minutes }
@@ -109,11 +110,12 @@ fn Evening.outlook(self, next: Part) -> Outlook {
 
   own_reading = if @is_in_doubt(next) { @booklet.page(next).partners_reading } else { :as_printed }
   reading = @situation.persuaded.get(next) else own_reading
+  is_taken_back = last_way_asked(next, @frames) is some(asked) and asked != reading
   Outlook {
     mood: @situation.mood,
     next,
     reading,
-    is_persuaded: reading != own_reading,
+    is_persuaded: reading != own_reading and not is_taken_back,
     is_their_turn: @situation.is_their_turn,
     is_short_of_screws: @wardrobe.in_dish < next.screws,
     trouble: @trouble(),

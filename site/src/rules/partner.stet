@@ -20,7 +20,7 @@ pub data Outlook {
   mood: Mood,
   next: Part,
   reading: Way = :as_printed,
-  is_persuaded: Bool = false,  // The reading is yours, which they've agreed to go along with.
+  is_persuaded: Bool = false,  // The reading is one that you talked them into, and stand by.
   is_their_turn: Bool = false,
   is_short_of_screws: Bool = false,
   trouble: Trouble? = none,
