@@ -148,6 +148,27 @@ test "a snag that comes and goes while they're out costs nothing, and one that s
   expect found.is_partner_here() and found.situation.mood.warmth == 3
 }
 
+// They misread the drawer, and so did you. The knobs snag on it while they're making tea.
+fn snagged_unseen_and_then(moves: [Move]) -> Evening {
+  up_to_knobs = up_to_top() + [:hold, fit(:drawer, :reversed), :hold, fit(:left_door), :hold]
+  var evening = after(booklet_with(misread: [:drawer]), up_to_knobs)
+  play_all(edit evening, [:make_tea, :offer_mug, fit(:knobs)])
+  play_all(edit evening, moves)
+  evening
+}
+
+test "they learn nothing from a snag that's gone before they're back" {
+  evening = snagged_unseen_and_then([take_off(:drawer), :hold])
+  expect evening.partners_intent() == :work(:fit(:drawer, :reversed))
+  expect evening.allows(:point(:as_printed))
+}
+
+test "they learn how a part goes from a snag that they come back to" {
+  evening = snagged_unseen_and_then([:hold, :own_up, take_off(:drawer), :hold])
+  expect evening.partners_intent() == :work(:fit(:drawer, :as_printed))
+  expect not evening.allows(fit(:drawer, :reversed))
+}
+
 test "a torn page is mended by asking, once they're warm enough" {
   var evening = after(booklet_with(torn: [:right_side]), [fit(:base), :hold, :ask_for_page])
   expect evening.is_torn(:right_side)
