@@ -21,7 +21,7 @@ pub type Evening {
   pub readonly minute: Int,
   pub readonly situation: Situation,
 }
-  // Your partner remembers just what they last gave way to, until a snag settles how the part goes.
+  // Your partner remembers just what they last gave way to, until they see how the part goes.
   claim every part: Part {
     @situation.persuaded.get(part)
       == if @is_in_doubt(part) { agreed_way(part, @frames) } else { none }
@@ -45,6 +45,10 @@ pub type Evening {
   // A snag that's shown is a real mistake, which is still in the way.
   claim if @situation.snag is some(snag) { @wardrobe.obstacle(snag.blocked) == snag.culprit }
   claim if @situation.snag is some(snag) { 0 <= snag.turns_waited <= @frames.size }
+  // A snag that your partner has in front of them leaves no doubt about how its part goes.
+  claim if @situation.snag is some(snag) and (snag.is_noticed or @is_partner_here()) {
+    snag.is_noticed and not @is_in_doubt(snag.culprit)
+  }
 
 pub fn Evening.new(booklet: Booklet, mood: Mood) -> Evening {
   claim result.frames.is_empty() and every part: Part { not result.wardrobe.has(part) }
@@ -312,6 +316,13 @@ pub fn Evening.play(edit self, yours: Move) -> Bool {
     every feeling in frame.feelings { is_felt_on_returning(feeling) }
   }
 
+  // They only find out how a part goes from its snag, in the room or as they come back into it.
+  claim every part: Part {
+    if @is_in_doubt(part) != old @is_in_doubt(part) {
+      @situation.snag?.culprit == part and (old @situation.outing?.turns_left else 0) <= 1
+    }
+  }
+
   // Someone who's shown leaving is out for the next turn.
   claim if result and @frames.last()?.theirs is some(:leave(_)) { not @is_partner_here() }
 
@@ -357,14 +368,19 @@ fn Evening.aftermath(self, outlook: Outlook, frame: Frame) -> (Situation, List<F
   proved require outlook.trouble?.blame == blame_for_snag(@situation.snag, @frames)
   proved require acts_on(outlook.trouble?.blame, frame.theirs)
   proved require @situation.snag is none or frame.outcome is not :snagged(_, _)
+  proved require if frame.theirs is :leave(_) {
+    @is_partner_here() and frame.outcome is not :snagged(_, _)
+  }
+
   claim every part: Part {
-    result.0.learned.has(part) == (@situation.learned.has(part) or settles(frame, part))
+    result.0.learned.has(part)
+      == (@situation.learned.has(part) or settles(@situation, result.0, part))
   }
 
   claim every part: Part {
     now = result.0.persuaded.get(part)
     match (frame.yours, frame.theirs) {
-      _ if settles(frame, part) => now is none
+      _ if settles(@situation, result.0, part) => now is none
       (:point(way), :give_way) if part == outlook.next => now == way
       else => now == @situation.persuaded.get(part)
     }
@@ -372,6 +388,16 @@ fn Evening.aftermath(self, outlook: Outlook, frame: Frame) -> (Situation, List<F
 
   claim if result.0.snag is some(snag) { frame.wardrobe.obstacle(snag.blocked) == snag.culprit }
   claim if result.0.snag is some(snag) { 0 <= snag.turns_waited <= @frames.size + 1 }
+  claim if result.0.snag is some(snag) {
+    snag.is_noticed
+      == (@situation.snag?.is_noticed == true or (@situation.outing?.turns_left else 0) <= 1)
+  }
+
+  claim if result.0.snag is some(snag) and @situation.snag is some(was) {
+    snag.culprit == was.culprit
+  }
+
+  claim if result.0.outing is none { (@situation.outing?.turns_left else 0) <= 1 }
   claim every feeling in result.1 {
     is_felt_for(blame_for_snag(@situation.snag else result.0.snag, @frames), feeling)
   }
@@ -395,9 +421,9 @@ fn Evening.aftermath(self, outlook: Outlook, frame: Frame) -> (Situation, List<F
   (situation, felt)
 }
 
-// Whether this turn's snag shows which way round the part goes.
-spec fn settles(frame: Frame, part: Part) -> Bool {
-  frame.outcome is :snagged(blocked, _) and frame.wardrobe.obstacle(blocked) == part
+// Whether your partner has just seen the snag that shows which way round the part goes.
+spec fn settles(before: Situation, after: Situation, part: Part) -> Bool {
+  after.snag?.culprit == part and after.snag?.is_noticed == true and before.snag?.is_noticed != true
 }
 
 fn Evening.feelings_about(self, outlook: Outlook, frame: Frame) -> List<Feeling> {
