@@ -26,7 +26,7 @@ pub data Situation {
   has_phone_rung: Bool = false,
   persuaded: Map<Part, Way> = Map(),
   mended_pages: Set<Part> = Set(),  // Torn pages whose halves have been put together.
-  learned: Set<Part> = Set(),  // Parts that have snagged, so that there's no doubt how they go.
+  learned: Set<Part> = Set(),  // Parts that they've seen snag, so there's no doubt how those go.
 }
 
 // Remembers what was agreed in a turn, and whose turn is next. `part` was the next one to fit.
@@ -51,8 +51,6 @@ pub fn Situation.follow_outcome(edit self, outcome: Outcome, wardrobe: Wardrobe)
   if @snag is some(snag) and not wardrobe.is_misfitted(snag.culprit) { @snag = none }
   if outcome is :snagged(blocked, _) and wardrobe.obstacle(blocked) is some(culprit) {
     @snag = Snag { blocked, culprit }
-    @learned.add(culprit)
-    _ = @persuaded.swap_remove(culprit)
   }
 }
 
@@ -72,10 +70,12 @@ pub fn Situation.pass_outing(edit self) -> Feeling? {
   }
 }
 
-// If they've just laid eyes on a snag, returns the part that's causing it.
+// If they've just laid eyes on a snag, they learn how its part goes, and this returns that part.
 pub fn Situation.notice_snag(edit self) -> Part? {
   if @outing is none and edit @snag is some(snag) and not snag.is_noticed {
     snag.is_noticed = true
+    @learned.add(snag.culprit)
+    _ = @persuaded.swap_remove(snag.culprit)
     return snag.culprit
   }
 
