@@ -99,3 +99,19 @@ test "Robin takes the blame for a shelf that you turned round during the phone c
     == "Robin remembers fitting it in picture 6, and privately takes the blame."
   expect text_of(tab, ".undoing li") == "Robin's back | your shelf"
 }
+
+test "Robin isn't said to feel that work was undone when it wouldn't come off" {
+  tab = begin()
+  click_all(tab, ["Fit way B", "Hold it steady", "Take something off", "Remove the left side"])
+  expect text_of(tab, ".caption") == "You can't lift the left side alone. Robin's arms stay folded."
+  expect text_of(tab, ".feelings li") == "warmth −1, pride +1: you doubted their work"
+}
+
+test "a shelf that Robin fitted your way isn't called your work as it comes off" {
+  tab = begin()
+  click_all(tab, ["Fit way B", "Hold it steady", "Make tea", "Fit way B", "Point at B"])
+  click_all(tab, ["Hold it steady", "Fit way B", "Wait", "Wait"])
+  expect text_of(tab, ".undoing li") == "Robin's shelf | Robin's left side"
+  click_all(tab, ["Hold it steady"])
+  expect text_of(tab, ".feelings li") == "pride −1: good work undone, for their mistake"
+}
