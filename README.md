@@ -52,7 +52,7 @@ A part holds in those that it goes onto, and all that they hold in.
 
 ### Only tested
 
-- Which feelings a move brings and how far they move the meters, when Robin gives way, when Robin leaves the room and for how long, and when each gesture is on offer.
+- Which feelings a move brings, that the reasons given for them happened, how far they move the meters, when Robin gives way, when Robin leaves the room and for how long, and when each gesture is on offer.
 - How a booklet is printed, torn and misread, how long each move takes, and which part each mistake stops.
 - All nine endings can be reached, and the best one after each of the three arguments.
 - What the closing account says became of each mistake, whether Robin found out, and who owned it.

@@ -25,8 +25,8 @@ fn is_borne_out(reason: Str, before: Evening, frame: Frame) -> Bool {
     "being corrected" => yours is :point(way)
       and before.partners_intent().effort() is :work(:fit(_, meant))
       and meant != way
-    "you undid their work" =>
-      outcome is :took_off(part, :you) and before.blame(part) is :themselves(_)
+    "you doubted their work" =>
+      yours is :work(:take_off(part)) and before.blame(part) is :themselves(_)
     "they see it, and blame you" | "they see it, and blame themselves"
       | "you can both hate the booklet" => frame.culprit is not none
     "you owned up" | "you took the blame for them" => yours == :own_up
@@ -37,7 +37,8 @@ fn is_borne_out(reason: Str, before: Evening, frame: Frame) -> Bool {
       outcome is :worked_around(_, :you) and frame.partner_saw()
     "they covered it up" | "they had to sort it out" => outcome is :worked_around(_, :partner)
     "their good work, undone" => removed is some(part) and before.blame(part) is :themselves(_)
-    "your good work, undone" => removed is some(part) and before.wardrobe.fitting(part)?.by == :you
+    "good work undone, for their mistake" =>
+      removed is some(part) and before.trouble() is some(trouble) and trouble.culprit != part
     else => false
   }
 }

@@ -25,7 +25,7 @@ pub table Feeling | warmth: Int | pride: Int | reason: Str {
   keepsake        | 1           | 0          | "an old ticket stub, under the sofa"
   pushed_aside    | -1          | 1          | "it was their turn"
   corrected       | -1          | 1          | "being corrected"
-  second_guessed  | -1          | 1          | "you undid their work"
+  second_guessed  | -1          | 1          | "you doubted their work"
   let_down        | -2          | 0          | "they see it, and blame you"
   embarrassed     | 0           | 2          | "they see it, and blame themselves"
   common_enemy    | 1           | 0          | "you can both hate the booklet"
@@ -40,7 +40,7 @@ pub table Feeling | warmth: Int | pride: Int | reason: Str {
   ashamed         | -1          | 1          | "they covered it up"
   left_to_it      | -1          | 1          | "they had to sort it out"
   work_wasted     | -1          | 0          | "their good work, undone"
-  humbled         | 0           | -1         | "your good work, undone"
+  humbled         | 0           | -1         | "good work undone, for their mistake"
 }
 
 pub fn Mood.feel(edit self, feeling: Feeling) {
