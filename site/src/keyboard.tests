@@ -18,3 +18,26 @@ test "in a narrow window, tabbing back from the manual brings the last move into
   expect tab.is_focused("Take something off")
   expect not is_focus_under_the_room(tab)
 }
+
+// The room is tallest with a long caption, several feelings and a long forecast. These evenings
+// stop at the booklet, at a snag, and just after Robin has taped a part over tea.
+test "each control is in full view when it gets the focus, in any window" {
+  set_time_limit(120s)
+  tab = open_tab("/")
+  for (width, height) in [(320, 600), (390, 844), (900, 600), (1280, 800)] {
+    tab.resize(width, height)
+    for script in ["dishwasher-1-kas", "dishwasher-1-kasaAa", "christmas-1-alatgAag"] {
+      tab.store(:local, "some-assembly-required", "\{\"script\":\"{script}\"\}")
+      tab.focus("Captions")
+      for (key, last) in [("shift+tab", "Help"), ("tab", "Captions")] {
+        while not tab.is_focused(last) {
+          tab.press(key)
+          wait(1s)
+          box = tab.bounding_box(css(":focus"))
+          expect box.y > -1.0 and box.y + box.height < F64(height) + 1.0
+          expect not is_focus_under_the_room(tab)
+        }
+      }
+    }
+  }
+}
