@@ -9,4 +9,7 @@
 /* On a phone, the room stays in sight while the controls scroll under it. */
 @media (max-width: 900px) and (min-height: 600px) {
   .scene { position: sticky; top: 0; z-index: 1; gap: 0.3rem; padding-block: 0.3rem; background: var(--floor); }
+
+  /* A control that gets the focus is scrolled clear of the drawing, its caption and Robin's card. */
+  :global(html):has(.floor) { scroll-padding-top: calc(max(24dvh, 9rem) + 16rem); }
 }
