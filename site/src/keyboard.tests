@@ -41,3 +41,10 @@ test "each control is in full view when it gets the focus, in any window" {
     }
   }
 }
+
+test "Tab picks out a part that's held in, as hovering does" {
+  tab = begin()
+  click_all(tab, ["Fit way B", "Hold it steady", "Take something off"])
+  tab.press_in("Remove the left side", "tab")
+  expect tab.count(css("dialog .highlight.part-base")) == 1
+}
