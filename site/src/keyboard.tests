@@ -48,3 +48,31 @@ test "Tab picks out a part that's held in, as hovering does" {
   tab.press_in("Remove the left side", "tab")
   expect tab.count(css("dialog .highlight.part-base")) == 1
 }
+
+fn shaded_part(tab: BrowserTab) -> Text {
+  tab.attribute(css("dialog .highlight"), "class") else panic("a part has a class")
+}
+
+test "whatever has been built, Tab shades the same parts as the mouse, in the same order" {
+  // The evening stops after each part that goes on, up to the last door.
+  moves = "ggkbasbaAEIaQa"
+  tab = open_tab("/")
+  for end in [3, 5, 6, 8, 9, 10, 11, 12, 13, 14] {
+    tab.store(:local, "some-assembly-required", "\{\"script\":\"dishwasher-1-{moves[..end]}\"\}")
+    click_all(tab, ["Take something off"])
+    rows = tab.count(css("dialog li"))
+    var tabbed = List<Text>(), hovered = List<Text>()
+    for _ in 0..rows {
+      tabbed.push(shaded_part(tab))
+      tab.press("tab")
+    }
+
+    for row in 1..=rows {
+      tab.hover(css("dialog li:nth-child({row})"))
+      hovered.push(shaded_part(tab))
+    }
+
+    expect tabbed == hovered and Set.of(hovered).size == rows
+    click_all(tab, ["Leave it"])
+  }
+}
