@@ -23,11 +23,17 @@ pub view Dismantle(evening: Evening, on.close) {
       </svg>
       <ul>
         for part in Part.all.filter(it => @wardrobe.has(it)).reversed() {
-          <li on.pointerenter={@pointed_at = part} on.focusin={@pointed_at = part}>
+          // A row with no button takes the focus itself, so that Tab can shade its part too.
+          is_free = @wardrobe.can_take_off(part)
+          <li
+            tabindex={if is_free { none } else { "0" }}
+            on.pointerenter={@pointed_at = part}
+            on.focusin={@pointed_at = part}
+          >
             <div>
               <b>"The {part.label}"</b><small>{note(part, @wardrobe.holding_in(part))}</small>
             </div>
-            if @wardrobe.can_take_off(part) {
+            if is_free {
               <button
                 class="outlined small"
                 aria-label="Remove the {part.label}"
