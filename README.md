@@ -21,13 +21,14 @@ The evening ends when the wardrobe is finished, at midnight, or when you go to b
 ### Proved, for every turn of every evening
 
 - **A part comes off only after everything that holds it in.** No part is ever on without those that it holds in, and you can always try to take off one that's free. What holds what is just what the table below says.
-- **Every screw is accounted for.** Those in the wardrobe, in the dish, under the sofa and in the two pockets always add up to the 43 in the box, and no count is negative. The dish and the sofa hold just what the missing parts need, and a search finds every lost screw.
+- **Every screw is accounted for.** Those in the wardrobe, in the dish, under the sofa and in the two pockets always add up to the 43 in the box, and no count is negative. The dish and the sofa hold just what the missing parts need. A screw is lost only in a tug of war, or when a part comes off with nobody holding it, and it stays lost until a search, which finds them all.
 - **A part goes on the way round that was chosen.** The record of each turn says truly what went on, came off or was taped, which way round and who chose it, and whether Robin was there. No part changes in any other way.
 - **Robin assigns blame from what Robin saw.** It falls on whoever Robin last saw fit the part, or on you if Robin was following your pointing. If Robin never saw it go on, or has since seen it come off, it falls on the booklet. Nothing that happens while Robin is out of the room can change it.
 - **Robin follows you only if you had pointed that way, at that part,** and Robin gave way. Robin fits it the way that Robin last gave way to. That counts as following you just when it goes against Robin's own reading, and you haven't taken it back. You take it back by pointing at the other way or trying to fit it so, where Robin can see, even if Robin won't budge.
 - **Robin acts on that blame.** Robin glares only when it falls on you, and looks away or owns up only when it falls on Robin. Robin never has a feeling that belongs to a different blame. While out, Robin feels nothing about your moves, apart from a snag that's there on coming back.
 - **Robin learns how a part goes only by seeing its snag.** One that's dealt with before Robin is back leaves the part in doubt, and Robin's reading as it was.
 - **A heavy part goes on or comes off only when both choose to help:** one moves it and the other holds it. So it never moves while Robin is out, is refusing or has less than 2 warmth. When both do choose to move a part, it moves, unless a mistake stops it.
+- **Anything else takes only one.** A search, taping a mistake or moving a light part gets done unless the other person is at work too, or a mistake stops the part.
 - **Robin keeps to the intent that the page is given to show.** If you wait or hold it steady, Robin does just that. If Robin means to hold and you fit a part, Robin holds. If Robin means to refuse, Robin doesn't hold anything after all. Robin may drop a job but never starts a different one, except to tape Robin's own mistake while you make tea.
 - **A mistake can't be built past** without being undone or taped, and the part that it stops comes at least three steps later in the booklet. A snag is always a real mistake.
 - **The ending describes the evening.** The wardrobe is unfinished if a part is missing, straight if every part is on as printed, and otherwise crooked. The couple have made up at 8 warmth or more, and are still at war below 4.

@@ -11,7 +11,10 @@ import ./partner { Outlook, Trouble, intent, keeps_to, reply }
 import ./parts { Part, holds_in }
 import ./reactions { is_felt_on_returning, on_noticing, on_tea, reactions }
 import ./situation { Situation, Snag }
-import ./teamwork { Job, Outcome, both_choose, carry_out, is_doable, tells_of_change, was_chosen }
+import ./teamwork {
+  Job, Outcome, both_choose, carry_out, is_doable, is_done_alone, tells_of_change, tells_of_sofa,
+  was_chosen,
+}
 import ./wardrobe { Wardrobe, Way }
 
 pub type Evening {
@@ -267,6 +270,23 @@ pub fn Evening.play(edit self, yours: Move) -> Bool {
   claim if result and @frames.last() is some(frame) {
     tells_of_change(frame.outcome, old @wardrobe, @wardrobe)
       and was_chosen(frame.outcome, yours.effort(), frame.theirs.effort())
+  }
+
+  // A screw is lost or found only as the record says.
+  claim if result and @frames.last() is some(frame) {
+    tells_of_sofa(frame.outcome, yours == :hold or frame.theirs == :hold, old @wardrobe, @wardrobe)
+  }
+
+  // Either of you can search, tape a mistake or move a light part, unless the other is at work too.
+  claim if result and @frames.last() is some(frame) {
+    is_done_alone(:you, yours.effort(), frame.theirs.effort(), old @wardrobe, frame.outcome)
+      and is_done_alone(
+        :partner,
+        frame.theirs.effort(),
+        yours.effort(),
+        old @wardrobe,
+        frame.outcome,
+      )
   }
 
   // What your partner does is their reply to your move, and agrees with what the page had shown.

@@ -49,6 +49,42 @@ pub spec fn tells_of_change(outcome: Outcome, before: Wardrobe, after: Wardrobe)
   }
 }
 
+// Whether screws went under the sofa, or came out, just as the outcome says. One is lost in a tug
+// of war, and one when a part comes off with nobody holding it. A search finds them all.
+pub spec fn tells_of_sofa(
+  outcome: Outcome,
+  is_held: Bool,
+  before: Wardrobe,
+  after: Wardrobe,
+) -> Bool {
+  match outcome {
+    :found_screws(count, _) => count == before.under_sofa and after.under_sofa == 0
+    :tug_of_war => after.under_sofa == before.under_sofa + min(before.in_dish, 1)
+    :took_off(_, _) if not is_held => after.under_sofa == before.under_sofa + 1
+    else => after.under_sofa == before.under_sofa
+  }
+}
+
+// Whether a job for one person got done, if that's what they chose and the other left them to it.
+// Only a mistake can stop it.
+pub spec fn is_done_alone(
+  by: Person,
+  own: Effort,
+  other: Effort,
+  before: Wardrobe,
+  outcome: Outcome,
+) -> Bool {
+  match own {
+    _ if other is :work(_) => true
+    :work(:search) => outcome is :found_screws(_, _)
+    :work(:work_around(part)) if before.is_misfitted(part) => outcome == :worked_around(part, by)
+    :work(:take_off(part)) if not part.is_heavy => outcome == :took_off(part, by)
+    :work(:fit(part, way)) if not part.is_heavy => outcome
+      == if before.obstacle(part) is none { :fitted(part, way, by) } else { :snagged(part, by) }
+    else => true
+  }
+}
+
 // Whether the person that the outcome names had chosen to do that very job.
 pub spec fn was_chosen(outcome: Outcome, yours: Effort, theirs: Effort) -> Bool {
   match outcome {
@@ -131,10 +167,10 @@ pub fn carry_out(edit wardrobe: Wardrobe, yours: Effort, theirs: Effort) -> Outc
   }
 
   claim was_chosen(result, yours, theirs)
-
-  // A search finds every lost screw, and says how many there were.
-  claim if result is :found_screws(count, _) {
-    count == (old wardrobe).under_sofa and wardrobe.under_sofa == 0
+  claim tells_of_sofa(result, yours == :help or theirs == :help, old wardrobe, wardrobe)
+  claim if is_doable(yours, old wardrobe) and is_doable(theirs, old wardrobe) {
+    is_done_alone(:you, yours, theirs, old wardrobe, result)
+      and is_done_alone(:partner, theirs, yours, old wardrobe, result)
   }
 
   match (yours, theirs) {
