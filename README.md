@@ -30,7 +30,7 @@ The evening ends when the wardrobe is finished, at midnight, or when you go to b
 - **A heavy part goes on or comes off only when both choose to help:** one moves it and the other holds it. So it never moves while Robin is out, is refusing or has less than 2 warmth. When both do choose to move a part, it moves, unless a mistake stops it.
 - **Anything else takes only one.** A search, taping a mistake or moving a light part gets done unless the other person is at work too, or a mistake stops the part.
 - **Robin keeps to the intent that the page is given to show.** If you wait or hold it steady, Robin does just that. If Robin means to hold and you fit a part, Robin holds. If Robin means to refuse, Robin doesn't hold anything after all. Robin may drop a job but never starts a different one, except to tape Robin's own mistake while you make tea.
-- **A mistake can't be built past** without being undone or taped, and the part that it stops comes at least three steps later in the booklet. A snag is always a real mistake.
+- **A mistake can't be built past** without being undone or taped, and the part that it stops comes at least three steps later in the booklet. A snag is always a real mistake. It comes to light just when it stops a part, and stays until it's undone or taped.
 - **The ending describes the evening.** The wardrobe is unfinished if a part is missing, straight if every part is on as printed, and otherwise crooked. The couple have made up at 8 warmth or more, and are still at war below 4.
 - **The closing account lists every part that went on the wrong way round,** once each, with who fitted it. Any blame that it reports is one that Robin held while that part was in the way.
 - **Every evening ends,** within 48 turns, and playing a turn never panics. Until then you can always wait or go to bed.

@@ -336,6 +336,24 @@ pub fn Evening.play(edit self, yours: Move) -> Bool {
     every feeling in frame.feelings { is_felt_on_returning(feeling) }
   }
 
+  // A mistake comes to light just when it stops a part, and stays until it's undone or taped.
+  claim if result and @frames.last() is some(frame) {
+    @situation.snag?.culprit == culprit_after(frame, old @situation.snag)
+  }
+
+  claim if result and @frames.last()?.outcome is some(:snagged(_, _)) {
+    @situation.snag is not none
+  }
+
+  claim if result and @frames.last() is some(frame) {
+    every part: Part {
+      if both_choose(part, yours.effort(), frame.theirs.effort())
+          and @wardrobe.has(part) == old @wardrobe.has(part) {
+        frame.outcome is :snagged(blocked, _) and blocked == part
+      }
+    }
+  }
+
   // They only find out how a part goes from its snag, in the room or as they come back into it.
   claim every part: Part {
     if @is_in_doubt(part) != old @is_in_doubt(part) {
@@ -413,10 +431,7 @@ fn Evening.aftermath(self, outlook: Outlook, frame: Frame) -> (Situation, List<F
       == (@situation.snag?.is_noticed == true or (@situation.outing?.turns_left else 0) <= 1)
   }
 
-  claim if result.0.snag is some(snag) and @situation.snag is some(was) {
-    snag.culprit == was.culprit
-  }
-
+  claim result.0.snag?.culprit == culprit_after(frame, @situation.snag)
   claim if result.0.outing is none { (@situation.outing?.turns_left else 0) <= 1 }
   claim every feeling in result.1 {
     is_felt_for(blame_for_snag(@situation.snag else result.0.snag, @frames), feeling)
@@ -439,6 +454,13 @@ fn Evening.aftermath(self, outlook: Outlook, frame: Frame) -> (Situation, List<F
   is_phone_due = frame.wardrobe.next_part() is some(next) and @booklet.phone_rings_at == next
   situation.maybe_leave(felt, is_phone_due)
   (situation, felt)
+}
+
+// The mistake that's in the way once this turn is over, given the snag that there was before it.
+spec fn culprit_after(frame: Frame, before: Snag?) -> Part? {
+  if frame.outcome is :snagged(blocked, _) { return frame.wardrobe.obstacle(blocked) }
+  culprit = (try before).culprit
+  if frame.wardrobe.is_misfitted(culprit) { culprit } else { none }
 }
 
 // Whether your partner has just seen the snag that shows which way round the part goes.
