@@ -396,7 +396,17 @@ pub fn Evening.play(edit self, yours: Move) -> Bool {
   @wardrobe = frame.wardrobe
   @minute = minute
   @situation = situation
+  spec earlier = @frames
   @frames.push(frame)
+
+  // What was agreed is what this turn agreed, or else what had been before.
+  prove every part: Part {
+    agreed_way(part, @frames) == match (yours, theirs) {
+      (:point(way), :give_way) if part == next => some(way)
+      else => agreed_way(part, earlier)
+    }
+  }
+
   true
 }
 
