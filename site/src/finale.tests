@@ -99,3 +99,18 @@ test "a link that's damaged or cut short says so" {
     expect tab.is_visible("Open the box")
   }
 }
+
+test "the printed manual has every picture and the closing account, and no controls" {
+  set_time_limit(120s)
+  tab = eventful_evening()
+  controls = ["Another evening", "Copy a link", "Open the doors", "Print", "Captions"]
+  expect controls.all(label => tab.is_visible(label))
+
+  // This is the width of an A4 sheet, inside its margins.
+  tab.resize(718, 1000)
+  tab.set_printing(true)
+  expect not controls.any(label => tab.is_visible(label))
+  expect tab.texts(css(".panel .count")).size == 22 and tab.texts(css(".inquest li")).size == 4
+  expect tab.bounding_boxes(css(".panel > .drawing")).count(box => box.width > 150.0) == 22
+  expect not tab.overflows_horizontally(css("html"))
+}
