@@ -6,6 +6,16 @@ You and Robin aren't speaking, and there's a wardrobe to build before midnight. 
     stet test           # some of the page tests need Chromium
     stet prove
 
+## Open questions for the owner
+
+SPEC.md doesn't settle these. Each says what the game does today, and what it could do.
+
+- **Should screws leave the pocket of someone who's out of the room?** When a taped part comes off, its two pocketed screws go straight to the dish, wherever their keeper is. The count stays right. They could stay in the pocket until that person is back, which might leave the dish short.
+- **Should a save or a link outlast a change of rules?** It's only a list of moves, so a new rule can make it play out differently, with no warning, or not at all. The page then shows the cover, or says that the link can't be shown. It could carry a version, and be refused or be played by the old rules.
+- **Should “Another evening” keep the last manual?** It's thrown away at one click, unless you've printed it or copied its link. The page could ask first, or keep a link with each ending in the range.
+- **Whose mistake is it if you talk Robin out of a misreading, and then back into it?** Today it's Robin's, since that was Robin's own reading. It could be yours, since you pointed last.
+- **Does a wardrobe that's finished at 00:10 count?** Today a move that's begun before midnight is always completed. It could be cut off.
+
 ## How to play
 
 Choose what the argument was about, and open the box. Each turn, a bubble shows what Robin is about to do, and you choose one move.
@@ -70,7 +80,5 @@ A part holds in those that it goes onto, and all that they hold in.
 | views/ | The screens and their parts |
 | game.stet | The saved evening |
 | words.stet, verdicts.stet, offers.stet, keys.stet | The captions, the closing words, the buttons and the keys |
-
-Changing a rule can make old saves and links unplayable. The page then shows the cover, or says that the link can't be shown.
 
 The page uses Stet's look, icons, dialog and shortcuts. It leaves out toasts and tooltips, since captions and hints stay in sight here, on a touch screen too. It leaves out tabs and extra/data_table, since it has no panels to switch between, and its short lists are pictures and sentences with no columns.
