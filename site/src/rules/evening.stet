@@ -384,6 +384,7 @@ pub fn Evening.play(edit self, yours: Move) -> Bool {
   next = @wardrobe.next_part() else panic("an evening that isn't over has a part to fit")
   outlook = @outlook(next)
   theirs = @partners_reply(outlook, yours)
+  prove if theirs == :give_way { @is_in_doubt(next) }
   var wardrobe = @wardrobe
   outcome = carry_out(edit wardrobe, yours.effort(), theirs.effort())
   minute = @minute + minutes_taken(yours, outcome)

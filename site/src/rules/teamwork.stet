@@ -144,6 +144,17 @@ pub fn carry_out(edit wardrobe: Wardrobe, yours: Effort, theirs: Effort) -> Outc
     }
   }
 
+  // And if it does, that's recorded as a snag.
+  claim if is_doable(yours, old wardrobe) and is_doable(theirs, old wardrobe) {
+    every part: Part {
+      if both_choose(part, yours, theirs) and wardrobe.has(part) == (old wardrobe).has(part) {
+        result is :snagged(blocked, _) and blocked == part
+      }
+    }
+  }
+
+  claim if result is :snagged(part, _) { wardrobe.obstacle(part) is not none }
+
   // A part comes off only if nothing was holding it in.
   claim every part: Part {
     every outer: Part {
