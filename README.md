@@ -10,11 +10,8 @@ You and Robin aren't speaking, and there's a wardrobe to build before midnight. 
 
 SPEC.md doesn't settle these. Each says what the game does today, and what it could do.
 
-- **Should screws leave the pocket of someone who's out of the room?** When a taped part comes off, its two pocketed screws go straight to the dish, wherever their keeper is. The count stays right. They could stay in the pocket until that person is back, which might leave the dish short.
 - **Should a save or a link outlast a change of rules?** It's only a list of moves, so a new rule can make it play out differently, with no warning, or not at all. The page then shows the cover, or says that the link can't be shown. It could carry a version, and be refused or be played by the old rules.
 - **Should “Another evening” keep the last manual?** It's thrown away at one click, unless you've printed it or copied its link. The page could ask first, or keep a link with each ending in the range.
-- **Whose mistake is it if you talk Robin out of a misreading, and then back into it?** Today it's Robin's, since that was Robin's own reading. It could be yours, since you pointed last.
-- **Does a wardrobe that's finished at 00:10 count?** Today a move that's begun before midnight is always completed. It could be cut off.
 
 ## How to play
 
@@ -27,6 +24,10 @@ Choose what the argument was about, and open the box. Each turn, a bubble shows 
 The evening ends when the wardrobe is finished, at midnight, or when you go to bed. You get one of nine wardrobes, the true story of each mistake, and a manual with a picture of every turn, to print or to send as a link. The evening and the endings that you've found are kept in the browser. The same booklet number always gives the same booklet, and Help lists the keys.
 
 ## The rules that it keeps
+
+- **Pocketed screws go to the dish** when their taped part comes off, wherever their keeper is.
+- **A misreading that you talk Robin back into is Robin's,** since it was Robin's own reading.
+- **A move that's begun before midnight is completed,** so a wardrobe that's finished at 00:10 counts.
 
 ### Proved, for every turn of every evening
 
@@ -65,6 +66,7 @@ A part holds in those that it goes onto, and all that they hold in.
 
 - Which feelings a move brings, that the reasons given for them happened, how far they move the meters, when Robin gives way, when Robin leaves the room and for how long, and when each gesture is on offer.
 - How a booklet is printed, torn and misread, how long each move takes, and which part each mistake stops.
+- That pocketed screws come back from someone who's out, and that the last move runs past midnight.
 - All nine endings can be reached, and the best one after each of the three arguments.
 - What the closing account says became of each mistake, whether Robin found out, and who owned it.
 - Saving and sharing an evening. A save or a link is only a list of moves, which is played again by the rules. If another tab has played on and this one hasn't shown it yet, what you chose is dropped and the tab catches up. So is a yes to “Go to bed?”, if the evening changed while that was open.

@@ -1,6 +1,6 @@
 import ./booklet { booklet_with, print_booklet }
 import ./mood { Quarrel }
-import ./script { every_move }
+import ./script { every_move, read_script }
 
 const usual_mood = Mood { warmth: 4, pride: 6 }
 
@@ -71,6 +71,17 @@ test "left alone with their mistake, they pocket two screws" {
   expect evening.situation.snag is none and evening.allows(fit(:top))
 }
 
+test "pocketed screws go to the dish even while their keeper is out" {
+  // They've taped the left side and the shelf, and walked out.
+  var evening = read_script("christmas-1-kasxaaaacaCEaMaaGaa")?.perform() else panic("it's legal")
+  in_dish = copy evening.wardrobe.in_dish
+  expect not evening.is_partner_here() and evening.wardrobe.in_pocket(:partner) == 4
+
+  // Of the shelf's four screws, one rolls away.
+  play_all(edit evening, [take_off(:shelf)])
+  expect (evening.wardrobe.in_pocket(:partner), evening.wardrobe.in_dish) == (2, in_dish + 3)
+}
+
 test "if they give way to your pointing and it's wrong, they blame you" {
   moves: List<Move> = [fit(:base), :point(:reversed), :hold, fit(:right_side), :hold, fit(:top)]
   evening = after(booklet_with(), moves, mood: Mood { warmth: 6, pride: 2 })
@@ -91,6 +102,14 @@ test "if you point again and they give way again, they go back to their own read
   taken_back = after(booklet_with(), moves, mood: Mood { warmth: 8, pride: 2 })
   expect taken_back.wardrobe.fitting(:left_side)?.way == :as_printed
   expect taken_back.blame(:left_side) == :themselves(3)
+}
+
+test "a misreading that you talk them out of, and then back into, is their own" {
+  moves: List<Move> = [fit(:base), :point(:as_printed), :point(:reversed), :hold]
+  evening = after(booklet_with(misread: [:left_side]), moves, mood: Mood { warmth: 8, pride: 2 })
+  expect evening.frames[1..3].all(frame => frame.theirs == :give_way)
+  expect evening.wardrobe.fitting(:left_side)?.way == :reversed
+  expect evening.blame(:left_side) == :themselves(3)
 }
 
 // They give way once, and that leaves them too proud to do it again.
@@ -224,6 +243,12 @@ test "the evening ends at midnight, or when you go to bed" {
   expect not after(booklet_with(), List.filled(15, Move.make_tea)).is_over()
   expect after(booklet_with(), List.filled(16, Move.make_tea)).is_over()
   expect after(booklet_with(), [:go_to_bed]).is_over()
+}
+
+test "a move that's begun before midnight is completed" {
+  dawdling = List.filled(22, Move.point(:as_printed))
+  evening = after(booklet_with(), dawdling + up_to_top() + back_onward())
+  expect evening.minute == 245 and evening.wardrobe.has(:knobs)
 }
 
 test "whatever is played, the loose screws are just those that the missing parts need" (
