@@ -28,3 +28,10 @@ pub fn click_all(tab: BrowserTab, labels: [Str]) {
 }
 
 pub fn text_of(tab: BrowserTab, selector: Str) -> Text { tab.texts(css(selector)).join(" | ") }
+
+// Robin's left side stops the top, with warmth at 3 and pride at 10.
+pub fn christmas_snag() -> BrowserTab {
+  tab = begin("Christmas")
+  click_all(tab, ["Fit way B", "Hold it steady", "Fit way B", "Fit way B", "Hold it steady"])
+  tab
+}
