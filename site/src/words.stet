@@ -2,7 +2,7 @@
 import ./rules/blame { Blame }
 import ./rules/booklet { Booklet }
 import ./rules/evening { Evening }
-import ./rules/mood { Mood }
+import ./rules/mood { Feeling, Mood }
 import ./rules/moves { Errand, Frame, Move, Reply }
 import ./rules/parts { Part }
 import ./rules/teamwork { Job }
@@ -129,6 +129,13 @@ table errand_words(errand: Errand) -> Str {
   :phone => "is on the phone"
   :tea   => "is making tea"
   :air   => "has walked out"
+}
+
+pub fn feeling_words(feeling: Feeling) -> Text {
+  changes = [(feeling.warmth, "warmth"), (feeling.pride, "pride")]
+    .filter(((amount, _)) => amount != 0)
+    .map(((amount, name)) => "{name} {if amount > 0 { "+" } else { "−" }}{amount.abs()}")
+  "{changes.join(", ")}: {feeling.reason}"
 }
 
 // What the two meters mean for what you can do.

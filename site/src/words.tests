@@ -115,3 +115,39 @@ test "every turn of any evening has a caption, and a hint that's true" (
     }
   }
 }
+
+// How far a line such as "warmth +2, pride −1: …" says that this meter moved.
+fn amount_in(line: Str, meter: Str) -> Int {
+  (changes, _) = line.cut(':')
+  for change in changes.split_text(", ") {
+    amount = change.strip_prefix("{meter} ") else continue
+    return amount.replace("−", "-").to_int() else panic("a change is a number")
+  }
+
+  0
+}
+
+test "someone who follows the lines one by one keeps up with both meters" (
+  seed: Int,
+  mood: Mood,
+  picks: [u8; 48],
+) {
+  var evening = Evening(print_booklet(seed), mood)
+  var warmth: Int = mood.warmth, pride: Int = mood.pride
+  for pick in picks {
+    if evening.is_over() { break }
+    expect evening.play(picked_move(evening, pick))
+
+    frame = evening.frames.last() else panic("a turn was played")
+    for line in frame.feelings.map(felt => feeling_words(felt)) {
+      (warmer, prouder) = (amount_in(line, "warmth"), amount_in(line, "pride"))
+      expect line.starts_with("no change: ") == (warmer == 0 and prouder == 0)
+      expect line.contains("warmth ") == (warmer != 0) and line.contains("pride ") == (prouder != 0)
+      warmth += warmer
+      pride += prouder
+      expect 0 <= warmth <= 10 and 0 <= pride <= 10
+    }
+
+    expect warmth == evening.situation.mood.warmth and pride == evening.situation.mood.pride
+  }
+}

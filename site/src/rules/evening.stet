@@ -250,6 +250,12 @@ pub fn Evening.play(edit self, yours: Move) -> Bool {
       == (@minute, @situation.mood.warmth, @situation.snag?.culprit)
   }
 
+  // The changes that are listed for a turn add up to just how far each meter moved.
+  claim if result and @frames.last() is some(frame) {
+    frame.feelings.sum(felt => felt.warmth) == @situation.mood.warmth - old @situation.mood.warmth
+      and frame.feelings.sum(felt => felt.pride) == @situation.mood.pride - old @situation.mood.pride
+  }
+
   // The record has your partner as seeing the turn just when they were in the room for it.
   claim if result { @frames.last()?.partner_saw() == old @is_partner_here() }
 

@@ -4,8 +4,7 @@ import ../drawing/scene { Scene }
 import ../drawing/staging { tableau_now, tableau_of }
 import ../game
 import ../rules/evening { Evening }
-import ../rules/mood { Feeling }
-import ../words { caption, forecast }
+import ../words { caption, feeling_words, forecast }
 
 pub view Stage(evening: Evening) {
   live last = evening.frames.last()
@@ -40,11 +39,4 @@ pub view Stage(evening: Evening) {
       }
     </figcaption>
   </figure>
-}
-
-fn feeling_words(feeling: Feeling) -> Text {
-  changes = [(feeling.warmth, "warmth"), (feeling.pride, "pride")]
-    .filter(((amount, _)) => amount != 0)
-    .map(((amount, name)) => "{name} {if amount > 0 { "+" } else { "−" }}{amount.abs()}")
-  "{changes.join(", ")}: {feeling.reason}"
 }
