@@ -18,7 +18,7 @@ SPEC.md doesn't settle these. Each says what the game does today, and what it co
 Choose what the argument was about, and open the box. Each turn, a bubble shows what Robin is about to do, and you choose one move.
 
 - **Fit a part.** The diagram is printed at an angle, and either A or B matches it. Robin has a reading too, and two pages are torn.
-- **Hold it steady, point at the diagram or make tea.** These move Robin's warmth and pride, and the page says why each time. Robin gives way only when warmth is above pride, and won't help below 2 warmth.
+- **Hold it steady, point at the diagram or make tea.** These move Robin's warmth and pride, and the page says how far and why each time. A meter that didn't move is left out, and if neither did it says “no change”. Robin gives way only when warmth is above pride, and won't help below 2 warmth.
 - **Face a mistake** when a later part won't go on. Somebody can own it, and everything that holds it in comes off. Or somebody can tape it up and pocket two screws, perhaps while the other is out of the room.
 
 The evening ends when the wardrobe is finished, at midnight, or when you go to bed. You get one of nine wardrobes, the true story of each mistake, and a manual with a picture of every turn, to print or to send as a link. The evening and the endings that you've found are kept in the browser. The same booklet number always gives the same booklet, and Help lists the keys.
@@ -37,6 +37,7 @@ The evening ends when the wardrobe is finished, at midnight, or when you go to b
 - **Robin assigns blame from what Robin saw.** It falls on whoever Robin last saw fit the part, or on you if Robin was following your pointing. If Robin never saw it go on, or has since seen it come off, it falls on the booklet. Nothing that happens while Robin is out of the room can change it.
 - **Robin follows you only if you had pointed that way, at that part,** and Robin gave way. Robin fits it the way that Robin last gave way to. That counts as following you just when it goes against Robin's own reading, and you haven't taken it back. You take it back by pointing at the other way or trying to fit it so, where Robin can see, even if Robin won't budge.
 - **Robin acts on that blame.** Robin glares only when it falls on you, and looks away or owns up only when it falls on Robin. Robin never has a feeling that belongs to a different blame. While out, Robin feels nothing about your moves, apart from a snag that's there on coming back.
+- **The changes listed for a turn add up to just how far each meter moved.** The wording of the lines is only tested.
 - **Robin learns how a part goes only by seeing its snag.** One that's dealt with before Robin is back leaves the part in doubt, and Robin's reading as it was.
 - **A heavy part goes on or comes off only when both choose to help:** one moves it and the other holds it. So it never moves while Robin is out, is refusing or has less than 2 warmth. When both do choose to move a part, it moves, unless a mistake stops it.
 - **Anything else takes only one.** A search, taping a mistake or moving a light part gets done unless the other person is at work too, or a mistake stops the part.

@@ -55,7 +55,7 @@ test "every reason for a change of mood tells of something that happened" (
     expect evening.play(picked_move(evening, pick))
 
     frame = evening.frames.last() else panic("a turn was played")
-    untrue = frame.feelings.filter(feeling => not is_borne_out(feeling.reason, before, frame))
-    expect untrue.map(feeling => feeling.reason) == []
+    untrue = frame.feelings.filter(felt => not is_borne_out(felt.feeling.reason, before, frame))
+    expect untrue.map(felt => felt.feeling.reason) == []
   }
 }

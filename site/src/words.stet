@@ -2,7 +2,7 @@
 import ./rules/blame { Blame }
 import ./rules/booklet { Booklet }
 import ./rules/evening { Evening }
-import ./rules/mood { Feeling, Mood }
+import ./rules/mood { Felt, Mood }
 import ./rules/moves { Errand, Frame, Move, Reply }
 import ./rules/parts { Part }
 import ./rules/teamwork { Job }
@@ -131,11 +131,12 @@ table errand_words(errand: Errand) -> Str {
   :air   => "has walked out"
 }
 
-pub fn feeling_words(feeling: Feeling) -> Text {
-  changes = [(feeling.warmth, "warmth"), (feeling.pride, "pride")]
+// How far a feeling moved the meters, and why.
+pub fn feeling_words(felt: Felt) -> Text {
+  changes = [(felt.warmth, "warmth"), (felt.pride, "pride")]
     .filter(((amount, _)) => amount != 0)
     .map(((amount, name)) => "{name} {if amount > 0 { "+" } else { "−" }}{amount.abs()}")
-  "{changes.join(", ")}: {feeling.reason}"
+  "{if changes.is_empty() { "no change" } else { changes.join(", ") }}: {felt.feeling.reason}"
 }
 
 // What the two meters mean for what you can do.

@@ -5,7 +5,7 @@ import ./blame {
 }
 import ./booklet { Booklet }
 import ./clock { gesture_minutes, midnight, minutes_taken, tea_minutes }
-import ./mood { Feeling, Mood }
+import ./mood { Feeling, Felt, Mood }
 import ./moves { Frame, Move, Reply }
 import ./partner { Outlook, Trouble, intent, keeps_to, reply }
 import ./parts { Part, holds_in }
@@ -253,7 +253,8 @@ pub fn Evening.play(edit self, yours: Move) -> Bool {
   // The changes that are listed for a turn add up to just how far each meter moved.
   claim if result and @frames.last() is some(frame) {
     frame.feelings.sum(felt => felt.warmth) == @situation.mood.warmth - old @situation.mood.warmth
-      and frame.feelings.sum(felt => felt.pride) == @situation.mood.pride - old @situation.mood.pride
+      and frame.feelings.sum(felt => felt.pride)
+        == @situation.mood.pride - old @situation.mood.pride
   }
 
   // The record has your partner as seeing the turn just when they were in the room for it.
@@ -328,8 +329,11 @@ pub fn Evening.play(edit self, yours: Move) -> Bool {
   }
 
   claim if result and @frames.last() is some(frame) {
-    every feeling in frame.feelings {
-      is_felt_for(blame_for_snag(old @situation.snag else @situation.snag, old @frames), feeling)
+    every felt in frame.feelings {
+      is_felt_for(
+        blame_for_snag(old @situation.snag else @situation.snag, old @frames),
+        felt.feeling,
+      )
     }
   }
 
@@ -339,7 +343,7 @@ pub fn Evening.play(edit self, yours: Move) -> Bool {
   }
 
   claim if result and not old @is_partner_here() and @frames.last() is some(frame) {
-    every feeling in frame.feelings { is_felt_on_returning(feeling) }
+    every felt in frame.feelings { is_felt_on_returning(felt.feeling) }
   }
 
   // A mistake comes to light just when it stops a part, and stays until it's undone or taped.
@@ -419,7 +423,7 @@ pub fn Evening.play(edit self, yours: Move) -> Bool {
 
 // The situation that a turn leaves behind, and what your partner felt on the way there. The evening
 // is still as it was before that turn.
-fn Evening.aftermath(self, outlook: Outlook, frame: Frame) -> (Situation, List<Feeling>) {
+fn Evening.aftermath(self, outlook: Outlook, frame: Frame) -> (Situation, List<Felt>) {
   proved require outlook.trouble?.blame == blame_for_snag(@situation.snag, @frames)
   proved require acts_on(outlook.trouble?.blame, frame.theirs)
   proved require @situation.snag is none or frame.outcome is not :snagged(_, _)
@@ -450,27 +454,29 @@ fn Evening.aftermath(self, outlook: Outlook, frame: Frame) -> (Situation, List<F
 
   claim result.0.snag?.culprit == culprit_after(frame, @situation.snag)
   claim if result.0.outing is none { (@situation.outing?.turns_left else 0) <= 1 }
-  claim every feeling in result.1 {
-    is_felt_for(blame_for_snag(@situation.snag else result.0.snag, @frames), feeling)
+  claim every felt in result.1 {
+    is_felt_for(blame_for_snag(@situation.snag else result.0.snag, @frames), felt.feeling)
   }
 
   claim if frame.theirs is :away(_) {
-    every feeling in result.1 { is_felt_on_returning(feeling) }
+    every felt in result.1 { is_felt_on_returning(felt.feeling) }
   }
 
   claim if frame.theirs is :leave(_) { result.0.outing is not none }
+  claim result.1.sum(felt => felt.warmth) == result.0.mood.warmth - @situation.mood.warmth
+  claim result.1.sum(felt => felt.pride) == result.0.mood.pride - @situation.mood.pride
 
   var situation = @situation
-  var felt = if frame.partner_saw() { @feelings_about(outlook, frame) } else { [] }
-  if situation.pass_outing() is some(feeling) { felt.push(feeling) }
+  var feelings = if frame.partner_saw() { @feelings_about(outlook, frame) } else { [] }
+  if situation.pass_outing() is some(feeling) { feelings.push(feeling) }
   situation.follow_exchange(outlook.next, frame.yours, frame.theirs)
   situation.follow_outcome(frame.outcome, frame.wardrobe)
-  if situation.notice_snag() is some(culprit) { felt.push(on_noticing(@blame(culprit))) }
+  if situation.notice_snag() is some(culprit) { feelings.push(on_noticing(@blame(culprit))) }
 
-  for feeling in felt { situation.mood.feel(feeling) }
+  changes = situation.mood.feel_in_turn(feelings)
   is_phone_due = frame.wardrobe.next_part() is some(next) and @booklet.phone_rings_at == next
-  situation.maybe_leave(felt, is_phone_due)
-  (situation, felt)
+  situation.maybe_leave(feelings, is_phone_due)
+  (situation, changes)
 }
 
 // The mistake that's in the way once this turn is over, given the snag that there was before it.
@@ -489,7 +495,7 @@ fn Evening.feelings_about(self, outlook: Outlook, frame: Frame) -> List<Feeling>
   var felt = reactions(outlook, frame.yours, frame.theirs, frame.outcome)
   if frame.yours == :make_tea and on_tea(@cups_you_made()) is some(feeling) { felt.push(feeling) }
 
-  has_found_keepsake = @frames.any(earlier => earlier.feelings.has(:keepsake))
+  has_found_keepsake = @frames.any(earlier => earlier.feelings.any(it => it.feeling == :keepsake))
   if frame.outcome is :found_screws(_, _) and not has_found_keepsake { felt.push(:keepsake) }
   felt
 }

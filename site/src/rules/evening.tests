@@ -86,7 +86,7 @@ test "if they give way to your pointing and it's wrong, they blame you" {
   moves: List<Move> = [fit(:base), :point(:reversed), :hold, fit(:right_side), :hold, fit(:top)]
   evening = after(booklet_with(), moves, mood: Mood { warmth: 6, pride: 2 })
   expect evening.blame(:left_side) == :you(2)
-  expect evening.frames.last()?.feelings == [:let_down]
+  expect evening.frames.last()?.feelings.map(felt => felt.feeling) == [:let_down]
 }
 
 test "they don't count as following you on a part that you never pointed at" {
@@ -155,7 +155,7 @@ test "they blame the booklet for a drawer that you fitted during their phone cal
   expect evening.situation.snag?.culprit == :drawer
   expect evening.wardrobe.fitting(:drawer)?.by == :you
   expect evening.blame(:drawer) == :booklet
-  expect evening.frames.last()?.feelings == [:common_enemy]
+  expect evening.frames.last()?.feelings.map(felt => felt.feeling) == [:common_enemy]
   expect evening.partners_intent() == :work(:take_off(:drawer))
 }
 
@@ -222,7 +222,7 @@ test "an accusation sends them out for two turns, which don't use up their patie
 test "the ticket stub is found once, and only if they're there to see it" {
   lose_and_find: List<Move> = [fit(:left_side), :work(:search)]
   evening = after(booklet_with(), [fit(:base)] + lose_and_find + lose_and_find)
-  expect evening.frames.map(frame => frame.feelings.has(:keepsake))
+  expect evening.frames.map(frame => frame.feelings.any(felt => felt.feeling == :keepsake))
     == [false, false, true, false, false]
 
   alone =

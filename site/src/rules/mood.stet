@@ -48,6 +48,24 @@ pub fn Mood.feel(edit self, feeling: Feeling) {
   @pride = (@pride + feeling.pride).clamp(0, highest_level)
 }
 
+// A feeling, and how far it really moved each meter. That's less than usual at a meter's limit.
+pub data Felt { feeling: Feeling, warmth: Int, pride: Int }
+
+pub fn Mood.feel_in_turn(edit self, feelings: [Feeling]) -> List<Felt> {
+  claim result.map(felt => felt.feeling) == feelings
+  claim result.sum(felt => felt.warmth) == @warmth - old @warmth
+  claim result.sum(felt => felt.pride) == @pride - old @pride
+
+  var all = List<Felt>()
+  for feeling in feelings {
+    before = copy self
+    @feel(feeling)
+    all.push(Felt { feeling, warmth: @warmth - before.warmth, pride: @pride - before.pride })
+  }
+
+  all
+}
+
 pub const warmth_to_help = 2
 pub const warmth_to_make_tea = 4
 pub const warmth_to_share = 6

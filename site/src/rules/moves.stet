@@ -1,5 +1,5 @@
 // What each of the two can do in a turn, and the record that a turn leaves.
-import ./mood { Feeling }
+import ./mood { Felt }
 import ./parts { Part }
 import ./teamwork { Effort, Job, Outcome }
 import ./wardrobe { Wardrobe, Way }
@@ -69,7 +69,7 @@ pub data Frame {
   wardrobe: Wardrobe,
   minute: Int = 0,
   warmth: Int = 0,
-  feelings: List<Feeling> = [],
+  feelings: List<Felt> = [],
   culprit: Part? = none,  // A mistake that has come to light, and hasn't been dealt with.
 }
 

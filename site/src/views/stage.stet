@@ -32,7 +32,7 @@ pub view Stage(evening: Evening) {
       if @last is some(frame) {
         <p class="caption">{caption(frame, evening.booklet)}</p>
         <ul class="feelings">
-          for i, feeling in frame.feelings key i { <li>{feeling_words(feeling)}</li> }
+          for i, felt in frame.feelings key i { <li>{feeling_words(felt)}</li> }
         </ul>
       } else {
         <p class="caption">"You're in blue. Robin is in yellow. Nobody has spoken since dinner."</p>
