@@ -1,7 +1,7 @@
 // Captions are off by default, so the pictures have to say what each of the two is doing.
-import test_tabs { BrowserTab, css }
+import test_tabs { BrowserTab, css, open_tab }
 import ./app
-import ./helpers { begin, click_all }
+import ./helpers { begin, click_all, text_of }
 
 with test_tabs
 
@@ -36,4 +36,19 @@ test "the buttons for waiting and for holding each have the sign that their pict
   expect for_waiting != for_holding
   expect icon_in(tab, ".panel:nth-child(1) .you .sign") == for_waiting
   expect icon_in(tab, ".panel:nth-child(2) .you .sign") == for_holding
+}
+
+// The couple stand closer together as they warm up, but someone who waits still keeps clear.
+test "however warm the evening is, you wait well back from the wardrobe, and inside the picture" {
+  tab = open_tab("/")
+  for (script, warmth) in [("moving-1-ka", "2"), ("dishwasher-1-gghaahaakaa", "10")] {
+    tab.store(:local, "some-assembly-required", "\{\"script\":\"{script}\"\}")
+    expect text_of(tab, ".warmth b") == warmth and text_of(tab, ".caption").starts_with("You wait.")
+
+    picture = tab.bounding_box(css(".panel:last-child > .drawing"))
+    you = tab.bounding_box(css(".panel:last-child .you"))
+    base = tab.bounding_box(css(".panel:last-child .part-base"))
+    expect you.x >= picture.x
+    expect base.x - (you.x + you.width) > you.width / 2.0
+  }
 }

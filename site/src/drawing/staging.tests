@@ -1,6 +1,8 @@
+import ../offers { offers }
 import ../rules/booklet { print_booklet }
 import ../rules/evening { picked_move }
-import ../rules/mood { Quarrel }
+import ../rules/mood { Mood, Quarrel }
+import ../words { caption }
 
 test "if you wait, the manual draws Robin doing what the bubble showed" (
   seed: Int,
@@ -33,4 +35,40 @@ test "someone who refuses is drawn apart from the wardrobe, and someone who's ou
   }
 
   expect for_reply(:hold, booklet).pose == :holding
+}
+
+test "the picture, the caption and the button agree about whether you wait or hold it steady" (
+  seed: Int,
+  mood: Mood,
+  picks: [u8; 48],
+) {
+  var evening = Evening(print_booklet(seed), mood)
+  var waiting = List<Actor>(), others = List<Actor>()
+  for pick in picks {
+    if evening.is_over() { break }
+    move = picked_move(evening, pick)
+    button = offers(evening).first_where(offer => offer.move == move)
+    expect evening.play(move)
+
+    frame = evening.frames.last() else panic("a turn was played")
+    (words, tableau) = (caption(frame, evening.booklet), tableau_of(frame, evening.booklet))
+    if move == :hold and button is some(pressed) {
+      expect words.starts_with("You {pressed.label.lower_ascii()}.")
+      expect tableau.you.thought == :sign(pressed.sign)
+      expect (tableau.you.spot == :at_wardrobe) == words.starts_with("You hold it steady.")
+    }
+
+    if words.starts_with("You wait.") {
+      waiting.push(tableau.you)
+    } else {
+      others.push(tableau.you)
+    }
+
+    others.push(tableau.partner)
+  }
+
+  // Nothing else that either of you does has the pose or the sign of waiting.
+  for you in waiting {
+    expect others.all(other => other.pose != you.pose and other.thought != you.thought)
+  }
 }
