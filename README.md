@@ -19,6 +19,7 @@ Choose what the argument was about, and open the box. Each turn, a bubble shows 
 
 - **Fit a part.** The diagram is printed at an angle, and either A or B matches it. Robin has a reading too, and two pages are torn.
 - **Hold it steady, point at the diagram or make tea.** These move Robin's warmth and pride, and the page says how far and why each time. A meter that didn't move is left out, and if neither did it says “no change”. Robin gives way only when warmth is above pride, and won't help below 2 warmth.
+- **Wait,** if Robin isn't at work on the wardrobe. You're drawn standing back, under an hourglass, and stay so until your next move.
 - **Face a mistake** when a later part won't go on. Somebody can own it, and everything that holds it in comes off. Or somebody can tape it up and pocket two screws, perhaps while the other is out of the room.
 
 The evening ends when the wardrobe is finished, at midnight, or when you go to bed. You get one of nine wardrobes, the true story of each mistake, and a manual with a picture of every turn, to print or to send as a link. The evening and the endings that you've found are kept in the browser. The same booklet number always gives the same booklet, and Help lists the keys.

@@ -1,5 +1,5 @@
 // Captions are off by default, so the pictures have to say what each of the two is doing.
-import test_tabs { BrowserTab, css, open_tab }
+import test_tabs { BrowserTab, css, open_tab, wait }
 import ./app
 import ./helpers { begin, click_all, text_of }
 
@@ -17,6 +17,8 @@ fn icon_in(tab: BrowserTab, place: Str) -> Text {
 test "waiting is drawn as waiting, and holding as holding, in the room and in the manual" {
   tab = begin("The job in Aberdeen")
   click_all(tab, ["Wait"])
+  expect is_drawn(tab, ".stage .you", "waiting", "hourglass")
+  wait(2s)
   expect is_drawn(tab, ".stage .you", "waiting", "hourglass")
   click_all(tab, ["Wait", "Hold it steady"])
   expect is_drawn(tab, ".stage .you", "steadying", "hand")

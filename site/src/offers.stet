@@ -25,17 +25,19 @@ pub fn offers(evening: Evening) -> List<Offer> {
 }
 
 fn holding(evening: Evening) -> Offer {
-  (label, hint) = match evening.partners_intent() {
-    :work(:search) => ("Wait", "Let Robin look")
-    :work(_) | :follow(_, _) => ("Hold it steady", "Let Robin do it")
-    :hold => ("Wait", "Give Robin your turn")
-    :fold_arms => ("Wait", "Robin may thaw")
-    :look_away | :own_up => ("Wait", "Give Robin room")
-    :glare => ("Wait", "Admit nothing")
-    else => ("Wait", "Touch nothing")
+  intent = evening.partners_intent()
+  if intent.is_at_work_on_wardrobe() { return offer(:hold, "Hold it steady", "Let Robin do it", :hand) }
+
+  hint = match intent {
+    :work(:search) => "Let Robin look"
+    :hold => "Give Robin your turn"
+    :fold_arms => "Robin may thaw"
+    :look_away | :own_up => "Give Robin room"
+    :glare => "Admit nothing"
+    else => "Touch nothing"
   }
 
-  offer(:hold, label, hint, :hand)
+  offer(:hold, "Wait", hint, :hourglass)
 }
 
 fn tea(evening: Evening) -> Offer {

@@ -27,8 +27,7 @@ pub fn caption(frame: Frame, booklet: Booklet) -> Text {
 fn gesture_words(frame: Frame, booklet: Booklet) -> Text {
   match frame.yours {
     :work(_) => ""
-    :hold if frame.theirs.effort() is :work(job) and job != :search => "You hold it steady."
-    :hold => "You wait."
+    :hold => if frame.you_waited() { "You wait." } else { "You hold it steady." }
     :point(way) => {
       part = frame.wardrobe.next_part() else panic("there's a part to point at")
       "You point at the diagram{way_round(part, way, booklet)}."

@@ -13,6 +13,7 @@ pub fn Arm.path(self) -> Text { "M0,-138 Q{@elbow_x},{@elbow_y} {@hand_x},{@hand
 // `lean` bends the body at the hips, and `bow` tips the head. Both are in degrees.
 pub table Pose | lean: Int | bow: Int | near: Arm                 | far: Arm                 | prop: Prop {
   standing     | 0         | 0        | arm(-12, -112, -4, -84)   | arm(22, -114, 27, -86)   | :nothing
+  waiting      | -3        | 4        | arm(-16, -100, 14, -88)   | arm(34, -110, 22, -88)   | :nothing
   holding      | 4         | -4       | arm(24, -112, 56, -128)   | arm(30, -146, 54, -168)  | :nothing
   steadying    | 48        | -16      | arm(24, -118, 56, -132)   | arm(30, -146, 54, -160)  | :nothing
   fixing       | 7         | 6        | arm(14, -100, 48, -116)   | arm(30, -142, 52, -156)  | :allen_key

@@ -23,10 +23,11 @@ fn position(person: Person, actor: Actor, tableau: Tableau) -> (Int, Int) {
     (_, :at_sofa) => (380, 420)
     (:you, :at_wardrobe) => (204, 408)
     (:you, :apart) => (204 - chill, 408)
+    (:you, :well_back) => (144, 408)
     (:you, :out_of_room) => (66, 338)
     (:partner, :at_wardrobe) => (if tableau.wardrobe.has(:right_side) { 520 } else { 500 }, 408)
     (:partner, :apart) if tableau.you.spot == :at_sofa => (604, 408)
-    (:partner, :apart) => (520 + chill, 408)
+    (:partner, :apart | :well_back) => (520 + chill, 408)
     (:partner, :out_of_room) => (654, 338)
   }
 }
@@ -77,6 +78,7 @@ view Bubble(thought: Thought) {
 
 pub table icon_for(sign: Sign) -> icons.Drawing {
   :hand    => icons.hand
+  :hourglass => icons.hourglass
   :yes     => icons.check
   :no      => icons.x
   :storm   => icons.cloud_lightning

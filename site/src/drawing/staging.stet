@@ -1,7 +1,7 @@
 // Turns what's happening into a tableau: who stands where, how, and with what on their mind.
 import ../rules/booklet { Booklet, Choice }
 import ../rules/evening { Evening }
-import ../rules/moves { Errand, Frame, Move, Reply }
+import ../rules/moves { Errand, Frame, Reply }
 import ../rules/parts { Part }
 import ../rules/teamwork { Job, Outcome }
 import ../rules/wardrobe { Person, Wardrobe, Way }
@@ -9,6 +9,7 @@ import ./poses { Face, Pose }
 
 pub type Sign =
   | hand
+  | hourglass
   | yes
   | no
   | storm
@@ -26,7 +27,7 @@ pub type Sign =
 // Nobody speaks, so a bubble holds a picture: a sign, or one way round for a part.
 pub type Thought = sign(Sign) | way(Part, Choice)
 
-pub type Spot = at_wardrobe | at_sofa | apart | out_of_room
+pub type Spot = at_wardrobe | at_sofa | apart | well_back | out_of_room
 
 pub data Actor {
   pose: Pose = :standing,
@@ -46,13 +47,15 @@ pub data Tableau {
   culprit: Part? = none,
 }
 
-// The moment before you choose. Your partner is shown about to do what they intend.
+// The moment before you choose. Your partner is shown about to do what they intend. If you waited,
+// you go on waiting for as long as the caption says so.
 pub fn tableau_now(evening: Evening) -> Tableau {
   next = evening.wardrobe.next_part()
   culprit = evening.situation.snag?.culprit
+  idle = if culprit is none { Actor {} } else { Actor { pose: :puzzled, face: :worried } }
   Tableau {
     wardrobe: evening.wardrobe,
-    you: if culprit is none { Actor {} } else { Actor { pose: :puzzled, face: :worried } },
+    you: if evening.frames.last()?.you_waited() == true { waiting } else { idle },
     partner: for_reply(evening.partners_intent(), evening.booklet),
     warmth: evening.situation.mood.warmth,
     minute: evening.minute,
@@ -64,7 +67,7 @@ pub fn tableau_now(evening: Evening) -> Tableau {
 pub fn tableau_of(frame: Frame, booklet: Booklet) -> Tableau {
   Tableau {
     wardrobe: frame.wardrobe,
-    you: after_outcome(for_move(frame.yours, frame.wardrobe, booklet), :you, frame.outcome),
+    you: after_outcome(for_move(frame, booklet), :you, frame.outcome),
     partner: after_outcome(for_reply(frame.theirs, booklet), :partner, frame.outcome),
     warmth: frame.warmth,
     minute: frame.minute,
@@ -82,14 +85,15 @@ fn gesture(pose: Pose, sign: Sign, face: Face? = none) -> Actor {
 }
 
 const holding = Actor { pose: :holding, spot: :at_wardrobe, thought: :sign(:hand) }
+const waiting = Actor { pose: :waiting, spot: :well_back, thought: :sign(:hourglass) }
 
-fn for_move(move: Move, wardrobe: Wardrobe, booklet: Booklet) -> Actor {
-  match move {
+fn for_move(frame: Frame, booklet: Booklet) -> Actor {
+  match frame.yours {
     :work(job) => for_job(job, booklet)
-    :hold => holding
+    :hold => if frame.you_waited() { waiting } else { holding }
     :point(way) => Actor {
       pose: :showing,
-      thought: wardrobe.next_part().map(part => way_round(part, way, booklet)),
+      thought: frame.wardrobe.next_part().map(part => way_round(part, way, booklet)),
     }
     :ask_for_page => gesture(:showing, :page)
     :accuse => gesture(:pointing, :finger, face: :cross)

@@ -43,7 +43,7 @@ test "the picture, the caption and the button agree about whether you wait or ho
   picks: [u8; 48],
 ) {
   var evening = Evening(print_booklet(seed), mood)
-  var waiting = List<Actor>(), others = List<Actor>()
+  var waits = List<Actor>(), others = List<Actor>()
   for pick in picks {
     if evening.is_over() { break }
     move = picked_move(evening, pick)
@@ -59,16 +59,17 @@ test "the picture, the caption and the button agree about whether you wait or ho
     }
 
     if words.starts_with("You wait.") {
-      waiting.push(tableau.you)
+      expect tableau_now(evening).you == tableau.you
+      waits.push(tableau.you)
     } else {
-      others.push(tableau.you)
+      others.extend([tableau.you, tableau_now(evening).you])
     }
 
     others.push(tableau.partner)
   }
 
   // Nothing else that either of you does has the pose or the sign of waiting.
-  for you in waiting {
+  for you in waits {
     expect others.all(other => other.pose != you.pose and other.thought != you.thought)
   }
 }

@@ -60,6 +60,9 @@ pub fn Reply.effort(self) -> Effort {
   }
 }
 
+// Whether there's anything for you to hold steady. If not, your `:hold` is only waiting.
+pub fn Reply.is_at_work_on_wardrobe(self) -> Bool { @effort() is :work(job) and job != :search }
+
 // One turn, which becomes one picture in the manual of the evening. `minute`, `wardrobe` and
 // `warmth` are as they stood when it was over.
 pub data Frame {
@@ -74,5 +77,7 @@ pub data Frame {
 }
 
 pub fn Frame.partner_saw(self) -> Bool { @theirs is not :away(_) }
+
+pub fn Frame.you_waited(self) -> Bool { @yours == :hold and not @theirs.is_at_work_on_wardrobe() }
 
 pub fn Frame.you_saw(self) -> Bool { @yours != :make_tea }
