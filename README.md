@@ -73,6 +73,7 @@ A part holds in those that it goes onto, and all that they hold in.
 - What the closing account says became of each mistake, whether Robin found out, and who owned it.
 - Saving and sharing an evening. A save or a link is only a list of moves, which is played again by the rules. If another tab has played on and this one hasn't shown it yet, what you chose is dropped and the tab catches up. So is a yes to “Go to bed?”, if the evening changed while that was open.
 - Playing without a mouse. Tab shades every part that hovering does, and the control that has the focus is in view.
+- That each move and each reply is drawn with its own pose, sign, face and place. Robin's nod and giving way look alike, as do walking out and folded arms, and fitting a part your way or Robin's.
 - What the page shows: Robin's forecast and bubble, captions, meters, the count of screws, diagrams, the manual and the keys. Tests read these back. How the drawings look was checked by eye. The print styles are tested, but not how the manual breaks into sheets.
 
 ## The code

@@ -1,7 +1,7 @@
 // Captions are off by default, so the pictures have to say what each of the two is doing.
 import test_tabs { BrowserTab, css, open_tab, wait }
 import ./app
-import ./helpers { begin, click_all, text_of }
+import ./helpers { begin, christmas_snag, click_all, text_of }
 
 with test_tabs
 
@@ -53,4 +53,32 @@ test "however warm the evening is, you wait well back from the wardrobe, and ins
     expect you.x >= picture.x
     expect base.x - (you.x + you.width) > you.width / 2.0
   }
+}
+
+// You stand on the left, and Robin on the right.
+fn faces_right(tab: BrowserTab, place: Str) -> Bool {
+  tab.attribute(css("{place} > g:first-child"), "transform") == "scale(1 1)"
+}
+
+test "when you admit nothing, you're drawn waiting and Robin glaring at you" {
+  tab = begin()
+  click_all(tab, ["Wait", "Hold it steady", "Fit way B", "Hold it steady", "Fit way B"])
+  click_all(tab, ["Hold it steady", "Wait"])
+  expect is_drawn(tab, ".panel:nth-child(7) .you", "waiting", "hourglass")
+  expect is_drawn(tab, ".panel:nth-child(7) .partner", "akimbo", "finger")
+  expect not faces_right(tab, ".panel:nth-child(7) .partner")
+}
+
+test "when Robin is too proud to own up, Robin is drawn turned away and whistling" {
+  tab = christmas_snag()
+  click_all(tab, ["Wait"])
+  expect is_drawn(tab, ".panel:nth-child(6) .partner", "innocent", "whistle")
+  expect faces_right(tab, ".panel:nth-child(6) .partner")
+}
+
+test "when you accuse Robin, you're drawn pointing at Robin" {
+  tab = christmas_snag()
+  click_all(tab, ["Point at Robin"])
+  expect is_drawn(tab, ".panel:nth-child(6) .you", "pointing", "finger")
+  expect faces_right(tab, ".panel:nth-child(6) .you")
 }
