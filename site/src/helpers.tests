@@ -35,3 +35,17 @@ pub fn christmas_snag() -> BrowserTab {
   click_all(tab, ["Fit way B", "Hold it steady", "Fit way B", "Fit way B", "Hold it steady"])
   tab
 }
+
+// Copies the link to a finished evening, and returns the address for a tab to visit.
+pub fn copy_link(tab: BrowserTab) -> Text {
+  tab.click("Copy a link")
+  link = tab.copied() else panic("the link was copied")
+  (_, some(query)) = link.cut('?') else panic("the link has a query")
+  "/?{query}"
+}
+
+// Goes to bed, and waits for the finale.
+pub fn call_it_a_night(tab: BrowserTab) {
+  click_all(tab, ["Go to bed", "Call it a night"])
+  wait(2s)
+}
