@@ -3,14 +3,13 @@
 You and Robin aren't speaking, and there's a wardrobe to build before midnight. This is a small game in HTML and SVG, drawn as a flat-pack booklet. It's written in Stet, whose pages are experimental and have been tried mostly in Chromium.
 
     stet run --watch    # serves it at http://127.0.0.1:8080
-    stet test           # some of the page tests need Chromium
+    stet test           # some of the page tests need Chromium, and --scripts needs Python
     stet prove
 
 ## Open questions for the owner
 
 SPEC.md doesn't settle these. Each says what the game does today, and what it could do.
 
-- **Should a save or a link outlast a change of rules?** It's only a list of moves, so a new rule can make it play out differently, with no warning, or not at all. The page then shows the cover, or says that the link can't be shown. It could carry a version, and be refused or be played by the old rules.
 - **Should “Another evening” keep the last manual?** It's thrown away at one click, unless you've printed it or copied its link. The page could ask first, or keep a link with each ending in the range.
 
 ## How to play
@@ -29,6 +28,9 @@ The evening ends when the wardrobe is finished, at midnight, or when you go to b
 - **Pocketed screws go to the dish** when their taped part comes off, wherever their keeper is.
 - **A misreading that you talk Robin back into is Robin's,** since it was Robin's own reading.
 - **A move that's begun before midnight is completed,** so a wardrobe that's finished at 00:10 counts.
+- **A save or a link shows the evening that was played, or is refused.** It's a list of moves, which is played again by today's rules, and a check of what happened. A refused link says that it was changed or made under other rules, and a refused save says so on the cover. That save stays until you open another box, and the range loses nothing.
+- **It's the same evening** if every turn has the same events, meters and blame, and the ending is the same. A turn's events are what each of you did (with the letter of any way round), what came of it, the time, the screws lost or pocketed, and which feelings Robin had. Blame counts once Robin has seen a snag. Wording and drawing don't count.
+- **The check is 32 bits,** so about one changed evening in four billion gets past it. It's no signature: anyone can work one out, or take it off. A save or a link with no check, such as `?evening=dishwasher-1-gi`, opens unchecked by today's rules.
 
 ### Proved, for every turn of every evening
 
@@ -71,7 +73,7 @@ A part holds in those that it goes onto, and all that they hold in.
 - That pocketed screws come back from someone who's out, and that the last move runs past midnight.
 - All nine endings can be reached, and the best one after each of the three arguments.
 - What the closing account says became of each mistake, whether Robin found out, and who owned it.
-- Saving and sharing an evening. A save or a link is only a list of moves, which is played again by the rules. If another tab has played on and this one hasn't shown it yet, what you chose is dropped and the tab catches up. So is a yes to “Go to bed?”, if the evening changed while that was open.
+- Saving and sharing an evening. That includes the check, which test/other_rules.py tries in copies of the game that have other rules or wording. If another tab has played on and this one hasn't shown it yet, what you chose is dropped and the tab catches up. So is a yes to “Go to bed?”, if the evening changed while that was open.
 - Playing without a mouse. Tab shades every part that hovering does, and the control that has the focus is in view.
 - That each move and each reply is drawn with its own pose, sign, face and place. Robin's nod and giving way look alike, as do walking out and folded arms, and fitting a part your way or Robin's.
 - What the page shows: Robin's forecast and bubble, captions, meters, the count of screws, diagrams, the manual and the keys. Tests read these back. How the drawings look was checked by eye. The print styles are tested, but not how the manual breaks into sheets.
@@ -80,7 +82,7 @@ A part holds in those that it goes onto, and all that they hold in.
 
 | In site/src | What it has |
 |-|-|
-| rules/ | The game, with no vars or views. `Evening.play` in evening.stet plays a turn |
+| rules/ | The game, with no vars or views. `Evening.play` in evening.stet plays a turn, and played.stet has the check on saves and links |
 | drawing/ | The SVG: the wardrobe, the couple, the room and the booklet's diagrams |
 | views/ | The screens and their parts |
 | game.stet | The saved evening |

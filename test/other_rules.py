@@ -51,7 +51,7 @@ EDITS = [
 
 def evaluate(project, expression):
     """Returns the text that a Stet expression gives there."""
-    command = ["stet", "eval", "-v", "site/src/rules/script.stet", expression]
+    command = ["stet", "eval", "-v", "site/src/rules/played.stet", expression]
     run = subprocess.run(command, cwd=project, capture_output=True, text=True)
     found = re.search(r'=> "(.*)"$', run.stdout, re.MULTILINE)
     if not found:
@@ -73,11 +73,11 @@ def refused_after(file, pattern, replacement, written):
         if count != 1:
             sys.exit(f"{file}.stet has {count} matches for {pattern}, so that edit needs rewriting")
         path.write_text(edited)
-        answers = for_each(folder, written, '"{read_script(text)?.perform() is none}"')
+        answers = for_each(folder, written, '"{read_played(text) is none}"')
     return {name for name, answer in zip(EVENINGS, answers, strict=True) if answer == "true"}
 
 
-written = for_each(".", EVENINGS.values(), 'read_script(text)?.text() else panic("it reads")')
+written = for_each(".", EVENINGS.values(), 'read_played(text)?.text() else panic("it reads")')
 failures = 0
 for file, pattern, replacement, changed in EDITS:
     refused = refused_after(file, pattern, replacement, written)

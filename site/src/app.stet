@@ -84,7 +84,7 @@ view Playing(evening: Evening) {
     if @is_finale {
       <Finale evening={evening}>
         <button class="primary" on.click={game.put_away()}>"Another evening"</button>
-        if game.script is some(script) { <ShareButton script={script}/> }
+        if game.played is some(played) { <ShareButton played={played}/> }
       </Finale>
     } else {
       <Floor evening={evening}/>

@@ -1,7 +1,7 @@
 // Whole evenings, played to the end.
 import test_tabs { BrowserTab, css, open_tab, wait }
 import ./app
-import ./helpers { begin, click_all, text_of }
+import ./helpers { begin, click_all, copy_link, text_of }
 
 with test_tabs
 
@@ -77,14 +77,12 @@ test "midnight ends the evening" {
 
 test "a link shows a friend the same manual, and leaves their own evening alone" {
   tab = eventful_evening()
-  tab.click("Copy a link")
+  link = copy_link(tab)
   expect tab.is_visible("Link copied")
-  link = tab.copied() else panic("the link was copied")
-  (_, some(query)) = link.cut('?') else panic("the link has a query")
 
   friend = open_tab("/", browser: "friend")
   click_all(friend, ["Open the box", "Make tea"])
-  friend.visit("/?{query}")
+  friend.visit(link)
   expect text_of(friend, ".inquest li") == text_of(tab, ".inquest li")
   expect text_of(friend, ".panel time") == text_of(tab, ".panel time")
   friend.click("Build your own")

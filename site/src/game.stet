@@ -1,10 +1,11 @@
 // The evening that's being played, which is kept in the browser, and the endings found so far.
 import json { Json }
 import storage
-import ./rules/endings { Ending, ending_of }
+import ./rules/endings { Ending }
 import ./rules/mood { Quarrel }
 import ./rules/moves { Move }
-import ./rules/script { BookletNumber, Script, read_script }
+import ./rules/played { Played, read_played }
+import ./rules/script { BookletNumber, Script }
 
 const acting_time = 1.6s
 
@@ -17,15 +18,18 @@ Saved is Json
 
 live saved = storage.slot("some-assembly-required", Saved {})
 
-pub live script = read_script(@saved.value.script)
-pub live evening = @script?.perform()
+pub live played = read_played(@saved.value.script)
+pub live script = @played?.script
+pub live evening = @played?.evening
+pub live is_save_refused = @saved.is_unreadable or (@played is none and @saved.value.script != "")
 pub live endings_found = @saved.value.endings
 
 // Whether the stage is still acting out the last turn. The next move needn't wait for it.
 pub live is_acting = act_out.running
 
 pub fn begin(quarrel: Quarrel, booklet: BookletNumber) {
-  _ = save(Script { quarrel, booklet }.text())
+  unopened = Played.of(Script { quarrel, booklet }) else panic("no move has been made")
+  _ = save(unopened.text())
 }
 
 pub fn put_away() { _ = save("") }
@@ -35,9 +39,8 @@ pub action play(move: Move) {
 
   var longer = copy @script else return
   longer.moves.push(move)
-  played = longer.perform() else return
-  ending: Ending? = if played.is_over() { ending_of(played) } else { none }
-  if not save(longer.text(), ending) { return }
+  next = Played.of(longer) else return
+  if not save(next.text(), next.ending()) { return }
   act_out()
   await sleep(double_click_time)
 }

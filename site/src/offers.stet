@@ -26,7 +26,9 @@ pub fn offers(evening: Evening) -> List<Offer> {
 
 fn holding(evening: Evening) -> Offer {
   intent = evening.partners_intent()
-  if intent.is_at_work_on_wardrobe() { return offer(:hold, "Hold it steady", "Let Robin do it", :hand) }
+  if intent.is_at_work_on_wardrobe() {
+    return offer(:hold, "Hold it steady", "Let Robin do it", :hand)
+  }
 
   hint = match intent {
     :work(:search) => "Let Robin look"

@@ -39,3 +39,35 @@ test "a save whose moves now make a different evening is refused, and the cover 
   click_all(tab, ["Another evening"])
   expect not tab.is_visible(save_refused)
 }
+
+// These were written by a copy of the game in which the first tea gives 3 warmth.
+test "of what was made under other rules, only the evenings that those changed are refused" {
+  tab = open_tab("/?evening=076fe806-dishwasher-1-gi")
+  expect tab.is_visible(link_refused)
+  tab.visit("/?evening=7c8377d6-dishwasher-1-ki")
+  expect text_of(tab, ".panel time") == "20:10 | 20:10"
+
+  tab.store(:local, "some-assembly-required", `{"script":"9e31654e-dishwasher-1-g"}`)
+  tab.visit("/")
+  expect tab.is_visible(save_refused)
+}
+
+test "a link or a save that has no check still opens, and the save gets one at the next move" {
+  tab = open_tab("/?evening=dishwasher-1-gi")
+  expect text_of(tab, ".panel time") == "20:15 | 20:15"
+
+  tab.store(:local, "some-assembly-required", `{"script":"dishwasher-1-"}`)
+  tab.visit("/")
+  click_all(tab, ["Make tea"])
+  expect tab.stored(:local, "some-assembly-required")?.contains("1e429703-dishwasher-1-g") == true
+}
+
+test "the cover also speaks up for a save that breaks the rules, or can't be read at all" {
+  tab = open_tab("/")
+  expect not tab.is_visible(save_refused)
+  for saved in [`{"script":"dishwasher-1-o"}`, `{"script":`] {
+    tab.store(:local, "some-assembly-required", saved)
+    tab.reload()
+    expect tab.is_visible(save_refused)
+  }
+}

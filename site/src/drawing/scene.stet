@@ -77,19 +77,19 @@ view Bubble(thought: Thought) {
 }
 
 pub table icon_for(sign: Sign) -> icons.Drawing {
-  :hand    => icons.hand
+  :hand      => icons.hand
   :hourglass => icons.hourglass
-  :yes     => icons.check
-  :no      => icons.x
-  :storm   => icons.cloud_lightning
-  :finger  => icons.pointer
-  :whistle => icons.music
-  :sorry   => icons.heart_handshake
-  :tape    => icons.bandage
-  :undo    => icons.rotate_ccw
-  :search  => icons.sofa
-  :page    => icons.book_open
-  :mug     => icons.coffee
-  :puzzle  => icons.circle_question_mark
-  :moon    => icons.moon
+  :yes       => icons.check
+  :no        => icons.x
+  :storm     => icons.cloud_lightning
+  :finger    => icons.pointer
+  :whistle   => icons.music
+  :sorry     => icons.heart_handshake
+  :tape      => icons.bandage
+  :undo      => icons.rotate_ccw
+  :search    => icons.sofa
+  :page      => icons.book_open
+  :mug       => icons.coffee
+  :puzzle    => icons.circle_question_mark
+  :moon      => icons.moon
 }

@@ -246,8 +246,8 @@ pub fn Evening.play(edit self, yours: Move) -> Bool {
   }
 
   claim if result and @frames.last() is some(frame) {
-    (frame.minute, frame.warmth, frame.culprit)
-      == (@minute, @situation.mood.warmth, @situation.snag?.culprit)
+    (frame.minute, frame.warmth, frame.pride, frame.culprit)
+      == (@minute, @situation.mood.warmth, @situation.mood.pride, @situation.snag?.culprit)
   }
 
   // The changes that are listed for a turn add up to just how far each meter moved.
@@ -403,6 +403,7 @@ pub fn Evening.play(edit self, yours: Move) -> Bool {
   (situation, feelings) = @aftermath(outlook, frame)
   frame.feelings = feelings
   frame.warmth = situation.mood.warmth
+  frame.pride = situation.mood.pride
   frame.culprit = situation.snag?.culprit
   @wardrobe = frame.wardrobe
   @minute = minute

@@ -64,9 +64,7 @@ fn follow(take made: Mistake, frames: [Frame]) -> Mistake {
     mistake.fate = :in_the_way
     if frame.yours == :own_up { mistake.owner = :you }
     if frame.theirs == :own_up { mistake.owner = :partner }
-    if frame.feelings.any(felt => felt.feeling is :let_down | :embarrassed | :common_enemy) {
-      mistake.blame = blame_for(mistake.part, frames[..=at])
-    }
+    if frame.partner_noticed_snag() { mistake.blame = blame_for(mistake.part, frames[..=at]) }
   }
 
   mistake

@@ -64,7 +64,7 @@ pub fn Reply.effort(self) -> Effort {
 pub fn Reply.is_at_work_on_wardrobe(self) -> Bool { @effort() is :work(job) and job != :search }
 
 // One turn, which becomes one picture in the manual of the evening. `minute`, `wardrobe` and
-// `warmth` are as they stood when it was over.
+// the meters are as they stood when it was over.
 pub data Frame {
   yours: Move,
   theirs: Reply,
@@ -72,11 +72,17 @@ pub data Frame {
   wardrobe: Wardrobe,
   minute: Int = 0,
   warmth: Int = 0,
+  pride: Int = 0,
   feelings: List<Felt> = [],
   culprit: Part? = none,  // A mistake that has come to light, and hasn't been dealt with.
 }
 
 pub fn Frame.partner_saw(self) -> Bool { @theirs is not :away(_) }
+
+// Whether this is the turn in which they first laid eyes on a snag.
+pub fn Frame.partner_noticed_snag(self) -> Bool {
+  @feelings.any(felt => felt.feeling is :let_down | :embarrassed | :common_enemy)
+}
 
 pub fn Frame.you_waited(self) -> Bool { @yours == :hold and not @theirs.is_at_work_on_wardrobe() }
 

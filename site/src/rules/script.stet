@@ -1,5 +1,5 @@
-// An evening written down as a short text, such as "dishwasher-1-jaa", to save or to send. Only the
-// player's moves are kept, since playing them again gives the same evening.
+// An evening written down as a short text, such as "dishwasher-1-jaa". Only the player's moves are
+// kept, since playing them again by the same rules gives the same evening.
 import ./booklet { print_booklet }
 import ./evening { Evening }
 import ./mood { Quarrel }

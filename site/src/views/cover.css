@@ -1,6 +1,8 @@
 .cover { display: grid; gap: 0.7rem; padding-top: 1rem; }
 .front { display: grid; gap: 1rem 2.5rem; align-items: center; padding: clamp(1rem, 2.5vw, 2rem); }
 
+.refusal { border-color: var(--wrong); }
+
 form { display: grid; gap: 0.9rem; max-width: none; }
 h1 { margin: 0; font-size: clamp(2rem, 4.2vw, 3.4rem); font-weight: 800; line-height: 1; text-transform: uppercase; }
 p { margin: 0; font-size: 1.05rem; }

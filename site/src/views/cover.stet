@@ -18,6 +18,11 @@ pub view Cover() {
   var booklet: BookletNumber? = BookletNumber.of(1 + Random.below(9999))
 
   <div class="cover">
+    if game.is_save_refused {
+      <p class="sheet refusal" role="alert">
+        "Your saved evening can't be shown. It was changed or made under other rules."
+      </p>
+    }
     <section class="sheet front">
       <form on.submit={game.begin(@quarrel, @booklet else return)}>
         <h1>"Some Assembly Required"</h1>

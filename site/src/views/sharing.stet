@@ -2,10 +2,10 @@
 import browser
 import icons { Icon }
 import router
-import ../rules/script { Script, read_script }
+import ../rules/played { Played, read_played }
 import ./finale { Finale }
 
-pub view ShareButton(script: Script) {
+pub view ShareButton(played: Played) {
   var label = "Copy a link"
 
   // If the browser won't copy it, the link is opened, so that it can be copied from the address
@@ -13,7 +13,7 @@ pub view ShareButton(script: Script) {
   action copy_link() {
     skip if running
 
-    text = script.text()
+    text = played.text()
     if await Clipboard.write("{window.location.origin}{window.location.pathname}?evening={text}") {
       @label = "Link copied"
     } else {
@@ -27,15 +27,16 @@ pub view ShareButton(script: Script) {
 }
 
 pub view SharedEvening(text: Text) {
-  live script = read_script(text)
+  live sent = read_played(text)
 
   <header class="masthead"><h1>"Some Assembly Required"</h1></header>
   <main>
-    if @script is some(sent) and sent.perform() is some(evening) and evening.is_over() {
+    if @sent?.evening is some(evening) and evening.is_over() {
       <Finale evening={evening}><a class="button primary" href="?">"Build your own"</a></Finale>
     } else {
       <div class="sheet stack">
         <p>"This link is missing a few screws, so its evening can't be shown."</p>
+        <p>"It was changed or made under other rules."</p>
         <p><a href="?">"Build your own"</a></p>
       </div>
     }

@@ -1,0 +1,47 @@
+import ./booklet { print_booklet }
+import ./evening { picked_move }
+import ./mood { Quarrel }
+import ./script { BookletNumber }
+
+fn played_by(quarrel: Quarrel, booklet: BookletNumber, picks: [u8]) -> Played {
+  var evening = Evening(print_booklet(booklet), quarrel.mood)
+  for pick in picks {
+    if not evening.is_over() { expect evening.play(picked_move(evening, pick)) }
+  }
+
+  moves = evening.frames.map(frame => frame.yours)
+  Played.of(Script { quarrel, booklet, moves }) else panic("every move was allowed")
+}
+
+test "any evening opens as it was played, with its check or without" (
+  quarrel: Quarrel,
+  booklet: BookletNumber,
+  picks: List<u8>,
+) {
+  played = played_by(quarrel, booklet, picks)
+  expect read_played(played.text()) == played
+  expect read_played(played.script.text()) == played
+}
+
+test "a text that's cut short, or has any one letter changed, is refused" {
+  text = "b5c1db95-dishwasher-2-kaswAaaraEIgQUajaY"
+  expect read_played(text) is not none
+  for at in 0..text.size {
+    expect read_played(text[..at]) is none
+    for other in ["a", "g", "i", "1", "3", "-"] {
+      changed = "{text[..at]}{other}{text[at + 1..]}"
+      expect changed == text or read_played(changed) is none
+    }
+  }
+}
+
+// If one of these fails, and no rule of its evening has changed, people's saves and links are being
+// refused for nothing.
+test "the checks are what they always have been" {
+  for text in [
+    "fad86dc0-dishwasher-1-gi", "b5c1db95-dishwasher-2-kaswAaaraEIgQUajaY",
+    "b781f54a-christmas-1-kasxaaaacaCEaMaaGaay",
+  ] {
+    expect read_played(text)?.text() == text
+  }
+}
