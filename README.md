@@ -6,12 +6,6 @@ You and Robin aren't speaking, and there's a wardrobe to build before midnight. 
     stet test           # some of the page tests need Chromium, and --scripts needs Python
     stet prove
 
-## Open questions for the owner
-
-SPEC.md doesn't settle these. Each says what the game does today, and what it could do.
-
-- **Should “Another evening” keep the last manual?** It's thrown away at one click, unless you've printed it or copied its link. The page could ask first, or keep a link with each ending in the range.
-
 ## How to play
 
 Choose what the argument was about, and open the box. Each turn, a bubble shows what Robin is about to do, and you choose one move.
@@ -21,14 +15,15 @@ Choose what the argument was about, and open the box. Each turn, a bubble shows 
 - **Wait,** if Robin isn't at work on the wardrobe. You're drawn standing back, under an hourglass, and stay so until your next move.
 - **Face a mistake** when a later part won't go on. Somebody can own it, and everything that holds it in comes off. Or somebody can tape it up and pocket two screws, perhaps while the other is out of the room.
 
-The evening ends when the wardrobe is finished, at midnight, or when you go to bed. You get one of nine wardrobes, the true story of each mistake, and a manual with a picture of every turn, to print or to send as a link. The evening and the endings that you've found are kept in the browser. The same booklet number always gives the same booklet, and Help lists the keys.
+The evening ends when the wardrobe is finished, at midnight, or when you go to bed. You get one of nine wardrobes, the true story of each mistake, and a manual with a picture of every turn, to print or to send as a link. The evening and the endings that you've found are kept in the browser, and choosing an ending in the range on the cover opens its latest manual, as a link would. The same booklet number always gives the same booklet, and Help lists the keys.
 
 ## The rules that it keeps
 
 - **Pocketed screws go to the dish** when their taped part comes off, wherever their keeper is.
 - **A misreading that you talk Robin back into is Robin's,** since it was Robin's own reading.
 - **A move that's begun before midnight is completed,** so a wardrobe that's finished at 00:10 counts.
-- **A save or a link shows the evening that was played, or is refused.** It's a list of moves, which is played again by today's rules, and a check of what happened. A refused link says that it was changed or made under other rules, and a refused save says so on the cover. That save stays until you open another box, and the range loses nothing.
+- **A finished evening's manual is kept until a later evening reaches the same ending,** whatever another tab does. It's kept as the evening ends, so “Another evening” asks nothing. An ending that was found before manuals were kept has nothing to open, unless its evening was still on show, to be put away. Opening a link adds nothing to your range.
+- **A save, a kept manual or a link shows the evening that was played, or is refused.** It's a list of moves, which is played again by today's rules, and a check of what happened. A refused link or manual says that it was changed or made under other rules, and a refused save says so on the cover. That save stays until you open another box, and the range loses nothing.
 - **It's the same evening** if every turn has the same events, meters and blame, and the ending is the same. A turn's events are what each of you did (with the letter of any way round), what came of it, the time, the screws lost or pocketed, and which feelings Robin had. Blame counts once Robin has seen a snag. Wording and drawing don't count.
 - **The check is 32 bits,** so about one changed evening in four billion gets past it. It's no signature: anyone can work one out, or take it off. A save or a link with no check, such as `?evening=dishwasher-1-gi`, opens unchecked by today's rules.
 
@@ -49,7 +44,7 @@ The evening ends when the wardrobe is finished, at midnight, or when you go to b
 - **The ending describes the evening.** The wardrobe is unfinished if a part is missing, straight if every part is on as printed, and otherwise crooked. The couple have made up at 8 warmth or more, and are still at war below 4.
 - **The closing account lists every part that went on the wrong way round,** once each, with who fitted it. Any blame that it reports is one that Robin held while that part was in the way.
 - **Every evening ends,** within 48 turns, and playing a turn never panics. Until then you can always wait or go to bed.
-- **Whichever control you use, the save is written in one place,** `game.save`. Its check replaces only the evening that it's told was shown, and loses no ending that you've found. That it's called with the right evening is only tested.
+- **Whichever control you use, the save and the manuals are written in one place,** `game.save`. Its check replaces only the evening that it's told was shown, and loses no ending that you've found. Keeping a manual replaces only the one for that ending. That these are called with the right evening, and that a manual is kept only once the check has passed, is only tested.
 
 Apart from that last one, the proofs stop at the values in rules/, such as `Evening.partners_intent`. No claim says what a view draws, or which move a button sends.
 
@@ -85,7 +80,7 @@ A part holds in those that it goes onto, and all that they hold in.
 | rules/ | The game, with no vars or views. `Evening.play` in evening.stet plays a turn, and played.stet has the check on saves and links |
 | drawing/ | The SVG: the wardrobe, the couple, the room and the booklet's diagrams |
 | views/ | The screens and their parts |
-| game.stet | The saved evening |
+| game.stet | The saved evening, and the kept manuals |
 | words.stet, verdicts.stet, offers.stet, keys.stet | The captions, the closing words, the buttons and the keys |
 
 The page uses Stet's look, icons, dialog and shortcuts. It leaves out toasts and tooltips, since captions and hints stay in sight here, on a touch screen too. It leaves out tabs and extra/data_table, since it has no panels to switch between, and its short lists are pictures and sentences with no columns.

@@ -1,4 +1,5 @@
-// The evening that's being played, which is kept in the browser, and the endings found so far.
+// What's kept in the browser: the evening that's being played, the endings found so far, and the
+// latest manual for each.
 import json { Json }
 import storage
 import ./rules/endings { Ending }
@@ -16,13 +17,23 @@ const double_click_time = 300ms
 data Saved { script: Text = "", endings: List<Ending> = [] }
 Saved is Json
 
+data Manuals { by_ending: Map<Ending, Text> = Map() }
+Manuals is Json
+
 live saved = storage.slot("some-assembly-required", Saved {})
+
+// These have a key of their own, since a tab that's running an older build would drop them from the
+// save.
+live manuals = storage.slot("some-assembly-required-manuals", Manuals {})
 
 pub live played = read_played(@saved.value.script)
 pub live script = @played?.script
 pub live evening = @played?.evening
 pub live is_save_refused = @saved.is_unreadable or (@played is none and @saved.value.script != "")
-pub live endings_found = @saved.value.endings
+pub live kept_manuals = @manuals.value.by_ending
+
+pub live endings_found =
+  Ending.all.filter(it => @saved.value.endings.has(it) or @kept_manuals.has(it))
 
 // Whether the stage is still acting out the last turn. The next move needn't wait for it.
 pub live is_acting = act_out.running
@@ -32,7 +43,8 @@ pub fn begin(quarrel: Quarrel, booklet: BookletNumber) {
   _ = save(unopened.text())
 }
 
-pub fn put_away() { _ = save("") }
+// An evening that an older build finished has no manual yet, so it's kept here too.
+pub fn put_away() { _ = save("", latest: copy @played) }
 
 pub action play(move: Move) {
   skip if running
@@ -40,15 +52,33 @@ pub action play(move: Move) {
   var longer = copy @script else return
   longer.moves.push(move)
   next = Played.of(longer) else return
-  if not save(next.text(), next.ending()) { return }
+  if not save(next.text(), latest: next) { return }
   act_out()
   await sleep(double_click_time)
 }
 
-// Returns false, and catches up, if another tab has saved an evening that this one hasn't shown.
-fn save(text: Text, ending: Ending? = none) -> Bool {
+// Saves `text`, and if the `latest` evening is over, keeps its ending and its manual. If another
+// tab has saved an evening that this one hasn't shown, this only catches up, and returns false.
+fn save(text: Text, latest: Played? = none) -> Bool {
   shown = copy @saved.value.script
-  @saved.change(it => it.replace(shown, text, ending))
+  ending = latest?.ending()
+  if not @saved.change(it => it.replace(shown, text, ending)) { return false }
+  if ending is some(reached) and latest?.text() is some(manual) {
+    @manuals.change(it => it.keep(reached, manual))
+  }
+
+  true
+}
+
+fn Manuals.keep(edit self, ending: Ending, manual: Str) {
+  claim @by_ending.get(ending) == manual
+
+  // A manual only ever gives way to one with the same ending.
+  claim every other: Ending {
+    other == ending or @by_ending.get(other) == old @by_ending.get(other)
+  }
+
+  @by_ending[ending] = manual
 }
 
 fn Saved.replace(edit self, shown: Str, text: Str, ending: Ending?) -> Bool {

@@ -21,9 +21,17 @@ fieldset { margin: 0; padding: 0; border: 0; }
 .range h2 { margin: 1rem 0 0.6rem; font-size: 1.3rem; }
 .range h2 small { margin-inline-start: 0.4rem; font-size: 0.85rem; font-weight: 400; letter-spacing: 0; }
 ul { display: grid; gap: 0.5rem; margin: 0; padding: 0; list-style: none; }
-li { display: flex; flex-wrap: wrap; align-items: baseline; gap: 0 0.6rem; margin: 0; padding: 0.5rem 0.8rem; border: 2px dashed var(--faint); border-radius: 10px; }
+li { position: relative; display: flex; flex-wrap: wrap; align-items: baseline; gap: 0 0.6rem; margin: 0; padding: 0.5rem 0.8rem; border: 2px dashed var(--faint); border-radius: 10px; }
 li.found { border: 2px solid var(--ink); background: var(--paper); }
 li b { display: block; font-size: 1.15rem; }
+
+/* An ending's link covers its whole card. */
+li a { display: inline-flex; align-items: center; gap: 0.35rem; color: inherit; font-weight: inherit; }
+li a::after { content: ""; position: absolute; inset: 0; }
+
+@media (hover: hover) {
+  li.found:has(a:hover) { background: var(--you-pale); }
+}
 
 @media (min-width: 901px) {
   .front { grid-template-columns: 1fr 1fr; }

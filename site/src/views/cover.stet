@@ -1,4 +1,5 @@
 // The first screen, which is the cover of the booklet.
+import icons { Icon }
 import ../drawing/cover_art { CoverArt }
 import ../game
 import ../rules/endings { Ending }
@@ -61,7 +62,8 @@ pub view Cover() {
   </div>
 }
 
-// The endings, as a catalog. Those that haven't been reached keep their names to themselves.
+// The endings, as a catalog. Those that haven't been reached keep their names to themselves, and
+// one that has a manual is a link to it.
 view Range() {
   <section class="range">
     <h2>"The range " <small>"{game.endings_found.size} of {Ending.all.size} built"</small></h2>
@@ -70,7 +72,15 @@ view Range() {
         is_found = game.endings_found.has(ending)
         <li class.found={is_found}>
           <b>
-            if is_found { {ending.title} } else { "?" }
+            if game.kept_manuals.get(ending) is some(manual) {
+              <a href="?evening={manual}" aria-description="Open its manual">
+                {ending.title}<Icon name={icons.book_open}/>
+              </a>
+            } else if is_found {
+              {ending.title}
+            } else {
+              "?"
+            }
           </b>
           <small>{short_summary(ending)}</small>
         </li>
