@@ -135,26 +135,31 @@ fn take_step(tab: BrowserTab, choice: Choice, quarrel: Str) {
 test "whatever two tabs do, each ending keeps the last evening that reached it" {
   set_time_limit(120s)
   tabs = [open_tab("/", browser: "first"), open_tab("/", browser: "second")]
+  onlooker = open_tab("/", browser: "onlooker")
   var latest = Map<Text, Text>()
-  var rng = random.new(each(0..4))
+  var rng = random.new(each(0..4)), in_use = 0
   for _ in 0..48 {
-    choices: List<Choice> = [:tea, :tea, :bed, :bed, :reload]
+    choices: List<Choice> = [:tea, :tea, :tea, :tea, :bed, :bed, :bed, :reload]
     quarrel = if rng.chance(0.5) { "The job in Aberdeen" } else { "The dishwasher" }
-    (tab, other) = if rng.chance(0.5) { (tabs[1], tabs[0]) } else { (tabs[0], tabs[1]) }
+
+    // Each tab takes a few steps in a row, so that the other falls well behind.
+    if rng.chance(0.3) { in_use = 1 - in_use }
+    (tab, other) = (tabs[in_use], tabs[1 - in_use])
     take_step(tab, choices[rng.below(choices.size)], quarrel)
     for key in tab.stored_keys(:local) {
       other.store(:local, key, tab.stored(:local, key), is_heard: false)
+
+      // The onlooker isn't given the evening, so it stays on the cover without putting it away.
+      if key != "some-assembly-required" { onlooker.store(:local, key, tab.stored(:local, key)) }
     }
 
     if tab.is_visible("Another evening") {
       latest[text_of(tab, ".finale h2")] = text_of(tab, ".panel time")
     }
+
+    expect onlooker.count(css(".range a")) == latest.size
+    for title, times in latest { expect kept_times(onlooker, title) == times }
   }
 
-  // This gets to the cover without putting anything away, so a manual can't have waited for that.
-  tab = tabs[0]
-  tab.store(:local, "some-assembly-required", "\{\}")
-  tab.reload()
-  expect tab.count(css(".range a")) == latest.size and latest.size > 0
-  for title, times in latest { expect kept_times(tab, title) == times }
+  expect latest.size > 0
 }
