@@ -35,7 +35,7 @@ The evening ends when the wardrobe is finished, at midnight, or when you go to b
 - **Robin assigns blame from what Robin saw.** It falls on whoever Robin last saw fit the part, or on you if Robin was following your pointing. If Robin never saw it go on, or has since seen it come off, it falls on the booklet. Nothing that happens while Robin is out of the room can change it.
 - **Robin follows you only if you had pointed that way, at that part,** and Robin gave way. Robin fits it the way that Robin last gave way to. That counts as following you just when it goes against Robin's own reading, and you haven't taken it back. You take it back by pointing at the other way or trying to fit it so, where Robin can see, even if Robin won't budge.
 - **Robin acts on that blame.** Robin glares only when it falls on you, and looks away or owns up only when it falls on Robin. Robin never has a feeling that belongs to a different blame. While out, Robin feels nothing about your moves, apart from a snag that's there on coming back.
-- **The changes listed for a turn add up to just how far each meter moved.** The wording of the lines is only tested.
+- **The changes listed for a turn add up to just how far each meter moved.** How that's shared among the feelings, and the wording of the lines, is only tested.
 - **Robin learns how a part goes only by seeing its snag.** One that's dealt with before Robin is back leaves the part in doubt, and Robin's reading as it was.
 - **A heavy part goes on or comes off only when both choose to help:** one moves it and the other holds it. So it never moves while Robin is out, is refusing or has less than 2 warmth. When both do choose to move a part, it moves, unless a mistake stops it.
 - **Anything else takes only one.** A search, taping a mistake or moving a light part gets done unless the other person is at work too, or a mistake stops the part.
@@ -70,7 +70,7 @@ A part holds in those that it goes onto, and all that they hold in.
 - What the closing account says became of each mistake, whether Robin found out, and who owned it.
 - Saving and sharing an evening. That includes the check, which test/other_rules.py tries in copies of the game that have other rules or wording. If another tab has played on and this one hasn't shown it yet, what you chose is dropped and the tab catches up. So is a yes to “Go to bed?”, if the evening changed while that was open.
 - Playing without a mouse. Tab shades every part that hovering does, and the control that has the focus is in view.
-- That each move and each reply is drawn with its own pose, sign, face and place. Robin's nod and giving way look alike, as do walking out and folded arms, and fitting a part your way or Robin's.
+- The pose, sign, face and place with which each move and each reply is drawn, and that you're drawn waiting just when the caption says so. Three pairs of Robin's replies share a drawing: nodding and giving way, folding arms and walking out, and fitting a part your way or Robin's.
 - What the page shows: Robin's forecast and bubble, captions, meters, the count of screws, diagrams, the manual and the keys. Tests read these back. How the drawings look was checked by eye. The print styles are tested, but not how the manual breaks into sheets.
 
 ## The code

@@ -23,6 +23,8 @@ EVENINGS = {
     "taped": "dishwasher-1-kasaAr",
 }
 WITH_TEA = {"tea", "tea and bed", "two teas"}
+WITH_BED = {"tea and bed", "base and bed"}
+WITH_PARTS = set(EVENINGS) - {"tea", "tea and bed"}
 
 # Each has a file, a pattern, what to put in its place, and the evenings that this changes.
 EDITS = [
@@ -34,9 +36,9 @@ EDITS = [
     ("rules/clock", r"tea_minutes = 15", "tea_minutes = 10", WITH_TEA),
     ("rules/teamwork", r"if not is_helped \{ wardrobe.spill_screw\(\) \}", "", {"two teas"}),
     ("rules/wardrobe", r"screws_left_out = 2", "screws_left_out = 1", {"taped"}),
-    ("rules/partner", r":go_to_bed => :watch", ":go_to_bed => :nod", {"tea and bed", "base and bed"}),
+    ("rules/partner", r":go_to_bed => :watch", ":go_to_bed => :nod", WITH_BED),
     ("rules/reactions", r"=> :stonewalled", "=> :work_wasted", {"blamed"}),
-    ("rules/booklet", r"\{ :a \} else \{ :b \},", "{ :b } else { :a },", set(EVENINGS) - {"tea", "tea and bed"}),
+    ("rules/booklet", r"\{ :a \} else \{ :b \},", "{ :b } else { :a },", WITH_PARTS),
     # The blame, which only counts once there's a snag.
     ("rules/blame", r"(:fitted\(_, _, :you\) => :you)\(evidence\)", r"\1(0)", {"blamed"}),
     # The ending, which only counts once the evening is over.
