@@ -14,6 +14,8 @@ Choose what the argument was about, and open the box. Each turn, a bubble shows 
 - **Hold it steady, point at the diagram or make tea.** These move Robin's warmth and pride, and the page says how far and why each time. A meter that didn't move is left out, and if neither did it says “no change”. Robin gives way only when warmth is above pride, and won't help below 2 warmth.
 - **Wait,** if Robin isn't at work on the wardrobe. You're drawn standing back, under an hourglass, and stay so until your next move.
 - **Face a mistake** when a later part won't go on. Somebody can own it, and everything that holds it in comes off. Or somebody can tape it up and pocket two screws, perhaps while the other is out of the room.
+- **Tape something on suspicion,** while Robin is out and no snag is in the way. You choose from the fitted, untaped parts that have two ways round, with no hint of which is wrong, and it takes 5 minutes. A wrong part is taped and won't snag, and a right one is left alone.
+- **Keep a secret, or show it.** Any tape that you put on while Robin is out is a secret. The page lists each one, whom Robin would blame for its part, and what would give it away.
 
 The evening ends when the wardrobe is finished, at midnight, or when you go to bed. You get one of nine wardrobes, the true story of each mistake, and a manual with a picture of every turn, to print or to send as a link. The evening and the endings that you've found are kept in the browser, and choosing an ending in the range on the cover opens its latest manual, as a link would. The same booklet number always gives the same booklet, and Help lists the keys.
 
@@ -26,6 +28,30 @@ The evening ends when the wardrobe is finished, at midnight, or when you go to b
 - **A save, a kept manual or a link shows the evening that was played, or is refused.** It's a list of moves, which is played again by today's rules, and a check of what happened. A refused link or manual says that it was changed or made under other rules, and a refused save says so on the cover. That save stays until you open another box, and the range loses nothing.
 - **It's the same evening** if every turn has the same events, meters and blame, and the ending is the same. A turn's events are what each of you did (with the letter of any way round), what came of it, the time, the screws lost or pocketed, and which feelings Robin had. Blame counts once Robin has seen a snag. Wording and drawing don't count.
 - **The check is 32 bits,** so about one changed evening in four billion gets past it. It's no signature: anyone can work one out, or take it off. A save or a link with no check, such as `?evening=dishwasher-1-gi`, opens unchecked by today's rules.
+
+### Secrets
+
+Robin finds a secret in three ways, and feels nothing about it until then:
+
+- **On coming back,** if Robin had already seen that part's snag. That can be at the end of the very turn in which you tape it, or as you go to bed.
+- **On fitting or taking off a part that goes straight onto the taped one** (see the table of parts). Holding it steady for you doesn't count, nor does a try that fails.
+- **On being in the room as the taped part comes off.** If it comes off unseen, the secret is gone.
+
+The forecast warns you whenever Robin means to do such a job, or to take off the taped part itself. It does so even if a hidden mistake will stop that job, so that it gives no hint.
+
+While Robin is in the room, you can show a secret instead. That takes 5 minutes, in which Robin only watches. At a snag it uses up a turn of Robin's patience, as any other move does.
+
+What Robin feels goes by whom Robin blamed for the part as the turn began:
+
+| Blamed | Found | Shown |
+|-|-|-|
+| you | warmth −3, pride +1 | warmth −1, pride −2 |
+| Robin | warmth +2, pride −1 | warmth −1, pride +1 |
+| the booklet | warmth −1 | warmth +1 |
+
+These come after the turn's other feelings, in the booklet's order, and Robin walks out over them as over any other hurt. Robin then knows how the part goes. The tape and the pocketed screws stay until it comes off.
+
+An evening in which no secret comes out has the check that it always had. One from before there were secrets, in which Robin would now find one, is refused.
 
 ### Proved, for every turn of every evening
 
