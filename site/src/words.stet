@@ -61,6 +61,7 @@ fn outcome_words(frame: Frame, booklet: Booklet) -> Text {
     }
     :worked_around(part, by) =>
       "{doing(by, "tape", "tapes")} up the {part.label}, and two screws go into a pocket."
+    :found_fine(part, by) => "{doing(by, "check", "checks")} the {part.label}, and it was fine."
     :found_screws(count, by) =>
       "{doing(by, "find", "finds")} {count.with_noun("screw", "screws")} under the sofa."
     :too_heavy(part, by) => "{doing(by, "can't", "can't")} lift the {part.label} alone."

@@ -1,5 +1,5 @@
 import ./rules/booklet { booklet_with, print_booklet }
-import ./rules/evening { after, fit, picked_move, take_off, up_to_top }
+import ./rules/evening { after, fit, picked_move, take_off, tape, up_to_top }
 
 fn captions(booklet: Booklet, moves: [Move]) -> List<Text> {
   after(booklet, moves).frames.map(frame => caption(frame, booklet))
@@ -24,6 +24,11 @@ test "captions explain the turns in which nothing gets built" {
     "You go and make tea. Robin can't lift the left side alone.",
     "You find 1 screw under the sofa.",
   ]
+}
+
+test "the caption says when a part that you were going to tape was fine" {
+  expect captions(booklet_with(phone_rings_at: :back), up_to_top() + [tape(:top)]).last()
+    == "You check the top, and it was fine. Robin isn't there to see."
 }
 
 test "the forecast counts down a phone call" {

@@ -60,6 +60,10 @@ view Held(prop: Prop) {
     :allen_key => <path class="tool" d="M0,10 V-16 H15"/>
     :finger => <path class="tool" d="M0,0 16,-5"/>
     :tape => <circle class="roll" cx="9" cy="-7" r="11"/>
+    :lens => {
+      <path class="tool" d="M0,0 10,-14"/>
+      <circle class="skin" cx="18" cy="-26" r="14"/>
+    }
     :phone => <rect class="hair" x="-8" y="-24" width="11" height="26" rx="3"/>
     :page => <path class="skin" d="M-4,-34 30,-38 34,4 0,8Z M5,-24 22,-26 23,-10 6,-8Z"/>
     :board => <rect class="skin" x="-4" y="-34" width="116" height="52" transform="rotate(15)"/>

@@ -19,7 +19,8 @@
 
 .tape rect { fill: var(--tape); stroke: var(--ink); stroke-width: 1.4; }
 .cross circle { fill: var(--wrong); stroke: var(--paper); stroke-width: 3; }
-.cross path { stroke: var(--paper); stroke-width: 4; }
+.tick circle { fill: var(--ink); stroke: var(--paper); stroke-width: 3; }
+.cross path, .tick path { fill: none; stroke: var(--paper); stroke-width: 4; }
 
 /* On the stage, a part swings into place as it's fitted. */
 @media (prefers-reduced-motion: no-preference) {

@@ -27,12 +27,13 @@ fn tilt(wardrobe: Wardrobe, part: Part) -> Int {
   }
 }
 
-// `ghost` is drawn in dashes where it would go, and `culprit` is marked as a mistake. A mistake
-// that hasn't come to light looks like any other part.
+// `ghost` is drawn in dashes where it would go, `culprit` is marked as a mistake, and `checked` as
+// fine. A mistake that hasn't come to light looks like any other part.
 pub view Furniture(
   wardrobe: Wardrobe,
   ghost: Part? = none,
   culprit: Part? = none,
+  checked: Part? = none,
   highlight: Part? = none,
   is_open: Bool = false,
 ) {
@@ -57,6 +58,7 @@ pub view Furniture(
       }
     }
     if culprit is some(part) { <Cross part={part}/> }
+    if checked is some(part) { <Tick part={part}/> }
   </g>
 }
 
@@ -129,5 +131,14 @@ view Cross(part: Part) {
   <g class="cross" transform="translate({x} {y})">
     <circle r="17"/>
     <path d="M-7,-7 7,7 M7,-7 -7,7"/>
+  </g>
+}
+
+view Tick(part: Part) {
+  (x, y) = landmark(part)
+
+  <g class="tick tick-{part.name}" transform="translate({x} {y})">
+    <circle r="17"/>
+    <path d="M-8,1 -2,7 8,-6"/>
   </g>
 }

@@ -1,6 +1,6 @@
 // How the two figures can stand. A figure faces right, with the origin between its feet.
 
-pub type Prop = nothing | allen_key | tape | finger | board | mug | page | phone
+pub type Prop = nothing | allen_key | tape | lens | finger | board | mug | page | phone
 
 pub data Arm { elbow_x: Int, elbow_y: Int, hand_x: Int, hand_y: Int }
 
@@ -19,6 +19,7 @@ pub table Pose | lean: Int | bow: Int | near: Arm                 | far: Arm    
   fixing       | 7         | 6        | arm(14, -100, 48, -116)   | arm(30, -142, 52, -156)  | :allen_key
   stooping     | 48        | -10      | arm(24, -118, 56, -132)   | arm(30, -146, 54, -160)  | :allen_key
   taping       | 7         | -8       | arm(14, -100, 46, -118)   | arm(30, -142, 52, -156)  | :tape
+  inspecting   | 14        | 4        | arm(8, -104, 36, -142)    | arm(-50, -116, -22, -92) | :lens
   straining    | -15       | -8       | arm(34, -118, 70, -104)   | arm(38, -134, 72, -124)  | :board
   searching    | 74        | -20      | arm(30, -130, 62, -146)   | arm(30, -150, 56, -172)  | :nothing
   pointing     | 2         | 0        | arm(32, -134, 62, -148)   | arm(-50, -116, -22, -92) | :finger

@@ -119,11 +119,16 @@ test "a job that goes wrong shows on whoever was doing it" {
   expect looks(:work(fit), :work(fit), :tug_of_war) == (tugging, tugging)
 }
 
+test "checking a part that was fine isn't drawn as taping it" {
+  expect looks(:work(:work_around(:top)), :away(:phone), :found_fine(:top, :you))
+    == ("inspecting at_wardrobe, fine, happy", reply_look(:away(:phone)))
+}
+
 test "each sign has its own icon" {
   expect Sign.all.map(icon_for) == [
     icons.hand, icons.hourglass, icons.check, icons.x, icons.cloud_lightning, icons.pointer,
     icons.music, icons.heart_handshake, icons.bandage, icons.rotate_ccw, icons.sofa,
-    icons.book_open, icons.coffee, icons.circle_question_mark, icons.moon,
+    icons.book_open, icons.coffee, icons.circle_question_mark, icons.moon, icons.thumbs_up,
   ]
 }
 

@@ -10,7 +10,12 @@ import ./staging { Actor, Sign, Tableau, Thought }
 
 pub view Scene(tableau: Tableau) {
   <g transform="translate(270 400)">
-    <Furniture wardrobe={tableau.wardrobe} ghost={tableau.ghost} culprit={tableau.culprit}/>
+    <Furniture
+      wardrobe={tableau.wardrobe}
+      ghost={tableau.ghost}
+      culprit={tableau.culprit}
+      checked={tableau.checked}
+    />
   </g>
   <Player person={:you} actor={tableau.you} tableau={tableau}/>
   <Player person={:partner} actor={tableau.partner} tableau={tableau}/>
@@ -92,4 +97,5 @@ pub table icon_for(sign: Sign) -> icons.Drawing {
   :mug       => icons.coffee
   :puzzle    => icons.circle_question_mark
   :moon      => icons.moon
+  :fine      => icons.thumbs_up
 }

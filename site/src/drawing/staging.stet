@@ -23,6 +23,7 @@ pub type Sign =
   | mug
   | puzzle
   | moon
+  | fine
 
 // Nobody speaks, so a bubble holds a picture: a sign, or one way round for a part.
 pub type Thought = sign(Sign) | way(Part, Choice)
@@ -45,6 +46,7 @@ pub data Tableau {
   minute: Int,
   ghost: Part? = none,
   culprit: Part? = none,
+  checked: Part? = none,  // A part that has just turned out to be fine.
 }
 
 // The moment before you choose. Your partner is shown about to do what they intend. If you waited,
@@ -77,6 +79,7 @@ pub fn tableau_of(frame: Frame, booklet: Booklet) -> Tableau {
       none
     },
     culprit: frame.culprit,
+    checked: if frame.outcome is :found_fine(part, _) { part } else { none },
   }
 }
 
@@ -157,6 +160,10 @@ fn after_outcome(actor: Actor, person: Person, outcome: Outcome) -> Actor {
   match outcome {
     :snagged(_, by) if by == person => Actor {
       ..gesture(:puzzled, :puzzle, face: :worried),
+      spot: :at_wardrobe,
+    }
+    :found_fine(_, by) if by == person => Actor {
+      ..gesture(:inspecting, :fine, face: :happy),
       spot: :at_wardrobe,
     }
     :too_heavy(_, by) if by == person => Actor { ..actor, pose: :straining, face: :worried }

@@ -181,6 +181,26 @@ fn Evening.partners_reply(self, outlook: Outlook, yours: Move) -> Reply {
   if @situation.outing is some(outing) { :away(outing.errand) } else { reply(outlook, yours) }
 }
 
+// The parts that you can tape on suspicion, in the booklet's order.
+pub fn Evening.suspects(self) -> List<Part> {
+  // This says nothing of which way round a part is, so the list gives no hint.
+  claim every part: Part {
+    result.has(part)
+      == (not @is_partner_here()
+        and @situation.snag is none
+        and part.is_reversible()
+        and @wardrobe.has(part)
+        and @wardrobe.fitting(part)?.loosened_by is none)
+  }
+
+  if @is_partner_here() or @situation.snag is not none { return [] }
+  Part.all.filter(
+    part => part.is_reversible()
+      and @wardrobe.fitting(part) is some(fitting)
+      and fitting.loosened_by is none
+  )
+}
+
 pub fn Evening.allows(self, move: Move) -> Bool {
   claim if result { is_doable(move.effort(), @wardrobe) }
 
@@ -198,9 +218,13 @@ pub fn Evening.allows(self, move: Move) -> Bool {
     result or @situation.snag is not none or @wardrobe.under_sofa > 0
   }
 
-  // You can't skip ahead in the booklet, tape a mistake that's hidden, or gesture at an empty room.
+  // You can tape the mistake that's in the way, or a suspect, and nothing else.
+  claim if not @is_over() and move is :work(:work_around(part)) {
+    result == (@situation.snag?.culprit == part or @suspects().has(part))
+  }
+
+  // You can't skip ahead in the booklet, or gesture at an empty room.
   claim if result and move is :work(:fit(part, _)) { @wardrobe.next_part() == part }
-  claim if result and move is :work(:work_around(part)) { @situation.snag?.culprit == part }
   claim if result and not @is_partner_here() { move is :work(_) | :hold | :go_to_bed }
 
   if @is_over() { return false }
@@ -224,7 +248,7 @@ fn Evening.allows_job(self, job: Job, next: Part) -> Bool {
       and @wardrobe.is_ready_for(part)
       and (way == :as_printed or @is_in_doubt(part))
     :take_off(part) => @wardrobe.can_take_off(part)
-    :work_around(part) => @situation.snag?.culprit == part
+    :work_around(part) => @situation.snag?.culprit == part or @suspects().has(part)
     :search => @wardrobe.under_sofa > 0
   }
 }

@@ -188,6 +188,41 @@ test "they learn how a part goes from a snag that they come back to" {
   expect not evening.allows(fit(:drawer, :reversed))
 }
 
+pub fn tape(part: Part) -> Move { :work(:work_around(part)) }
+
+// They've misread the shelf, and are on the phone with the back next.
+fn on_the_phone() -> Evening {
+  after(booklet_with(misread: [:shelf], phone_rings_at: :back), up_to_top())
+}
+
+test "a wrong part that's taped on suspicion doesn't snag, and a right one is left alone" {
+  var evening = on_the_phone()
+  before = copy evening.wardrobe
+  play_all(edit evening, [tape(:top)])
+  expect evening.frames.last()?.outcome == :found_fine(:top, :you)
+  expect evening.wardrobe == before and evening.minute == 70
+
+  play_all(edit evening, [tape(:shelf)])
+  expect evening.wardrobe.in_pocket(:you) == 2 and evening.minute == 75
+  play_all(edit evening, [fit(:back), :hold, fit(:rail)])
+  expect evening.wardrobe.has(:rail)
+}
+
+test "the suspects are the untaped parts with two ways round, while they're out and nothing snags" {
+  var evening = on_the_phone()
+  expect evening.suspects() == [:base, :left_side, :right_side, :shelf, :top]
+  play_all(edit evening, [tape(:shelf)])
+  expect evening.suspects() == [:base, :left_side, :right_side, :top]
+  play_all(edit evening, [:hold])
+  expect evening.suspects() == [] and not evening.allows(tape(:top))
+
+  with_rail = after(booklet_with(phone_rings_at: :left_door), up_to_top() + back_onward()[..3])
+  expect with_rail.wardrobe.has(:rail) and with_rail.suspects() == Part.all[..7]
+
+  snagged = snagged_unseen_and_then([])
+  expect Part.all.filter(part => snagged.allows(tape(part))) == [:drawer]
+}
+
 test "a torn page is mended by asking, once they're warm enough" {
   var evening = after(booklet_with(torn: [:right_side]), [fit(:base), :hold, :ask_for_page])
   expect evening.is_torn(:right_side)

@@ -13,6 +13,7 @@ pub type Outcome =
   | snagged(Part, by: Person)  // This part won't go on, because of an earlier mistake.
   | took_off(Part, by: Person)
   | worked_around(Part, by: Person)
+  | found_fine(Part, by: Person)  // It was going to be taped, but it's the right way round.
   | found_screws(Int, by: Person)
   | too_heavy(Part, by: Person)
   | tug_of_war
@@ -78,6 +79,8 @@ pub spec fn is_done_alone(
     _ if other is :work(_) => true
     :work(:search) => outcome is :found_screws(_, _)
     :work(:work_around(part)) if before.is_misfitted(part) => outcome == :worked_around(part, by)
+    :work(:work_around(part)) if before.fitting(part)?.way == :as_printed =>
+      outcome == :found_fine(part, by)
     :work(:take_off(part)) if not part.is_heavy => outcome == :took_off(part, by)
     :work(:fit(part, way)) if not part.is_heavy => outcome
       == if before.obstacle(part) is none { :fitted(part, way, by) } else { :snagged(part, by) }
@@ -90,7 +93,8 @@ pub spec fn was_chosen(outcome: Outcome, yours: Effort, theirs: Effort) -> Bool 
   match outcome {
     :fitted(part, way, by) => effort_of(by, yours, theirs) == :work(:fit(part, way))
     :took_off(part, by) => effort_of(by, yours, theirs) == :work(:take_off(part))
-    :worked_around(part, by) => effort_of(by, yours, theirs) == :work(:work_around(part))
+    :worked_around(part, by) | :found_fine(part, by) =>
+      effort_of(by, yours, theirs) == :work(:work_around(part))
     :found_screws(_, by) => effort_of(by, yours, theirs) == :work(:search)
     :snagged(part, by) | :too_heavy(part, by) => is_moving(part, effort_of(by, yours, theirs))
     :tug_of_war => yours is :work(_) and theirs is :work(_)
@@ -209,10 +213,9 @@ fn attempt(edit wardrobe: Wardrobe, job: Job, by: Person, is_helped: Bool) -> Ou
       if not is_helped { wardrobe.spill_screw() }
       :took_off(part, by)
     }
-    :work_around(part) => if wardrobe.loosen(part, by) {
-      :worked_around(part, by)
-    } else {
-      :nothing
+    :work_around(part) => {
+      if wardrobe.loosen(part, by) { return :worked_around(part, by) }
+      if wardrobe.fitting(part)?.way == :as_printed { :found_fine(part, by) } else { :nothing }
     }
     :search => {
       found = wardrobe.under_sofa
