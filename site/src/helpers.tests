@@ -49,3 +49,16 @@ pub fn call_it_a_night(tab: BrowserTab) {
   click_all(tab, ["Go to bed", "Call it a night"])
   wait(2s)
 }
+
+// Robin's right side and your shelf are both the wrong way round. It's 21:10, the meters read 6
+// and 5, the back is next, and Robin is out for two moves.
+pub fn phone_call() -> BrowserTab {
+  tab = begin()
+  click_all(tab, ["Wait", "Hold it steady", "Fit way A", "Hold it steady", "Fit way A"])
+  click_all(tab, ["Hold it steady"])
+  tab
+}
+
+pub fn tape_on_suspicion(tab: BrowserTab, part: Str) {
+  click_all(tab, ["Tape something", "Tape the {part}"])
+}

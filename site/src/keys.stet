@@ -9,8 +9,17 @@ pub fn commands(evening: Evening) -> List<Command<Move>> {
   next = evening.wardrobe.next_part() else return []
   others = offers(evening)
     .map(offer => Command { id: offer.move, label: offer.label, keys: key_for(offer.move) })
-  (fitting(evening, next) + others).filter(command => evening.allows(command.id))
+  (fitting(evening, next) + others + evening.suspects().map(taping)).filter(
+    command => evening.allows(command.id)
+  )
 }
+
+fn taping(part: Part) -> Command<Move> {
+  Command { id: :work(:work_around(part)), label: "Tape the {part.label}", keys: step_key(part) }
+}
+
+// Only the first seven parts can be taped, so the number of a part's step is one key.
+fn step_key(part: Part) -> shortcuts.Keys { "{part.step()}" }
 
 fn fitting(evening: Evening, part: Part) -> List<Command<Move>> {
   if not evening.is_in_doubt(part) {

@@ -1,5 +1,5 @@
 import ./rules/booklet { booklet_with }
-import ./rules/evening { after, fit, take_off, up_to_top }
+import ./rules/evening { after, fit, take_off, tape, up_to_top }
 
 fn controls(evening: Evening) -> List<(Text, Text, Move)> {
   commands(evening).map(command => ("{command.label}", "{command.keys}", command.id))
@@ -29,5 +29,17 @@ test "each key for a mistake makes the move that its label names" {
     ("Point at Robin", "p", :accuse),
     ("Take off the shelf", "u", take_off(:shelf)),
     ("Work around it", "w", :work(:work_around(:left_side))),
+  ]
+}
+
+test "each suspect is taped by the number of its step" {
+  expect controls(after(booklet_with(phone_rings_at: :drawer), up_to_top() + [:hold]))[2..] == [
+    ("Wait", "h", :hold),
+    ("Tape the base", "1", tape(:base)),
+    ("Tape the left side", "2", tape(:left_side)),
+    ("Tape the right side", "3", tape(:right_side)),
+    ("Tape the shelf", "4", tape(:shelf)),
+    ("Tape the top", "5", tape(:top)),
+    ("Tape the back", "6", tape(:back)),
   ]
 }

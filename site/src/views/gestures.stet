@@ -3,9 +3,13 @@ import icons { Icon }
 import ../drawing/scene { icon_for }
 import ../drawing/staging { Sign }
 import ../game
+import ../rules/clock { gesture_minutes }
 import ../rules/evening { Evening }
+import ../rules/parts { Part }
+import ../rules/wardrobe { Wardrobe }
 import ../offers { offers }
 import ./dismantle { Dismantle }
+import ./part_picker { PartPicker, Row }
 
 pub view Gestures(evening: Evening) {
   var is_dismantling = false
@@ -20,6 +24,7 @@ pub view Gestures(evening: Evening) {
         on.click={game.play(offer.move)}
       />
     }
+    if not evening.suspects().is_empty() { <TapeSomething evening={evening}/> }
     if @can_dismantle {
       <Gesture
         label="Take something off"
@@ -32,6 +37,33 @@ pub view Gestures(evening: Evening) {
   if @is_dismantling {
     <Dismantle evening={evening} on.close={@is_dismantling = false}/>
   }
+}
+
+// The dialog goes with its button, so it closes if another tab plays on until Robin is back.
+view TapeSomething(evening: Evening) {
+  var is_choosing = false
+
+  <Gesture
+    label="Tape something"
+    hint="While Robin can't see"
+    sign={:tape}
+    on.click={@is_choosing = true}
+  />
+  if @is_choosing {
+    <PartPicker
+      evening={evening}
+      title="Tape something"
+      advice="A wrong part is taped in secret, and a right one is left alone. Either takes {gesture_minutes} minutes."
+      verb="Tape"
+      rows={evening.suspects().map(part => suspect_row(part, evening.wardrobe))}
+      on.close={@is_choosing = false}
+    />
+  }
+}
+
+fn suspect_row(part: Part, wardrobe: Wardrobe) -> Row {
+  note = if wardrobe.fitting(part)?.by == :you { "Your own work" } else { "Robin's work" }
+  Row { part, note, move: :work(:work_around(part)) }
 }
 
 view Gesture(label: Str, hint: Str, sign: Sign, ...button) {
