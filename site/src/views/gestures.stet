@@ -24,7 +24,6 @@ pub view Gestures(evening: Evening) {
         on.click={game.play(offer.move)}
       />
     }
-    if not evening.suspects().is_empty() { <TapeSomething evening={evening}/> }
     if @can_dismantle {
       <Gesture
         label="Take something off"
@@ -33,6 +32,7 @@ pub view Gestures(evening: Evening) {
         on.click={@is_dismantling = true}
       />
     }
+    if not evening.suspects().is_empty() { <TapeSomething evening={evening}/> }
   </div>
   if @is_dismantling {
     <Dismantle evening={evening} on.close={@is_dismantling = false}/>
