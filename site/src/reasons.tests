@@ -39,8 +39,14 @@ fn is_borne_out(reason: Str, before: Evening, frame: Frame) -> Bool {
     "their good work, undone" => removed is some(part) and before.blame(part) is :themselves(_)
     "good work undone, for their mistake" =>
       removed is some(part) and before.trouble() is some(trouble) and trouble.culprit != part
+    "you hid it from them" | "you covered for them, and never said"
+      | "you went behind their back" => frame.exposed.any(part => is_your_tape(part, before, frame))
     else => false
   }
+}
+
+fn is_your_tape(part: Part, before: Evening, frame: Frame) -> Bool {
+  before.wardrobe.fitting(part)?.loosened_by == :you or frame.outcome == :worked_around(part, :you)
 }
 
 test "every reason for a change of mood tells of something that happened" (

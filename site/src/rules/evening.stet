@@ -10,6 +10,7 @@ import ./moves { Frame, Move, Reply }
 import ./partner { Outlook, Trouble, intent, keeps_to, reply }
 import ./parts { Part, holds_in }
 import ./reactions { is_felt_on_returning, on_noticing, on_tea, reactions }
+import ./secrets { on_finding }
 import ./situation { Situation, Snag }
 import ./teamwork {
   Job, Outcome, both_choose, carry_out, is_doable, is_done_alone, tells_of_change, tells_of_sofa,
@@ -388,10 +389,12 @@ pub fn Evening.play(edit self, yours: Move) -> Bool {
     }
   }
 
-  // They only find out how a part goes from its snag, in the room or as they come back into it.
+  // They only find out how a part goes from its snag or its secret, in the room or as they come
+  // back into it.
   claim every part: Part {
     if @is_in_doubt(part) != old @is_in_doubt(part) {
-      @situation.snag?.culprit == part and (old @situation.outing?.turns_left else 0) <= 1
+      (@situation.snag?.culprit == part or @frames.last()?.exposed.has(part) == true)
+        and (old @situation.outing?.turns_left else 0) <= 1
     }
   }
 
@@ -424,11 +427,13 @@ pub fn Evening.play(edit self, yours: Move) -> Bool {
   minute = @minute + minutes_taken(yours, outcome)
 
   var frame = Frame { yours, theirs, outcome, wardrobe, minute }
-  (situation, feelings) = @aftermath(outlook, frame)
+  (situation, feelings, exposed) = @aftermath(outlook, frame)
   frame.feelings = feelings
   frame.warmth = situation.mood.warmth
   frame.pride = situation.mood.pride
   frame.culprit = situation.snag?.culprit
+  frame.secrets = situation.secrets
+  frame.exposed = exposed
   @wardrobe = frame.wardrobe
   @minute = minute
   @situation = situation
@@ -446,9 +451,9 @@ pub fn Evening.play(edit self, yours: Move) -> Bool {
   true
 }
 
-// The situation that a turn leaves behind, and what your partner felt on the way there. The evening
-// is still as it was before that turn.
-fn Evening.aftermath(self, outlook: Outlook, frame: Frame) -> (Situation, List<Felt>) {
+// The situation that a turn leaves behind, what your partner felt on the way there, and the secrets
+// that came out. The evening is still as it was before that turn.
+fn Evening.aftermath(self, outlook: Outlook, frame: Frame) -> (Situation, List<Felt>, List<Part>) {
   proved require outlook.trouble?.blame == blame_for_snag(@situation.snag, @frames)
   proved require acts_on(outlook.trouble?.blame, frame.theirs)
   proved require @situation.snag is none or frame.outcome is not :snagged(_, _)
@@ -458,13 +463,13 @@ fn Evening.aftermath(self, outlook: Outlook, frame: Frame) -> (Situation, List<F
 
   claim every part: Part {
     result.0.learned.has(part)
-      == (@situation.learned.has(part) or settles(@situation, result.0, part))
+      == (@situation.learned.has(part) or settles(@situation, result.0, part) or result.2.has(part))
   }
 
   claim every part: Part {
     now = result.0.persuaded.get(part)
     match (frame.yours, frame.theirs) {
-      _ if settles(@situation, result.0, part) => now is none
+      _ if settles(@situation, result.0, part) or result.2.has(part) => now is none
       (:point(way), :give_way) if part == outlook.next => now == way
       else => now == @situation.persuaded.get(part)
     }
@@ -496,12 +501,14 @@ fn Evening.aftermath(self, outlook: Outlook, frame: Frame) -> (Situation, List<F
   if situation.pass_outing() is some(feeling) { feelings.push(feeling) }
   situation.follow_exchange(outlook.next, frame.yours, frame.theirs)
   situation.follow_outcome(frame.outcome, frame.wardrobe)
+  exposed = situation.follow_secrets(frame)
   if situation.notice_snag() is some(culprit) { feelings.push(on_noticing(@blame(culprit))) }
+  feelings.extend(exposed.map(part => on_finding(@blame(part))))
 
   changes = situation.mood.feel_in_turn(feelings)
   is_phone_due = frame.wardrobe.next_part() is some(next) and @booklet.phone_rings_at == next
   situation.maybe_leave(feelings, is_phone_due)
-  (situation, changes)
+  (situation, changes, exposed)
 }
 
 // The mistake that's in the way once this turn is over, given the snag that there was before it.

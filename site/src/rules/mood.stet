@@ -41,6 +41,9 @@ pub table Feeling | warmth: Int | pride: Int | reason: Str {
   left_to_it      | -1          | 1          | "they had to sort it out"
   work_wasted     | -1          | 0          | "their good work, undone"
   humbled         | 0           | -1         | "good work undone, for their mistake"
+  deceived        | -3          | 1          | "you hid it from them"
+  shielded        | 2           | -1         | "you covered for them, and never said"
+  left_out        | -1          | 0          | "you went behind their back"
 }
 
 pub fn Mood.feel(edit self, feeling: Feeling) {

@@ -22,6 +22,9 @@ table effect(feeling: Feeling) -> (Int, Int) {
   :cornered                                      => (-2, -1)
   :let_down or :brushed_off                      => (-2, 0)
   :accused                                       => (-2, 1)
+  :deceived                                      => (-3, 1)
+  :shielded                                      => (2, -1)
+  :left_out                                      => (-1, 0)
 }
 
 test "each feeling moves the meters by its own amounts" {

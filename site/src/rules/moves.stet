@@ -74,7 +74,9 @@ pub data Frame {
   warmth: Int = 0,
   pride: Int = 0,
   feelings: List<Felt> = [],
-  culprit: Part? = none,  // A mistake that has come to light, and hasn't been dealt with.
+  culprit: Part? = none,     // A mistake that has come to light, and hasn't been dealt with.
+  secrets: List<Part> = [],  // The parts with tape that your partner doesn't know of.
+  exposed: List<Part> = [],  // The secrets that came out in this turn, in the booklet's order.
 }
 
 pub fn Frame.partner_saw(self) -> Bool { @theirs is not :away(_) }
@@ -82,6 +84,10 @@ pub fn Frame.partner_saw(self) -> Bool { @theirs is not :away(_) }
 // Whether this is the turn in which they first laid eyes on a snag.
 pub fn Frame.partner_noticed_snag(self) -> Bool {
   @feelings.any(felt => felt.feeling is :let_down | :embarrassed | :common_enemy)
+}
+
+pub fn Frame.taped_in_secret(self) -> Part? {
+  if @outcome is :worked_around(part, :you) and not @partner_saw() { part } else { none }
 }
 
 pub fn Frame.you_waited(self) -> Bool { @yours == :hold and not @theirs.is_at_work_on_wardrobe() }

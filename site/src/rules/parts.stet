@@ -63,6 +63,14 @@ claim every outer: Part {
   }
 }
 
+// Whether `outer` holds `inner` in with no other part between them.
+pub fn goes_straight_onto(outer: Part, inner: Part) -> Bool {
+  claim result == goes_onto(outer).has(inner)
+
+  holds_in(outer, inner)
+    and not Part.all.any(middle => holds_in(outer, middle) and holds_in(middle, inner))
+}
+
 // Only a later part holds an earlier one in, so the wardrobe can always be built and taken apart.
 claim every outer: Part {
   every inner: Part {

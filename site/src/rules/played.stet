@@ -55,6 +55,7 @@ data Turn {
   warmth: Int,
   pride: Int,
   blame: Blame?,
+  exposed: List<(Part, Blame)>?,
 }
 
 fn Played.check(self) -> Text {
@@ -83,6 +84,11 @@ fn turn_at(at: Int, frames: [Frame], booklet: Booklet) -> Turn {
       frame.culprit.map(part => blame_for(part, frames[..=at]))
     } else {
       none
+    },
+    exposed: if frame.exposed.is_empty() {
+      none
+    } else {
+      frame.exposed.map(part => (part, blame_for(part, frames[..at])))
     },
   }
 }

@@ -40,8 +40,13 @@ test "a text that's cut short, or has any one letter changed, is refused" {
 test "the checks are what they always have been" {
   for text in [
     "fad86dc0-dishwasher-1-gi", "b5c1db95-dishwasher-2-kaswAaaraEIgQUajaY",
-    "b781f54a-christmas-1-kasxaaaacaCEaMaaGaay",
+    "b781f54a-christmas-1-kasxaaaacaCEaMaaGaay", "51e792c8-dishwasher-1-gloawaEni",
   ] {
     expect read_played(text)?.text() == text
   }
+}
+
+test "an evening from before secrets is refused if they now find its tape" {
+  expect read_played("abd4afc8-dishwasher-1-gaapawahrai") is none
+  expect read_played("dishwasher-1-gaapawahrai") is not none
 }

@@ -21,9 +21,10 @@ pub table on_noticing(blame: Blame) -> Feeling {
   :booklet       => :common_enemy
 }
 
-// Whether this comes from their errand, or from a snag that they find as they come back in.
+// Whether this comes from their errand, or from a snag or a secret that they find as they come in.
 pub spec fn is_felt_on_returning(feeling: Feeling) -> Bool {
-  feeling is :returned_tea | :cooled_off | :let_down | :embarrassed | :common_enemy
+  feeling is :returned_tea | :cooled_off | :let_down | :embarrassed | :common_enemy | :deceived
+    | :shielded | :left_out
 }
 
 // What they feel about a cup of tea, given how many you've made before.

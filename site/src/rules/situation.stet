@@ -1,7 +1,8 @@
 // All that carries over from turn to turn, apart from the wardrobe and the record of the evening.
 import ./mood { Feeling, Mood }
-import ./moves { Errand, Move, Reply }
+import ./moves { Errand, Frame, Move, Reply }
 import ./parts { Part }
+import ./secrets { exposes }
 import ./teamwork { Outcome }
 import ./wardrobe { Person, Wardrobe, Way }
 
@@ -26,7 +27,8 @@ pub data Situation {
   has_phone_rung: Bool = false,
   persuaded: Map<Part, Way> = Map(),
   mended_pages: Set<Part> = Set(),  // Torn pages whose halves have been put together.
-  learned: Set<Part> = Set(),  // Parts that they've seen snag, so there's no doubt how those go.
+  learned: Set<Part> = Set(),  // They know how these go, from a snag or a secret that came out.
+  secrets: List<Part> = [],  // In the booklet's order.
 }
 
 // Remembers what was agreed in a turn, and whose turn is next. `part` was the next one to fit.
@@ -74,12 +76,38 @@ pub fn Situation.pass_outing(edit self) -> Feeling? {
 pub fn Situation.notice_snag(edit self) -> Part? {
   if @outing is none and edit @snag is some(snag) and not snag.is_noticed {
     snag.is_noticed = true
-    @learned.add(snag.culprit)
-    _ = @persuaded.swap_remove(snag.culprit)
-    return snag.culprit
+    culprit = snag.culprit
+    @learn(culprit)
+    return culprit
   }
 
   none
+}
+
+// Keeps any new secret, and returns those that come out. They learn how each of those parts goes.
+pub fn Situation.follow_secrets(edit self, frame: Frame) -> List<Part> {
+  is_just_back = not frame.partner_saw() and @outing is none
+  var kept = List<Part>(), exposed = List<Part>()
+  for part in Part.all {
+    if not @secrets.has(part) and frame.taped_in_secret() != part { continue }
+    is_on = frame.wardrobe.has(part)
+
+    // They can only know how a secret's part goes from having seen its snag.
+    if exposes(frame, part) or (is_just_back and is_on and @learned.has(part)) {
+      exposed.push(part)
+    } else if is_on {
+      kept.push(part)
+    }
+  }
+
+  @secrets = kept
+  for part in exposed { @learn(part) }
+  exposed
+}
+
+fn Situation.learn(edit self, part: Part) {
+  @learned.add(part)
+  _ = @persuaded.swap_remove(part)
 }
 
 // They walk out if they've been hurt and have no warmth left. Otherwise the phone may ring.

@@ -1,0 +1,21 @@
+// Tape that you put on while your partner is out is a secret, until they come to see it.
+import ./blame { Blame }
+import ./mood { Feeling }
+import ./moves { Frame }
+import ./parts { Part, goes_straight_onto }
+
+// Whether what was done in this turn puts the tape on that part before your partner's eyes.
+pub fn exposes(frame: Frame, taped: Part) -> Bool {
+  match frame.outcome {
+    :took_off(part, _) if part == taped => frame.partner_saw()
+    :fitted(part, _, :partner) | :took_off(part, :partner) => goes_straight_onto(part, taped)
+    else => false
+  }
+}
+
+// What they feel on finding a secret, given whom they blame for its part.
+pub table on_finding(blame: Blame) -> Feeling {
+  :you(_)        => :deceived
+  :themselves(_) => :shielded
+  :booklet       => :left_out
+}
