@@ -36,7 +36,7 @@ EDITS = [
     ("rules/clock", r"tea_minutes = 15", "tea_minutes = 10", WITH_TEA),
     ("rules/teamwork", r"if not is_helped \{ wardrobe.spill_screw\(\) \}", "", {"two teas"}),
     ("rules/wardrobe", r"screws_left_out = 2", "screws_left_out = 1", {"taped"}),
-    ("rules/partner", r":go_to_bed => :watch", ":go_to_bed => :nod", WITH_BED),
+    ("rules/partner", r" \| :go_to_bed => :watch", " => :watch; :go_to_bed => :nod", WITH_BED),
     ("rules/reactions", r"=> :stonewalled", "=> :work_wasted", {"blamed"}),
     ("rules/booklet", r"\{ :a \} else \{ :b \},", "{ :b } else { :a },", WITH_PARTS),
     # The blame, which only counts once there's a snag.

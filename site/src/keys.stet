@@ -48,6 +48,7 @@ fn key_for(move: Move) -> shortcuts.Keys {
     :work(:take_off(_)) => "u"
     :work(:work_around(_)) => "w"
     :work(:search) => "s"
+    :show(part) => step_key(part)
     else => ""
   }
 }

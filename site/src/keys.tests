@@ -43,3 +43,11 @@ test "each suspect is taped by the number of its step" {
     ("Tape the back", "6", tape(:back)),
   ]
 }
+
+test "each secret is shown by the number of its step, snag or no snag" {
+  booklet = booklet_with(misread: [:shelf], phone_rings_at: :back)
+  moves = [fit(:base, :reversed)] + up_to_top()[1..] + [tape(:shelf), :hold]
+  for evening in [after(booklet, moves), after(booklet, moves + [:hold])] {
+    expect controls(evening).last() == ("Show the taped shelf", "4", Move.show(:shelf))
+  }
+}

@@ -21,6 +21,10 @@ pub fn offers(evening: Evening) -> List<Offer> {
     offer(:offer_mug, "Hold out your mug", "Robin goes, at {warmth_to_make_tea} warmth", :mug),
     offer(:work(:search), "Look under the sofa", "Get the lost screws back", :search),
   ])
+  for part in evening.situation.secrets {
+    all.push(offer(:show(part), "Show the taped {part.label}", "Before Robin finds it", :look))
+  }
+
   all.filter(it => evening.allows(it.move))
 }
 

@@ -40,7 +40,10 @@ fn is_borne_out(reason: Str, before: Evening, frame: Frame) -> Bool {
     "good work undone, for their mistake" =>
       removed is some(part) and before.trouble() is some(trouble) and trouble.culprit != part
     "you hid it from them" | "you covered for them, and never said"
-      | "you went behind their back" => frame.exposed.any(part => is_your_tape(part, before, frame))
+      | "you went behind their back" =>
+        yours is not :show(_) and frame.exposed.any(part => is_your_tape(part, before, frame))
+    "you came clean" | "you rubbed it in" | "you let them in on it" =>
+      yours is :show(part) and is_your_tape(part, before, frame)
     else => false
   }
 }

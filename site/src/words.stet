@@ -38,6 +38,7 @@ fn gesture_words(frame: Frame, booklet: Booklet) -> Text {
     :make_tea => "You go and make tea."
     :offer_mug => "You hold out your empty mug."
     :go_to_bed => "You put down the Allen key and go to bed."
+    :show(part) => "You show Robin the taped {part.label}."
   }
 }
 

@@ -24,6 +24,7 @@ pub table Pose | lean: Int | bow: Int | near: Arm                 | far: Arm    
   searching    | 74        | -20      | arm(30, -130, 62, -146)   | arm(30, -150, 56, -172)  | :nothing
   pointing     | 2         | 0        | arm(32, -134, 62, -148)   | arm(-50, -116, -22, -92) | :finger
   showing      | 2         | 8        | arm(8, -96, 42, -116)     | arm(36, -124, 58, -140)  | :page
+  presenting   | -6        | 10       | arm(22, -100, 62, -106)   | arm(40, -134, 72, -160)  | :nothing
   folded       | -4        | -12      | arm(-22, -92, 24, -114)   | arm(50, -104, 4, -112)   | :nothing
   akimbo       | 3         | 6        | arm(-58, -116, -18, -90)  | arm(58, -116, 22, -90)   | :nothing
   confessing   | 5         | 20       | arm(-14, -92, 14, -118)   | arm(52, -136, 50, -186)  | :nothing

@@ -58,6 +58,7 @@ fn move_look(yours: Move, theirs: Reply) -> Text {
     :make_tea => "offering out_of_room, turned away"
     :offer_mug => "offering apart, mug"
     :go_to_bed => "standing apart, moon, turned away"
+    :show(_) => "presenting at_wardrobe, look, worried"
   }
 }
 
@@ -126,9 +127,23 @@ test "checking a part that was fine isn't drawn as taping it" {
 
 test "each sign has its own icon" {
   expect Sign.all.map(icon_for) == [
-    icons.hand, icons.hourglass, icons.check, icons.x, icons.cloud_lightning, icons.pointer,
-    icons.music, icons.heart_handshake, icons.bandage, icons.rotate_ccw, icons.sofa,
-    icons.book_open, icons.coffee, icons.circle_question_mark, icons.moon, icons.thumbs_up,
+    icons.hand,
+    icons.hourglass,
+    icons.check,
+    icons.x,
+    icons.cloud_lightning,
+    icons.pointer,
+    icons.music,
+    icons.heart_handshake,
+    icons.bandage,
+    icons.rotate_ccw,
+    icons.sofa,
+    icons.book_open,
+    icons.coffee,
+    icons.circle_question_mark,
+    icons.moon,
+    icons.thumbs_up,
+    icons.eye,
   ]
 }
 

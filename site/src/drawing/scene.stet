@@ -98,4 +98,5 @@ pub table icon_for(sign: Sign) -> icons.Drawing {
   :puzzle    => icons.circle_question_mark
   :moon      => icons.moon
   :fine      => icons.thumbs_up
+  :look      => icons.eye
 }

@@ -24,6 +24,7 @@ pub type Sign =
   | puzzle
   | moon
   | fine
+  | look
 
 // Nobody speaks, so a bubble holds a picture: a sign, or one way round for a part.
 pub type Thought = sign(Sign) | way(Part, Choice)
@@ -104,6 +105,7 @@ fn for_move(frame: Frame, booklet: Booklet) -> Actor {
     :make_tea => out_for(:tea)
     :offer_mug => gesture(:offering, :mug)
     :go_to_bed => Actor { ..gesture(:standing, :moon), has_back_turned: true }
+    :show(_) => Actor { ..gesture(:presenting, :look, face: :worried), spot: :at_wardrobe }
   }
 }
 

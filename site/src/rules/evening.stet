@@ -10,7 +10,7 @@ import ./moves { Frame, Move, Reply }
 import ./partner { Outlook, Trouble, intent, keeps_to, reply }
 import ./parts { Part, holds_in }
 import ./reactions { is_felt_on_returning, on_noticing, on_tea, reactions }
-import ./secrets { on_finding }
+import ./secrets { on_exposure }
 import ./situation { Situation, Snag }
 import ./teamwork {
   Job, Outcome, both_choose, carry_out, is_doable, is_done_alone, tells_of_change, tells_of_sofa,
@@ -224,6 +224,11 @@ pub fn Evening.allows(self, move: Move) -> Bool {
     result == (@situation.snag?.culprit == part or @suspects().has(part))
   }
 
+  // You can show any secret while your partner is in the room, snag or no snag.
+  claim if not @is_over() and move is :show(part) {
+    result == (@is_partner_here() and @situation.secrets.has(part))
+  }
+
   // You can't skip ahead in the booklet, or gesture at an empty room.
   claim if result and move is :work(:fit(part, _)) { @wardrobe.next_part() == part }
   claim if result and not @is_partner_here() { move is :work(_) | :hold | :go_to_bed }
@@ -239,6 +244,7 @@ pub fn Evening.allows(self, move: Move) -> Bool {
     :accuse | :own_up => @is_partner_here() and @situation.snag is some(snag) and snag.owner is none
     :make_tea => @is_partner_here()
     :offer_mug => @is_partner_here() and @cups_you_made() > @cups_they_made()
+    :show(part) => @is_partner_here() and @situation.secrets.has(part)
   }
 }
 
@@ -503,7 +509,7 @@ fn Evening.aftermath(self, outlook: Outlook, frame: Frame) -> (Situation, List<F
   situation.follow_outcome(frame.outcome, frame.wardrobe)
   exposed = situation.follow_secrets(frame)
   if situation.notice_snag() is some(culprit) { feelings.push(on_noticing(@blame(culprit))) }
-  feelings.extend(exposed.map(part => on_finding(@blame(part))))
+  feelings.extend(exposed.map(part => on_exposure(@blame(part), frame.yours == :show(part))))
 
   changes = situation.mood.feel_in_turn(feelings)
   is_phone_due = frame.wardrobe.next_part() is some(next) and @booklet.phone_rings_at == next

@@ -44,6 +44,9 @@ pub table Feeling | warmth: Int | pride: Int | reason: Str {
   deceived        | -3          | 1          | "you hid it from them"
   shielded        | 2           | -1         | "you covered for them, and never said"
   left_out        | -1          | 0          | "you went behind their back"
+  confided_in     | -1          | -2         | "you came clean"
+  shown_up        | -1          | 1          | "you rubbed it in"
+  let_in          | 1           | 0          | "you let them in on it"
 }
 
 pub fn Mood.feel(edit self, feeling: Feeling) {

@@ -25,6 +25,9 @@ table effect(feeling: Feeling) -> (Int, Int) {
   :deceived                                      => (-3, 1)
   :shielded                                      => (2, -1)
   :left_out                                      => (-1, 0)
+  :confided_in                                   => (-1, -2)
+  :shown_up                                      => (-1, 1)
+  :let_in                                        => (1, 0)
 }
 
 test "each feeling moves the meters by its own amounts" {

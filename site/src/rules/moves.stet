@@ -15,6 +15,7 @@ pub type Move =
   | make_tea
   | offer_mug
   | go_to_bed
+  | show(Part)  // The tape that you put on it in secret.
 
 pub type Errand = phone | tea | air
 

@@ -100,7 +100,7 @@ pub fn reply(outlook: Outlook, yours: Move) -> Reply {
     :accuse => reply_to_accusation(outlook)
     :own_up => if meant == :own_up { :own_up } else { :nod }
     :make_tea => when_left_alone(outlook)
-    :go_to_bed => :watch
+    :show(_) | :go_to_bed => :watch
   }
 }
 

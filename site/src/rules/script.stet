@@ -12,14 +12,15 @@ pub data Script { quarrel: Quarrel, booklet: BookletNumber, moves: List<Move> = 
 
 // A move is written as the letter at its position in `every_move`. Saved evenings and links rely on
 // that order, so a new move has to go at the end.
-const letters = "abcdefghijklmnopqrstuvwxyzABCDEFGHIJKLMNOPQRSTUVWXYZ01"
+const letters = "abcdefghijklmnopqrstuvwxyzABCDEFGHIJKLMNOPQRSTUVWXYZ0123456789_.~"
 
 const gestures: List<Move> = [
   :hold, :point(:as_printed), :point(:reversed), :ask_for_page, :accuse, :own_up, :make_tea,
   :offer_mug, :go_to_bed, :work(:search),
 ]
 
-pub const every_move: List<Move> = gestures + Part.all.flat_map(jobs_on)
+pub const every_move: List<Move> =
+  gestures + Part.all.flat_map(jobs_on) + Part.all.map(part => Move.show(part))
 
 fn jobs_on(part: Part) -> List<Move> {
   [

@@ -25,6 +25,12 @@ test "each gesture keeps its letter, and each part has four in the booklet's ord
   }
 }
 
+test "showing a secret has a letter for each part, which is a digit for any that can be taped" {
+  expect read_script("moving-1-23456789_.~")?.moves == Part.all.map(part => Move.show(part))
+  expect Part.all.count(part => part.is_reversible()) == 7
+    and Part.all[..7].all(part => part.is_reversible())
+}
+
 test "damaged text isn't a script" {
   for text in [
     "", "moving-12", "cats-12-a", "moving-0-a", "moving-x-a", "moving-12-a!", "moving-12-é",

@@ -6,6 +6,7 @@ import ./parts { Part, goes_straight_onto }
 
 // Whether what was done in this turn puts the tape on that part before your partner's eyes.
 pub fn exposes(frame: Frame, taped: Part) -> Bool {
+  if frame.yours == :show(taped) { return true }
   match frame.outcome {
     :took_off(part, _) if part == taped => frame.partner_saw()
     :fitted(part, _, :partner) | :took_off(part, :partner) => goes_straight_onto(part, taped)
@@ -13,9 +14,12 @@ pub fn exposes(frame: Frame, taped: Part) -> Bool {
   }
 }
 
-// What they feel on finding a secret, given whom they blame for its part.
-pub table on_finding(blame: Blame) -> Feeling {
-  :you(_)        => :deceived
-  :themselves(_) => :shielded
-  :booklet       => :left_out
+// What they feel as a secret comes out, given whom they blame for its part.
+pub table on_exposure(blame: Blame, is_shown: Bool) -> Feeling {
+  :you(_)        | false => :deceived
+  :themselves(_) | false => :shielded
+  :booklet       | false => :left_out
+  :you(_)        | true  => :confided_in
+  :themselves(_) | true  => :shown_up
+  :booklet       | true  => :let_in
 }

@@ -84,3 +84,21 @@ test "their own tape is no secret, and nor is any that they watch you put on" {
     expect evening.situation.snag is none and evening.situation.secrets == []
   }
 }
+
+test "being shown a secret takes 5 minutes, in which they do nothing else" {
+  var evening = with_their_shelf_taped([])
+  (wardrobe, minute) = (copy evening.wardrobe, copy evening.minute)
+  play_all(edit evening, [:show(:shelf)])
+  expect evening.frames.last()?.theirs == :watch and last_felt(evening) == [:shown_up]
+  expect evening.wardrobe == wardrobe and evening.minute == minute + 5
+  expect not evening.is_in_doubt(:shelf) and not evening.allows(:show(:shelf))
+}
+
+test "a secret can't be shown to an empty room" {
+  expect not walked_out_on_a_snag([tape(:base)]).allows(:show(:base))
+}
+
+test "once they've been shown a part, they fit it the right way round" {
+  evening = with_their_shelf_taped([:show(:shelf), take_off(:shelf)])
+  expect evening.partners_intent() == :work(:fit(:shelf, :as_printed))
+}
