@@ -1,0 +1,131 @@
+// A slow model of secrets, written from the rules in README.md. It watches what each of the two
+// does, and shares no code with the game's own secrets.
+import random
+import ./blame { Blame }
+import ./booklet { print_booklet }
+import ./evening { Evening, picked_move }
+import ./mood { Mood }
+import ./moves { Frame, Move }
+import ./parts { Part }
+import ./script { every_move }
+
+type Route = shown | came_back | fitted_onto | took_off_from | saw_it_come_off
+
+table parts_on(taped: Part) -> List<Part> {
+  :base                     => [:left_side, :right_side]
+  :left_side or :right_side => [:shelf, :top, :drawer]
+  :shelf                    => [:back, :rail]
+  :top                      => [:back]
+  :back                     => [:left_door, :right_door]
+  else                      => [:knobs]
+}
+
+table reason(blame: Blame, route: Route) -> Str {
+  :you(_)        | :shown => "you came clean"
+  :themselves(_) | :shown => "you rubbed it in"
+  :booklet       | :shown => "you let them in on it"
+  :you(_)        | _      => "you hid it from them"
+  :themselves(_) | _      => "you covered for them, and never said"
+  :booklet       | _      => "you went behind their back"
+}
+
+const reasons = [
+  "you came clean", "you rubbed it in", "you let them in on it", "you hid it from them",
+  "you covered for them, and never said", "you went behind their back",
+]
+
+type Model { secrets: Set<Part> = Set(), snags_seen: Set<Part> = Set(), turns_out: Int = 0 }
+
+// Returns the secrets that come out in this turn, and how.
+fn Model.follow(edit self, frame: Frame) -> List<(Part, Route)> {
+  is_out = frame.theirs is :away(_)
+  if is_out { @turns_out += 1 }
+  is_back = is_out and @turns_out % 2 == 0
+  if is_out and frame.outcome is :worked_around(part, :you) { @secrets.add(part) }
+
+  var out = List<(Part, Route)>()
+  for part in Part.all {
+    if not @secrets.has(part) { continue }
+    route: Route? = match frame.outcome {
+      _ if frame.yours == :show(part) => :shown
+      :took_off(moved, _) if moved == part => if is_out { none } else { :saw_it_come_off }
+      :fitted(moved, _, :partner) if parts_on(part).has(moved) => :fitted_onto
+      :took_off(moved, :partner) if parts_on(part).has(moved) => :took_off_from
+      _ if is_back and @snags_seen.has(part) => :came_back
+      else => none
+    }
+
+    if route is some(how) {
+      out.push((part, how))
+      _ = @secrets.swap_remove(part)
+    }
+  }
+
+  if frame.outcome is :took_off(part, _) {
+    _ = @secrets.swap_remove(part)
+    _ = @snags_seen.swap_remove(part)
+  }
+
+  if (not is_out or is_back) and frame.culprit is some(part) { @snags_seen.add(part) }
+  out
+}
+
+// A player who likes to send them out and to tape things, so that most evenings have a secret.
+pub fn furtive_move(evening: Evening, pick: u8) -> Move {
+  wanted = every_move.filter(
+    move => evening.allows(move) and match move {
+      :work(:work_around(part)) =>
+        not evening.is_partner_here() and evening.wardrobe.is_misfitted(part)
+      :accuse => true
+      :offer_mug => evening.wardrobe.has(:right_side)
+      :make_tea => evening.cups_you_made() < 2
+      else => false
+    }
+  )
+
+  if pick >= 96 and not wanted.is_empty() { return wanted[Int(pick) % wanted.size] }
+  picked_move(evening, pick)
+}
+
+// Plays an evening beside the model, and returns how each secret came out and what they felt.
+fn compare_with_model(seed: Int, mood: Mood, picks: [u8]) -> List<(Route, Text)> {
+  var evening = Evening(print_booklet(seed), mood), model = Model {}
+  var seen = List<(Route, Text)>()
+  for pick in picks {
+    if evening.is_over() { break }
+    before = copy evening
+    expect evening.play(furtive_move(evening, pick))
+
+    frame = evening.frames.last() else panic("a turn was played")
+    out = model.follow(frame)
+    expect frame.exposed == out.map(((part, _)) => part)
+    expect frame.secrets == Part.all.filter(part => model.secrets.has(part))
+    expect evening.situation.secrets == frame.secrets
+
+    felt = frame.feelings.map(it => "{it.feeling.reason}")
+    about_secrets = out.map(((part, route)) => "{reason(before.blame(part), route)}")
+    expect felt == felt.filter(it => not reasons.has(it)) + about_secrets
+    for i, (part, route) in out {
+      expect not evening.is_in_doubt(part)
+      expect evening.frames.count(it => it.exposed.has(part)) == 1
+      seen.push((route, about_secrets[i]))
+    }
+  }
+
+  seen
+}
+
+test "secrets agree with the model in any evening" (seed: Int, mood: Mood, picks: [u8; 48]) {
+  _ = compare_with_model(seed, mood, picks)
+}
+
+test "they agree in evenings that have every way of coming out, and every feeling about it" {
+  var rng = random.new(1), seen = List<(Route, Text)>()
+  for seed in 0..400 {
+    picks = List.filled_by(48, _ => u8(rng.below(256)))
+    seen.append(compare_with_model(seed, Mood { warmth: 6, pride: 5 }, picks))
+  }
+
+  expect Route.all.filter(route => not seen.any(it => it.0 == route)) == []
+  expect reasons.filter(words => not seen.any(it => it.1 == words)) == []
+}
