@@ -62,3 +62,19 @@ pub fn phone_call() -> BrowserTab {
 pub fn tape_on_suspicion(tab: BrowserTab, part: Str) {
   click_all(tab, ["Tape something", "Tape the {part}"])
 }
+
+// Robin is back at 21:20, and would blame Robin for the right side and you for the shelf.
+pub fn both_taped() -> BrowserTab {
+  tab = phone_call()
+  tape_on_suspicion(tab, "right side")
+  tape_on_suspicion(tab, "shelf")
+  tab
+}
+
+// You tape the left side, which Robin has been glaring at you about, while Robin makes tea.
+pub fn taped_over_tea() -> BrowserTab {
+  tab = begin()
+  click_all(tab, ["Make tea", "Wait", "Hold it steady", "Fit way B", "Hold it steady", "Fit way B"])
+  click_all(tab, ["Hold it steady", "Hold out your mug", "Work around it"])
+  tab
+}

@@ -20,7 +20,7 @@ test "a right part is left alone, and a wrong one is taped" {
 
   tape_on_suspicion(tab, "shelf")
   expect text_of(tab, ".tally li") == "18 in the wardrobe | 23 in the dish | 2 in your pocket"
-  expect not tab.is_visible("Tape something")
+  expect not tab.is_visible("Tape something") and tab.is_visible("Show the taped shelf")
 }
 
 test "the list is the same whichever way round the shelf went on" {

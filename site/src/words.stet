@@ -4,7 +4,7 @@ import ./rules/booklet { Booklet }
 import ./rules/evening { Evening }
 import ./rules/mood { Felt, Mood }
 import ./rules/moves { Errand, Frame, Move, Reply }
-import ./rules/parts { Part }
+import ./rules/parts { Part, goes_straight_onto }
 import ./rules/teamwork { Job }
 import ./rules/wardrobe { Person, Way }
 
@@ -17,9 +17,21 @@ fn way_round(part: Part, way: Way, booklet: Booklet) -> Text {
   if part.is_reversible() { ", way {booklet.page(part).choice_for(way).letter}" } else { "" }
 }
 
+// Such as "the shelf, the top or the drawer".
+fn listed(parts: [Part], conjunction: Str) -> Text {
+  names = parts.map(part => "the {part.label}")
+  if names.size < 2 { return names.join("") }
+  "{names[..names.size - 1].join(", ")} {conjunction} {names[names.size - 1]}"
+}
+
 // What happened in a turn.
 pub fn caption(frame: Frame, booklet: Booklet) -> Text {
-  [gesture_words(frame, booklet), outcome_words(frame, booklet), reply_words(frame)]
+  [
+    gesture_words(frame, booklet),
+    outcome_words(frame, booklet),
+    reply_words(frame),
+    finding_words(frame),
+  ]
     .filter(sentence => not sentence.is_empty())
     .join(" ")
 }
@@ -98,8 +110,20 @@ fn reply_words(frame: Frame) -> Text {
   }
 }
 
-// What your partner is about to do.
+fn finding_words(frame: Frame) -> Text {
+  if not frame.partner_found_secret() { return "" }
+  who = if frame.partner_saw() { "Robin" } else { "Then Robin comes back, and" }
+  "{who} finds the tape on {listed(frame.exposed, "and")}."
+}
+
+// What your partner is about to do, with a warning if they'd find a secret.
 pub fn forecast(evening: Evening) -> Text {
+  at_risk = evening.secrets_at_risk()
+  if at_risk.is_empty() { return intent_words(evening) }
+  "{intent_words(evening)} That would give away the tape on {listed(at_risk, "and")}."
+}
+
+fn intent_words(evening: Evening) -> Text {
   match evening.partners_intent() {
     :work(job) => "Robin is about to {job_words(job, evening.booklet)}."
     :follow(part, way) =>
@@ -157,4 +181,20 @@ pub fn blame_words(blame: Blame, frames: [Frame]) -> Text {
       "Robin remembers fitting it in picture {at + 1}, and privately takes the blame."
     :booklet => "Robin didn't see it go on, and blames the booklet."
   }
+}
+
+// Whom your partner would blame for a secret's part, and what would give it away.
+pub fn secret_words(part: Part, evening: Evening) -> Text {
+  blamed = match evening.blame(part) {
+    :you(_) => "Robin would blame you."
+    :themselves(_) => "Robin would blame Robin."
+    :booklet => "Robin would blame the booklet."
+  }
+
+  if not evening.is_in_doubt(part) {
+    return "{blamed} Robin saw it snag, and will find it on coming back."
+  }
+
+  on_it = listed(Part.all.filter(outer => goes_straight_onto(outer, part)), "or")
+  "{blamed} Robin will find it by fitting or taking off {on_it}, or by seeing it come off."
 }

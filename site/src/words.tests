@@ -31,6 +31,24 @@ test "the caption says when a part that you were going to tape was fine" {
     == "You check the top, and it was fine. Robin isn't there to see."
 }
 
+test "the forecast and the caption name every secret that a job gives away" {
+  booklet = booklet_with(misread: [:shelf], phone_rings_at: :back)
+  moves = up_to_top()[..4] + [fit(:top, :reversed), tape(:top), tape(:shelf)]
+  expect foretold(booklet, moves)
+    == (
+      "Robin is about to fit the back, way A. That would give away the tape on the shelf and the top.",
+      "You hold it steady. Robin fits the back, way A. Robin finds the tape on the shelf and the top.",
+    )
+}
+
+test "the warning is the same if a hidden mistake will stop the job" {
+  booklet = booklet_with(misread: [:shelf], phone_rings_at: :back)
+  for way in Way.all {
+    expect forecast(after(booklet, [fit(:base, way)] + up_to_top()[1..] + [tape(:shelf), :hold]))
+      == "Robin is about to fit the back, way A. That would give away the tape on the shelf."
+  }
+}
+
 test "the forecast counts down a phone call" {
   booklet = booklet_with(phone_rings_at: :back)
   expect forecast(after(booklet, up_to_top()))

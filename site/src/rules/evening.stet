@@ -10,7 +10,7 @@ import ./moves { Frame, Move, Reply }
 import ./partner { Outlook, Trouble, intent, keeps_to, reply }
 import ./parts { Part, holds_in }
 import ./reactions { is_felt_on_returning, on_noticing, on_tea, reactions }
-import ./secrets { on_exposure }
+import ./secrets { on_exposure, would_expose }
 import ./situation { Situation, Snag }
 import ./teamwork {
   Job, Outcome, both_choose, carry_out, is_doable, is_done_alone, tells_of_change, tells_of_sofa,
@@ -159,6 +159,13 @@ pub fn Evening.partners_intent(self) -> Reply {
   if @situation.outing is some(outing) { return :away(outing.errand) }
   if @is_over() { return :watch }
   intent(@outlook(@wardrobe.next_part() else return :watch))
+}
+
+// The secrets that your partner would find in doing what they intend. A hidden mistake may yet stop
+// that job, but leaving it out would give the mistake away.
+pub fn Evening.secrets_at_risk(self) -> List<Part> {
+  :work(job) = @partners_intent().effort() else return []
+  @situation.secrets.filter(part => would_expose(job, part))
 }
 
 // What they do in the end, having seen your move. `outlook` is theirs as the turn begins.

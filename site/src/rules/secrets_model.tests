@@ -5,7 +5,7 @@ import ./blame { Blame }
 import ./booklet { print_booklet }
 import ./evening { Evening, picked_move }
 import ./mood { Mood }
-import ./moves { Frame, Move }
+import ./moves { Frame, Move, Reply }
 import ./parts { Part }
 import ./script { every_move }
 
@@ -70,6 +70,14 @@ fn Model.follow(edit self, frame: Frame) -> List<(Part, Route)> {
   out
 }
 
+fn is_in_the_way_of(taped: Part, intent: Reply) -> Bool {
+  match intent {
+    :work(:take_off(part)) if part == taped => true
+    :work(:fit(part, _) | :take_off(part)) | :follow(part, _) => parts_on(taped).has(part)
+    else => false
+  }
+}
+
 // A player who likes to send them out and to tape things, so that most evenings have a secret.
 pub fn furtive_move(evening: Evening, pick: u8) -> Move {
   wanted = every_move.filter(
@@ -101,6 +109,8 @@ fn compare_with_model(seed: Int, mood: Mood, picks: [u8]) -> List<(Route, Text)>
     expect frame.exposed == out.map(((part, _)) => part)
     expect frame.secrets == Part.all.filter(part => model.secrets.has(part))
     expect evening.situation.secrets == frame.secrets
+    expect before.secrets_at_risk()
+      == before.situation.secrets.filter(part => is_in_the_way_of(part, before.partners_intent()))
 
     felt = frame.feelings.map(it => "{it.feeling.reason}")
     about_secrets = out.map(((part, route)) => "{reason(before.blame(part), route)}")

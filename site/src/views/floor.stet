@@ -4,6 +4,7 @@ import ./gestures { Gestures }
 import ./instructions { Instructions }
 import ./manual { Manual }
 import ./partner_card { PartnerCard }
+import ./secrets { Secrets }
 import ./stage { Stage }
 import ./tally { Tally }
 import ./trouble { Trouble }
@@ -21,6 +22,7 @@ pub view Floor(evening: Evening) {
         <Instructions evening={evening} part={part}/>
       }
       <Gestures evening={evening}/>
+      if not evening.situation.secrets.is_empty() { <Secrets evening={evening}/> }
     </div>
     <Tally wardrobe={evening.wardrobe}/>
   </div>
