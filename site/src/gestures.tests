@@ -55,6 +55,26 @@ test "however warm the evening is, you wait well back from the wardrobe, and ins
   }
 }
 
+test "the manual keeps the wardrobe's size when someone is out, and has them in the picture" {
+  tab = open_tab("/")
+
+  // You make tea, Robin makes one back, the phone rings, and Robin walks out.
+  for script in ["dishwasher-1-gaapawahaa", "dishwasher-1-aaoaxaaa", "dishwasher-1-aapawaeaa"] {
+    tab.store(:local, "some-assembly-required", "\{\"script\":\"{script}\"\}")
+    widths = tab.bounding_boxes(css(".panel .part-base")).map(box => box.width.to_fixed(0))
+    expect Set.of(widths).size == 1 and tab.count(css(".panel .out")) >= 2
+
+    for n in 1..=tab.count(css(".panel")) {
+      if tab.count(css(".panel:nth-child({n}) .out")) == 0 { continue }
+      picture = tab.bounding_box(css(".panel:nth-child({n}) > .drawing"))
+      out = tab.bounding_box(css(".panel:nth-child({n}) .out"))
+      expect out.x >= picture.x and out.x + out.width <= picture.x + picture.width
+      expect out.y >= picture.y
+        and out.overlaps(tab.bounding_box(css(".panel:nth-child({n}) .door")))
+    }
+  }
+}
+
 // You stand on the left, and Robin on the right.
 fn faces_right(tab: BrowserTab, place: Str) -> Bool {
   tab.attribute(css("{place} > g:first-child"), "transform") == "scale(1 1)"

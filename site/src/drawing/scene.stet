@@ -8,7 +8,7 @@ import ./plate { Plate }
 import ./poses { Face, Pose }
 import ./staging { Actor, Sign, Tableau, Thought }
 
-pub view Scene(tableau: Tableau) {
+pub view Scene(tableau: Tableau, door_inset: Int = 0) {
   <g transform="translate(270 400)">
     <Furniture
       wardrobe={tableau.wardrobe}
@@ -17,23 +17,23 @@ pub view Scene(tableau: Tableau) {
       checked={tableau.checked}
     />
   </g>
-  <Player person={:you} actor={tableau.you} tableau={tableau}/>
-  <Player person={:partner} actor={tableau.partner} tableau={tableau}/>
+  <Player person={:you} actor={tableau.you} tableau={tableau} door_inset={door_inset}/>
+  <Player person={:partner} actor={tableau.partner} tableau={tableau} door_inset={door_inset}/>
 }
 
 // Where someone's feet are. The colder the evening, the further apart the two of them stand.
-fn position(person: Person, actor: Actor, tableau: Tableau) -> (Int, Int) {
+fn position(person: Person, actor: Actor, tableau: Tableau, door_inset: Int) -> (Int, Int) {
   chill = (highest_level - tableau.warmth) * 6
   match (person, actor.spot) {
     (_, :at_sofa) => (380, 420)
     (:you, :at_wardrobe) => (204, 408)
     (:you, :apart) => (204 - chill, 408)
     (:you, :well_back) => (144, 408)
-    (:you, :out_of_room) => (66, 338)
+    (:you, :out_of_room) => (66 + door_inset, 338)
     (:partner, :at_wardrobe) => (if tableau.wardrobe.has(:right_side) { 520 } else { 500 }, 408)
     (:partner, :apart) if tableau.you.spot == :at_sofa => (604, 408)
     (:partner, :apart | :well_back) => (520 + chill, 408)
-    (:partner, :out_of_room) => (654, 338)
+    (:partner, :out_of_room) => (654 - door_inset, 338)
   }
 }
 
@@ -43,8 +43,8 @@ table face_at(warmth: Int) -> Face {
   else  => :happy
 }
 
-view Player(person: Person, actor: Actor, tableau: Tableau) {
-  (x, y) = position(person, actor, tableau)
+view Player(person: Person, actor: Actor, tableau: Tableau, door_inset: Int) {
+  (x, y) = position(person, actor, tableau, door_inset)
 
   // Until a side is up, there's nothing to hold that isn't on the floor.
   is_low = actor.pose == :holding and not tableau.wardrobe.has(:left_side)
