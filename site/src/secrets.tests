@@ -1,5 +1,5 @@
 // Keeping a secret, showing it and being found out, on the page.
-import test_tabs { css, open_tab, wait }
+import test_tabs { BrowserTab, css, open_tab, wait }
 import ./app
 import ./helpers { both_taped, click_all, phone_call, tape_on_suspicion, taped_over_tea, text_of }
 
@@ -110,4 +110,44 @@ test "secrets are shown by their numbers or by Enter, and outlast a reload" {
   expect text_of(tab, ".secrets b") == "The taped right side."
   tab.press_in("Show the taped right side", "enter")
   expect text_of(tab, ".meters b") == "4 | 4" and tab.is_focused(css(".gestures"))
+}
+
+// The pictures in the manual that have this in them.
+fn pictures_with(tab: BrowserTab, selector: Str) -> List<Int> {
+  List
+    .filled_by(tab.count(css(".panel")), at => at + 1)
+    .filter(n => tab.count(css(".panel:nth-child({n}) {selector}")) > 0)
+}
+
+test "the pictures show each tape as a secret until it's found or shown" {
+  tab = both_taped()
+  expect tab.count(css(".stage .tape.secret")) == 2
+  click_all(tab, ["Take something off"])
+  expect tab.count(css("dialog .tape.secret")) == 2
+  click_all(tab, ["Leave it", "Show the taped right side", "Wait", "Hold it steady"])
+  expect tab.count(css(".stage .tape-shelf .burst")) == 1
+  wait(2s)
+  expect tab.count(css(".stage .tape")) == 2
+    and tab.count(css(".stage .secret, .stage .burst")) == 0
+
+  expect pictures_with(tab, ".tape-right_side.secret") == [7, 8]
+  expect pictures_with(tab, ".tape-right_side .burst") == [9]
+  expect pictures_with(tab, ".you .pose-presenting") == [9]
+  expect pictures_with(tab, ".tape-shelf.secret") == [8, 9, 10]
+  expect pictures_with(tab, ".tape-shelf .burst") == [11]
+  expect pictures_with(tab, ".partner .pose-startled") == [11]
+}
+
+test "tape that's found as it comes off is still in that picture" {
+  tab = both_taped()
+  click_all(tab, ["Take something off", "Remove the shelf", "Wait"])
+  expect pictures_with(tab, ".tape-shelf") == [8, 9] and pictures_with(tab, ".burst") == [9]
+}
+
+test "Robin is drawn back in the doorway, on finding tape from there" {
+  tab = taped_over_tea()
+  click_all(tab, ["Wait"])
+  expect pictures_with(tab, ".partner.out") == [9]
+  expect pictures_with(tab, ".partner.returning .pose-startled") == [10]
+  expect text_of(tab, ".note") == "Unseen | Unseen, then found"
 }

@@ -14,6 +14,7 @@
 .feature { stroke-width: 2.2; }
 .tool { stroke-width: 4; }
 .roll { stroke: var(--tape); stroke-width: 8; }
+.beam { fill: var(--partner); opacity: 0.55; }
 .steam { stroke-width: 1.5; opacity: 0.45; }
 
 .upper { transform-origin: 0 -80px; }

@@ -64,6 +64,10 @@ view Held(prop: Prop) {
       <path class="tool" d="M0,0 10,-14"/>
       <circle class="skin" cx="18" cy="-26" r="14"/>
     }
+    :torch => {
+      <path class="beam" d="M24,-9 74,-30 V30 L24,9Z"/>
+      <path class="hair" d="M-8,-5 H14 L24,-9 V9 L14,5 H-8Z"/>
+    }
     :phone => <rect class="hair" x="-8" y="-24" width="11" height="26" rx="3"/>
     :page => <path class="skin" d="M-4,-34 30,-38 34,4 0,8Z M5,-24 22,-26 23,-10 6,-8Z"/>
     :board => <rect class="skin" x="-4" y="-34" width="116" height="52" transform="rotate(15)"/>

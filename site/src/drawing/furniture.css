@@ -18,6 +18,9 @@
 .shirt-partner { fill: var(--partner); }
 
 .tape rect { fill: var(--tape); stroke: var(--ink); stroke-width: 1.4; }
+.secret rect { fill: var(--paper); stroke: var(--you-deep); stroke-width: 2.2; }
+.secret circle { fill: none; stroke: var(--you-deep); stroke-width: 3; stroke-dasharray: 4 6.77; }
+.burst { fill: var(--partner); stroke: var(--ink); stroke-width: 2.2; }
 .cross circle { fill: var(--wrong); stroke: var(--paper); stroke-width: 3; }
 .tick circle { fill: var(--ink); stroke: var(--paper); stroke-width: 3; }
 .cross path, .tick path { fill: none; stroke: var(--paper); stroke-width: 4; }

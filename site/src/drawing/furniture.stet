@@ -28,12 +28,15 @@ fn tilt(wardrobe: Wardrobe, part: Part) -> Int {
 }
 
 // `ghost` is drawn in dashes where it would go, `culprit` is marked as a mistake, and `checked` as
-// fine. A mistake that hasn't come to light looks like any other part.
+// fine. A mistake that hasn't come to light looks like any other part. The tape on `secrets` is
+// hollow, in a dashed ring, and tape that has just been `exposed` is in a burst.
 pub view Furniture(
   wardrobe: Wardrobe,
   ghost: Part? = none,
   culprit: Part? = none,
   checked: Part? = none,
+  secrets: [Part] = [],
+  exposed: [Part] = [],
   highlight: Part? = none,
   is_open: Bool = false,
 ) {
@@ -53,8 +56,14 @@ pub view Furniture(
       <g class="ghost-part ghost-{part.name}"><Piece part={part}/></g>
     }
     for part in Part.all {
-      if is_loose(wardrobe, part) {
-        <Tape part={part} is_closed={wardrobe.has(:right_door) and not is_open}/>
+      // An exposed part may have just come off, with its tape.
+      if is_loose(wardrobe, part) or exposed.has(part) {
+        <Tape
+          part={part}
+          is_closed={wardrobe.has(:right_door) and not is_open}
+          is_secret={secrets.has(part)}
+          is_exposed={exposed.has(part)}
+        />
       }
     }
     if culprit is some(part) { <Cross part={part}/> }
@@ -116,10 +125,18 @@ view Shirt(x: Int, owner: Person) {
 
 // Tape on the back would be behind the doors, so once they're on it's shown wrapping round the
 // side.
-view Tape(part: Part, is_closed: Bool) {
+view Tape(part: Part, is_closed: Bool, is_secret: Bool, is_exposed: Bool) {
   (x, y) = if part == :back and is_closed { (186, -210) } else { landmark(part) }
 
-  <g class="tape" transform="translate({x} {y})">
+  <g class="tape tape-{part.name}" class.secret={is_secret} transform="translate({x} {y})">
+    if is_secret { <circle r="24"/> }
+    if is_exposed {
+      <polygon
+        class="burst"
+        transform="scale(1 0.72)"
+        points="0,-40 8,-24 24,-32 21,-15 38,-12 26,0 38,12 21,15 24,32 8,24 0,40 -8,24 -24,32 -21,15 -38,12 -26,0 -38,-12 -21,-15 -24,-32 -8,-24"
+      />
+    }
     <rect x="-19" y="-5" width="38" height="10" transform="rotate(32)"/>
     <rect x="-19" y="-5" width="38" height="10" transform="rotate(-40)"/>
   </g>

@@ -1,5 +1,6 @@
 // The couple with the wardrobe that they ended up with.
 import ../rules/endings { Peace }
+import ../rules/parts { Part }
 import ../rules/wardrobe { Person, Wardrobe }
 import ./figure { Figure }
 import ./furniture { Furniture }
@@ -17,11 +18,11 @@ table stance(peace: Peace, person: Person) -> Stance {
   :cold    | :partner => Stance { x: 534, facing: 1, pose: :folded, face: :cross }
 }
 
-pub view Portrait(wardrobe: Wardrobe, peace: Peace, is_open: Bool = false, ...svg) {
+pub view Portrait(wardrobe: Wardrobe, secrets: [Part], peace: Peace, is_open: Bool = false, ...svg) {
   <svg ... class="drawing portrait" viewBox="0 0 600 340" role="img">
     <path class="ground" d="M0,296 H600"/>
     <g transform="translate({if peace == :warm { 120 } else { 196 }} 322)">
-      <Furniture wardrobe={wardrobe} is_open={is_open}/>
+      <Furniture wardrobe={wardrobe} secrets={secrets} is_open={is_open}/>
     </g>
     for person in Person.all {
       at = stance(peace, person)

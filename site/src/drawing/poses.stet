@@ -1,6 +1,6 @@
 // How the two figures can stand. A figure faces right, with the origin between its feet.
 
-pub type Prop = nothing | allen_key | tape | lens | finger | board | mug | page | phone
+pub type Prop = nothing | allen_key | tape | lens | torch | finger | board | mug | page | phone
 
 pub data Arm { elbow_x: Int, elbow_y: Int, hand_x: Int, hand_y: Int }
 
@@ -24,11 +24,13 @@ pub table Pose | lean: Int | bow: Int | near: Arm                 | far: Arm    
   searching    | 74        | -20      | arm(30, -130, 62, -146)   | arm(30, -150, 56, -172)  | :nothing
   pointing     | 2         | 0        | arm(32, -134, 62, -148)   | arm(-50, -116, -22, -92) | :finger
   showing      | 2         | 8        | arm(8, -96, 42, -116)     | arm(36, -124, 58, -140)  | :page
-  presenting   | -6        | 10       | arm(22, -100, 62, -106)   | arm(40, -134, 72, -160)  | :nothing
+  presenting   | -8        | 12       | arm(14, -104, 44, -122)   | arm(-20, -114, -28, -92) | :torch
   folded       | -4        | -12      | arm(-22, -92, 24, -114)   | arm(50, -104, 4, -112)   | :nothing
   akimbo       | 3         | 6        | arm(-58, -116, -18, -90)  | arm(58, -116, 22, -90)   | :nothing
   confessing   | 5         | 20       | arm(-14, -92, 14, -118)   | arm(52, -136, 50, -186)  | :nothing
   puzzled      | -2        | -8       | arm(-54, -166, -20, -198) | arm(20, -100, 50, -112)  | :nothing
+  peering      | 16        | -6       | arm(-30, -114, -26, -88)  | arm(-20, -114, -28, -92) | :nothing
+  startled     | -12       | 8        | arm(-46, -140, -44, -186) | arm(50, -130, 52, -176)  | :nothing
   innocent     | -5        | -20      | arm(-30, -114, -26, -88)  | arm(-20, -114, -28, -92) | :nothing
   offering     | 0         | 4        | arm(12, -100, 46, -120)   | arm(22, -114, 27, -86)   | :mug
   phoning      | -2        | -6       | arm(30, -112, 0, -164)    | arm(-50, -116, -22, -92) | :phone

@@ -1,6 +1,7 @@
 // How each move and each reply is meant to look, so that none can be drawn as a different one.
 import icons
 import ../rules/booklet { booklet_with }
+import ../rules/mood { Feeling, Felt }
 import ../rules/moves { Errand, Frame, Move, Reply }
 import ../rules/parts { Part }
 import ../rules/script { every_move }
@@ -125,6 +126,36 @@ test "checking a part that was fine isn't drawn as taping it" {
     == ("inspecting at_wardrobe, fine, happy", reply_look(:away(:phone)))
 }
 
+// How Robin looks in a turn that brings out one secret for each feeling.
+fn exposed_look(yours: Move, theirs: Reply, feelings: [Feeling]) -> Text {
+  frame = Frame {
+    yours,
+    theirs,
+    outcome: :nothing,
+    wardrobe: Wardrobe(),
+    feelings: ([Feeling.returned_tea] + feelings).map(feeling => Felt {
+      feeling,
+      warmth: 0,
+      pride: 0,
+    }),
+    exposed: Part.all[..feelings.size],
+  }
+
+  look_of(tableau_of(frame, booklet_with()).partner)
+}
+
+test "finding a secret and being shown one each have a drawing, with a face for how it's taken" {
+  fitting = Reply.work(:fit(:back, :as_printed))
+  expect exposed_look(:hold, fitting, [:shielded]) == "startled at_wardrobe, found, happy"
+  expect exposed_look(:hold, fitting, [:deceived, :shielded])
+    == "startled at_wardrobe, found, cross"
+  expect exposed_look(:work(:take_off(:base)), :glare, [:left_out])
+    == "startled apart, found, cross"
+  expect exposed_look(:hold, :away(:tea), [:left_out]) == "startled in_doorway, found, cross"
+  expect exposed_look(:show(:base), :watch, [:shown_up]) == "peering at_wardrobe, cross"
+  expect exposed_look(:show(:base), :watch, [:let_in]) == "peering at_wardrobe, happy"
+}
+
 test "each sign has its own icon" {
   expect Sign.all.map(icon_for) == [
     icons.hand,
@@ -144,6 +175,7 @@ test "each sign has its own icon" {
     icons.moon,
     icons.thumbs_up,
     icons.eye,
+    icons.circle_alert,
   ]
 }
 

@@ -15,6 +15,8 @@ pub view Scene(tableau: Tableau, door_inset: Int = 0) {
       ghost={tableau.ghost}
       culprit={tableau.culprit}
       checked={tableau.checked}
+      secrets={tableau.secrets}
+      exposed={tableau.exposed}
     />
   </g>
   <Player person={:you} actor={tableau.you} tableau={tableau} door_inset={door_inset}/>
@@ -29,11 +31,11 @@ fn position(person: Person, actor: Actor, tableau: Tableau, door_inset: Int) -> 
     (:you, :at_wardrobe) => (204, 408)
     (:you, :apart) => (204 - chill, 408)
     (:you, :well_back) => (144, 408)
-    (:you, :out_of_room) => (66 + door_inset, 338)
+    (:you, :out_of_room | :in_doorway) => (66 + door_inset, 338)
     (:partner, :at_wardrobe) => (if tableau.wardrobe.has(:right_side) { 520 } else { 500 }, 408)
     (:partner, :apart) if tableau.you.spot == :at_sofa => (604, 408)
     (:partner, :apart | :well_back) => (520 + chill, 408)
-    (:partner, :out_of_room) => (654 - door_inset, 338)
+    (:partner, :out_of_room | :in_doorway) => (654 - door_inset, 338)
   }
 }
 
@@ -55,6 +57,7 @@ view Player(person: Person, actor: Actor, tableau: Tableau, door_inset: Int) {
   <g
     class="player {person.name}"
     class.out={is_out}
+    class.returning={actor.spot == :in_doorway}
     class.bent={pose.lean > 30}
     style.translate="{x}px {y}px"
   >
@@ -99,4 +102,5 @@ pub table icon_for(sign: Sign) -> icons.Drawing {
   :moon      => icons.moon
   :fine      => icons.thumbs_up
   :look      => icons.eye
+  :found     => icons.circle_alert
 }

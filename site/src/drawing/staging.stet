@@ -25,11 +25,12 @@ pub type Sign =
   | moon
   | fine
   | look
+  | found
 
 // Nobody speaks, so a bubble holds a picture: a sign, or one way round for a part.
 pub type Thought = sign(Sign) | way(Part, Choice)
 
-pub type Spot = at_wardrobe | at_sofa | apart | well_back | out_of_room
+pub type Spot = at_wardrobe | at_sofa | apart | well_back | in_doorway | out_of_room
 
 pub data Actor {
   pose: Pose = :standing,
@@ -48,6 +49,8 @@ pub data Tableau {
   ghost: Part? = none,
   culprit: Part? = none,
   checked: Part? = none,  // A part that has just turned out to be fine.
+  secrets: List<Part>,
+  exposed: List<Part> = [],
 }
 
 // The moment before you choose. Your partner is shown about to do what they intend. If you waited,
@@ -64,6 +67,7 @@ pub fn tableau_now(evening: Evening) -> Tableau {
     minute: evening.minute,
     ghost: if culprit is none { next } else { none },
     culprit,
+    secrets: evening.situation.secrets,
   }
 }
 
@@ -71,7 +75,7 @@ pub fn tableau_of(frame: Frame, booklet: Booklet) -> Tableau {
   Tableau {
     wardrobe: frame.wardrobe,
     you: after_outcome(for_move(frame, booklet), :you, frame.outcome),
-    partner: after_outcome(for_reply(frame.theirs, booklet), :partner, frame.outcome),
+    partner: partner_in(frame, booklet),
     warmth: frame.warmth,
     minute: frame.minute,
     ghost: if frame.outcome is :snagged(part, _) | :took_off(part, _) | :too_heavy(part, _) {
@@ -81,6 +85,8 @@ pub fn tableau_of(frame: Frame, booklet: Booklet) -> Tableau {
     },
     culprit: frame.culprit,
     checked: if frame.outcome is :found_fine(part, _) { part } else { none },
+    secrets: frame.secrets,
+    exposed: frame.exposed,
   }
 }
 
@@ -106,6 +112,21 @@ fn for_move(frame: Frame, booklet: Booklet) -> Actor {
     :offer_mug => gesture(:offering, :mug)
     :go_to_bed => Actor { ..gesture(:standing, :moon), has_back_turned: true }
     :show(_) => Actor { ..gesture(:presenting, :look, face: :worried), spot: :at_wardrobe }
+  }
+}
+
+// Finding a secret, or being shown one, takes the place of whatever else they were doing.
+fn partner_in(frame: Frame, booklet: Booklet) -> Actor {
+  actor = after_outcome(for_reply(frame.theirs, booklet), :partner, frame.outcome)
+  if frame.exposed.is_empty() { return actor }
+
+  // Their feelings about secrets are the turn's last.
+  about_secrets = frame.feelings[frame.feelings.size - frame.exposed.size..]
+  face: Face = if about_secrets.sum(felt => felt.feeling.warmth) > 0 { :happy } else { :cross }
+  if not frame.partner_found_secret() { return Actor { pose: :peering, spot: :at_wardrobe, face } }
+  Actor {
+    ..gesture(:startled, :found, face: face),
+    spot: if frame.partner_saw() { actor.spot } else { :in_doorway },
   }
 }
 

@@ -20,6 +20,7 @@ pub view Finale(evening: Evening, children: view()) {
     <div class="product">
       <Portrait
         wardrobe={@wardrobe}
+        secrets={evening.situation.secrets}
         peace={@ending.peace}
         is_open={@is_open}
         aria-label={summary(@ending)}

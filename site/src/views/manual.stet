@@ -41,6 +41,9 @@ view Notes(frame: Frame, is_over: Bool) {
     <span class="note mistake"><Icon name={icons.x}/>"Wrong way"</span>
   }
   if not frame.partner_saw() {
-    <span class="note unseen"><Icon name={icons.eye_off}/>"Unseen"</span>
+    <span class="note unseen">
+      <Icon name={icons.eye_off}/>
+      if frame.partner_found_secret() { "Unseen, then found" } else { "Unseen" }
+    </span>
   }
 }

@@ -22,8 +22,8 @@ pub view PartPicker(evening: Evening, title: Str, advice: Str, verb: Str, rows: 
     <h2>{title}</h2>
     <p class="muted">{advice}</p>
     <div class="choices">
-      <svg class="drawing" viewBox="-30 -300 250 315" aria-hidden="true">
-        <Furniture wardrobe={evening.wardrobe} highlight={@pointed_at}/>
+      <svg class="drawing" viewBox="-30 -300 250 320" aria-hidden="true">
+        <Furniture wardrobe={evening.wardrobe} secrets={evening.situation.secrets} highlight={@pointed_at}/>
       </svg>
       <ul>
         for row in rows {
