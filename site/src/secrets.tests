@@ -1,7 +1,10 @@
 // Keeping a secret, showing it and being found out, on the page.
 import test_tabs { BrowserTab, css, open_tab, wait }
 import ./app
-import ./helpers { both_taped, click_all, phone_call, tape_on_suspicion, taped_over_tea, text_of }
+import ./helpers {
+  both_taped, call_it_a_night, click_all, copy_link, phone_call, tape_on_suspicion, taped_over_tea,
+  text_of,
+}
 
 with test_tabs
 
@@ -38,6 +41,27 @@ test "Robin finds your shelf by fitting the back" {
   click_all(tab, ["Wait", "Hold it steady"])
   expect tab.texts(css(".feelings li")) == ["pride −1: you let them get on with it", you_hid_it]
   expect text_of(tab, ".meters b") == "3 | 5"
+
+  call_it_a_night(tab)
+  expect tab.texts(css(".inquest li")) == [
+    "Picture 4. Robin fitted the right side the wrong way round. You taped it in secret. Robin never saw the tape.",
+    "Picture 5. You fitted the shelf the wrong way round. You taped it in secret. Robin found the tape in picture 10, and blamed you.",
+  ]
+}
+
+test "secrets can be kept to the end, and a link tells of them" {
+  tab = both_taped()
+  click_all(tab, ["Fit way B", "Fit way A", "Fit the rail", "Hold it steady"])
+  click_all(tab, ["Fit the right door", "Hold it steady"])
+  wait(2s)
+  tab.visit(copy_link(tab))
+  expect text_of(tab, ".finale h2") == "LAGOM"
+  expect text_of(tab, ".finale blockquote small") == "The first words of the evening, at 22:30"
+  expect text_of(tab, ".figures dd") == "11/11 | 0 | 0 | 5"
+  expect text_of(tab, ".tally li") == "39 in the wardrobe | 4 in your pocket"
+  expect tab.texts(css(".inquest li")).map(it => it.ends_with("Robin never saw the tape."))
+    == [true, true]
+  expect tab.count(css(".portrait .tape.secret")) == 2
 }
 
 test "once both are shown there's nothing to warn of or to find, and the screws stay pocketed" {

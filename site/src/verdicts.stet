@@ -1,6 +1,7 @@
 // The words for the end of the evening.
+import ./rules/blame { Blame }
 import ./rules/endings { Ending, Peace }
-import ./rules/inquest { Mistake }
+import ./rules/inquest { Mistake, Secret }
 
 table peace_words(peace: Peace) -> Str {
   :warm    => "have made up"
@@ -19,7 +20,29 @@ pub fn short_summary(ending: Ending) -> Text {
 
 pub fn mistake_story(mistake: Mistake) -> Text {
   who = if mistake.by == :you { "You" } else { "Robin" }
-  "{who} fitted the {mistake.part.label} the wrong way round. {reckoning(mistake)} {fate(mistake)}"
+  made = "{who} fitted the {mistake.part.label} the wrong way round."
+  secret = mistake.secret else return "{made} {reckoning(mistake)} {fate(mistake)}"
+
+  var story: List<Text> = [made]
+  if mistake.blame is not none { story.push(reckoning(mistake)) }
+  story.push("You taped it in secret. {secret_story(secret)}")
+  if mistake.fate == :taken_off { story.push(fate(mistake)) }
+  story.join(" ")
+}
+
+fn secret_story(secret: Secret) -> Text {
+  match secret {
+    :never_seen => "Robin never saw the tape."
+    :found(at, blame) => "Robin found the tape in picture {at + 1}, and blamed {blamed_one(blame)}."
+    :shown(at, blame) =>
+      "Robin was shown the tape in picture {at + 1}, and blamed {blamed_one(blame)}."
+  }
+}
+
+table blamed_one(blame: Blame) -> Str {
+  :you(_)        => "you"
+  :themselves(_) => "themselves"
+  :booklet       => "the booklet"
 }
 
 fn reckoning(mistake: Mistake) -> Text {

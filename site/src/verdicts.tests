@@ -25,3 +25,14 @@ test "the account says who was blamed, and who owned it" {
   expect mistake_story(Mistake { ..yours, fate: :undiscovered })
     == "You fitted the shelf the wrong way round. Robin never found out. It's still waiting."
 }
+
+test "the account of a secret says how it came out, and keeps what was said at its snag" {
+  taped = Mistake { made_at: 5, part: :shelf, by: :you, fate: :taped(:you) }
+  made = "You fitted the shelf the wrong way round."
+  expect mistake_story(Mistake { ..taped, secret: :shown(8, :booklet) })
+    == "{made} You taped it in secret. Robin was shown the tape in picture 9, and blamed the booklet."
+  expect mistake_story(Mistake { ..taped, secret: :found(8, :themselves(3)), fate: :taken_off })
+    == "{made} You taped it in secret. Robin found the tape in picture 9, and blamed themselves. It came off again."
+  expect mistake_story(Mistake { ..taped, secret: :never_seen, blame: :you(5), fate: :taken_off })
+    == "{made} Robin blamed you, and nobody owned it. You taped it in secret. Robin never saw the tape. It came off again."
+}

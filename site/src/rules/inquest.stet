@@ -6,7 +6,10 @@ import ./wardrobe { Person }
 
 pub type Fate = undiscovered | in_the_way | taken_off | taped(by: Person)
 
-// `made_at` is the position of its frame. `blame` is none if your partner never found out.
+// What became of tape that you put on in secret. `at` is the position of the frame it came out in.
+pub type Secret = never_seen | found(at: Int, blame: Blame) | shown(at: Int, blame: Blame)
+
+// `made_at` is the position of its frame. `blame` is none if your partner never saw its snag.
 pub data Mistake {
   key made_at: Int,
   part: Part,
@@ -14,6 +17,7 @@ pub data Mistake {
   fate: Fate = :undiscovered,
   blame: Blame? = none,
   owner: Person? = none,
+  secret: Secret? = none,
 }
 
 pub fn mistakes_in(frames: [Frame]) -> List<Mistake> {
@@ -54,6 +58,16 @@ fn follow(take made: Mistake, frames: [Frame]) -> Mistake {
   var mistake = made
   for at in mistake.made_at + 1..frames.size {
     frame = frames[at]
+    if frame.taped_in_secret() == mistake.part { mistake.secret = :never_seen }
+    if frame.exposed.has(mistake.part) {
+      blame = blame_for(mistake.part, frames[..at])
+      mistake.secret = if frame.yours == :show(mistake.part) {
+        :shown(at, blame)
+      } else {
+        :found(at, blame)
+      }
+    }
+
     match frame.outcome {
       :took_off(part, _) if part == mistake.part => return Mistake { ..mistake, fate: :taken_off }
       :worked_around(part, by) if part == mistake.part => mistake.fate = :taped(by)

@@ -1,5 +1,5 @@
 import ./booklet { booklet_with, print_booklet }
-import ./evening { Evening, after, back_onward, fit, picked_move, take_off, up_to_top }
+import ./evening { Evening, after, back_onward, fit, picked_move, take_off, tape, up_to_top }
 import ./mood { Quarrel }
 import ./moves { Move }
 
@@ -26,7 +26,15 @@ test "a mistake is followed from hidden, to in the way, to taped or taken off" {
 test "a mistake that's taped while they're out is never blamed on anyone" {
   moves = [fit(:base, :reversed)] + up_to_top()[1..] + [fit(:back), :work(:work_around(:base))]
   expect mistakes_in(after(booklet_with(phone_rings_at: :back), moves).frames)
-    == [Mistake { made_at: 0, part: :base, by: :you, fate: :taped(:you) }]
+    == [Mistake { made_at: 0, part: :base, by: :you, fate: :taped(:you), secret: :never_seen }]
+}
+
+test "a secret belongs to the fitting that was taped, and not to the next one" {
+  moves = up_to_top() + [tape(:shelf), take_off(:shelf), :hold, :make_tea, :offer_mug]
+  booklet = booklet_with(misread: [:shelf], phone_rings_at: :back)
+  evening = after(booklet, moves + [:hold, tape(:shelf), :show(:shelf)])
+  expect mistakes_in(evening.frames).map(it => it.secret)
+    == [some(:never_seen), some(:shown(12, :themselves(7)))]
 }
 
 test "the same part fitted wrongly twice is two mistakes" {

@@ -4,6 +4,7 @@ import random
 import ./blame { Blame }
 import ./booklet { print_booklet }
 import ./evening { Evening, picked_move }
+import ./inquest { Secret, mistakes_in }
 import ./mood { Mood }
 import ./moves { Frame, Move, Reply }
 import ./parts { Part }
@@ -99,7 +100,10 @@ pub fn furtive_move(evening: Evening, pick: u8) -> Move {
 fn compare_with_model(seed: Int, mood: Mood, picks: [u8]) -> List<(Route, Text)> {
   var evening = Evening(print_booklet(seed), mood), model = Model {}
   var seen = List<(Route, Text)>()
-  for pick in picks {
+
+  // What the closing account should say of each secret, by the turn in which its part went on.
+  var fitted_at = Map<Part, Int>(), account = Map<Int, Secret>()
+  for at, pick in picks {
     if evening.is_over() { break }
     before = copy evening
     expect evening.play(furtive_move(evening, pick))
@@ -115,13 +119,30 @@ fn compare_with_model(seed: Int, mood: Mood, picks: [u8]) -> List<(Route, Text)>
     felt = frame.feelings.map(it => "{it.feeling.reason}")
     about_secrets = out.map(((part, route)) => "{reason(before.blame(part), route)}")
     expect felt == felt.filter(it => not reasons.has(it)) + about_secrets
+    if frame.outcome is :fitted(part, _, _) { fitted_at[part] = at }
+    for part in model.secrets {
+      account[fitted_at.get(part) else panic("it's on")] = :never_seen
+    }
+
     for i, (part, route) in out {
+      blame = before.blame(part)
+      account[fitted_at.get(part) else panic("it was on")] = if route == :shown {
+        :shown(at, blame)
+      } else {
+        :found(at, blame)
+      }
+
       expect not evening.is_in_doubt(part)
       expect evening.frames.count(it => it.exposed.has(part)) == 1
       seen.push((route, about_secrets[i]))
     }
   }
 
+  for mistake in mistakes_in(evening.frames) {
+    expect mistake.secret == account.swap_remove(mistake.made_at)
+  }
+
+  expect account.size == 0
   seen
 }
 
