@@ -175,3 +175,12 @@ test "Robin is drawn back in the doorway, on finding tape from there" {
   expect pictures_with(tab, ".partner.returning .pose-startled") == [10]
   expect text_of(tab, ".note") == "Unseen | Unseen, then found"
 }
+
+test "the help explains secrets, and lists the keys that show them" {
+  tab = both_taped()
+  click_all(tab, ["Help"])
+  expect text_of(tab, ".about-secrets li").contains("while Robin is out is a secret")
+  expect text_of(tab, "dl.shortcuts dt")
+    .ends_with("Show the taped right side | Show the taped shelf")
+  expect text_of(tab, "dl.shortcuts dd").ends_with("3 | 4")
+}

@@ -20,6 +20,20 @@ pub view Help(evening: Evening, on.close) {
         </li>
         <li>"Finish with 8 warmth or more, and you've made up."</li>
       </ul>
+      <div class="about-secrets">
+        <h3>"Secrets"</h3>
+        <ul>
+          <li>
+            "Tape that you put on while Robin is out is a secret. You can tape a snag then, or any part that you suspect."
+          </li>
+          <li>
+            "Robin finds it on coming back if Robin had seen that snag, by fitting or taking off a part that goes straight onto it, or by seeing it come off."
+          </li>
+          <li>
+            "Or you can show it first. That hurts less if Robin blames you, and helps if Robin blames the booklet. If Robin takes the blame, it's better found than shown."
+          </li>
+        </ul>
+      </div>
       <div><h3>"Keys for this turn"</h3><shortcuts.Sheet commands={commands(evening)}/></div>
     </div>
     <footer><button class="primary" on.click={on.close()}>"Back to it"</button></footer>
