@@ -20,13 +20,17 @@ test "in a narrow window, tabbing back from the manual brings the last move into
 }
 
 // The room is tallest with a long caption, several feelings and a long forecast. These evenings
-// stop at the booklet, at a snag, and just after Robin has taped a part over tea.
+// stop at the booklet, at a snag, just after Robin has taped a part over tea, at a warning about
+// two secrets, and as Robin finds both.
 test "each control is in full view when it gets the focus, in any window" {
-  set_time_limit(120s)
+  set_time_limit(240s)
   tab = open_tab("/")
   for (width, height) in [(320, 600), (390, 844), (900, 600), (1280, 800)] {
     tab.resize(width, height)
-    for script in ["dishwasher-1-kas", "dishwasher-1-kasaAa", "christmas-1-alatgAag"] {
+    for script in [
+      "dishwasher-1-kas", "dishwasher-1-kasaAa", "christmas-1-alatgAag",
+      "christmas-6493-kgagaahrvhawb", "christmas-6493-kgagaahrvhawba",
+    ] {
       tab.store(:local, "some-assembly-required", "\{\"script\":\"{script}\"\}")
       tab.focus("Captions")
       for (key, last) in [("shift+tab", "Help"), ("tab", "Captions")] {

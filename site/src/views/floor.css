@@ -12,4 +12,7 @@
 
   /* A control that gets the focus is scrolled clear of the drawing, its caption and Robin's card. */
   :global(html):has(.floor) { scroll-padding-top: calc(max(24dvh, 9rem) + 16rem); }
+
+  /* Those have more lines while there's a secret to warn of, or when one has just come out. */
+  :global(html):has(.floor):has(:global(.secrets), :global(.panel:last-child .burst)) { scroll-padding-top: calc(max(24dvh, 9rem) + 21rem); }
 }
