@@ -152,8 +152,8 @@ test "finding a secret and being shown one each have a drawing, with a face for 
   expect exposed_look(:work(:take_off(:base)), :glare, [:left_out])
     == "startled apart, found, cross"
   expect exposed_look(:hold, :away(:tea), [:left_out]) == "startled in_doorway, found, cross"
-  expect exposed_look(:show(:base), :watch, [:shown_up]) == "peering at_wardrobe, cross"
-  expect exposed_look(:show(:base), :watch, [:let_in]) == "peering at_wardrobe, happy"
+  expect exposed_look(:show(:base), :watch, [:shown_up]) == "peering apart, cross"
+  expect exposed_look(:show(:base), :watch, [:let_in]) == "peering apart, happy"
 }
 
 test "each sign has its own icon" {

@@ -123,7 +123,7 @@ fn partner_in(frame: Frame, booklet: Booklet) -> Actor {
   // Their feelings about secrets are the turn's last.
   about_secrets = frame.feelings[frame.feelings.size - frame.exposed.size..]
   face: Face = if about_secrets.sum(felt => felt.feeling.warmth) > 0 { :happy } else { :cross }
-  if not frame.partner_found_secret() { return Actor { pose: :peering, spot: :at_wardrobe, face } }
+  if not frame.partner_found_secret() { return Actor { pose: :peering, face } }
   Actor {
     ..gesture(:startled, :found, face: face),
     spot: if frame.partner_saw() { actor.spot } else { :in_doorway },
