@@ -13,8 +13,12 @@ pub view Picture(frame: Frame, booklet: Booklet) {
 
   <svg class="drawing" viewBox="92 80 548 342" role="img" aria-label={caption(frame, booklet)}>
     <g fill="none" stroke="var(--faint)" stroke-width="3">
-      if not frame.you_saw() { <path class="door" d="M{22 + door_inset},340 V158 h88 V340Z"/> }
-      if not frame.partner_saw() { <path class="door" d="M{610 - door_inset},340 V158 h88 V340Z"/> }
+      if not frame.you_saw() {
+        <path class="door" d="M{22 + door_inset},340 V158 h88 V340Z"/>
+      }
+      if not frame.partner_saw() {
+        <path class="door" d="M{610 - door_inset},340 V158 h88 V340Z"/>
+      }
     </g>
     <Scene tableau={tableau} door_inset={door_inset}/>
   </svg>

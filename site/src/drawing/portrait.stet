@@ -18,7 +18,13 @@ table stance(peace: Peace, person: Person) -> Stance {
   :cold    | :partner => Stance { x: 534, facing: 1, pose: :folded, face: :cross }
 }
 
-pub view Portrait(wardrobe: Wardrobe, secrets: [Part], peace: Peace, is_open: Bool = false, ...svg) {
+pub view Portrait(
+  wardrobe: Wardrobe,
+  secrets: [Part],
+  peace: Peace,
+  is_open: Bool = false,
+  ...svg,
+) {
   <svg ... class="drawing portrait" viewBox="0 0 600 340" role="img">
     <path class="ground" d="M0,296 H600"/>
     <g transform="translate({if peace == :warm { 120 } else { 196 }} 322)">

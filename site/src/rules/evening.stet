@@ -8,9 +8,9 @@ import ./clock { gesture_minutes, midnight, minutes_taken, tea_minutes }
 import ./mood { Feeling, Felt, Mood }
 import ./moves { Frame, Move, Reply }
 import ./partner { Outlook, Trouble, intent, keeps_to, reply }
-import ./parts { Part, holds_in }
+import ./parts { Part, goes_onto, holds_in }
 import ./reactions { is_felt_on_returning, on_noticing, on_tea, reactions }
-import ./secrets { on_exposure, would_expose }
+import ./secrets { comes_out, is_about_a_secret, on_exposure, would_expose }
 import ./situation { Situation, Snag }
 import ./teamwork {
   Job, Outcome, both_choose, carry_out, is_doable, is_done_alone, tells_of_change, tells_of_sofa,
@@ -52,6 +52,25 @@ pub type Evening {
   // A snag that your partner has in front of them leaves no doubt about how its part goes.
   claim if @situation.snag is some(snag) and (snag.is_noticed or @is_partner_here()) {
     snag.is_noticed and not @is_in_doubt(snag.culprit)
+  }
+  // A secret is always tape of yours that's still on.
+  claim every part: Part {
+    if @situation.secrets.has(part) {
+      part.is_reversible() and @wardrobe.fitting(part)?.loosened_by == :you
+    }
+  }
+  // No part's secret comes out twice in an evening, since it can't be taped again after that.
+  claim every part: Part {
+    times = @frames.count(frame => frame.exposed.has(part))
+    times == 0
+      or (times == 1
+        and not @is_in_doubt(part)
+        and not @situation.secrets.has(part)
+        and not @wardrobe.is_misfitted(part))
+  }
+  // Tape on a snag that your partner has seen is never a secret while they're in the room.
+  claim every part: Part {
+    if @is_partner_here() and @situation.secrets.has(part) { @is_in_doubt(part) }
   }
 
 pub fn Evening.new(booklet: Booklet, mood: Mood) -> Evening {
@@ -164,6 +183,15 @@ pub fn Evening.partners_intent(self) -> Reply {
 // The secrets that your partner would find in doing what they intend. A hidden mistake may yet stop
 // that job, but leaving it out would give the mistake away.
 pub fn Evening.secrets_at_risk(self) -> List<Part> {
+  claim every part: Part {
+    result.has(part)
+      == (@situation.secrets.has(part) and match @partners_intent().effort() {
+        :work(:fit(outer, _)) => goes_onto(outer).has(part)
+        :work(:take_off(outer)) => outer == part or goes_onto(outer).has(part)
+        else => false
+      })
+  }
+
   :work(job) = @partners_intent().effort() else return []
   @situation.secrets.filter(part => would_expose(job, part))
 }
@@ -173,6 +201,7 @@ fn Evening.partners_reply(self, outlook: Outlook, yours: Move) -> Reply {
   proved require not @is_over() and @wardrobe.next_part() == outlook.next
   proved require outlook == @outlook(outlook.next)
   claim (result is :away(_)) == not @is_partner_here()
+  claim if @is_partner_here() { result == reply(outlook, yours) }
   claim keeps_to(@partners_intent(), yours, result)
   claim acts_on(blame_for_snag(@situation.snag, @frames), result)
   claim is_doable(result.effort(), @wardrobe)
@@ -181,6 +210,8 @@ fn Evening.partners_reply(self, outlook: Outlook, yours: Move) -> Reply {
   }
 
   claim if result == :give_way { yours is :point(_) }
+  claim if result.effort() is :work(:fit(part, :reversed)) { @is_in_doubt(part) }
+  claim if @is_partner_here() and yours is :show(_) { result == :watch }
   claim @situation.snag is none or result.effort() is not :work(:fit(_, _))
   claim if @situation.mood.warmth < 2 {
     result != :hold and not (result.effort() is :work(job) and job.needs_two())
@@ -236,8 +267,12 @@ pub fn Evening.allows(self, move: Move) -> Bool {
     result == (@is_partner_here() and @situation.secrets.has(part))
   }
 
-  // You can't skip ahead in the booklet, or gesture at an empty room.
-  claim if result and move is :work(:fit(part, _)) { @wardrobe.next_part() == part }
+  // You can't skip ahead in the booklet, reverse a part that's known, or gesture at an empty room.
+  claim if result and move is :work(:fit(part, _)) {
+    @wardrobe.next_part() == part and @situation.snag is none
+  }
+
+  claim if result and move is :work(:fit(part, :reversed)) { @is_in_doubt(part) }
   claim if result and not @is_partner_here() { move is :work(_) | :hold | :go_to_bed }
 
   if @is_over() { return false }
@@ -411,6 +446,40 @@ pub fn Evening.play(edit self, yours: Move) -> Bool {
     }
   }
 
+  // A secret is made just when you tape a part while your partner is out. It comes out only in the
+  // ways that `comes_out` lists, and otherwise it's kept for as long as its part is on.
+  claim if result and @frames.last() is some(frame) {
+    every part: Part {
+      is_secret = old @situation.secrets.has(part)
+        or (not old @is_partner_here() and frame.outcome == :worked_around(part, :you))
+      is_back = (old @situation.outing?.turns_left else 0) <= 1
+      is_out = is_secret and comes_out(part, frame, is_back and not old @is_in_doubt(part))
+      frame.exposed.has(part) == is_out
+        and @situation.secrets.has(part) == (is_secret and not is_out and @wardrobe.has(part))
+    }
+  }
+
+  claim if result { @frames.last()?.secrets == @situation.secrets }
+
+  // They have one feeling for each secret that comes out, by the blame that they began the turn
+  // with. Those are the turn's last, and they feel nothing about any other secret.
+  claim if result and @frames.last() is some(frame) {
+    ends_with_secrets(frame.feelings, frame.exposed, yours, old @frames)
+  }
+
+  // No job of their own finds a secret without a warning.
+  claim if result and @frames.last() is some(frame) and frame.theirs.effort() is :work(_) {
+    every part in frame.exposed { old @secrets_at_risk().has(part) }
+  }
+
+  // While you show a secret, nothing else happens.
+  claim if result and yours is :show(part) and @frames.last() is some(frame) {
+    frame.exposed.has(part)
+      and frame.theirs == :watch
+      and frame.outcome == :nothing
+      and @minute == old @minute + 5
+  }
+
   // Someone who's shown leaving is out for the next turn.
   claim if result and @frames.last()?.theirs is some(:leave(_)) { not @is_partner_here() }
 
@@ -437,10 +506,35 @@ pub fn Evening.play(edit self, yours: Move) -> Bool {
   prove if theirs == :give_way { @is_in_doubt(next) }
   var wardrobe = @wardrobe
   outcome = carry_out(edit wardrobe, yours.effort(), theirs.effort())
+  prove @situation.snag is none or outcome is not :snagged(_, _)
+  prove if outcome is :fitted(part, way, :partner) { yours != :work(:fit(part, way)) }
+  prove if yours is :show(_) { theirs == :watch and outcome == :nothing }
+  prove if theirs.effort() is :work(job) and job is not :work_around(_) {
+    @partners_intent() == theirs
+  }
+
   minute = @minute + minutes_taken(yours, outcome)
 
   var frame = Frame { yours, theirs, outcome, wardrobe, minute }
   (situation, feelings, exposed) = @aftermath(outlook, frame)
+  prove if theirs.effort() is :work(job) {
+    every part in exposed { @situation.secrets.has(part) and would_expose(job, part) }
+  }
+
+  prove if theirs.effort() is :work(_) {
+    every part in exposed { @secrets_at_risk().has(part) }
+  }
+
+  prove if yours is :show(part) { exposed.has(part) }
+  prove if outcome is :worked_around(part, _) { part.is_reversible() }
+  prove every _ in exposed { (@situation.outing?.turns_left else 0) <= 1 }
+  prove every part: Part {
+    if situation.learned.has(part) != @situation.learned.has(part) {
+      (situation.snag?.culprit == part or exposed.has(part))
+        and (@situation.outing?.turns_left else 0) <= 1
+    }
+  }
+
   frame.feelings = feelings
   frame.warmth = situation.mood.warmth
   frame.pride = situation.mood.pride
@@ -472,6 +566,10 @@ fn Evening.aftermath(self, outlook: Outlook, frame: Frame) -> (Situation, List<F
   proved require @situation.snag is none or frame.outcome is not :snagged(_, _)
   proved require if frame.theirs is :leave(_) {
     @is_partner_here() and frame.outcome is not :snagged(_, _)
+  }
+
+  proved require if frame.theirs is :away(_) {
+    frame.yours is not :show(_) and was_chosen(frame.outcome, frame.yours.effort(), :idle)
   }
 
   claim every part: Part {
@@ -509,6 +607,16 @@ fn Evening.aftermath(self, outlook: Outlook, frame: Frame) -> (Situation, List<F
   claim result.1.sum(felt => felt.warmth) == result.0.mood.warmth - @situation.mood.warmth
   claim result.1.sum(felt => felt.pride) == result.0.mood.pride - @situation.mood.pride
 
+  claim every part: Part {
+    is_secret = @situation.secrets.has(part) or frame.taped_in_secret() == part
+    is_back = (@situation.outing?.turns_left else 0) <= 1
+    is_out = is_secret and comes_out(part, frame, is_back and @situation.learned.has(part))
+    result.2.has(part) == is_out
+      and result.0.secrets.has(part) == (is_secret and not is_out and frame.wardrobe.has(part))
+  }
+
+  claim ends_with_secrets(result.1, result.2, frame.yours, @frames)
+
   var situation = @situation
   var feelings = if frame.partner_saw() { @feelings_about(outlook, frame) } else { [] }
   if situation.pass_outing() is some(feeling) { feelings.push(feeling) }
@@ -531,12 +639,32 @@ spec fn culprit_after(frame: Frame, before: Snag?) -> Part? {
   if frame.wardrobe.is_misfitted(culprit) { culprit } else { none }
 }
 
+// Whether a turn's feelings about secrets are just its last ones, with one for each that came out.
+spec fn ends_with_secrets(
+  feelings: [Felt],
+  exposed: [Part],
+  yours: Move,
+  earlier: [Frame],
+) -> Bool {
+  others = feelings.size - exposed.size
+  others >= 0 and every i in 0..feelings.size {
+    if i < others {
+      not is_about_a_secret(feelings[i].feeling)
+    } else {
+      part = exposed[i - others]
+      feelings[i].feeling == on_exposure(blame_for(part, earlier), yours == :show(part))
+    }
+  }
+}
+
 // Whether your partner has just seen the snag that shows which way round the part goes.
 spec fn settles(before: Situation, after: Situation, part: Part) -> Bool {
   after.snag?.culprit == part and after.snag?.is_noticed == true and before.snag?.is_noticed != true
 }
 
 fn Evening.feelings_about(self, outlook: Outlook, frame: Frame) -> List<Feeling> {
+  claim every feeling in result { not is_about_a_secret(feeling) }
+
   var felt = reactions(outlook, frame.yours, frame.theirs, frame.outcome)
   if frame.yours == :make_tea and on_tea(@cups_you_made()) is some(feeling) { felt.push(feeling) }
 

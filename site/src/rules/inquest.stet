@@ -40,14 +40,27 @@ pub fn mistakes_in(frames: [Frame]) -> List<Mistake> {
   mistakes
 }
 
-// Whether it names the person who made it, and any blame is what the record gave while it was in
-// the way.
+// Whether it names the person who made it, any blame is what the record gave while it was in the
+// way, and any secret came out where and how it says.
 spec fn is_told_truly(mistake: Mistake, frames: [Frame]) -> Bool {
   0 <= mistake.made_at < frames.size
     and frames[mistake.made_at].outcome == :fitted(mistake.part, :reversed, mistake.by)
     and (mistake.blame is none or any at in mistake.made_at + 1..frames.size {
       frames[at].culprit == mistake.part and mistake.blame == blame_for(mistake.part, frames[..=at])
     })
+    and match mistake.secret {
+      some(:found(at, blame)) =>
+        came_out(mistake, frames, at, blame) and frames[at].yours != :show(mistake.part)
+      some(:shown(at, blame)) =>
+        came_out(mistake, frames, at, blame) and frames[at].yours == :show(mistake.part)
+      else => true
+    }
+}
+
+spec fn came_out(mistake: Mistake, frames: [Frame], at: Int, blame: Blame) -> Bool {
+  mistake.made_at < at < frames.size
+    and frames[at].exposed.has(mistake.part)
+    and blame == blame_for(mistake.part, frames[..at])
 }
 
 // Follows a mistake from the turn after it was made, until the part comes off or the evening ends.

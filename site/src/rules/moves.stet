@@ -91,7 +91,9 @@ pub fn Frame.taped_in_secret(self) -> Part? {
   if @outcome is :worked_around(part, :you) and not @partner_saw() { part } else { none }
 }
 
-pub fn Frame.partner_found_secret(self) -> Bool { not @exposed.is_empty() and @yours is not :show(_) }
+pub fn Frame.partner_found_secret(self) -> Bool {
+  not @exposed.is_empty() and @yours is not :show(_)
+}
 
 pub fn Frame.you_waited(self) -> Bool { @yours == :hold and not @theirs.is_at_work_on_wardrobe() }
 

@@ -43,7 +43,7 @@ pub table holds_in(outer: Part, inner: Part) -> Bool {
 
 // The parts that this one goes straight onto, as README.md lists them. It's kept apart from
 // `holds_in`, so that a slip in either one is caught by the other.
-spec fn goes_onto(part: Part) -> [Part] {
+pub spec fn goes_onto(part: Part) -> [Part] {
   match part {
     :base => []
     :left_side | :right_side => [:base]

@@ -4,12 +4,15 @@ import ./mood { Feeling }
 import ./moves { Move, Reply }
 import ./parts { Part }
 import ./partner { Outlook, intent, is_fitting, is_pushing_in, is_second_guessing }
+import ./secrets { is_about_a_secret }
 import ./teamwork { Job, Outcome }
 
 pub fn reactions(outlook: Outlook, yours: Move, theirs: Reply, outcome: Outcome) -> List<Feeling> {
   claim if acts_on(outlook.trouble?.blame, theirs) {
     every feeling in result { is_felt_for(outlook.trouble?.blame, feeling) }
   }
+
+  claim every feeling in result { not is_about_a_secret(feeling) }
 
   [to_you(outlook, yours, theirs), to_outcome(outlook, yours, outcome)].filter_map(it => it)
 }

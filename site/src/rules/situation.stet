@@ -2,8 +2,8 @@
 import ./mood { Feeling, Mood }
 import ./moves { Errand, Frame, Move, Reply }
 import ./parts { Part }
-import ./secrets { exposes }
-import ./teamwork { Outcome }
+import ./secrets { comes_out, exposes }
+import ./teamwork { Outcome, was_chosen }
 import ./wardrobe { Person, Wardrobe, Way }
 
 const turns_per_outing = 2
@@ -86,22 +86,61 @@ pub fn Situation.notice_snag(edit self) -> Part? {
 
 // Keeps any new secret, and returns those that come out. They learn how each of those parts goes.
 pub fn Situation.follow_secrets(edit self, frame: Frame) -> List<Part> {
-  is_just_back = not frame.partner_saw() and @outing is none
-  var kept = List<Part>(), exposed = List<Part>()
-  for part in Part.all {
-    if not @secrets.has(part) and frame.taped_in_secret() != part { continue }
-    is_on = frame.wardrobe.has(part)
-
-    // They can only know how a secret's part goes from having seen its snag.
-    if exposes(frame, part) or (is_just_back and is_on and @learned.has(part)) {
-      exposed.push(part)
-    } else if is_on {
-      kept.push(part)
-    }
+  proved require if frame.theirs is :away(_) {
+    frame.yours is not :show(_) and was_chosen(frame.outcome, frame.yours.effort(), :idle)
   }
 
-  @secrets = kept
-  for part in exposed { @learn(part) }
+  claim every part: Part {
+    is_secret = old @secrets.has(part) or frame.taped_in_secret() == part
+    is_out = is_secret and comes_out(part, frame, @outing is none and old @learned.has(part))
+    result.has(part) == is_out
+      and @secrets.has(part) == (is_secret and not is_out and frame.wardrobe.has(part))
+  }
+
+  claim every part: Part {
+    @learned.has(part) == (old @learned.has(part) or result.has(part))
+  }
+
+  claim every part: Part {
+    @persuaded.get(part) == if result.has(part) { none } else { old @persuaded.get(part) }
+  }
+
+  claim (@mood, @outing, @snag) == old (@mood, @outing, @snag)
+
+  // They can only know how a secret's part goes from having seen its snag.
+  is_just_back = not frame.partner_saw() and @outing is none
+  at_stake = Part.all.filter(part => @secrets.has(part) or frame.taped_in_secret() == part)
+  exposed = at_stake.filter(
+    part => exposes(frame, part)
+      or (is_just_back and @learned.has(part) and frame.wardrobe.has(part))
+  )
+
+  prove every part: Part {
+    at_stake.has(part) == (@secrets.has(part) or frame.taped_in_secret() == part)
+  }
+
+  prove every part: Part { frame.partner_saw() or not exposes(frame, part) }
+  prove every part: Part {
+    exposed.has(part)
+      == (at_stake.has(part) and comes_out(part, frame, @outing is none and @learned.has(part)))
+  }
+
+  @secrets = at_stake.filter(part => frame.wardrobe.has(part) and not exposed.has(part))
+  prove every part: Part {
+    @secrets.has(part)
+      == (at_stake.has(part) and frame.wardrobe.has(part) and not exposed.has(part))
+  }
+
+  for i, exposed_part in exposed {
+    invariant every part: Part {
+      is_done = exposed[..i].has(part)
+      @learned.has(part) == (is_done or old @learned.has(part))
+        and @persuaded.get(part) == if is_done { none } else { old @persuaded.get(part) }
+    }
+
+    @learn(exposed_part)
+  }
+
   exposed
 }
 

@@ -158,6 +158,9 @@ pub fn carry_out(edit wardrobe: Wardrobe, yours: Effort, theirs: Effort) -> Outc
   }
 
   claim if result is :snagged(part, _) { wardrobe.obstacle(part) is not none }
+  claim if result is :snagged(_, _) { yours is :work(:fit(_, _)) or theirs is :work(:fit(_, _)) }
+  claim (result == :tug_of_war) == (yours is :work(_) and theirs is :work(_))
+  claim if yours is not :work(_) and theirs is not :work(_) { result == :nothing }
 
   // A part comes off only if nothing was holding it in.
   claim every part: Part {

@@ -23,7 +23,11 @@ pub view PartPicker(evening: Evening, title: Str, advice: Str, verb: Str, rows: 
     <p class="muted">{advice}</p>
     <div class="choices">
       <svg class="drawing" viewBox="-30 -300 250 320" aria-hidden="true">
-        <Furniture wardrobe={evening.wardrobe} secrets={evening.situation.secrets} highlight={@pointed_at}/>
+        <Furniture
+          wardrobe={evening.wardrobe}
+          secrets={evening.situation.secrets}
+          highlight={@pointed_at}
+        />
       </svg>
       <ul>
         for row in rows {
