@@ -21,6 +21,9 @@ EVENINGS = {
     "two teas": "dishwasher-1-kasgAaag",
     # You tape Robin's left side.
     "taped": "dishwasher-1-kasaAr",
+    # You tape the shelf during the phone call, and Robin never sees it, or finds it.
+    "kept": "dishwasher-1-aaoaxaza",
+    "found": "dishwasher-1-aaoaxazaaa",
 }
 WITH_TEA = {"tea", "tea and bed", "two teas"}
 WITH_BED = {"tea and bed", "base and bed"}
@@ -35,12 +38,14 @@ EDITS = [
     # The events.
     ("rules/clock", r"tea_minutes = 15", "tea_minutes = 10", WITH_TEA),
     ("rules/teamwork", r"if not is_helped \{ wardrobe.spill_screw\(\) \}", "", {"two teas"}),
-    ("rules/wardrobe", r"screws_left_out = 2", "screws_left_out = 1", {"taped"}),
+    ("rules/wardrobe", r"screws_left_out = 2", "screws_left_out = 1", {"taped", "kept", "found"}),
     ("rules/partner", r" \| :go_to_bed => :watch", " => :watch; :go_to_bed => :nod", WITH_BED),
     ("rules/reactions", r"=> :stonewalled", "=> :work_wasted", {"blamed"}),
     ("rules/booklet", r"\{ :a \} else \{ :b \},", "{ :b } else { :a },", WITH_PARTS),
-    # The blame, which only counts once there's a snag.
-    ("rules/blame", r"(:fitted\(_, _, :you\) => :you)\(evidence\)", r"\1(0)", {"blamed"}),
+    # The blame, which only counts once there's a snag, or a secret comes out.
+    ("rules/blame", r"(:fitted\(_, _, :you\) => :you)\(evidence\)", r"\1(0)", {"blamed", "found"}),
+    # A secret, which only counts once it comes out.
+    ("rules/mood", r"(deceived +\| )-3", r"\g<1>-2", {"found"}),
     # The ending, which only counts once the evening is over.
     ("rules/endings", r"0\.\.=3 => :cold\n  4", "0..=4 => :cold\n  5", {"base and bed"}),
     # New wording, new drawing and a new feeling that nobody has yet.
