@@ -26,7 +26,7 @@ The evening ends when the wardrobe is finished, at midnight, or when you go to b
 - **A move that's begun before midnight is completed,** so a wardrobe that's finished at 00:10 counts.
 - **A finished evening's manual is kept until a later evening reaches the same ending,** whatever another tab does. It's kept as the evening ends, so “Another evening” asks nothing. An ending that was found before manuals were kept has nothing to open, unless its evening was still on show, to be put away. Opening a link adds nothing to your range.
 - **A save, a kept manual or a link shows the evening that was played, or is refused.** It's a list of moves, which is played again by today's rules, and a check of what happened. A refused link or manual says that it was changed or made under other rules, and a refused save says so on the cover. That save stays until you open another box, and the range loses nothing.
-- **It's the same evening** if every turn has the same events, meters and blame, and the ending is the same. A turn's events are what each of you did (with the letter of any way round), what came of it, the time, the screws lost or pocketed, and which feelings Robin had. Blame counts once Robin has seen a snag. Wording and drawing don't count.
+- **It's the same evening** if every turn has the same events, meters and blame, and the ending is the same. A turn's events are what each of you did (with the letter of any way round), what came of it, the time, the screws lost or pocketed, which secrets came out, and which feelings Robin had. Blame counts once Robin has seen a snag, and as a secret comes out. Wording and drawing don't count.
 - **The check is 32 bits,** so about one changed evening in four billion gets past it. It's no signature: anyone can work one out, or take it off. A save or a link with no check, such as `?evening=dishwasher-1-gi`, opens unchecked by today's rules.
 
 ### Secrets
@@ -60,15 +60,19 @@ An evening in which no secret comes out has the check that it always had. One fr
 - **A part goes on the way round that was chosen.** The record of each turn says truly what went on, came off or was taped, which way round and who chose it, and whether Robin was there. No part changes in any other way.
 - **Robin assigns blame from what Robin saw.** It falls on whoever Robin last saw fit the part, or on you if Robin was following your pointing. If Robin never saw it go on, or has since seen it come off, it falls on the booklet. Nothing that happens while Robin is out of the room can change it.
 - **Robin follows you only if you had pointed that way, at that part,** and Robin gave way. Robin fits it the way that Robin last gave way to. That counts as following you just when it goes against Robin's own reading, and you haven't taken it back. You take it back by pointing at the other way or trying to fit it so, where Robin can see, even if Robin won't budge.
-- **Robin acts on that blame.** Robin glares only when it falls on you, and looks away or owns up only when it falls on Robin. Robin never has a feeling that belongs to a different blame. While out, Robin feels nothing about your moves, apart from a snag that's there on coming back.
+- **Robin acts on that blame.** Robin glares only when it falls on you, and looks away or owns up only when it falls on Robin. Robin never has a feeling that belongs to a different blame. While out, Robin feels nothing about your moves, apart from a snag or a secret that's found on coming back.
 - **The changes listed for a turn add up to just how far each meter moved.** How that's shared among the feelings, and the wording of the lines, is only tested.
-- **Robin learns how a part goes only by seeing its snag.** One that's dealt with before Robin is back leaves the part in doubt, and Robin's reading as it was.
+- **Robin learns how a part goes only by seeing its snag, or when its secret comes out.** A snag that's dealt with before Robin is back leaves the part in doubt, and Robin's reading as it was.
+- **You can tape just the snag that's in the way, or a part on suspicion** as “How to play” says. Which parts are on offer doesn't depend on which way round they are. A wrong one is taped, and a right one is left as it was.
+- **A secret is made just when you tape a part while Robin is out, and comes out in just the ways above.** Otherwise it's kept for as long as its part is on. No part's secret comes out twice in an evening, and Robin then knows how that part goes.
+- **Robin has one feeling for each secret that comes out, and none of those six feelings otherwise.** They come last in the turn, and go by the blame as the turn began. Which cell of the table gives which feeling, how far each moves the meters, and the booklet's order are only tested.
+- **No job of Robin's finds a secret without a warning.** The warning that the page is given names just the secrets that Robin's intended job would find. You can show any secret while Robin is in the room, which takes 5 minutes while Robin watches.
 - **A heavy part goes on or comes off only when both choose to help:** one moves it and the other holds it. So it never moves while Robin is out, is refusing or has less than 2 warmth. When both do choose to move a part, it moves, unless a mistake stops it.
 - **Anything else takes only one.** A search, taping a mistake or moving a light part gets done unless the other person is at work too, or a mistake stops the part.
 - **Robin keeps to the intent that the page is given to show.** If you wait or hold it steady, Robin does just that. If Robin means to hold and you fit a part, Robin holds. If Robin means to refuse, Robin doesn't hold anything after all. Robin may drop a job but never starts a different one, except to tape Robin's own mistake while you make tea.
 - **A mistake can't be built past** without being undone or taped, and the part that it stops comes at least three steps later in the booklet. A snag is always a real mistake. It comes to light just when it stops a part, and stays until it's undone or taped.
 - **The ending describes the evening.** The wardrobe is unfinished if a part is missing, straight if every part is on as printed, and otherwise crooked. The couple have made up at 8 warmth or more, and are still at war below 4.
-- **The closing account lists every part that went on the wrong way round,** once each, with who fitted it. Any blame that it reports is one that Robin held while that part was in the way.
+- **The closing account lists every part that went on the wrong way round,** once each, with who fitted it. Any blame that it reports for a snag is one that Robin held while that part was in the way. If it says that a secret was found or shown in a picture, it was, with that blame. That it leaves no secret out is only tested.
 - **Every evening ends,** within 48 turns, and playing a turn never panics. Until then you can always wait or go to bed.
 - **Whichever control you use, the save and the manuals are written in one place,** `game.save`. Its check replaces only the evening that it's told was shown, and loses no ending that you've found. Keeping a manual replaces only the one for that ending. That these are called with the right evening, and that a manual is kept only once the check has passed, is only tested.
 
@@ -94,16 +98,18 @@ A part holds in those that it goes onto, and all that they hold in.
 - That pocketed screws come back from someone who's out, and that the last move runs past midnight.
 - All nine endings can be reached, and the best one after each of the three arguments.
 - What the closing account says became of each mistake, whether Robin found out, and who owned it.
+- Whole evenings of secrets, against a slow model in rules/secrets_model.tests, which is written from the rules above.
 - Saving and sharing an evening. That includes the check, which test/other_rules.py tries in copies of the game that have other rules or wording. If another tab has played on and this one hasn't shown it yet, what you chose is dropped and the tab catches up. So is a yes to “Go to bed?”, if the evening changed while that was open.
-- Playing without a mouse. Tab shades every part that hovering does, and the control that has the focus is in view.
+- Playing without a mouse. The number of a part's step, from 1 to 7, tapes it on suspicion or shows its secret. Tab shades every part that hovering does, and the control that has the focus is in view.
 - The pose, sign, face and place with which each move and each reply is drawn, and that you're drawn waiting just when the caption says so. Three pairs of Robin's replies share a drawing: nodding and giving way, folding arms and walking out, and fitting a part your way or Robin's.
-- What the page shows: Robin's forecast and bubble, captions, meters, the count of screws, diagrams, the manual and the keys. Tests read these back. How the drawings look was checked by eye. The print styles are tested, but not how the manual breaks into sheets.
+- That secret tape is drawn hollow in a dashed ring, and in a burst as it comes out. Showing, finding and checking a part that was fine each have a drawing, and finding takes the place of whatever else Robin was doing. The manual's wardrobe keeps its size when someone is out.
+- What the page shows: Robin's forecast and bubble, the list of secrets, captions, meters, the count of screws, diagrams, the manual and the keys. Tests read these back. How the drawings look was checked by eye. The print styles are tested, but not how the manual breaks into sheets.
 
 ## The code
 
 | In site/src | What it has |
 |-|-|
-| rules/ | The game, with no vars or views. `Evening.play` in evening.stet plays a turn, and played.stet has the check on saves and links |
+| rules/ | The game, with no vars or views. `Evening.play` in evening.stet plays a turn, secrets.stet says what gives tape away, and played.stet has the check on saves and links |
 | drawing/ | The SVG: the wardrobe, the couple, the room and the booklet's diagrams |
 | views/ | The screens and their parts |
 | game.stet | The saved evening, and the kept manuals |
