@@ -65,7 +65,7 @@ An evening in which no secret comes out has the check that it always had. One fr
 - **Robin learns how a part goes only by seeing its snag, or when its secret comes out.** A snag that's dealt with before Robin is back leaves the part in doubt, and Robin's reading as it was.
 - **You can tape just the snag that's in the way, or a part on suspicion** as “How to play” says. Which parts are on offer doesn't depend on which way round they are. A wrong one is taped, and a right one is left as it was.
 - **A secret is made just when you tape a part while Robin is out, and comes out in just the ways above.** Otherwise it's kept for as long as its part is on. No part's secret comes out twice in an evening, and Robin then knows how that part goes.
-- **Robin has one feeling for each secret that comes out, and none of those six feelings otherwise.** They come last in the turn, and go by the blame as the turn began. Which cell of the table gives which feeling, how far each moves the meters, and the booklet's order are only tested.
+- **Robin has one feeling for each secret that comes out, and none of those six feelings otherwise.** They come last in the turn, in the booklet's order, and go by the blame as the turn began. The amounts in the table, and which blame gets which, are only tested.
 - **No job of Robin's finds a secret without a warning.** The warning that the page is given names just the secrets that Robin's intended job would find. You can show any secret while Robin is in the room, which takes 5 minutes while Robin watches.
 - **A heavy part goes on or comes off only when both choose to help:** one moves it and the other holds it. So it never moves while Robin is out, is refusing or has less than 2 warmth. When both do choose to move a part, it moves, unless a mistake stops it.
 - **Anything else takes only one.** A search, taping a mistake or moving a light part gets done unless the other person is at work too, or a mistake stops the part.

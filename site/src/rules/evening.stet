@@ -10,7 +10,7 @@ import ./moves { Frame, Move, Reply }
 import ./partner { Outlook, Trouble, intent, keeps_to, reply }
 import ./parts { Part, goes_onto, holds_in }
 import ./reactions { is_felt_on_returning, on_noticing, on_tea, reactions }
-import ./secrets { comes_out, is_about_a_secret, on_exposure, would_expose }
+import ./secrets { comes_out, is_about_a_secret, is_in_order, on_exposure, would_expose }
 import ./situation { Situation, Snag }
 import ./teamwork {
   Job, Outcome, both_choose, carry_out, is_doable, is_done_alone, tells_of_change, tells_of_sofa,
@@ -517,6 +517,9 @@ pub fn Evening.play(edit self, yours: Move) -> Bool {
 
   var frame = Frame { yours, theirs, outcome, wardrobe, minute }
   (situation, feelings, exposed) = @aftermath(outlook, frame)
+
+  // What a job of theirs brings out was at risk, what you show comes out, and what they learn is
+  // from a snag or a secret.
   prove if theirs.effort() is :work(job) {
     every part in exposed { @situation.secrets.has(part) and would_expose(job, part) }
   }
@@ -639,7 +642,8 @@ spec fn culprit_after(frame: Frame, before: Snag?) -> Part? {
   if frame.wardrobe.is_misfitted(culprit) { culprit } else { none }
 }
 
-// Whether a turn's feelings about secrets are just its last ones, with one for each that came out.
+// Whether a turn's feelings about secrets are just its last ones, with one for each that came out,
+// in the booklet's order.
 spec fn ends_with_secrets(
   feelings: [Felt],
   exposed: [Part],
@@ -647,7 +651,7 @@ spec fn ends_with_secrets(
   earlier: [Frame],
 ) -> Bool {
   others = feelings.size - exposed.size
-  others >= 0 and every i in 0..feelings.size {
+  others >= 0 and is_in_order(exposed) and every i in 0..feelings.size {
     if i < others {
       not is_about_a_secret(feelings[i].feeling)
     } else {

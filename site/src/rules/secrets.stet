@@ -49,3 +49,10 @@ pub spec fn comes_out(taped: Part, frame: Frame, is_back_to_its_snag: Bool) -> B
 pub spec fn is_about_a_secret(feeling: Feeling) -> Bool {
   feeling is :deceived | :shielded | :left_out | :confided_in | :shown_up | :let_in
 }
+
+// Whether these are in the booklet's order, with none twice.
+pub spec fn is_in_order(parts: [Part]) -> Bool {
+  every later in 0..parts.size {
+    every earlier in 0..later { parts[earlier].step() < parts[later].step() }
+  }
+}

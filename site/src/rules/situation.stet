@@ -2,7 +2,7 @@
 import ./mood { Feeling, Mood }
 import ./moves { Errand, Frame, Move, Reply }
 import ./parts { Part }
-import ./secrets { comes_out, exposes }
+import ./secrets { comes_out, exposes, is_in_order }
 import ./teamwork { Outcome, was_chosen }
 import ./wardrobe { Person, Wardrobe, Way }
 
@@ -105,6 +105,7 @@ pub fn Situation.follow_secrets(edit self, frame: Frame) -> List<Part> {
     @persuaded.get(part) == if result.has(part) { none } else { old @persuaded.get(part) }
   }
 
+  claim is_in_order(result)
   claim (@mood, @outing, @snag) == old (@mood, @outing, @snag)
 
   // They can only know how a secret's part goes from having seen its snag.
@@ -119,6 +120,9 @@ pub fn Situation.follow_secrets(edit self, frame: Frame) -> List<Part> {
     at_stake.has(part) == (@secrets.has(part) or frame.taped_in_secret() == part)
   }
 
+  prove is_in_order(Part.all)
+  prove is_in_order(at_stake)
+  prove is_in_order(exposed)
   prove every part: Part { frame.partner_saw() or not exposes(frame, part) }
   prove every part: Part {
     exposed.has(part)
