@@ -10,7 +10,9 @@ import ./moves { Frame, Move, Reply }
 import ./partner { Outlook, Trouble, intent, keeps_to, reply }
 import ./parts { Part, goes_onto, holds_in }
 import ./reactions { is_felt_on_returning, on_noticing, on_tea, reactions }
-import ./secrets { comes_out, is_about_a_secret, is_in_order, on_exposure, would_expose }
+import ./secrets {
+  comes_out, is_about_a_secret, is_in_order, on_exposure, times_exposed, would_expose,
+}
 import ./situation { Situation, Snag }
 import ./teamwork {
   Job, Outcome, both_choose, carry_out, is_doable, is_done_alone, tells_of_change, tells_of_sofa,
@@ -60,13 +62,13 @@ pub type Evening {
     }
   }
   // No part's secret comes out twice in an evening, since it can't be taped again after that.
+  claim every part: Part { times_exposed(part, @frames) <= 1 }
   claim every part: Part {
-    times = @frames.count(frame => frame.exposed.has(part))
-    times == 0
-      or (times == 1
-        and not @is_in_doubt(part)
+    if times_exposed(part, @frames) > 0 {
+      not @is_in_doubt(part)
         and not @situation.secrets.has(part)
-        and not @wardrobe.is_misfitted(part))
+        and not @wardrobe.is_misfitted(part)
+    }
   }
   // Tape on a snag that your partner has seen is never a secret while they're in the room.
   claim every part: Part {
@@ -538,6 +540,27 @@ pub fn Evening.play(edit self, yours: Move) -> Bool {
     }
   }
 
+  // A part whose secret has come out is known for good, so it's never a mistake to tape again.
+  prove every part: Part {
+    if exposed.has(part) or not @is_in_doubt(part) {
+      not part.is_reversible() or situation.learned.has(part)
+    }
+  }
+
+  prove every part: Part {
+    if exposed.has(part) or not (@is_in_doubt(part) or @wardrobe.is_misfitted(part)) {
+      not frame.wardrobe.is_misfitted(part)
+    }
+  }
+
+  prove every part: Part {
+    if times_exposed(part, @frames) > 0 {
+      outcome != :worked_around(part, :you)
+        and not exposed.has(part)
+        and not situation.secrets.has(part)
+    }
+  }
+
   frame.feelings = feelings
   frame.warmth = situation.mood.warmth
   frame.pride = situation.mood.pride
@@ -548,7 +571,12 @@ pub fn Evening.play(edit self, yours: Move) -> Bool {
   @minute = minute
   @situation = situation
   spec earlier = @frames
+  spec just_exposed = frame.exposed
   @frames.push(frame)
+  prove every part: Part {
+    times_exposed(part, @frames)
+      == times_exposed(part, earlier) + if just_exposed.has(part) { 1 } else { 0 }
+  }
 
   // What was agreed is what this turn agreed, or else what had been before.
   prove every part: Part {

@@ -56,3 +56,7 @@ pub spec fn is_in_order(parts: [Part]) -> Bool {
     every earlier in 0..later { parts[earlier].step() < parts[later].step() }
   }
 }
+
+pub spec fn times_exposed(part: Part, frames: [Frame]) -> Int {
+  frames.count(frame => frame.exposed.has(part))
+}
