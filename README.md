@@ -14,6 +14,7 @@ Choose what the argument was about, and open the box. Each turn, a bubble shows 
 - **Hold it steady, point at the diagram or make tea.** These move Robin's warmth and pride, and the page says how far and why each time. A meter that didn't move is left out, and if neither did it says “no change”. Robin gives way only when warmth is above pride, and won't help below 2 warmth.
 - **Wait,** if Robin isn't at work on the wardrobe. You're drawn standing back, under an hourglass, and stay so until your next move.
 - **Face a mistake** when a later part won't go on. Somebody can own it, and everything that holds it in comes off. Or somebody can tape it up and pocket two screws, perhaps while the other is out of the room.
+- **Keep holding,** when Robin is about to take off a part that holds the wrong one in. That plays “Hold it steady” turn after turn, until the wrong part is off, Robin stops taking parts off or the evening ends.
 - **Tape something on suspicion,** while Robin is out and no snag is in the way. You choose from the fitted, untaped parts that have two ways round, with no hint of which is wrong, and it takes 5 minutes. A wrong part is taped and won't snag, and a right one is left alone.
 - **Keep a secret, or show it.** Any tape that you put on while Robin is out is a secret. The page lists each one, whom Robin would blame for its part, and what would give it away.
 
@@ -28,6 +29,12 @@ The evening ends when the wardrobe is finished, at midnight, or when you go to b
 - **A save, a kept manual or a link shows the evening that was played, or is refused.** It's a list of moves, which is played again by today's rules, and a check of what happened. A refused link or manual says that it was changed or made under other rules, and a refused save says so on the cover. That save stays until you open another box, and the range loses nothing.
 - **It's the same evening** if every turn has the same events, meters and blame, and the ending is the same. A turn's events are what each of you did (with the letter of any way round), what came of it, the time, the screws lost or pocketed, which secrets came out, and which feelings Robin had. Blame counts once Robin has seen a snag, and as a secret comes out. Wording and drawing don't count.
 - **The check is 32 bits,** so about one changed evening in four billion gets past it. It's no signature: anyone can work one out, or take it off. A save or a link with no check, such as `?evening=dishwasher-1-gi`, opens unchecked by today's rules.
+
+### Keep holding
+
+- **Each of its turns is an ordinary one,** and is saved as “Hold it steady”. So the manual, the ending and the link are the same as if you had pressed that each time.
+- **The caption tells the whole run:** the parts in the order that they came off, and then any secrets in the order that Robin found them. The lines of all its turns follow, in order, and add up to just how far each meter moved. They stay until the next move. After a reload, or in another tab, only the last turn's are shown.
+- **Its hint warns of every secret that the run would give away,** since the forecast only looks one turn ahead. The run doesn't stop for a secret.
 
 ### Secrets
 
