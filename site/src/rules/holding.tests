@@ -1,0 +1,72 @@
+import ./booklet { booklet_with, print_booklet }
+import ./evening { after, fit, picked_move, play_all, up_to_top }
+import ./mood { Mood }
+import ./script { read_script }
+
+pub fn evening_of(script: Str) -> Evening {
+  read_script(script)?.perform() else panic("the script is legal")
+}
+
+fn parts_off(turns: [Frame]) -> List<Part> {
+  turns.map(turn => if turn.outcome is :took_off(part, :partner) {
+    part
+  } else {
+    panic("it came off")
+  })
+}
+
+test "a wrong base takes five turns, once it's owned" {
+  var evening = after(booklet_with(), [fit(:base, :reversed)] + up_to_top()[1..] + [:hold])
+  expect part_to_free(evening) is none and turns_held(evening).is_empty()
+
+  play_all(edit evening, [:own_up])
+  expect part_to_free(evening) == :base
+  expect parts_off(turns_held(evening)) == [:top, :shelf, :right_side, :left_side, :base]
+
+  play_all(edit evening, [:hold, :hold, :hold])
+  expect parts_off(turns_held(evening)) == [:left_side, :base]
+
+  play_all(edit evening, [:hold])
+  expect evening.partners_intent() == :work(:take_off(:base))
+  expect part_to_free(evening) is none and turns_held(evening).is_empty()
+}
+
+test "nobody has to own a mistake that Robin blames on the booklet" {
+  evening = evening_of("dishwasher-1-ggkbasbaAFIaQa")
+  expect evening.blame(:back) == :booklet and part_to_free(evening) == :back
+  expect parts_off(turns_held(evening)) == [:left_door, :back]
+}
+
+// Someone who reads the list of parts to come off, and presses "Hold it steady" for each one that
+// Robin is about to take. They don't bother for a list of one.
+fn pressed_by_hand(take evening: Evening) -> List<Frame> {
+  snag = copy evening.situation.snag else return []
+  parts = evening.wardrobe.holding_in(snag.culprit) + [snag.culprit]
+  if parts.size == 1 { return [] }
+
+  var turns = List<Frame>()
+  for part in parts {
+    if evening.is_over() or evening.partners_intent() != :work(:take_off(part)) { break }
+    expect evening.play(:hold)
+    turns.push(evening.frames.last() else panic("a turn was played"))
+  }
+
+  turns
+}
+
+test "at every turn of any evening, it plays what pressing for each part would" (
+  seed: Int,
+  mood: Mood,
+  picks: [u8; 48],
+) {
+  var evening = Evening(print_booklet(seed), mood)
+  for pick in picks {
+    if evening.is_over() { break }
+
+    // Owning up at once makes for more runs.
+    is_owning_up = pick % 2 == 0 and evening.allows(:own_up)
+    expect evening.play(if is_owning_up { :own_up } else { picked_move(evening, pick) })
+    expect turns_held(evening) == pressed_by_hand(evening)
+    expect (part_to_free(evening) is none) == turns_held(evening).is_empty()
+  }
+}
