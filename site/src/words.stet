@@ -36,6 +36,20 @@ pub fn caption(frame: Frame, booklet: Booklet) -> Text {
     .join(" ")
 }
 
+// What happened in the turns of "Keep holding".
+pub fn held_caption(turns: [Frame]) -> Text {
+  parts = turns.map(turn => match turn.outcome {
+    :took_off(part, _) => part
+    else => panic("a part comes off in each turn")
+  })
+
+  taking = "You hold it steady. Robin takes off {listed(parts, "and")}."
+  found = secrets_found(turns)
+  if found.is_empty() { taking } else { "{taking} Robin finds the tape on {listed(found, "and")}." }
+}
+
+fn secrets_found(turns: [Frame]) -> List<Part> { turns.flat_map(turn => turn.exposed) }
+
 fn gesture_words(frame: Frame, booklet: Booklet) -> Text {
   match frame.yours {
     :work(_) => ""

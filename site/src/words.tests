@@ -1,5 +1,6 @@
 import ./rules/booklet { booklet_with, print_booklet }
 import ./rules/evening { after, fit, picked_move, take_off, tape, up_to_top }
+import ./rules/holding { evening_of, turns_held }
 
 fn captions(booklet: Booklet, moves: [Move]) -> List<Text> {
   after(booklet, moves).frames.map(frame => caption(frame, booklet))
@@ -46,6 +47,19 @@ test "the warning is the same if a hidden mistake will stop the job" {
   for way in Way.all {
     expect forecast(after(booklet, [fit(:base, way)] + up_to_top()[1..] + [tape(:shelf), :hold]))
       == "Robin is about to fit the back, way A. That would give away the tape on the shelf."
+  }
+}
+
+test "the caption for a run names the parts and the secrets in the order that they came" {
+  expect held_caption(turns_held(evening_of("dishwasher-1-lpoaaaxaaafaaaxaznEJf")))
+    == "You hold it steady. Robin takes off the back, the top, the shelf and the right side. Robin finds the tape on the shelf and the base."
+}
+
+test "a run that stops after one turn has that turn's usual caption" {
+  for script in ["dishwasher-1-clcpjpaataxayjaaBvDafa", "dishwasher-1-alataBafaqoaBvDayf"] {
+    evening = evening_of(script)
+    turns = turns_held(evening)
+    expect [held_caption(turns)] == turns.map(turn => caption(turn, evening.booklet))
   }
 }
 
