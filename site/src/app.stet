@@ -38,7 +38,7 @@ view Page() {
   fn press(key: KeyEvent) {
     if key.repeat or @shared is not none { return }
     evening = game.evening else return
-    if @listener.press(key, commands(evening)) is some(move) { game.play(move) }
+    if @listener.press(key, commands(evening)) is some(plan) { game.follow(plan) }
   }
 
   <div class="page light" on.keydown={press(event)}>

@@ -3,8 +3,9 @@
 import json { Json }
 import storage
 import ./rules/endings { Ending }
+import ./rules/holding { Plan, turns_held }
 import ./rules/mood { Quarrel }
-import ./rules/moves { Move }
+import ./rules/moves { Frame, Move }
 import ./rules/played { Played, read_played }
 import ./rules/script { BookletNumber, Script }
 
@@ -20,7 +21,10 @@ Saved is Json
 data Manuals { by_ending: Map<Ending, Text> = Map() }
 Manuals is Json
 
-live saved = storage.slot("some-assembly-required", Saved {})
+// The turns that "Keep holding" has just played in this tab. It's empty after anything else.
+pub var just_held: List<Frame> = []
+
+live saved = storage.slot("some-assembly-required", Saved {}, on.outside_change: @just_held.clear())
 
 // These have a key of their own, since a tab that's running an older build would drop them from the
 // save.
@@ -46,13 +50,25 @@ pub fn begin(quarrel: Quarrel, booklet: BookletNumber) {
 // An evening that an older build finished has no manual yet, so it's kept here too.
 pub fn put_away() { _ = save("", latest: copy @played) }
 
-pub action play(move: Move) {
+pub fn play(move: Move) { follow(:once(move)) }
+
+pub action follow(plan: Plan) {
   skip if running
 
   var longer = copy @script else return
-  longer.moves.push(move)
+  var held = List<Frame>()
+  match plan {
+    :once(move) => longer.moves.push(move)
+    :keep_holding => {
+      held = turns_held(@evening else return)
+      if held.is_empty() { return }
+      longer.moves.extend(held.map(turn => turn.yours))
+    }
+  }
+
   next = Played.of(longer) else return
   if not save(next.text(), latest: next) { return }
+  @just_held = held
   act_out()
   await sleep(double_click_time)
 }
@@ -63,6 +79,7 @@ fn save(text: Text, latest: Played? = none) -> Bool {
   shown = copy @saved.value.script
   ending = latest?.ending()
   if not @saved.change(it => it.replace(shown, text, ending)) { return false }
+  @just_held.clear()
   if ending is some(reached) and latest?.text() is some(manual) {
     @manuals.change(it => it.keep(reached, manual))
   }

@@ -1,8 +1,12 @@
 import ./rules/booklet { booklet_with }
 import ./rules/evening { after, fit, take_off, tape, up_to_top }
+import ./rules/moves { Move }
 
 fn controls(evening: Evening) -> List<(Text, Text, Move)> {
-  commands(evening).map(command => ("{command.label}", "{command.keys}", command.id))
+  commands(evening).map(command => match command.id {
+    :once(move) => ("{command.label}", "{command.keys}", move)
+    :keep_holding => panic("none of these evenings has a run to hold for")
+  })
 }
 
 test "each key for the booklet makes the move that its label names" {

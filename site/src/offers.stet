@@ -2,19 +2,22 @@
 import ./drawing/staging { Sign }
 import ./rules/clock { tea_minutes }
 import ./rules/evening { Evening }
+import ./rules/holding { Plan, part_to_free }
 import ./rules/mood { warmth_to_make_tea, warmth_to_share }
 import ./rules/moves { Move }
 import ./rules/partner { Trouble }
 import ./rules/reactions { on_tea }
 
-pub data Offer { key move: Move, label: Text, hint: Text, sign: Sign }
+pub data Offer { key plan: Plan, label: Text, hint: Text, sign: Sign }
 
 fn offer(move: Move, label: Str, hint: Str, sign: Sign) -> Offer {
-  Offer { move, label, hint, sign }
+  Offer { plan: :once(move), label, hint, sign }
 }
 
 pub fn offers(evening: Evening) -> List<Offer> {
-  var all: List<Offer> = [holding(evening), tea(evening)]
+  var all: List<Offer> = [holding(evening)]
+  if keep_holding(evening) is some(run) { all.push(run) }
+  all.push(tea(evening))
   if evening.trouble() is some(trouble) { all.append(remedies(evening, trouble)) }
   all.extend([
     offer(:ask_for_page, "Point at the tear", "Robin shares at {warmth_to_share} warmth", :page),
@@ -25,7 +28,7 @@ pub fn offers(evening: Evening) -> List<Offer> {
     all.push(offer(:show(part), "Show the taped {part.label}", "Before Robin finds it", :look))
   }
 
-  all.filter(it => evening.allows(it.move))
+  all.filter(it => it.plan.is_allowed(evening))
 }
 
 fn holding(evening: Evening) -> Offer {
@@ -44,6 +47,12 @@ fn holding(evening: Evening) -> Offer {
   }
 
   offer(:hold, "Wait", hint, :hourglass)
+}
+
+fn keep_holding(evening: Evening) -> Offer? {
+  culprit = try part_to_free(evening)
+  hint = "Until the {culprit.label} is off"
+  Offer { plan: :keep_holding, label: "Keep holding", hint, sign: :hand }
 }
 
 fn tea(evening: Evening) -> Offer {

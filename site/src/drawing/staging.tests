@@ -49,7 +49,7 @@ test "the picture, the caption and the button agree about whether you wait or ho
   for pick in picks {
     if evening.is_over() { break }
     move = picked_move(evening, pick)
-    button = offers(evening).first_where(offer => offer.move == move)
+    button = offers(evening).first_where(offer => offer.plan == :once(move))
     expect evening.play(move)
 
     frame = evening.frames.last() else panic("a turn was played")

@@ -1,8 +1,18 @@
 // "Keep holding", which holds it steady turn after turn while your partner takes parts off to get
 // at a mistake. It isn't a move of its own, so it leaves no trace in a save or a link.
 import ./evening { Evening }
-import ./moves { Frame }
+import ./moves { Frame, Move }
 import ./parts { Part }
+
+// What a button or a key asks for.
+pub type Plan = once(Move) | keep_holding
+
+pub fn Plan.is_allowed(self, evening: Evening) -> Bool {
+  match self {
+    :once(move) => evening.allows(move)
+    :keep_holding => part_to_free(evening) is not none
+  }
+}
 
 // The wrong part, if your partner is about to take off one that holds it in.
 pub fn part_to_free(evening: Evening) -> Part? {

@@ -21,7 +21,7 @@ pub view Gestures(evening: Evening) {
         label={offer.label}
         hint={offer.hint}
         sign={offer.sign}
-        on.click={game.play(offer.move)}
+        on.click={game.follow(offer.plan)}
       />
     }
     if @can_dismantle {

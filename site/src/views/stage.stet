@@ -1,10 +1,11 @@
-// The room, with a caption for the last turn.
+// The room, with a caption for the last turn, or for all those that "Keep holding" just played.
 import ../drawing/room { Clutter, Room }
 import ../drawing/scene { Scene }
 import ../drawing/staging { tableau_now, tableau_of }
 import ../game
 import ../rules/evening { Evening }
-import ../words { caption, feeling_words, forecast }
+import ../rules/moves { Frame }
+import ../words { caption, feeling_words, forecast, held_caption }
 
 pub view Stage(evening: Evening) {
   live last = evening.frames.last()
@@ -29,14 +30,20 @@ pub view Stage(evening: Evening) {
       <Scene tableau={@tableau}/>
     </svg>
     <figcaption role="status">
-      if @last is some(frame) {
-        <p class="caption">{caption(frame, evening.booklet)}</p>
-        <ul class="feelings">
-          for i, felt in frame.feelings key i { <li>{feeling_words(felt)}</li> }
-        </ul>
+      if not game.just_held.is_empty() {
+        <Caption words={held_caption(game.just_held)} turns={game.just_held}/>
+      } else if @last is some(frame) {
+        <Caption words={caption(frame, evening.booklet)} turns={[frame]}/>
       } else {
         <p class="caption">"You're in blue. Robin is in yellow. Nobody has spoken since dinner."</p>
       }
     </figcaption>
   </figure>
+}
+
+view Caption(words: Str, turns: [Frame]) {
+  <p class="caption">{words}</p>
+  <ul class="feelings">
+    for i, felt in turns.flat_map(turn => turn.feelings) key i { <li>{feeling_words(felt)}</li> }
+  </ul>
 }
