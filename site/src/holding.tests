@@ -136,6 +136,43 @@ test "it stops at midnight, and the manual is kept" {
   expect text_of(tab, ".caption").ends_with("Nobody has spoken since dinner.")
 }
 
+// Opens an evening in which Robin is about to take off the top, to get at the base.
+fn resume(script: Str) -> BrowserTab {
+  tab = open_tab("/")
+  tab.store(:local, "some-assembly-required", "\{\"script\":\"{script}\"\}")
+  expect text_of(tab, ".forecast").starts_with("Robin is about to take off the top.")
+  tab
+}
+
+test "the hint warns of a secret that a later turn would give away, and the caption tells of it" {
+  tab = resume("christmas-1-lpaaaxaaaaajzcEf")
+  expect text_of(tab, ".forecast") == "Robin is about to take off the top."
+  expect hint(tab) == "Until the base is off. That would give away the tape on the shelf."
+
+  click_all(tab, ["Keep holding"])
+  expect text_of(tab, ".caption")
+    == "You hold it steady. Robin takes off the top, the shelf and the right side. Robin finds the tape on the shelf."
+  expect tab.texts(css(".feelings li"))
+    == [wasted, "warmth −3, pride +1: you hid it from them", wasted]
+}
+
+test "the warning goes once the secret has been shown" {
+  tab = resume("christmas-1-lpaaaxaaaaajzcEf")
+  click_all(tab, ["Show the taped shelf"])
+  expect hint(tab) == "Until the base is off"
+}
+
+test "it stops when Robin walks out over a secret" {
+  tab = resume("dishwasher-1-lpatxarBjBazvagf")
+  expect hint(tab)
+    == "Until the base is off. That would give away the tape on the right side and the shelf."
+  click_all(tab, ["Keep holding"])
+  expect text_of(tab, ".caption")
+    == "You hold it steady. Robin takes off the top and the shelf. Robin finds the tape on the right side and the shelf."
+  expect text_of(tab, ".forecast") == "Robin has walked out, and won't see your next 2 moves."
+  expect not tab.is_visible("Keep holding")
+}
+
 test "the run is told until the next move" {
   tab = right_side_owned()
   click_all(tab, ["Keep holding"])

@@ -2,11 +2,12 @@
 import ./drawing/staging { Sign }
 import ./rules/clock { tea_minutes }
 import ./rules/evening { Evening }
-import ./rules/holding { Plan, part_to_free }
+import ./rules/holding { Plan, part_to_free, turns_held }
 import ./rules/mood { warmth_to_make_tea, warmth_to_share }
 import ./rules/moves { Move }
 import ./rules/partner { Trouble }
 import ./rules/reactions { on_tea }
+import ./words { holding_hint }
 
 pub data Offer { key plan: Plan, label: Text, hint: Text, sign: Sign }
 
@@ -50,8 +51,7 @@ fn holding(evening: Evening) -> Offer {
 }
 
 fn keep_holding(evening: Evening) -> Offer? {
-  culprit = try part_to_free(evening)
-  hint = "Until the {culprit.label} is off"
+  hint = holding_hint(try part_to_free(evening), turns_held(evening))
   Offer { plan: :keep_holding, label: "Keep holding", hint, sign: :hand }
 }
 

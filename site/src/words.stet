@@ -134,8 +134,18 @@ fn finding_words(frame: Frame) -> Text {
 pub fn forecast(evening: Evening) -> Text {
   at_risk = evening.secrets_at_risk()
   if at_risk.is_empty() { return intent_words(evening) }
-  "{intent_words(evening)} That would give away the tape on {listed(at_risk, "and")}."
+  "{intent_words(evening)} {warning(at_risk)}"
 }
+
+// The hint for "Keep holding". Nobody sees the forecasts for its later turns, so this warns of
+// every secret that the run would give away.
+pub fn holding_hint(culprit: Part, turns: [Frame]) -> Text {
+  until = "Until the {culprit.label} is off"
+  at_risk = secrets_found(turns)
+  if at_risk.is_empty() { until } else { "{until}. {warning(at_risk)}" }
+}
+
+fn warning(at_risk: [Part]) -> Text { "That would give away the tape on {listed(at_risk, "and")}." }
 
 fn intent_words(evening: Evening) -> Text {
   match evening.partners_intent() {
