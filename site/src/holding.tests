@@ -89,6 +89,16 @@ test "K keeps holding" {
   expect time_and_meters(tab) == "21:10 | 6 | 9" and tab.count(css(".feelings li")) == 0
 }
 
+test "Help always mentions it, and lists its key while it's on offer" {
+  tab = left_side_owned()
+  for keys in ["Hold it steady | Keep holding | Make tea", "Hold it steady | Make tea"] {
+    click_all(tab, ["Help"])
+    expect text_of(tab, "dialog li").contains("“Keep holding” (K)")
+    expect text_of(tab, "dl.shortcuts dt").starts_with(keys)
+    click_all(tab, ["Back to it", hold])
+  }
+}
+
 test "it isn't offered when only the wrong part is left to come off" {
   tab = left_side_owned()
   click_all(tab, [hold])

@@ -18,6 +18,9 @@ pub view Help(evening: Evening, on.close) {
         <li>
           "Fitting a part takes 10 minutes, a heavy part or tea takes 15, and anything else takes 5."
         </li>
+        <li>
+          "When several parts have to come off, “Keep holding” (K) holds it steady turn after turn, until the wrong one is off or Robin stops."
+        </li>
         <li>"Finish with 8 warmth or more, and you've made up."</li>
       </ul>
       <div class="about-secrets">
