@@ -19,6 +19,19 @@ test "in a narrow window, tabbing back from the manual brings the last move into
   expect not is_focus_under_the_room(tab)
 }
 
+fn expect_each_control_in_view(tab: BrowserTab, height: Int) {
+  tab.focus("Captions")
+  for (key, last) in [("shift+tab", "Help"), ("tab", "Captions")] {
+    while not tab.is_focused(last) {
+      tab.press(key)
+      wait(1s)
+      box = tab.bounding_box(css(":focus"))
+      expect box.y > -1.0 and box.y + box.height < F64(height) + 1.0
+      expect not is_focus_under_the_room(tab)
+    }
+  }
+}
+
 // The room is tallest with a long caption, several feelings and a long forecast. These evenings
 // stop at the booklet, at a snag, just after Robin has taped a part over tea, at a warning about
 // two secrets, and as Robin finds both.
@@ -32,16 +45,27 @@ test "each control is in full view when it gets the focus, in any window" {
       "christmas-6493-kgagaahrvhawb", "christmas-6493-kgagaahrvhawba",
     ] {
       tab.store(:local, "some-assembly-required", "\{\"script\":\"{script}\"\}")
-      tab.focus("Captions")
-      for (key, last) in [("shift+tab", "Help"), ("tab", "Captions")] {
-        while not tab.is_focused(last) {
-          tab.press(key)
-          wait(1s)
-          box = tab.bounding_box(css(":focus"))
-          expect box.y > -1.0 and box.y + box.height < F64(height) + 1.0
-          expect not is_focus_under_the_room(tab)
-        }
-      }
+      expect_each_control_in_view(tab, height)
+    }
+  }
+}
+
+// The first run has a warning of three secrets, and then seven lines, which is the most that turned
+// up in 600,000 evenings. The second has three lines, and leaves no secret on show.
+test "each control is in full view before and after the longest runs of holding" {
+  set_time_limit(240s)
+  tab = open_tab("/")
+  for (width, height) in [(320, 600), (320, 740)] {
+    tab.resize(width, height)
+    for (script, lines) in [
+      ("dishwasher-3415-laatstaaagajAaDzhvaEaaf", 7),
+      ("christmas-7718-abaapcobomalpgasahzrBDE", 3),
+    ] {
+      tab.store(:local, "some-assembly-required", "\{\"script\":\"{script}\"\}")
+      expect_each_control_in_view(tab, height)
+      click_all(tab, ["Keep holding"])
+      expect tab.count(css(".feelings li")) == lines
+      expect_each_control_in_view(tab, height)
     }
   }
 }

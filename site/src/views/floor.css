@@ -13,6 +13,13 @@
   /* A control that gets the focus is scrolled clear of the drawing, its caption and Robin's card. */
   :global(html):has(.floor) { scroll-padding-top: calc(max(24dvh, 9rem) + 16rem); }
 
-  /* Those have more lines while there's a secret to warn of, or when one has just come out. */
-  :global(html):has(.floor):has(:global(.secrets), :global(.panel:last-child .burst)) { scroll-padding-top: calc(max(24dvh, 9rem) + 21rem); }
+  /* Those have more lines while there's a secret to warn of, when one has just come out, and after a run of holding. */
+  :global(html):has(.floor):has(:global(.secrets), :global(.panel:last-child .burst), :global(.run)) { scroll-padding-top: calc(max(24dvh, 9rem) + 21rem); }
+  :global(html):has(.floor):has(:global(.run .feelings li:nth-child(4))) { scroll-padding-top: calc(max(24dvh, 9rem) + 26rem); }
+}
+
+/* On a short phone, a run with that many lines would leave no space for the controls, so the room scrolls too. */
+@media (max-width: 900px) and (max-height: 739px) {
+  .scene:has(:global(.run .feelings li:nth-child(4))) { position: static; }
+  :global(html):has(.floor):has(:global(.run .feelings li:nth-child(4))) { scroll-padding-top: 0; }
 }

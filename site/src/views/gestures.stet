@@ -11,6 +11,8 @@ import ../offers { offers }
 import ./dismantle { Dismantle }
 import ./part_picker { PartPicker, Row }
 
+const longest_short_hint = 40
+
 pub view Gestures(evening: Evening) {
   var is_dismantling = false
   live can_dismantle = evening.wardrobe.has(:base) and evening.situation.snag is none
@@ -67,7 +69,7 @@ fn suspect_row(part: Part, wardrobe: Wardrobe) -> Row {
 }
 
 view Gesture(label: Str, hint: Str, sign: Sign, ...button) {
-  <button ... class="outlined gesture" aria-label={label} aria-description={hint}>
+  <button ... class="outlined gesture" class.wordy={hint.size > longest_short_hint} aria-label={label} aria-description={hint}>
     <Icon name={icon_for(sign)}/>
     <span><b>{label}</b><small>{hint}</small></span>
   </button>
