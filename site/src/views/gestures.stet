@@ -69,7 +69,13 @@ fn suspect_row(part: Part, wardrobe: Wardrobe) -> Row {
 }
 
 view Gesture(label: Str, hint: Str, sign: Sign, ...button) {
-  <button ... class="outlined gesture" class.wordy={hint.size > longest_short_hint} aria-label={label} aria-description={hint}>
+  <button
+    ...
+    class="outlined gesture"
+    class.wordy={hint.size > longest_short_hint}
+    aria-label={label}
+    aria-description={hint}
+  >
     <Icon name={icon_for(sign)}/>
     <span><b>{label}</b><small>{hint}</small></span>
   </button>
