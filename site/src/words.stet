@@ -2,6 +2,7 @@
 import ./rules/blame { Blame }
 import ./rules/booklet { Booklet }
 import ./rules/evening { Evening }
+import ./rules/holding { secrets_found }
 import ./rules/mood { Felt, Mood }
 import ./rules/moves { Errand, Frame, Move, Reply }
 import ./rules/parts { Part, goes_straight_onto }
@@ -47,8 +48,6 @@ pub fn held_caption(turns: [Frame]) -> Text {
   found = secrets_found(turns)
   if found.is_empty() { taking } else { "{taking} Robin finds the tape on {listed(found, "and")}." }
 }
-
-fn secrets_found(turns: [Frame]) -> List<Part> { turns.flat_map(turn => turn.exposed) }
 
 fn gesture_words(frame: Frame, booklet: Booklet) -> Text {
   match frame.yours {
