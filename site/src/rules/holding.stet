@@ -58,7 +58,13 @@ pub fn turns_held(evening: Evening) -> List<Frame> {
 }
 
 // The secrets that come out in these turns, in the order that they do.
-pub fn secrets_found(turns: [Frame]) -> List<Part> { turns.flat_map(turn => turn.exposed) }
+pub fn secrets_found(turns: [Frame]) -> List<Part> {
+  claim every part: Part {
+    result.has(part) == any turn in turns { turn.exposed.has(part) }
+  }
+
+  turns.flat_map(turn => turn.exposed)
+}
 
 // Returns the turns that it played.
 fn hold_on(edit evening: Evening, wrong: Part) -> List<Frame> {
@@ -66,6 +72,12 @@ fn hold_on(edit evening: Evening, wrong: Part) -> List<Frame> {
   claim evening.frames == (old evening).frames + result
   claim result.is_empty() == ((old evening).partners_intent() is not :work(:take_off(_)))
   claim every turn in result { is_freeing(turn, wrong) }
+  claim if result.last() is some(last) {
+    every part: Part {
+      (any turn in result { turn.exposed.has(part) })
+        == ((old evening).situation.secrets.has(part) and not last.secrets.has(part))
+    }
+  }
 
   // It goes on until the wrong part is off, your partner stops taking parts off or the evening
   // ends.
