@@ -35,6 +35,7 @@ The evening ends when the wardrobe is finished, at midnight, or when you go to b
 - **Each of its turns is an ordinary one,** and is saved as “Hold it steady”. So the manual, the ending and the link are the same as if you had pressed that each time.
 - **The caption tells the whole run:** the parts in the order that they came off, and then any secrets in the order that Robin found them. The lines of all its turns follow, in order, and add up to just how far each meter moved. They stay until the next move. After a reload, or in another tab, only the last turn's are shown.
 - **Its hint warns of every secret that the run would give away,** since the forecast only looks one turn ahead. The run doesn't stop for a secret.
+- **On a short phone, the room scrolls with the page** while it shows a run of four lines or more, which could otherwise cover the controls.
 
 ### Secrets
 
@@ -74,6 +75,7 @@ An evening in which no secret comes out has the check that it always had. One fr
 - **A secret is made just when you tape a part while Robin is out, and comes out in just the ways above.** Otherwise it's kept for as long as its part is on. No part's secret comes out twice in an evening, and Robin then knows how that part goes.
 - **Robin has one feeling for each secret that comes out, and none of those six feelings otherwise.** They come last in the turn, in the booklet's order, and go by the blame as the turn began. The amounts in the table, and which blame gets which, are only tested.
 - **No job of Robin's finds a secret without a warning.** The warning that the page is given names just the secrets that Robin's intended job would find. You can show any secret while Robin is in the room, which takes 5 minutes while Robin watches.
+- **“Keep holding” is on offer just when Robin is about to take off a part that holds the wrong one in.** It plays one or more ordinary turns of holding it steady, and in each Robin takes off the wrong part or one that holds it in. It doesn't stop while Robin still means to take a part off. The changes listed for those turns add up to just how far each meter moved, and the secrets that its warning is given are just those that come out in the run.
 - **A heavy part goes on or comes off only when both choose to help:** one moves it and the other holds it. So it never moves while Robin is out, is refusing or has less than 2 warmth. When both do choose to move a part, it moves, unless a mistake stops it.
 - **Anything else takes only one.** A search, taping a mistake or moving a light part gets done unless the other person is at work too, or a mistake stops the part.
 - **Robin keeps to the intent that the page is given to show.** If you wait or hold it steady, Robin does just that. If Robin means to hold and you fit a part, Robin holds. If Robin means to refuse, Robin doesn't hold anything after all. Robin may drop a job but never starts a different one, except to tape Robin's own mistake while you make tea.
@@ -107,6 +109,7 @@ A part holds in those that it goes onto, and all that they hold in.
 - What the closing account says became of each mistake, whether Robin found out, and who owned it.
 - Whole evenings of secrets, against a slow model in rules/secrets_model.tests, which is written from the rules above.
 - Saving and sharing an evening. That includes the check, which test/other_rules.py tries in copies of the game that have other rules or wording. If another tab has played on and this one hasn't shown it yet, what you chose is dropped and the tab catches up. So is a yes to “Go to bed?”, if the evening changed while that was open.
+- That the page saves a run of “Keep holding” as those same turns, so that the manual, the ending and the link match, and shows the run's caption, lines and warning. Generated evenings compare each run with pressing “Hold it steady” for each part.
 - Playing without a mouse. The number of a part's step, from 1 to 7, tapes it on suspicion or shows its secret. Tab shades every part that hovering does, and the control that has the focus is in view.
 - The pose, sign, face and place with which each move and each reply is drawn, and that you're drawn waiting just when the caption says so. Three pairs of Robin's replies share a drawing: nodding and giving way, folding arms and walking out, and fitting a part your way or Robin's.
 - That secret tape is drawn hollow in a dashed ring, and in a burst as it comes out. Showing, finding and checking a part that was fine each have a drawing, and finding takes the place of whatever else Robin was doing. The manual's wardrobe keeps its size when someone is out.
@@ -116,7 +119,7 @@ A part holds in those that it goes onto, and all that they hold in.
 
 | In site/src | What it has |
 |-|-|
-| rules/ | The game, with no vars or views. `Evening.play` in evening.stet plays a turn, secrets.stet says what gives tape away, and played.stet has the check on saves and links |
+| rules/ | The game, with no vars or views. `Evening.play` in evening.stet plays a turn, secrets.stet says what gives tape away, holding.stet plays a run of “Keep holding”, and played.stet has the check on saves and links |
 | drawing/ | The SVG: the wardrobe, the couple, the room and the booklet's diagrams |
 | views/ | The screens and their parts |
 | game.stet | The saved evening, and the kept manuals |
