@@ -177,13 +177,6 @@ pub fn Evening.partners_intent(self) -> Reply {
     }
   }
 
-  // They only take a part off to get at a snag, and only one that's free.
-  claim if result is :work(:take_off(part)) {
-    @situation.snag is some(snag)
-      and (part == snag.culprit or holds_in(part, snag.culprit))
-      and @wardrobe.can_take_off(part)
-  }
-
   if @situation.outing is some(outing) { return :away(outing.errand) }
   if @is_over() { return :watch }
   intent(@outlook(@wardrobe.next_part() else return :watch))

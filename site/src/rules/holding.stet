@@ -23,6 +23,7 @@ pub fn part_to_free(evening: Evening) -> Part? {
         and holds_in(outer, wrong))
   }
 
+  proof takes_off_to_free(evening)
   culprit = try evening.situation.snag?.culprit
   :work(:take_off(part)) = evening.partners_intent() else return none
   if part == culprit { none } else { culprit }
@@ -113,11 +114,21 @@ fn hold_on(edit evening: Evening, wrong: Part) -> List<Frame> {
       }
     }
 
+    proof takes_off_to_free(evening)
     if not evening.play(:hold) { panic("nobody means to work once the evening is over") }
     turns.push(evening.frames.last() else panic("a turn was played"))
   }
 
   turns
+}
+
+// Your partner only takes a part off to get at a snag, and only one that's free.
+proof fn takes_off_to_free(evening: Evening) {
+  claim if evening.partners_intent() is :work(:take_off(part)) {
+    evening.situation.snag is some(snag)
+      and (part == snag.culprit or holds_in(part, snag.culprit))
+      and evening.wardrobe.can_take_off(part)
+  }
 }
 
 // Whether you held it steady while your partner took off the wrong part, or one that held it in.
