@@ -1,0 +1,30 @@
+# Reviews
+
+## 2027-01-09, of commit 543d643
+
+I found one small bug, and no lost data, panic or wrong count. Every example uses the dishwasher and booklet 1, and was seen in the built page in Chromium.
+
+### What I tried
+
+- **542 random evenings** (17,070 turns, with 406 runs of “Keep holding”), played by the page's buttons. After each move I compared the page with a separate model of the order of parts, heavy parts, screws, blame, secrets, warnings and the meters' lines. Each evening's link then gave the same manual and ending. Nothing differed, and I read through the kinds of caption and closing account that came up.
+- **Links** that were cut short, empty, 30,000 moves long or oddly encoded, or that had a move after bedtime. All were refused. Evenings of 48 turns opened.
+- **Saving:** opening a second tab, Back from a kept manual, and storage that fills up during an evening. The page plays on, and says that it couldn't save.
+- **Input:** double clicks in nine window sizes, double taps up to 300 ms apart, a held Enter, Caps Lock, and keys behind each dialog. None made a move that wasn't chosen.
+- **Printing** a manual of 20 pictures, which made three sheets with no picture split.
+
+### Bugs
+
+**1. At a snag, a part that's free can't always be taken off.** (Minor.)
+
+- **Input:** Make tea, Fit way A, Point at A, Hold it steady, Fit way B, Hold it steady, Fit way B, Tape something, Tape the shelf, Fit way B, Hold out your mug. The base has snagged, Robin is out, the shelf has secret tape, and nothing holds in either the top or the shelf.
+- **Right answer:** you can take off the shelf, which is light, and so be rid of the secret unseen. README.md says “you can always try to take off one that's free”, and the rules allow it: the save `dishwasher-1-glbasaAzEhy` plays that very move.
+- **What it did:** the only moves are Wait, Take off the top and Work around it, by button or by key. “Take something off” has gone. Taking off the top gives “You can't lift the top alone”, and wastes the turn.
+
+If one part at a time is what the owner wants at a snag, then it's the rule that should change.
+
+### For the owner to decide
+
+1. **A link with no check can show an evening that wasn't played, with no warning.** README.md names this gap. `?evening=dishwasher-1-gaapawahrai` ended as NÄSTAN before there were checks. It now opens as VED, in which Robin finds the tape. With its check, the same evening is refused. Should a link with no check say that it may have changed?
+2. **Robin can take the blame for a part after seeing that it had been taken off.** Play Make tea, Wait, Hold it steady, Fit way A, Hold it steady, Wait, Hold it steady, Fit way B, Take something off, Remove the shelf, Wait. Robin is back, and is about to fit the missing shelf. Now play Hold out your mug, Fit way A, Tape something, Tape the shelf. The page says “Robin would blame Robin”, and showing the tape is “you rubbed it in”. That follows README.md, since Robin never watched the shelf come off. But SPEC.md has blame go by what Robin saw, and Robin saw it gone.
+3. **A part counts as “good work” even as Robin finds that it was wrong.** Play the input of bug 1 with Own up in place of its last move, and then Hold it steady twice. As Robin's backward shelf comes off, the lines are “warmth −1: their good work, undone” and then “warmth +2, pride −1: you covered for them, and never said”.
+4. **At 320 px wide, the page scrolls sideways.** Resume `dishwasher-1-aaoaxa`: the page is 340 px wide, and the room, Robin's card and the booklet lose their right edge. It fits at 340 px.
