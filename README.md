@@ -63,29 +63,47 @@ An evening in which no secret comes out has the check that it always had. One fr
 
 ### Proved, for every turn of every evening
 
-- **A part comes off only after everything that holds it in.** No part is ever on without those that it holds in, and you can always try to take off one that's free. What holds what is just what the table below says.
+The proofs are about the game's rules, and not its screens. What the page draws and says, which buttons it offers and which move each one makes are only tested. A *snag* is a mistake that has come to light, because a later part won't go on.
+
+**The wardrobe**
+
+- **A part comes off only after everything that holds it in,** as the table below says. No part is ever on without those that it holds in.
+- **You can always try to take off a part that's free.** It's proved that the rules allow this. At a snag, though, the page offers only the next part in its list (bug 1 in REVIEWS.md).
 - **Every screw is accounted for.** Those in the wardrobe, in the dish, under the sofa and in the two pockets always add up to the 43 in the box, and no count is negative. The dish and the sofa hold just what the missing parts need. A screw is lost only in a tug of war, or when a part comes off with nobody holding it, and it stays lost until a search, which finds them all.
 - **A part goes on the way round that was chosen.** The record of each turn says truly what went on, came off or was taped, which way round and who chose it, and whether Robin was there. No part changes in any other way.
-- **Robin assigns blame from what Robin saw.** It falls on whoever Robin last saw fit the part, or on you if Robin was following your pointing. If Robin never saw it go on, or has since seen it come off, it falls on the booklet. Nothing that happens while Robin is out of the room can change it.
-- **Robin follows you only if you had pointed that way, at that part,** and Robin gave way. Robin fits it the way that Robin last gave way to. That counts as following you just when it goes against Robin's own reading, and you haven't taken it back. You take it back by pointing at the other way or trying to fit it so, where Robin can see, even if Robin won't budge.
-- **Robin acts on that blame.** Robin glares only when it falls on you, and looks away or owns up only when it falls on Robin. Robin never has a feeling that belongs to a different blame. While out, Robin feels nothing about your moves, apart from a snag or a secret that's found on coming back.
-- **The changes listed for a turn add up to just how far each meter moved.** How that's shared among the feelings, and the wording of the lines, is only tested.
-- **Robin learns how a part goes only by seeing its snag, or when its secret comes out.** A snag that's dealt with before Robin is back leaves the part in doubt, and Robin's reading as it was.
-- **You can tape just the snag that's in the way, or a part on suspicion** as “How to play” says. Which parts are on offer doesn't depend on which way round they are. A wrong one is taped, and a right one is left as it was.
-- **A secret is made just when you tape a part while Robin is out, and comes out in just the ways above.** Otherwise it's kept for as long as its part is on. No part's secret comes out twice in an evening, and Robin then knows how that part goes.
-- **Robin has one feeling for each secret that comes out, and none of those six feelings otherwise.** They come last in the turn, in the booklet's order, and go by the blame as the turn began. The amounts in the table, and which blame gets which, are only tested.
-- **No job of Robin's finds a secret without a warning.** The warning that the page is given names just the secrets that Robin's intended job would find. You can show any secret while Robin is in the room, which takes 5 minutes while Robin watches.
-- **“Keep holding” is on offer just when Robin is about to take off a part that holds the wrong one in.** It plays one or more ordinary turns of holding it steady, and in each Robin takes off the wrong part or one that holds it in. It doesn't stop while Robin still means to take a part off. The changes listed for those turns add up to just how far each meter moved, and the secrets that its warning is given are just those that come out in the run.
 - **A heavy part goes on or comes off only when both choose to help:** one moves it and the other holds it. So it never moves while Robin is out, is refusing or has less than 2 warmth. When both do choose to move a part, it moves, unless a mistake stops it.
 - **Anything else takes only one.** A search, taping a mistake or moving a light part gets done unless the other person is at work too, or a mistake stops the part.
-- **Robin keeps to the intent that the page is given to show.** If you wait or hold it steady, Robin does just that. If Robin means to hold and you fit a part, Robin holds. If Robin means to refuse, Robin doesn't hold anything after all. Robin may drop a job but never starts a different one, except to tape Robin's own mistake while you make tea.
-- **A mistake can't be built past** without being undone or taped, and the part that it stops comes at least three steps later in the booklet. A snag is always a real mistake. It comes to light just when it stops a part, and stays until it's undone or taped.
-- **The ending describes the evening.** The wardrobe is unfinished if a part is missing, straight if every part is on as printed, and otherwise crooked. The couple have made up at 8 warmth or more, and are still at war below 4.
-- **The closing account lists every part that went on the wrong way round,** once each, with who fitted it. Any blame that it reports for a snag is one that Robin held while that part was in the way. If it says that a secret was found or shown in a picture, it was, with that blame. That it leaves no secret out is only tested.
-- **Every evening ends,** within 48 turns, and playing a turn never panics. Until then you can always wait or go to bed.
-- **Whichever control you use, the save and the manuals are written in one place,** `game.save`. Its check replaces only the evening that it's told was shown, and loses no ending that you've found. Keeping a manual replaces only the one for that ending. That these are called with the right evening, and that a manual is kept only once the check has passed, is only tested.
+- **The wardrobe can't be finished until every mistake is undone or taped.** An untaped mistake stops a part that comes at least three steps later in the booklet, and comes to light just then. A snag is always a real mistake, and stays until it's undone or taped.
 
-Apart from that last one, the proofs stop at the values in rules/, such as `Evening.partners_intent`. No claim says what a view draws, or which move a button sends.
+**Robin**
+
+- **Robin assigns blame from what Robin saw.** It falls on whoever Robin last saw fit the part, or on you if Robin was following your pointing. If Robin never saw it go on, or has since seen it come off, it falls on the booklet. Nothing that happens while Robin is out of the room can change it.
+- **Robin acts on that blame.** Robin glares only when it falls on you, and looks away or owns up only when it falls on Robin. Robin's feelings about a snag never belong to a different blame. While out, Robin feels nothing about your moves, apart from a snag or a secret that's found on coming back.
+- **Robin counts as following you just when Robin fits a part your way, against Robin's own reading, and you haven't taken your pointing back.** You take it back by pointing at the other way or trying to fit it so, where Robin can see, even if Robin won't budge. Until Robin learns how the part goes, Robin fits it the way that Robin last gave way to, or else as Robin reads it.
+- **Robin learns how a part goes only by seeing its snag, or when its secret comes out.** A snag that's dealt with before Robin is back leaves the part in doubt, and Robin's reading as it was.
+- **Robin keeps to the forecast.** If you wait or hold it steady, Robin does just what Robin meant to. If Robin means to hold and you fit a part, Robin holds. If Robin means to refuse, Robin holds nothing. Robin may drop a job but never starts a different one, except that a Robin who's too proud to own up may reach for the tape while you make tea.
+- **The changes listed for a turn add up to just how far each meter moved.** How much each feeling counts for is only tested.
+
+**Secrets**
+
+- **You can tape just the snag that's in the way, or a part on suspicion** as “How to play” says. Which parts are on offer doesn't depend on which way round they are. A wrong one is taped, and a right one is left as it was.
+- **A secret is made just when you tape a part while Robin is out, and comes out just in the ways that “Secrets” lists above.** Otherwise it's kept for as long as its part is on. No part's secret comes out twice in an evening, and Robin then knows how that part goes.
+- **Robin has one feeling for each secret that comes out, and no feeling about a secret otherwise.** These come last in the turn, in the booklet's order, and go by the blame as the turn began. The table of them is only tested: both which feeling goes with which blame, and the amounts.
+- **No job of Robin's finds a secret without a warning.** The warning names just the secrets that the job Robin means to do would find.
+- **You can show any secret while Robin is in the room.** It takes 5 minutes, in which Robin watches.
+
+**Keep holding**
+
+- **It's allowed just when Robin is about to take off a part that holds the wrong one in.**
+- **In each of its turns you hold it steady, and Robin takes off the wrong part or one that holds it in.** The changes listed for those turns add up to just how far each meter moved, and its warning names just the secrets that come out in them.
+- **It doesn't stop while Robin still means to take a part off.** That's proved of the loop that plays the turns. That all of those turns reach the page, unchanged, is only tested.
+
+**The end of the evening, and saving**
+
+- **Every evening ends,** within 48 turns, and playing a turn never panics. Until then you can always wait or go to bed.
+- **The ending describes the evening.** The wardrobe is unfinished if a part is missing, straight if every part is on as printed, and otherwise crooked. The couple have made up at 8 warmth or more, and are still at war below 4.
+- **The closing account lists each time that a part went on the wrong way round,** with who fitted it. Any blame that it reports for a snag is one that Robin held while that part was in the way. If it says that a secret was found or shown in a picture, it was, with that blame. That it leaves no secret out is only tested.
+- **A save replaces only the evening that this tab was showing, and loses no ending that you've found.** Keeping a manual replaces only the one for that ending. It's proved that all saving goes through one function, `game.save`, and that its two steps keep these rules. That it gives them the right evening, and keeps no manual when the save is turned down, is only tested.
 
 A part holds in those that it goes onto, and all that they hold in.
 
