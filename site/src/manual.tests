@@ -1,12 +1,14 @@
 // How the manual is laid out, on paper and on screen.
 import test_tabs { BoundingBox, BrowserTab, css, open_tab }
 import ./app
-import ./helpers { text_of }
+import ./helpers { drawn_evenings, text_of }
+import ./rules/played { Played }
 
 with test_tabs
 
-// The width of an A4 sheet, inside its margins.
+// The widths of two sheets of paper, inside their margins.
 const a4_width = 718
+const a5_width = 484
 
 fn is_inside(inner: BoundingBox, outer: BoundingBox) -> Bool {
   outer.x <= inner.x
@@ -59,4 +61,59 @@ test "on screen, a picture's two labels and its time stay inside its frame" {
     expect text_of(tab, ".panel:nth-child(12) time") == "21:55"
     expect_a_tidy_manual(tab)
   }
+}
+
+// A few evenings that have between them every kind of turn that could get labels of its own.
+fn varied_evenings() -> List<Played> {
+  var kinds = Set<(Bool, Bool, Bool, Bool)>(), chosen = List<Played>()
+  for played in drawn_evenings(600) {
+    known = copy kinds.size
+    for frame in played.evening.frames {
+      is_wrong = frame.outcome is :fitted(_, :reversed, _)
+      kinds.add(
+        (is_wrong, frame.partner_saw(), frame.partner_found_secret(), frame.partner_noticed_snag())
+      )
+    }
+
+    if kinds.size > known { chosen.push(played) }
+  }
+
+  chosen
+}
+
+// The windows are the narrowest for one, two, three and four columns, and then a wide one.
+test "whatever its labels are, a manual is tidy in any window and on any paper" {
+  set_time_limit(240s)
+  tab = open_tab("/")
+  var labels = Set<Text>()
+  for played in varied_evenings() {
+    tab.visit("/?evening={played.text()}")
+    tab.click("Captions")
+    for n in 1..=played.evening.frames.size {
+      labels.add(text_of(tab, ".panel:nth-child({n}) .note"))
+    }
+
+    for width in [320, 540, 823, 1090, 1920] {
+      tab.resize(width, 900)
+      expect_a_tidy_manual(tab)
+    }
+
+    tab.set_printing(true)
+    for width in [a5_width, a4_width] {
+      tab.resize(width, 1000)
+      expect_a_tidy_manual(tab)
+      expect_three_to_a_row(tab)
+    }
+
+    tab.set_printing(false)
+  }
+
+  expect labels == Set.of<Text>([
+    "",
+    "Wrong way",
+    "Unseen",
+    "Unseen, then found",
+    "Wrong way | Unseen",
+    "Wrong way | Unseen, then found",
+  ])
 }
