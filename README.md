@@ -131,6 +131,7 @@ A part holds in those that it goes onto, and all that they hold in.
 - Playing without a mouse. The number of a part's step, from 1 to 7, tapes it on suspicion or shows its secret. Tab shades every part that hovering does, and the control that has the focus is in view.
 - The pose, sign, face and place with which each move and each reply is drawn, and that you're drawn waiting just when the caption says so. Three pairs of Robin's replies share a drawing: nodding and giving way, folding arms and walking out, and fitting a part your way or Robin's.
 - That secret tape is drawn hollow in a dashed ring, and in a burst as it comes out. Showing, finding and checking a part that was fine each have a drawing, and finding takes the place of whatever else Robin was doing. The manual's wardrobe keeps its size when someone is out.
+- That a manual's pictures are all one width, three to a row in print, with each one's number, labels and time whole and inside its frame. That's measured for every set of labels, in windows from 320 to 1920 px, and at the widths of A4 and A5.
 - What the page shows: Robin's forecast and bubble, the list of secrets, captions, meters, the count of screws, diagrams, the manual and the keys. Tests read these back. How the drawings look was checked by eye. The print styles are tested, but not how the manual breaks into sheets.
 
 ## The code

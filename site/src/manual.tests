@@ -22,11 +22,16 @@ fn expect_a_tidy_manual(tab: BrowserTab) {
   pictures = tab.bounding_boxes(css(".panel > .drawing"))
   expect pictures.filter(picture => (picture.width - pictures[0].width).abs() > 0.1) == []
 
-  for at, frame in tab.bounding_boxes(css(".panel")) {
-    contents =
-      tab.bounding_boxes(css(".panel:nth-child({at + 1}) :is(.count, .note, time, .drawing)"))
-    for i, box in contents {
-      expect is_inside(box, frame) and not contents[..i].any(other => other.overlaps(box))
+  // These come in the page's order, so each frame is followed by what's in it.
+  frames = tab.bounding_boxes(css(".panel"))
+  var frame = frames[0], contents = List<BoundingBox>()
+  for box in tab.bounding_boxes(css(".panel, .panel :is(.count, .note, time, .drawing)")) {
+    if frames.has(box) {
+      frame = box
+      contents.clear()
+    } else {
+      expect is_inside(box, frame) and not contents.any(other => other.overlaps(box))
+      contents.push(box)
     }
   }
 

@@ -20,7 +20,7 @@ li { margin: 0; padding: 0.5rem 0.8rem; border-radius: 6px; font-size: 0.9rem; l
 .by-partner { background: var(--partner-pale); }
 
 @media (min-width: 901px), print {
-  .finale { grid-template-columns: 4fr 3fr; }
+  .finale { grid-template-columns: 4fr minmax(min-content, 3fr); }
 }
 
 @media print {

@@ -6,16 +6,18 @@ ol { display: grid; grid-template-columns: repeat(auto-fill, minmax(min(16rem, 1
 
 .panel { margin: 0; padding: 0.4rem 0.7rem 0.6rem; break-inside: avoid; }
 .panel p { margin: 0.4rem 0 0; font-size: 0.8rem; line-height: 1.35; }
-.heading { display: flex; align-items: center; gap: 0.4rem; }
-.count { font-size: 1.7rem; font-weight: 800; line-height: 1.1; }
-time { margin-inline-start: auto; color: var(--muted-foreground); font-size: 0.8rem; }
 
-.note { display: inline-flex; align-items: center; gap: 0.2rem; padding: 0.05rem 0.45rem; border-radius: 1rem; font-size: 0.72rem; white-space: nowrap; }
-.note :global(svg) { width: 0.85rem; height: 0.85rem; }
+/* The number and the time keep their corners, and a label that won't fit between them goes below. */
+.heading { display: flow-root; line-height: 1.9rem; }
+.count { float: left; margin-right: 0.4rem; font-size: 1.7rem; font-weight: 800; }
+time { float: right; color: var(--muted-foreground); font-size: 0.8rem; }
+
+.note { display: inline-flex; align-items: center; gap: 0.2rem; margin-right: 0.3rem; padding: 0.05rem 0.45rem; border-radius: 1rem; font-size: 0.72rem; line-height: 1.4; vertical-align: middle; }
+.note :global(svg) { flex: none; width: 0.85rem; height: 0.85rem; }
 .mistake { background: var(--wrong); color: white; }
 .unseen { background: var(--floor); }
 
 @media print {
-  ol { grid-template-columns: repeat(3, 1fr); }
+  ol { grid-template-columns: repeat(3, minmax(0, 1fr)); }
   label { display: none; }
 }

@@ -22,8 +22,8 @@ pub view Manual(evening: Evening, title: Str) {
         <li class="sheet panel">
           <div class="heading">
             <span class="count">{at + 1}</span>
-            <Notes frame={frame} is_over={evening.is_over()}/>
             <time>{clock_text(frame.minute)}</time>
+            <Notes frame={frame} is_over={evening.is_over()}/>
           </div>
           <Picture frame={frame} booklet={evening.booklet}/>
           if @has_captions {
