@@ -43,6 +43,10 @@ pub type Evening {
       agreed_way(part, @frames[..at]) == way and not has_taken_back(part, way, @frames[..at])
     }
   }
+  // Nobody is blamed for a part that your partner can see is missing.
+  claim every part: Part {
+    if @is_partner_here() and not @wardrobe.has(part) { blame_for(part, @frames) == :booklet }
+  }
   // Every turn but going to bed takes time, and none starts after midnight, so the evening ends.
   claim @minute < midnight + tea_minutes
   claim gesture_minutes * @frames.size
