@@ -24,6 +24,7 @@ The evening ends when the wardrobe is finished, at midnight, or when you go to b
 
 - **Pocketed screws go to the dish** when their taped part comes off, wherever their keeper is.
 - **A misreading that you talk Robin back into is Robin's,** since it was Robin's own reading.
+- **Coming back to find a part missing counts as seeing it come off,** even if Robin leaves again at once. If it then goes on unseen, the booklet is blamed. A part that's off and on again before Robin is back keeps its blame. A gap brings no feeling, and doesn't tell Robin which way the part goes.
 - **A move that's begun before midnight is completed,** so a wardrobe that's finished at 00:10 counts.
 - **A finished evening's manual is kept until a later evening reaches the same ending,** whatever another tab does. It's kept as the evening ends, so “Another evening” asks nothing. An ending that was found before manuals were kept has nothing to open, unless its evening was still on show, to be put away. Opening a link adds nothing to your range.
 - **A save, a kept manual or a link shows the evening that was played, or is refused.** It's a list of moves, which is played again by today's rules, and a check of what happened. A refused link or manual says that it was changed or made under other rules, and a refused save says so on the cover. That save stays until you open another box, and the range loses nothing.
@@ -77,7 +78,8 @@ The proofs are about the game's rules, and not its screens. What the page draws 
 
 **Robin**
 
-- **Robin assigns blame from what Robin saw.** It falls on whoever Robin last saw fit the part, or on you if Robin was following your pointing. If Robin never saw it go on, or has since seen it come off, it falls on the booklet. Nothing that happens while Robin is out of the room can change it.
+- **Robin assigns blame from what Robin saw.** It falls on whoever Robin last saw fit the part, or on you if Robin was following your pointing. If Robin never saw it go on, or has since seen it come off or come back to find it missing, it falls on the booklet. Nothing else that happens while Robin is out of the room can change it.
+- **Robin never blames anyone for fitting a part that Robin has since seen missing,** even for the moment between coming back and leaving again.
 - **Robin acts on that blame.** Robin glares only when it falls on you, and looks away or owns up only when it falls on Robin. Robin's feelings about a snag never belong to a different blame. While out, Robin feels nothing about your moves, apart from a snag or a secret that's found on coming back.
 - **Robin counts as following you just when Robin fits a part your way, against Robin's own reading, and you haven't taken your pointing back.** You take it back by pointing at the other way or trying to fit it so, where Robin can see, even if Robin won't budge. Until Robin learns how the part goes, Robin fits it the way that Robin last gave way to, or else as Robin reads it.
 - **Robin learns how a part goes only by seeing its snag, or when its secret comes out.** A snag that's dealt with before Robin is back leaves the part in doubt, and Robin's reading as it was.
@@ -125,7 +127,7 @@ A part holds in those that it goes onto, and all that they hold in.
 - That pocketed screws come back from someone who's out, and that the last move runs past midnight.
 - All nine endings can be reached, and the best one after each of the three arguments.
 - What the closing account says became of each mistake, whether Robin found out, and who owned it.
-- Whole evenings of secrets, against a slow model in rules/secrets_model.tests, which is written from the rules above.
+- Whole evenings of secrets and of blame, against the slow models in rules/secrets_model.tests and rules/blame_model.tests, which are written from the rules above.
 - Saving and sharing an evening. That includes the check, which test/other_rules.py tries in copies of the game that have other rules or wording. If another tab has played on and this one hasn't shown it yet, what you chose is dropped and the tab catches up. So is a yes to “Go to bed?”, if the evening changed while that was open.
 - That the page saves a run of “Keep holding” as those same turns, so that the manual, the ending and the link match, and shows the run's caption, lines and warning. Generated evenings compare each run with pressing “Hold it steady” for each part.
 - Playing without a mouse. The number of a part's step, from 1 to 7, tapes it on suspicion or shows its secret. Tab shades every part that hovering does, and the control that has the focus is in view.

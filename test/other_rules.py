@@ -24,9 +24,14 @@ EVENINGS = {
     # You tape the shelf during the phone call, and Robin never sees it, or finds it.
     "kept": "dishwasher-1-aaoaxaza",
     "found": "dishwasher-1-aaoaxazaaa",
+    # Robin comes back to find the shelf gone, and is later shown your tape on it.
+    "gap": "dishwasher-1-gaaoaaaAya",
+    "gap and tape": "dishwasher-1-gaaoaaaAyahxz5",
 }
-WITH_TEA = {"tea", "tea and bed", "two teas"}
+WITH_TEA = {"tea", "tea and bed", "two teas", "gap", "gap and tape"}
 WITH_BED = {"tea and bed", "base and bed"}
+WITH_SPILL = {"two teas", "gap", "gap and tape"}
+WITH_TAPE = {"taped", "kept", "found", "gap and tape"}
 WITH_PARTS = set(EVENINGS) - {"tea", "tea and bed"}
 
 # Each has a file, a pattern, what to put in its place, and the evenings that this changes.
@@ -37,13 +42,14 @@ EDITS = [
     ("rules/mood", r"(second_tea +\| )1", r"\g<1>2", set()),
     # The events.
     ("rules/clock", r"tea_minutes = 15", "tea_minutes = 10", WITH_TEA),
-    ("rules/teamwork", r"if not is_helped \{ wardrobe.spill_screw\(\) \}", "", {"two teas"}),
-    ("rules/wardrobe", r"screws_left_out = 2", "screws_left_out = 1", {"taped", "kept", "found"}),
+    ("rules/teamwork", r"if not is_helped \{ wardrobe.spill_screw\(\) \}", "", WITH_SPILL),
+    ("rules/wardrobe", r"screws_left_out = 2", "screws_left_out = 1", WITH_TAPE),
     ("rules/partner", r" \| :go_to_bed => :watch", " => :watch; :go_to_bed => :nod", WITH_BED),
     ("rules/reactions", r"=> :stonewalled", "=> :work_wasted", {"blamed"}),
     ("rules/booklet", r"\{ :a \} else \{ :b \},", "{ :b } else { :a },", WITH_PARTS),
     # The blame, which only counts once there's a snag, or a secret comes out.
     ("rules/blame", r"(:fitted\(_, _, :you\) => :you)\(evidence\)", r"\1(0)", {"blamed", "found"}),
+    ("rules/blame", r"frame.partner_came_back and", "false and", {"gap and tape"}),
     # A secret, which only counts once it comes out.
     ("rules/mood", r"(deceived +\| )-3", r"\g<1>-2", {"found"}),
     # The ending, which only counts once the evening is over.

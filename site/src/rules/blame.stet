@@ -17,8 +17,13 @@ fn saw_it_move(frame: Frame, part: Part) -> Bool {
   }
 }
 
+// Coming back to an empty space is as good as seeing the part come off.
+fn found_it_gone(frame: Frame, part: Part) -> Bool {
+  frame.partner_came_back and not frame.wardrobe.has(part)
+}
+
 // They blame whoever they last saw fit the part, or whoever told them which way to fit it. If they
-// didn't see it go on, they blame the booklet.
+// didn't see it go on, or have seen it off since, they blame the booklet.
 pub fn blame_for(part: Part, frames: [Frame]) -> Blame {
   claim if result is :you(evidence) | :themselves(evidence) {
     is_last_seen_fitting(part, frames, evidence)
@@ -30,7 +35,9 @@ pub fn blame_for(part: Part, frames: [Frame]) -> Blame {
     every at in 0..frames.size { not is_last_seen_fitting(part, frames, at) }
   }
 
-  evidence = frames.find_last_where(frame => saw_it_move(frame, part)) else return :booklet
+  evidence = frames.find_last_where(frame => saw_it_move(frame, part) or found_it_gone(frame, part))
+    else return :booklet
+  if found_it_gone(frames[evidence], part) { return :booklet }
   match frames[evidence].outcome {
     :fitted(_, _, :you) => :you(evidence)
     :fitted(_, _, :partner) if frames[evidence].theirs is :follow(_, _) => :you(evidence)
@@ -46,6 +53,9 @@ spec fn is_last_seen_fitting(part: Part, frames: [Frame], at: Int) -> Bool {
     and fitted == part
     and every later in at + 1..frames.size {
       frames[later].theirs is :away(_) or not moves(frames[later], part)
+    }
+    and every later in at..frames.size {
+      if frames[later].partner_came_back { frames[later].wardrobe.has(part) }
     }
 }
 
@@ -134,11 +144,15 @@ pub spec fn is_felt_for(blame: Blame?, feeling: Feeling) -> Bool {
   }
 }
 
-// Two evenings that differ only in what went on while your partner was out get the same blame.
+// Two evenings that differ only in what went on while your partner was out get the same blame, so
+// long as the part was there to come back to in both or in neither.
 pub proof fn unseen_turns_change_nothing(part: Part, one: [Frame], other: [Frame]) {
   require one.size == other.size
   require every at in 0..one.size {
-    one[at] == other[at] or (one[at].theirs is :away(_) and other[at].theirs is :away(_))
+    one[at] == other[at]
+      or (one[at].theirs is :away(_)
+        and other[at].theirs is :away(_)
+        and found_it_gone(one[at], part) == found_it_gone(other[at], part))
   }
 
   claim blame_for(part, one) == blame_for(part, other)

@@ -47,6 +47,12 @@ pub type Evening {
   claim every part: Part {
     if @is_partner_here() and not @wardrobe.has(part) { blame_for(part, @frames) == :booklet }
   }
+  // Nor is anyone blamed for fitting a part that they've seen missing since, if only for a moment.
+  claim every part: Part {
+    if blame_for(part, @frames) is :you(evidence) | :themselves(evidence) {
+      every later in evidence..@frames.size { not saw_it_missing(@frames[later], part) }
+    }
+  }
   // Every turn but going to bed takes time, and none starts after midnight, so the evening ends.
   claim @minute < midnight + tea_minutes
   claim gesture_minutes * @frames.size
@@ -339,6 +345,11 @@ pub fn Evening.play(edit self, yours: Move) -> Bool {
   // The record has your partner as seeing the turn just when they were in the room for it.
   claim if result { @frames.last()?.partner_saw() == old @is_partner_here() }
 
+  // It has them as coming back just when their outing ends, even if another begins at once.
+  claim if result {
+    @frames.last()?.partner_came_back == (not old @is_partner_here() and (old @situation.outing?.turns_left else 0) <= 1)
+  }
+
   // The record has a part as fitted just when it went on, and by the person who chose to fit it.
   claim if result and @frames.last() is some(frame) {
     every part: Part {
@@ -416,9 +427,13 @@ pub fn Evening.play(edit self, yours: Move) -> Bool {
     }
   }
 
-  // A turn that your partner is out for changes no blame, and they feel nothing about what you do.
-  claim if not old @is_partner_here() {
-    every part: Part { @blame(part) == old @blame(part) }
+  // A turn that your partner is out for changes no blame, except for a part that they come back to
+  // find missing, and they feel nothing about what you do.
+  claim if result and not old @is_partner_here() {
+    is_back = (old @situation.outing?.turns_left else 0) <= 1
+    every part: Part {
+      @blame(part) == if is_back and not @wardrobe.has(part) { :booklet } else { old @blame(part) }
+    }
   }
 
   claim if result and not old @is_partner_here() and @frames.last() is some(frame) {
@@ -521,7 +536,7 @@ pub fn Evening.play(edit self, yours: Move) -> Bool {
 
   minute = @minute + minutes_taken(yours, outcome)
 
-  var frame = Frame { yours, theirs, outcome, wardrobe, minute }
+  var frame = Frame { yours, theirs, outcome, wardrobe, partner_came_back: @situation.is_due_back(), minute }
   (situation, feelings, exposed) = @aftermath(outlook, frame)
 
   // What a job of theirs brings out was at risk, what you show comes out, and what they learn is
@@ -665,6 +680,11 @@ fn Evening.aftermath(self, outlook: Outlook, frame: Frame) -> (Situation, List<F
   is_phone_due = frame.wardrobe.next_part() is some(next) and @booklet.phone_rings_at == next
   situation.maybe_leave(feelings, is_phone_due)
   (situation, changes, exposed)
+}
+
+// Whether your partner had the wardrobe in sight as this turn ended, and the part wasn't on it.
+spec fn saw_it_missing(frame: Frame, part: Part) -> Bool {
+  (frame.theirs is not :away(_) or frame.partner_came_back) and not frame.wardrobe.has(part)
 }
 
 // The mistake that's in the way once this turn is over, given the snag that there was before it.

@@ -71,6 +71,7 @@ pub data Frame {
   theirs: Reply,
   outcome: Outcome,
   wardrobe: Wardrobe,
+  partner_came_back: Bool = false,  // As the turn ended, even if only to leave again.
   minute: Int = 0,
   warmth: Int = 0,
   pride: Int = 0,

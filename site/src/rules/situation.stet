@@ -56,10 +56,13 @@ pub fn Situation.follow_outcome(edit self, outcome: Outcome, wardrobe: Wardrobe)
   }
 }
 
+// Whether they're out, and will come back as the next turn ends.
+pub fn Situation.is_due_back(self) -> Bool { @outing is some(outing) and outing.turns_left <= 1 }
+
 // Counts a turn of their outing. If that brings them back, returns what it has done for them.
 pub fn Situation.pass_outing(edit self) -> Feeling? {
   outing = try copy @outing
-  if outing.turns_left > 1 {
+  if not @is_due_back() {
     @outing = Outing { ..outing, turns_left: outing.turns_left - 1 }
     return none
   }
