@@ -66,6 +66,15 @@ pub fn phone_call() -> BrowserTab {
   tab
 }
 
+// Your base and Robin's shelf are both the wrong way round. It's 21:25, the meters read 6 and 5,
+// the back is next, and Robin is out for two moves.
+pub fn phone_call_with_wrong_base() -> BrowserTab {
+  tab = begin()
+  click_all(tab, ["Make tea", "Fit way A", "Point at A", "Hold it steady", "Fit way B"])
+  click_all(tab, ["Hold it steady", "Fit way B"])
+  tab
+}
+
 pub fn tape_on_suspicion(tab: BrowserTab, part: Str) {
   click_all(tab, ["Tape something", "Tape the {part}"])
 }
