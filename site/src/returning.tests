@@ -1,7 +1,16 @@
 // What the page says and draws when Robin comes back into the room.
-import test_tabs { BrowserTab, css }
+import test_tabs { BrowserTab, css, open_tab }
 import ./app
-import ./helpers { call_it_a_night, click_all, copy_link, phone_call_with_wrong_base, text_of }
+import ./drawing/staging { tableau_of }
+import ./helpers {
+  call_it_a_night, click_all, copy_link, drawn_evenings, phone_call_with_wrong_base, text_of,
+}
+import ./rules/evening { Evening }
+import ./rules/mood { Feeling }
+import ./rules/moves { Frame }
+import ./rules/parts { Part }
+import ./rules/played { Played }
+import ./words { caption }
 
 with test_tabs
 
@@ -42,4 +51,81 @@ test "a snag that Robin has already seen is no news" {
   expect text_of(tab, ".caption") == "You wait. Robin isn't there to see."
   expect text_of(tab, ".panel:last-child .note") == "Unseen"
   expect tab.count(css(".panel:last-child .partner.out")) == 1
+}
+
+// Each turn that Robin is out for, with what Robin knows after it and didn't before. That goes by
+// the state of the evening, and not by the feelings that the captions and pictures go by.
+fn unseen_turns(played: Played) -> List<(Frame, List<Text>)> {
+  var evening = Evening(played.evening.booklet, played.script.quarrel.mood)
+  var turns = List<(Frame, List<Text>)>()
+  for frame in played.evening.frames {
+    before = copy evening
+    expect evening.play(frame.yours)
+    if before.is_partner_here() { continue }
+
+    var news = List<Text>()
+    for part in Part.all {
+      if before.is_in_doubt(part) and not evening.is_in_doubt(part) {
+        news.push("sees what's wrong with the {part.label}")
+      }
+
+      is_taped = evening.wardrobe.fitting(part)?.loosened_by is not none
+      was_known = before.wardrobe.fitting(part)?.loosened_by is not none
+        and not before.situation.secrets.has(part)
+      if is_taped and not was_known and not evening.situation.secrets.has(part) {
+        news.push("finds the tape on the {part.label}")
+      }
+    }
+
+    turns.push((frame, news))
+  }
+
+  turns
+}
+
+const feelings_about_news: List<Feeling> = [
+  :let_down, :embarrassed, :common_enemy, :deceived, :shielded,
+]
+
+test "Robin is said and drawn to come back just when there's news to find, and it's named" {
+  var felt = Set<Feeling>()
+  for played in drawn_evenings(600) {
+    booklet = played.evening.booklet
+    for (frame, news) in unseen_turns(played) {
+      (_, afterward) = caption(frame, booklet).cut_text("Robin isn't there to see.")
+      expect afterward == news.map(it => " Then Robin comes back, and {it}.").join("")
+
+      robin = tableau_of(frame, booklet).partner
+      if news.is_empty() {
+        expect robin.spot == :out_of_room
+        expect frame.feelings.all(it => it.feeling is :returned_tea | :cooled_off)
+      } else {
+        feeling = frame.feelings.last()?.feeling else panic("news brings a feeling")
+        expect (robin.spot, robin.pose) == (:in_doorway, :startled)
+          and robin.thought == :sign(:found)
+        expect robin.face == if feeling.warmth > 0 { :happy } else { :cross }
+        felt.add(feeling)
+      }
+    }
+  }
+
+  expect feelings_about_news.filter(it => not felt.has(it)) == []
+}
+
+test "just those turns are labeled as found, whatever Robin feels about the news" {
+  set_time_limit(120s)
+  tab = open_tab("/")
+  evenings = drawn_evenings(600)
+  for feeling in feelings_about_news {
+    played = evenings.first_where(
+      it => it.evening.frames.any(
+        frame => not frame.partner_saw() and frame.feelings.last()?.feeling == feeling
+      )
+    ) else panic("some evening has that feeling")
+
+    tab.visit("/?evening={played.text()}")
+    labels =
+      unseen_turns(played).map(it => if it.1.is_empty() { "Unseen" } else { "Unseen, then found" })
+    expect text_of(tab, ".panel .unseen") == labels.join(" | ")
+  }
 }
