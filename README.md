@@ -25,6 +25,7 @@ The evening ends when the wardrobe is finished, at midnight, or when you go to b
 - **Pocketed screws go to the dish** when their taped part comes off, wherever their keeper is.
 - **A misreading that you talk Robin back into is Robin's,** since it was Robin's own reading.
 - **Coming back to find a part missing counts as seeing it come off,** even if Robin leaves again at once. If it then goes on unseen, the booklet is blamed. A part that's off and on again before Robin is back keeps its blame. A gap brings no feeling, and doesn't tell Robin which way the part goes.
+- **When Robin first sees a snag on coming back, that turn says so.** Its caption names the wrong part, and its picture is labeled “Unseen, then found” and has Robin in the doorway, as for a secret that's found on coming back. A snag that Robin had already seen gets none of this.
 - **A move that's begun before midnight is completed,** so a wardrobe that's finished at 00:10 counts.
 - **A finished evening's manual is kept until a later evening reaches the same ending,** whatever another tab does. It's kept as the evening ends, so “Another evening” asks nothing. An ending that was found before manuals were kept has nothing to open, unless its evening was still on show, to be put away. Opening a link adds nothing to your range.
 - **A save, a kept manual or a link shows the evening that was played, or is refused.** It's a list of moves, which is played again by today's rules, and a check of what happened. A refused link or manual says that it was changed or made under other rules, and a refused save says so on the cover. That save stays until you open another box, and the range loses nothing.
@@ -133,6 +134,7 @@ A part holds in those that it goes onto, and all that they hold in.
 - Playing without a mouse. The number of a part's step, from 1 to 7, tapes it on suspicion or shows its secret. Tab shades every part that hovering does, and the control that has the focus is in view.
 - The pose, sign, face and place with which each move and each reply is drawn, and that you're drawn waiting just when the caption says so. Three pairs of Robin's replies share a drawing: nodding and giving way, folding arms and walking out, and fitting a part your way or Robin's.
 - That secret tape is drawn hollow in a dashed ring, and in a burst as it comes out. Showing, finding and checking a part that was fine each have a drawing, and finding takes the place of whatever else Robin was doing. The manual's wardrobe keeps its size when someone is out.
+- That Robin is said and drawn to come back just when there's a new snag or a secret to find.
 - That a manual's pictures are all one width, three to a row in print, with each one's number, labels and time whole and inside its frame. That's measured for every set of labels, in windows from 320 to 1920 px, and at the widths of A4 and A5.
 - What the page shows: Robin's forecast and bubble, the list of secrets, captions, meters, the count of screws, diagrams, the manual and the keys. Tests read these back. How the drawings look was checked by eye. The print styles are tested, but not how the manual breaks into sheets.
 

@@ -50,6 +50,16 @@ test "each control is in full view when it gets the focus, in any window" {
   }
 }
 
+// This has the longest caption of any one turn, with two feelings and a long forecast.
+test "each control is in full view after Robin comes back with the tea to a new snag" {
+  set_time_limit(120s)
+  tab = open_tab("/")
+  tab.resize(320, 600)
+  tab.store(:local, "some-assembly-required", `{"script":"dishwasher-2893-gkogawBhEI"}`)
+  expect tab.is_visible(css(".caption", showing: "Then Robin comes back"))
+  expect_each_control_in_view(tab, 600)
+}
+
 // The first run has a warning of three secrets, and then seven lines, which is the most that turned
 // up in 600,000 evenings. The second has three lines, and leaves no secret on show.
 test "each control is in full view before and after the longest runs of holding" {

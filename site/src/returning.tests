@@ -9,7 +9,7 @@ import ./rules/evening { Evening }
 import ./rules/mood { Feeling }
 import ./rules/moves { Frame }
 import ./rules/parts { Part }
-import ./rules/played { Played }
+import ./rules/played { Played, read_played }
 import ./words { caption }
 
 with test_tabs
@@ -87,9 +87,15 @@ const feelings_about_news: List<Feeling> = [
   :let_down, :embarrassed, :common_enemy, :deceived, :shielded,
 ]
 
+// Only about one drawn evening in a thousand has Robin come back to a snag and blame the booklet.
+fn evenings_to_try() -> List<Played> {
+  rare = read_played("dishwasher-1012-gkagashnxaaaJHhDMaawEaQUYaa") else panic("it's legal")
+  drawn_evenings(600) + [rare]
+}
+
 test "Robin is said and drawn to come back just when there's news to find, and it's named" {
   var felt = Set<Feeling>()
-  for played in drawn_evenings(600) {
+  for played in evenings_to_try() {
     booklet = played.evening.booklet
     for (frame, news) in unseen_turns(played) {
       (_, afterward) = caption(frame, booklet).cut_text("Robin isn't there to see.")
@@ -115,7 +121,7 @@ test "Robin is said and drawn to come back just when there's news to find, and i
 test "just those turns are labeled as found, whatever Robin feels about the news" {
   set_time_limit(120s)
   tab = open_tab("/")
-  evenings = drawn_evenings(600)
+  evenings = evenings_to_try()
   for feeling in feelings_about_news {
     played = evenings.first_where(
       it => it.evening.frames.any(

@@ -31,6 +31,7 @@ pub fn caption(frame: Frame, booklet: Booklet) -> Text {
     gesture_words(frame, booklet),
     outcome_words(frame, booklet),
     reply_words(frame),
+    noticing_words(frame),
     finding_words(frame),
   ]
     .filter(sentence => not sentence.is_empty())
@@ -121,6 +122,11 @@ fn reply_words(frame: Frame) -> Text {
     :leave(_) => "Robin walks out."
     :away(_) => "Robin isn't there to see."
   }
+}
+
+fn noticing_words(frame: Frame) -> Text {
+  culprit = frame.snag_found_on_return() else return ""
+  "Then Robin comes back, and sees what's wrong with the {culprit.label}."
 }
 
 fn finding_words(frame: Frame) -> Text {

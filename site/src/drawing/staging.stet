@@ -115,15 +115,17 @@ fn for_move(frame: Frame, booklet: Booklet) -> Actor {
   }
 }
 
-// Finding a secret, or being shown one, takes the place of whatever else they were doing.
+// Finding a secret, being shown one or coming back to a snag takes the place of whatever else they
+// were doing.
 fn partner_in(frame: Frame, booklet: Booklet) -> Actor {
   actor = after_outcome(for_reply(frame.theirs, booklet), :partner, frame.outcome)
-  if frame.exposed.is_empty() { return actor }
+  surprises = frame.exposed.size + if frame.snag_found_on_return() is none { 0 } else { 1 }
+  if surprises == 0 { return actor }
 
-  // Their feelings about secrets are the turn's last.
-  about_secrets = frame.feelings[frame.feelings.size - frame.exposed.size..]
-  face: Face = if about_secrets.sum(felt => felt.feeling.warmth) > 0 { :happy } else { :cross }
-  if not frame.partner_found_secret() { return Actor { pose: :peering, face } }
+  // They have one feeling about each, and those are the turn's last.
+  about_them = frame.feelings[frame.feelings.size - surprises..]
+  face: Face = if about_them.sum(felt => felt.feeling.warmth) > 0 { :happy } else { :cross }
+  if not frame.partner_found_something() { return Actor { pose: :peering, face } }
   Actor {
     ..gesture(:startled, :found, face: face),
     spot: if frame.partner_saw() { actor.spot } else { :in_doorway },

@@ -16,9 +16,11 @@ test "if you wait, the manual draws Robin doing what the bubble showed" (
     move = picked_move(evening, pick)
     expect evening.play(move)
 
-    // At a snag they're drawn puzzled instead, and on finding a secret they're drawn startled.
+    // At a snag they're drawn puzzled instead. On finding a secret, or coming back to a new snag,
+    // they're drawn startled.
     frame = evening.frames.last() else panic("a turn was played")
-    if move == :hold and not frame.exposed.is_empty() {
+    is_back_to_news = not frame.partner_saw() and frame.partner_noticed_snag()
+    if move == :hold and (is_back_to_news or not frame.exposed.is_empty()) {
       expect tableau_of(frame, evening.booklet).partner.pose == :startled
     } else if move == :hold and frame.outcome is not :snagged(_, _) {
       expect tableau_of(frame, evening.booklet).partner == shown

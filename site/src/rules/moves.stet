@@ -96,6 +96,16 @@ pub fn Frame.partner_found_secret(self) -> Bool {
   not @exposed.is_empty() and @yours is not :show(_)
 }
 
+// The wrong part, if they first saw its snag as they came back.
+pub fn Frame.snag_found_on_return(self) -> Part? {
+  if @partner_came_back and @partner_noticed_snag() { @culprit } else { none }
+}
+
+// Whether they came upon a secret, or came back to a snag that was news to them.
+pub fn Frame.partner_found_something(self) -> Bool {
+  @partner_found_secret() or @snag_found_on_return() is not none
+}
+
 pub fn Frame.you_waited(self) -> Bool { @yours == :hold and not @theirs.is_at_work_on_wardrobe() }
 
 pub fn Frame.you_saw(self) -> Bool { @yours != :make_tea }
