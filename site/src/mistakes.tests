@@ -1,7 +1,7 @@
 // What happens on the page when a mistake comes to light.
 import test_tabs { BrowserTab, css }
 import ./app
-import ./helpers { begin, click_all, text_of }
+import ./helpers { begin, click_all, phone_call_with_wrong_base, tape_on_suspicion, text_of }
 
 with test_tabs
 
@@ -88,6 +88,30 @@ test "only a part that nothing holds in can be taken off, and leaving it costs n
   click_all(tab, ["Take something off", "Remove the top"])
   expect text_of(tab, ".caption") == "You can't lift the top alone. Robin isn't there to see."
   expect tab.count(css(".stage .part-top")) == 1
+}
+
+test "at a snag, any free part can be taken off, and not just the next in its list" {
+  tab = phone_call_with_wrong_base()
+  tape_on_suspicion(tab, "shelf")
+  click_all(tab, ["Fit way B", "Hold out your mug"])
+  expect tab.is_visible("Take off the top") and tab.is_visible("Take something off")
+
+  click_all(tab, ["Take something off"])
+  expect text_of(tab, "dialog b")
+    == "The top | The shelf | The right side | The left side | The base"
+  expect tab.texts(css("dialog small")) == [
+    "Free, but it takes two", "Free", "Held in by the top and the shelf",
+    "Held in by the top and the shelf", "Held in by the top and 3 other parts",
+  ]
+
+  click_all(tab, ["Remove the shelf"])
+  expect text_of(tab, ".time-left b") == "21:45" and tab.count(css(".secrets")) == 0
+  expect text_of(tab, ".undoing li") == "your top | your right side | Robin's left side | your base"
+  expect text_of(tab, ".tally li") == "16 in the wardrobe | 26 in the dish | 1 under the sofa"
+
+  click_all(tab, ["Wait"])
+  expect text_of(tab, ".feelings li") == "warmth +1: they made you one back"
+  expect text_of(tab, ".meters b") == "5 | 5"
 }
 
 test "Robin takes the blame for a shelf that you turned round during the phone call" {
