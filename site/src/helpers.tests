@@ -34,6 +34,11 @@ pub fn click_all(tab: BrowserTab, labels: [Str]) {
   }
 }
 
+// Puts this evening on show, as if another tab had saved it.
+pub fn resume(tab: BrowserTab, script: Str) {
+  tab.store(:local, "some-assembly-required", "\{\"script\":\"{script}\"\}")
+}
+
 pub fn text_of(tab: BrowserTab, selector: Str) -> Text { tab.texts(css(selector)).join(" | ") }
 
 // Robin's left side stops the top, with warmth at 3 and pride at 10.
