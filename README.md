@@ -14,6 +14,7 @@ Choose what the argument was about, and open the box. Each turn, a bubble shows 
 - **Hold it steady, point at the diagram or make tea.** These move Robin's warmth and pride, and the page says how far and why each time. A meter that didn't move is left out, and if neither did it says “no change”. Robin gives way only when warmth is above pride, and won't help below 2 warmth.
 - **Wait,** if Robin isn't at work on the wardrobe. You're drawn standing back, under an hourglass, and stay so until your next move.
 - **Face a mistake** when a later part won't go on. Somebody can own it, and everything that holds it in comes off. Or somebody can tape it up and pocket two screws, perhaps while the other is out of the room.
+- **Take something off,** at a snag or at any other time. The list shows which parts are free, and what holds in the rest. At a snag, the next part that has to come off also has a button and a key of its own.
 - **Keep holding,** when Robin is about to take off a part that holds the wrong one in. That plays “Hold it steady” turn after turn, until the wrong part is off, Robin stops taking parts off or the evening ends.
 - **Tape something on suspicion,** while Robin is out and no snag is in the way. You choose from the fitted, untaped parts that have two ways round, with no hint of which is wrong, and it takes 5 minutes. A wrong part is taped and won't snag, and a right one is left alone.
 - **Keep a secret, or show it.** Any tape that you put on while Robin is out is a secret. The page lists each one, whom Robin would blame for its part, and what would give it away.
@@ -70,7 +71,7 @@ The proofs are about the game's rules, and not its screens. What the page draws 
 **The wardrobe**
 
 - **A part comes off only after everything that holds it in,** as the table below says. No part is ever on without those that it holds in.
-- **You can always try to take off a part that's free.** It's proved that the rules allow this. At a snag, though, the page offers only the next part in its list (bug 1 in REVIEWS.md).
+- **You can always try to take off a part that's free.** That holds at a snag too.
 - **Every screw is accounted for.** Those in the wardrobe, in the dish, under the sofa and in the two pockets always add up to the 43 in the box, and no count is negative. The dish and the sofa hold just what the missing parts need. A screw is lost only in a tug of war, or when a part comes off with nobody holding it, and it stays lost until a search, which finds them all.
 - **A part goes on the way round that was chosen.** The record of each turn says truly what went on, came off or was taped, which way round and who chose it, and whether Robin was there. No part changes in any other way.
 - **A heavy part goes on or comes off only when both choose to help:** one moves it and the other holds it. So it never moves while Robin is out, is refusing or has less than 2 warmth. When both do choose to move a part, it moves, unless a mistake stops it.
@@ -134,6 +135,7 @@ A part holds in those that it goes onto, and all that they hold in.
 - Playing without a mouse. The number of a part's step, from 1 to 7, tapes it on suspicion or shows its secret. Tab shades every part that hovering does, and the control that has the focus is in view.
 - The pose, sign, face and place with which each move and each reply is drawn, and that you're drawn waiting just when the caption says so. Three pairs of Robin's replies share a drawing: nodding and giving way, folding arms and walking out, and fitting a part your way or Robin's.
 - That secret tape is drawn hollow in a dashed ring, and in a burst as it comes out. Showing, finding and checking a part that was fine each have a drawing, and finding takes the place of whatever else Robin was doing. The manual's wardrobe keeps its size when someone is out.
+- That every move that the rules allow can be made on the page. A test presses every button at moments from generated evenings, and compares what's saved with the rules.
 - That Robin is said and drawn to come back just when there's a new snag or a secret to find.
 - That a manual's pictures are all one width, three to a row in print, with each one's number, labels and time whole and inside its frame. That's measured for every set of labels, in windows from 320 to 1920 px, and at the widths of A4 and A5.
 - What the page shows: Robin's forecast and bubble, the list of secrets, captions, meters, the count of screws, diagrams, the manual and the keys. Tests read these back. How the drawings look was checked by eye. The print styles are tested, but not how the manual breaks into sheets.

@@ -40,30 +40,38 @@ fn moves_on_page(tab: BrowserTab, script: Script) -> Set<Move> {
   moves
 }
 
-// Moments from drawn evenings, which have between them each move that came up: with a snag and
-// without, with Robin in and out, and as the next part in a snag's list or not.
+data Chance { move: Move, has_snag: Bool, is_robin_here: Bool, is_next_in_list: Bool }
+
+fn chances(evening: Evening) -> List<Chance> {
+  first_off = evening.trouble()?.first_off
+  every_move.filter(move => evening.allows(move)).map(move => Chance {
+    move,
+    has_snag: first_off is not none,
+    is_robin_here: evening.is_partner_here(),
+    is_next_in_list: move is :work(:take_off(part)) and part == first_off,
+  })
+}
+
+// A few moments, which have between them every chance that comes up in 200 drawn evenings.
 fn varied_moments() -> List<Played> {
-  var kinds = Set<(Move, Bool, Bool, Bool)>(), chosen = List<Played>()
+  var moments = List<(Script, List<Chance>)>()
   for played in drawn_evenings(200) {
     var evening = Evening(played.evening.booklet, played.script.quarrel.mood)
     for at, next in played.script.moves {
-      known = copy kinds.size
-      first_off = evening.trouble()?.first_off
-      for move in every_move.filter(it => evening.allows(it)) {
-        is_listed = move is :work(:take_off(part)) and part == first_off
-        kinds.add((move, first_off is none, evening.is_partner_here(), is_listed))
-      }
-
-      if kinds.size > known {
-        so_far = Script { ..played.script, moves: played.script.moves[..at] }
-        chosen.push(Played.of(so_far) else panic("every move was allowed"))
-      }
-
+      moments.push((Script { ..played.script, moves: played.script.moves[..at] }, chances(evening)))
       expect evening.play(next)
     }
   }
 
-  chosen
+  var covered = Set<Chance>(), chosen = List<Played>()
+  loop {
+    (script, its_chances) = moments.max_by(
+      it => (it.1.count(chance => not covered.has(chance)), -it.0.moves.size)
+    ) else panic("there are moments")
+    if its_chances.all(chance => covered.has(chance)) { return chosen }
+    for chance in its_chances { covered.add(chance) }
+    chosen.push(Played.of(script) else panic("every move was allowed"))
+  }
 }
 
 test "the page's buttons make just the moves that the rules allow" {

@@ -15,7 +15,6 @@ const longest_short_hint = 40
 
 pub view Gestures(evening: Evening) {
   var is_dismantling = false
-  live can_dismantle = evening.wardrobe.has(:base) and evening.situation.snag is none
 
   <div class="gestures" role="group" aria-label="Other moves" tabindex="-1">
     for offer in offers(evening) {
@@ -26,7 +25,7 @@ pub view Gestures(evening: Evening) {
         on.click={game.follow(offer.plan)}
       />
     }
-    if @can_dismantle {
+    if evening.wardrobe.has(:base) {
       <Gesture
         label="Take something off"
         hint="If you have doubts"
