@@ -1,7 +1,11 @@
 // Every screen fits the window, from 320 px up.
-import test_tabs { BoundingBox, BrowserTab, css, open_tab }
+import test_tabs { BoundingBox, BrowserTab, css, open_tab, wait }
 import ./app
-import ./helpers { click_all, text_of }
+import ./helpers { click_all, drawn_evenings, resume, text_of }
+import ./rules/endings { one_for_each_ending }
+import ./rules/evening { Evening }
+import ./rules/holding { part_to_free }
+import ./rules/script { Script }
 
 with test_tabs
 
@@ -29,4 +33,109 @@ test "at 320 px nothing scrolls sideways, and a warmth of 10 keeps clear of “P
   expect not tab.overflows_horizontally(css("html"))
   expect text_of(tab, ".meters :is(.name, b)") == "Warmth | 10 | Pride | 3"
   expect are_apart(tab, ".meters :is(.name, b)", 320, 8.0)
+}
+
+// The first is what a scroll bar leaves of 320. The others are phones, and each side of the widths
+// at which the layout changes.
+const widths = [305, 320, 360, 390, 640, 641, 900, 901, 1280]
+
+// Nothing is wider than what holds it, no dialog leaves the window, and figures keep their
+// distance.
+fn expect_it_fits(tab: BrowserTab) {
+  for width in widths {
+    tab.resize(width, 700)
+    expect not tab.overflows_horizontally(css("html, body :not(svg, svg *)"))
+    for (selector, space) in [
+      ("dialog", 0.0),
+      (".meters :is(.name, b)", 8.0),
+      (".figures dd", 16.0),
+    ] {
+      if tab.count(css(selector)) > 0 { expect are_apart(tab, selector, width, space) }
+    }
+  }
+}
+
+// Moments from drawn evenings, which have between them each thing that the page can show in play.
+fn varied_moments() -> List<Script> {
+  var seen = Set<Int>(), chosen = List<Script>()
+  for played in drawn_evenings(100) {
+    var evening = Evening(played.evening.booklet, played.script.quarrel.mood)
+    for at, move in played.script.moves {
+      next = evening.wardrobe.next_part() else panic("the evening isn't over")
+      (mood, snag) = (evening.situation.mood, evening.situation.snag)
+      sights = [
+        snag is none and evening.is_in_doubt(next),
+        snag is none and evening.is_torn(next),
+        snag is none and next == :right_door,
+        snag is none and evening.wardrobe.in_dish < next.screws,
+        snag?.is_noticed == false,
+        snag?.is_noticed == true and evening.blame(snag?.culprit else next) is :themselves(_),
+        part_to_free(evening) is not none,
+        evening.allows(:show(:right_side)),
+        not evening.suspects().is_empty(),
+        mood.warmth == 10,
+        mood.pride == 10,
+      ]
+
+      known = copy seen.size
+      for i, is_shown in sights {
+        if is_shown { seen.add(i) }
+      }
+
+      if seen.size > known {
+        chosen.push(Script { ..played.script, moves: played.script.moves[..at] })
+      }
+
+      expect evening.play(move)
+    }
+  }
+
+  expect seen.size == 11
+  chosen
+}
+
+test "whatever is on show during an evening fits any window" {
+  set_time_limit(240s)
+  tab = open_tab("/")
+  for script in varied_moments() {
+    resume(tab, script.text())
+    expect_it_fits(tab)
+  }
+}
+
+test "each dialog fits any window" {
+  set_time_limit(120s)
+  tab = open_tab("/")
+  resume(tab, "dishwasher-1-aaoaxa")
+  for label in ["Help", "Go to bed", "Take something off", "Tape something"] {
+    click_all(tab, [label])
+    expect tab.count(css("dialog")) == 1
+    expect_it_fits(tab)
+    tab.press("escape")
+    wait(1s)
+  }
+}
+
+test "each finale fits any window, and so does the cover as the range fills" {
+  set_time_limit(240s)
+  tab = open_tab("/")
+  for script in one_for_each_ending {
+    expect_it_fits(tab)
+    resume(tab, script)
+    expect_it_fits(tab)
+    click_all(tab, ["Another evening"])
+  }
+
+  expect text_of(tab, ".range h2 small") == "9 of 9 built"
+  expect_it_fits(tab)
+}
+
+test "a refused save and a refused link fit any window" {
+  set_time_limit(120s)
+  tab = open_tab("/")
+  resume(tab, "nonsense")
+  expect tab.is_visible(css(".refusal"))
+  expect_it_fits(tab)
+  tab.visit("/?evening=nonsense")
+  expect_it_fits(tab)
 }

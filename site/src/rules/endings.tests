@@ -59,20 +59,20 @@ test "thoughtful play can reach the best ending after any quarrel" (quarrel: Qua
 }
 
 // These were found by playing at random. If one stops working, so have people's saves and links.
-test "every ending in the range can be reached" {
-  scripts = [
-    "moving-5-kaaaagwahEIaaaUY",
-    "moving-6-kaaswaaEaMaUa",
-    "moving-4-akaswaEaIMaUSaY",
-    "dishwasher-2-kaswAaaraEIgQUajaY",
-    "moving-7-kaaaawaraEIMQQaUaa",
-    "moving-4-akasbaAEaIazMQaaUY",
-    "moving-2-akasagAfgaaawjywaEaaggaaQ",
-    "moving-4-aagoawAaEGEaMggQQQhQaaKIaa",
-    "moving-4-akgagsaAEIMfaagygawEaaQQaa",
-  ]
+pub const one_for_each_ending = [
+  "moving-5-kaaaagwahEIaaaUY",
+  "moving-6-kaaswaaEaMaUa",
+  "moving-4-akaswaEaIMaUSaY",
+  "dishwasher-2-kaswAaaraEIgQUajaY",
+  "moving-7-kaaaawaraEIMQQaUaa",
+  "moving-4-akasbaAEaIazMQaaUY",
+  "moving-2-akasagAfgaaawjywaEaaggaaQ",
+  "moving-4-aagoawAaEGEaMggQQQhQaaKIaa",
+  "moving-4-akgagsaAEIMfaagygawEaaQQaa",
+]
 
-  for i, text in scripts {
+test "every ending in the range can be reached" {
+  for i, text in one_for_each_ending {
     evening = read_script(text)?.perform() else panic("{text} is a legal evening")
     expect evening.is_over() and ending_of(evening) == Ending.all[i]
   }
