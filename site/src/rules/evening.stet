@@ -347,7 +347,8 @@ pub fn Evening.play(edit self, yours: Move) -> Bool {
 
   // It has them as coming back just when their outing ends, even if another begins at once.
   claim if result {
-    @frames.last()?.partner_came_back == (not old @is_partner_here() and (old @situation.outing?.turns_left else 0) <= 1)
+    @frames.last()?.partner_came_back
+      == (not old @is_partner_here() and (old @situation.outing?.turns_left else 0) <= 1)
   }
 
   // The record has a part as fitted just when it went on, and by the person who chose to fit it.
@@ -536,7 +537,15 @@ pub fn Evening.play(edit self, yours: Move) -> Bool {
 
   minute = @minute + minutes_taken(yours, outcome)
 
-  var frame = Frame { yours, theirs, outcome, wardrobe, partner_came_back: @situation.is_due_back(), minute }
+  var frame = Frame {
+    yours,
+    theirs,
+    outcome,
+    wardrobe,
+    partner_came_back: @situation.is_due_back(),
+    minute,
+  }
+
   (situation, feelings, exposed) = @aftermath(outlook, frame)
 
   // What a job of theirs brings out was at risk, what you show comes out, and what they learn is
