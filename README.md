@@ -138,6 +138,7 @@ A part holds in those that it goes onto, and all that they hold in.
 - That every move that the rules allow can be made on the page. A test presses every button at moments from generated evenings, and compares what's saved with the rules.
 - That Robin is said and drawn to come back just when there's a new snag or a secret to find.
 - That a manual's pictures are all one width, three to a row in print, with each one's number, labels and time whole and inside its frame. That's measured for every set of labels, in windows from 320 to 1920 px, and at the widths of A4 and A5.
+- That every screen and dialog fits the window from 320 px up, with the figures apart. It's measured in Chromium, in whichever of the page's fonts is installed.
 - What the page shows: Robin's forecast and bubble, the list of secrets, captions, meters, the count of screws, diagrams, the manual and the keys. Tests read these back. How the drawings look was checked by eye. The print styles are tested, but not how the manual breaks into sheets.
 
 ## The code

@@ -8,8 +8,8 @@ h1 { margin: 0; font-size: clamp(2rem, 4.2vw, 3.4rem); font-weight: 800; line-he
 p { margin: 0; font-size: 1.05rem; }
 
 fieldset { margin: 0; padding: 0; border: 0; }
-.quarrels { display: grid; grid-template-columns: repeat(3, 1fr); gap: 0.5rem; }
-.quarrels button { display: block; height: auto; padding: 0.5rem 0.4rem; font-size: 0.85rem; line-height: 1.3; white-space: normal; }
+.quarrels { display: flex; flex-wrap: wrap; gap: 0.5rem; }
+.quarrels button { display: block; flex: 1 1 0; height: auto; padding: 0.5rem 0.4rem; font-size: 0.85rem; line-height: 1.3; white-space: normal; }
 .quarrels small { display: block; font-weight: 400; }
 .quarrels button.outlined[aria-pressed="true"]:enabled { background: var(--partner); }
 

@@ -7,9 +7,9 @@ h2 { margin: 0; outline: none; font-size: clamp(2.6rem, 6vw, 4.6rem); font-weigh
 blockquote { margin: 0; padding: 0.8rem 1rem; border: 2px solid var(--ink); border-radius: 1.2rem 1.2rem 1.2rem 0; color: var(--ink); font-size: 1.25rem; line-height: 1.3; }
 blockquote small { display: block; margin-bottom: 0.2rem; color: var(--muted-foreground); font-size: 0.78rem; }
 
-.figures { display: grid; grid-template-columns: repeat(4, 1fr); gap: 0.5rem; margin: 0; }
+.figures { display: grid; grid-template-columns: repeat(4, 1fr); gap: 1rem; margin: 0; }
 .figures div { display: block; }
-dt { color: var(--muted-foreground); font-size: 0.78rem; font-weight: 400; }
+dt { white-space: nowrap; color: var(--muted-foreground); font-size: 0.78rem; font-weight: 400; }
 dd { margin: 0; font-size: 1.5rem; font-weight: 800; }
 
 .inquest { grid-column: 1 / -1; padding-top: 1rem; border-top: 1px solid var(--faint); }

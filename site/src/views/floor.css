@@ -1,5 +1,5 @@
 .floor { display: grid; gap: 0.7rem 1rem; grid-template-columns: minmax(0, 1fr); align-items: start; }
-.scene, .controls { display: grid; gap: 0.7rem; outline: none; }
+.scene, .controls { display: grid; grid-template-columns: minmax(0, 1fr); gap: 0.7rem; outline: none; }
 
 @media (min-width: 901px) {
   .floor { grid-template: auto 1fr / minmax(0, 1fr) min(29rem, 44%); }
@@ -13,8 +13,8 @@
   /* A control that gets the focus is scrolled clear of the drawing, its caption and Robin's card. */
   :global(html):has(.floor) { scroll-padding-top: calc(max(24dvh, 9rem) + 16rem); }
 
-  /* Those have more lines while there's a secret to warn of, when one has just come out, and after a run of holding. */
-  :global(html):has(.floor):has(:global(.secrets), :global(.panel:last-child .burst), :global(.run)) { scroll-padding-top: calc(max(24dvh, 9rem) + 21rem); }
+  /* Those have more lines while there's a secret to warn of, when Robin has just found one or come back to a snag, and after a run of holding. */
+  :global(html):has(.floor):has(:global(.secrets), :global(.panel:last-child :is(.burst, .returning)), :global(.run)) { scroll-padding-top: calc(max(24dvh, 9rem) + 21rem); }
   :global(html):has(.floor):has(:global(.run .feelings li:nth-child(4))) { scroll-padding-top: calc(max(24dvh, 9rem) + 26rem); }
 }
 

@@ -29,8 +29,11 @@ b { width: 1.7rem; text-align: end; }
   .partner-card { gap: 0.1rem; min-height: 0; padding: 0.35rem 0.7rem; }
   .forecast { font-size: 0.85rem; }
   .mood-words { margin: 0; font-size: 0.72rem; }
-  .meters { display: flex; flex: 1 1 100%; justify-content: space-between; }
+  .meters { display: grid; flex: 1 1 100%; grid-template-columns: repeat(2, minmax(0, auto)); justify-content: space-between; gap: 0.75rem; }
   .name { width: auto; margin-inline-end: 0.2rem; font-size: 0.72rem; }
-  .pip :global(svg) { width: min(2.3vw, 1rem); }
-  b { width: 1.3rem; font-size: 0.85rem; }
+
+  /* The pips give way, so that the words and the figures needn't. */
+  .pip { min-width: 0; }
+  .pip :global(svg) { width: min(2.3vw, 1rem); max-width: 100%; }
+  b { flex: none; width: 1.4rem; font-size: 0.85rem; }
 }
