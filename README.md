@@ -25,7 +25,7 @@ The evening ends when the wardrobe is finished, at midnight, or when you go to b
 
 - **Pocketed screws go to the dish** when their taped part comes off, wherever their keeper is.
 - **A misreading that you talk Robin back into is Robin's,** since it was Robin's own reading.
-- **Coming back to find a part missing counts as seeing it come off,** even if Robin leaves again at once. If it then goes on unseen, the booklet is blamed. A part that's off and on again before Robin is back keeps its blame. A gap brings no feeling, and doesn't tell Robin which way the part goes.
+- **Coming back to find a part missing counts as seeing it come off,** even if Robin leaves again at once. If it then goes on unseen, the booklet is blamed. A part that's off and on again before Robin is back keeps its blame. A gap brings no feeling, and doesn't tell Robin which way the part goes. So it changes an evening's check only when the new blame comes to count, or changes a feeling.
 - **When Robin first sees a snag on coming back, that turn says so.** Its caption names the wrong part, and its picture is labeled “Unseen, then found” and has Robin in the doorway, as for a secret that's found on coming back. A snag that Robin had already seen gets none of this.
 - **A move that's begun before midnight is completed,** so a wardrobe that's finished at 00:10 counts.
 - **A finished evening's manual is kept until a later evening reaches the same ending,** whatever another tab does. It's kept as the evening ends, so “Another evening” asks nothing. An ending that was found before manuals were kept has nothing to open, unless its evening was still on show, to be put away. Opening a link adds nothing to your range.
@@ -62,7 +62,7 @@ What Robin feels goes by whom Robin blamed for the part as the turn began:
 
 These come after the turn's other feelings, in the booklet's order, and Robin walks out over them as over any other hurt. Robin then knows how the part goes. The tape and the pocketed screws stay until it comes off.
 
-An evening in which no secret comes out has the check that it always had. One from before there were secrets, in which Robin would now find one, is refused.
+A secret changes an evening's check only when it comes out. An evening from before there were secrets, in which Robin would now find one, is refused.
 
 ### Proved, for every turn of every evening
 
@@ -140,6 +140,10 @@ A part holds in those that it goes onto, and all that they hold in.
 - That a manual's pictures are all one width, three to a row in print, with each one's number, labels and time whole and inside its frame. That's measured for every set of labels, in windows from 320 to 1920 px, and at the widths of A4 and A5.
 - That every screen and dialog fits the window from 320 px up, with the figures apart. It's measured in Chromium, in whichever of the page's fonts is installed.
 - What the page shows: Robin's forecast and bubble, the list of secrets, captions, meters, the count of screws, diagrams, the manual and the keys. Tests read these back. How the drawings look was checked by eye. The print styles are tested, but not how the manual breaks into sheets.
+
+## A known limit
+
+In a dark high-contrast theme, most bubbles are blank, in the room and in the manual. The forecast and the captions still say in words what they would show.
 
 ## The code
 

@@ -56,3 +56,7 @@ I looked where the review above didn't. I found one more small bug, in how the m
 
 5. **When Robin comes back to a snag, the caption says only that Robin isn't there.** Play the first nine moves of bug 2. The caption ends “Robin isn't there to see”, and right under it is “warmth −2: they see it, and blame you”. The manual labels that picture “Unseen”, and draws Robin still on the phone. Coming back to a secret gets “Then Robin comes back, and finds…”. Should a snag get the same?
 6. **In a dark high-contrast theme, most bubbles are blank.** With forced colors on, resume `dishwasher-1-aaoaxaaaEaaa`. The signs for holding, waiting, taking off and owning up are white on white, in the room and in the manual. The forecast and the captions still say it in words, so the game can be played.
+
+## 2027-01-09, what became of these
+
+Bugs 1 and 2 are fixed, and so are questions 2, 4 and 5. The owner settled the rest with no change: a link with no check opens as it did, the lines about “good work” stay, and README.md gives the blank bubbles as a known limit.
