@@ -1,11 +1,9 @@
 // Whom Robin blames for a part that you took off and refitted out of Robin's sight.
 import test_tabs { BrowserTab, css, open_tab }
 import ./app
-import ./helpers { begin, call_it_a_night, click_all, copy_link, tape_on_suspicion, text_of }
+import ./helpers { begin, call_it_a_night, click_all, copy_link, hold, tape_on_suspicion, text_of }
 
 with test_tabs
-
-const hold = "Hold it steady"
 
 // You take Robin's shelf off during the phone call, which has one move left.
 fn shelf_off_unseen() -> BrowserTab {

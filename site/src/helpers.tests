@@ -19,6 +19,8 @@ import ./rules/played { Played }
 import ./rules/script { Script }
 import ./rules/secrets_model { furtive_move }
 
+pub const hold = "Hold it steady"
+
 pub fn begin(quarrel: Str = "The dishwasher") -> BrowserTab {
   tab = open_tab("/")
   tab.type("Booklet no.", "1")
@@ -40,6 +42,8 @@ pub fn resume(tab: BrowserTab, script: Str) {
 }
 
 pub fn text_of(tab: BrowserTab, selector: Str) -> Text { tab.texts(css(selector)).join(" | ") }
+
+pub fn hint_of(tab: BrowserTab, label: Str) -> Text? { tab.attribute(label, "aria-description") }
 
 // Robin's left side stops the top, with warmth at 3 and pride at 10.
 pub fn christmas_snag() -> BrowserTab {

@@ -1,15 +1,12 @@
 // "Keep holding", which holds it steady until the wrong part is off.
 import test_tabs { BrowserTab, css, open_tab, wait }
 import ./app
-import ./helpers { begin, call_it_a_night, click_all, copy_link, text_of }
+import ./helpers { begin, call_it_a_night, click_all, copy_link, hint_of, hold, text_of }
 
 with test_tabs
 
-const hold = "Hold it steady"
 const humbled = "pride −1: good work undone, for their mistake"
 const wasted = "warmth −1: their good work, undone"
-
-fn hint(tab: BrowserTab) -> Text? { tab.attribute("Keep holding", "aria-description") }
 
 fn time_and_meters(tab: BrowserTab) -> Text { text_of(tab, ".time-left b, .meters b") }
 
@@ -44,7 +41,7 @@ test "it's offered after “Hold it steady”, once Robin is about to take a par
   click_all(tab, ["Wait", "Wait"])
   expect time_and_meters(tab) == "21:45 | 9 | 4"
   expect tab.texts(css(".gesture b"))[..3] == [hold, "Keep holding", "Make tea"]
-  expect hint(tab) == "Until the right side is off"
+  expect hint_of(tab, "Keep holding") == "Until the right side is off"
 }
 
 test "it plays every turn at once, and tells them all" {
@@ -113,7 +110,8 @@ test "it stops when Robin is too cold to go on" {
   click_all(tab, ["Fit way A", hold, "Fit way B", hold, "Fit way B", "Point at Robin"])
   click_all(tab, ["Keep holding", "Fit the left side", hold, "Wait", hold, "Wait", "Fit way B"])
   click_all(tab, ["Wait", "Own up"])
-  expect hint(tab) == "Until the base is off" and text_of(tab, ".meters b") == "3 | 3"
+  expect hint_of(tab, "Keep holding") == "Until the base is off"
+    and text_of(tab, ".meters b") == "3 | 3"
 
   click_all(tab, ["Keep holding"])
   expect text_of(tab, ".caption") == "You hold it steady. Robin takes off the top and the shelf."
@@ -157,7 +155,8 @@ fn resume(script: Str) -> BrowserTab {
 test "the hint warns of a secret that a later turn would give away, and the caption tells of it" {
   tab = resume("christmas-1-lpaaaxaaaaajzcEf")
   expect text_of(tab, ".forecast") == "Robin is about to take off the top."
-  expect hint(tab) == "Until the base is off. That would give away the tape on the shelf."
+  expect hint_of(tab, "Keep holding")
+    == "Until the base is off. That would give away the tape on the shelf."
 
   click_all(tab, ["Keep holding"])
   expect text_of(tab, ".caption")
@@ -169,12 +168,12 @@ test "the hint warns of a secret that a later turn would give away, and the capt
 test "the warning goes once the secret has been shown" {
   tab = resume("christmas-1-lpaaaxaaaaajzcEf")
   click_all(tab, ["Show the taped shelf"])
-  expect hint(tab) == "Until the base is off"
+  expect hint_of(tab, "Keep holding") == "Until the base is off"
 }
 
 test "it stops when Robin walks out over a secret" {
   tab = resume("dishwasher-1-lpatxarBjBazvagf")
-  expect hint(tab)
+  expect hint_of(tab, "Keep holding")
     == "Until the base is off. That would give away the tape on the right side and the shelf."
   click_all(tab, ["Keep holding"])
   expect text_of(tab, ".caption")
