@@ -1,8 +1,9 @@
 // Every move that the rules allow can be made on the page, and no other.
 import test_tabs { BrowserTab, css, open_tab }
 import ./app
-import ./helpers { click_all, drawn_evenings, resume }
+import ./helpers { click_all, resume }
 import ./rules/evening { Evening }
+import ./rules/generators { drawn_evenings }
 import ./rules/moves { Move }
 import ./rules/played { Played, read_played }
 import ./rules/script { Script, every_move }

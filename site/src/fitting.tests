@@ -1,10 +1,11 @@
 // Every screen fits the window, from 320 px up.
 import test_tabs { BoundingBox, BrowserTab, css, open_tab, wait }
 import ./app
-import ./helpers { click_all, drawn_evenings, resume, text_of }
-import ./rules/endings { one_for_each_ending }
+import ./helpers { click_all, resume, text_of }
 import ./rules/evening { Evening }
+import ./rules/generators { drawn_evenings }
 import ./rules/holding { part_to_free }
+import ./rules/samples { one_for_each_ending }
 import ./rules/script { Script }
 
 with test_tabs

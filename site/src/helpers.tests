@@ -10,14 +10,7 @@
 //     drawer      A        B            yes
 //
 // The phone rings when the back is next.
-import random
 import test_tabs { BrowserTab, css, open_tab, wait }
-import ./rules/booklet { print_booklet }
-import ./rules/evening { Evening }
-import ./rules/mood { Quarrel }
-import ./rules/played { Played }
-import ./rules/script { Script }
-import ./rules/secrets_model { furtive_move }
 
 pub const hold = "Hold it steady"
 
@@ -102,20 +95,4 @@ pub fn taped_over_tea() -> BrowserTab {
   click_all(tab, ["Make tea", "Wait", "Hold it steady", "Fit way B", "Hold it steady", "Fit way B"])
   click_all(tab, ["Hold it steady", "Hold out your mug", "Work around it"])
   tab
-}
-
-// Whole evenings of random moves, in which Robin is often out. They're the same on every run.
-pub fn drawn_evenings(count: Int) -> List<Played> {
-  var rng = random.new(1)
-  List.filled_by(count, at => {
-    var script = Script { quarrel: Quarrel.all[at % 3], booklet: at + 1 }
-    var evening = Evening(print_booklet(script.booklet), script.quarrel.mood)
-    while not evening.is_over() {
-      move = furtive_move(evening, u8(rng.below(256)))
-      expect evening.play(move)
-      script.moves.push(move)
-    }
-
-    Played.of(script) else panic("every move was allowed")
-  })
 }

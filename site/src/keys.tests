@@ -1,6 +1,5 @@
-import ./rules/booklet { booklet_with }
-import ./rules/evening { after, fit, take_off, tape, up_to_top }
 import ./rules/moves { Move }
+import ./rules/samples { after, booklet_with, fit, take_off, tape, up_to_top }
 
 fn controls(evening: Evening) -> List<(Text, Text, Move)> {
   commands(evening).map(command => match command.id {

@@ -1,7 +1,8 @@
 // How the manual is laid out, on paper and on screen.
 import test_tabs { BoundingBox, BrowserTab, css, open_tab }
 import ./app
-import ./helpers { drawn_evenings, text_of }
+import ./helpers { text_of }
+import ./rules/generators { drawn_evenings }
 import ./rules/played { Played }
 
 with test_tabs

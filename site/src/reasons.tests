@@ -1,6 +1,7 @@
 // The page gives a reason for each change of mood. This holds its words against the turn.
 import ./rules/booklet { print_booklet }
-import ./rules/evening { Evening, picked_move }
+import ./rules/evening { Evening }
+import ./rules/generators { picked_move }
 import ./rules/mood { Mood }
 import ./rules/moves { Frame }
 import ./rules/parts { Part }

@@ -2,10 +2,9 @@
 import test_tabs { BrowserTab, css, open_tab }
 import ./app
 import ./drawing/staging { tableau_of }
-import ./helpers {
-  call_it_a_night, click_all, copy_link, drawn_evenings, phone_call_with_wrong_base, text_of,
-}
+import ./helpers { call_it_a_night, click_all, copy_link, phone_call_with_wrong_base, text_of }
 import ./rules/evening { Evening }
+import ./rules/generators { drawn_evenings }
 import ./rules/mood { Feeling }
 import ./rules/moves { Frame }
 import ./rules/parts { Part }

@@ -1,6 +1,7 @@
-import ./rules/booklet { booklet_with, print_booklet }
-import ./rules/evening { after, fit, picked_move, take_off, tape, up_to_top }
-import ./rules/holding { evening_of, turns_held }
+import ./rules/booklet { print_booklet }
+import ./rules/generators { picked_move }
+import ./rules/holding { turns_held }
+import ./rules/samples { after, booklet_with, evening_of, fit, take_off, tape, up_to_top }
 
 fn captions(booklet: Booklet, moves: [Move]) -> List<Text> {
   after(booklet, moves).frames.map(frame => caption(frame, booklet))

@@ -1,9 +1,9 @@
 // How each move and each reply is meant to look, so that none can be drawn as a different one.
 import icons
-import ../rules/booklet { booklet_with }
 import ../rules/mood { Feeling, Felt }
 import ../rules/moves { Errand, Frame, Move, Reply }
 import ../rules/parts { Part }
+import ../rules/samples { booklet_with }
 import ../rules/script { every_move }
 import ../rules/teamwork { Job, Outcome }
 import ../rules/wardrobe { Wardrobe, Way }

@@ -1,6 +1,6 @@
 import ../offers { offers }
 import ../rules/booklet { print_booklet }
-import ../rules/evening { picked_move }
+import ../rules/generators { picked_move }
 import ../rules/mood { Mood, Quarrel }
 import ../words { caption }
 

@@ -4,11 +4,11 @@ import random
 import ./blame { Blame }
 import ./booklet { print_booklet }
 import ./evening { Evening }
+import ./generators { furtive_move }
 import ./mood { Mood }
 import ./moves { Frame, Move }
 import ./parts { Part }
 import ./script { every_move }
-import ./secrets_model { furtive_move }
 
 type Model { memories: Map<Part, Blame> = Map(), turns_out: Int = 0 }
 

@@ -1,15 +1,3 @@
-// A booklet in which A is always right, with just the tears and misreadings that a test needs.
-pub fn booklet_with(
-  misread: [Part] = [],
-  torn: [Part] = [],
-  phone_rings_at: Part? = none,
-) -> Booklet {
-  var pages = [Page {}; 11]
-  for part in misread { pages[Int(part)].partners_reading = :reversed }
-  for part in torn { pages[Int(part)].is_torn = true }
-  Booklet { pages, phone_rings_at }
-}
-
 test "every booklet has two torn pages and at least two misreadings" (seed: Int) {
   booklet = print_booklet(seed)
   expect booklet.pages.count(page => page.is_torn) == 2

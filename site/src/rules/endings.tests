@@ -1,8 +1,9 @@
-import ./booklet { booklet_with, print_booklet }
-import ./evening { after, back_onward, fit, up_to_top }
+import ./booklet { print_booklet }
 import ./mood { Mood, Quarrel }
 import ./moves { Move }
-import ./script { read_script }
+import ./samples {
+  after, back_onward, booklet_with, evening_of, fit, one_for_each_ending, up_to_top,
+}
 
 // Each of these ways to spend an evening leaves the warmth two higher than it began.
 fn ending_with(build: Build, warmth: Int) -> Ending {
@@ -58,22 +59,9 @@ test "thoughtful play can reach the best ending after any quarrel" (quarrel: Qua
   expect endings.has(:sorry)
 }
 
-// These were found by playing at random. If one stops working, so have people's saves and links.
-pub const one_for_each_ending = [
-  "moving-5-kaaaagwahEIaaaUY",
-  "moving-6-kaaswaaEaMaUa",
-  "moving-4-akaswaEaIMaUSaY",
-  "dishwasher-2-kaswAaaraEIgQUajaY",
-  "moving-7-kaaaawaraEIMQQaUaa",
-  "moving-4-akasbaAEaIazMQaaUY",
-  "moving-2-akasagAfgaaawjywaEaaggaaQ",
-  "moving-4-aagoawAaEGEaMggQQQhQaaKIaa",
-  "moving-4-akgagsaAEIMfaagygawEaaQQaa",
-]
-
 test "every ending in the range can be reached" {
   for i, text in one_for_each_ending {
-    evening = read_script(text)?.perform() else panic("{text} is a legal evening")
+    evening = evening_of(text)
     expect evening.is_over() and ending_of(evening) == Ending.all[i]
   }
 }

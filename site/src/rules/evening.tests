@@ -1,37 +1,8 @@
-import ./booklet { booklet_with, print_booklet }
+import ./booklet { print_booklet }
+import ./generators { picked_move }
 import ./mood { Quarrel }
-import ./script { every_move, read_script }
-
-const usual_mood = Mood { warmth: 4, pride: 6 }
-
-pub fn fit(part: Part, way: Way = :as_printed) -> Move { :work(:fit(part, way)) }
-
-pub fn take_off(part: Part) -> Move { :work(:take_off(part)) }
-
-pub fn after(booklet: Booklet, moves: [Move], mood: Mood = usual_mood) -> Evening {
-  var evening = Evening(booklet, mood)
-  play_all(edit evening, moves)
-  evening
-}
-
-pub fn play_all(edit evening: Evening, moves: [Move]) {
-  for move in moves { expect evening.play(move) }
-}
-
-// One of the moves that are allowed, other than going to bed. Two picks in three get on with the
-// wardrobe, so that generated evenings reach the later steps.
-pub fn picked_move(evening: Evening, pick: u8) -> Move {
-  moves = every_move.filter(move => move != :go_to_bed and evening.allows(move))
-  progress = moves.filter(move => move is :hold | :work(:fit(_, _)))
-  choices = if pick % 3 == 0 { moves } else { progress }
-  choices[Int(pick) / 3 % choices.size]
-}
-
-// Takes turns as far as the top, which is the fifth part.
-pub fn up_to_top() -> List<Move> { [fit(:base), :hold, fit(:right_side), :hold, fit(:top)] }
-
-pub fn back_onward() -> List<Move> {
-  [:hold, fit(:drawer), :hold, fit(:left_door), :hold, fit(:knobs)]
+import ./samples {
+  after, back_onward, booklet_with, evening_of, fit, play_all, take_off, tape, up_to_top,
 }
 
 test "two people who read it right and take turns finish at a quarter past ten" {
@@ -73,7 +44,7 @@ test "left alone with their mistake, they pocket two screws" {
 
 test "pocketed screws go to the dish even while their keeper is out" {
   // They've taped the left side and the shelf, and walked out.
-  var evening = read_script("christmas-1-kasxaaaacaCEaMaaGaa")?.perform() else panic("it's legal")
+  var evening = evening_of("christmas-1-kasxaaaacaCEaMaaGaa")
   in_dish = copy evening.wardrobe.in_dish
   expect not evening.is_partner_here() and evening.wardrobe.in_pocket(:partner) == 4
 
@@ -187,8 +158,6 @@ test "they learn how a part goes from a snag that they come back to" {
   expect evening.partners_intent() == :work(:fit(:drawer, :as_printed))
   expect not evening.allows(fit(:drawer, :reversed))
 }
-
-pub fn tape(part: Part) -> Move { :work(:work_around(part)) }
 
 // They've misread the shelf, and are on the phone with the back next.
 fn on_the_phone() -> Evening {

@@ -1,11 +1,7 @@
-import ./booklet { booklet_with, print_booklet }
-import ./evening { after, fit, picked_move, play_all, up_to_top }
+import ./booklet { print_booklet }
+import ./generators { picked_move }
 import ./mood { Mood }
-import ./script { read_script }
-
-pub fn evening_of(script: Str) -> Evening {
-  read_script(script)?.perform() else panic("the script is legal")
-}
+import ./samples { after, booklet_with, evening_of, fit, play_all, up_to_top }
 
 fn parts_off(turns: [Frame]) -> List<Part> {
   turns.map(turn => if turn.outcome is :took_off(part, :partner) {

@@ -1,7 +1,9 @@
-import ./booklet { booklet_with, print_booklet }
-import ./evening { Evening, after, back_onward, fit, picked_move, take_off, tape, up_to_top }
+import ./booklet { print_booklet }
+import ./evening { Evening }
+import ./generators { picked_move }
 import ./mood { Quarrel }
 import ./moves { Move }
+import ./samples { after, back_onward, booklet_with, fit, take_off, tape, up_to_top }
 
 fn with_their_side_wrong(moves: [Move]) -> List<Mistake> {
   mistakes_in(after(booklet_with(misread: [:left_side]), moves).frames)

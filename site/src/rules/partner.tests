@@ -1,16 +1,4 @@
-pub const proud = Mood { warmth: 5, pride: 5 }
-pub const soft = Mood { warmth: 6, pride: 5 }
-pub const frozen = Mood { warmth: 1, pride: 5 }
-
-pub fn about_to_fit(part: Part, mood: Mood) -> Outlook {
-  Outlook { mood, next: part, reading: :reversed, is_their_turn: true }
-}
-
-// The rail has snagged on the shelf, which the back holds in.
-pub fn snagged(blame: Blame, mood: Mood, turns_waited: Int = 0, is_owned: Bool = false) -> Outlook {
-  trouble = Trouble { culprit: :shelf, first_off: :back, blame, is_owned, turns_waited }
-  Outlook { mood, next: :rail, trouble }
-}
+import ./samples { about_to_fit, frozen, proud, snagged, soft }
 
 test "they fit their own reading on their turn, and hold on yours" {
   expect intent(about_to_fit(:top, proud)) == :work(:fit(:top, :reversed))

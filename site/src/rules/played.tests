@@ -1,5 +1,5 @@
 import ./booklet { print_booklet }
-import ./evening { picked_move }
+import ./generators { picked_move }
 import ./mood { Quarrel }
 import ./script { BookletNumber }
 

@@ -1,4 +1,5 @@
-import ./partner { about_to_fit, proud, reply, snagged, soft }
+import ./partner { reply }
+import ./samples { about_to_fit, proud, snagged, soft }
 
 fn felt(outlook: Outlook, yours: Move, outcome: Outcome = :nothing) -> List<Feeling> {
   reactions(outlook, yours, reply(outlook, yours), outcome)

@@ -1,7 +1,7 @@
-import ./booklet { booklet_with }
-import ./evening { Evening, after, back_onward, fit, play_all, take_off, tape, up_to_top }
+import ./evening { Evening }
 import ./mood { Mood }
 import ./moves { Move }
+import ./samples { after, back_onward, booklet_with, fit, play_all, take_off, tape, up_to_top }
 
 fn last_felt(evening: Evening) -> List<Feeling> {
   evening.frames.last()?.feelings.map(felt => felt.feeling) else []

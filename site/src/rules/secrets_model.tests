@@ -3,12 +3,12 @@
 import random
 import ./blame { Blame }
 import ./booklet { print_booklet }
-import ./evening { Evening, picked_move }
+import ./evening { Evening }
+import ./generators { furtive_move }
 import ./inquest { Secret, mistakes_in }
 import ./mood { Mood }
-import ./moves { Frame, Move, Reply }
+import ./moves { Frame, Reply }
 import ./parts { Part }
-import ./script { every_move }
 
 type Route = shown | came_back | fitted_onto | took_off_from | saw_it_come_off
 
@@ -77,23 +77,6 @@ fn is_in_the_way_of(taped: Part, intent: Reply) -> Bool {
     :work(:fit(part, _) | :take_off(part)) | :follow(part, _) => parts_on(taped).has(part)
     else => false
   }
-}
-
-// A player who likes to send them out and to tape things, so that most evenings have a secret.
-pub fn furtive_move(evening: Evening, pick: u8) -> Move {
-  wanted = every_move.filter(
-    move => evening.allows(move) and match move {
-      :work(:work_around(part)) =>
-        not evening.is_partner_here() and evening.wardrobe.is_misfitted(part)
-      :accuse => true
-      :offer_mug => evening.wardrobe.has(:right_side)
-      :make_tea => evening.cups_you_made() < 2
-      else => false
-    }
-  )
-
-  if pick >= 96 and not wanted.is_empty() { return wanted[Int(pick) % wanted.size] }
-  picked_move(evening, pick)
 }
 
 // Plays an evening beside the model, and returns how each secret came out and what they felt.

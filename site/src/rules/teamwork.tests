@@ -1,4 +1,4 @@
-import ./wardrobe { built_up_to }
+import ./samples { built_up_to }
 
 const fit_left_side = Effort.work(:fit(:left_side, :as_printed))
 

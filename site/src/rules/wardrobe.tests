@@ -1,13 +1,4 @@
-// Builds as far as `last`, with one part the wrong way round if it's given.
-pub fn built_up_to(last: Part, reversed: Part? = none) -> Wardrobe {
-  var wardrobe = Wardrobe()
-  for part in Part.all {
-    if part.step() > last.step() { break }
-    expect wardrobe.fit(part, if reversed == part { :reversed } else { :as_printed }, :you)
-  }
-
-  wardrobe
-}
+import ./samples { built_up_to }
 
 test "following the booklet uses every part and every screw" {
   wardrobe = built_up_to(:knobs)
