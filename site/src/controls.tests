@@ -3,9 +3,9 @@ import test_tabs { BrowserTab, css, open_tab }
 import ./app
 import ./helpers { click_all, resume }
 import ./rules/evening { Evening }
-import ./rules/generators { drawn_evenings }
+import ./rules/generators { Position, random_positions }
 import ./rules/moves { Move }
-import ./rules/played { Played, read_played }
+import ./rules/played { read_played }
 import ./rules/script { Script, every_move }
 
 with test_tabs
@@ -53,33 +53,26 @@ fn chances(evening: Evening) -> List<Chance> {
   })
 }
 
-// A few moments, which have between them every chance that comes up in 200 drawn evenings.
-fn varied_moments() -> List<Played> {
-  var moments = List<(Script, List<Chance>)>()
-  for played in drawn_evenings(200) {
-    var evening = Evening(played.evening.booklet, played.script.quarrel.mood)
-    for at, next in played.script.moves {
-      moments.push((Script { ..played.script, moves: played.script.moves[..at] }, chances(evening)))
-      expect evening.play(next)
-    }
-  }
-
-  var covered = Set<Chance>(), chosen = List<Played>()
+// Each position takes many presses, so this looks for very few that have between them every chance
+// that comes up in 200 random evenings.
+fn positions_with_every_chance() -> List<Position> {
+  positions = random_positions(200).map(position => (position, chances(position.evening)))
+  var covered = Set<Chance>(), chosen = List<Position>()
   loop {
-    (script, its_chances) = moments.max_by(
-      it => (it.1.count(chance => not covered.has(chance)), -it.0.moves.size)
-    ) else panic("there are moments")
+    (best, its_chances) = positions.max_by(
+      it => (it.1.count(chance => not covered.has(chance)), -it.0.script.moves.size)
+    ) else panic("there are positions")
     if its_chances.all(chance => covered.has(chance)) { return chosen }
     for chance in its_chances { covered.add(chance) }
-    chosen.push(Played.of(script) else panic("every move was allowed"))
+    chosen.push(best)
   }
 }
 
 test "the page's buttons make just the moves that the rules allow" {
   set_time_limit(240s)
   tab = open_tab("/")
-  for moment in varied_moments() {
-    on_page = moves_on_page(tab, moment.script)
-    expect every_move.filter(move => on_page.has(move) != moment.evening.allows(move)) == []
+  for position in positions_with_every_chance() {
+    on_page = moves_on_page(tab, position.script)
+    expect every_move.filter(move => on_page.has(move) != position.evening.allows(move)) == []
   }
 }

@@ -3,10 +3,9 @@ import test_tabs { BoundingBox, BrowserTab, css, open_tab, wait }
 import ./app
 import ./helpers { click_all, resume, text_of }
 import ./rules/evening { Evening }
-import ./rules/generators { drawn_evenings }
+import ./rules/generators { first_with_each, random_positions }
 import ./rules/holding { part_to_free }
 import ./rules/samples { one_for_each_ending }
-import ./rules/script { Script }
 
 with test_tabs
 
@@ -56,50 +55,35 @@ fn expect_it_fits(tab: BrowserTab) {
   }
 }
 
-// Moments from drawn evenings, which have between them each thing that the page can show in play.
-fn varied_moments() -> List<Script> {
-  var seen = Set<Int>(), chosen = List<Script>()
-  for played in drawn_evenings(100) {
-    var evening = Evening(played.evening.booklet, played.script.quarrel.mood)
-    for at, move in played.script.moves {
-      next = evening.wardrobe.next_part() else panic("the evening isn't over")
-      (mood, snag) = (evening.situation.mood, evening.situation.snag)
-      sights = [
-        snag is none and evening.is_in_doubt(next),
-        snag is none and evening.is_torn(next),
-        snag is none and next == :right_door,
-        snag is none and evening.wardrobe.in_dish < next.screws,
-        snag?.is_noticed == false,
-        snag?.is_noticed == true and evening.blame(snag?.culprit else next) is :themselves(_),
-        part_to_free(evening) is not none,
-        evening.allows(:show(:right_side)),
-        not evening.suspects().is_empty(),
-        mood.warmth == 10,
-        mood.pride == 10,
-      ]
+// Which of the eleven things that the page can show in play are on show now.
+fn sights(evening: Evening) -> List<Int> {
+  next = evening.wardrobe.next_part() else panic("the evening isn't over")
+  (mood, snag) = (evening.situation.mood, evening.situation.snag)
+  are_shown = [
+    snag is none and evening.is_in_doubt(next),
+    snag is none and evening.is_torn(next),
+    snag is none and next == :right_door,
+    snag is none and evening.wardrobe.in_dish < next.screws,
+    snag?.is_noticed == false,
+    snag?.is_noticed == true and evening.blame(snag?.culprit else next) is :themselves(_),
+    part_to_free(evening) is not none,
+    evening.allows(:show(:right_side)),
+    not evening.suspects().is_empty(),
+    mood.warmth == 10,
+    mood.pride == 10,
+  ]
 
-      known = copy seen.size
-      for i, is_shown in sights {
-        if is_shown { seen.add(i) }
-      }
-
-      if seen.size > known {
-        chosen.push(Script { ..played.script, moves: played.script.moves[..at] })
-      }
-
-      expect evening.play(move)
-    }
-  }
-
-  expect seen.size == 11
-  chosen
+  List.filled_by(are_shown.size, at => at).filter(at => are_shown[at])
 }
 
 test "whatever is on show during an evening fits any window" {
   set_time_limit(240s)
+  positions = first_with_each(random_positions(100), position => sights(position.evening))
+  expect Set.of(positions.flat_map(position => sights(position.evening))).size == 11
+
   tab = open_tab("/")
-  for script in varied_moments() {
-    resume(tab, script.text())
+  for position in positions {
+    resume(tab, position.script.text())
     expect_it_fits(tab)
   }
 }

@@ -2,7 +2,7 @@
 import test_tabs { BoundingBox, BrowserTab, css, open_tab }
 import ./app
 import ./helpers { text_of }
-import ./rules/generators { drawn_evenings }
+import ./rules/generators { first_with_each, random_evenings }
 import ./rules/played { Played }
 
 with test_tabs
@@ -71,20 +71,10 @@ test "on screen, a picture's two labels and its time stay inside its frame" {
 
 // A few evenings that have between them every kind of turn that could get labels of its own.
 fn varied_evenings() -> List<Played> {
-  var kinds = Set<(Bool, Bool, Bool, Bool)>(), chosen = List<Played>()
-  for played in drawn_evenings(600) {
-    known = copy kinds.size
-    for frame in played.evening.frames {
-      is_wrong = frame.outcome is :fitted(_, :reversed, _)
-      kinds.add(
-        (is_wrong, frame.partner_saw(), frame.partner_found_secret(), frame.partner_noticed_snag())
-      )
-    }
-
-    if kinds.size > known { chosen.push(played) }
-  }
-
-  chosen
+  first_with_each(random_evenings(600), played => played.evening.frames.map(frame => {
+    is_wrong = frame.outcome is :fitted(_, :reversed, _)
+    (is_wrong, frame.partner_saw(), frame.partner_found_secret(), frame.partner_noticed_snag())
+  }))
 }
 
 // The windows are the narrowest for one, two, three and four columns, and then a wide one.

@@ -1,7 +1,6 @@
 // The page gives a reason for each change of mood. This holds its words against the turn.
-import ./rules/booklet { print_booklet }
 import ./rules/evening { Evening }
-import ./rules/generators { picked_move }
+import ./rules/generators { generated_turns, picked_move }
 import ./rules/mood { Mood }
 import ./rules/moves { Frame }
 import ./rules/parts { Part }
@@ -58,13 +57,8 @@ test "every reason for a change of mood tells of something that happened" (
   mood: Mood,
   picks: [u8; 48],
 ) {
-  var evening = Evening(print_booklet(seed), mood)
-  for pick in picks {
-    if evening.is_over() { break }
-    before = copy evening
-    expect evening.play(picked_move(evening, pick))
-
-    frame = evening.frames.last() else panic("a turn was played")
+  for turn in generated_turns(seed, mood, picks, picked_move) {
+    (before, frame) = (turn.before, turn.frame)
     untrue = frame.feelings.filter(felt => not is_borne_out(felt.feeling.reason, before, frame))
     expect untrue.map(felt => felt.feeling.reason) == []
   }

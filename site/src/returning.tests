@@ -3,8 +3,7 @@ import test_tabs { BrowserTab, css, open_tab }
 import ./app
 import ./drawing/staging { tableau_of }
 import ./helpers { call_it_a_night, click_all, copy_link, phone_call_with_wrong_base, text_of }
-import ./rules/evening { Evening }
-import ./rules/generators { drawn_evenings }
+import ./rules/generators { random_evenings, turns_of }
 import ./rules/mood { Feeling }
 import ./rules/moves { Frame }
 import ./rules/parts { Part }
@@ -55,11 +54,9 @@ test "a snag that Robin has already seen is no news" {
 // Each turn that Robin is out for, with what Robin knows after it and didn't before. That goes by
 // the state of the evening, and not by the feelings that the captions and pictures go by.
 fn unseen_turns(played: Played) -> List<(Frame, List<Text>)> {
-  var evening = Evening(played.evening.booklet, played.script.quarrel.mood)
   var turns = List<(Frame, List<Text>)>()
-  for frame in played.evening.frames {
-    before = copy evening
-    expect evening.play(frame.yours)
+  for turn in turns_of(played.script) {
+    (before, evening) = (turn.before, turn.after)
     if before.is_partner_here() { continue }
 
     var news = List<Text>()
@@ -76,7 +73,7 @@ fn unseen_turns(played: Played) -> List<(Frame, List<Text>)> {
       }
     }
 
-    turns.push((frame, news))
+    turns.push((turn.frame, news))
   }
 
   turns
@@ -86,10 +83,10 @@ const feelings_about_news: List<Feeling> = [
   :let_down, :embarrassed, :common_enemy, :deceived, :shielded,
 ]
 
-// Only about one drawn evening in a thousand has Robin come back to a snag and blame the booklet.
+// Only about one random evening in a thousand has Robin come back to a snag and blame the booklet.
 fn evenings_to_try() -> List<Played> {
   rare = read_played("dishwasher-1012-gkagashnxaaaJHhDMaawEaQUYaa") else panic("it's legal")
-  drawn_evenings(600) + [rare]
+  random_evenings(600) + [rare]
 }
 
 test "Robin is said and drawn to come back just when there's news to find, and it's named" {

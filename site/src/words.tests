@@ -1,5 +1,4 @@
-import ./rules/booklet { print_booklet }
-import ./rules/generators { picked_move }
+import ./rules/generators { generated_turns, picked_move }
 import ./rules/holding { turns_held }
 import ./rules/samples { after, booklet_with, evening_of, fit, take_off, tape, up_to_top }
 
@@ -138,18 +137,13 @@ test "every turn of any evening has a caption, and a hint that's true" (
   mood: Mood,
   picks: [u8; 40],
 ) {
-  var evening = Evening(print_booklet(seed), mood)
-  for pick in picks {
-    if evening.is_over() { break }
-    was_unwilling = mood_words(evening.situation.mood).ends_with("won't help.")
-    lost_before = evening.wardrobe.under_sofa
-    expect evening.play(picked_move(evening, pick))
-
-    words = caption(evening.frames.last() else panic("a turn was played"), evening.booklet)
+  for turn in generated_turns(seed, mood, picks, picked_move) {
+    was_unwilling = mood_words(turn.before.situation.mood).ends_with("won't help.")
+    words = caption(turn.frame, turn.after.booklet)
     expect words.ends_with(".")
     expect not (was_unwilling and words.contains("Robin holds"))
     if words.contains("A screw rolls away") {
-      expect evening.wardrobe.under_sofa == lost_before + 1
+      expect turn.after.wardrobe.under_sofa == turn.before.wardrobe.under_sofa + 1
     }
   }
 }
@@ -170,14 +164,9 @@ test "someone who follows the lines one by one keeps up with both meters" (
   mood: Mood,
   picks: [u8; 48],
 ) {
-  var evening = Evening(print_booklet(seed), mood)
   var warmth: Int = mood.warmth, pride: Int = mood.pride
-  for pick in picks {
-    if evening.is_over() { break }
-    expect evening.play(picked_move(evening, pick))
-
-    frame = evening.frames.last() else panic("a turn was played")
-    for line in frame.feelings.map(felt => feeling_words(felt)) {
+  for turn in generated_turns(seed, mood, picks, picked_move) {
+    for line in turn.frame.feelings.map(felt => feeling_words(felt)) {
       (warmer, prouder) = (amount_in(line, "warmth"), amount_in(line, "pride"))
       expect line.starts_with("no change: ") == (warmer == 0 and prouder == 0)
       expect line.contains("warmth ") == (warmer != 0) and line.contains("pride ") == (prouder != 0)
@@ -186,6 +175,6 @@ test "someone who follows the lines one by one keeps up with both meters" (
       expect 0 <= warmth <= 10 and 0 <= pride <= 10
     }
 
-    expect warmth == evening.situation.mood.warmth and pride == evening.situation.mood.pride
+    expect warmth == turn.after.situation.mood.warmth and pride == turn.after.situation.mood.pride
   }
 }

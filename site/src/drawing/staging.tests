@@ -1,6 +1,6 @@
 import ../offers { offers }
 import ../rules/booklet { print_booklet }
-import ../rules/generators { picked_move }
+import ../rules/generators { generated_turns, picked_move }
 import ../rules/mood { Mood, Quarrel }
 import ../words { caption }
 
@@ -9,21 +9,17 @@ test "if you wait, the manual draws Robin doing what the bubble showed" (
   quarrel: Quarrel,
   picks: [u8; 40],
 ) {
-  var evening = Evening(print_booklet(seed), quarrel.mood)
-  for pick in picks {
-    if evening.is_over() { break }
-    shown = tableau_now(evening).partner
-    move = picked_move(evening, pick)
-    expect evening.play(move)
+  for turn in generated_turns(seed, quarrel.mood, picks, picked_move) {
+    (frame, booklet) = (turn.frame, turn.after.booklet)
+    if frame.yours != :hold { continue }
 
     // At a snag they're drawn puzzled instead. On finding a secret, or coming back to a new snag,
     // they're drawn startled.
-    frame = evening.frames.last() else panic("a turn was played")
     is_back_to_news = not frame.partner_saw() and frame.partner_noticed_snag()
-    if move == :hold and (is_back_to_news or not frame.exposed.is_empty()) {
-      expect tableau_of(frame, evening.booklet).partner.pose == :startled
-    } else if move == :hold and frame.outcome is not :snagged(_, _) {
-      expect tableau_of(frame, evening.booklet).partner == shown
+    if is_back_to_news or not frame.exposed.is_empty() {
+      expect tableau_of(frame, booklet).partner.pose == :startled
+    } else if frame.outcome is not :snagged(_, _) {
+      expect tableau_of(frame, booklet).partner == tableau_now(turn.before).partner
     }
   }
 }
@@ -46,17 +42,12 @@ test "the picture, the caption and the button agree about whether you wait or ho
   mood: Mood,
   picks: [u8; 48],
 ) {
-  var evening = Evening(print_booklet(seed), mood)
   var waits = List<Actor>(), others = List<Actor>()
-  for pick in picks {
-    if evening.is_over() { break }
-    move = picked_move(evening, pick)
-    button = offers(evening).first_where(offer => offer.plan == :once(move))
-    expect evening.play(move)
-
-    frame = evening.frames.last() else panic("a turn was played")
+  for turn in generated_turns(seed, mood, picks, picked_move) {
+    (frame, evening) = (turn.frame, turn.after)
+    button = offers(turn.before).first_where(offer => offer.plan == :once(frame.yours))
     (words, tableau) = (caption(frame, evening.booklet), tableau_of(frame, evening.booklet))
-    if move == :hold and button is some(pressed) {
+    if frame.yours == :hold and button is some(pressed) {
       expect words.starts_with("You {pressed.label.lower_ascii()}.")
       expect tableau.you.thought == :sign(pressed.sign)
       expect (tableau.you.spot == :at_wardrobe) == words.starts_with("You hold it steady.")

@@ -2,9 +2,8 @@
 // as the evening goes by, where the game looks back through the record.
 import random
 import ./blame { Blame }
-import ./booklet { print_booklet }
 import ./evening { Evening }
-import ./generators { furtive_move }
+import ./generators { furtive_move, generated_turns }
 import ./mood { Mood }
 import ./moves { Frame, Move }
 import ./parts { Part }
@@ -43,15 +42,11 @@ fn meddling_move(evening: Evening, pick: u8) -> Move {
 // Plays an evening beside the model. For each time that they came back to a gap, this returns
 // whether they then stayed in the room.
 fn compare_with_model(seed: Int, mood: Mood, picks: [u8]) -> List<Bool> {
-  var evening = Evening(print_booklet(seed), mood), model = Model {}, stays = List<Bool>()
-  for at, pick in picks {
-    if evening.is_over() { break }
-    expect evening.play(meddling_move(evening, pick))
-
-    frame = evening.frames.last() else panic("a turn was played")
-    if model.follow(at, frame) { stays.push(evening.is_partner_here()) }
+  var model = Model {}, stays = List<Bool>()
+  for at, turn in generated_turns(seed, mood, picks, meddling_move) {
+    if model.follow(at, turn.frame) { stays.push(turn.after.is_partner_here()) }
     for part in Part.all {
-      expect evening.blame(part) == (model.memories.get(part) else :booklet)
+      expect turn.after.blame(part) == (model.memories.get(part) else :booklet)
     }
   }
 

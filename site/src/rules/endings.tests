@@ -1,4 +1,5 @@
 import ./booklet { print_booklet }
+import ./generators { play_turns }
 import ./mood { Mood, Quarrel }
 import ./moves { Move }
 import ./samples {
@@ -31,7 +32,8 @@ test "the ending follows from the wardrobe and the warmth" {
 
 // Someone who makes tea early, reads every page right and takes turns. Being corrected costs
 // warmth, so they only point out the mistakes that would be slow to undo.
-fn thoughtful_move(evening: Evening, next: Part) -> Move {
+fn thoughtful_move(evening: Evening) -> Move {
+  next = evening.wardrobe.next_part() else panic("the evening isn't over")
   meant = evening.partners_intent()
   if evening.trouble() is some(trouble) {
     return if meant is :work(:work_around(_)) and not trouble.is_owned { :accuse } else { :hold }
@@ -48,12 +50,8 @@ fn thoughtful_move(evening: Evening, next: Part) -> Move {
 test "thoughtful play can reach the best ending after any quarrel" (quarrel: Quarrel) {
   var endings = Set<Ending>()
   for seed in 0..12 {
-    var evening = Evening(print_booklet(seed), quarrel.mood)
-    while not evening.is_over() and evening.wardrobe.next_part() is some(next) {
-      expect evening.play(thoughtful_move(evening, next))
-    }
-
-    endings.add(ending_of(evening))
+    turns = play_turns(print_booklet(seed), quarrel.mood, now => thoughtful_move(now))
+    endings.add(ending_of(turns.last()?.after else panic("a turn was played")))
   }
 
   expect endings.has(:sorry)

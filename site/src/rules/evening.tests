@@ -1,5 +1,4 @@
-import ./booklet { print_booklet }
-import ./generators { picked_move }
+import ./generators { generated_turns, picked_move }
 import ./mood { Quarrel }
 import ./samples {
   after, back_onward, booklet_with, evening_of, fit, play_all, take_off, tape, up_to_top,
@@ -260,14 +259,12 @@ test "whatever is played, the loose screws are just those that the missing parts
   quarrel: Quarrel,
   picks: [u8; 48],
 ) {
-  var evening = Evening(print_booklet(seed), quarrel.mood)
-  for pick in picks {
-    if evening.is_over() { break }
-    expect evening.play(picked_move(evening, pick))
-
-    needed = Part.all.sum(part => if evening.wardrobe.has(part) { 0 } else { part.screws })
-    expect evening.wardrobe.in_dish + evening.wardrobe.under_sofa == needed
+  turns = generated_turns(seed, quarrel.mood, picks, picked_move)
+  for turn in turns {
+    wardrobe = turn.after.wardrobe
+    needed = Part.all.sum(part => if wardrobe.has(part) { 0 } else { part.screws })
+    expect wardrobe.in_dish + wardrobe.under_sofa == needed
   }
 
-  expect evening.is_over()
+  expect turns.last()?.after.is_over() == true
 }

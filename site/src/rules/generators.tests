@@ -1,11 +1,11 @@
 // Evenings for the tests that are played at random, and the players who choose their moves.
 import random
-import ./booklet { print_booklet }
+import ./booklet { Booklet, print_booklet }
 import ./evening { Evening }
-import ./mood { Quarrel }
-import ./moves { Move }
+import ./mood { Mood, Quarrel }
+import ./moves { Frame, Move }
 import ./played { Played }
-import ./script { Script, every_move }
+import ./script { BookletNumber, Script, every_move }
 
 // One of the moves that are allowed, other than going to bed. Two picks in three get on with the
 // wardrobe, so that generated evenings reach the later steps.
@@ -34,18 +34,74 @@ pub fn furtive_move(evening: Evening, pick: u8) -> Move {
   picked_move(evening, pick)
 }
 
-// Whole evenings of random moves, in which Robin is often out. They're the same on every run.
-pub fn drawn_evenings(count: Int) -> List<Played> {
+// One turn, with the evening as it stood on either side of it.
+pub data PlayedTurn { before: Evening, frame: Frame, after: Evening }
+
+// Plays until the evening is over, or `choose` has no move.
+pub fn play_turns(booklet: Booklet, mood: Mood, choose: fn(Evening) -> Move?) -> List<PlayedTurn> {
+  var evening = Evening(booklet, mood), turns = List<PlayedTurn>()
+  while not evening.is_over() and choose(evening) is some(move) {
+    before = copy evening
+    expect evening.play(move)
+    frame = evening.frames.last() else panic("a turn was played")
+    turns.push(PlayedTurn { before, frame, after: evening })
+  }
+
+  turns
+}
+
+// The turns that a test's generated inputs make. `player` turns each pick into a move.
+pub fn generated_turns(
+  seed: Int,
+  mood: Mood,
+  picks: [u8],
+  player: fn(Evening, u8) -> Move,
+) -> List<PlayedTurn> {
+  play_turns(print_booklet(seed), mood, now => player(now, try picks.get(now.frames.size)))
+}
+
+pub fn turns_of(script: Script) -> List<PlayedTurn> {
+  booklet = print_booklet(script.booklet)
+  play_turns(booklet, script.quarrel.mood, now => script.moves.get(now.frames.size))
+}
+
+pub fn played_from(quarrel: Quarrel, booklet: BookletNumber, turns: [PlayedTurn]) -> Played {
+  moves = turns.map(turn => turn.frame.yours)
+  Played.of(Script { quarrel, booklet, moves }) else panic("every move was allowed")
+}
+
+// Whole evenings in which your partner is often out. They're the same on every run.
+pub fn random_evenings(count: Int) -> List<Played> {
   var rng = random.new(1)
   List.filled_by(count, at => {
-    var script = Script { quarrel: Quarrel.all[at % 3], booklet: at + 1 }
-    var evening = Evening(print_booklet(script.booklet), script.quarrel.mood)
-    while not evening.is_over() {
-      move = furtive_move(evening, u8(rng.below(256)))
-      expect evening.play(move)
-      script.moves.push(move)
-    }
-
-    Played.of(script) else panic("every move was allowed")
+    (quarrel, booklet) = (Quarrel.all[at % 3], at + 1)
+    turns =
+      play_turns(print_booklet(booklet), quarrel.mood, now => furtive_move(now, u8(rng.below(256))))
+    played_from(quarrel, booklet, turns)
   })
+}
+
+// A point in an evening at which there's a move to choose, and the script that leads up to it.
+pub data Position { script: Script, evening: Evening }
+
+pub fn random_positions(evenings: Int) -> List<Position> {
+  random_evenings(evenings).flat_map(played => turns_of(played.script).map(turn => Position {
+    script: Script { ..played.script, moves: turn.before.frames.map(frame => frame.yours) },
+    evening: turn.before,
+  }))
+}
+
+// Keeps each item that has a feature which no earlier one had.
+pub fn first_with_each<T: Copy, Feature: Copy + Key>(
+  items: [T],
+  features: fn(T) -> List<Feature>,
+) -> List<T> {
+  var seen = Set<Feature>(), kept = List<T>()
+  for item in items {
+    known = copy seen.size
+    for feature in features(item) { seen.add(feature) }
+    if seen.size > known { kept.push(item) }
+  }
+
+  kept
 }

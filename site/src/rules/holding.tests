@@ -1,5 +1,4 @@
-import ./booklet { print_booklet }
-import ./generators { picked_move }
+import ./generators { generated_turns, picked_move }
 import ./mood { Mood }
 import ./samples { after, booklet_with, evening_of, fit, play_all, up_to_top }
 
@@ -50,18 +49,18 @@ fn pressed_by_hand(take evening: Evening) -> List<Frame> {
   turns
 }
 
+// A player who often owns up at once, which makes for more runs.
+fn contrite_move(evening: Evening, pick: u8) -> Move {
+  if pick % 2 == 0 and evening.allows(:own_up) { :own_up } else { picked_move(evening, pick) }
+}
+
 test "at every turn of any evening, it plays what pressing for each part would" (
   seed: Int,
   mood: Mood,
   picks: [u8; 48],
 ) {
-  var evening = Evening(print_booklet(seed), mood)
-  for pick in picks {
-    if evening.is_over() { break }
-
-    // Owning up at once makes for more runs.
-    is_owning_up = pick % 2 == 0 and evening.allows(:own_up)
-    expect evening.play(if is_owning_up { :own_up } else { picked_move(evening, pick) })
+  for turn in generated_turns(seed, mood, picks, contrite_move) {
+    evening = turn.after
     expect turns_held(evening) == pressed_by_hand(evening)
     expect (part_to_free(evening) is none) == turns_held(evening).is_empty()
   }

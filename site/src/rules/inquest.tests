@@ -1,6 +1,4 @@
-import ./booklet { print_booklet }
-import ./evening { Evening }
-import ./generators { picked_move }
+import ./generators { generated_turns, picked_move }
 import ./mood { Quarrel }
 import ./moves { Move }
 import ./samples { after, back_onward, booklet_with, fit, take_off, tape, up_to_top }
@@ -50,11 +48,8 @@ test "whatever is played, the account agrees with the wardrobe and with what the
   quarrel: Quarrel,
   picks: [u8; 48],
 ) {
-  var evening = Evening(print_booklet(seed), quarrel.mood)
-  for pick in picks {
-    if evening.is_over() { break }
-    expect evening.play(picked_move(evening, pick))
-
+  for turn in generated_turns(seed, quarrel.mood, picks, picked_move) {
+    evening = turn.after
     standing = mistakes_in(evening.frames).filter(mistake => mistake.fate != :taken_off)
     expect standing.size == Part.all.count(part => evening.wardrobe.fitting(part)?.way == :reversed)
     for mistake in standing {

@@ -1,24 +1,13 @@
-import ./booklet { print_booklet }
-import ./generators { picked_move }
+import ./generators { generated_turns, picked_move, played_from }
 import ./mood { Quarrel }
 import ./script { BookletNumber }
-
-fn played_by(quarrel: Quarrel, booklet: BookletNumber, picks: [u8]) -> Played {
-  var evening = Evening(print_booklet(booklet), quarrel.mood)
-  for pick in picks {
-    if not evening.is_over() { expect evening.play(picked_move(evening, pick)) }
-  }
-
-  moves = evening.frames.map(frame => frame.yours)
-  Played.of(Script { quarrel, booklet, moves }) else panic("every move was allowed")
-}
 
 test "any evening opens as it was played, with its check or without" (
   quarrel: Quarrel,
   booklet: BookletNumber,
   picks: List<u8>,
 ) {
-  played = played_by(quarrel, booklet, picks)
+  played = played_from(quarrel, booklet, generated_turns(booklet, quarrel.mood, picks, picked_move))
   expect read_played(played.text()) == played
   expect read_played(played.script.text()) == played
 }

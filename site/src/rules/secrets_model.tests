@@ -2,9 +2,7 @@
 // does, and shares no code with the game's own secrets.
 import random
 import ./blame { Blame }
-import ./booklet { print_booklet }
-import ./evening { Evening }
-import ./generators { furtive_move }
+import ./generators { furtive_move, generated_turns }
 import ./inquest { Secret, mistakes_in }
 import ./mood { Mood }
 import ./moves { Frame, Reply }
@@ -81,17 +79,13 @@ fn is_in_the_way_of(taped: Part, intent: Reply) -> Bool {
 
 // Plays an evening beside the model, and returns how each secret came out and what they felt.
 fn compare_with_model(seed: Int, mood: Mood, picks: [u8]) -> List<(Route, Text)> {
-  var evening = Evening(print_booklet(seed), mood), model = Model {}
-  var seen = List<(Route, Text)>()
+  turns = generated_turns(seed, mood, picks, furtive_move)
+  var model = Model {}, seen = List<(Route, Text)>()
 
   // What the closing account should say of each secret, by the turn in which its part went on.
   var fitted_at = Map<Part, Int>(), account = Map<Int, Secret>()
-  for at, pick in picks {
-    if evening.is_over() { break }
-    before = copy evening
-    expect evening.play(furtive_move(evening, pick))
-
-    frame = evening.frames.last() else panic("a turn was played")
+  for at, turn in turns {
+    (before, frame, evening) = (turn.before, turn.frame, turn.after)
     out = model.follow(frame)
     expect frame.exposed == out.map(((part, _)) => part)
     expect frame.secrets == Part.all.filter(part => model.secrets.has(part))
@@ -121,7 +115,7 @@ fn compare_with_model(seed: Int, mood: Mood, picks: [u8]) -> List<(Route, Text)>
     }
   }
 
-  for mistake in mistakes_in(evening.frames) {
+  for mistake in mistakes_in(turns.map(turn => turn.frame)) {
     expect mistake.secret == account.swap_remove(mistake.made_at)
   }
 
