@@ -1,5 +1,5 @@
 // Whom Robin blames for a part that you took off and refitted out of Robin's sight.
-import test_tabs { BrowserTab, css, open_tab }
+import test_tabs { BrowserTab, open_tab }
 import ./app
 import ./helpers { begin, call_it_a_night, click_all, copy_link, hold, tape_on_suspicion, text_of }
 

@@ -1,7 +1,7 @@
 // Every move that the rules allow can be made on the page, and no other.
 import test_tabs { BrowserTab, css, open_tab }
 import ./app
-import ./helpers { click_all, resume }
+import ./helpers { click_all, resume, save_key }
 import ./rules/evening { Evening }
 import ./rules/generators { Position, random_positions }
 import ./rules/moves { Move }
@@ -14,7 +14,7 @@ with test_tabs
 fn move_made(tab: BrowserTab, script: Script, presses: [Str]) -> Move {
   resume(tab, script.text())
   click_all(tab, presses)
-  saved = tab.stored(:local, "some-assembly-required") else panic("the evening was saved")
+  saved = tab.stored(:local, save_key) else panic("the evening was saved")
   played = saved.split('"').list().filter_map(read_played).first() else panic("the save reads")
   played.script.moves.get(script.moves.size) else panic("a move was made")
 }

@@ -1,7 +1,7 @@
 // Reads back the details of the drawings that a player goes by.
 import test_tabs { css, wait }
 import ./app
-import ./helpers { begin, click_all, text_of }
+import ./helpers { begin, call_it_a_night, click_all, hint_of, left_side_snag, text_of }
 
 with test_tabs
 
@@ -41,17 +41,15 @@ test "the diagram counts the screws, and the booklet says when the dish is short
 }
 
 test "the button that takes a part off says whose work it was" {
-  tab = begin()
-  click_all(tab, ["Fit way B", "Hold it steady", "Fit way B", "Hold it steady", "Fit way B"])
-  expect tab.attribute("Take off the shelf", "aria-description") == "Undo Robin's work"
+  tab = left_side_snag()
+  expect hint_of(tab, "Take off the shelf") == "Undo Robin's work"
 }
 
 test "the portrait shows a couple who have made up, and both of their teas are counted" {
   tab = begin()
   click_all(tab, ["Make tea", "Hold out your mug", "Wait", "Wait", "Make tea"])
   expect tab.count(css(".clutter .mug")) == 3
-  click_all(tab, ["Go to bed", "Call it a night"])
-  wait(2s)
+  call_it_a_night(tab)
   expect text_of(tab, ".figures dd") == "0/11 | 0 | 3 | 8"
   expect tab.count(css(".portrait .heart")) == 1 and tab.count(css(".portrait .pose-hugging")) == 2
 }

@@ -1,14 +1,13 @@
 // Whole evenings, played to the end.
 import test_tabs { BrowserTab, css, open_tab, wait }
 import ./app
-import ./helpers { begin, click_all, copy_link, text_of }
+import ./helpers { begin, call_it_a_night, click_all, copy_link, left_side_snag, text_of }
 
 with test_tabs
 
 // You take the blame for Robin's left side, and then tape Robin's shelf and your own drawer.
 fn eventful_evening() -> BrowserTab {
-  tab = begin()
-  click_all(tab, ["Fit way B", "Hold it steady", "Fit way B", "Hold it steady", "Fit way B"])
+  tab = left_side_snag()
   click_all(tab, [
     "Own up", "Hold it steady", "Hold it steady", "Fit the left side", "Hold it steady",
   ])
@@ -59,8 +58,7 @@ test "going to bed asks first, and ends the evening as it stands" {
   tab = begin()
   click_all(tab, ["Fit way B", "Go to bed", "Keep going"])
   expect text_of(tab, ".time-left") == "20:10 230 min to midnight"
-  click_all(tab, ["Go to bed", "Call it a night"])
-  wait(2s)
+  call_it_a_night(tab)
   expect text_of(tab, ".finale h2") == "NÄSTAN"
   expect text_of(tab, ".figures dd") == "1/11 | 0 | 0 | 4"
   expect tab.is_visible("Nothing went on the wrong way round.")

@@ -1,7 +1,7 @@
 // Every screen fits the window, from 320 px up.
 import test_tabs { BoundingBox, BrowserTab, css, open_tab, wait }
 import ./app
-import ./helpers { click_all, resume, text_of }
+import ./helpers { click_all, open_the_box, resume, text_of }
 import ./rules/evening { Evening }
 import ./rules/generators { first_with_each, random_positions }
 import ./rules/holding { part_to_free }
@@ -23,8 +23,7 @@ test "at 320 px nothing scrolls sideways, and a warmth of 10 keeps clear of “P
   set_time_limit(120s)
   tab = open_tab("/")
   tab.resize(320, 640)
-  tab.type("Booklet no.", "1")
-  click_all(tab, ["Open the box"])
+  open_the_box(tab)
   expect not tab.overflows_horizontally(css("html"))
 
   click_all(tab, ["Make tea", "Make tea"])

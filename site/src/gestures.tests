@@ -1,7 +1,7 @@
 // Captions are off by default, so the pictures have to say what each of the two is doing.
 import test_tabs { BrowserTab, css, open_tab, wait }
 import ./app
-import ./helpers { begin, christmas_snag, click_all, text_of }
+import ./helpers { begin, christmas_snag, click_all, resume, text_of }
 
 with test_tabs
 
@@ -44,7 +44,7 @@ test "the buttons for waiting and for holding each have the sign that their pict
 test "however warm the evening is, you wait well back from the wardrobe, and inside the picture" {
   tab = open_tab("/")
   for (script, warmth) in [("moving-1-ka", "2"), ("dishwasher-1-gghaahaakaa", "10")] {
-    tab.store(:local, "some-assembly-required", "\{\"script\":\"{script}\"\}")
+    resume(tab, script)
     expect text_of(tab, ".warmth b") == warmth and text_of(tab, ".caption").starts_with("You wait.")
 
     picture = tab.bounding_box(css(".panel:last-child > .drawing"))
@@ -60,7 +60,7 @@ test "the manual keeps the wardrobe's size when someone is out, and has them in 
 
   // You make tea, Robin makes one back, the phone rings, and Robin walks out.
   for script in ["dishwasher-1-gaapawahaa", "dishwasher-1-aaoaxaaa", "dishwasher-1-aapawaeaa"] {
-    tab.store(:local, "some-assembly-required", "\{\"script\":\"{script}\"\}")
+    resume(tab, script)
     widths = tab.bounding_boxes(css(".panel .part-base")).map(box => box.width.to_fixed(0))
     expect Set.of(widths).size == 1 and tab.count(css(".panel .out")) >= 2
 

@@ -1,4 +1,5 @@
-// Booklet 1 is the one that the page tests use. It has these pages:
+// What the page tests share: ways to play, to save and to read the page, and some evenings to start
+// from. Most of them use booklet 1, which has these pages:
 //
 //     Part        Printed  Robin reads  Torn
 //     base        B        B
@@ -14,11 +15,19 @@ import test_tabs { BrowserTab, css, open_tab, wait }
 
 pub const hold = "Hold it steady"
 
+// Where the browser keeps the evening, and the manuals.
+pub const save_key = "some-assembly-required"
+pub const manuals_key = "some-assembly-required-manuals"
+
 pub fn begin(quarrel: Str = "The dishwasher") -> BrowserTab {
   tab = open_tab("/")
+  open_the_box(tab, quarrel)
+  tab
+}
+
+pub fn open_the_box(tab: BrowserTab, quarrel: Str = "The dishwasher") {
   tab.type("Booklet no.", "1")
   click_all(tab, [quarrel, "Open the box"])
-  tab
 }
 
 // Clicks at a person's pace, since the page ignores a move that comes right after another.
@@ -29,21 +38,14 @@ pub fn click_all(tab: BrowserTab, labels: [Str]) {
   }
 }
 
-// Puts this evening on show, as if another tab had saved it.
-pub fn resume(tab: BrowserTab, script: Str) {
-  tab.store(:local, "some-assembly-required", "\{\"script\":\"{script}\"\}")
+// Saves this evening as another tab would. That puts it on show, once this tab has heard.
+pub fn resume(tab: BrowserTab, script: Str, is_heard: Bool = true) {
+  tab.store(:local, save_key, "\{\"script\":\"{script}\"\}", is_heard: is_heard)
 }
 
 pub fn text_of(tab: BrowserTab, selector: Str) -> Text { tab.texts(css(selector)).join(" | ") }
 
 pub fn hint_of(tab: BrowserTab, label: Str) -> Text? { tab.attribute(label, "aria-description") }
-
-// Robin's left side stops the top, with warmth at 3 and pride at 10.
-pub fn christmas_snag() -> BrowserTab {
-  tab = begin("Christmas")
-  click_all(tab, ["Fit way B", "Hold it steady", "Fit way B", "Fit way B", "Hold it steady"])
-  tab
-}
 
 // Copies the link to a finished evening, and returns the address for a tab to visit.
 pub fn copy_link(tab: BrowserTab) -> Text {
@@ -57,6 +59,24 @@ pub fn copy_link(tab: BrowserTab) -> Text {
 pub fn call_it_a_night(tab: BrowserTab) {
   click_all(tab, ["Go to bed", "Call it a night"])
   wait(2s)
+}
+
+pub fn tape_on_suspicion(tab: BrowserTab, part: Str) {
+  click_all(tab, ["Tape something", "Tape the {part}"])
+}
+
+// Robin's left side stops the top, with warmth at 5 and pride at 7.
+pub fn left_side_snag() -> BrowserTab {
+  tab = begin()
+  click_all(tab, ["Fit way B", "Hold it steady", "Fit way B", "Hold it steady", "Fit way B"])
+  tab
+}
+
+// Robin's left side stops the top, with warmth at 3 and pride at 10.
+pub fn christmas_snag() -> BrowserTab {
+  tab = begin("Christmas")
+  click_all(tab, ["Fit way B", "Hold it steady", "Fit way B", "Fit way B", "Hold it steady"])
+  tab
 }
 
 // Robin's right side and your shelf are both the wrong way round. It's 21:10, the meters read 6
@@ -75,10 +95,6 @@ pub fn phone_call_with_wrong_base() -> BrowserTab {
   click_all(tab, ["Make tea", "Fit way A", "Point at A", "Hold it steady", "Fit way B"])
   click_all(tab, ["Hold it steady", "Fit way B"])
   tab
-}
-
-pub fn tape_on_suspicion(tab: BrowserTab, part: Str) {
-  click_all(tab, ["Tape something", "Tape the {part}"])
 }
 
 // Robin is back at 21:20, and would blame Robin for the right side and you for the shelf.

@@ -1,7 +1,9 @@
 // "Keep holding", which holds it steady until the wrong part is off.
 import test_tabs { BrowserTab, css, open_tab, wait }
 import ./app
-import ./helpers { begin, call_it_a_night, click_all, copy_link, hint_of, hold, text_of }
+import ./helpers {
+  begin, call_it_a_night, click_all, copy_link, hint_of, hold, left_side_snag, resume, text_of,
+}
 
 with test_tabs
 
@@ -25,8 +27,8 @@ fn right_side_owned() -> BrowserTab {
 }
 
 fn left_side_owned() -> BrowserTab {
-  tab = begin()
-  click_all(tab, ["Fit way B", hold, "Fit way B", hold, "Fit way B", "Own up"])
+  tab = left_side_snag()
+  click_all(tab, ["Own up"])
   tab
 }
 
@@ -145,15 +147,15 @@ test "it stops at midnight, and the manual is kept" {
 }
 
 // Opens an evening in which Robin is about to take off the top, to get at the base.
-fn resume(script: Str) -> BrowserTab {
+fn with_the_top_next_off(script: Str) -> BrowserTab {
   tab = open_tab("/")
-  tab.store(:local, "some-assembly-required", "\{\"script\":\"{script}\"\}")
+  resume(tab, script)
   expect text_of(tab, ".forecast").starts_with("Robin is about to take off the top.")
   tab
 }
 
 test "the hint warns of a secret that a later turn would give away, and the caption tells of it" {
-  tab = resume("christmas-1-lpaaaxaaaaajzcEf")
+  tab = with_the_top_next_off("christmas-1-lpaaaxaaaaajzcEf")
   expect text_of(tab, ".forecast") == "Robin is about to take off the top."
   expect hint_of(tab, "Keep holding")
     == "Until the base is off. That would give away the tape on the shelf."
@@ -166,13 +168,13 @@ test "the hint warns of a secret that a later turn would give away, and the capt
 }
 
 test "the warning goes once the secret has been shown" {
-  tab = resume("christmas-1-lpaaaxaaaaajzcEf")
+  tab = with_the_top_next_off("christmas-1-lpaaaxaaaaajzcEf")
   click_all(tab, ["Show the taped shelf"])
   expect hint_of(tab, "Keep holding") == "Until the base is off"
 }
 
 test "it stops when Robin walks out over a secret" {
-  tab = resume("dishwasher-1-lpatxarBjBazvagf")
+  tab = with_the_top_next_off("dishwasher-1-lpatxarBjBazvagf")
   expect hint_of(tab, "Keep holding")
     == "Until the base is off. That would give away the tape on the right side and the shelf."
   click_all(tab, ["Keep holding"])
@@ -212,16 +214,14 @@ test "a move in another tab replaces the run's caption too" {
 
 test "a run isn't played, or told, from a turn that this tab hasn't shown" {
   tab = right_side_owned()
-  one_more = `{"script":"dishwasher-1-aaoaxaaaEaaaa"}`
-  tab.store(:local, "some-assembly-required", one_more, is_heard: false)
+  resume(tab, "dishwasher-1-aaoaxaaaEaaaa", is_heard: false)
   click_all(tab, ["Keep holding"])
   expect text_of(tab, ".caption") == "You hold it steady. Robin takes off the back."
   expect tab.count(css(".panel")) == 13
 
   // Catching up takes a run's caption away, as hearing of the move would have.
   click_all(tab, ["Keep holding"])
-  tea = `{"script":"dishwasher-1-aaoaxaaaEaaaaaaag"}`
-  tab.store(:local, "some-assembly-required", tea, is_heard: false)
+  resume(tab, "dishwasher-1-aaoaxaaaEaaaaaaag", is_heard: false)
   click_all(tab, ["Make tea"])
   expect text_of(tab, ".caption").starts_with("You go and make tea.")
   expect tab.count(css(".panel")) == 17

@@ -1,7 +1,7 @@
 // Playing with the Tab key, and no mouse.
 import test_tabs { BrowserTab, css, open_tab, wait }
 import ./app
-import ./helpers { begin, click_all }
+import ./helpers { begin, click_all, resume }
 
 with test_tabs
 
@@ -44,7 +44,7 @@ test "each control is in full view when it gets the focus, in any window" {
       "dishwasher-1-kas", "dishwasher-1-kasaAa", "christmas-1-alatgAag",
       "christmas-6493-kgagaahrvhawb", "christmas-6493-kgagaahrvhawba",
     ] {
-      tab.store(:local, "some-assembly-required", "\{\"script\":\"{script}\"\}")
+      resume(tab, script)
       expect_each_control_in_view(tab, height)
     }
   }
@@ -55,7 +55,7 @@ test "each control is in full view after Robin comes back with the tea to a new 
   set_time_limit(120s)
   tab = open_tab("/")
   tab.resize(320, 600)
-  tab.store(:local, "some-assembly-required", `{"script":"dishwasher-2893-gkogawBhEI"}`)
+  resume(tab, "dishwasher-2893-gkogawBhEI")
   expect tab.is_visible(css(".caption", showing: "Then Robin comes back"))
   expect_each_control_in_view(tab, 600)
 }
@@ -71,7 +71,7 @@ test "each control is in full view before and after the longest runs of holding"
       ("dishwasher-3415-laatstaaagajAaDzhvaEaaf", 7),
       ("christmas-7718-abaapcobomalpgasahzrBDE", 3),
     ] {
-      tab.store(:local, "some-assembly-required", "\{\"script\":\"{script}\"\}")
+      resume(tab, script)
       expect_each_control_in_view(tab, height)
       click_all(tab, ["Keep holding"])
       expect tab.count(css(".feelings li")) == lines
@@ -96,7 +96,7 @@ test "whatever has been built, Tab shades the same parts as the mouse, in the sa
   moves = "ggkbasbaAEIaQa"
   tab = open_tab("/")
   for end in [3, 5, 6, 8, 9, 10, 11, 12, 13, 14] {
-    tab.store(:local, "some-assembly-required", "\{\"script\":\"dishwasher-1-{moves[..end]}\"\}")
+    resume(tab, "dishwasher-1-{moves[..end]}")
     click_all(tab, ["Take something off"])
     rows = tab.count(css("dialog li"))
     var tabbed = List<Text>(), hovered = List<Text>()

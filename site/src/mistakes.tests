@@ -1,16 +1,11 @@
 // What happens on the page when a mistake comes to light.
 import test_tabs { BrowserTab, css }
 import ./app
-import ./helpers { begin, click_all, phone_call_with_wrong_base, tape_on_suspicion, text_of }
+import ./helpers {
+  begin, click_all, left_side_snag, phone_call_with_wrong_base, tape_on_suspicion, text_of,
+}
 
 with test_tabs
-
-// Robin fits the left side the wrong way round, and it surfaces at the top.
-fn snag_on_their_side() -> BrowserTab {
-  tab = begin()
-  click_all(tab, ["Fit way B", "Hold it steady", "Fit way B", "Hold it steady", "Fit way B"])
-  tab
-}
 
 // Corrects both of Robin's misreadings, and stops with the back next and Robin on the phone.
 fn reach_phone_call(base: Str) -> BrowserTab {
@@ -21,7 +16,7 @@ fn reach_phone_call(base: Str) -> BrowserTab {
 }
 
 test "a snag shows the culprit, what Robin remembers and what has to come off" {
-  tab = snag_on_their_side()
+  tab = left_side_snag()
   expect tab.count(css(".stage .culprit.part-left_side")) == 1
   expect text_of(tab, ".verdict")
     == "Robin remembers fitting it in picture 2, and privately takes the blame."
@@ -32,7 +27,7 @@ test "a snag shows the culprit, what Robin remembers and what has to come off" {
 }
 
 test "given room, Robin owns up, and the two of you take it apart and put it right" {
-  tab = snag_on_their_side()
+  tab = left_side_snag()
   click_all(tab, ["Wait", "Wait"])
   expect text_of(tab, ".forecast") == "Robin is ready to own up, if you wait."
   click_all(tab, ["Wait"])
@@ -44,7 +39,7 @@ test "given room, Robin owns up, and the two of you take it apart and put it rig
 }
 
 test "working around it tapes the part, leans the wardrobe and fills your pocket" {
-  tab = snag_on_their_side()
+  tab = left_side_snag()
   expect tab.attribute(css(".stage .furniture"), "transform") == "skewX(0)"
   click_all(tab, ["Work around it"])
   expect tab.count(css(".stage .tape")) == 1

@@ -2,7 +2,9 @@
 import random
 import test_tabs { BrowserTab, css, open_tab, wait }
 import ./app
-import ./helpers { begin, call_it_a_night, click_all, copy_link, text_of }
+import ./helpers {
+  call_it_a_night, click_all, copy_link, manuals_key, open_the_box, save_key, text_of,
+}
 
 with test_tabs
 
@@ -16,8 +18,7 @@ fn kept_times(tab: BrowserTab, title: Str) -> Text {
 }
 
 fn play_dishwasher(tab: BrowserTab, moves: [Str]) {
-  tab.type("Booklet no.", "1")
-  click_all(tab, ["The dishwasher", "Open the box"])
+  open_the_box(tab)
   click_all(tab, moves)
   call_it_a_night(tab)
 }
@@ -49,7 +50,7 @@ test "the keyboard opens a kept manual, at the address that its link has" {
 test "an ending from before manuals were kept stays found, and the evening on show is kept" {
   tab = open_tab("/")
   old_save = `{"script":"dishwasher-1-gi","endings":["sorry","almost"]}`
-  tab.store(:local, "some-assembly-required", old_save)
+  tab.store(:local, save_key, old_save)
   click_all(tab, ["Another evening"])
   expect text_of(tab, ".range .found b") == "FÖRLÅT | NÄSTAN"
   expect text_of(tab, ".range a") == "NÄSTAN"
@@ -74,8 +75,8 @@ test "a tab that still shows an earlier evening can't put that over a later one'
   tab = open_tab("/")
   play_dishwasher(tab, ["Make tea"])
   later = `{"by_ending":[["almost","7c8377d6-dishwasher-1-ki"]]}`
-  tab.store(:local, "some-assembly-required-manuals", later, is_heard: false)
-  tab.store(:local, "some-assembly-required", `{"endings":["almost"]}`, is_heard: false)
+  tab.store(:local, manuals_key, later, is_heard: false)
+  tab.store(:local, save_key, `{"endings":["almost"]}`, is_heard: false)
   click_all(tab, ["Another evening"])
   tab.reload()
   expect kept_times(tab, "NÄSTAN") == "20:10 | 20:10"
@@ -89,7 +90,7 @@ test "a manual outlasts a save that's refused or unreadable, and an older build'
     `{"script":`,
     `{"script":"","endings":["almost"]}`,
   ] {
-    tab.store(:local, "some-assembly-required", saved)
+    tab.store(:local, save_key, saved)
     expect text_of(tab, ".range h2 small") == "1 of 9 built"
     expect kept_times(tab, "NÄSTAN") == "20:15 | 20:15"
   }
@@ -98,7 +99,7 @@ test "a manual outlasts a save that's refused or unreadable, and an older build'
 test "a manual that was made under other rules says so, and its ending stays found" {
   tab = open_tab("/")
   kept = `{"by_ending":[["almost","076fe806-dishwasher-1-gi"]]}`
-  tab.store(:local, "some-assembly-required-manuals", kept)
+  tab.store(:local, manuals_key, kept)
   tab.click("NÄSTAN")
   expect tab.is_visible("It was changed or made under other rules.")
   tab.click("Build your own")
@@ -150,7 +151,7 @@ test "whatever two tabs do, each ending keeps the last evening that reached it" 
       other.store(:local, key, tab.stored(:local, key), is_heard: false)
 
       // The onlooker isn't given the evening, so it stays on the cover without putting it away.
-      if key != "some-assembly-required" { onlooker.store(:local, key, tab.stored(:local, key)) }
+      if key != save_key { onlooker.store(:local, key, tab.stored(:local, key)) }
     }
 
     if tab.is_visible("Another evening") {

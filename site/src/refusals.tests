@@ -1,7 +1,9 @@
 // A save or a link shows the evening that was played, or else it's refused.
 import test_tabs { open_tab }
 import ./app
-import ./helpers { begin, call_it_a_night, click_all, copy_link, text_of }
+import ./helpers {
+  begin, call_it_a_night, click_all, copy_link, open_the_box, resume, save_key, text_of,
+}
 
 with test_tabs
 
@@ -25,11 +27,11 @@ test "a save whose moves now make a different evening is refused, and the cover 
   call_it_a_night(tab)
   click_all(tab, ["Another evening"])
   expect not tab.is_visible(save_refused)
-  tab.type("Booklet no.", "1")
-  click_all(tab, ["Open the box", "Make tea"])
+  open_the_box(tab)
+  click_all(tab, ["Make tea"])
 
-  saved = tab.stored(:local, "some-assembly-required") else panic("the evening was saved")
-  tab.store(:local, "some-assembly-required", saved.replace("dishwasher", "christmas"))
+  saved = tab.stored(:local, save_key) else panic("the evening was saved")
+  tab.store(:local, save_key, saved.replace("dishwasher", "christmas"))
   tab.reload()
   expect tab.is_visible(save_refused)
   expect text_of(tab, ".range .found b") == "NÄSTAN"
@@ -47,7 +49,7 @@ test "of what was made under other rules, only the evenings that those changed a
   tab.visit("/?evening=7c8377d6-dishwasher-1-ki")
   expect text_of(tab, ".panel time") == "20:10 | 20:10"
 
-  tab.store(:local, "some-assembly-required", `{"script":"9e31654e-dishwasher-1-g"}`)
+  resume(tab, "9e31654e-dishwasher-1-g")
   tab.visit("/")
   expect tab.is_visible(save_refused)
 }
@@ -56,17 +58,17 @@ test "a link or a save that has no check still opens, and the save gets one at t
   tab = open_tab("/?evening=dishwasher-1-gi")
   expect text_of(tab, ".panel time") == "20:15 | 20:15"
 
-  tab.store(:local, "some-assembly-required", `{"script":"dishwasher-1-"}`)
+  resume(tab, "dishwasher-1-")
   tab.visit("/")
   click_all(tab, ["Make tea"])
-  expect tab.stored(:local, "some-assembly-required")?.contains("1e429703-dishwasher-1-g") == true
+  expect tab.stored(:local, save_key)?.contains("1e429703-dishwasher-1-g") == true
 }
 
 test "the cover also speaks up for a save that breaks the rules, or can't be read at all" {
   tab = open_tab("/")
   expect not tab.is_visible(save_refused)
   for saved in [`{"script":"dishwasher-1-o"}`, `{"script":`] {
-    tab.store(:local, "some-assembly-required", saved)
+    tab.store(:local, save_key, saved)
     tab.reload()
     expect tab.is_visible(save_refused)
   }

@@ -1,7 +1,7 @@
 // Starting an evening, and coming back to one.
 import test_tabs { css, open_tab, wait }
 import ./app
-import ./helpers { begin, click_all, text_of }
+import ./helpers { begin, call_it_a_night, click_all, resume, text_of }
 
 with test_tabs
 
@@ -43,7 +43,7 @@ test "a move isn't played on a turn that this tab hasn't shown" {
   expect text_of(tab, ".forecast") == "Robin is about to fit the left side, way B."
 
   // Another tab has just played that turn and the next, and this one hasn't heard yet.
-  tab.store(:local, "some-assembly-required", `{"script":"dishwasher-1-kas"}`, is_heard: false)
+  resume(tab, "dishwasher-1-kas", is_heard: false)
   click_all(tab, ["Hold it steady"])
   expect text_of(tab, ".panel time") == "20:10 | 20:25 | 20:40"
   expect text_of(tab, ".forecast") == "Robin is about to fit the shelf, way A."
@@ -54,16 +54,15 @@ test "a move isn't played on a turn that this tab hasn't shown" {
 
 test "opening the box doesn't replace an evening that this tab hasn't shown" {
   tab = open_tab("/")
-  tab.store(:local, "some-assembly-required", `{"script":"dishwasher-1-kas"}`, is_heard: false)
+  resume(tab, "dishwasher-1-kas", is_heard: false)
   click_all(tab, ["Open the box"])
   expect text_of(tab, ".panel time") == "20:10 | 20:25 | 20:40"
 }
 
 test "putting a finished evening away doesn't erase the one that another tab has begun" {
   tab = begin()
-  click_all(tab, ["Go to bed", "Call it a night"])
-  wait(2s)
-  tab.store(:local, "some-assembly-required", `{"script":"dishwasher-1-kas"}`, is_heard: false)
+  call_it_a_night(tab)
+  resume(tab, "dishwasher-1-kas", is_heard: false)
   click_all(tab, ["Another evening"])
   expect text_of(tab, ".panel time") == "20:10 | 20:25 | 20:40"
 }
@@ -73,8 +72,7 @@ test "calling it a night only ends the evening that you were asked about" {
   click_all(first, ["Go to bed"])
 
   second = open_tab("/")
-  click_all(second, ["Go to bed", "Call it a night"])
-  wait(2s)
+  call_it_a_night(second)
   click_all(second, ["Another evening", "Open the box", "Make tea"])
 
   click_all(first, ["Call it a night"])
@@ -85,8 +83,7 @@ test "calling it a night only ends the evening that you were asked about" {
 test "each ending is added to the range once" {
   for _ in 0..2 {
     tab = begin()
-    click_all(tab, ["Go to bed", "Call it a night"])
-    wait(2s)
+    call_it_a_night(tab)
     click_all(tab, ["Another evening"])
     expect text_of(tab, ".range .found b") == "NÄSTAN"
     expect text_of(tab, ".range h2 small") == "1 of 9 built"
@@ -96,7 +93,7 @@ test "each ending is added to the range once" {
 
 test "a saved evening that breaks the rules leads back to the cover" {
   tab = begin()
-  tab.store(:local, "some-assembly-required", `{"script":"dishwasher-1-o"}`)
+  resume(tab, "dishwasher-1-o")
   tab.reload()
   expect tab.is_visible("Open the box")
 }

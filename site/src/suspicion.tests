@@ -1,7 +1,7 @@
 // Taping a part before it has snagged.
 import test_tabs { css, open_tab, wait }
 import ./app
-import ./helpers { click_all, phone_call, tape_on_suspicion, text_of }
+import ./helpers { click_all, phone_call, resume, tape_on_suspicion, text_of }
 
 with test_tabs
 
@@ -26,7 +26,7 @@ test "a right part is left alone, and a wrong one is taped" {
 test "the list is the same whichever way round the shelf went on" {
   tab = open_tab("/")
   for shelf in ["w", "x"] {
-    tab.store(:local, "some-assembly-required", "\{\"script\":\"dishwasher-1-aaoa{shelf}a\"\}")
+    resume(tab, "dishwasher-1-aaoa{shelf}a")
     click_all(tab, ["Tape something"])
     expect text_of(tab, "dialog small")
       == "Robin's work | Your own work | Robin's work | Your own work | Robin's work"
