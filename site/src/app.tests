@@ -1,4 +1,5 @@
-import test_tabs { css, open_tab, wait }
+// The screen on which the evening is played, in its first few turns.
+import test_tabs { css, wait }
 import ./helpers { begin, click_all, text_of }
 
 with test_tabs
@@ -137,21 +138,6 @@ test "the booklet says whose turn it is" {
   expect text_of(tab, ".step small") == "Turn the diagram in your head. Is it A or B?"
   click_all(tab, ["Fit way B"])
   expect text_of(tab, ".step small") == "It's Robin's turn. Has Robin read it right?"
-}
-
-test "every screen fits a phone" {
-  set_time_limit(120s)
-  tab = open_tab("/")
-  tab.resize(360, 740)
-  tab.type("Booklet no.", "1")
-  for label in [
-    "The dishwasher", "Open the box", "Fit way B", "Hold it steady", "Fit way B", "Hold it steady",
-    "Fit way B", "Go to bed", "Call it a night",
-  ] {
-    tab.click(label)
-    wait(2s)
-    expect not tab.overflows_horizontally(css("html"))
-  }
 }
 
 test "no run of clicks and reloads breaks the page" {

@@ -2,7 +2,7 @@
 import test_tabs { BrowserTab, css }
 import ./app
 import ./helpers {
-  begin, click_all, left_side_snag, phone_call_with_wrong_base, tape_on_suspicion, text_of,
+  begin, click_all, hint_of, left_side_snag, phone_call_with_wrong_base, tape_on_suspicion, text_of,
 }
 
 with test_tabs
@@ -24,6 +24,11 @@ test "a snag shows the culprit, what Robin remembers and what has to come off" {
     == "You hold it steady. Robin fits the left side, way B."
   expect text_of(tab, ".undoing li") == "Robin's shelf | Robin's left side"
   expect not tab.is_visible("Fit way A") and not tab.is_visible("Take off the left side")
+}
+
+test "the button that takes a part off says whose work it was" {
+  tab = left_side_snag()
+  expect hint_of(tab, "Take off the shelf") == "Undo Robin's work"
 }
 
 test "given room, Robin owns up, and the two of you take it apart and put it right" {

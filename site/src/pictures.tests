@@ -1,7 +1,8 @@
-// Captions are off by default, so the pictures have to say what each of the two is doing.
+// The details of the pictures that a player goes by. Captions are off by default, so the pictures
+// have to say what each of the two is doing.
 import test_tabs { BrowserTab, css, open_tab, wait }
 import ./app
-import ./helpers { begin, christmas_snag, click_all, resume, text_of }
+import ./helpers { begin, call_it_a_night, christmas_snag, click_all, resume, text_of }
 
 with test_tabs
 
@@ -101,4 +102,48 @@ test "when you accuse Robin, you're drawn pointing at Robin" {
   click_all(tab, ["Point at Robin"])
   expect is_drawn(tab, ".panel:nth-child(6) .you", "pointing", "finger")
   expect faces_right(tab, ".panel:nth-child(6) .you")
+}
+
+test "Robin's bubble shows Robin's reading, and not the printed one" {
+  tab = begin()
+  click_all(tab, ["Fit way B"])
+  wait(2s)
+  expect text_of(tab, ".stage .partner .letter") == "B"
+  expect tab.attribute(css(".stage .partner .holes"), "transform") == "scale(-1 1)"
+  expect tab.attribute(css(".detail .holes"), "transform") == "scale(1 1)"
+}
+
+test "the clock on the wall keeps the evening's time" {
+  tab = begin()
+  click_all(tab, ["Fit way B", "Hold it steady", "Make tea"])
+  expect tab.attribute(css(".minute-hand"), "style")?.contains("240deg") == true
+  expect tab.attribute(css(".hour-hand"), "style")?.contains("260deg") == true
+}
+
+test "the diagram counts the screws, and the booklet says when the dish is short of them" {
+  tab = begin()
+  expect text_of(tab, ".diagram .count") == "4×"
+
+  // The tug of war over the left side loses a screw, which isn't missed until the knobs.
+  click_all(tab, ["Fit way B", "Fit way A", "Hold it steady", "Fit way B", "Hold it steady"])
+  click_all(tab, ["Fit way B", "Work around it", "Fit way B", "Fit way B", "Fit way A"])
+  click_all(tab, ["Hold it steady", "Work around it", "Hold it steady", "Fit the left door"])
+  expect tab.count(css(".shortfall")) == 0
+  click_all(tab, ["Hold it steady"])
+  expect text_of(tab, ".diagram .count") == "3×"
+  expect text_of(tab, ".shortfall") == "The dish is 1 screw short."
+  expect tab.is_disabled("Fit the knobs")
+
+  click_all(tab, ["Wait"])
+  expect text_of(tab, ".caption") == "You wait. Robin finds 1 screw under the sofa."
+  expect not tab.is_disabled("Fit the knobs")
+}
+
+test "the portrait shows a couple who have made up, and both of their teas are counted" {
+  tab = begin()
+  click_all(tab, ["Make tea", "Hold out your mug", "Wait", "Wait", "Make tea"])
+  expect tab.count(css(".clutter .mug")) == 3
+  call_it_a_night(tab)
+  expect text_of(tab, ".figures dd") == "0/11 | 0 | 3 | 8"
+  expect tab.count(css(".portrait .heart")) == 1 and tab.count(css(".portrait .pose-hugging")) == 2
 }
