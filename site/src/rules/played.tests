@@ -35,6 +35,24 @@ test "the checks are what they always have been" {
   }
 }
 
+// The check is made from names in the code. With those above, these evenings have every kind of
+// move, reply, outcome and feeling that comes up in play.
+test "no name that goes into a check has changed" {
+  for text in [
+    "77d42297-moving-1038-lggcoaaahnrhaxbjaaazIKIaQae2Kaaa",
+    "ae8692c4-dishwasher-2365-kggabdaahrahavaxaDzFa5Ma6UaeHvS",
+    "c71bb49a-dishwasher-1420-abgcgobsahanhnqxaznFaMaUeaafaaaa",
+    "f2539440-dishwasher-2464-gglcoppopgoboaagswahheaaanBhhhahha",
+    "213a82ad-christmas-200-ggloatbhrnhvxAbBaaEzJ5MaUaYeL",
+    "082ea4e3-dishwasher-1159-gglaathuxBaaaarhanaAvEIMOMaaa",
+    "3cf25445-christmas-74-gaghpppshxBBcBBbaearzBaaywyaEaaMf",
+    "66f14b10-moving-75-ggkashrxanzCahBBBEaaM5OMaaaaaQ",
+    "7383ca98-dishwasher-274-glgathvnabhAaAFzIMaUSHaUUa2UUUU",
+  ] {
+    expect read_played(text)?.text() == text
+  }
+}
+
 test "an evening from before secrets is refused if they now find its tape" {
   expect read_played("abd4afc8-dishwasher-1-gaapawahrai") is none
   expect read_played("dishwasher-1-gaapawahrai") is not none
