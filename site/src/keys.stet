@@ -15,11 +15,7 @@ pub fn commands(evening: Evening) -> List<Command<Plan>> {
 }
 
 fn taping(part: Part) -> Command<Plan> {
-  Command {
-    id: :once(:work(:work_around(part))),
-    label: "Tape the {part.label}",
-    keys: step_key(part),
-  }
+  Command { id: :once(:work(:tape(part))), label: "Tape the {part.label}", keys: step_key(part) }
 }
 
 // Only the first seven parts can be taped, so the number of a part's step is one key.
@@ -55,7 +51,7 @@ fn key_for(plan: Plan) -> shortcuts.Keys {
     :own_up => "o"
     :accuse | :ask_for_page => "p"
     :work(:take_off(_)) => "u"
-    :work(:work_around(_)) => "w"
+    :work(:tape(_)) => "w"
     :work(:search) => "s"
     :show(part) => step_key(part)
     else => ""

@@ -31,7 +31,7 @@ test "each key for a mistake makes the move that its label names" {
     ("Own up", "o", :own_up),
     ("Point at Robin", "p", :accuse),
     ("Take off the shelf", "u", take_off(:shelf)),
-    ("Work around it", "w", :work(:work_around(:left_side))),
+    ("Work around it", "w", :work(:tape(:left_side))),
   ]
 }
 

@@ -73,6 +73,6 @@ fn remedies(evening: Evening, trouble: Trouble) -> List<Offer> {
     offer(:own_up, "Own up", "Then take it apart together", :sorry),
     offer(:accuse, "Point at Robin", "Demand an admission", :finger),
     offer(:work(:take_off(first)), "Take off the {first.label}", "Undo {fitter} work", :undo),
-    offer(:work(:work_around(trouble.culprit)), "Work around it", "Quick, but crooked", :tape),
+    offer(:work(:tape(trouble.culprit)), "Work around it", "Quick, but crooked", :tape),
   ]
 }

@@ -34,8 +34,8 @@ fn is_borne_out(reason: Str, before: Evening, frame: Frame) -> Bool {
     "you made them admit it" => yours == :accuse and theirs == :own_up
     "you pointed the finger" => yours == :accuse
     "you covered it up in front of them" | "you covered for them" =>
-      outcome is :worked_around(_, :you) and frame.partner_saw()
-    "they covered it up" | "they had to sort it out" => outcome is :worked_around(_, :partner)
+      outcome is :taped(_, :you) and frame.partner_saw()
+    "they covered it up" | "they had to sort it out" => outcome is :taped(_, :partner)
     "their good work, undone" => removed is some(part) and before.blame(part) is :themselves(_)
     "good work undone, for their mistake" =>
       removed is some(part) and before.trouble() is some(trouble) and trouble.culprit != part
@@ -49,7 +49,7 @@ fn is_borne_out(reason: Str, before: Evening, frame: Frame) -> Bool {
 }
 
 fn is_your_tape(part: Part, before: Evening, frame: Frame) -> Bool {
-  before.wardrobe.fitting(part)?.loosened_by == :you or frame.outcome == :worked_around(part, :you)
+  before.wardrobe.fitting(part)?.taped_by == :you or frame.outcome == :taped(part, :you)
 }
 
 test "every reason for a change of mood tells of something that happened" (

@@ -65,8 +65,8 @@ fn unseen_turns(played: Played) -> List<(Frame, List<Text>)> {
         news.push("sees what's wrong with the {part.label}")
       }
 
-      is_taped = evening.wardrobe.fitting(part)?.loosened_by is not none
-      was_known = before.wardrobe.fitting(part)?.loosened_by is not none
+      is_taped = evening.wardrobe.fitting(part)?.taped_by is not none
+      was_known = before.wardrobe.fitting(part)?.taped_by is not none
         and not before.situation.secrets.has(part)
       if is_taped and not was_known and not evening.situation.secrets.has(part) {
         news.push("finds the tape on the {part.label}")

@@ -86,7 +86,7 @@ fn outcome_words(frame: Frame, booklet: Booklet) -> Text {
 
       "{doing(by, "take", "takes")} off the {part.label}.{spill}"
     }
-    :worked_around(part, by) =>
+    :taped(part, by) =>
       "{doing(by, "tape", "tapes")} up the {part.label}, and two screws go into a pocket."
     :found_fine(part, by) => "{doing(by, "check", "checks")} the {part.label}, and it was fine."
     :found_screws(count, by) =>
@@ -174,7 +174,7 @@ fn job_words(job: Job, booklet: Booklet) -> Text {
   match job {
     :fit(part, way) => "fit the {part.label}{way_round(part, way, booklet)}"
     :take_off(part) => "take off the {part.label}"
-    :work_around(part) => "give up and tape the {part.label}"
+    :tape(part) => "give up and tape the {part.label}"
     :search => "look under the sofa"
   }
 }

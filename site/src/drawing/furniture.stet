@@ -3,26 +3,22 @@ import ../rules/parts { Part }
 import ../rules/wardrobe { Person, Wardrobe }
 import ./geometry { block_of, landmark, painting_order }
 
-// Each workaround in the frame makes the whole wardrobe lean by this many degrees more.
-const lean_per_workaround = 2
-
-fn is_loose(wardrobe: Wardrobe, part: Part) -> Bool {
-  wardrobe.fitting(part)?.loosened_by is not none
-}
+// Each taped part of the frame makes the whole wardrobe lean by this many degrees more.
+const lean_per_taped_part = 2
 
 fn lean(wardrobe: Wardrobe) -> Int {
   frame: List<Part> = [:base, :left_side, :right_side, :back]
-  lean_per_workaround * frame.count(part => is_loose(wardrobe, part))
+  lean_per_taped_part * frame.count(part => wardrobe.is_taped(part))
 }
 
-// How far a part hangs out of true, in degrees, because of a workaround in it or behind it.
+// How far a part hangs out of true, in degrees, because of tape on it or behind it.
 fn tilt(wardrobe: Wardrobe, part: Part) -> Int {
   match part {
-    :shelf | :rail if is_loose(wardrobe, :shelf) => 6
-    :top if is_loose(wardrobe, :top) or is_loose(wardrobe, :left_side) => -3
-    :drawer if is_loose(wardrobe, :drawer) or is_loose(wardrobe, :right_side) => 5
-    :left_door if is_loose(wardrobe, :top) or is_loose(wardrobe, :shelf) => -3
-    :right_door if is_loose(wardrobe, :back) => 4
+    :shelf | :rail if wardrobe.is_taped(:shelf) => 6
+    :top if wardrobe.is_taped(:top) or wardrobe.is_taped(:left_side) => -3
+    :drawer if wardrobe.is_taped(:drawer) or wardrobe.is_taped(:right_side) => 5
+    :left_door if wardrobe.is_taped(:top) or wardrobe.is_taped(:shelf) => -3
+    :right_door if wardrobe.is_taped(:back) => 4
     else => 0
   }
 }
@@ -57,7 +53,7 @@ pub view Furniture(
     }
     for part in Part.all {
       // An exposed part may have just come off, with its tape.
-      if is_loose(wardrobe, part) or exposed.has(part) {
+      if wardrobe.is_taped(part) or exposed.has(part) {
         <Tape
           part={part}
           is_closed={wardrobe.has(:right_door) and not is_open}

@@ -41,7 +41,7 @@ fn job_look(job: Job) -> Text {
     :fit(part, way) => "fixing at_wardrobe, {part.name} {letter(way)}"
     :take_off(:base | :drawer) => "stooping at_wardrobe, undo"
     :take_off(_) => "fixing at_wardrobe, undo"
-    :work_around(_) => "taping at_wardrobe, tape"
+    :tape(_) => "taping at_wardrobe, tape"
     :search => "searching at_sofa, search"
   }
 }
@@ -49,7 +49,7 @@ fn job_look(job: Job) -> Text {
 fn move_look(yours: Move, theirs: Reply) -> Text {
   match yours {
     :work(job) => job_look(job)
-    :hold if theirs is :work(:fit(_, _) | :take_off(_) | :work_around(_)) | :follow(_, _) =>
+    :hold if theirs is :work(:fit(_, _) | :take_off(_) | :tape(_)) | :follow(_, _) =>
       "holding at_wardrobe, hand"
     :hold => "waiting well_back, hourglass"
     :point(way) => "showing apart, base {letter(way)}"
@@ -122,7 +122,7 @@ test "a job that goes wrong shows on whoever was doing it" {
 }
 
 test "checking a part that was fine isn't drawn as taping it" {
-  expect looks(:work(:work_around(:top)), :away(:phone), :found_fine(:top, :you))
+  expect looks(:work(:tape(:top)), :away(:phone), :found_fine(:top, :you))
     == ("inspecting at_wardrobe, fine, happy", reply_look(:away(:phone)))
 }
 

@@ -155,7 +155,7 @@ fn for_job(job: Job, booklet: Booklet) -> Actor {
     :fit(part, way) if part.is_reversible() => (reaching_for(part), way_round(part, way, booklet))
     :fit(part, _) => (reaching_for(part), none)
     :take_off(part) => (reaching_for(part), :sign(:undo))
-    :work_around(_) => (:taping, :sign(:tape))
+    :tape(_) => (:taping, :sign(:tape))
     :search => (:searching, :sign(:search))
   }
 

@@ -42,11 +42,7 @@ pub fn build_of(wardrobe: Wardrobe) -> Build {
   }
 
   if wardrobe.next_part() is not none { return :unfinished }
-  if Part.all.any(part => wardrobe.fitting(part)?.loosened_by is not none) {
-    :crooked
-  } else {
-    :straight
-  }
+  if Part.all.any(part => wardrobe.is_taped(part)) { :crooked } else { :straight }
 }
 
 table peace_at(warmth: Int) -> Peace {

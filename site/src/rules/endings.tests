@@ -13,7 +13,7 @@ fn ending_with(build: Build, warmth: Int) -> Ending {
     :straight => after(booklet_with(), up_to_top() + back_onward(), mood: mood)
     :unfinished => after(booklet_with(), [:make_tea, :go_to_bed], mood: mood)
     :crooked => {
-      rest: List<Move> = [:work(:work_around(:left_side)), :hold, :hold, fit(:back), :hold]
+      rest: List<Move> = [:work(:tape(:left_side)), :hold, :hold, fit(:back), :hold]
       last: List<Move> = [fit(:rail), :hold, fit(:right_door), :hold]
       after(booklet_with(misread: [:left_side]), up_to_top() + rest + last, mood: Mood {
         ..mood,
@@ -36,7 +36,7 @@ fn thoughtful_move(evening: Evening) -> Move {
   next = evening.wardrobe.next_part() else panic("the evening isn't over")
   meant = evening.partners_intent()
   if evening.trouble() is some(trouble) {
-    return if meant is :work(:work_around(_)) and not trouble.is_owned { :accuse } else { :hold }
+    return if meant is :work(:tape(_)) and not trouble.is_owned { :accuse } else { :hold }
   }
 
   if evening.cups_you_made() < 2 and evening.allows(:make_tea) { return :make_tea }

@@ -68,7 +68,7 @@ pub type Evening {
   // A secret is always tape of yours that's still on.
   claim every part: Part {
     if @situation.secrets.has(part) {
-      part.is_reversible() and @wardrobe.fitting(part)?.loosened_by == :you
+      part.is_reversible() and @wardrobe.fitting(part)?.taped_by == :you
     }
   }
   // No part's secret comes out twice in an evening, since it can't be taped again after that.
@@ -241,14 +241,12 @@ pub fn Evening.suspects(self) -> List<Part> {
         and @situation.snag is none
         and part.is_reversible()
         and @wardrobe.has(part)
-        and @wardrobe.fitting(part)?.loosened_by is none)
+        and @wardrobe.fitting(part)?.taped_by is none)
   }
 
   if @is_partner_here() or @situation.snag is not none { return [] }
   Part.all.filter(
-    part => part.is_reversible()
-      and @wardrobe.fitting(part) is some(fitting)
-      and fitting.loosened_by is none
+    part => part.is_reversible() and @wardrobe.has(part) and not @wardrobe.is_taped(part)
   )
 }
 
@@ -270,7 +268,7 @@ pub fn Evening.allows(self, move: Move) -> Bool {
   }
 
   // You can tape the mistake that's in the way, or a suspect, and nothing else.
-  claim if not @is_over() and move is :work(:work_around(part)) {
+  claim if not @is_over() and move is :work(:tape(part)) {
     result == (@situation.snag?.culprit == part or @suspects().has(part))
   }
 
@@ -309,7 +307,7 @@ fn Evening.allows_job(self, job: Job, next: Part) -> Bool {
       and @wardrobe.is_ready_for(part)
       and (way == :as_printed or @is_in_doubt(part))
     :take_off(part) => @wardrobe.can_take_off(part)
-    :work_around(part) => @situation.snag?.culprit == part or @suspects().has(part)
+    :tape(part) => @situation.snag?.culprit == part or @suspects().has(part)
     :search => @wardrobe.under_sofa > 0
   }
 }
@@ -473,7 +471,7 @@ pub fn Evening.play(edit self, yours: Move) -> Bool {
   claim if result and @frames.last() is some(frame) {
     every part: Part {
       is_secret = old @situation.secrets.has(part)
-        or (not old @is_partner_here() and frame.outcome == :worked_around(part, :you))
+        or (not old @is_partner_here() and frame.outcome == :taped(part, :you))
       is_back = (old @situation.outing?.turns_left else 0) <= 1
       is_out = is_secret and comes_out(part, frame, is_back and not old @is_in_doubt(part))
       frame.exposed.has(part) == is_out
@@ -531,9 +529,7 @@ pub fn Evening.play(edit self, yours: Move) -> Bool {
   prove @situation.snag is none or outcome is not :snagged(_, _)
   prove if outcome is :fitted(part, way, :partner) { yours != :work(:fit(part, way)) }
   prove if yours is :show(_) { theirs == :watch and outcome == :nothing }
-  prove if theirs.effort() is :work(job) and job is not :work_around(_) {
-    @partners_intent() == theirs
-  }
+  prove if theirs.effort() is :work(job) and job is not :tape(_) { @partners_intent() == theirs }
 
   minute = @minute + minutes_taken(yours, outcome)
 
@@ -559,7 +555,7 @@ pub fn Evening.play(edit self, yours: Move) -> Bool {
   }
 
   prove if yours is :show(part) { exposed.has(part) }
-  prove if outcome is :worked_around(part, _) { part.is_reversible() }
+  prove if outcome is :taped(part, _) { part.is_reversible() }
   prove every _ in exposed { (@situation.outing?.turns_left else 0) <= 1 }
   prove every part: Part {
     if situation.learned.has(part) != @situation.learned.has(part) {
@@ -583,9 +579,7 @@ pub fn Evening.play(edit self, yours: Move) -> Bool {
 
   prove every part: Part {
     if times_exposed(part, @frames) > 0 {
-      outcome != :worked_around(part, :you)
-        and not exposed.has(part)
-        and not situation.secrets.has(part)
+      outcome != :taped(part, :you) and not exposed.has(part) and not situation.secrets.has(part)
     }
   }
 

@@ -62,7 +62,7 @@ test "if they give way to your pointing and it's wrong, they blame you" {
 test "they don't count as following you on a part that you never pointed at" {
   moves = [fit(:base), :point(:reversed), :hold, fit(:right_side), :hold]
   var evening = after(booklet_with(misread: [:top]), moves, mood: Mood { warmth: 6, pride: 2 })
-  play_all(edit evening, [:hold, :hold, :work(:work_around(:left_side)), :hold])
+  play_all(edit evening, [:hold, :hold, :work(:tape(:left_side)), :hold])
   expect evening.frames.last()?.outcome == :fitted(:top, :reversed, :partner)
   expect evening.blame(:top) == :themselves(8)
 }
@@ -131,7 +131,7 @@ test "they blame the booklet for a drawer that you fitted during their phone cal
 
 test "a snag that comes and goes while they're out costs nothing, and one that stays is noticed" {
   moves = [fit(:base, :reversed)] + up_to_top()[1..] + [fit(:back)]
-  hidden = after(booklet_with(phone_rings_at: :back), moves + [:work(:work_around(:base))])
+  hidden = after(booklet_with(phone_rings_at: :back), moves + [:work(:tape(:base))])
   expect hidden.is_partner_here() and hidden.situation.mood.warmth == 5
   found = after(booklet_with(phone_rings_at: :back), moves + [:hold])
   expect found.is_partner_here() and found.situation.mood.warmth == 3

@@ -21,8 +21,7 @@ pub fn picked_move(evening: Evening, pick: u8) -> Move {
 pub fn furtive_move(evening: Evening, pick: u8) -> Move {
   wanted = every_move.filter(
     move => evening.allows(move) and match move {
-      :work(:work_around(part)) =>
-        not evening.is_partner_here() and evening.wardrobe.is_misfitted(part)
+      :work(:tape(part)) => not evening.is_partner_here() and evening.wardrobe.is_misfitted(part)
       :accuse => true
       :offer_mug => evening.wardrobe.has(:right_side)
       :make_tea => evening.cups_you_made() < 2

@@ -83,7 +83,7 @@ fn follow(take made: Mistake, frames: [Frame]) -> Mistake {
 
     match frame.outcome {
       :took_off(part, _) if part == mistake.part => return Mistake { ..mistake, fate: :taken_off }
-      :worked_around(part, by) if part == mistake.part => mistake.fate = :taped(by)
+      :taped(part, by) if part == mistake.part => mistake.fate = :taped(by)
       else => {}
     }
 

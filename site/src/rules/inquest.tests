@@ -24,7 +24,7 @@ test "a mistake is followed from hidden, to in the way, to taped or taken off" {
 }
 
 test "a mistake that's taped while they're out is never blamed on anyone" {
-  moves = [fit(:base, :reversed)] + up_to_top()[1..] + [fit(:back), :work(:work_around(:base))]
+  moves = [fit(:base, :reversed)] + up_to_top()[1..] + [fit(:back), :work(:tape(:base))]
   expect mistakes_in(after(booklet_with(phone_rings_at: :back), moves).frames)
     == [Mistake { made_at: 0, part: :base, by: :you, fate: :taped(:you), secret: :never_seen }]
 }
@@ -58,7 +58,7 @@ test "whatever is played, the account agrees with the wardrobe and with what the
       if evening.situation.snag is some(snag) and snag.culprit == mistake.part {
         shown: Blame? = if snag.is_noticed { evening.blame(snag.culprit) } else { none }
         expect (mistake.fate, mistake.blame, mistake.owner) == (:in_the_way, shown, snag.owner)
-      } else if fitting.loosened_by is some(person) {
+      } else if fitting.taped_by is some(person) {
         expect mistake.fate == :taped(person)
       } else {
         expect (mistake.fate, mistake.blame, mistake.owner) == (:undiscovered, none, none)

@@ -89,7 +89,7 @@ pub fn Frame.partner_noticed_snag(self) -> Bool {
 }
 
 pub fn Frame.taped_in_secret(self) -> Part? {
-  if @outcome is :worked_around(part, :you) and not @partner_saw() { part } else { none }
+  if @outcome is :taped(part, :you) and not @partner_saw() { part } else { none }
 }
 
 pub fn Frame.partner_found_secret(self) -> Bool {

@@ -7,7 +7,7 @@ import ./parts { Part }
 import ./teamwork { Job }
 import ./wardrobe { Way }
 
-// How many turns they'll leave a mistake unowned before they work around it themselves.
+// How many turns they'll leave a mistake unowned before they tape it themselves.
 pub const patience = 2
 
 // A mistake that has come to light. `first_off` is the next part to take off, to get at it.
@@ -47,7 +47,7 @@ fn face(trouble: Trouble, mood: Mood) -> Reply {
 
   is_their_fault = trouble.blame is :themselves(_)
   if is_their_fault and mood.gives_way() { return :own_up }
-  if trouble.turns_waited >= patience { return :work(:work_around(trouble.culprit)) }
+  if trouble.turns_waited >= patience { return :work(:tape(trouble.culprit)) }
   if is_their_fault { :look_away } else { :glare }
 }
 
@@ -60,7 +60,7 @@ pub spec fn keeps_to(shown: Reply, yours: Move, done: Reply) -> Bool {
     :away(_) => done == shown
     :fold_arms | :glare => done.effort() == :idle
     // Left alone with their own mistake, they tape it up.
-    :look_away => done.effort() == :idle or (yours == :make_tea and done is :work(:work_around(_)))
+    :look_away => done.effort() == :idle or (yours == :make_tea and done is :work(:tape(_)))
     :hold if yours is :work(:fit(_, _)) => done == :hold
     // They may drop a job, but they never start a different one.
     else => done == shown or done.effort() is not :work(_)
@@ -109,7 +109,7 @@ pub fn is_fitting(theirs: Reply) -> Bool { theirs is :work(:fit(_, _)) | :follow
 // Whether this job takes the Allen key out of their hand.
 pub fn is_pushing_in(outlook: Outlook, job: Job) -> Bool {
   meant = intent(outlook)
-  job is :fit(_, _) | :take_off(_) and (is_fitting(meant) or meant is :work(:work_around(_)))
+  job is :fit(_, _) | :take_off(_) and (is_fitting(meant) or meant is :work(:tape(_)))
 }
 
 // Whether this job undoes work of theirs that nobody has found fault with.
@@ -120,7 +120,7 @@ pub fn is_second_guessing(outlook: Outlook, job: Job) -> Bool {
 fn reply_to_work(outlook: Outlook, job: Job) -> Reply {
   meant = intent(outlook)
   if meant is :fold_arms | :glare | :look_away { return meant }
-  if job is :work_around(_) | :search { return :watch }
+  if job is :tape(_) | :search { return :watch }
   if not outlook.mood.will_help() { return :fold_arms }
   if outlook.mood.gives_way() { return :hold }
   if is_pushing_in(outlook, job) {
@@ -138,7 +138,7 @@ fn reply_to_accusation(outlook: Outlook) -> Reply {
 fn when_left_alone(outlook: Outlook) -> Reply {
   meant = intent(outlook)
   if meant == :look_away and outlook.trouble is some(trouble) {
-    return :work(:work_around(trouble.culprit))
+    return :work(:tape(trouble.culprit))
   }
 
   if meant is :hold | :own_up | :glare { :watch } else { meant }

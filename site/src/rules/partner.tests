@@ -32,7 +32,7 @@ test "pride won't help you undo their work, but will help you undo your own" {
 
 test "they wait for you to own a mistake, and then lose patience" {
   expect intent(snagged(:you(0), soft, turns_waited: 1)) == :glare
-  expect intent(snagged(:you(0), soft, turns_waited: 2)) == :work(:work_around(:shelf))
+  expect intent(snagged(:you(0), soft, turns_waited: 2)) == :work(:tape(:shelf))
   expect intent(snagged(:you(0), soft, is_owned: true)) == :work(:take_off(:back))
   expect intent(snagged(:booklet, proud)) == :work(:take_off(:back))
 }
@@ -40,7 +40,7 @@ test "they wait for you to own a mistake, and then lose patience" {
 test "they own their mistake if they can bear to, and otherwise hide it once you've left" {
   expect reply(snagged(:themselves(0), soft), :hold) == :own_up
   expect reply(snagged(:themselves(0), proud), :hold) == :look_away
-  expect reply(snagged(:themselves(0), proud), :make_tea) == :work(:work_around(:shelf))
+  expect reply(snagged(:themselves(0), proud), :make_tea) == :work(:tape(:shelf))
 }
 
 test "an accusation gets an admission or a slammed door" {

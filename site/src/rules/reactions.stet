@@ -57,8 +57,8 @@ fn to_you(outlook: Outlook, yours: Move, theirs: Reply) -> Feeling? {
 }
 
 fn to_job(outlook: Outlook, job: Job) -> Feeling? {
-  if job is :work_around(_) and blames_themselves(outlook) { return :face_saved }
-  if job is :work_around(_) and blames_you(outlook) { return :brushed_off }
+  if job is :tape(_) and blames_themselves(outlook) { return :face_saved }
+  if job is :tape(_) and blames_you(outlook) { return :brushed_off }
   if is_second_guessing(outlook, job) { return :second_guessed }
   if is_pushing_in(outlook, job) { :pushed_aside } else { none }
 }
@@ -70,7 +70,7 @@ fn to_outcome(outlook: Outlook, yours: Move, outcome: Outcome) -> Feeling? {
     } else {
       :trusted
     }
-    :worked_around(_, :partner) => if blames_themselves(outlook) { :ashamed } else { :left_to_it }
+    :taped(_, :partner) => if blames_themselves(outlook) { :ashamed } else { :left_to_it }
     :took_off(part, _) => to_undoing(outlook, part)
     else => none
   }

@@ -27,7 +27,7 @@ test "the same move feels different, depending on who they blame" {
   expect (felt(yours, :own_up), felt(theirs, :own_up)) == ([:apologized_to], [:let_off])
   expect (felt(yours, :hold), felt(theirs, :hold)) == ([:stonewalled], [:given_room])
   expect (felt(yours, :accuse), felt(theirs, :accuse)) == ([:accused], [:cornered])
-  cover = Move.work(:work_around(:shelf))
+  cover = Move.work(:tape(:shelf))
   expect (felt(yours, cover), felt(theirs, cover)) == ([:brushed_off], [:face_saved])
 }
 
@@ -41,7 +41,7 @@ test "it costs something to undo one person's work for the other's mistake" {
 }
 
 test "they're ashamed to tape their own mistake, and resent taping yours" {
-  taped = Outcome.worked_around(:shelf, :partner)
+  taped = Outcome.taped(:shelf, :partner)
   expect felt(snagged(:themselves(0), proud), :make_tea, taped) == [:ashamed]
   expect felt(snagged(:you(0), proud, turns_waited: 2), :hold, taped) == [:left_to_it]
 }

@@ -36,7 +36,7 @@ pub fn fit(part: Part, way: Way = :as_printed) -> Move { :work(:fit(part, way)) 
 
 pub fn take_off(part: Part) -> Move { :work(:take_off(part)) }
 
-pub fn tape(part: Part) -> Move { :work(:work_around(part)) }
+pub fn tape(part: Part) -> Move { :work(:tape(part)) }
 
 // Takes turns as far as the top, which is the fifth part.
 pub fn up_to_top() -> List<Move> { [fit(:base), :hold, fit(:right_side), :hold, fit(:top)] }

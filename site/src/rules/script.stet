@@ -27,7 +27,7 @@ fn jobs_on(part: Part) -> List<Move> {
     :work(:fit(part, :as_printed)),
     :work(:fit(part, :reversed)),
     :work(:take_off(part)),
-    :work(:work_around(part)),
+    :work(:tape(part)),
   ]
 }
 

@@ -3,7 +3,7 @@ test "any script reads back as it was written" (script: Script) {
 }
 
 test "the letters mean what they always have" {
-  moves: List<Move> = [:work(:fit(:base, :reversed)), :hold, :make_tea, :work(:work_around(:knobs))]
+  moves: List<Move> = [:work(:fit(:base, :reversed)), :hold, :make_tea, :work(:tape(:knobs))]
   expect Script { quarrel: :moving, booklet: 12, moves }.text() == "moving-12-lag1"
   expect every_move.size == letters.size
 }
@@ -20,7 +20,7 @@ test "each gesture keeps its letter, and each part has four in the booklet's ord
       :work(:fit(part, :as_printed)),
       :work(:fit(part, :reversed)),
       :work(:take_off(part)),
-      :work(:work_around(part)),
+      :work(:tape(part)),
     ]
   }
 }

@@ -40,7 +40,7 @@ fn Model.follow(edit self, frame: Frame) -> List<(Part, Route)> {
   is_out = frame.theirs is :away(_)
   if is_out { @turns_out += 1 }
   is_back = is_out and @turns_out % 2 == 0
-  if is_out and frame.outcome is :worked_around(part, :you) { @secrets.add(part) }
+  if is_out and frame.outcome is :taped(part, :you) { @secrets.add(part) }
 
   var out = List<(Part, Route)>()
   for part in Part.all {

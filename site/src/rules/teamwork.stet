@@ -1,8 +1,9 @@
 // What comes of two people's choices. This is the only code that works on the evening's wardrobe.
+import json { Json }
 import ./parts { Part, holds_in }
 import ./wardrobe { Fitting, Person, Wardrobe, Way }
 
-pub type Job = fit(Part, Way) | take_off(Part) | work_around(Part) | search
+pub type Job = fit(Part, Way) | take_off(Part) | tape(Part) | search
 
 // What one person brings to the wardrobe in a turn.
 pub type Effort = work(Job) | help | idle
@@ -12,16 +13,20 @@ pub type Outcome =
   | fitted(Part, Way, by: Person)
   | snagged(Part, by: Person)  // This part won't go on, because of an earlier mistake.
   | took_off(Part, by: Person)
-  | worked_around(Part, by: Person)
+  | taped(Part, by: Person)
   | found_fine(Part, by: Person)  // It was going to be taped, but it's the right way round.
   | found_screws(Int, by: Person)
   | too_heavy(Part, by: Person)
   | tug_of_war
 
+// These two cases go into the check on saves and links under their old names. See played.stet.
+pub Job is Json { tape as "work_around" }
+pub Outcome is Json { taped as "worked_around" }
+
 pub fn Job.needs_two(self) -> Bool {
   match self {
     :fit(part, _) | :take_off(part) => part.is_heavy
-    :work_around(_) | :search => false
+    :tape(_) | :search => false
   }
 }
 
@@ -40,11 +45,11 @@ pub spec fn tells_of_change(outcome: Outcome, before: Wardrobe, after: Wardrobe)
   every part: Part {
     match outcome {
       :fitted(moved, way, by) if moved == part => not before.has(part)
-        and after.fitting(part) == Fitting { part, way, by, loosened_by: none }
+        and after.fitting(part) == Fitting { part, way, by, taped_by: none }
       :took_off(moved, _) if moved == part => before.has(part) and not after.has(part)
-      :worked_around(taped, by) if taped == part => before.fitting(part) is some(was)
-        and was.loosened_by is none
-        and after.fitting(part) == Fitting { ..was, loosened_by: by }
+      :taped(mistake, by) if mistake == part => before.fitting(part) is some(was)
+        and was.taped_by is none
+        and after.fitting(part) == Fitting { ..was, taped_by: by }
       else => after.fitting(part) == before.fitting(part)
     }
   }
@@ -78,8 +83,8 @@ pub spec fn is_done_alone(
   match own {
     _ if other is :work(_) => true
     :work(:search) => outcome is :found_screws(_, _)
-    :work(:work_around(part)) if before.is_misfitted(part) => outcome == :worked_around(part, by)
-    :work(:work_around(part)) if before.fitting(part)?.way == :as_printed =>
+    :work(:tape(part)) if before.is_misfitted(part) => outcome == :taped(part, by)
+    :work(:tape(part)) if before.fitting(part)?.way == :as_printed =>
       outcome == :found_fine(part, by)
     :work(:take_off(part)) if not part.is_heavy => outcome == :took_off(part, by)
     :work(:fit(part, way)) if not part.is_heavy => outcome
@@ -93,8 +98,7 @@ pub spec fn was_chosen(outcome: Outcome, yours: Effort, theirs: Effort) -> Bool 
   match outcome {
     :fitted(part, way, by) => effort_of(by, yours, theirs) == :work(:fit(part, way))
     :took_off(part, by) => effort_of(by, yours, theirs) == :work(:take_off(part))
-    :worked_around(part, by) | :found_fine(part, by) =>
-      effort_of(by, yours, theirs) == :work(:work_around(part))
+    :taped(part, by) | :found_fine(part, by) => effort_of(by, yours, theirs) == :work(:tape(part))
     :found_screws(_, by) => effort_of(by, yours, theirs) == :work(:search)
     :snagged(part, by) | :too_heavy(part, by) => is_moving(part, effort_of(by, yours, theirs))
     :tug_of_war => yours is :work(_) and theirs is :work(_)
@@ -216,8 +220,8 @@ fn attempt(edit wardrobe: Wardrobe, job: Job, by: Person, is_helped: Bool) -> Ou
       if not is_helped { wardrobe.spill_screw() }
       :took_off(part, by)
     }
-    :work_around(part) => {
-      if wardrobe.loosen(part, by) { return :worked_around(part, by) }
+    :tape(part) => {
+      if wardrobe.tape(part, by) { return :taped(part, by) }
       if wardrobe.fitting(part)?.way == :as_printed { :found_fine(part, by) } else { :nothing }
     }
     :search => {

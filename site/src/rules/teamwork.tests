@@ -27,11 +27,10 @@ test "taking a light part off alone loses a screw, and help saves it" {
   expect alone == helped
 }
 
-test "a part snags on an earlier mistake, and goes on once that's worked around" {
+test "a part snags on an earlier mistake, and goes on once that's taped" {
   var wardrobe = built_up_to(:top, reversed: :base)
   fit_back = Effort.work(:fit(:back, :as_printed))
   expect carry_out(edit wardrobe, fit_back, :idle) == :snagged(:back, :you)
-  expect carry_out(edit wardrobe, :idle, :work(:work_around(:base)))
-    == :worked_around(:base, :partner)
+  expect carry_out(edit wardrobe, :idle, :work(:tape(:base))) == :taped(:base, :partner)
   expect carry_out(edit wardrobe, fit_back, :idle) == :fitted(:back, :as_printed, :you)
 }

@@ -4,18 +4,18 @@ import ./parts { Part, holds_in, lines_up_with, screws_in_box }
 pub type Person = you | partner
 pub type Way = as_printed | reversed
 
-// A reversed part can be coaxed into line by leaving this many of its screws out.
+// A reversed part can be taped into line, which leaves this many of its screws out.
 pub const screws_left_out = 2
 
-// Whoever works around a mistake keeps the screws that they left out in their pocket.
-pub data Fitting { part: Part, way: Way, by: Person, loosened_by: Person? = none }
+// Whoever tapes a mistake keeps the screws that they left out in their pocket.
+pub data Fitting { part: Part, way: Way, by: Person, taped_by: Person? = none }
 
 fn Fitting.screws_in_use(self) -> Int {
-  if @loosened_by is none { @part.screws } else { @part.screws - screws_left_out }
+  if @taped_by is none { @part.screws } else { @part.screws - screws_left_out }
 }
 
 fn Fitting.screws_kept_by(self, person: Person) -> Int {
-  if @loosened_by == person { screws_left_out } else { 0 }
+  if @taped_by == person { screws_left_out } else { 0 }
 }
 
 pub type Wardrobe {
@@ -27,7 +27,7 @@ pub type Wardrobe {
   // Only a part with a wrong way round is ever reversed, and only a reversed one is ever taped.
   claim every part, fitting in @fittings {
     (fitting.way == :as_printed or part.is_reversible())
-      and (fitting.loosened_by is none or fitting.way == :reversed)
+      and (fitting.taped_by is none or fitting.way == :reversed)
   }
   // No part is ever on without all the parts that it holds in.
   claim every outer: Part {
@@ -41,7 +41,7 @@ pub type Wardrobe {
     == screws_in_box
   // The loose screws are just those that the missing parts need, so it can always be finished.
   claim @in_dish + @under_sofa == screws_needed(@fittings)
-  // No mistake gets past the step that depends on it, unless someone has worked around it.
+  // No mistake gets past the step that depends on it, unless someone has taped it.
   claim every part: Part {
     if @has(part) { @obstacle(part) is none }
   }
@@ -60,6 +60,8 @@ pub fn Wardrobe.new() -> Wardrobe {
 pub fn Wardrobe.fitting(self, part: Part) -> Fitting? { @fittings.get(part) }
 
 pub fn Wardrobe.has(self, part: Part) -> Bool { @fitting(part) is not none }
+
+pub fn Wardrobe.is_taped(self, part: Part) -> Bool { @fitting(part)?.taped_by is not none }
 
 // The first part in the booklet that isn't on yet.
 pub fn Wardrobe.next_part(self) -> Part? {
@@ -82,9 +84,9 @@ pub fn Wardrobe.holding_in(self, part: Part) -> List<Part> {
   Part.all.filter(outer => @has(outer) and holds_in(outer, part)).reversed()
 }
 
-// Whether this part is on the wrong way round, and nobody has worked around it.
+// Whether this part is on the wrong way round, and nobody has taped it.
 pub fn Wardrobe.is_misfitted(self, part: Part) -> Bool {
-  @fitting(part) is some(fitting) and fitting.way == :reversed and fitting.loosened_by is none
+  @fitting(part) is some(fitting) and fitting.way == :reversed and fitting.taped_by is none
 }
 
 // The earlier mistake that stops this part from going on, if there is one.
@@ -92,7 +94,7 @@ pub fn Wardrobe.obstacle(self, part: Part) -> Part? {
   claim every culprit: Part {
     (result == culprit)
       == (lines_up_with(part) == culprit
-        and @fitting(culprit) is some(Fitting { way: :reversed, loosened_by: none, .. }))
+        and @fitting(culprit) is some(Fitting { way: :reversed, taped_by: none, .. }))
   }
 
   earlier = try lines_up_with(part)
@@ -139,7 +141,7 @@ pub fn Wardrobe.fit(edit self, part: Part, way: Way, by: Person) -> Bool {
 
   // It goes on the way round that was chosen, if it has two, and isn't taped.
   claim if result and (part.is_reversible() or way == :as_printed) {
-    @fitting(part) == Fitting { part, way, by, loosened_by: none }
+    @fitting(part) == Fitting { part, way, by, taped_by: none }
   }
 
   claim every other: Part { other == part or @fitting(other) == old @fitting(other) }
@@ -165,13 +167,13 @@ pub fn Wardrobe.take_off(edit self, part: Part) -> Bool {
   true
 }
 
-// Works around a mistake. Returns false, and changes nothing, if this part isn't one.
-pub fn Wardrobe.loosen(edit self, part: Part, by: Person) -> Bool {
+// Tapes a mistake. Returns false, and changes nothing, if this part isn't one.
+pub fn Wardrobe.tape(edit self, part: Part, by: Person) -> Bool {
   claim result == old @is_misfitted(part)
   claim if result { @in_pocket(by) == old @in_pocket(by) + screws_left_out }
   claim if not result { identical(self, old self) }
   claim if result and old @fitting(part) is some(was) {
-    @fitting(part) == Fitting { ..was, loosened_by: by }
+    @fitting(part) == Fitting { ..was, taped_by: by }
   }
 
   claim every other: Part { other == part or @fitting(other) == old @fitting(other) }
@@ -181,7 +183,7 @@ pub fn Wardrobe.loosen(edit self, part: Part, by: Person) -> Bool {
 
   if not @is_misfitted(part) { return false }
   fitting = @fitting(part) else panic("a misfitted part is on")
-  @fittings[part] = Fitting { ..fitting, loosened_by: by }
+  @fittings[part] = Fitting { ..fitting, taped_by: by }
   true
 }
 

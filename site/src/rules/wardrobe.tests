@@ -58,9 +58,9 @@ test "a reversed base goes unnoticed until the back" {
   expect not wardrobe.fit(:back, :as_printed, :you)
 }
 
-test "working around a mistake pockets two screws, until the part comes off" {
+test "taping a mistake pockets two screws, until the part comes off" {
   var wardrobe = built_up_to(:drawer, reversed: :shelf)
-  expect wardrobe.loosen(:shelf, :partner) and not wardrobe.loosen(:shelf, :you)
+  expect wardrobe.tape(:shelf, :partner) and not wardrobe.tape(:shelf, :you)
   expect (wardrobe.in_pocket(:you), wardrobe.in_pocket(:partner)) == (0, 2)
   expect (wardrobe.screws_in_use(), wardrobe.in_dish) == (28, 13)
   expect wardrobe.obstacle(:rail) is none

@@ -64,7 +64,7 @@ view TapeSomething(evening: Evening) {
 
 fn suspect_row(part: Part, wardrobe: Wardrobe) -> Row {
   note = if wardrobe.fitting(part)?.by == :you { "Your own work" } else { "Robin's work" }
-  Row { part, note, move: :work(:work_around(part)) }
+  Row { part, note, move: :work(:tape(part)) }
 }
 
 view Gesture(label: Str, hint: Str, sign: Sign, ...button) {
