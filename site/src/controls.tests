@@ -44,7 +44,7 @@ fn moves_on_page(tab: BrowserTab, script: Script) -> Set<Move> {
 data Chance { move: Move, has_snag: Bool, is_robin_here: Bool, is_next_in_list: Bool }
 
 fn chances(evening: Evening) -> List<Chance> {
-  first_off = evening.trouble()?.first_off
+  first_off = evening.snag_outlook()?.first_off
   every_move.filter(move => evening.allows(move)).map(move => Chance {
     move,
     has_snag: first_off is not none,

@@ -5,7 +5,7 @@ import ./rules/evening { Evening }
 import ./rules/holding { Plan, part_to_free, turns_held }
 import ./rules/mood { warmth_to_make_tea, warmth_to_share }
 import ./rules/moves { Move }
-import ./rules/partner { Trouble }
+import ./rules/partner { SnagOutlook }
 import ./rules/reactions { on_tea }
 import ./words { holding_hint }
 
@@ -19,7 +19,7 @@ pub fn offers(evening: Evening) -> List<Offer> {
   var all: List<Offer> = [holding(evening)]
   if keep_holding(evening) is some(run) { all.push(run) }
   all.push(tea(evening))
-  if evening.trouble() is some(trouble) { all.append(remedies(evening, trouble)) }
+  if evening.snag_outlook() is some(snag) { all.append(remedies(evening, snag)) }
   all.extend([
     offer(:ask_for_page, "Point at the tear", "Robin shares at {warmth_to_share} warmth", :page),
     offer(:offer_mug, "Hold out your mug", "Robin goes, at {warmth_to_make_tea} warmth", :mug),
@@ -66,13 +66,13 @@ fn tea(evening: Evening) -> Offer {
   offer(:make_tea, "Make tea", hint, :mug)
 }
 
-fn remedies(evening: Evening, trouble: Trouble) -> List<Offer> {
-  first = trouble.first_off
+fn remedies(evening: Evening, snag: SnagOutlook) -> List<Offer> {
+  first = snag.first_off
   fitter = if evening.wardrobe.fitting(first)?.by == :you { "your own" } else { "Robin's" }
   [
     offer(:own_up, "Own up", "Then take it apart together", :sorry),
     offer(:accuse, "Point at Robin", "Demand an admission", :finger),
     offer(:work(:take_off(first)), "Take off the {first.label}", "Undo {fitter} work", :undo),
-    offer(:work(:tape(trouble.culprit)), "Work around it", "Quick, but crooked", :tape),
+    offer(:work(:tape(snag.culprit)), "Work around it", "Quick, but crooked", :tape),
   ]
 }

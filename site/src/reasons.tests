@@ -38,7 +38,7 @@ fn is_borne_out(reason: Str, before: Evening, frame: Frame) -> Bool {
     "they covered it up" | "they had to sort it out" => outcome is :taped(_, :partner)
     "their good work, undone" => removed is some(part) and before.blame(part) is :themselves(_)
     "good work undone, for their mistake" =>
-      removed is some(part) and before.trouble() is some(trouble) and trouble.culprit != part
+      removed is some(part) and before.snag_outlook() is some(snag) and snag.culprit != part
     "you hid it from them" | "you covered for them, and never said"
       | "you went behind their back" =>
         yours is not :show(_) and frame.exposed.any(part => is_your_tape(part, before, frame))

@@ -35,8 +35,8 @@ test "the ending follows from the wardrobe and the warmth" {
 fn thoughtful_move(evening: Evening) -> Move {
   next = evening.wardrobe.next_part() else panic("the evening isn't over")
   meant = evening.partners_intent()
-  if evening.trouble() is some(trouble) {
-    return if meant is :work(:tape(_)) and not trouble.is_owned { :accuse } else { :hold }
+  if evening.snag_outlook() is some(snag) {
+    return if meant is :work(:tape(_)) and not snag.is_owned { :accuse } else { :hold }
   }
 
   if evening.cups_you_made() < 2 and evening.allows(:make_tea) { return :make_tea }

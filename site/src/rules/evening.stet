@@ -7,7 +7,7 @@ import ./booklet { Booklet }
 import ./clock { gesture_minutes, midnight, minutes_taken, tea_minutes }
 import ./mood { Feeling, Felt, Mood }
 import ./moves { Frame, Move, Reply }
-import ./partner { Outlook, Trouble, intent, keeps_to, reply }
+import ./partner { Outlook, SnagOutlook, intent, keeps_to, reply }
 import ./parts { Part, goes_onto, holds_in }
 import ./reactions { is_felt_on_returning, on_noticing, on_tea, reactions }
 import ./secrets {
@@ -127,12 +127,12 @@ pub fn Evening.cups_you_made(self) -> Int { @frames.count(frame => frame.yours =
 
 pub fn Evening.cups_they_made(self) -> Int { @frames.count(frame => frame.theirs == :leave(:tea)) }
 
-pub fn Evening.trouble(self) -> Trouble? {
+pub fn Evening.snag_outlook(self) -> SnagOutlook? {
   claim result?.culprit == @situation.snag?.culprit
   claim result?.blame == blame_for_snag(@situation.snag, @frames)
 
   snag = try @situation.snag
-  Trouble {
+  SnagOutlook {
     culprit: snag.culprit,
     first_off: @wardrobe.holding_in(snag.culprit).first() else snag.culprit,
     blame: @blame(snag.culprit),
@@ -142,7 +142,7 @@ pub fn Evening.trouble(self) -> Trouble? {
 }
 
 fn Evening.outlook(self, next: Part) -> Outlook {
-  claim result.trouble?.blame == blame_for_snag(@situation.snag, @frames)
+  claim result.snag?.blame == blame_for_snag(@situation.snag, @frames)
   claim every part: Part {
     result.own_work.has(part) == (blame_for(part, @frames) is :themselves(_))
   }
@@ -157,7 +157,7 @@ fn Evening.outlook(self, next: Part) -> Outlook {
     is_persuaded: reading != own_reading and not is_taken_back,
     is_their_turn: @situation.is_their_turn,
     is_short_of_screws: @wardrobe.in_dish < next.screws,
-    trouble: @trouble(),
+    snag: @snag_outlook(),
     own_work: Part.all.filter(part => @blame(part) is :themselves(_)),
   }
 }
@@ -614,8 +614,8 @@ pub fn Evening.play(edit self, yours: Move) -> Bool {
 // The situation that a turn leaves behind, what your partner felt on the way there, and the secrets
 // that came out. The evening is still as it was before that turn.
 fn Evening.aftermath(self, outlook: Outlook, frame: Frame) -> (Situation, List<Felt>, List<Part>) {
-  proved require outlook.trouble?.blame == blame_for_snag(@situation.snag, @frames)
-  proved require acts_on(outlook.trouble?.blame, frame.theirs)
+  proved require outlook.snag?.blame == blame_for_snag(@situation.snag, @frames)
+  proved require acts_on(outlook.snag?.blame, frame.theirs)
   proved require @situation.snag is none or frame.outcome is not :snagged(_, _)
   proved require if frame.theirs is :leave(_) {
     @is_partner_here() and frame.outcome is not :snagged(_, _)

@@ -10,11 +10,18 @@ import ./wardrobe { Way }
 // How many turns they'll leave a mistake unowned before they tape it themselves.
 pub const patience = 2
 
-// A mistake that has come to light. `first_off` is the next part to take off, to get at it.
-pub data Trouble { culprit: Part, first_off: Part, blame: Blame, is_owned: Bool, turns_waited: Int }
+// What they make of the evening's `Snag`, which is worked out afresh for each turn. `first_off` is
+// the next part to take off, to get at the culprit.
+pub data SnagOutlook {
+  culprit: Part,
+  first_off: Part,
+  blame: Blame,
+  is_owned: Bool,
+  turns_waited: Int,
+}
 
 // Whether there's nothing left to do about it but take things apart.
-pub fn Trouble.is_settled(self) -> Bool { @is_owned or @blame == :booklet }
+pub fn SnagOutlook.is_settled(self) -> Bool { @is_owned or @blame == :booklet }
 
 pub data Outlook {
   mood: Mood,
@@ -23,13 +30,13 @@ pub data Outlook {
   is_persuaded: Bool = false,  // The reading is one that you talked them into, and stand by.
   is_their_turn: Bool = false,
   is_short_of_screws: Bool = false,
-  trouble: Trouble? = none,
+  snag: SnagOutlook? = none,
   own_work: List<Part> = [],  // The parts that they remember fitting their own way.
 }
 
 // What they mean to do this turn, which the player is shown before choosing.
 pub fn intent(outlook: Outlook) -> Reply {
-  if outlook.trouble is some(trouble) { return face(trouble, outlook.mood) }
+  if outlook.snag is some(snag) { return face(snag, outlook.mood) }
 
   can_do_it_alone = outlook.is_their_turn and not outlook.next.is_heavy
   if not outlook.mood.will_help() and not can_do_it_alone { return :fold_arms }
@@ -39,15 +46,15 @@ pub fn intent(outlook: Outlook) -> Reply {
   :work(:fit(outlook.next, outlook.reading))
 }
 
-fn face(trouble: Trouble, mood: Mood) -> Reply {
-  if trouble.is_settled() {
-    can_go_ahead = mood.will_help() or not trouble.first_off.is_heavy
-    return if can_go_ahead { :work(:take_off(trouble.first_off)) } else { :fold_arms }
+fn face(snag: SnagOutlook, mood: Mood) -> Reply {
+  if snag.is_settled() {
+    can_go_ahead = mood.will_help() or not snag.first_off.is_heavy
+    return if can_go_ahead { :work(:take_off(snag.first_off)) } else { :fold_arms }
   }
 
-  is_their_fault = trouble.blame is :themselves(_)
+  is_their_fault = snag.blame is :themselves(_)
   if is_their_fault and mood.gives_way() { return :own_up }
-  if trouble.turns_waited >= patience { return :work(:tape(trouble.culprit)) }
+  if snag.turns_waited >= patience { return :work(:tape(snag.culprit)) }
   if is_their_fault { :look_away } else { :glare }
 }
 
@@ -73,9 +80,7 @@ pub fn reply(outlook: Outlook, yours: Move) -> Reply {
   claim if intent(outlook) is :fold_arms | :glare | :look_away { result != :hold }
 
   // They only ever own up to what they believe they did.
-  claim if result == :own_up {
-    outlook.trouble is some(trouble) and trouble.blame is :themselves(_)
-  }
+  claim if result == :own_up { outlook.snag is some(snag) and snag.blame is :themselves(_) }
 
   // Someone who's too cold to help has no hand in moving a heavy part.
   claim if not outlook.mood.will_help() {
@@ -84,7 +89,7 @@ pub fn reply(outlook: Outlook, yours: Move) -> Reply {
 
   // If you hold it steady, they do just what they were shown to intend.
   claim if yours == :hold { result == intent(outlook) }
-  claim acts_on(outlook.trouble?.blame, result)
+  claim acts_on(outlook.snag?.blame, result)
   claim keeps_to(intent(outlook), yours, result)
   claim result is not :away(_)
 
@@ -114,7 +119,7 @@ pub fn is_pushing_in(outlook: Outlook, job: Job) -> Bool {
 
 // Whether this job undoes work of theirs that nobody has found fault with.
 pub fn is_second_guessing(outlook: Outlook, job: Job) -> Bool {
-  job is :take_off(part) and outlook.trouble is none and outlook.own_work.has(part)
+  job is :take_off(part) and outlook.snag is none and outlook.own_work.has(part)
 }
 
 fn reply_to_work(outlook: Outlook, job: Job) -> Reply {
@@ -131,15 +136,13 @@ fn reply_to_work(outlook: Outlook, job: Job) -> Reply {
 }
 
 fn reply_to_accusation(outlook: Outlook) -> Reply {
-  is_their_fault = outlook.trouble is some(trouble) and trouble.blame is :themselves(_)
+  is_their_fault = outlook.snag is some(snag) and snag.blame is :themselves(_)
   if is_their_fault and outlook.mood.can_be_cornered() { :own_up } else { :leave(:air) }
 }
 
 fn when_left_alone(outlook: Outlook) -> Reply {
   meant = intent(outlook)
-  if meant == :look_away and outlook.trouble is some(trouble) {
-    return :work(:tape(trouble.culprit))
-  }
+  if meant == :look_away and outlook.snag is some(snag) { return :work(:tape(snag.culprit)) }
 
   if meant is :hold | :own_up | :glare { :watch } else { meant }
 }

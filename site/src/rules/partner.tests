@@ -71,7 +71,7 @@ test "if you own up just as they were going to, they still do" {
 test "when they're cold they don't help with a repair, even one that's been owned" {
   owned = snagged(:you(0), frozen, is_owned: true)
   expect reply(owned, :work(:take_off(:back))) == :fold_arms
-  heavy = Trouble {
+  heavy = SnagOutlook {
     culprit: :top,
     first_off: :top,
     blame: :booklet,
@@ -79,5 +79,5 @@ test "when they're cold they don't help with a repair, even one that's been owne
     turns_waited: 0,
   }
 
-  expect intent(Outlook { ..owned, trouble: heavy }) == :fold_arms
+  expect intent(Outlook { ..owned, snag: heavy }) == :fold_arms
 }

@@ -8,8 +8,8 @@ import ./secrets { is_about_a_secret }
 import ./teamwork { Job, Outcome }
 
 pub fn reactions(outlook: Outlook, yours: Move, theirs: Reply, outcome: Outcome) -> List<Feeling> {
-  claim if acts_on(outlook.trouble?.blame, theirs) {
-    every feeling in result { is_felt_for(outlook.trouble?.blame, feeling) }
+  claim if acts_on(outlook.snag?.blame, theirs) {
+    every feeling in result { is_felt_for(outlook.snag?.blame, feeling) }
   }
 
   claim every feeling in result { not is_about_a_secret(feeling) }
@@ -37,9 +37,9 @@ pub table on_tea(cups_before: Int) -> Feeling? {
   else => none
 }
 
-fn blames_themselves(outlook: Outlook) -> Bool { outlook.trouble?.blame is some(:themselves(_)) }
+fn blames_themselves(outlook: Outlook) -> Bool { outlook.snag?.blame is some(:themselves(_)) }
 
-fn blames_you(outlook: Outlook) -> Bool { outlook.trouble?.blame is some(:you(_)) }
+fn blames_you(outlook: Outlook) -> Bool { outlook.snag?.blame is some(:you(_)) }
 
 fn to_you(outlook: Outlook, yours: Move, theirs: Reply) -> Feeling? {
   match (yours, theirs) {

@@ -4,7 +4,7 @@ import ./booklet { Booklet, Page }
 import ./evening { Evening }
 import ./mood { Mood }
 import ./moves { Move }
-import ./partner { Outlook, Trouble }
+import ./partner { Outlook, SnagOutlook }
 import ./parts { Part }
 import ./script { read_script }
 import ./wardrobe { Wardrobe, Way }
@@ -84,6 +84,6 @@ pub fn about_to_fit(part: Part, mood: Mood) -> Outlook {
 
 // The rail has snagged on the shelf, which the back holds in.
 pub fn snagged(blame: Blame, mood: Mood, turns_waited: Int = 0, is_owned: Bool = false) -> Outlook {
-  trouble = Trouble { culprit: :shelf, first_off: :back, blame, is_owned, turns_waited }
-  Outlook { mood, next: :rail, trouble }
+  snag = SnagOutlook { culprit: :shelf, first_off: :back, blame, is_owned, turns_waited }
+  Outlook { mood, next: :rail, snag }
 }

@@ -10,7 +10,8 @@ const turns_per_outing = 2
 
 pub data Outing { errand: Errand, turns_left: Int = turns_per_outing }
 
-// `blocked` won't go on, because `culprit` is the wrong way round.
+// A mistake that has come to light: `blocked` won't go on, because `culprit` is the wrong way
+// round.
 pub data Snag {
   blocked: Part,
   culprit: Part,

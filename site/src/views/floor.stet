@@ -5,9 +5,9 @@ import ./instructions { Instructions }
 import ./manual { Manual }
 import ./partner_card { PartnerCard }
 import ./secrets { Secrets }
+import ./snag_sheet { SnagSheet }
 import ./stage { Stage }
 import ./tally { Tally }
-import ./trouble { Trouble }
 
 pub view Floor(evening: Evening) {
   <div class="floor">
@@ -17,7 +17,7 @@ pub view Floor(evening: Evening) {
     </div>
     <div class="controls" tabindex="-1">
       if evening.situation.snag is some(snag) {
-        <Trouble evening={evening} snag={snag}/>
+        <SnagSheet evening={evening} snag={snag}/>
       } else if evening.wardrobe.next_part() is some(part) {
         <Instructions evening={evening} part={part}/>
       }

@@ -1,4 +1,4 @@
-.trouble { display: grid; gap: 0.7rem; border-color: var(--wrong); }
+.snag { display: grid; gap: 0.7rem; border-color: var(--wrong); }
 .step-number { padding-inline: 0.3rem; color: var(--wrong); }
 p { margin: 0; }
 

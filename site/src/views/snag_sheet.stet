@@ -5,10 +5,10 @@ import ../rules/blame { Blame }
 import ../rules/situation { Snag }
 import ../words { blame_words }
 
-pub view Trouble(evening: Evening, snag: Snag) {
+pub view SnagSheet(evening: Evening, snag: Snag) {
   live in_the_way = evening.wardrobe.holding_in(snag.culprit) + [snag.culprit]
 
-  <section class="sheet trouble" aria-label="A mistake">
+  <section class="sheet snag" aria-label="A mistake">
     <h2 class="step">
       <span class="step-number" aria-hidden="true">"!"</span>
       <span>
