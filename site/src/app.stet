@@ -38,7 +38,7 @@ view Page() {
   fn press(key: KeyEvent) {
     if key.repeat or @shared is not none { return }
     evening = game.evening else return
-    if @listener.press(key, commands(evening)) is some(plan) { game.follow(plan) }
+    if @listener.press(key, commands(evening)) is some(plan) { game.play_plan(plan) }
   }
 
   <div class="page light" on.keydown={press(event)}>

@@ -50,9 +50,9 @@ pub fn begin(quarrel: Quarrel, booklet: BookletNumber) {
 // An evening that an older build finished has no manual yet, so it's kept here too.
 pub fn put_away() { _ = save("", latest: copy @played) }
 
-pub fn play(move: Move) { follow(:once(move)) }
+pub fn play(move: Move) { play_plan(:once(move)) }
 
-pub action follow(plan: Plan) {
+pub action play_plan(plan: Plan) {
   skip if running
 
   var longer = copy @script else return

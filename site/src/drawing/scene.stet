@@ -51,12 +51,11 @@ view Player(person: Person, actor: Actor, tableau: Tableau, door_inset: Int) {
   // Until a side is up, there's nothing to hold that isn't on the floor.
   is_low = actor.pose == :holding and not tableau.wardrobe.has(:left_side)
   pose = if is_low { Pose.steadying } else { actor.pose }
-  is_out = actor.spot == :out_of_room
   faces_right = actor.spot == :at_sofa or (person == :you) != actor.has_back_turned
 
   <g
     class="player {person.name}"
-    class.out={is_out}
+    class.out={actor.spot == :out_of_room}
     class.returning={actor.spot == :in_doorway}
     class.bent={pose.lean > 30}
     style.translate="{x}px {y}px"

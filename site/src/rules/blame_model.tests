@@ -9,14 +9,14 @@ import ./moves { Frame, Move }
 import ./parts { Part }
 import ./script { every_move }
 
-type Model { memories: Map<Part, Blame> = Map(), turns_out: Int = 0 }
+type Model { memories: Map<Part, Blame> = Map(), turns_away: Int = 0 }
 
 // Returns whether they came back in this turn, to find a part gone that they remembered going on.
-fn Model.follow(edit self, at: Int, frame: Frame) -> Bool {
+fn Model.observe(edit self, at: Int, frame: Frame) -> Bool {
   if frame.theirs is :away(_) {
-    @turns_out += 1
+    @turns_away += 1
     remembered = copy @memories.size
-    if @turns_out % 2 == 0 { @memories.retain((part, _) => frame.wardrobe.has(part)) }
+    if @turns_away % 2 == 0 { @memories.retain((part, _) => frame.wardrobe.has(part)) }
     return @memories.size < remembered
   }
 
@@ -44,7 +44,7 @@ fn meddling_move(evening: Evening, pick: u8) -> Move {
 fn compare_with_model(seed: Int, mood: Mood, picks: [u8]) -> List<Bool> {
   var model = Model {}, stays = List<Bool>()
   for at, turn in generated_turns(seed, mood, picks, meddling_move) {
-    if model.follow(at, turn.frame) { stays.push(turn.after.is_partner_here()) }
+    if model.observe(at, turn.frame) { stays.push(turn.after.is_partner_here()) }
     for part in Part.all {
       expect turn.after.blame(part) == (model.memories.get(part) else :booklet)
     }

@@ -473,9 +473,9 @@ pub fn Evening.play(edit self, yours: Move) -> Bool {
       is_secret = old @situation.secrets.has(part)
         or (not old @is_partner_here() and frame.outcome == :taped(part, :you))
       is_back = (old @situation.outing?.turns_left else 0) <= 1
-      is_out = is_secret and comes_out(part, frame, is_back and not old @is_in_doubt(part))
-      frame.exposed.has(part) == is_out
-        and @situation.secrets.has(part) == (is_secret and not is_out and @wardrobe.has(part))
+      is_exposed = is_secret and comes_out(part, frame, is_back and not old @is_in_doubt(part))
+      frame.exposed.has(part) == is_exposed
+        and @situation.secrets.has(part) == (is_secret and not is_exposed and @wardrobe.has(part))
     }
   }
 
@@ -663,9 +663,9 @@ fn Evening.aftermath(self, outlook: Outlook, frame: Frame) -> (Situation, List<F
   claim every part: Part {
     is_secret = @situation.secrets.has(part) or frame.taped_in_secret() == part
     is_back = (@situation.outing?.turns_left else 0) <= 1
-    is_out = is_secret and comes_out(part, frame, is_back and @situation.learned.has(part))
-    result.2.has(part) == is_out
-      and result.0.secrets.has(part) == (is_secret and not is_out and frame.wardrobe.has(part))
+    is_exposed = is_secret and comes_out(part, frame, is_back and @situation.learned.has(part))
+    result.2.has(part) == is_exposed
+      and result.0.secrets.has(part) == (is_secret and not is_exposed and frame.wardrobe.has(part))
   }
 
   claim ends_with_secrets(result.1, result.2, frame.yours, @frames)
@@ -673,9 +673,9 @@ fn Evening.aftermath(self, outlook: Outlook, frame: Frame) -> (Situation, List<F
   var situation = @situation
   var feelings = if frame.partner_saw() { @feelings_about(outlook, frame) } else { [] }
   if situation.pass_outing() is some(feeling) { feelings.push(feeling) }
-  situation.follow_exchange(outlook.next, frame.yours, frame.theirs)
-  situation.follow_outcome(frame.outcome, frame.wardrobe)
-  exposed = situation.follow_secrets(frame)
+  situation.note_exchange(outlook.next, frame.yours, frame.theirs)
+  situation.note_outcome(frame.outcome, frame.wardrobe)
+  exposed = situation.update_secrets(frame)
   if situation.notice_snag() is some(culprit) { feelings.push(on_noticing(@blame(culprit))) }
   feelings.extend(exposed.map(part => on_exposure(@blame(part), frame.yours == :show(part))))
 

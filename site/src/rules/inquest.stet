@@ -33,7 +33,7 @@ pub fn mistakes_in(frames: [Frame]) -> List<Mistake> {
     }
 
     if frame.outcome is :fitted(part, :reversed, by) {
-      mistakes.push(follow(Mistake { made_at, part, by }, frames))
+      mistakes.push(trace_mistake(Mistake { made_at, part, by }, frames))
     }
   }
 
@@ -63,8 +63,8 @@ spec fn came_out(mistake: Mistake, frames: [Frame], at: Int, blame: Blame) -> Bo
     and blame == blame_for(mistake.part, frames[..at])
 }
 
-// Follows a mistake from the turn after it was made, until the part comes off or the evening ends.
-fn follow(take made: Mistake, frames: [Frame]) -> Mistake {
+// Traces a mistake from the turn after it was made, until the part comes off or the evening ends.
+fn trace_mistake(take made: Mistake, frames: [Frame]) -> Mistake {
   proved require is_told_truly(made, frames)
   claim result.made_at == made.made_at and is_told_truly(result, frames)
 

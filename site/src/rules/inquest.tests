@@ -13,7 +13,7 @@ test "a faultless evening has no mistakes" {
   expect mistakes_in(after(booklet_with(), up_to_top() + back_onward()).frames) == []
 }
 
-test "a mistake is followed from hidden, to in the way, to taped or taken off" {
+test "a mistake is traced from hidden, to in the way, to taped or taken off" {
   expect with_their_side_wrong(up_to_top()[..4]) == [their_side]
   blamed = Mistake { ..their_side, blame: :themselves(1), fate: :in_the_way }
   expect with_their_side_wrong(up_to_top()) == [blamed]

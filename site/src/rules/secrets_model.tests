@@ -33,21 +33,21 @@ const reasons = [
   "you covered for them, and never said", "you went behind their back",
 ]
 
-type Model { secrets: Set<Part> = Set(), snags_seen: Set<Part> = Set(), turns_out: Int = 0 }
+type Model { secrets: Set<Part> = Set(), snags_seen: Set<Part> = Set(), turns_away: Int = 0 }
 
 // Returns the secrets that come out in this turn, and how.
-fn Model.follow(edit self, frame: Frame) -> List<(Part, Route)> {
-  is_out = frame.theirs is :away(_)
-  if is_out { @turns_out += 1 }
-  is_back = is_out and @turns_out % 2 == 0
-  if is_out and frame.outcome is :taped(part, :you) { @secrets.add(part) }
+fn Model.observe(edit self, frame: Frame) -> List<(Part, Route)> {
+  is_away = frame.theirs is :away(_)
+  if is_away { @turns_away += 1 }
+  is_back = is_away and @turns_away % 2 == 0
+  if is_away and frame.outcome is :taped(part, :you) { @secrets.add(part) }
 
-  var out = List<(Part, Route)>()
+  var exposed = List<(Part, Route)>()
   for part in Part.all {
     if not @secrets.has(part) { continue }
     route: Route? = match frame.outcome {
       _ if frame.yours == :show(part) => :shown
-      :took_off(moved, _) if moved == part => if is_out { none } else { :saw_it_come_off }
+      :took_off(moved, _) if moved == part => if is_away { none } else { :saw_it_come_off }
       :fitted(moved, _, :partner) if parts_on(part).has(moved) => :fitted_onto
       :took_off(moved, :partner) if parts_on(part).has(moved) => :took_off_from
       _ if is_back and @snags_seen.has(part) => :came_back
@@ -55,7 +55,7 @@ fn Model.follow(edit self, frame: Frame) -> List<(Part, Route)> {
     }
 
     if route is some(how) {
-      out.push((part, how))
+      exposed.push((part, how))
       _ = @secrets.swap_remove(part)
     }
   }
@@ -65,8 +65,8 @@ fn Model.follow(edit self, frame: Frame) -> List<(Part, Route)> {
     _ = @snags_seen.swap_remove(part)
   }
 
-  if (not is_out or is_back) and frame.culprit is some(part) { @snags_seen.add(part) }
-  out
+  if (not is_away or is_back) and frame.culprit is some(part) { @snags_seen.add(part) }
+  exposed
 }
 
 fn is_in_the_way_of(taped: Part, intent: Reply) -> Bool {
@@ -86,22 +86,22 @@ fn compare_with_model(seed: Int, mood: Mood, picks: [u8]) -> List<(Route, Text)>
   var fitted_at = Map<Part, Int>(), account = Map<Int, Secret>()
   for at, turn in turns {
     (before, frame, evening) = (turn.before, turn.frame, turn.after)
-    out = model.follow(frame)
-    expect frame.exposed == out.map(((part, _)) => part)
+    exposed = model.observe(frame)
+    expect frame.exposed == exposed.map(((part, _)) => part)
     expect frame.secrets == Part.all.filter(part => model.secrets.has(part))
     expect evening.situation.secrets == frame.secrets
     expect before.secrets_at_risk()
       == before.situation.secrets.filter(part => is_in_the_way_of(part, before.partners_intent()))
 
     felt = frame.feelings.map(it => "{it.feeling.reason}")
-    about_secrets = out.map(((part, route)) => "{reason(before.blame(part), route)}")
+    about_secrets = exposed.map(((part, route)) => "{reason(before.blame(part), route)}")
     expect felt == felt.filter(it => not reasons.has(it)) + about_secrets
     if frame.outcome is :fitted(part, _, _) { fitted_at[part] = at }
     for part in model.secrets {
       account[fitted_at.get(part) else panic("it's on")] = :never_seen
     }
 
-    for i, (part, route) in out {
+    for i, (part, route) in exposed {
       blame = before.blame(part)
       account[fitted_at.get(part) else panic("it was on")] = if route == :shown {
         :shown(at, blame)

@@ -33,7 +33,7 @@ pub data Situation {
 }
 
 // Remembers what was agreed in a turn, and whose turn is next. `part` was the next one to fit.
-pub fn Situation.follow_exchange(edit self, part: Part, yours: Move, theirs: Reply) {
+pub fn Situation.note_exchange(edit self, part: Part, yours: Move, theirs: Reply) {
   match (yours, theirs) {
     (:point(way), :give_way) => @persuaded[part] = way
     (_, :share_page) => @mended_pages.add(part)
@@ -49,7 +49,7 @@ pub fn Situation.follow_exchange(edit self, part: Part, yours: Move, theirs: Rep
   }
 }
 
-pub fn Situation.follow_outcome(edit self, outcome: Outcome, wardrobe: Wardrobe) {
+pub fn Situation.note_outcome(edit self, outcome: Outcome, wardrobe: Wardrobe) {
   if outcome is :fitted(_, _, by) { @is_their_turn = by == :you }
   if @snag is some(snag) and not wardrobe.is_misfitted(snag.culprit) { @snag = none }
   if outcome is :snagged(blocked, _) and wardrobe.obstacle(blocked) is some(culprit) {
@@ -89,16 +89,16 @@ pub fn Situation.notice_snag(edit self) -> Part? {
 }
 
 // Keeps any new secret, and returns those that come out. They learn how each of those parts goes.
-pub fn Situation.follow_secrets(edit self, frame: Frame) -> List<Part> {
+pub fn Situation.update_secrets(edit self, frame: Frame) -> List<Part> {
   proved require if frame.theirs is :away(_) {
     frame.yours is not :show(_) and was_chosen(frame.outcome, frame.yours.effort(), :idle)
   }
 
   claim every part: Part {
     is_secret = old @secrets.has(part) or frame.taped_in_secret() == part
-    is_out = is_secret and comes_out(part, frame, @outing is none and old @learned.has(part))
-    result.has(part) == is_out
-      and @secrets.has(part) == (is_secret and not is_out and frame.wardrobe.has(part))
+    is_exposed = is_secret and comes_out(part, frame, @outing is none and old @learned.has(part))
+    result.has(part) == is_exposed
+      and @secrets.has(part) == (is_secret and not is_exposed and frame.wardrobe.has(part))
   }
 
   claim every part: Part {

@@ -22,7 +22,7 @@ pub view Gestures(evening: Evening) {
         label={offer.label}
         hint={offer.hint}
         sign={offer.sign}
-        on.click={game.follow(offer.plan)}
+        on.click={game.play_plan(offer.plan)}
       />
     }
     if evening.wardrobe.has(:base) {
