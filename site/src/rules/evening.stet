@@ -6,7 +6,7 @@ import ./blame {
 import ./booklet { Booklet }
 import ./clock { gesture_minutes, midnight, minutes_taken, tea_minutes }
 import ./mood { Feeling, Felt, Mood }
-import ./moves { Frame, Move, Reply }
+import ./moves { Deeds, Frame, Move, Reply }
 import ./partner { Outlook, SnagOutlook, intent, keeps_to, reply }
 import ./parts { Part, goes_onto, holds_in }
 import ./reactions { is_felt_on_returning, on_noticing, on_tea, reactions }
@@ -441,7 +441,7 @@ pub fn Evening.play(edit self, yours: Move) -> Bool {
 
   // A mistake comes to light just when it stops a part, and stays until it's undone or taped.
   claim if result and @frames.last() is some(frame) {
-    @situation.snag?.culprit == culprit_after(frame, old @situation.snag)
+    @situation.snag?.culprit == culprit_after(frame.deeds(), old @situation.snag)
   }
 
   claim if result and @frames.last()?.outcome is some(:snagged(_, _)) {
@@ -473,7 +473,8 @@ pub fn Evening.play(edit self, yours: Move) -> Bool {
       is_secret = old @situation.secrets.has(part)
         or (not old @is_partner_here() and frame.outcome == :taped(part, :you))
       is_back = (old @situation.outing?.turns_left else 0) <= 1
-      is_exposed = is_secret and comes_out(part, frame, is_back and not old @is_in_doubt(part))
+      is_exposed =
+        is_secret and comes_out(part, frame.deeds(), is_back and not old @is_in_doubt(part))
       frame.exposed.has(part) == is_exposed
         and @situation.secrets.has(part) == (is_secret and not is_exposed and @wardrobe.has(part))
     }
@@ -531,18 +532,10 @@ pub fn Evening.play(edit self, yours: Move) -> Bool {
   prove if yours is :show(_) { theirs == :watch and outcome == :nothing }
   prove if theirs.effort() is :work(job) and job is not :tape(_) { @partners_intent() == theirs }
 
-  minute = @minute + minutes_taken(yours, outcome)
-
-  var frame = Frame {
-    yours,
-    theirs,
-    outcome,
-    wardrobe,
-    partner_came_back: @situation.is_due_back(),
-    minute,
-  }
-
-  (situation, feelings, exposed) = @aftermath(outlook, frame)
+  deeds = Deeds { yours, theirs, outcome, wardrobe, partner_came_back: @situation.is_due_back() }
+  aftermath = @aftermath(outlook, deeds)
+  spec situation = aftermath.situation
+  spec exposed = aftermath.exposed
 
   // What a job of theirs brings out was at risk, what you show comes out, and what they learn is
   // from a snag or a secret.
@@ -573,7 +566,7 @@ pub fn Evening.play(edit self, yours: Move) -> Bool {
 
   prove every part: Part {
     if exposed.has(part) or not (@is_in_doubt(part) or @wardrobe.is_misfitted(part)) {
-      not frame.wardrobe.is_misfitted(part)
+      not deeds.wardrobe.is_misfitted(part)
     }
   }
 
@@ -583,21 +576,14 @@ pub fn Evening.play(edit self, yours: Move) -> Bool {
     }
   }
 
-  frame.feelings = feelings
-  frame.warmth = situation.mood.warmth
-  frame.pride = situation.mood.pride
-  frame.culprit = situation.snag?.culprit
-  frame.secrets = situation.secrets
-  frame.exposed = exposed
-  @wardrobe = frame.wardrobe
-  @minute = minute
-  @situation = situation
   spec earlier = @frames
-  spec just_exposed = frame.exposed
-  @frames.push(frame)
+  @wardrobe = deeds.wardrobe
+  @minute += minutes_taken(yours, outcome)
+  @frames.push(frame_of(deeds, aftermath, @minute))
+  @situation = aftermath.situation
   prove every part: Part {
     times_exposed(part, @frames)
-      == times_exposed(part, earlier) + if just_exposed.has(part) { 1 } else { 0 }
+      == times_exposed(part, earlier) + if exposed.has(part) { 1 } else { 0 }
   }
 
   // What was agreed is what this turn agreed, or else what had been before.
@@ -611,78 +597,106 @@ pub fn Evening.play(edit self, yours: Move) -> Bool {
   true
 }
 
-// The situation that a turn leaves behind, what your partner felt on the way there, and the secrets
-// that came out. The evening is still as it was before that turn.
-fn Evening.aftermath(self, outlook: Outlook, frame: Frame) -> (Situation, List<Felt>, List<Part>) {
+// How your partner took a turn: what they felt, the secrets that came out, and the situation that
+// it all leaves behind.
+data Aftermath { situation: Situation, feelings: List<Felt>, exposed: List<Part> }
+
+// The evening is still as it was before the turn.
+fn Evening.aftermath(self, outlook: Outlook, deeds: Deeds) -> Aftermath {
   proved require outlook.snag?.blame == blame_for_snag(@situation.snag, @frames)
-  proved require acts_on(outlook.snag?.blame, frame.theirs)
-  proved require @situation.snag is none or frame.outcome is not :snagged(_, _)
-  proved require if frame.theirs is :leave(_) {
-    @is_partner_here() and frame.outcome is not :snagged(_, _)
+  proved require acts_on(outlook.snag?.blame, deeds.theirs)
+  proved require @situation.snag is none or deeds.outcome is not :snagged(_, _)
+  proved require if deeds.theirs is :leave(_) {
+    @is_partner_here() and deeds.outcome is not :snagged(_, _)
   }
 
-  proved require if frame.theirs is :away(_) {
-    frame.yours is not :show(_) and was_chosen(frame.outcome, frame.yours.effort(), :idle)
-  }
-
-  claim every part: Part {
-    result.0.learned.has(part)
-      == (@situation.learned.has(part) or settles(@situation, result.0, part) or result.2.has(part))
+  proved require if deeds.theirs is :away(_) {
+    deeds.yours is not :show(_) and was_chosen(deeds.outcome, deeds.yours.effort(), :idle)
   }
 
   claim every part: Part {
-    now = result.0.persuaded.get(part)
-    match (frame.yours, frame.theirs) {
-      _ if settles(@situation, result.0, part) or result.2.has(part) => now is none
+    result.situation.learned.has(part)
+      == (@situation.learned.has(part)
+        or settles(@situation, result.situation, part)
+        or result.exposed.has(part))
+  }
+
+  claim every part: Part {
+    now = result.situation.persuaded.get(part)
+    match (deeds.yours, deeds.theirs) {
+      _ if settles(@situation, result.situation, part) or result.exposed.has(part) => now is none
       (:point(way), :give_way) if part == outlook.next => now == way
       else => now == @situation.persuaded.get(part)
     }
   }
 
-  claim if result.0.snag is some(snag) { frame.wardrobe.obstacle(snag.blocked) == snag.culprit }
-  claim if result.0.snag is some(snag) { 0 <= snag.turns_waited <= @frames.size + 1 }
-  claim if result.0.snag is some(snag) {
+  claim if result.situation.snag is some(snag) {
+    deeds.wardrobe.obstacle(snag.blocked) == snag.culprit
+  }
+
+  claim if result.situation.snag is some(snag) { 0 <= snag.turns_waited <= @frames.size + 1 }
+  claim if result.situation.snag is some(snag) {
     snag.is_noticed
       == (@situation.snag?.is_noticed == true or (@situation.outing?.turns_left else 0) <= 1)
   }
 
-  claim result.0.snag?.culprit == culprit_after(frame, @situation.snag)
-  claim if result.0.outing is none { (@situation.outing?.turns_left else 0) <= 1 }
-  claim every felt in result.1 {
-    is_felt_for(blame_for_snag(@situation.snag else result.0.snag, @frames), felt.feeling)
+  claim result.situation.snag?.culprit == culprit_after(deeds, @situation.snag)
+  claim if result.situation.outing is none { (@situation.outing?.turns_left else 0) <= 1 }
+  claim every felt in result.feelings {
+    is_felt_for(blame_for_snag(@situation.snag else result.situation.snag, @frames), felt.feeling)
   }
 
-  claim if frame.theirs is :away(_) {
-    every felt in result.1 { is_felt_on_returning(felt.feeling) }
+  claim if deeds.theirs is :away(_) {
+    every felt in result.feelings { is_felt_on_returning(felt.feeling) }
   }
 
-  claim if frame.theirs is :leave(_) { result.0.outing is not none }
-  claim result.1.sum(felt => felt.warmth) == result.0.mood.warmth - @situation.mood.warmth
-  claim result.1.sum(felt => felt.pride) == result.0.mood.pride - @situation.mood.pride
+  claim if deeds.theirs is :leave(_) { result.situation.outing is not none }
+  claim result.feelings.sum(felt => felt.warmth)
+    == result.situation.mood.warmth - @situation.mood.warmth
+  claim result.feelings.sum(felt => felt.pride)
+    == result.situation.mood.pride - @situation.mood.pride
 
   claim every part: Part {
-    is_secret = @situation.secrets.has(part) or frame.taped_in_secret() == part
+    is_secret = @situation.secrets.has(part) or deeds.taped_in_secret() == part
     is_back = (@situation.outing?.turns_left else 0) <= 1
-    is_exposed = is_secret and comes_out(part, frame, is_back and @situation.learned.has(part))
-    result.2.has(part) == is_exposed
-      and result.0.secrets.has(part) == (is_secret and not is_exposed and frame.wardrobe.has(part))
+    is_exposed = is_secret and comes_out(part, deeds, is_back and @situation.learned.has(part))
+    result.exposed.has(part) == is_exposed
+      and result.situation.secrets.has(part)
+        == (is_secret and not is_exposed and deeds.wardrobe.has(part))
   }
 
-  claim ends_with_secrets(result.1, result.2, frame.yours, @frames)
+  claim ends_with_secrets(result.feelings, result.exposed, deeds.yours, @frames)
 
   var situation = @situation
-  var feelings = if frame.partner_saw() { @feelings_about(outlook, frame) } else { [] }
+  var feelings = if deeds.partner_saw() { @feelings_about(outlook, deeds) } else { [] }
   if situation.pass_outing() is some(feeling) { feelings.push(feeling) }
-  situation.note_exchange(outlook.next, frame.yours, frame.theirs)
-  situation.note_outcome(frame.outcome, frame.wardrobe)
-  exposed = situation.update_secrets(frame)
+  situation.note_exchange(outlook.next, deeds.yours, deeds.theirs)
+  situation.note_outcome(deeds.outcome, deeds.wardrobe)
+  exposed = situation.update_secrets(deeds)
   if situation.notice_snag() is some(culprit) { feelings.push(on_noticing(@blame(culprit))) }
-  feelings.extend(exposed.map(part => on_exposure(@blame(part), frame.yours == :show(part))))
+  feelings.extend(exposed.map(part => on_exposure(@blame(part), deeds.yours == :show(part))))
 
   changes = situation.mood.feel_in_turn(feelings)
-  is_phone_due = frame.wardrobe.next_part() is some(next) and @booklet.phone_rings_at == next
+  is_phone_due = deeds.wardrobe.next_part() is some(next) and @booklet.phone_rings_at == next
   situation.maybe_leave(feelings, is_phone_due)
-  (situation, changes, exposed)
+  Aftermath { situation, feelings: changes, exposed }
+}
+
+fn frame_of(take deeds: Deeds, aftermath: Aftermath, minute: Int) -> Frame {
+  Frame {
+    yours: deeds.yours,
+    theirs: deeds.theirs,
+    outcome: deeds.outcome,
+    wardrobe: deeds.wardrobe,
+    partner_came_back: deeds.partner_came_back,
+    minute,
+    warmth: aftermath.situation.mood.warmth,
+    pride: aftermath.situation.mood.pride,
+    feelings: aftermath.feelings,
+    culprit: aftermath.situation.snag?.culprit,
+    secrets: aftermath.situation.secrets,
+    exposed: aftermath.exposed,
+  }
 }
 
 // Whether your partner had the wardrobe in sight as this turn ended, and the part wasn't on it.
@@ -691,10 +705,10 @@ spec fn saw_it_missing(frame: Frame, part: Part) -> Bool {
 }
 
 // The mistake that's in the way once this turn is over, given the snag that there was before it.
-spec fn culprit_after(frame: Frame, before: Snag?) -> Part? {
-  if frame.outcome is :snagged(blocked, _) { return frame.wardrobe.obstacle(blocked) }
+spec fn culprit_after(deeds: Deeds, before: Snag?) -> Part? {
+  if deeds.outcome is :snagged(blocked, _) { return deeds.wardrobe.obstacle(blocked) }
   culprit = (try before).culprit
-  if frame.wardrobe.is_misfitted(culprit) { culprit } else { none }
+  if deeds.wardrobe.is_misfitted(culprit) { culprit } else { none }
 }
 
 // Whether a turn's feelings about secrets are just its last ones, with one for each that came out,
@@ -721,13 +735,13 @@ spec fn settles(before: Situation, after: Situation, part: Part) -> Bool {
   after.snag?.culprit == part and after.snag?.is_noticed == true and before.snag?.is_noticed != true
 }
 
-fn Evening.feelings_about(self, outlook: Outlook, frame: Frame) -> List<Feeling> {
+fn Evening.feelings_about(self, outlook: Outlook, deeds: Deeds) -> List<Feeling> {
   claim every feeling in result { not is_about_a_secret(feeling) }
 
-  var felt = reactions(outlook, frame.yours, frame.theirs, frame.outcome)
-  if frame.yours == :make_tea and on_tea(@cups_you_made()) is some(feeling) { felt.push(feeling) }
+  var felt = reactions(outlook, deeds.yours, deeds.theirs, deeds.outcome)
+  if deeds.yours == :make_tea and on_tea(@cups_you_made()) is some(feeling) { felt.push(feeling) }
 
   has_found_keepsake = @frames.any(earlier => earlier.feelings.any(it => it.feeling == :keepsake))
-  if frame.outcome is :found_screws(_, _) and not has_found_keepsake { felt.push(:keepsake) }
+  if deeds.outcome is :found_screws(_, _) and not has_found_keepsake { felt.push(:keepsake) }
   felt
 }

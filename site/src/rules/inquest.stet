@@ -71,7 +71,7 @@ fn trace_mistake(take made: Mistake, frames: [Frame]) -> Mistake {
   var mistake = made
   for at in mistake.made_at + 1..frames.size {
     frame = frames[at]
-    if frame.taped_in_secret() == mistake.part { mistake.secret = :never_seen }
+    if frame.secrets.has(mistake.part) { mistake.secret = :never_seen }
     if frame.exposed.has(mistake.part) {
       blame = blame_for(mistake.part, frames[..at])
       mistake.secret = if frame.yours == :show(mistake.part) {

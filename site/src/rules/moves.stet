@@ -64,6 +64,22 @@ pub fn Reply.effort(self) -> Effort {
 // Whether there's anything for you to hold steady. If not, your `:hold` is only waiting.
 pub fn Reply.is_at_work_on_wardrobe(self) -> Bool { @effort() is :work(job) and job != :search }
 
+// What the two of them did in a turn, and the wardrobe that it left. This is all that's known
+// before your partner has taken it in.
+pub data Deeds {
+  yours: Move,
+  theirs: Reply,
+  outcome: Outcome,
+  wardrobe: Wardrobe,
+  partner_came_back: Bool,  // As the turn ended, even if only to leave again.
+}
+
+pub fn Deeds.partner_saw(self) -> Bool { @theirs is not :away(_) }
+
+pub fn Deeds.taped_in_secret(self) -> Part? {
+  if @outcome is :taped(part, :you) and not @partner_saw() { part } else { none }
+}
+
 // One turn, which becomes one picture in the manual of the evening. `minute`, `wardrobe` and
 // the meters are as they stood when it was over.
 pub data Frame {
@@ -71,7 +87,7 @@ pub data Frame {
   theirs: Reply,
   outcome: Outcome,
   wardrobe: Wardrobe,
-  partner_came_back: Bool = false,  // As the turn ended, even if only to leave again.
+  partner_came_back: Bool = false,
   minute: Int = 0,
   warmth: Int = 0,
   pride: Int = 0,
@@ -81,15 +97,21 @@ pub data Frame {
   exposed: List<Part> = [],  // The secrets that came out in this turn, in the booklet's order.
 }
 
+pub spec fn Frame.deeds(self) -> Deeds {
+  Deeds {
+    yours: @yours,
+    theirs: @theirs,
+    outcome: @outcome,
+    wardrobe: @wardrobe,
+    partner_came_back: @partner_came_back,
+  }
+}
+
 pub fn Frame.partner_saw(self) -> Bool { @theirs is not :away(_) }
 
 // Whether this is the turn in which they first laid eyes on a snag.
 pub fn Frame.partner_noticed_snag(self) -> Bool {
   @feelings.any(felt => felt.feeling is :let_down | :embarrassed | :common_enemy)
-}
-
-pub fn Frame.taped_in_secret(self) -> Part? {
-  if @outcome is :taped(part, :you) and not @partner_saw() { part } else { none }
 }
 
 pub fn Frame.partner_found_secret(self) -> Bool {

@@ -1,17 +1,17 @@
 // Tape that you put on while your partner is out is a secret, until they come to see it.
 import ./blame { Blame }
 import ./mood { Feeling }
-import ./moves { Frame }
+import ./moves { Deeds, Frame }
 import ./parts { Part, goes_onto, goes_straight_onto }
 import ./teamwork { Job }
 
 // Whether what was done in this turn puts the tape on that part before your partner's eyes.
-pub fn exposes(frame: Frame, taped: Part) -> Bool {
-  claim if frame.partner_saw() { result == comes_out(taped, frame, false) }
+pub fn exposes(deeds: Deeds, taped: Part) -> Bool {
+  claim if deeds.partner_saw() { result == comes_out(taped, deeds, false) }
 
-  if frame.yours == :show(taped) { return true }
-  match frame.outcome {
-    :took_off(part, _) if part == taped => frame.partner_saw()
+  if deeds.yours == :show(taped) { return true }
+  match deeds.outcome {
+    :took_off(part, _) if part == taped => deeds.partner_saw()
     :fitted(part, _, :partner) | :took_off(part, :partner) => goes_straight_onto(part, taped)
     else => false
   }
@@ -38,12 +38,12 @@ pub table on_exposure(blame: Blame, is_shown: Bool) -> Feeling {
 
 // Whether a secret on this part comes out in this turn. `is_back_to_its_snag` says that your
 // partner comes back as it ends, and had already seen the part snag.
-pub spec fn comes_out(taped: Part, frame: Frame, is_back_to_its_snag: Bool) -> Bool {
-  if frame.theirs is :away(_) { return is_back_to_its_snag and frame.wardrobe.has(taped) }
-  frame.yours == :show(taped)
-    or (frame.outcome is :took_off(removed, _) and removed == taped)
-    or (frame.outcome is :took_off(outer, :partner) and goes_onto(outer).has(taped))
-    or (frame.outcome is :fitted(outer, _, :partner) and goes_onto(outer).has(taped))
+pub spec fn comes_out(taped: Part, deeds: Deeds, is_back_to_its_snag: Bool) -> Bool {
+  if deeds.theirs is :away(_) { return is_back_to_its_snag and deeds.wardrobe.has(taped) }
+  deeds.yours == :show(taped)
+    or (deeds.outcome is :took_off(removed, _) and removed == taped)
+    or (deeds.outcome is :took_off(outer, :partner) and goes_onto(outer).has(taped))
+    or (deeds.outcome is :fitted(outer, _, :partner) and goes_onto(outer).has(taped))
 }
 
 pub spec fn is_about_a_secret(feeling: Feeling) -> Bool {

@@ -1,6 +1,6 @@
 // All that carries over from turn to turn, apart from the wardrobe and the record of the evening.
 import ./mood { Feeling, Mood }
-import ./moves { Errand, Frame, Move, Reply }
+import ./moves { Deeds, Errand, Move, Reply }
 import ./parts { Part }
 import ./secrets { comes_out, exposes, is_in_order }
 import ./teamwork { Outcome, was_chosen }
@@ -89,16 +89,16 @@ pub fn Situation.notice_snag(edit self) -> Part? {
 }
 
 // Keeps any new secret, and returns those that come out. They learn how each of those parts goes.
-pub fn Situation.update_secrets(edit self, frame: Frame) -> List<Part> {
-  proved require if frame.theirs is :away(_) {
-    frame.yours is not :show(_) and was_chosen(frame.outcome, frame.yours.effort(), :idle)
+pub fn Situation.update_secrets(edit self, deeds: Deeds) -> List<Part> {
+  proved require if deeds.theirs is :away(_) {
+    deeds.yours is not :show(_) and was_chosen(deeds.outcome, deeds.yours.effort(), :idle)
   }
 
   claim every part: Part {
-    is_secret = old @secrets.has(part) or frame.taped_in_secret() == part
-    is_exposed = is_secret and comes_out(part, frame, @outing is none and old @learned.has(part))
+    is_secret = old @secrets.has(part) or deeds.taped_in_secret() == part
+    is_exposed = is_secret and comes_out(part, deeds, @outing is none and old @learned.has(part))
     result.has(part) == is_exposed
-      and @secrets.has(part) == (is_secret and not is_exposed and frame.wardrobe.has(part))
+      and @secrets.has(part) == (is_secret and not is_exposed and deeds.wardrobe.has(part))
   }
 
   claim every part: Part {
@@ -113,30 +113,30 @@ pub fn Situation.update_secrets(edit self, frame: Frame) -> List<Part> {
   claim (@mood, @outing, @snag) == old (@mood, @outing, @snag)
 
   // They can only know how a secret's part goes from having seen its snag.
-  is_just_back = not frame.partner_saw() and @outing is none
-  at_stake = Part.all.filter(part => @secrets.has(part) or frame.taped_in_secret() == part)
+  is_just_back = not deeds.partner_saw() and @outing is none
+  at_stake = Part.all.filter(part => @secrets.has(part) or deeds.taped_in_secret() == part)
   exposed = at_stake.filter(
-    part => exposes(frame, part)
-      or (is_just_back and @learned.has(part) and frame.wardrobe.has(part))
+    part => exposes(deeds, part)
+      or (is_just_back and @learned.has(part) and deeds.wardrobe.has(part))
   )
 
   prove every part: Part {
-    at_stake.has(part) == (@secrets.has(part) or frame.taped_in_secret() == part)
+    at_stake.has(part) == (@secrets.has(part) or deeds.taped_in_secret() == part)
   }
 
   prove is_in_order(Part.all)
   prove is_in_order(at_stake)
   prove is_in_order(exposed)
-  prove every part: Part { frame.partner_saw() or not exposes(frame, part) }
+  prove every part: Part { deeds.partner_saw() or not exposes(deeds, part) }
   prove every part: Part {
     exposed.has(part)
-      == (at_stake.has(part) and comes_out(part, frame, @outing is none and @learned.has(part)))
+      == (at_stake.has(part) and comes_out(part, deeds, @outing is none and @learned.has(part)))
   }
 
-  @secrets = at_stake.filter(part => frame.wardrobe.has(part) and not exposed.has(part))
+  @secrets = at_stake.filter(part => deeds.wardrobe.has(part) and not exposed.has(part))
   prove every part: Part {
     @secrets.has(part)
-      == (at_stake.has(part) and frame.wardrobe.has(part) and not exposed.has(part))
+      == (at_stake.has(part) and deeds.wardrobe.has(part) and not exposed.has(part))
   }
 
   for i, exposed_part in exposed {
