@@ -73,7 +73,7 @@ test "on screen, a picture's two labels and its time stay inside its frame" {
 fn varied_evenings() -> List<Played> {
   first_with_each(random_evenings(600), played => played.evening.frames.map(frame => {
     is_wrong = frame.outcome is :fitted(_, :reversed, _)
-    (is_wrong, frame.partner_saw(), frame.partner_found_secret(), frame.partner_noticed_snag())
+    (is_wrong, frame.partner_saw(), frame.partner_found_secret(), frame.noticed is not none)
   }))
 }
 

@@ -52,7 +52,7 @@ test "a snag that Robin has already seen is no news" {
 }
 
 // Each turn that Robin is out for, with what Robin knows after it and didn't before. That goes by
-// the state of the evening, and not by the feelings that the captions and pictures go by.
+// the state of the evening, and not by the record that the captions and pictures go by.
 fn unseen_turns(played: Played) -> List<(Frame, List<Text>)> {
   var turns = List<(Frame, List<Text>)>()
   for turn in turns_of(played.script) {

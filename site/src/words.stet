@@ -31,7 +31,6 @@ pub fn caption(frame: Frame, booklet: Booklet) -> Text {
     gesture_words(frame, booklet),
     outcome_words(frame, booklet),
     reply_words(frame),
-    noticing_words(frame),
     finding_words(frame),
   ]
     .filter(sentence => not sentence.is_empty())
@@ -124,15 +123,18 @@ fn reply_words(frame: Frame) -> Text {
   }
 }
 
-fn noticing_words(frame: Frame) -> Text {
-  culprit = frame.snag_found_on_return() else return ""
-  "Then Robin comes back, and sees what's wrong with the {culprit.label}."
-}
-
 fn finding_words(frame: Frame) -> Text {
-  if not frame.partner_found_secret() { return "" }
-  who = if frame.partner_saw() { "Robin" } else { "Then Robin comes back, and" }
-  "{who} finds the tape on {listed(frame.exposed, "and")}."
+  var finds = List<Text>()
+  if frame.snag_found_on_return() is some(culprit) {
+    finds.push("sees what's wrong with the {culprit.label}")
+  }
+
+  if frame.partner_found_secret() {
+    finds.push("finds the tape on {listed(frame.exposed, "and")}")
+  }
+
+  who = if frame.partner_came_back { "Then Robin comes back, and" } else { "Robin" }
+  finds.map(find => "{who} {find}.").join(" ")
 }
 
 // What your partner is about to do, with a warning if they'd find a secret.

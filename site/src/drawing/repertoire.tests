@@ -138,7 +138,9 @@ fn exposed_look(yours: Move, theirs: Reply, feelings: [Feeling]) -> Text {
       warmth: 0,
       pride: 0,
     }),
+    partner_came_back: theirs is :away(_),
     exposed: Part.all[..feelings.size],
+    felt_about_news: feelings,
   }
 
   look_of(tableau_of(frame, booklet_with()).partner)

@@ -119,16 +119,18 @@ fn for_move(frame: Frame, booklet: Booklet) -> Actor {
 // were doing.
 fn partner_in(frame: Frame, booklet: Booklet) -> Actor {
   actor = after_outcome(for_reply(frame.theirs, booklet), :partner, frame.outcome)
-  surprises = frame.exposed.size + if frame.snag_found_on_return() is none { 0 } else { 1 }
-  if surprises == 0 { return actor }
+  if not frame.has_surprise() { return actor }
 
-  // They have one feeling about each, and those are the turn's last.
-  about_them = frame.feelings[frame.feelings.size - surprises..]
-  face: Face = if about_them.sum(felt => felt.feeling.warmth) > 0 { :happy } else { :cross }
-  if not frame.partner_found_something() { return Actor { pose: :peering, face } }
+  face: Face = if frame.felt_about_news.sum(feeling => feeling.warmth) > 0 {
+    :happy
+  } else {
+    :cross
+  }
+
+  if frame.yours is :show(_) { return Actor { pose: :peering, face } }
   Actor {
     ..gesture(:startled, :found, face: face),
-    spot: if frame.partner_saw() { actor.spot } else { :in_doorway },
+    spot: if frame.partner_came_back { :in_doorway } else { actor.spot },
   }
 }
 

@@ -15,7 +15,7 @@ test "if you wait, the manual draws Robin doing what the bubble showed" (
 
     // At a snag they're drawn puzzled instead. On finding a secret, or coming back to a new snag,
     // they're drawn startled.
-    is_back_to_news = not frame.partner_saw() and frame.partner_noticed_snag()
+    is_back_to_news = not frame.partner_saw() and frame.noticed is not none
     if is_back_to_news or not frame.exposed.is_empty() {
       expect tableau_of(frame, booklet).partner.pose == :startled
     } else if frame.outcome is not :snagged(_, _) {

@@ -345,8 +345,7 @@ pub fn Evening.play(edit self, yours: Move) -> Bool {
 
   // It has them as coming back just when their outing ends, even if another begins at once.
   claim if result {
-    @frames.last()?.partner_came_back
-      == (not old @is_partner_here() and (old @situation.outing?.turns_left else 0) <= 1)
+    @frames.last()?.partner_came_back == is_last_turn_away(old @situation)
   }
 
   // The record has a part as fitted just when it went on, and by the person who chose to fit it.
@@ -428,10 +427,14 @@ pub fn Evening.play(edit self, yours: Move) -> Bool {
 
   // A turn that your partner is out for changes no blame, except for a part that they come back to
   // find missing, and they feel nothing about what you do.
-  claim if result and not old @is_partner_here() {
-    is_back = (old @situation.outing?.turns_left else 0) <= 1
+  claim if result and not old @is_partner_here() and @frames.last() is some(frame) {
     every part: Part {
-      @blame(part) == if is_back and not @wardrobe.has(part) { :booklet } else { old @blame(part) }
+      @blame(part)
+        == if frame.partner_came_back and not @wardrobe.has(part) {
+          :booklet
+        } else {
+          old @blame(part)
+        }
     }
   }
 
@@ -459,10 +462,11 @@ pub fn Evening.play(edit self, yours: Move) -> Bool {
 
   // They only find out how a part goes from its snag or its secret, in the room or as they come
   // back into it.
-  claim every part: Part {
-    if @is_in_doubt(part) != old @is_in_doubt(part) {
-      (@situation.snag?.culprit == part or @frames.last()?.exposed.has(part) == true)
-        and (old @situation.outing?.turns_left else 0) <= 1
+  claim if result and @frames.last() is some(frame) {
+    every part: Part {
+      if @is_in_doubt(part) != old @is_in_doubt(part) {
+        (frame.culprit == part or frame.exposed.has(part)) and frame.deeds().partner_saw_the_end()
+      }
     }
   }
 
@@ -472,9 +476,7 @@ pub fn Evening.play(edit self, yours: Move) -> Bool {
     every part: Part {
       is_secret = old @situation.secrets.has(part)
         or (not old @is_partner_here() and frame.outcome == :taped(part, :you))
-      is_back = (old @situation.outing?.turns_left else 0) <= 1
-      is_exposed =
-        is_secret and comes_out(part, frame.deeds(), is_back and not old @is_in_doubt(part))
+      is_exposed = is_secret and comes_out(part, frame.deeds(), not old @is_in_doubt(part))
       frame.exposed.has(part) == is_exposed
         and @situation.secrets.has(part) == (is_secret and not is_exposed and @wardrobe.has(part))
     }
@@ -549,11 +551,10 @@ pub fn Evening.play(edit self, yours: Move) -> Bool {
 
   prove if yours is :show(part) { exposed.has(part) }
   prove if outcome is :taped(part, _) { part.is_reversible() }
-  prove every _ in exposed { (@situation.outing?.turns_left else 0) <= 1 }
+  prove every _ in exposed { deeds.partner_saw_the_end() }
   prove every part: Part {
     if situation.learned.has(part) != @situation.learned.has(part) {
-      (situation.snag?.culprit == part or exposed.has(part))
-        and (@situation.outing?.turns_left else 0) <= 1
+      (situation.snag?.culprit == part or exposed.has(part)) and deeds.partner_saw_the_end()
     }
   }
 
@@ -597,9 +598,15 @@ pub fn Evening.play(edit self, yours: Move) -> Bool {
   true
 }
 
-// How your partner took a turn: what they felt, the secrets that came out, and the situation that
-// it all leaves behind.
-data Aftermath { situation: Situation, feelings: List<Felt>, exposed: List<Part> }
+// How your partner took a turn, and the situation that it leaves behind. The other fields are as in
+// a `Frame`.
+data Aftermath {
+  situation: Situation,
+  feelings: List<Felt>,
+  noticed: Part?,
+  exposed: List<Part>,
+  felt_about_news: List<Feeling>,
+}
 
 // The evening is still as it was before the turn.
 fn Evening.aftermath(self, outlook: Outlook, deeds: Deeds) -> Aftermath {
@@ -610,9 +617,8 @@ fn Evening.aftermath(self, outlook: Outlook, deeds: Deeds) -> Aftermath {
     @is_partner_here() and deeds.outcome is not :snagged(_, _)
   }
 
-  proved require if deeds.theirs is :away(_) {
-    deeds.yours is not :show(_) and was_chosen(deeds.outcome, deeds.yours.effort(), :idle)
-  }
+  proved require deeds.partner_saw() == @is_partner_here()
+  proved require deeds.partner_came_back == is_last_turn_away(@situation)
 
   claim every part: Part {
     result.situation.learned.has(part)
@@ -636,12 +642,11 @@ fn Evening.aftermath(self, outlook: Outlook, deeds: Deeds) -> Aftermath {
 
   claim if result.situation.snag is some(snag) { 0 <= snag.turns_waited <= @frames.size + 1 }
   claim if result.situation.snag is some(snag) {
-    snag.is_noticed
-      == (@situation.snag?.is_noticed == true or (@situation.outing?.turns_left else 0) <= 1)
+    snag.is_noticed == (@situation.snag?.is_noticed == true or deeds.partner_saw_the_end())
   }
 
   claim result.situation.snag?.culprit == culprit_after(deeds, @situation.snag)
-  claim if result.situation.outing is none { (@situation.outing?.turns_left else 0) <= 1 }
+  claim if result.situation.outing is none { deeds.partner_saw_the_end() }
   claim every felt in result.feelings {
     is_felt_for(blame_for_snag(@situation.snag else result.situation.snag, @frames), felt.feeling)
   }
@@ -658,8 +663,7 @@ fn Evening.aftermath(self, outlook: Outlook, deeds: Deeds) -> Aftermath {
 
   claim every part: Part {
     is_secret = @situation.secrets.has(part) or deeds.taped_in_secret() == part
-    is_back = (@situation.outing?.turns_left else 0) <= 1
-    is_exposed = is_secret and comes_out(part, deeds, is_back and @situation.learned.has(part))
+    is_exposed = is_secret and comes_out(part, deeds, @situation.learned.has(part))
     result.exposed.has(part) == is_exposed
       and result.situation.secrets.has(part)
         == (is_secret and not is_exposed and deeds.wardrobe.has(part))
@@ -673,13 +677,17 @@ fn Evening.aftermath(self, outlook: Outlook, deeds: Deeds) -> Aftermath {
   situation.note_exchange(outlook.next, deeds.yours, deeds.theirs)
   situation.note_outcome(deeds.outcome, deeds.wardrobe)
   exposed = situation.update_secrets(deeds)
-  if situation.notice_snag() is some(culprit) { feelings.push(on_noticing(@blame(culprit))) }
-  feelings.extend(exposed.map(part => on_exposure(@blame(part), deeds.yours == :show(part))))
+  noticed = situation.notice_snag()
+
+  var felt_about_news = List<Feeling>()
+  if noticed is some(culprit) { felt_about_news.push(on_noticing(@blame(culprit))) }
+  felt_about_news.extend(exposed.map(part => on_exposure(@blame(part), deeds.yours == :show(part))))
+  feelings.extend(felt_about_news)
 
   changes = situation.mood.feel_in_turn(feelings)
   is_phone_due = deeds.wardrobe.next_part() is some(next) and @booklet.phone_rings_at == next
   situation.maybe_leave(feelings, is_phone_due)
-  Aftermath { situation, feelings: changes, exposed }
+  Aftermath { situation, feelings: changes, noticed, exposed, felt_about_news }
 }
 
 fn frame_of(take deeds: Deeds, aftermath: Aftermath, minute: Int) -> Frame {
@@ -695,13 +703,20 @@ fn frame_of(take deeds: Deeds, aftermath: Aftermath, minute: Int) -> Frame {
     feelings: aftermath.feelings,
     culprit: aftermath.situation.snag?.culprit,
     secrets: aftermath.situation.secrets,
+    noticed: aftermath.noticed,
     exposed: aftermath.exposed,
+    felt_about_news: aftermath.felt_about_news,
   }
+}
+
+// Whether your partner is out of the room, and the next turn is the last of their outing.
+spec fn is_last_turn_away(situation: Situation) -> Bool {
+  situation.outing is some(outing) and outing.turns_left <= 1
 }
 
 // Whether your partner had the wardrobe in sight as this turn ended, and the part wasn't on it.
 spec fn saw_it_missing(frame: Frame, part: Part) -> Bool {
-  (frame.theirs is not :away(_) or frame.partner_came_back) and not frame.wardrobe.has(part)
+  frame.deeds().partner_saw_the_end() and not frame.wardrobe.has(part)
 }
 
 // The mistake that's in the way once this turn is over, given the snag that there was before it.

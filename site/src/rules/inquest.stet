@@ -91,7 +91,7 @@ fn trace_mistake(take made: Mistake, frames: [Frame]) -> Mistake {
     mistake.fate = :in_the_way
     if frame.yours == :own_up { mistake.owner = :you }
     if frame.theirs == :own_up { mistake.owner = :partner }
-    if frame.partner_noticed_snag() { mistake.blame = blame_for(mistake.part, frames[..=at]) }
+    if frame.noticed is not none { mistake.blame = blame_for(mistake.part, frames[..=at]) }
   }
 
   mistake

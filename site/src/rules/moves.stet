@@ -1,5 +1,5 @@
 // What each of the two can do in a turn, and the record that a turn leaves.
-import ./mood { Felt }
+import ./mood { Feeling, Felt }
 import ./parts { Part }
 import ./teamwork { Effort, Job, Outcome }
 import ./wardrobe { Wardrobe, Way }
@@ -76,6 +76,11 @@ pub data Deeds {
 
 pub fn Deeds.partner_saw(self) -> Bool { @theirs is not :away(_) }
 
+// Whether they had the wardrobe in sight as the turn ended, having never left or just come back.
+pub spec fn Deeds.partner_saw_the_end(self) -> Bool {
+  @theirs is not :away(_) or @partner_came_back
+}
+
 pub fn Deeds.taped_in_secret(self) -> Part? {
   if @outcome is :taped(part, :you) and not @partner_saw() { part } else { none }
 }
@@ -92,9 +97,11 @@ pub data Frame {
   warmth: Int = 0,
   pride: Int = 0,
   feelings: List<Felt> = [],
-  culprit: Part? = none,     // A mistake that has come to light, and hasn't been dealt with.
+  culprit: Part? = none,  // A mistake that has come to light, and hasn't been dealt with.
   secrets: List<Part> = [],  // The parts with tape that your partner doesn't know of.
+  noticed: Part? = none,  // The culprit, if this is the turn in which they first saw its snag.
   exposed: List<Part> = [],  // The secrets that came out in this turn, in the booklet's order.
+  felt_about_news: List<Feeling> = [],  // What they felt about `noticed`, and then `exposed`.
 }
 
 pub spec fn Frame.deeds(self) -> Deeds {
@@ -109,23 +116,18 @@ pub spec fn Frame.deeds(self) -> Deeds {
 
 pub fn Frame.partner_saw(self) -> Bool { @theirs is not :away(_) }
 
-// Whether this is the turn in which they first laid eyes on a snag.
-pub fn Frame.partner_noticed_snag(self) -> Bool {
-  @feelings.any(felt => felt.feeling is :let_down | :embarrassed | :common_enemy)
-}
-
 pub fn Frame.partner_found_secret(self) -> Bool {
   not @exposed.is_empty() and @yours is not :show(_)
 }
 
 // The wrong part, if they first saw its snag as they came back.
 pub fn Frame.snag_found_on_return(self) -> Part? {
-  if @partner_came_back and @partner_noticed_snag() { @culprit } else { none }
+  if @partner_came_back { @noticed } else { none }
 }
 
-// Whether they came upon a secret, or came back to a snag that was news to them.
-pub fn Frame.partner_found_something(self) -> Bool {
-  @partner_found_secret() or @snag_found_on_return() is not none
+// Whether a secret came out, or they came back to a snag that was news to them.
+pub fn Frame.has_surprise(self) -> Bool {
+  not @exposed.is_empty() or @snag_found_on_return() is not none
 }
 
 pub fn Frame.you_waited(self) -> Bool { @yours == :hold and not @theirs.is_at_work_on_wardrobe() }

@@ -67,7 +67,7 @@ fn Played.check(self) -> Text {
 
 fn turn_at(at: Int, frames: [Frame], booklet: Booklet) -> Turn {
   frame = frames[at]
-  knows_of_snag = frame.partner_saw() or frame.partner_noticed_snag()
+  knows_of_snag = frame.partner_saw() or frame.noticed is not none
   Turn {
     yours: frame.yours,
     theirs: frame.theirs,

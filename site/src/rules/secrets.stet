@@ -5,13 +5,17 @@ import ./moves { Deeds, Frame }
 import ./parts { Part, goes_onto, goes_straight_onto }
 import ./teamwork { Job }
 
-// Whether what was done in this turn puts the tape on that part before your partner's eyes.
-pub fn exposes(deeds: Deeds, taped: Part) -> Bool {
-  claim if deeds.partner_saw() { result == comes_out(taped, deeds, false) }
+// Whether this turn puts the tape on that part before your partner's eyes.
+pub fn exposes(deeds: Deeds, taped: Part, has_seen_its_snag: Bool) -> Bool {
+  claim result == comes_out(taped, deeds, has_seen_its_snag)
+
+  if not deeds.partner_saw() {
+    return deeds.partner_came_back and has_seen_its_snag and deeds.wardrobe.has(taped)
+  }
 
   if deeds.yours == :show(taped) { return true }
   match deeds.outcome {
-    :took_off(part, _) if part == taped => deeds.partner_saw()
+    :took_off(part, _) if part == taped => true
     :fitted(part, _, :partner) | :took_off(part, :partner) => goes_straight_onto(part, taped)
     else => false
   }
@@ -36,10 +40,12 @@ pub table on_exposure(blame: Blame, is_shown: Bool) -> Feeling {
   :booklet       | true  => :let_in
 }
 
-// Whether a secret on this part comes out in this turn. `is_back_to_its_snag` says that your
-// partner comes back as it ends, and had already seen the part snag.
-pub spec fn comes_out(taped: Part, deeds: Deeds, is_back_to_its_snag: Bool) -> Bool {
-  if deeds.theirs is :away(_) { return is_back_to_its_snag and deeds.wardrobe.has(taped) }
+// Whether a secret on this part comes out in this turn, in one of the ways that README.md lists.
+pub spec fn comes_out(taped: Part, deeds: Deeds, has_seen_its_snag: Bool) -> Bool {
+  if deeds.theirs is :away(_) {
+    return deeds.partner_came_back and has_seen_its_snag and deeds.wardrobe.has(taped)
+  }
+
   deeds.yours == :show(taped)
     or (deeds.outcome is :took_off(removed, _) and removed == taped)
     or (deeds.outcome is :took_off(outer, :partner) and goes_onto(outer).has(taped))

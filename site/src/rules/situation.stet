@@ -3,7 +3,7 @@ import ./mood { Feeling, Mood }
 import ./moves { Deeds, Errand, Move, Reply }
 import ./parts { Part }
 import ./secrets { comes_out, exposes, is_in_order }
-import ./teamwork { Outcome, was_chosen }
+import ./teamwork { Outcome }
 import ./wardrobe { Person, Wardrobe, Way }
 
 const turns_per_outing = 2
@@ -90,13 +90,9 @@ pub fn Situation.notice_snag(edit self) -> Part? {
 
 // Keeps any new secret, and returns those that come out. They learn how each of those parts goes.
 pub fn Situation.update_secrets(edit self, deeds: Deeds) -> List<Part> {
-  proved require if deeds.theirs is :away(_) {
-    deeds.yours is not :show(_) and was_chosen(deeds.outcome, deeds.yours.effort(), :idle)
-  }
-
   claim every part: Part {
     is_secret = old @secrets.has(part) or deeds.taped_in_secret() == part
-    is_exposed = is_secret and comes_out(part, deeds, @outing is none and old @learned.has(part))
+    is_exposed = is_secret and comes_out(part, deeds, old @learned.has(part))
     result.has(part) == is_exposed
       and @secrets.has(part) == (is_secret and not is_exposed and deeds.wardrobe.has(part))
   }
@@ -112,13 +108,10 @@ pub fn Situation.update_secrets(edit self, deeds: Deeds) -> List<Part> {
   claim is_in_order(result)
   claim (@mood, @outing, @snag) == old (@mood, @outing, @snag)
 
-  // They can only know how a secret's part goes from having seen its snag.
-  is_just_back = not deeds.partner_saw() and @outing is none
   at_stake = Part.all.filter(part => @secrets.has(part) or deeds.taped_in_secret() == part)
-  exposed = at_stake.filter(
-    part => exposes(deeds, part)
-      or (is_just_back and @learned.has(part) and deeds.wardrobe.has(part))
-  )
+
+  // They can only know how a secret's part goes from having seen its snag.
+  exposed = at_stake.filter(part => exposes(deeds, part, @learned.has(part)))
 
   prove every part: Part {
     at_stake.has(part) == (@secrets.has(part) or deeds.taped_in_secret() == part)
@@ -127,10 +120,8 @@ pub fn Situation.update_secrets(edit self, deeds: Deeds) -> List<Part> {
   prove is_in_order(Part.all)
   prove is_in_order(at_stake)
   prove is_in_order(exposed)
-  prove every part: Part { deeds.partner_saw() or not exposes(deeds, part) }
   prove every part: Part {
-    exposed.has(part)
-      == (at_stake.has(part) and comes_out(part, deeds, @outing is none and @learned.has(part)))
+    exposed.has(part) == (at_stake.has(part) and comes_out(part, deeds, @learned.has(part)))
   }
 
   @secrets = at_stake.filter(part => deeds.wardrobe.has(part) and not exposed.has(part))

@@ -43,7 +43,7 @@ view Notes(frame: Frame, is_over: Bool) {
   if not frame.partner_saw() {
     <span class="note unseen">
       <Icon name={icons.eye_off}/>
-      if frame.partner_found_something() { "Unseen, then found" } else { "Unseen" }
+      if frame.has_surprise() { "Unseen, then found" } else { "Unseen" }
     </span>
   }
 }
