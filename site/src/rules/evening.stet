@@ -1,24 +1,23 @@
 // One evening, from the unopened box to bedtime. `play` is the only way to change it.
+import ./aftermath { aftermath_of }
 import ./blame {
   Blame, acts_on, agreed_way, blame_for, has_taken_back, is_felt_for, last_way_asked,
   was_your_doing,
 }
 import ./booklet { Booklet }
 import ./clock { gesture_minutes, midnight, minutes_taken, tea_minutes }
-import ./mood { Feeling, Felt, Mood }
+import ./mood { Mood }
 import ./moves { Deeds, Frame, Move, Reply }
 import ./partner { Outlook, SnagOutlook, intent, keeps_to, reply }
 import ./parts { Part, goes_onto, holds_in }
-import ./reactions { is_felt_on_returning, on_noticing, on_tea, reactions }
-import ./secrets {
-  comes_out, is_about_a_secret, is_in_order, on_exposure, times_exposed, would_expose,
-}
-import ./situation { Situation, Snag }
+import ./reactions { is_felt_on_returning }
+import ./secrets { comes_out, times_exposed, would_expose }
+import ./situation { Situation }
 import ./teamwork {
-  Job, Outcome, both_choose, carry_out, is_doable, is_done_alone, tells_of_change, tells_of_sofa,
-  was_chosen,
+  Job, both_choose, carry_out, is_doable, is_done_alone, tells_of_change, tells_of_sofa, was_chosen,
 }
-import ./wardrobe { Wardrobe, Way }
+import ./turn_claims { blame_for_snag, culprit_after, ends_with_secrets, is_last_turn_away }
+import ./wardrobe { Wardrobe }
 
 pub type Evening {
   pub readonly booklet: Booklet,
@@ -107,11 +106,6 @@ pub fn Evening.blame(self, part: Part) -> Blame {
   claim if result is :you(evidence) { was_your_doing(part, @frames, evidence) }
 
   blame_for(part, @frames)
-}
-
-// Who the record says is blamed for a mistake that's in the way.
-spec fn blame_for_snag(snag: Snag?, frames: [Frame]) -> Blame? {
-  blame_for((try snag).culprit, frames)
 }
 
 // Whether there's still a choice to make about which way round this part goes.
@@ -535,7 +529,7 @@ pub fn Evening.play(edit self, yours: Move) -> Bool {
   prove if theirs.effort() is :work(job) and job is not :tape(_) { @partners_intent() == theirs }
 
   deeds = Deeds { yours, theirs, outcome, wardrobe, partner_came_back: @situation.is_due_back() }
-  aftermath = @aftermath(outlook, deeds)
+  aftermath = aftermath_of(self, outlook, deeds)
   spec situation = aftermath.situation
   spec exposed = aftermath.exposed
 
@@ -580,7 +574,7 @@ pub fn Evening.play(edit self, yours: Move) -> Bool {
   spec earlier = @frames
   @wardrobe = deeds.wardrobe
   @minute += minutes_taken(yours, outcome)
-  @frames.push(frame_of(deeds, aftermath, @minute))
+  @frames.push(aftermath.frame(deeds, @minute))
   @situation = aftermath.situation
   prove every part: Part {
     times_exposed(part, @frames)
@@ -598,165 +592,7 @@ pub fn Evening.play(edit self, yours: Move) -> Bool {
   true
 }
 
-// How your partner took a turn, and the situation that it leaves behind. The other fields are as in
-// a `Frame`.
-data Aftermath {
-  situation: Situation,
-  feelings: List<Felt>,
-  noticed: Part?,
-  exposed: List<Part>,
-  felt_about_news: List<Feeling>,
-}
-
-// The evening is still as it was before the turn.
-fn Evening.aftermath(self, outlook: Outlook, deeds: Deeds) -> Aftermath {
-  proved require outlook.snag?.blame == blame_for_snag(@situation.snag, @frames)
-  proved require acts_on(outlook.snag?.blame, deeds.theirs)
-  proved require @situation.snag is none or deeds.outcome is not :snagged(_, _)
-  proved require if deeds.theirs is :leave(_) {
-    @is_partner_here() and deeds.outcome is not :snagged(_, _)
-  }
-
-  proved require deeds.partner_saw() == @is_partner_here()
-  proved require deeds.partner_came_back == is_last_turn_away(@situation)
-
-  claim every part: Part {
-    result.situation.learned.has(part)
-      == (@situation.learned.has(part)
-        or settles(@situation, result.situation, part)
-        or result.exposed.has(part))
-  }
-
-  claim every part: Part {
-    now = result.situation.persuaded.get(part)
-    match (deeds.yours, deeds.theirs) {
-      _ if settles(@situation, result.situation, part) or result.exposed.has(part) => now is none
-      (:point(way), :give_way) if part == outlook.next => now == way
-      else => now == @situation.persuaded.get(part)
-    }
-  }
-
-  claim if result.situation.snag is some(snag) {
-    deeds.wardrobe.obstacle(snag.blocked) == snag.culprit
-  }
-
-  claim if result.situation.snag is some(snag) { 0 <= snag.turns_waited <= @frames.size + 1 }
-  claim if result.situation.snag is some(snag) {
-    snag.is_noticed == (@situation.snag?.is_noticed == true or deeds.partner_saw_the_end())
-  }
-
-  claim result.situation.snag?.culprit == culprit_after(deeds, @situation.snag)
-  claim if result.situation.outing is none { deeds.partner_saw_the_end() }
-  claim every felt in result.feelings {
-    is_felt_for(blame_for_snag(@situation.snag else result.situation.snag, @frames), felt.feeling)
-  }
-
-  claim if deeds.theirs is :away(_) {
-    every felt in result.feelings { is_felt_on_returning(felt.feeling) }
-  }
-
-  claim if deeds.theirs is :leave(_) { result.situation.outing is not none }
-  claim result.feelings.sum(felt => felt.warmth)
-    == result.situation.mood.warmth - @situation.mood.warmth
-  claim result.feelings.sum(felt => felt.pride)
-    == result.situation.mood.pride - @situation.mood.pride
-
-  claim every part: Part {
-    is_secret = @situation.secrets.has(part) or deeds.taped_in_secret() == part
-    is_exposed = is_secret and comes_out(part, deeds, @situation.learned.has(part))
-    result.exposed.has(part) == is_exposed
-      and result.situation.secrets.has(part)
-        == (is_secret and not is_exposed and deeds.wardrobe.has(part))
-  }
-
-  claim ends_with_secrets(result.feelings, result.exposed, deeds.yours, @frames)
-
-  var situation = @situation
-  var feelings = if deeds.partner_saw() { @feelings_about(outlook, deeds) } else { [] }
-  if situation.pass_outing() is some(feeling) { feelings.push(feeling) }
-  situation.note_exchange(outlook.next, deeds.yours, deeds.theirs)
-  situation.note_outcome(deeds.outcome, deeds.wardrobe)
-  exposed = situation.update_secrets(deeds)
-  noticed = situation.notice_snag()
-
-  var felt_about_news = List<Feeling>()
-  if noticed is some(culprit) { felt_about_news.push(on_noticing(@blame(culprit))) }
-  felt_about_news.extend(exposed.map(part => on_exposure(@blame(part), deeds.yours == :show(part))))
-  feelings.extend(felt_about_news)
-
-  changes = situation.mood.feel_in_turn(feelings)
-  is_phone_due = deeds.wardrobe.next_part() is some(next) and @booklet.phone_rings_at == next
-  situation.maybe_leave(feelings, is_phone_due)
-  Aftermath { situation, feelings: changes, noticed, exposed, felt_about_news }
-}
-
-fn frame_of(take deeds: Deeds, aftermath: Aftermath, minute: Int) -> Frame {
-  Frame {
-    yours: deeds.yours,
-    theirs: deeds.theirs,
-    outcome: deeds.outcome,
-    wardrobe: deeds.wardrobe,
-    partner_came_back: deeds.partner_came_back,
-    minute,
-    warmth: aftermath.situation.mood.warmth,
-    pride: aftermath.situation.mood.pride,
-    feelings: aftermath.feelings,
-    culprit: aftermath.situation.snag?.culprit,
-    secrets: aftermath.situation.secrets,
-    noticed: aftermath.noticed,
-    exposed: aftermath.exposed,
-    felt_about_news: aftermath.felt_about_news,
-  }
-}
-
-// Whether your partner is out of the room, and the next turn is the last of their outing.
-spec fn is_last_turn_away(situation: Situation) -> Bool {
-  situation.outing is some(outing) and outing.turns_left <= 1
-}
-
 // Whether your partner had the wardrobe in sight as this turn ended, and the part wasn't on it.
 spec fn saw_it_missing(frame: Frame, part: Part) -> Bool {
   frame.deeds().partner_saw_the_end() and not frame.wardrobe.has(part)
-}
-
-// The mistake that's in the way once this turn is over, given the snag that there was before it.
-spec fn culprit_after(deeds: Deeds, before: Snag?) -> Part? {
-  if deeds.outcome is :snagged(blocked, _) { return deeds.wardrobe.obstacle(blocked) }
-  culprit = (try before).culprit
-  if deeds.wardrobe.is_misfitted(culprit) { culprit } else { none }
-}
-
-// Whether a turn's feelings about secrets are just its last ones, with one for each that came out,
-// in the booklet's order.
-spec fn ends_with_secrets(
-  feelings: [Felt],
-  exposed: [Part],
-  yours: Move,
-  earlier: [Frame],
-) -> Bool {
-  others = feelings.size - exposed.size
-  others >= 0 and is_in_order(exposed) and every i in 0..feelings.size {
-    if i < others {
-      not is_about_a_secret(feelings[i].feeling)
-    } else {
-      part = exposed[i - others]
-      feelings[i].feeling == on_exposure(blame_for(part, earlier), yours == :show(part))
-    }
-  }
-}
-
-// Whether your partner has just seen the snag that shows which way round the part goes.
-spec fn settles(before: Situation, after: Situation, part: Part) -> Bool {
-  after.snag?.culprit == part and after.snag?.is_noticed == true and before.snag?.is_noticed != true
-}
-
-fn Evening.feelings_about(self, outlook: Outlook, deeds: Deeds) -> List<Feeling> {
-  claim every feeling in result { not is_about_a_secret(feeling) }
-
-  var felt = reactions(outlook, deeds.yours, deeds.theirs, deeds.outcome)
-  if deeds.yours == :make_tea and on_tea(@cups_you_made()) is some(feeling) { felt.push(feeling) }
-
-  has_found_keepsake = @frames.any(earlier => earlier.feelings.any(it => it.feeling == :keepsake))
-  if deeds.outcome is :found_screws(_, _) and not has_found_keepsake { felt.push(:keepsake) }
-  felt
 }
