@@ -8,7 +8,9 @@ import ./parts { Part }
 import ./reactions { is_felt_on_returning, on_noticing, on_tea, reactions }
 import ./secrets { comes_out, is_about_a_secret, on_exposure }
 import ./situation { Situation }
-import ./turn_claims { blame_for_snag, culprit_after, ends_with_secrets, is_last_turn_away }
+import ./turn_claims {
+  blame_for_snag, culprit_after, ends_with, ends_with_secrets, is_last_turn_away,
+}
 
 // How your partner took a turn, and the situation that it leaves behind. The other fields are as in
 // a `Frame`.
@@ -58,6 +60,13 @@ pub fn aftermath_of(before: Evening, outlook: Outlook, deeds: Deeds) -> Aftermat
     snag.is_noticed == (before.situation.snag?.is_noticed == true or deeds.partner_saw_the_end())
   }
 
+  claim result.noticed
+    == if deeds.partner_saw_the_end() and before.situation.snag?.is_noticed != true {
+      result.situation.snag?.culprit
+    } else {
+      none
+    }
+
   claim result.situation.snag?.culprit == culprit_after(deeds, before.situation.snag)
   claim if result.situation.outing is none { deeds.partner_saw_the_end() }
   claim every felt in result.feelings {
@@ -85,6 +94,9 @@ pub fn aftermath_of(before: Evening, outlook: Outlook, deeds: Deeds) -> Aftermat
         == (is_secret and not is_exposed and deeds.wardrobe.has(part))
   }
 
+  claim result.felt_about_news.size
+    == result.exposed.size + if result.noticed is none { 0 } else { 1 }
+  claim ends_with(result.feelings, result.felt_about_news)
   claim ends_with_secrets(result.feelings, result.exposed, deeds.yours, before.frames)
 
   var situation = before.situation

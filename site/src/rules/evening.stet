@@ -1,22 +1,24 @@
 // One evening, from the unopened box to bedtime. `play` is the only way to change it.
 import ./aftermath { aftermath_of }
 import ./blame {
-  Blame, acts_on, agreed_way, blame_for, has_taken_back, is_felt_for, last_way_asked,
-  was_your_doing,
+  Blame, acts_on, agreed_way, blame_for, has_taken_back, last_way_asked, was_your_doing,
 }
 import ./booklet { Booklet }
 import ./clock { gesture_minutes, midnight, minutes_taken, tea_minutes }
 import ./mood { Mood }
 import ./moves { Deeds, Frame, Move, Reply }
 import ./partner { Outlook, SnagOutlook, intent, keeps_to, reply }
-import ./parts { Part, goes_onto, holds_in }
-import ./reactions { is_felt_on_returning }
-import ./secrets { comes_out, times_exposed, would_expose }
+import ./parts { Part, goes_onto }
+import ./secrets { times_exposed, would_expose }
 import ./situation { Situation }
-import ./teamwork {
-  Job, both_choose, carry_out, is_doable, is_done_alone, tells_of_change, tells_of_sofa, was_chosen,
+import ./teamwork { Job, carry_out, is_doable, was_chosen }
+import ./turn_claims {
+  accounts_for_screws, blame_for_snag, blames_only_what_was_seen, brings_mistakes_to_light,
+  does_light_jobs_alone, does_what_both_choose, feels_each_secret_once, goes_by_the_blame,
+  keeps_held_parts_on, keeps_secrets_until_seen, keeps_to_the_forecast, learns_only_by_seeing,
+  moves_heavy_parts_together, records_the_feelings, records_the_move, records_the_work,
+  records_what_was_noticed, records_who_was_there, stops_to_show_a_secret, warns_of_each_secret,
 }
-import ./turn_claims { blame_for_snag, culprit_after, ends_with_secrets, is_last_turn_away }
 import ./wardrobe { Wardrobe }
 
 pub type Evening {
@@ -135,7 +137,8 @@ pub fn Evening.snag_outlook(self) -> SnagOutlook? {
   }
 }
 
-fn Evening.outlook(self, next: Part) -> Outlook {
+// What your partner goes by in choosing, with `next` as the part to fit.
+pub fn Evening.outlook(self, next: Part) -> Outlook {
   claim result.snag?.blame == blame_for_snag(@situation.snag, @frames)
   claim every part: Part {
     result.own_work.has(part) == (blame_for(part, @frames) is :themselves(_))
@@ -313,208 +316,34 @@ pub fn Evening.play(edit self, yours: Move) -> Bool {
   claim if not result { identical(self, old self) }
   claim @booklet == old @booklet
 
-  // The turn is added to the record, which shows the real wardrobe and is never rewritten.
-  claim if result {
-    @frames.size == old @frames.size + 1 and @frames[..old @frames.size] == old @frames
-  }
+  // The rest are spelled out in turn_claims.stet. These are SPEC.md's four rules.
+  claim if result { keeps_held_parts_on(old self, self) }
+  claim if result { accounts_for_screws(old self, self) }
+  claim if result { blames_only_what_was_seen(old self, self) }
+  claim if result { moves_heavy_parts_together(old self, self) }
 
-  claim if result {
-    @frames.last() is some(frame) and frame.yours == yours and frame.wardrobe == @wardrobe
-  }
+  // What's chosen gets done, unless a mistake stops it.
+  claim if result { does_what_both_choose(old self, self) }
+  claim if result { does_light_jobs_alone(old self, self) }
+  claim if result { brings_mistakes_to_light(old self, self) }
 
-  claim if result and @frames.last() is some(frame) {
-    (frame.minute, frame.warmth, frame.pride, frame.culprit)
-      == (@minute, @situation.mood.warmth, @situation.mood.pride, @situation.snag?.culprit)
-  }
+  // Your partner acts on what they know.
+  claim if result { keeps_to_the_forecast(old self, self) }
+  claim if result { goes_by_the_blame(old self, self) }
+  claim if result { learns_only_by_seeing(old self, self) }
 
-  // The changes that are listed for a turn add up to just how far each meter moved.
-  claim if result and @frames.last() is some(frame) {
-    frame.feelings.sum(felt => felt.warmth) == @situation.mood.warmth - old @situation.mood.warmth
-      and frame.feelings.sum(felt => felt.pride)
-        == @situation.mood.pride - old @situation.mood.pride
-  }
+  // A secret is kept until it's seen.
+  claim if result { keeps_secrets_until_seen(old self, self) }
+  claim if result { feels_each_secret_once(old self, self) }
+  claim if result { warns_of_each_secret(old self, self) }
+  claim if result { stops_to_show_a_secret(old self, self) }
 
-  // The record has your partner as seeing the turn just when they were in the room for it.
-  claim if result { @frames.last()?.partner_saw() == old @is_partner_here() }
-
-  // It has them as coming back just when their outing ends, even if another begins at once.
-  claim if result {
-    @frames.last()?.partner_came_back == is_last_turn_away(old @situation)
-  }
-
-  // The record has a part as fitted just when it went on, and by the person who chose to fit it.
-  claim if result and @frames.last() is some(frame) {
-    every part: Part {
-      (@wardrobe.has(part) and not old @wardrobe.has(part))
-        == (frame.outcome is :fitted(fitted, _, _) and fitted == part)
-    }
-  }
-
-  claim if result and @frames.last()?.outcome is some(:fitted(part, way, by)) {
-    (by == :you) == (yours == :work(:fit(part, way)))
-  }
-
-  // A part goes on the way round that was chosen and recorded. Nothing else about any part changes,
-  // unless the record says so and names the person who chose it.
-  claim if result and @frames.last() is some(frame) {
-    tells_of_change(frame.outcome, old @wardrobe, @wardrobe)
-      and was_chosen(frame.outcome, yours.effort(), frame.theirs.effort())
-  }
-
-  // A screw is lost or found only as the record says.
-  claim if result and @frames.last() is some(frame) {
-    tells_of_sofa(frame.outcome, yours == :hold or frame.theirs == :hold, old @wardrobe, @wardrobe)
-  }
-
-  // Either of you can search, tape a mistake or move a light part, unless the other is at work too.
-  claim if result and @frames.last() is some(frame) {
-    is_done_alone(:you, yours.effort(), frame.theirs.effort(), old @wardrobe, frame.outcome)
-      and is_done_alone(
-        :partner,
-        frame.theirs.effort(),
-        yours.effort(),
-        old @wardrobe,
-        frame.outcome,
-      )
-  }
-
-  // What your partner does is their reply to your move, and agrees with what the page had shown.
-  claim if result and old @is_partner_here() and old @wardrobe.next_part() is some(next) {
-    @frames.last()?.theirs == reply(old @outlook(next), yours)
-  }
-
-  claim if result and @frames.last() is some(frame) {
-    keeps_to(old @partners_intent(), yours, frame.theirs)
-  }
-
-  // Nothing heavy moves while your partner is shown as refusing, or is too cold to help.
-  claim every part: Part {
-    if part.is_heavy and @wardrobe.has(part) != old @wardrobe.has(part) {
-      old @partners_intent() is not (:fold_arms | :glare | :look_away)
-        and old @situation.mood.warmth >= 2
-    }
-  }
-
-  // When both do choose to move a part that can go on or come off, it does.
-  claim if result and @frames.last() is some(frame) {
-    every part: Part {
-      if both_choose(part, yours.effort(), frame.theirs.effort())
-          and old @wardrobe.obstacle(part) is none {
-        @wardrobe.has(part) != old @wardrobe.has(part)
-      }
-    }
-  }
-
-  // What your partner does and feels about a mistake goes by the blame that the record gives.
-  claim if result and @frames.last() is some(frame) {
-    acts_on(blame_for_snag(old @situation.snag, old @frames), frame.theirs)
-  }
-
-  claim if result and @frames.last() is some(frame) {
-    every felt in frame.feelings {
-      is_felt_for(
-        blame_for_snag(old @situation.snag else @situation.snag, old @frames),
-        felt.feeling,
-      )
-    }
-  }
-
-  // A turn that your partner is out for changes no blame, except for a part that they come back to
-  // find missing, and they feel nothing about what you do.
-  claim if result and not old @is_partner_here() and @frames.last() is some(frame) {
-    every part: Part {
-      @blame(part)
-        == if frame.partner_came_back and not @wardrobe.has(part) {
-          :booklet
-        } else {
-          old @blame(part)
-        }
-    }
-  }
-
-  claim if result and not old @is_partner_here() and @frames.last() is some(frame) {
-    every felt in frame.feelings { is_felt_on_returning(felt.feeling) }
-  }
-
-  // A mistake comes to light just when it stops a part, and stays until it's undone or taped.
-  claim if result and @frames.last() is some(frame) {
-    @situation.snag?.culprit == culprit_after(frame.deeds(), old @situation.snag)
-  }
-
-  claim if result and @frames.last()?.outcome is some(:snagged(_, _)) {
-    @situation.snag is not none
-  }
-
-  claim if result and @frames.last() is some(frame) {
-    every part: Part {
-      if both_choose(part, yours.effort(), frame.theirs.effort())
-          and @wardrobe.has(part) == old @wardrobe.has(part) {
-        frame.outcome is :snagged(blocked, _) and blocked == part
-      }
-    }
-  }
-
-  // They only find out how a part goes from its snag or its secret, in the room or as they come
-  // back into it.
-  claim if result and @frames.last() is some(frame) {
-    every part: Part {
-      if @is_in_doubt(part) != old @is_in_doubt(part) {
-        (frame.culprit == part or frame.exposed.has(part)) and frame.deeds().partner_saw_the_end()
-      }
-    }
-  }
-
-  // A secret is made just when you tape a part while your partner is out. It comes out only in the
-  // ways that `comes_out` lists, and otherwise it's kept for as long as its part is on.
-  claim if result and @frames.last() is some(frame) {
-    every part: Part {
-      is_secret = old @situation.secrets.has(part)
-        or (not old @is_partner_here() and frame.outcome == :taped(part, :you))
-      is_exposed = is_secret and comes_out(part, frame.deeds(), not old @is_in_doubt(part))
-      frame.exposed.has(part) == is_exposed
-        and @situation.secrets.has(part) == (is_secret and not is_exposed and @wardrobe.has(part))
-    }
-  }
-
-  claim if result { @frames.last()?.secrets == @situation.secrets }
-
-  // They have one feeling for each secret that comes out, by the blame that they began the turn
-  // with. Those are the turn's last, and they feel nothing about any other secret.
-  claim if result and @frames.last() is some(frame) {
-    ends_with_secrets(frame.feelings, frame.exposed, yours, old @frames)
-  }
-
-  // No job of their own finds a secret without a warning.
-  claim if result and @frames.last() is some(frame) and frame.theirs.effort() is :work(_) {
-    every part in frame.exposed { old @secrets_at_risk().has(part) }
-  }
-
-  // While you show a secret, nothing else happens.
-  claim if result and yours is :show(part) and @frames.last() is some(frame) {
-    frame.exposed.has(part)
-      and frame.theirs == :watch
-      and frame.outcome == :nothing
-      and @minute == old @minute + 5
-  }
-
-  // Someone who's shown leaving is out for the next turn.
-  claim if result and @frames.last()?.theirs is some(:leave(_)) { not @is_partner_here() }
-
-  // A part stays on for as long as anything holds it in.
-  claim every part: Part {
-    every outer: Part {
-      if old @wardrobe.has(outer) and holds_in(outer, part) { @wardrobe.has(part) }
-    }
-  }
-
-  // A heavy part moves only when both choose to move it, and so never while your partner is out.
-  claim every part: Part {
-    if part.is_heavy and @wardrobe.has(part) != old @wardrobe.has(part) {
-      old @is_partner_here()
-        and @frames.last() is some(frame)
-        and both_choose(part, yours.effort(), frame.theirs.effort())
-    }
-  }
+  // The record is true.
+  claim if result { records_the_move(old self, yours, self) }
+  claim if result { records_the_work(old self, self) }
+  claim if result { records_who_was_there(old self, self) }
+  claim if result { records_what_was_noticed(old self, self) }
+  claim if result { records_the_feelings(old self, self) }
 
   if not @allows(yours) { return false }
   next = @wardrobe.next_part() else panic("an evening that isn't over has a part to fit")
