@@ -76,22 +76,14 @@ pub spec fn keeps_to(shown: Reply, yours: Move, done: Reply) -> Bool {
 
 // What they do in the end, having seen what you're doing.
 pub fn reply(outlook: Outlook, yours: Move) -> Reply {
-  // Someone who's shown as refusing to help never helps after all.
-  claim if intent(outlook) is :fold_arms | :glare | :look_away { result != :hold }
-
-  // They only ever own up to what they believe they did.
-  claim if result == :own_up { outlook.snag is some(snag) and snag.blame is :themselves(_) }
+  claim keeps_to(intent(outlook), yours, result)
+  claim acts_on(outlook.snag?.blame, result)
+  claim result is not :away(_)
 
   // Someone who's too cold to help has no hand in moving a heavy part.
   claim if not outlook.mood.will_help() {
     result != :hold and not (result.effort() is :work(job) and job.needs_two())
   }
-
-  // If you hold it steady, they do just what they were shown to intend.
-  claim if yours == :hold { result == intent(outlook) }
-  claim acts_on(outlook.snag?.blame, result)
-  claim keeps_to(intent(outlook), yours, result)
-  claim result is not :away(_)
 
   meant = intent(outlook)
   warmth = outlook.mood.warmth
