@@ -86,10 +86,67 @@ pub type Evening {
     if @is_partner_here() and @situation.secrets.has(part) { @is_in_doubt(part) }
   }
 
+// Whether your partner had the wardrobe in sight as this turn ended, and the part wasn't on it.
+spec fn saw_it_missing(frame: Frame, part: Part) -> Bool {
+  frame.deeds().partner_saw_the_end() and not frame.wardrobe.has(part)
+}
+
 pub fn Evening.new(booklet: Booklet, mood: Mood) -> Evening {
   claim result.frames.is_empty() and every part: Part { not result.wardrobe.has(part) }
 
   Evening { booklet, wardrobe: Wardrobe(), frames: [], minute: 0, situation: Situation { mood } }
+}
+
+// Plays one turn. Returns false, and changes nothing, if the move isn't allowed.
+pub fn Evening.play(edit self, yours: Move) -> Bool {
+  claim never panics
+  claim result == old @allows(yours)
+  claim if not result { identical(self, old self) }
+  claim @booklet == old @booklet
+
+  // The rest are spelled out in turn_claims.stet. These are SPEC.md's four rules.
+  claim if result { keeps_held_parts_on(old self, self) }
+  claim if result { accounts_for_screws(old self, self) }
+  claim if result { blames_only_what_was_seen(old self, self) }
+  claim if result { moves_heavy_parts_together(old self, self) }
+
+  // What's chosen gets done, unless a mistake stops it.
+  claim if result { does_what_both_choose(old self, self) }
+  claim if result { does_light_jobs_alone(old self, self) }
+  claim if result { brings_mistakes_to_light(old self, self) }
+
+  // Your partner acts on what they know.
+  claim if result { keeps_to_the_forecast(old self, self) }
+  claim if result { goes_by_the_blame(old self, self) }
+  claim if result { learns_only_by_seeing(old self, self) }
+
+  // A secret is kept until it's seen.
+  claim if result { keeps_secrets_until_seen(old self, self) }
+  claim if result { feels_each_secret_once(old self, self) }
+  claim if result { warns_of_each_secret(old self, self) }
+  claim if result { stops_to_show_a_secret(old self, self) }
+
+  // The record is true.
+  claim if result { records_the_move(old self, yours, self) }
+  claim if result { records_the_work(old self, self) }
+  claim if result { records_who_was_there(old self, self) }
+  claim if result { records_what_was_noticed(old self, self) }
+  claim if result { records_the_feelings(old self, self) }
+
+  if not @allows(yours) { return false }
+  next = @wardrobe.next_part() else panic("an evening that isn't over has a part to fit")
+  outlook = @outlook(next)
+  theirs = @partners_reply(outlook, yours)
+  var wardrobe = @wardrobe
+  outcome = carry_out(edit wardrobe, yours.effort(), theirs.effort())
+  deeds = Deeds { yours, theirs, outcome, wardrobe, partner_came_back: @situation.is_due_back() }
+  aftermath = aftermath_of(self, outlook, deeds)
+
+  @wardrobe = deeds.wardrobe
+  @minute += minutes_taken(yours, outcome)
+  @frames.push(aftermath.frame(deeds, @minute))
+  @situation = aftermath.situation
+  true
 }
 
 pub fn Evening.is_over(self) -> Bool {
@@ -307,121 +364,4 @@ fn Evening.allows_job(self, job: Job, next: Part) -> Bool {
     :tape(part) => @situation.snag?.culprit == part or @suspects().has(part)
     :search => @wardrobe.under_sofa > 0
   }
-}
-
-// Plays one turn. Returns false, and changes nothing, if the move isn't allowed.
-pub fn Evening.play(edit self, yours: Move) -> Bool {
-  claim never panics
-  claim result == old @allows(yours)
-  claim if not result { identical(self, old self) }
-  claim @booklet == old @booklet
-
-  // The rest are spelled out in turn_claims.stet. These are SPEC.md's four rules.
-  claim if result { keeps_held_parts_on(old self, self) }
-  claim if result { accounts_for_screws(old self, self) }
-  claim if result { blames_only_what_was_seen(old self, self) }
-  claim if result { moves_heavy_parts_together(old self, self) }
-
-  // What's chosen gets done, unless a mistake stops it.
-  claim if result { does_what_both_choose(old self, self) }
-  claim if result { does_light_jobs_alone(old self, self) }
-  claim if result { brings_mistakes_to_light(old self, self) }
-
-  // Your partner acts on what they know.
-  claim if result { keeps_to_the_forecast(old self, self) }
-  claim if result { goes_by_the_blame(old self, self) }
-  claim if result { learns_only_by_seeing(old self, self) }
-
-  // A secret is kept until it's seen.
-  claim if result { keeps_secrets_until_seen(old self, self) }
-  claim if result { feels_each_secret_once(old self, self) }
-  claim if result { warns_of_each_secret(old self, self) }
-  claim if result { stops_to_show_a_secret(old self, self) }
-
-  // The record is true.
-  claim if result { records_the_move(old self, yours, self) }
-  claim if result { records_the_work(old self, self) }
-  claim if result { records_who_was_there(old self, self) }
-  claim if result { records_what_was_noticed(old self, self) }
-  claim if result { records_the_feelings(old self, self) }
-
-  if not @allows(yours) { return false }
-  next = @wardrobe.next_part() else panic("an evening that isn't over has a part to fit")
-  outlook = @outlook(next)
-  theirs = @partners_reply(outlook, yours)
-  prove if theirs == :give_way { @is_in_doubt(next) }
-  var wardrobe = @wardrobe
-  outcome = carry_out(edit wardrobe, yours.effort(), theirs.effort())
-  prove @situation.snag is none or outcome is not :snagged(_, _)
-  prove if outcome is :fitted(part, way, :partner) { yours != :work(:fit(part, way)) }
-  prove if yours is :show(_) { theirs == :watch and outcome == :nothing }
-  prove if theirs.effort() is :work(job) and job is not :tape(_) { @partners_intent() == theirs }
-
-  deeds = Deeds { yours, theirs, outcome, wardrobe, partner_came_back: @situation.is_due_back() }
-  aftermath = aftermath_of(self, outlook, deeds)
-  spec situation = aftermath.situation
-  spec exposed = aftermath.exposed
-
-  // What a job of theirs brings out was at risk, what you show comes out, and what they learn is
-  // from a snag or a secret.
-  prove if theirs.effort() is :work(job) {
-    every part in exposed { @situation.secrets.has(part) and would_expose(job, part) }
-  }
-
-  prove if theirs.effort() is :work(_) {
-    every part in exposed { @secrets_at_risk().has(part) }
-  }
-
-  prove if yours is :show(part) { exposed.has(part) }
-  prove if outcome is :taped(part, _) { part.is_reversible() }
-  prove every _ in exposed { deeds.partner_saw_the_end() }
-  prove every part: Part {
-    if situation.learned.has(part) != @situation.learned.has(part) {
-      (situation.snag?.culprit == part or exposed.has(part)) and deeds.partner_saw_the_end()
-    }
-  }
-
-  // A part whose secret has come out is known for good, so it's never a mistake to tape again.
-  prove every part: Part {
-    if exposed.has(part) or not @is_in_doubt(part) {
-      not part.is_reversible() or situation.learned.has(part)
-    }
-  }
-
-  prove every part: Part {
-    if exposed.has(part) or not (@is_in_doubt(part) or @wardrobe.is_misfitted(part)) {
-      not deeds.wardrobe.is_misfitted(part)
-    }
-  }
-
-  prove every part: Part {
-    if times_exposed(part, @frames) > 0 {
-      outcome != :taped(part, :you) and not exposed.has(part) and not situation.secrets.has(part)
-    }
-  }
-
-  spec earlier = @frames
-  @wardrobe = deeds.wardrobe
-  @minute += minutes_taken(yours, outcome)
-  @frames.push(aftermath.frame(deeds, @minute))
-  @situation = aftermath.situation
-  prove every part: Part {
-    times_exposed(part, @frames)
-      == times_exposed(part, earlier) + if exposed.has(part) { 1 } else { 0 }
-  }
-
-  // What was agreed is what this turn agreed, or else what had been before.
-  prove every part: Part {
-    agreed_way(part, @frames) == match (yours, theirs) {
-      (:point(way), :give_way) if part == next => some(way)
-      else => agreed_way(part, earlier)
-    }
-  }
-
-  true
-}
-
-// Whether your partner had the wardrobe in sight as this turn ended, and the part wasn't on it.
-spec fn saw_it_missing(frame: Frame, part: Part) -> Bool {
-  frame.deeds().partner_saw_the_end() and not frame.wardrobe.has(part)
 }
