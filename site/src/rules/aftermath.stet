@@ -9,7 +9,7 @@ import ./reactions { is_felt_on_returning, on_noticing, on_tea, reactions }
 import ./secrets { comes_out, is_about_a_secret, on_exposure }
 import ./situation { Situation }
 import ./turn_claims {
-  blame_for_snag, culprit_after, ends_with, ends_with_secrets, is_last_turn_away,
+  blame_for_snag, culprit_after, ends_with, ends_with_secrets, is_last_turn_away, newly_noticed,
 }
 
 // How your partner took a turn, and the situation that it leaves behind. The other fields are as in
@@ -34,23 +34,10 @@ pub fn aftermath_of(before: Evening, outlook: Outlook, deeds: Deeds) -> Aftermat
   proved require if deeds.yours is :show(_) { deeds.partner_saw() }
   proved require deeds.partner_came_back == is_last_turn_away(before.situation)
 
-  claim every part: Part {
-    result.situation.learned.has(part)
-      == (before.situation.learned.has(part)
-        or settles(before.situation, result.situation, part)
-        or result.exposed.has(part))
-  }
-
-  claim every part: Part {
-    now = result.situation.persuaded.get(part)
-    match (deeds.yours, deeds.theirs) {
-      _ if settles(before.situation, result.situation, part) or result.exposed.has(part) =>
-        now is none
-      (:point(way), :give_way) if part == outlook.next => now == way
-      else => now == before.situation.persuaded.get(part)
-    }
-  }
-
+  // They come and go, and notice a snag once it's in their sight.
+  claim if deeds.theirs is :leave(_) { result.situation.outing is not none }
+  claim if result.situation.outing is none { deeds.partner_saw_the_end() }
+  claim result.situation.snag?.culprit == culprit_after(deeds, before.situation.snag)
   claim if result.situation.snag is some(snag) {
     deeds.wardrobe.obstacle(snag.blocked) == snag.culprit
   }
@@ -61,43 +48,49 @@ pub fn aftermath_of(before: Evening, outlook: Outlook, deeds: Deeds) -> Aftermat
   }
 
   claim result.noticed
-    == if deeds.partner_saw_the_end() and before.situation.snag?.is_noticed != true {
-      result.situation.snag?.culprit
-    } else {
-      none
-    }
+    == newly_noticed(deeds, before.situation.snag, result.situation.snag?.culprit)
 
-  claim result.situation.snag?.culprit == culprit_after(deeds, before.situation.snag)
-  claim if result.situation.outing is none { deeds.partner_saw_the_end() }
+  // A secret is kept until it comes out, or its part comes off.
+  claim every part: Part {
+    is_secret = before.situation.secrets.has(part) or deeds.taped_in_secret() == part
+    is_exposed = is_secret and comes_out(part, deeds, before.situation.learned.has(part))
+    is_kept = is_secret and not is_exposed and deeds.wardrobe.has(part)
+    result.exposed.has(part) == is_exposed and result.situation.secrets.has(part) == is_kept
+  }
+
+  // A snag or a secret teaches them how its part goes, whatever they'd been talked into.
+  claim every part: Part {
+    result.situation.learned.has(part)
+      == (before.situation.learned.has(part) or result.noticed == part or result.exposed.has(part))
+  }
+
+  claim every part: Part {
+    now = result.situation.persuaded.get(part)
+    match (deeds.yours, deeds.theirs) {
+      _ if result.noticed == part or result.exposed.has(part) => now is none
+      (:point(way), :give_way) if part == outlook.next => now == way
+      else => now == before.situation.persuaded.get(part)
+    }
+  }
+
+  // What they feel goes by what they saw, ends with the news, and adds up.
   claim every felt in result.feelings {
-    is_felt_for(
-      blame_for_snag(before.situation.snag else result.situation.snag, before.frames),
-      felt.feeling,
-    )
+    snag = before.situation.snag else result.situation.snag
+    is_felt_for(blame_for_snag(snag, before.frames), felt.feeling)
   }
 
   claim if deeds.theirs is :away(_) {
     every felt in result.feelings { is_felt_on_returning(felt.feeling) }
   }
 
-  claim if deeds.theirs is :leave(_) { result.situation.outing is not none }
-  claim result.feelings.sum(felt => felt.warmth)
-    == result.situation.mood.warmth - before.situation.mood.warmth
-  claim result.feelings.sum(felt => felt.pride)
-    == result.situation.mood.pride - before.situation.mood.pride
-
-  claim every part: Part {
-    is_secret = before.situation.secrets.has(part) or deeds.taped_in_secret() == part
-    is_exposed = is_secret and comes_out(part, deeds, before.situation.learned.has(part))
-    result.exposed.has(part) == is_exposed
-      and result.situation.secrets.has(part)
-        == (is_secret and not is_exposed and deeds.wardrobe.has(part))
-  }
-
   claim result.felt_about_news.size
     == result.exposed.size + if result.noticed is none { 0 } else { 1 }
   claim ends_with(result.feelings, result.felt_about_news)
   claim ends_with_secrets(result.feelings, result.exposed, deeds.yours, before.frames)
+  claim result.feelings.sum(felt => felt.warmth)
+    == result.situation.mood.warmth - before.situation.mood.warmth
+  claim result.feelings.sum(felt => felt.pride)
+    == result.situation.mood.pride - before.situation.mood.pride
 
   var situation = before.situation
   var feelings = if deeds.partner_saw() { feelings_about(before, outlook, deeds) } else { [] }
@@ -152,9 +145,4 @@ pub fn Aftermath.frame(self, take deeds: Deeds, minute: Int) -> Frame {
     exposed: @exposed,
     felt_about_news: @felt_about_news,
   }
-}
-
-// Whether your partner has just seen the snag that shows which way round the part goes.
-spec fn settles(before: Situation, after: Situation, part: Part) -> Bool {
-  after.snag?.culprit == part and after.snag?.is_noticed == true and before.snag?.is_noticed != true
 }

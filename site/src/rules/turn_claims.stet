@@ -183,9 +183,8 @@ pub spec fn records_who_was_there(before: Evening, after: Evening) -> Bool {
 // feel about that, and about each secret that comes out, is the last that they feel in the turn.
 pub spec fn records_what_was_noticed(before: Evening, after: Evening) -> Bool {
   frame = after.frames.last() else return false
-  is_news = frame.deeds().partner_saw_the_end() and before.situation.snag?.is_noticed != true
   news_count = frame.exposed.size + if frame.noticed is none { 0 } else { 1 }
-  (frame.noticed == if is_news { frame.culprit } else { none })
+  frame.noticed == newly_noticed(frame.deeds(), before.situation.snag, frame.culprit)
     and frame.felt_about_news.size == news_count
     and ends_with(frame.feelings, frame.felt_about_news)
 }
@@ -198,6 +197,8 @@ pub spec fn records_the_feelings(before: Evening, after: Evening) -> Bool {
     and frame.feelings.sum(felt => felt.pride) == now.pride - was.pride
 }
 
+// The rest are terms that the claims above share with those of `aftermath_of` and `Evening`.
+
 // Who the record says is blamed for a mistake that's in the way.
 pub spec fn blame_for_snag(snag: Snag?, frames: [Frame]) -> Blame? {
   blame_for((try snag).culprit, frames)
@@ -208,6 +209,11 @@ pub spec fn culprit_after(deeds: Deeds, before: Snag?) -> Part? {
   if deeds.outcome is :snagged(blocked, _) { return deeds.wardrobe.obstacle(blocked) }
   culprit = (try before).culprit
   if deeds.wardrobe.is_misfitted(culprit) { culprit } else { none }
+}
+
+// The culprit that this turn leaves in the way, if your partner sees it now and hadn't before.
+pub spec fn newly_noticed(deeds: Deeds, before: Snag?, culprit: Part?) -> Part? {
+  if deeds.partner_saw_the_end() and before?.is_noticed != true { culprit } else { none }
 }
 
 // Whether your partner is out of the room, and the next turn is the last of their outing.
