@@ -3,7 +3,7 @@ import router
 import widgets/dialog
 import widgets/shortcuts
 import ./game
-import ./keys { commands }
+import ./offers { commands }
 import ./rules/clock { clock_text, midnight }
 import ./rules/evening { Evening }
 import ./views/cover { Cover }

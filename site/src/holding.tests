@@ -167,10 +167,12 @@ test "the hint warns of a secret that a later turn would give away, and the capt
     == [wasted, "warmth −3, pride +1: you hid it from them", wasted]
 }
 
-test "the warning goes once the secret has been shown" {
+test "the warning has a whole row, and goes once the secret has been shown" {
   tab = with_the_top_next_off("christmas-1-lpaaaxaaaaajzcEf")
+  expect text_of(tab, ".gesture.wordy b") == "Keep holding"
   click_all(tab, ["Show the taped shelf"])
   expect hint_of(tab, "Keep holding") == "Until the base is off"
+  expect tab.count(css(".gesture.wordy")) == 0
 }
 
 test "it stops when Robin walks out over a secret" {

@@ -146,9 +146,8 @@ pub fn forecast(evening: Evening) -> Text {
 
 // The hint for "Keep holding". Nobody sees the forecasts for its later turns, so this warns of
 // every secret that the run would give away.
-pub fn holding_hint(culprit: Part, turns: [Frame]) -> Text {
+pub fn holding_hint(culprit: Part, at_risk: [Part]) -> Text {
   until = "Until the {culprit.label} is off"
-  at_risk = secrets_found(turns)
   if at_risk.is_empty() { until } else { "{until}. {warning(at_risk)}" }
 }
 

@@ -1,4 +1,4 @@
-import ../offers { offers }
+import ../offers { gestures }
 import ../rules/booklet { print_booklet }
 import ../rules/generators { generated_turns, picked_move }
 import ../rules/mood { Mood, Quarrel }
@@ -45,10 +45,10 @@ test "the picture, the caption and the button agree about whether you wait or ho
   var waits = List<Actor>(), others = List<Actor>()
   for turn in generated_turns(seed, mood, picks, picked_move) {
     (frame, evening) = (turn.frame, turn.after)
-    button = offers(turn.before).first_where(offer => offer.plan == :once(frame.yours))
+    button = gestures(turn.before).first_where(it => it.offer.plan == :once(frame.yours))
     (words, tableau) = (caption(frame, evening.booklet), tableau_of(frame, evening.booklet))
     if frame.yours == :hold and button is some(pressed) {
-      expect words.starts_with("You {pressed.label.lower_ascii()}.")
+      expect words.starts_with("You {pressed.offer.label.lower_ascii()}.")
       expect tableau.you.thought == :sign(pressed.sign)
       expect (tableau.you.spot == :at_wardrobe) == words.starts_with("You hold it steady.")
     }

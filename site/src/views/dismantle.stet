@@ -7,9 +7,8 @@ import ./part_picker { PartPicker, Row }
 pub view Dismantle(evening: Evening, on.close) {
   <PartPicker
     evening={evening}
-    title="Take something off"
+    picker={:take_off}
     advice="A part comes off only after everything that holds it in."
-    verb="Remove"
     rows={rows(evening.wardrobe)}
     on.close={on.close()}
   />
@@ -19,7 +18,7 @@ fn rows(wardrobe: Wardrobe) -> List<Row> {
   Part.all.filter(part => wardrobe.has(part)).reversed().map(part => Row {
     part,
     note: note(part, wardrobe.holding_in(part)),
-    move: if wardrobe.can_take_off(part) { :work(:take_off(part)) } else { none },
+    can_choose: wardrobe.can_take_off(part),
   })
 }
 

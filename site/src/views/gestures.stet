@@ -3,37 +3,31 @@ import icons { Icon }
 import ../drawing/scene { icon_for }
 import ../drawing/staging { Sign }
 import ../game
+import ../offers { Picker, gestures }
 import ../rules/clock { gesture_minutes }
 import ../rules/evening { Evening }
 import ../rules/parts { Part }
 import ../rules/wardrobe { Wardrobe }
-import ../offers { offers }
 import ./dismantle { Dismantle }
 import ./part_picker { PartPicker, Row }
-
-const longest_short_hint = 40
 
 pub view Gestures(evening: Evening) {
   var is_dismantling = false
 
   <div class="gestures" role="group" aria-label="Other moves" tabindex="-1">
-    for offer in offers(evening) {
-      <Gesture
-        label={offer.label}
-        hint={offer.hint}
-        sign={offer.sign}
-        on.click={game.play_plan(offer.plan)}
+    for gesture in gestures(evening) key gesture.offer.plan {
+      <GestureButton
+        label={gesture.offer.label}
+        hint={gesture.hint}
+        sign={gesture.sign}
+        has_warning={gesture.has_warning}
+        on.click={game.play_plan(gesture.offer.plan)}
       />
     }
-    if evening.wardrobe.has(:base) {
-      <Gesture
-        label="Take something off"
-        hint="If you have doubts"
-        sign={:undo}
-        on.click={@is_dismantling = true}
-      />
+    if Picker.take_off.is_offered(evening) {
+      <PickerButton picker={:take_off} on.open={@is_dismantling = true}/>
     }
-    if not evening.suspects().is_empty() { <TapeSomething evening={evening}/> }
+    if Picker.tape.is_offered(evening) { <TapeSomething evening={evening}/> }
   </div>
   if @is_dismantling {
     <Dismantle evening={evening} on.close={@is_dismantling = false}/>
@@ -44,18 +38,12 @@ pub view Gestures(evening: Evening) {
 view TapeSomething(evening: Evening) {
   var is_choosing = false
 
-  <Gesture
-    label="Tape something"
-    hint="While Robin can't see"
-    sign={:tape}
-    on.click={@is_choosing = true}
-  />
+  <PickerButton picker={:tape} on.open={@is_choosing = true}/>
   if @is_choosing {
     <PartPicker
       evening={evening}
-      title="Tape something"
+      picker={:tape}
       advice="A wrong part is taped in secret, and a right one is left alone. Either takes {gesture_minutes} minutes."
-      verb="Tape"
       rows={evening.suspects().map(part => suspect_row(part, evening.wardrobe))}
       on.close={@is_choosing = false}
     />
@@ -64,14 +52,18 @@ view TapeSomething(evening: Evening) {
 
 fn suspect_row(part: Part, wardrobe: Wardrobe) -> Row {
   note = if wardrobe.fitting(part)?.by == :you { "Your own work" } else { "Robin's work" }
-  Row { part, note, move: :work(:tape(part)) }
+  Row { part, note }
 }
 
-view Gesture(label: Str, hint: Str, sign: Sign, ...button) {
+view PickerButton(picker: Picker, on.open) {
+  <GestureButton label={picker.label} hint={picker.hint} sign={picker.sign} on.click={on.open()}/>
+}
+
+view GestureButton(label: Str, hint: Str, sign: Sign, has_warning: Bool = false, ...button) {
   <button
     ...
     class="outlined gesture"
-    class.wordy={hint.size > longest_short_hint}
+    class.wordy={has_warning}
     aria-label={label}
     aria-description={hint}
   >

@@ -1,7 +1,7 @@
 // How to play, for someone who's in the middle of an evening.
 import widgets/dialog
 import widgets/shortcuts
-import ../keys { commands }
+import ../offers { commands }
 import ../rules/evening { Evening }
 import ./lessons { Lessons }
 

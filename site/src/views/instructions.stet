@@ -2,9 +2,9 @@
 import ../drawing/diagram { Diagram }
 import ../drawing/plate { Plate }
 import ../game
-import ../rules/evening { Evening }
+import ../offers { Offer, fit_only_way, fit_way, point_at }
 import ../rules/booklet { Choice }
-import ../rules/moves { Move }
+import ../rules/evening { Evening }
 import ../rules/partner { is_fitting }
 import ../rules/parts { Part }
 
@@ -26,14 +26,11 @@ pub view Instructions(evening: Evening, part: Part) {
         for choice in Choice.all { <Way evening={evening} part={part} choice={choice}/> }
       </div>
     } else {
-      fit = Move.work(:fit(part, :as_printed))
-      <button
+      <OfferButton
+        evening={evening}
+        offer={fit_only_way(part)}
         class="only-way {fit_style(evening)}"
-        disabled={not evening.allows(fit)}
-        on.click={game.play(fit)}
-      >
-        "Fit the {part.label}"
-      </button>
+      />
     }
   </section>
 }
@@ -59,8 +56,7 @@ fn advice(evening: Evening, part: Part) -> Str {
 }
 
 view Way(evening: Evening, part: Part, choice: Choice) {
-  live way = evening.booklet.page(part).way_of(choice)
-  live fit = Move.work(:fit(part, @way))
+  live page = evening.booklet.page(part)
   live side = if choice == :a { 9 } else { 3 }
 
   <div class="way">
@@ -72,19 +68,13 @@ view Way(evening: Evening, part: Part, choice: Choice) {
     >
       <Plate part={part} choice={choice}/>
     </svg>
-    <button
-      class={fit_style(evening)}
-      disabled={not evening.allows(@fit)}
-      on.click={game.play(@fit)}
-    >
-      "Fit way {choice.letter}"
-    </button>
-    <button
-      class="outlined"
-      disabled={not evening.allows(:point(@way))}
-      on.click={game.play(:point(@way))}
-    >
-      "Point at {choice.letter}"
-    </button>
+    <OfferButton evening={evening} offer={fit_way(part, @page, choice)} class={fit_style(evening)}/>
+    <OfferButton evening={evening} offer={point_at(@page, choice)} class="outlined"/>
   </div>
+}
+
+view OfferButton(evening: Evening, offer: Offer, ...button) {
+  <button ... disabled={not offer.plan.is_allowed(evening)} on.click={game.play_plan(offer.plan)}>
+    {offer.label}
+  </button>
 }

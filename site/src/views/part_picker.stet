@@ -2,24 +2,22 @@
 import widgets/dialog
 import ../drawing/furniture { Furniture }
 import ../game
+import ../offers { Picker }
 import ../rules/evening { Evening }
-import ../rules/moves { Move }
 import ../rules/parts { Part }
 
-// A part that can't be chosen has no move.
-pub data Row { key part: Part, note: Text, move: Move? }
+pub data Row { key part: Part, note: Text, can_choose: Bool = true }
 
-// `verb` is the word on each row's button.
-pub view PartPicker(evening: Evening, title: Str, advice: Str, verb: Str, rows: [Row], on.close) {
+pub view PartPicker(evening: Evening, picker: Picker, advice: Str, rows: [Row], on.close) {
   var pointed_at: Part? = none
 
-  fn choose(move: Move) {
-    game.play(move)
+  fn choose(part: Part) {
+    game.play(picker.move_on(part))
     on.close()
   }
 
-  <dialog.Dialog class="part-picker" aria-label={title} on.close={on.close()}>
-    <h2>{title}</h2>
+  <dialog.Dialog class="part-picker" aria-label={picker.label} on.close={on.close()}>
+    <h2>{picker.label}</h2>
     <p class="muted">{advice}</p>
     <div class="choices">
       <svg class="drawing" viewBox="-30 -300 250 320" aria-hidden="true">
@@ -33,18 +31,18 @@ pub view PartPicker(evening: Evening, title: Str, advice: Str, verb: Str, rows: 
         for row in rows {
           // A row with no button takes the focus itself, so that Tab can shade its part too.
           <li
-            tabindex={if row.move is none { "0" } else { none }}
+            tabindex={if row.can_choose { none } else { "0" }}
             on.pointerenter={@pointed_at = row.part}
             on.focusin={@pointed_at = row.part}
           >
             <div><b>"The {row.part.label}"</b><small>{row.note}</small></div>
-            if row.move is some(move) {
+            if row.can_choose {
               <button
                 class="outlined small"
-                aria-label="{verb} the {row.part.label}"
-                on.click={choose(move)}
+                aria-label={picker.label_for(row.part)}
+                on.click={choose(row.part)}
               >
-                {verb}
+                {picker.verb}
               </button>
             }
           </li>

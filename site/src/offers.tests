@@ -1,5 +1,7 @@
-import ./rules/moves { Move }
+import ./rules/generators { furtive_move, generated_turns }
+import ./rules/mood { Mood }
 import ./rules/samples { after, booklet_with, fit, take_off, tape, up_to_top }
+import ./rules/script { every_move }
 
 fn controls(evening: Evening) -> List<(Text, Text, Move)> {
   commands(evening).map(command => match command.id {
@@ -52,5 +54,26 @@ test "each secret is shown by the number of its step, snag or no snag" {
   moves = [fit(:base, :reversed)] + up_to_top()[1..] + [tape(:shelf), :hold]
   for evening in [after(booklet, moves), after(booklet, moves + [:hold])] {
     expect controls(evening).last() == ("Show the taped shelf", "4", Move.show(:shelf))
+  }
+}
+
+// Whether this takes off a part that isn't the next to come off for a snag.
+fn is_only_in_the_list(move: Move, evening: Evening) -> Bool {
+  move is :work(:take_off(part)) and evening.snag_outlook()?.first_off != part
+}
+
+test "every move has a key of its own, but for going to bed and taking off a part from the list" (
+  seed: Int,
+  mood: Mood,
+  picks: [u8; 48],
+) {
+  for turn in generated_turns(seed, mood, picks, furtive_move) {
+    (evening, all) = (turn.before, commands(turn.before))
+    expect Set.of(all.map(command => "{command.keys}")).size == all.size
+    for move in every_move {
+      is_owed_a_key =
+        evening.allows(move) and move != :go_to_bed and not is_only_in_the_list(move, evening)
+      expect all.any(command => command.id == :once(move)) == is_owed_a_key
+    }
   }
 }
