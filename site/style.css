@@ -19,6 +19,7 @@
   --wrong-pale: #f9c4ba;
   --heart: #e8583f;
   --tape: #c9975a;
+  --phone-stage-height: max(24dvh, 9rem);
   --radius: 6px;
   --font-sans: "Noto Sans", Verdana, "DejaVu Sans", sans-serif;
   --font-heading: var(--font-sans);

@@ -80,6 +80,23 @@ test "each control is in full view before and after the longest runs of holding"
   }
 }
 
+// These are the tallest that turned up in 15,000 turns, and in the evenings above.
+test "the words under the room fit in the space that floor.css keeps for them" {
+  set_time_limit(120s)
+  tab = open_tab("/")
+  tab.resize(320, 740)
+  for (script, is_held, wordiness, rems) in [
+    ("christmas-74-gaghpppshxBBcBBbaearzBaaywyaEaaM", false, "usual", 16.0),
+    ("christmas-6493-kgagaahrvhawba", false, "long", 21.0),
+    ("dishwasher-3415-laatstaaagajAaDzhvaEaaf", true, "longest", 26.0),
+  ] {
+    resume(tab, script)
+    if is_held { click_all(tab, ["Keep holding"]) }
+    scene = tab.bounding_box(css(".floor > .words-{wordiness}"))
+    expect scene.height - tab.bounding_box(css(".stage")).height <= rems * 16.0
+  }
+}
+
 test "Tab picks out a part that's held in, as hovering does" {
   tab = begin()
   click_all(tab, ["Fit way B", "Hold it steady", "Take something off"])

@@ -10,16 +10,19 @@
 @media (max-width: 900px) and (min-height: 600px) {
   .scene { position: sticky; top: 0; z-index: 1; gap: 0.3rem; padding-block: 0.3rem; background: var(--floor); }
 
-  /* A control that gets the focus is scrolled clear of the drawing, its caption and Robin's card. */
-  :global(html):has(.floor) { scroll-padding-top: calc(max(24dvh, 9rem) + 16rem); }
+  /* A control that gets the focus is scrolled clear of the room and the words under it. */
+  :global(html):has(.floor) { scroll-padding-top: calc(var(--phone-stage-height) + var(--words-height)); }
 
-  /* Those have more lines while there's a secret to warn of, when Robin has just found one or come back to a snag, and after a run of holding. */
-  :global(html):has(.floor):has(:global(.secrets), :global(.panel:last-child :is(.burst, .returning)), :global(.run)) { scroll-padding-top: calc(max(24dvh, 9rem) + 21rem); }
-  :global(html):has(.floor):has(:global(.run .feelings li:nth-child(4))) { scroll-padding-top: calc(max(24dvh, 9rem) + 26rem); }
+  /* Each of these is the tallest that the caption, its lines and Robin's card have been measured at
+     for that `Wordiness`, with 2rem or more to spare. That's 13.6, 18.2 and 23.6rem, in DejaVu Sans
+     at 320 px wide. focus.tests has those three evenings, and measures them again. */
+  :global(html):has(.words-usual) { --words-height: 16rem; }
+  :global(html):has(.words-long) { --words-height: 21rem; }
+  :global(html):has(.words-longest) { --words-height: 26rem; }
 }
 
-/* On a short phone, a run with that many lines would leave no space for the controls, so the room scrolls too. */
+/* On a short phone, the longest would leave no space for the controls, so the room scrolls too. */
 @media (max-width: 900px) and (max-height: 739px) {
-  .scene:has(:global(.run .feelings li:nth-child(4))) { position: static; }
-  :global(html):has(.floor):has(:global(.run .feelings li:nth-child(4))) { scroll-padding-top: 0; }
+  .words-longest { position: static; }
+  :global(html):has(.words-longest) { scroll-padding-top: 0; }
 }

@@ -10,7 +10,7 @@ figcaption { min-height: 4.6rem; padding: 0.6rem 1rem; border-top: 2px solid var
 .feelings li::first-letter { text-transform: uppercase; }
 
 @media (max-width: 900px) {
-  .stage { max-height: max(24dvh, 9rem); }
+  .stage { max-height: var(--phone-stage-height); }
   figcaption { min-height: 3.6rem; padding: 0.35rem 0.7rem; }
   .caption { font-size: 0.85rem; line-height: 1.3; }
   .feelings li { font-size: 0.72rem; }

@@ -29,7 +29,7 @@ pub view Stage(evening: Evening) {
       />
       <Scene tableau={@tableau}/>
     </svg>
-    <figcaption role="status" class.run={not game.just_held.is_empty()}>
+    <figcaption role="status">
       if not game.just_held.is_empty() {
         <Caption words={held_caption(game.just_held)} turns={game.just_held}/>
       } else if @last is some(frame) {
