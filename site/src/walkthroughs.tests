@@ -16,11 +16,14 @@ fn press_all(tab: BrowserTab, keys: [Str]) {
 fn all_but_the_knobs(teas: Int) -> BrowserTab {
   tab = begin()
   for _ in 0..teas { click_all(tab, ["Make tea"]) }
+  expect text_of(tab, ".meters b") == "7 | 5"
   click_all(tab, ["Fit way B", "Point at A", hold, "Fit way B", "Point at B", hold, "Fit way B"])
+  expect text_of(tab, ".forecast").starts_with("Robin is on the phone")
   click_all(tab, ["Fit way B", "Fit way A", hold, "Fit the left door", hold])
   tab
 }
 
+// This is the example in README.md.
 test "a careful evening ends as FÖRLÅT" {
   tab = all_but_the_knobs(2)
   expect text_of(tab, ".step small") == "This only goes one way."
