@@ -150,11 +150,12 @@ Older saves and links are treated like this:
 
 The proofs cover every turn of every evening. They're about the game's rules, and not its screens.
 
-- **Parts** go on and come off only in the order above, and you can always try a free one. A heavy part moves only when both choose to help, and a job that has its hands gets done unless it snags. A snag is always a real mistake, and stays until it's undone or taped.
+- **Parts** go on and come off only in the order above, and you can always try a free one. A heavy part moves only when both choose to help, and a job that has its hands gets done unless it snags.
+- **Mistakes** stay hidden for at least three steps, and none gets past the part that it stops. A snag is always a real mistake, and stays until it's undone or taped.
 - **Screws** always add up to 43, with no count negative, and are lost and found only as above. The dish and the sofa hold just what the missing parts need.
 - **The record** of a turn says truly what was done to each part, which way round, by whom and whether Robin was there. The changes that it lists add up to just how far each meter moved.
 - **Robin** keeps to the forecast, learns only by seeing, and assigns and acts on blame as “Blame” says. Robin never blames anyone for fitting a part that Robin has since seen missing.
-- **Secrets** are made, warned of, found and shown as “Secrets” says. Each comes out once at most, and then brings one feeling, last in the turn.
+- **Secrets** are made, warned of, found and shown as “Secrets” says. Each comes out once at most, and then brings one feeling, last in the turn. Which feeling that is, and its amounts, are only tested.
 - **Keep holding** is allowed, stops and warns as its rules say, and takes off only what has to come off. Its changes add up too.
 - **Every evening ends** within 48 turns, with the ending that it calls for, and playing a turn never panics. Until then you can always wait or go to bed.
 - **The closing account** lists each time that a part went on the wrong way round, and who fitted it. Any blame that it reports was Robin's, and any secret came out in the picture that it names.
@@ -162,7 +163,7 @@ The proofs cover every turn of every evening. They're about the game's rules, an
 
 ## What is only tested
 
-- Tests check which feelings come and why, their amounts, and the table in “Secrets”. They check Robin's patience, when Robin gives way or leaves the room, and when each gesture is on offer.
+- Tests check which feelings come, why, and their amounts. They check Robin's patience, when Robin gives way or leaves the room, and when each gesture is on offer.
 - They check how a booklet is printed, torn and misread, how long moves take, which part each mistake stops, that pocketed screws come back from someone who's out, and that the last move runs past midnight.
 - Tests reach all nine endings, and the best one after each argument. They check the rest of the closing account, and that it leaves no secret out. They play whole evenings beside slow models of blame and of secrets.
 - Tests check that `game.save` gives its steps the right evening, and keeps no manual when a save is turned down. They check links too, and test/other_rules.py tries those in copies of the game that have other rules.
